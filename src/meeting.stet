@@ -1,0 +1,132 @@
+// One meeting's history: what counts as a bump, and when the meeting is owed.
+import ./invite { Guest, Invite }
+import ./span { Span }
+
+// `lapsed` is for a meeting that was never displaced and needs no more tracking, such as a later
+// occurrence of a series that was deleted.
+pub type Status = on_track | owed | held | dropped | lapsed
+
+// One time that a meeting left its slot. After a deletion, `to` is none until it's booked again.
+pub data Move { from: Span, to: Span?, guests: List<Guest>, is_by_guest: Bool }
+
+pub fn Move.is_bump(self) -> Bool {
+  claim if @is_by_guest { not result }
+  claim if not @is_by_guest { result == not (@to is some(to) and to.start <= @from.start) }
+
+  if @is_by_guest { return false }
+  to = @to else return true
+  to.start > @from.start
+}
+
+pub type Meeting {
+  pub readonly invite: Invite,  // As it was last seen.
+  pub readonly is_booked: Bool = true,
+  pub readonly status: Status = :on_track,
+  pub readonly moves: List<Move> = [],
+  pub readonly expects_guest_move: Bool = false,
+}
+  // Only these three methods can end a debt, and each of them says when it does.
+  claim every method except [confirm, mark_held, drop] {
+    if old @status == :owed { @status == :owed }
+  }
+
+pub fn Meeting.new(take invite: Invite) -> Meeting { Meeting { invite } }
+
+pub fn Meeting.bumps(self) -> Size {
+  claim result <= @moves.count(move => not move.is_by_guest)
+
+  @moves.count(move => move.is_bump())
+}
+
+// Whether the meeting still has to take place.
+pub fn Meeting.is_open(self) -> Bool { @status is :on_track | :owed }
+
+// Whether a move that's noticed now would be the guest's doing.
+fn Meeting.is_guest_moving(self) -> Bool {
+  @expects_guest_move or @invite.is_declined_by_guests or @invite.is_run_by_guest
+}
+
+fn Meeting.record_move(edit self, to: Span?, is_by_guest: Bool) {
+  @moves.push(Move { from: @invite.span, to, guests: @invite.guests, is_by_guest })
+  @expects_guest_move = false
+}
+
+// Notes that an export shows the meeting as `latest`. Putting off a meeting that was settled makes
+// it owed again, since it evidently hasn't taken place.
+pub fn Meeting.see(edit self, take latest: Invite) {
+  spec is_put_off = old @is_booked and (old latest).span.start > old @invite.span.start
+  spec guest_asked =
+    old @expects_guest_move or old @invite.is_declined_by_guests or old @invite.is_run_by_guest
+  claim @is_booked and @invite == old latest
+  claim if is_put_off { @status == :owed }
+  claim if is_put_off and not guest_asked { @bumps() == old @bumps() + 1 }
+  claim if guest_asked or not is_put_off { @bumps() <= old @bumps() }
+  claim if old @is_booked { @bumps() >= old @bumps() }
+
+  if not @is_booked {
+    if @status != :owed {
+      @status = :on_track
+    } else if edit @moves.last() is some(deletion) and deletion.to is none {
+      deletion.to = latest.span
+    }
+  } else if latest.span.start != @invite.span.start {
+    @record_move(latest.span, @is_guest_moving())
+    if latest.span.start > @invite.span.start { @status = :owed }
+  }
+
+  @invite = latest
+  @is_booked = true
+}
+
+// Notes that the meeting is no longer on the calendar. If the executive declined it, that's a bump
+// even though a guest is the organizer.
+pub fn Meeting.remove(edit self, is_declined_by_executive: Bool) {
+  spec is_displaced = old @is_booked and old @is_open()
+  spec guest_asked = old @expects_guest_move
+    or old @invite.is_declined_by_guests
+    or (old @invite.is_run_by_guest and not is_declined_by_executive)
+  claim not @is_booked
+  claim if is_displaced { @status == :owed }
+  claim @bumps() == old @bumps() + if is_displaced and not guest_asked { 1 } else { 0 }
+
+  if @is_booked and @is_open() {
+    is_by_guest = if is_declined_by_executive {
+      @expects_guest_move or @invite.is_declined_by_guests
+    } else {
+      @is_guest_moving()
+    }
+
+    @record_move(none, is_by_guest)
+    @status = :owed
+  }
+
+  @is_booked = false
+}
+
+// Takes the meeting as held, if it's over by the time of an export that shows it.
+pub fn Meeting.confirm(edit self, exported: Moment) {
+  spec took_place =
+    old @is_booked and old @invite.span.end <= exported and not old @invite.is_declined_by_guests
+  claim @status == if took_place and old @is_open() { :held } else { old @status }
+  claim identical(self, Meeting { ..old self, status: @status })
+
+  if not @is_booked or @invite.span.end > exported or @invite.is_declined_by_guests { return }
+  if @is_open() { @status = :held }
+}
+
+pub fn Meeting.mark_held(edit self) { @status = :held }
+
+pub fn Meeting.drop(edit self) { @status = :dropped }
+
+// Says whether the guest will have asked for the next move that's noticed.
+pub fn Meeting.expect_guest_move(edit self, is_expected: Bool) { @expects_guest_move = is_expected }
+
+// Says whether the guest asked for a move that was already noticed.
+pub fn Meeting.attribute_move(edit self, index: Size, is_by_guest: Bool) {
+  require index < @moves.size
+  claim @moves.size == old @moves.size
+  claim if is_by_guest { not @moves[index].is_bump() }
+  claim every other in 0..@moves.size { other == index or @moves[other] == (old @moves)[other] }
+
+  @moves[index].is_by_guest = is_by_guest
+}
