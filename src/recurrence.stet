@@ -1,5 +1,5 @@
 // The dates that a repeating event falls on, by its RRULE (RFC 5545, section 3.3.10).
-import time { Date }
+import time { Date, TimeOfDay }
 import ./ical { Property }
 import ./stamp { Stamp }
 
@@ -13,7 +13,7 @@ pub type Rule {
   frequency: Frequency = :daily,
   interval: Int = 1,
   count: Int? = none,
-  pub readonly until: Stamp? = none,
+  until: Stamp? = none,
   week_start: Int = 1,
   months: List<Int> = [],
   month_days: List<Int> = [],
@@ -160,8 +160,8 @@ fn Rule.dates_in_period(self, first_day: Int, length: Int) -> List<Date> {
 }
 
 // Returns the dates from `from` to `to` on which the event repeats after its start. The start is
-// the first of a COUNT, whether or not it fits the rule. The caller has to apply `until`, which
-// depends on the time zone.
+// the first of a COUNT, whether or not it fits the rule. The caller has to ask `has_ended` too,
+// which depends on the time zone.
 pub fn Rule.repeats(self, from: Date, to: Date) -> List<Date> {
   var dates = List<Date>(), counted = 1, steps = 0
   while @period(steps) is some((first_day, length)) and first_day <= to.day_number() {
@@ -176,4 +176,14 @@ pub fn Rule.repeats(self, from: Date, to: Date) -> List<Date> {
   }
 
   dates
+}
+
+// Whether a repeat at this local time, which is the instant `moment`, is after the rule's UNTIL.
+pub fn Rule.has_ended(self, date: Date, clock: TimeOfDay, moment: Moment) -> Bool {
+  until = @until else return false
+  match until.form {
+    :date_only => date > until.date
+    :local => (date, clock) > (until.date, until.time)
+    :utc => moment > until.date.at(until.time)
+  }
 }
