@@ -26,3 +26,9 @@ pub fn invite_at(
     guests: guests.words().map(name => Guest { address: "{name}@example.com", name }),
   }
 }
+
+// An export with these events. In each, " | " separates the lines.
+pub fn export_of(events: [Text]) -> Text {
+  body = events.map(event => "BEGIN:VEVENT\r\n{event.replace(" | ", "\r\n")}\r\nEND:VEVENT\r\n")
+  "BEGIN:VCALENDAR\r\n{body.join("")}END:VCALENDAR\r\n"
+}

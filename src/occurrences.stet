@@ -1,0 +1,209 @@
+// Lists when each of an export's events takes place, with series spelled out and exceptions
+// applied.
+import time { Date }
+import zone { Zone }
+import ./ical { Component, Property }
+import ./invite { Key }
+import ./recurrence
+import ./span { Span }
+import ./stamp { Length, Stamp }
+import ./zones { Zones, moment_in, read_stamp }
+
+// `event` is a position among the export's components. So is `series`, for an occurrence that was
+// changed by itself, and may leave out what it shares with the rest.
+pub data Occurrence { key: Key, span: Span, is_all_day: Bool, event: Size, series: Size? = none }
+
+// `struck_out` has the occurrences that were deleted one by one from a series that goes on.
+pub data Expansion { occurrences: List<Occurrence> = [], struck_out: Set<Key> = Set() }
+
+// When an event first starts, and how long it lasts.
+data Timing { start: Stamp, place: read Zone, length: Length }
+
+fn Timing.first_moment(self) -> Moment { moment_in(@place, @start.date, @start.time) }
+
+// Returns none if the event takes no time, as a reminder doesn't.
+fn Timing.span_from(self, start: Moment) -> Span? {
+  if @length.days == 0 { return Span.of(start, start + @length.exact) }
+  local = @place.to_local(start)
+  end = if local.date.plus_days(@length.days) is some(date) {
+    moment_in(@place, date, local.time)
+  } else {
+    start + 24h * @length.days  // No zone has rules for after the year 9999.
+  }
+
+  Span.of(start, end + @length.exact)
+}
+
+fn read_timing(event: Component, places: Zones) -> Timing {
+  start_property = event.required("DTSTART")
+  start = read_stamp(start_property, start_property.value)
+  is_all_day = start.form == :date_only
+  var length = Length {}
+  if event.get("DTEND") is some(property) {
+    end = read_stamp(property, property.value)
+    exact = places.moment(property, end) - places.moment(start_property, start)
+    if exact < 0s { fail property.unreadable("is before the event's start") }
+    length = if is_all_day {
+      Length { days: time.days_between(start.date, end.date) }
+    } else {
+      Length { exact }
+    }
+  } else if event.get("DURATION") is some(property) {
+    length =
+      stamp.parse_length(property.value) else fail property.unreadable("isn't a length of time")
+  }
+
+  if is_all_day and length.days < 1 { length = Length { days: 1 } }
+  Timing { start, place: places.of(start_property, start), length }
+}
+
+// The start that an EXDATE, RDATE or RECURRENCE-ID names. What it leaves out comes from the series.
+fn Timing.named_start(self, property: Property, value: Str, places: Zones) -> Moment {
+  named = read_stamp(property, value)
+  if named.form == :date_only or @start.form == :date_only {
+    moment_in(@place, named.date, @start.time)
+  } else if named.form == :local and property.parameter("TZID") is none {
+    moment_in(@place, named.date, named.time)
+  } else {
+    places.moment(property, named)
+  }
+}
+
+// An RDATE is a start, or a period such as START/END or START/PT1H.
+fn Timing.extra_span(self, property: Property, value: Str, places: Zones) -> Span? {
+  (first, rest) = value.cut('/')
+  start = @named_start(property, first, places)
+  second = rest else return @span_from(start)
+  if stamp.parse_length(second) is some(length) {
+    return Timing { ..self, length }.span_from(start)
+  }
+
+  Span.of(start, @named_start(property, second, places))
+}
+
+// The spans of a series that overlap the window, before any are struck out.
+fn series_spans(event: Component, timing: Timing, places: Zones, window: Span) -> List<Span> {
+  if event.get("EXRULE") is some(property) { fail property.unreadable("isn't supported") }
+
+  // The extra days cover any offset from UTC.
+  from = time.date(window.start - timing.length.exact - 24h * (timing.length.days + 2))
+  to = time.date(window.end + 48h)
+  var spans = List<Span>()
+  if timing.span_from(timing.first_moment()) is some(first) { spans.push(first) }
+  for property in event.all("RRULE") {
+    rule = recurrence.parse(property, timing.start)
+    for date in rule.repeats(from, to) {
+      start = moment_in(timing.place, date, timing.start.time)
+      if rule.has_ended(date, timing.start.time, start) { break }
+      if timing.span_from(start) is some(repeat) { spans.push(repeat) }
+    }
+  }
+
+  for property in event.all("RDATE") {
+    for value in property.value.split(',') {
+      if timing.extra_span(property, value, places) is some(extra) { spans.push(extra) }
+    }
+  }
+
+  spans.filter(one => one.overlaps(window))
+}
+
+// An event with no UID is named by its contents, so moving it looks like recreating it.
+fn uid_of(event: Component) -> Text {
+  if event.get("UID") is some(uid) and not uid.value.is_blank() { return uid.value.trim() }
+  "{event.get("SUMMARY")?.value else ""} at {event.required("DTSTART").value}"
+}
+
+fn sequence_of(event: Component) -> Int {
+  property = event.get("SEQUENCE") else return 0
+  property.value.trim().to_int() else fail property.unreadable("isn't a number")
+}
+
+fn is_series(event: Component) -> Bool {
+  event.get("RECURRENCE-ID") is none and (event.get("RRULE") else event.get("RDATE")) is not none
+}
+
+// One VEVENT. Of several with the same key, those with the highest sequence are current.
+data Version { key: Key, sequence: Int, event: Size, series: Size? }
+
+fn current_versions(components: [Component], places: Zones) -> List<Version> {
+  var series_by_uid = Map<Text, Size>()
+  for position, event in components {
+    if event.name == "VEVENT" and is_series(event) { series_by_uid[uid_of(event)] = position }
+  }
+
+  var versions = List<Version>(), highest = Map<Key, Int>()
+  for position, event in components {
+    if event.name != "VEVENT" { continue }
+    var version = Version {
+      key: Key { uid: uid_of(event) },
+      sequence: sequence_of(event),
+      event: position,
+      series: none,
+    }
+
+    if event.get("RECURRENCE-ID") is some(id) {
+      if id.parameter("RANGE") is not none {
+        fail id.unreadable("has a RANGE, which isn't supported")
+      }
+
+      version.series = series_by_uid.get(version.key.uid)
+      timing = read_timing(components[version.series else position], places)
+      version.key.occurrence = timing.named_start(id, id.value, places)
+    }
+
+    edit sequence = highest.get_or_insert(version.key, version.sequence)
+    sequence = max(sequence, version.sequence)
+    versions.push(version)
+  }
+
+  versions.filter(version => highest.get(version.key) == version.sequence)
+}
+
+// A series is only spelled out within `window`. Single events and exceptions are listed wherever
+// they fall, so that one that's moved far away isn't taken as deleted.
+pub fn expand(components: [Component], home: Zone, window: Span) -> Expansion {
+  places = Zones(components, home)
+  versions = current_versions(components, places)
+  listed = Set.of(versions.map(version => version.key))
+  var expansion = Expansion {}
+  for version in versions {
+    event = components[version.event]
+    if event.has_value("STATUS", "CANCELLED") {
+      if version.key.occurrence is not none { _ = expansion.struck_out.add(version.key) }
+      continue
+    }
+
+    timing = read_timing(event, places)
+    is_all_day = timing.start.form == :date_only
+    if not is_series(event) {
+      only = timing.span_from(timing.first_moment()) else continue
+      expansion.occurrences.push(Occurrence {
+        key: version.key,
+        span: only,
+        is_all_day,
+        event: version.event,
+        series: version.series,
+      })
+
+      continue
+    }
+
+    for property in event.all("EXDATE") {
+      for value in property.value.split(',') {
+        _ = expansion.struck_out.add(Key {
+          ..version.key,
+          occurrence: timing.named_start(property, value, places),
+        })
+      }
+    }
+
+    for repeat in series_spans(event, timing, places, window) {
+      key = Key { ..version.key, occurrence: repeat.start }
+      if listed.has(key) or expansion.struck_out.has(key) { continue }
+      expansion.occurrences.push(Occurrence { key, span: repeat, is_all_day, event: version.event })
+    }
+  }
+
+  expansion
+}
