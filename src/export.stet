@@ -1,0 +1,111 @@
+// Reads a calendar export from the executive's side: which events are meetings, and which are
+// fixed.
+import unicode
+import zone { Zone }
+import ./ical { Component, Property }
+import ./invite { Guest, Invite, Key }
+import ./occurrences { Occurrence }
+import ./span { Span }
+
+// The addresses, in lower case, of the people who aren't guests.
+pub data Office { executive: List<Text>, assistants: List<Text> }
+
+// Time that's taken by something that we can't move.
+pub data FixedEvent { title: Text, span: Span }
+
+// A meeting that we can't move is in both `invites` and `fixed`.
+pub data Export {
+  invites: List<Invite> = [],
+  fixed: List<FixedEvent> = [],
+  struck_out: Set<Key> = Set(),  // Single occurrences that were deleted or declined.
+  declined: Set<Key> = Set(),    // What the executive has declined, which is in neither list.
+  names_executive: Bool = false,
+}
+
+pub fn normal_address(address: Str) -> Text { unicode.lower(address.trim()).trim_prefix("mailto:") }
+
+// Apple's calendar puts an account's id in the value, and the address in EMAIL.
+fn address_of(person: Property) -> Text {
+  is_mail = person.value.lower_ascii().starts_with("mailto:")
+  normal_address(if is_mail { person.value } else { person.parameter("EMAIL") else person.value })
+}
+
+fn Office.is_guest(self, person: Property) -> Bool {
+  address = address_of(person)
+  is_thing = person.has_parameter("CUTYPE", "ROOM") or person.has_parameter("CUTYPE", "RESOURCE")
+  not (is_thing or address.is_empty() or @executive.has(address) or @assistants.has(address))
+}
+
+fn has_declined(person: Property) -> Bool { person.has_parameter("PARTSTAT", "DECLINED") }
+
+fn guests_among(people: [Property]) -> List<Guest> {
+  var guests = people.map(person => {
+    address = address_of(person)
+    name = (person.parameter("CN") else "").trim()
+    Guest { address, name: if name.is_empty() { address } else { name } }
+  })
+
+  guests.sort_by(guest => guest.address[..])
+  guests.dedup_by(guest => guest.address[..])
+  guests
+}
+
+// Outlook leaves out of an exception what it shares with its series.
+fn properties(components: [Component], occurrence: Occurrence, name: Str) -> List<Property> {
+  own = components[occurrence.event].all(name)
+  if own.is_empty() and occurrence.series is some(series) {
+    components[series].all(name)
+  } else {
+    own
+  }
+}
+
+fn Export.add(edit self, components: [Component], occurrence: Occurrence, office: Office) {
+  attendees = properties(components, occurrence, "ATTENDEE")
+  organizers = properties(components, occurrence, "ORGANIZER")
+  executive = (attendees + organizers).filter(person => office.executive.has(address_of(person)))
+  if not executive.is_empty() { @names_executive = true }
+  if executive.any(has_declined) {
+    _ = @declined.add(occurrence.key)
+    if occurrence.series is not none { _ = @struck_out.add(occurrence.key) }
+    return
+  }
+
+  title = properties(components, occurrence, "SUMMARY").first()?.text() else "(no title)"
+  invited = attendees.filter(person => office.is_guest(person))
+  hosting = organizers.filter(person => office.is_guest(person))
+  guests = guests_among(invited + hosting)
+  is_meeting = not guests.is_empty() and not occurrence.is_all_day
+  if is_meeting {
+    @invites.push(Invite {
+      key: occurrence.key,
+      title,
+      span: occurrence.span,
+      guests,
+      is_run_by_guest: not hosting.is_empty(),
+      is_declined_by_guests: not invited.is_empty() and invited.all(has_declined),
+    })
+  }
+
+  is_marked_fixed = properties(components, occurrence, "CATEGORIES").any(
+    categories => categories.value.split(',')
+      .any(category => category.trim().equals_no_case_ascii("FIXED"))
+  )
+  is_free = components[occurrence.event].has_value("TRANSP", "TRANSPARENT")
+  if is_marked_fixed or (if is_meeting { not hosting.is_empty() } else { not is_free }) {
+    @fixed.push(FixedEvent { title, span: occurrence.span })
+  }
+}
+
+// Series are spelled out within `window`. The invites are in order of their starts.
+pub fn read(file: [u8], office: Office, home: Zone, window: Span) -> Export {
+  components = ical.parse(file)
+  expansion = occurrences.expand(components, home, window)
+  var export = Export { struck_out: expansion.struck_out }, seen = Set<(Key, Span)>()
+  for occurrence in expansion.occurrences {
+    if seen.add((occurrence.key, occurrence.span)) { export.add(components, occurrence, office) }
+  }
+
+  export.invites.sort_by(one => one.span.start)
+  export
+}

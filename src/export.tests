@@ -1,0 +1,59 @@
+import ./samples { at, export_of, span_at }
+
+fn read_events(events: [Text]) -> Export {
+  office = Office { executive: ["ceo@example.com"], assistants: ["ea@example.com"] }
+  read(export_of(events), office, Zone.new_utc(), span_at("01 00:00", 28 * 24h))
+}
+
+const event = "UID:a | SUMMARY:Budget | DTSTART:20270202T100000Z | DURATION:PT1H"
+const dana = "ATTENDEE;CN=Dana:MAILTO:Dana@Example.com"
+
+// How many meetings and how many fixed events an event makes.
+fn counts(lines: Str) -> (Int, Int) {
+  export = read_events([lines])
+  (export.invites.size, export.fixed.size)
+}
+
+test "which events are meetings, and which are fixed" {
+  expect counts("{event} | {dana} | ORGANIZER:mailto:ea@example.com") == (1, 0)
+  expect counts("{event} | {dana} | CATEGORIES:Board,fixed") == (1, 1)
+  expect counts("{event} | ORGANIZER:mailto:dana@example.com") == (1, 1)
+  expect counts(event) == (0, 1)
+  expect counts("{event} | TRANSP:TRANSPARENT") == (0, 0)
+  expect counts("{event} | {dana} | STATUS:CANCELLED") == (0, 0)
+  expect counts("DTSTART;VALUE=DATE:20270202 | {dana}") == (0, 1)
+}
+
+test "the office and its rooms aren't guests, and nobody is a guest twice" {
+  export = read_events([
+    [
+      event,
+      dana,
+      "ORGANIZER:mailto:dana@example.com",
+      "ATTENDEE:mailto:CEO@example.com",
+      "ATTENDEE;EMAIL=ea@example.com:/12345/principal/",
+      "ATTENDEE;CUTYPE=ROOM:mailto:boardroom@example.com",
+    ].join(" | "),
+  ])
+  expect export.invites[0].guests == [Guest { address: "dana@example.com", name: "Dana" }]
+  expect export.invites[0].is_run_by_guest and export.names_executive
+}
+
+test "a meeting is declined by its guests only if they all decline" {
+  declines = "{event} | ATTENDEE;PARTSTAT=DECLINED:mailto:eli@example.com"
+  expect read_events([declines]).invites[0].is_declined_by_guests
+  expect not read_events(["{declines} | {dana}"]).invites[0].is_declined_by_guests
+}
+
+test "what the executive declines takes no time" {
+  export = read_events(["{event} | {dana} | ATTENDEE;PARTSTAT=DECLINED:mailto:ceo@example.com"])
+  expect export.invites.is_empty() and export.fixed.is_empty()
+  expect export.declined.has(Key { uid: "a" })
+}
+
+test "an exception keeps its series' title and guests, and a repeated event is read once" {
+  series = "{event} | {dana} | RRULE:FREQ=WEEKLY;COUNT=2"
+  moved = "UID:a | RECURRENCE-ID:20270202T100000Z | DTSTART:20270210T100000Z | DURATION:PT1H"
+  expect read_events([series, series, moved]).invites.map(one => (one.title, one.span.start))
+    == [("Budget", at("09 10:00")), ("Budget", at("10 10:00"))]
+}
