@@ -17,9 +17,15 @@ pub data FixedEvent { title: Text, span: Span }
 pub data Export {
   invites: List<Invite> = [],
   fixed: List<FixedEvent> = [],
-  struck_out: Set<Key> = Set(),  // Single occurrences that were deleted or declined.
-  declined: Set<Key> = Set(),    // What the executive has declined, which is in neither list.
+  struck_out: Set<Key> = Set(),        // Single occurrences that were deleted or declined.
+  declined: Set<Key> = Set(),          // What the executive has declined, which is in neither list.
+  itemized_series: Set<Text> = Set(),  // The UIDs of series that have occurrences but no rule.
   names_executive: Bool = false,
+}
+
+// Whether an occurrence that's missing went by itself, and not through a change to its series.
+pub fn Export.is_singled_out(self, key: Key) -> Bool {
+  @struck_out.has(key) or @itemized_series.has(key.uid)
 }
 
 pub fn normal_address(address: Str) -> Text { unicode.lower(address.trim()).trim_prefix("mailto:") }
@@ -77,6 +83,10 @@ fn Export.add(edit self, components: [Component], occurrence: Occurrence, office
   guests = guests_among(invited + hosting)
   is_meeting = not guests.is_empty() and not occurrence.is_all_day
   if is_meeting {
+    if occurrence.series is none and components[occurrence.event].get("RECURRENCE-ID") is not none {
+      _ = @itemized_series.add(occurrence.key.uid)
+    }
+
     @invites.push(Invite {
       key: occurrence.key,
       title,

@@ -57,3 +57,10 @@ test "an exception keeps its series' title and guests, and a repeated event is r
   expect read_events([series, series, moved]).invites.map(one => (one.title, one.span.start))
     == [("Budget", at("09 10:00")), ("Budget", at("10 10:00"))]
 }
+
+test "an occurrence can only have gone by itself if its series has no rule" {
+  occurrence = "{event} | {dana} | RECURRENCE-ID:20270202T100000Z"
+  other = Key { uid: "a", occurrence: at("09 10:00") }
+  expect read_events([occurrence]).is_singled_out(other)
+  expect not read_events([occurrence, "{event} | RRULE:FREQ=DAILY;COUNT=2"]).is_singled_out(other)
+}

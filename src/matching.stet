@@ -1,0 +1,194 @@
+// Works out what became of each known meeting, by pairing it with an invite in a new export.
+import ./export { Export }
+import ./invite { Invite, Key }
+import ./likeness { Traits }
+import ./meeting { Meeting }
+import ./span { Span }
+
+// What two successive exports can tell us about.
+pub data Coverage {
+  // From when the previous export was made to as far as its series were spelled out.
+  previous: Span,
+  // The new export says nothing about meetings that ended by this time.
+  starts: Moment,
+}
+
+// A number is a position among the export's invites.
+pub type Fate =
+  | unchanged  // It was already over, or already off the calendar.
+  | found(Size)
+  | removed
+  | left_out        // The export doesn't go back that far.
+  | followed(Size)  // Its whole series moved, and an earlier occurrence answers for that.
+  | lapsed          // The same, for a series that was deleted or thinned out.
+
+// There's a fate for each meeting. `added` has the invites that are new meetings.
+pub data Matching { fates: List<Fate>, added: List<Size> }
+
+type Matcher {
+  meetings: [Meeting],
+  export: read Export,
+  coverage: Coverage,
+  partners: List<Size?>,  // For each meeting, its invite.
+  is_paired: List<Bool>,  // For each invite.
+}
+
+// Whether it was still to come, or under way, at the previous export.
+fn Coverage.was_ahead(self, invite: Invite) -> Bool { invite.span.end > @previous.start }
+
+fn Coverage.expects(self, meeting: Meeting) -> Bool {
+  meeting.is_booked and @was_ahead(meeting.invite)
+}
+
+fn Matcher.pair(edit self, meeting: Size, invite: Size) {
+  @partners[meeting] = invite
+  @is_paired[invite] = true
+}
+
+// Pairs the meetings that still have their identifiers. If none of a meeting's guests is left, its
+// slot was given to someone else, so that's no match.
+fn Matcher.pair_by_key(edit self, accepts: fn(Meeting, Invite) -> Bool) {
+  var by_key = Map<Key, List<Size>>()
+  for position, invite in @export.invites {
+    if not @is_paired[position] { by_key.get_or_insert(invite.key, []).push(position) }
+  }
+
+  for index in 0..@meetings.size {
+    if @partners[index] is not none { continue }
+    meeting = @meetings[index]
+    candidates = by_key.get(meeting.invite.key) else continue
+    chosen = candidates.first_where(position => {
+      invite = @export.invites[position]
+      not @is_paired[position]
+        and accepts(meeting, invite)
+        and (@coverage.expects(meeting) or @coverage.was_ahead(invite))
+        and meeting.invite.guests.any(guest => invite.has_guest(guest.address))
+    })
+
+    if chosen is some(position) { @pair(index, position) }
+  }
+}
+
+// The meetings that should have been in the export and weren't, earliest first.
+fn Matcher.vanished(self) -> List<Size> {
+  var indexes = List<Size>()
+  for index, meeting in @meetings {
+    is_covered = meeting.invite.span.end > @coverage.starts
+    if @partners[index] is none and @coverage.expects(meeting) and is_covered {
+      indexes.push(index)
+    }
+  }
+
+  indexes.sorted_by(index => @meetings[index].invite.span.start)
+}
+
+// A series' regular occurrence is no replacement for one that was deleted by itself or earlier on,
+// and nor is one that's only new because it has come within the horizon.
+fn Matcher.may_replace(self, meeting: Meeting, invite: Invite) -> Bool {
+  if invite.key.occurrence is none or invite.span.start == meeting.invite.span.start { return true }
+  meeting.is_booked
+    and not @export.is_singled_out(meeting.invite.key)
+    and invite.span.start < @coverage.previous.end
+}
+
+data Candidate { position: Size, traits: Traits }
+
+type Pass = same_time | same_title | reworded
+
+// Candidates are filed under each guest, and under their start if that has to match.
+fn Pass.file_under(self, address: Str, start: Moment) -> (Text, Moment?) {
+  (address, if self == :same_time { start } else { none })
+}
+
+// Pairs each of these meetings with the nearest new invite that looks like it.
+fn Matcher.pair_by_likeness(edit self, lost: [Size], pass: Pass) {
+  if lost.all(index => @partners[index] is not none) { return }
+
+  var candidates = List<Candidate>(), filed = Map<(Text, Moment?), List<Size>>()
+  for position, invite in @export.invites {
+    if @is_paired[position] or not @coverage.was_ahead(invite) { continue }
+    for guest in invite.guests {
+      filed.get_or_insert(pass.file_under(guest.address, invite.span.start), [])
+        .push(candidates.size)
+    }
+
+    candidates.push(Candidate { position, traits: Traits.of(invite) })
+  }
+
+  for index in lost {
+    if @partners[index] is not none { continue }
+    meeting = @meetings[index]
+    start = meeting.invite.span.start
+    guest = meeting.invite.guests.first() else continue
+    traits = Traits.of(meeting.invite)
+    var nearest: (Duration, Size)? = none
+    for filed_at in filed.get(pass.file_under(guest.address, start)) else continue {
+      candidate = candidates[filed_at]
+      invite = @export.invites[candidate.position]
+      distance = (invite.span.start - start).abs()
+      if @is_paired[candidate.position] or nearest is some((best, _)) and best <= distance {
+        continue
+      }
+
+      is_alike = traits.is_repeated_by(candidate.traits)
+        or pass != :same_title and traits.is_reworded_by(candidate.traits)
+      if is_alike and @may_replace(meeting, invite) { nearest = (distance, candidate.position) }
+    }
+
+    if nearest is some((_, position)) { @pair(index, position) }
+  }
+}
+
+// Changing a whole series is one decision, so only the first occurrence that it affects is
+// displaced. Any that was already owed is still tracked by itself.
+fn Matcher.excuse_later_occurrences(self, displaced: [Size], edit fates: List<Fate>) {
+  var changed_series = Set<Text>()
+  for index in displaced {
+    meeting = @meetings[index]
+    key = meeting.invite.key
+    if key.occurrence is none or @export.is_singled_out(key) { continue }
+    is_first = changed_series.add(key.uid)
+    if is_first or meeting.status != :on_track { continue }
+    fates[index] = if @partners[index] is some(position) { :followed(position) } else { :lapsed }
+  }
+}
+
+pub fn match_meetings(meetings: [Meeting], export: Export, coverage: Coverage) -> Matching {
+  var matcher = Matcher {
+    meetings,
+    export,
+    coverage,
+    partners: List.filled(meetings.size, none),
+    is_paired: List.filled(export.invites.size, false),
+  }
+
+  // Identifiers can repeat, so the surest pairs are made first.
+  matcher.pair_by_key((meeting, invite) => meeting.is_booked and meeting.invite.span == invite.span)
+  matcher.pair_by_key((meeting, _) => meeting.is_booked)
+  matcher.pair_by_key((_, _) => true)
+  matcher.pair_by_likeness(matcher.vanished(), :same_time)
+
+  displaced = matcher.vanished()
+  var lost = displaced.filter(index => meetings[index].is_open())
+  for index, meeting in meetings {
+    if meeting.status == :owed and not meeting.is_booked { lost.push(index) }
+  }
+
+  matcher.pair_by_likeness(lost, :same_title)
+  matcher.pair_by_likeness(lost, :reworded)
+
+  var fates = List.filled_by(meetings.size, index => {
+    if matcher.partners[index] is some(position) { return Fate.found(position) }
+    if coverage.expects(meetings[index]) { :left_out } else { :unchanged }
+  })
+
+  for index in matcher.vanished() { fates[index] = :removed }
+  matcher.excuse_later_occurrences(displaced, edit fates)
+
+  var added = List<Size>()
+  for position, invite in export.invites {
+    if not matcher.is_paired[position] and coverage.was_ahead(invite) { added.push(position) }
+  }
+
+  Matching { fates, added }
+}

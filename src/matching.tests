@@ -1,0 +1,68 @@
+import ./samples { at, invite_at, span_at }
+
+fn coverage_from(starts: Str) -> Coverage {
+  Coverage { previous: span_at("01 00:00", 21 * 24h), starts: at(starts) }
+}
+
+fn fates(before: [Invite], take after: List<Invite>, struck_out: [Key] = []) -> List<Fate> {
+  export = Export { invites: after, struck_out: Set.of(struck_out) }
+  match_meetings(before.map(one => Meeting(one)), export, coverage_from("01 00:00")).fates
+}
+
+fn series(uid: Str, starts: [Str]) -> List<Invite> {
+  starts.map(start => Invite { ..invite_at(start), key: Key { uid, occurrence: at(start) } })
+}
+
+test "an identifier is followed through a new time and title, but not to other guests" {
+  before = [invite_at("02 10:00")]
+  expect fates(before, [invite_at("05 10:00", title: "Other")]) == [:found(0)]
+  expect fates(before, [invite_at("02 10:00", guests: "eli")]) == [:removed]
+}
+
+test "a recreated meeting is the nearest new one that looks most like it" {
+  after: List<Invite> = [
+    invite_at("03 10:00", "b", title: "Budget prep"),
+    invite_at("03 11:00", "c", guests: "eli"),
+    invite_at("04 10:00", "d"),
+    invite_at("09 10:00", "e"),
+  ]
+  expect fates([invite_at("02 10:00")], after) == [:found(2)]
+}
+
+test "a look-alike that was already there replaces nothing, and a new one replaces only one" {
+  before = [invite_at("02 10:00", "a"), invite_at("09 10:00", "b")]
+  expect fates(before, [before[1]]) == [:removed, :found(0)]
+  expect fates(before, [invite_at("09 10:00", "c")]) == [:removed, :found(0)]
+}
+
+test "a meeting that was deleted earlier is found when it's booked again" {
+  var meeting = Meeting(invite_at("02 10:00"))
+  meeting.remove(false)
+  export = Export { invites: [invite_at("09 10:00", "b")] }
+  expect match_meetings([meeting], export, coverage_from("01 00:00"))
+    == Matching { fates: [:found(0)], added: [] }
+
+  meeting.drop()
+  expect match_meetings([meeting], export, coverage_from("01 00:00"))
+    == Matching { fates: [:unchanged], added: [0] }
+}
+
+test "a change to a whole series displaces only its next occurrence" {
+  before = series("w", ["02 10:00", "09 10:00", "16 10:00"])
+  expect fates(before, []) == [:removed, :lapsed, :lapsed]
+  expect fates(before, series(each("w", "x"), ["03 10:00", "10 10:00", "17 10:00"]))
+    == [:found(0), :followed(1), :followed(2)]
+}
+
+test "occurrences that are deleted one by one each count, and the series doesn't replace them" {
+  before = series("w", ["02 10:00", "09 10:00", "16 10:00"])
+  after = series("w", ["16 10:00", "23 10:00"])
+  expect fates(before, after, [before[0].key, before[1].key]) == [:removed, :removed, :found(0)]
+  expect fates(before, after) == [:removed, :lapsed, :found(0)]
+}
+
+test "a meeting from before the export starts wasn't deleted" {
+  meetings = [Meeting(invite_at("02 10:00", "a")), Meeting(invite_at("04 10:00", "b"))]
+  expect match_meetings(meetings, Export {}, coverage_from("03 00:00")).fates
+    == [:left_out, :removed]
+}
