@@ -114,6 +114,20 @@ pub fn Meeting.confirm(edit self, exported: Moment) {
   if @is_open() { @status = :held }
 }
 
+// Follows a change to the meeting's whole series, which an earlier occurrence answers for. `latest`
+// is none if the series no longer has this one. A meeting that's owed answers for itself.
+pub fn Meeting.follow_series(edit self, take latest: Invite?) {
+  claim @moves == old @moves
+
+  if @status != :on_track { return }
+  if latest is some(moved) {
+    @invite = moved
+  } else {
+    @is_booked = false
+    @status = :lapsed
+  }
+}
+
 pub fn Meeting.mark_held(edit self) { @status = :held }
 
 pub fn Meeting.drop(edit self) { @status = :dropped }

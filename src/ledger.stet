@@ -1,0 +1,114 @@
+// All that's remembered about a calendar, and how each new export changes it.
+import ./export { Export, FixedEvent }
+import ./invite { Invite }
+import ./matching { Coverage, Fate }
+import ./meeting { Meeting }
+import ./span { Span }
+
+// A series may never end, so it's spelled out this far past each export.
+pub const horizon = 366 * 24h
+
+// Meetings are never removed or reordered, so a position names one for good.
+pub type Ledger {
+  pub readonly exported: Moment? = none,  // When the latest export was made.
+  pub readonly fixed: List<FixedEvent> = [],
+  pub readonly meetings: List<Meeting> = [],
+}
+  claim every method { @meetings.size >= old @meetings.size }
+
+pub fn Ledger.new() -> Ledger { Ledger {} }
+
+// The stretch that an export made at this time has to be read for.
+pub fn Ledger.window(self, exported: Moment) -> Span {
+  Span { start: min(@exported else exported, exported), end: exported + horizon }
+}
+
+// Whether the export shows something else booked over this meeting.
+fn is_booked_over(invite: Invite, export: Export) -> Bool {
+  export.invites.any(
+    other => other.span.overlaps(invite.span)
+      and other.key != invite.key
+      and not other.is_declined_by_guests
+  )
+    or export.fixed.any(
+      event => event.span.overlaps(invite.span)
+        and (event.title, event.span) != (invite.title, invite.span)
+    )
+}
+
+// What an export has to show for a debt to be settled without the assistant's word.
+spec fn is_shown_held(meeting: Meeting, export: Export, exported: Moment) -> Bool {
+  meeting.status == :held
+    and export.invites.has(meeting.invite)
+    and meeting.invite.span.end <= exported
+    and not meeting.invite.is_declined_by_guests
+}
+
+spec fn guest_asked(meeting: Meeting, export: Export) -> Bool {
+  meeting.expects_guest_move
+    or meeting.invite.is_declined_by_guests
+    or (meeting.invite.is_run_by_guest and not export.declined.has(meeting.invite.key))
+}
+
+spec fn is_fair_change(was: Meeting, now: Meeting, export: Export, exported: Moment) -> Bool {
+  (was.status != :owed or now.status == :owed or is_shown_held(now, export, exported))
+    and now.bumps() <= was.bumps() + if guest_asked(was, export) { 0 } else { 1 }
+}
+
+fn apply_fate(edit meeting: Meeting, fate: Fate, export: Export, exported: Moment) {
+  claim is_fair_change(old meeting, meeting, export, exported)
+
+  is_declined = export.declined.has(meeting.invite.key)
+  match fate {
+    :unchanged => {}
+    :found(position) => {
+      invite = export.invites[position]
+
+      // The executive turned down the old invitation, and this is a new one.
+      if is_declined and invite.span.start > meeting.invite.span.start { meeting.remove(true) }
+      meeting.see(invite)
+      is_doubtful =
+        meeting.status == :owed and invite.span.end <= exported and is_booked_over(invite, export)
+      if not is_doubtful { meeting.confirm(exported) }
+    }
+    :removed => meeting.remove(is_declined)
+    :left_out => if meeting.status == :on_track { meeting.confirm(exported) }
+    :followed(position) => if meeting.status == :on_track {
+      meeting.follow_series(export.invites[position])
+      meeting.confirm(exported)
+    }
+    :lapsed => meeting.follow_series(none)
+  }
+}
+
+// Takes in an export that was made at `exported`. `starts` is for one that leaves out the meetings
+// that ended by then.
+pub fn Ledger.sync(edit self, export: Export, exported: Moment, starts: Moment? = none) {
+  // A debt only ends if the export shows that the meeting took place. A meeting gains at most one
+  // bump, and none if its guest asked.
+  claim every index, was in old @meetings {
+    is_fair_change(was, @meetings[index], export, exported)
+  }
+
+  claim every event in export.fixed { event.span.end <= exported or @fixed.has(event) }
+
+  since = @exported else exported
+  coverage = Coverage {
+    previous: Span { start: since, end: since + horizon },
+    starts: starts else since,
+  }
+
+  matched = matching.match_meetings(@meetings, export, coverage)
+  for index in 0..@meetings.size {
+    apply_fate(edit @meetings[index], matched.fates[index], export, exported)
+  }
+
+  for position in matched.added {
+    var added = Meeting(export.invites[position])
+    added.confirm(exported)
+    @meetings.push(added)
+  }
+
+  @fixed = export.fixed.filter(event => event.span.end > exported)
+  @exported = exported
+}

@@ -1,0 +1,126 @@
+import ./invite { Key }
+import ./meeting { Status }
+import ./samples { at, invite_at, span_at }
+
+// A ledger whose only meeting was put off from the 2nd to the 4th.
+fn with_debt() -> Ledger {
+  var ledger = Ledger()
+  ledger.sync(Export { invites: [invite_at("02 10:00")] }, at("01 08:00"))
+  ledger.sync(Export { invites: [invite_at("04 10:00")] }, at("01 09:00"))
+  ledger
+}
+
+test "a debt is settled by an export that shows the meeting after its end" {
+  var ledger = with_debt()
+  ledger.sync(Export { invites: [invite_at("04 10:00")] }, at("04 11:00"))
+  expect ledger.meetings.map(one => (one.status, one.bumps())) == [(:held, 1)]
+
+  // Exports may then leave it out.
+  ledger.sync(Export {}, at("05 11:00"))
+  expect ledger.meetings.map(one => (one.status, one.bumps())) == [(:held, 1)]
+}
+
+test "a debt isn't settled by a meeting that was declined, booked over or left out" {
+  invite = invite_at("04 10:00")
+  export = each(
+    Export { invites: [Invite { ..invite, is_declined_by_guests: true }] },
+    Export {
+      invites: [invite],
+      fixed: [FixedEvent { title: "Crisis", span: span_at("04 10:30") }],
+    },
+    Export { invites: [invite, invite_at("04 09:30", "b", guests: "eli")] },
+    Export {},
+  )
+  var ledger = with_debt()
+  ledger.sync(export, at("05 09:00"), starts: at("05 00:00"))
+  ledger.sync(Export { invites: [invite] }, at("06 09:00"))
+  expect ledger.meetings[0].status == :owed and ledger.meetings[0].bumps() == 1
+}
+
+test "declining a guest's invitation is a bump, even if they've already sent another" {
+  theirs = Invite { ..invite_at("02 10:00"), is_run_by_guest: true }
+  again = Invite { ..theirs, key: Key { uid: "b" }, span: span_at("03 10:00") }
+  var ledger = Ledger()
+  ledger.sync(Export { invites: [theirs] }, at("01 08:00"))
+  ledger.sync(Export { invites: [again], declined: Set.of([theirs.key]) }, at("01 09:00"))
+  expect ledger.meetings.map(one => one.bumps()) == [1]
+}
+
+type Person = dana | eli | fay
+type Hours = Int where 1 <= it <= 3
+
+// What an assistant does between two syncs. The model is told which meeting it was, and the ledger
+// has to work that out from the exports.
+type Action =
+  | postpone(Person, Hours, is_recreated: Bool, is_asked: Bool)
+  | delete(Person, is_asked: Bool)
+  | wait(Hours)
+
+data Truth {
+  invite: Invite,
+  is_on_calendar: Bool = true,
+  bumps: Int = 0,
+  status: Status = :on_track,
+}
+
+test "a ledger agrees with what really happened" (actions: List<Action>) {
+  var now = at("01 00:00"), ledger = Ledger()
+
+  // Each has minutes of its own in every hour, so that they never overlap.
+  var truths = Person.all.map(person => Truth {
+    invite: Invite {
+      ..invite_at("01 00:00", person.name, guests: person.name),
+      span: span_at("01 02:{Int(person)}0", 10m),
+    },
+  })
+
+  ledger.sync(Export { invites: truths.map(truth => truth.invite) }, now)
+
+  for step, action in actions {
+    match action {
+      :postpone(person, hours, is_recreated, is_asked) => {
+        edit truth = truths[Int(person)]
+        if truth.status == :held and is_recreated { continue }  // That's simply another meeting.
+        if truth.is_on_calendar and is_asked {
+          ledger.meetings[Int(person)].expect_guest_move(true)
+        }
+
+        if truth.is_on_calendar and not is_asked { truth.bumps += 1 }
+        var start = truth.invite.span.start + 1h * hours
+        while start < now { start += 1h }
+        truth.invite.span = Span { start, end: start + 10m }
+        if is_recreated { truth.invite.key.uid = "new {step}" }
+        truth.is_on_calendar = true
+        truth.status = :owed
+      }
+      :delete(person, is_asked) => {
+        edit truth = truths[Int(person)]
+        if truth.status == :held or not truth.is_on_calendar { continue }
+        if is_asked {
+          ledger.meetings[Int(person)].expect_guest_move(true)
+        } else {
+          truth.bumps += 1
+        }
+
+        truth.is_on_calendar = false
+        truth.status = :owed
+      }
+      :wait(hours) => {
+        now += 1h * hours
+        for edit truth in truths {
+          if truth.is_on_calendar and truth.invite.span.end <= now { truth.status = :held }
+        }
+      }
+    }
+
+    export = Export {
+      invites: truths.filter(truth => truth.is_on_calendar).map(truth => truth.invite),
+    }
+
+    for _ in 0..2 {
+      ledger.sync(export, now)
+      expect ledger.meetings.map(one => (one.status, Int(one.bumps()), one.is_booked))
+        == truths.map(truth => (truth.status, truth.bumps, truth.is_on_calendar))
+    }
+  }
+}
