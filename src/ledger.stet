@@ -1,4 +1,5 @@
 // All that's remembered about a calendar, and how each new export changes it.
+import bytes { Bytes }
 import ./export { Export, FixedEvent }
 import ./invite { Invite }
 import ./matching { Coverage, Fate }
@@ -15,6 +16,8 @@ pub type Ledger {
   pub readonly meetings: List<Meeting> = [],
 }
   claim every method { @meetings.size >= old @meetings.size }
+
+pub Ledger is Bytes
 
 pub fn Ledger.new() -> Ledger { Ledger {} }
 

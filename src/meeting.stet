@@ -1,4 +1,5 @@
 // One meeting's history: what counts as a bump, and when the meeting is owed.
+import bytes { Bytes }
 import ./invite { Guest, Invite }
 import ./span { Span }
 
@@ -29,6 +30,8 @@ pub type Meeting {
   claim every method except [confirm, mark_held, drop] {
     if old @status == :owed { @status == :owed }
   }
+
+pub Meeting is Bytes
 
 pub fn Meeting.new(take invite: Invite) -> Meeting { Meeting { invite } }
 

@@ -1,0 +1,62 @@
+// What the assistant tells us about the office, and the options of the command that sets it.
+import cli
+import tzdata
+import zone { Zone }
+import ./export { Office, normal_address }
+import ./refusal { Refusal }
+
+pub data Preferences { office: Office, zone_name: Text }
+
+pub fn Preferences.zone(self) -> Zone {
+  tzdata.load(@zone_name) else fail Refusal {
+    message: "{@zone_name} isn't a time zone. Give setup a --zone such as Europe/London",
+  }
+}
+
+type Address = Text where it.contains("@"), "has to be an email address"
+
+pub data Setup {
+  executive: List<Address>,  // whose calendar it is; repeat for each of their addresses
+  assistant: List<Address>,  // someone who books for them, and so isn't a guest; may be repeated
+  zone: Text?,               // the office's time zone; at first, this machine's
+}
+
+pub Setup is cli.Cli {
+  executive as "--executive EMAIL", assistant as "--assistant EMAIL", zone as "--zone NAME"
+}
+
+// The preferences before the first setup is applied to them.
+pub fn Setup.defaults(self, machine_zone: Text?) -> Preferences {
+  if @executive.is_empty() {
+    fail Refusal { message: "the first setup needs --executive" }
+  }
+
+  zone_name = @zone else machine_zone else fail Refusal {
+    message: "this machine's time zone has no name, so setup needs a --zone such as Europe/London",
+  }
+
+  Preferences { office: Office { executive: [], assistants: [] }, zone_name }
+}
+
+// Changes just what was given.
+pub fn Preferences.apply(edit self, setup: Setup) {
+  if not setup.executive.is_empty() {
+    @office.executive = setup.executive.map(one => normal_address(one))
+  }
+
+  if not setup.assistant.is_empty() {
+    @office.assistants = setup.assistant.map(one => normal_address(one))
+  }
+
+  if setup.zone is some(name) { @zone_name = name }
+  _ = @zone()
+}
+
+pub fn Preferences.describe(self) -> List<Text> {
+  assistants = if @office.assistants.is_empty() { "none" } else { @office.assistants.join(", ") }
+  [
+    "Executive:  {@office.executive.join(", ")}",
+    "Assistants: {assistants}",
+    "Time zone:  {@zone_name}",
+  ]
+}

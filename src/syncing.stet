@@ -1,0 +1,97 @@
+// The sync command: takes in an export, and says what has changed since the last one.
+import ./export
+import ./ical { Unreadable }
+import ./meeting { Meeting }
+import ./refusal { Refusal }
+import ./storage { Saved }
+import ./wording { Viewpoint, bump_count, heading }
+
+pub data Request { file: [u8], exported: Moment, starts: Moment?, is_forced: Bool }
+
+pub fn sync(edit saved: Saved, request: Request, view: Viewpoint) -> List<Text> {
+  exported = request.exported
+  if saved.ledger.exported is some(latest) and exported < latest {
+    fail Refusal {
+      message: "this export is from {view.time(exported)}, but one from {view.time(latest)} has already been synced",
+    }
+  }
+
+  if request.starts is some(starts) and starts > exported {
+    fail Refusal {
+      message: "--starts is after the export was made. The export has to include that day",
+    }
+  }
+
+  calendar = export.read(
+    request.file,
+    saved.preferences.office,
+    view.zone,
+    saved.ledger.window(exported),
+  ) catch Unreadable { line, reason } {
+    fail Refusal { message: "line {line} of the export: {reason}" }
+  }
+
+  before = copy saved.ledger.meetings
+  saved.ledger.sync(calendar, exported, request.starts)
+  after = saved.ledger.meetings
+  if not request.is_forced { check_is_same_calendar(before, after) }
+
+  var lines = List<Text>()
+  for index, was in before {
+    told = news(was, after[index], view)
+    if not told.is_empty() {
+      lines += [heading(index, after[index])] + told.map(line => "  {line}")
+    }
+  }
+
+  if not calendar.names_executive and not calendar.invites.is_empty() {
+    lines.push("No event in this export names the executive. Check the address with: bumped setup")
+  }
+
+  added = (after.size - before.size).with_noun("new meeting", "new meetings")
+  owed = after.count(meeting => meeting.status == :owed)
+  lines + ["Export of {view.time(exported)}: {added}, {owed} owed."]
+}
+
+// With fewer deletions than this, even an emptied calendar is believable.
+const suspicious_deletions = 5
+
+// Someone else's export, or part of one, would record a bump for nearly everybody. A series counts
+// once here, since its occurrences could outnumber everything else.
+fn check_is_same_calendar(before: [Meeting], after: [Meeting]) {
+  var known = Set<Text>(), surviving = Set<Text>()
+  for index, was in before {
+    if not (was.is_open() and was.is_booked) { continue }
+    _ = known.add(was.invite.key.uid)
+    if after[index].is_booked { _ = surviving.add(was.invite.key.uid) }
+  }
+
+  gone = known.size - surviving.size
+  if gone >= suspicious_deletions and gone > surviving.size {
+    fail Refusal {
+      message: "{gone} of {known.size} meetings are missing from this export. If it leaves out the past, add --starts DATE. If they really were deleted, add --force",
+    }
+  }
+}
+
+fn news(was: Meeting, now: Meeting, view: Viewpoint) -> List<Text> {
+  var lines = List<Text>()
+  is_rebooked = was.status == :owed and now.is_booked and not was.is_booked
+  if now.moves.size > was.moves.size and now.moves.last() is some(move) {
+    lines.push(view.move(move))
+    if now.is_booked and now.invite.key.uid != was.invite.key.uid {
+      lines.push("It was recreated under a new identifier.")
+    }
+
+    if now.bumps() > 1 { lines.push("It has now been {bump_count(now.bumps())}.") }
+  } else if is_rebooked {
+    lines.push("Booked again for {view.span(now.invite.span)}.")
+  }
+
+  is_displaced = was.status == :owed or now.moves.size > was.moves.size
+  if is_displaced and now.status == :held {
+    lines.push("Held on {view.time(now.invite.span.start)}.")
+  }
+
+  lines
+}
