@@ -4,6 +4,7 @@ import ./export { Export, FixedEvent }
 import ./invite { Invite }
 import ./matching { Coverage, Fate }
 import ./meeting { Meeting }
+import ./refusal { Refusal }
 import ./span { Span }
 
 // A series may never end, so it's spelled out this far past each export.
@@ -20,6 +21,40 @@ pub type Ledger {
 pub Ledger is Bytes
 
 pub fn Ledger.new() -> Ledger { Ledger {} }
+
+// The position of the meeting that the user knows by this number.
+pub fn Ledger.find(self, number: Int) -> Size {
+  claim if succeeds { result == number - 1 and result < @meetings.size }
+
+  if not (1 <= number <= @meetings.size) {
+    fail Refusal { message: "there's no meeting #{number}" }
+  }
+
+  number - 1
+}
+
+// The positions of the meetings that are owed: the most bumped first, and then the longest waiting.
+pub fn Ledger.owed(self) -> List<Size> {
+  claim every index, meeting in @meetings { result.has(index) == (meeting.status == :owed) }
+  claim every index in result { index < @meetings.size }
+
+  var indexes = List<Size>()
+  for index, meeting in @meetings {
+    if meeting.status == :owed { indexes.push(index) }
+  }
+
+  indexes.sorted_by(index => (-@meetings[index].bumps(), @meetings[index].first_due()))
+}
+
+// Whether the latest export was made after the meeting's time.
+fn Ledger.has_passed(self, meeting: Meeting) -> Bool {
+  @exported is some(exported) and meeting.invite.span.end <= exported
+}
+
+// Whether a meeting is owed, and has no time that it could still be held at.
+pub fn Ledger.needs_time(self, meeting: Meeting) -> Bool {
+  meeting.status == :owed and (not meeting.is_booked or @has_passed(meeting))
+}
 
 // The stretch that an export made at this time has to be read for.
 pub fn Ledger.window(self, exported: Moment) -> Span {

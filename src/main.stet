@@ -6,6 +6,7 @@ import system
 import time { Date }
 import zone { LocalTime }
 import ./ledger { Ledger }
+import ./listings
 import ./preferences { Setup }
 import ./refusal { Refusal }
 import ./storage { Saved }
@@ -23,6 +24,10 @@ data Options {
 type Command =
   | setup(Setup)                  // start a ledger, or show or change its settings
   | sync(export: cli.File, Sync)  // compare a calendar export (.ics) with the last one
+  | owed                          // list the meetings that are still owed
+  | people                        // list who has been put off, and how often
+  | agenda(Agenda)                // list the coming meetings, with their numbers
+  | show(number: Int)             // tell one meeting's history
 
 data Sync {
   starts: Date?,  // the export leaves out the days before this one
@@ -30,11 +35,18 @@ data Sync {
   force: Bool,    // accept an export in which most meetings are missing
 }
 
+type Days = Int where 1 <= it <= 366
+
+data Agenda {
+  days: Days = 7,  // how far to look ahead
+}
+
 Options is cli.Cli {
   ledger as "--ledger FILE", now as "--now TIME", command as "COMMAND"
 }
 
 Sync is cli.Cli { starts as "--starts DATE" }
+Agenda is cli.Cli
 
 // The ledger's path and the time, which every command needs.
 data Session { path: Path, clock: Moment, pretended: LocalTime? }
@@ -46,6 +58,14 @@ fn Session.viewpoint(self, saved: Saved) -> Viewpoint {
   // A slip in the year would otherwise mark a year of meetings as held.
   if now > @clock { fail Refusal { message: "--now can't be in the future" } }
   Viewpoint { zone: home, now }
+}
+
+fn Session.look(
+  self,
+  command: pure fn(Saved, Viewpoint) -> List<Text> fails Refusal,
+) -> List<Text> {
+  saved = storage.load(@path)
+  command(saved, @viewpoint(saved))
 }
 
 fn Session.change(
@@ -105,6 +125,12 @@ fn run(options: Options) -> List<Text> {
   match options.command {
     :setup(setup) => session.set_up(setup)
     :sync(export, sync) => session.sync(export.path(), sync)
+    :owed => session.look((saved, view) => listings.owed(saved.ledger, view))
+    :people => session.look((saved, _) => listings.people(saved.ledger))
+    :agenda(agenda) =>
+      session.look((saved, view) => listings.agenda(saved.ledger, agenda.days, view))
+    :show(number) =>
+      session.look((saved, view) => listings.show(saved.ledger, saved.ledger.find(number), view))
   }
 }
 

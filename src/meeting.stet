@@ -41,6 +41,8 @@ pub fn Meeting.bumps(self) -> Size {
   @moves.count(move => move.is_bump())
 }
 
+pub fn Meeting.first_due(self) -> Moment { (@moves.first()?.from else @invite.span).start }
+
 // Whether the meeting still has to take place.
 pub fn Meeting.is_open(self) -> Bool { @status is :on_track | :owed }
 

@@ -1,0 +1,103 @@
+// The commands that show what's remembered: owed, people, agenda and show.
+import unicode
+import ./invite { Guest }
+import ./ledger { Ledger }
+import ./meeting { Meeting }
+import ./wording { Viewpoint, bump_count, heading }
+
+fn standing(ledger: Ledger, meeting: Meeting, view: Viewpoint) -> Text {
+  when = view.span(meeting.invite.span)
+  match meeting.status {
+    :on_track => "booked for {when}"
+    :owed if not meeting.is_booked => "needs a new time"
+    :owed if ledger.needs_time(meeting) => "not known to have been held on {when}"
+    :owed => "booked again for {when}"
+    :held => "held"
+    :dropped => "dropped"
+    :lapsed => "no longer tracked"
+  }
+}
+
+pub fn owed(ledger: Ledger, view: Viewpoint) -> List<Text> {
+  var lines = List<Text>()
+  for index in ledger.owed() {
+    meeting = ledger.meetings[index]
+    first_due = view.time(meeting.first_due())
+    lines.push(heading(index, meeting))
+    lines.push(
+      "  First due {first_due}, {bump_count(meeting.bumps())}, {standing(ledger, meeting, view)}."
+    )
+  }
+
+  if lines.is_empty() { ["Nobody is owed a meeting."] } else { lines }
+}
+
+data Tally { guest: Guest, bumps: Int = 0, own_moves: Int = 0, owed: List<Size> = [] }
+
+// A move counts for those who were invited when it happened.
+pub fn people(ledger: Ledger) -> List<Text> {
+  var tallies = Map<Text, Tally>()
+  for index, meeting in ledger.meetings {
+    for move in meeting.moves {
+      if not (move.is_bump() or move.is_by_guest) { continue }
+      for guest in move.guests {
+        edit tally = tallies.get_or_insert(guest.address, Tally { guest })
+        if move.is_bump() { tally.bumps += 1 } else { tally.own_moves += 1 }
+      }
+    }
+
+    if meeting.status != :owed { continue }
+    for guest in meeting.invite.guests {
+      tallies.get_or_insert(guest.address, Tally { guest }).owed.push(index)
+    }
+  }
+
+  if tallies.is_empty() { return ["Nobody has been put off."] }
+  var rows: List<List<Text>> = [["Guest", "Address", "Bumps", "Own moves", "Owed"]]
+  for tally in tallies.values()
+      .sorted_by(one => (-one.bumps, -one.owed.size, one.guest.address[..])) {
+    numbers = tally.owed.map(index => "#{index + 1}").join(" ")
+    rows.push([
+      tally.guest.name,
+      tally.guest.address,
+      "{tally.bumps}",
+      "{tally.own_moves}",
+      numbers,
+    ])
+  }
+
+  table_lines(rows, [:left, :left, :right, :right])
+}
+
+pub fn table_lines(rows: [List<Text>], alignments: [unicode.Align] = []) -> List<Text> {
+  unicode.format_table(rows, alignments).lines().map(line => Text(line))
+}
+
+// The meetings that aren't over, and start within this many days.
+pub fn agenda(ledger: Ledger, days: Int, view: Viewpoint) -> List<Text> {
+  var coming = List<Size>()
+  for index, meeting in ledger.meetings {
+    booking = meeting.invite.span
+    is_near = booking.end > view.now and booking.start < view.now + 24h * days
+    if meeting.is_booked and is_near { coming.push(index) }
+  }
+
+  if coming.is_empty() {
+    return ["No meetings in the next {days.with_noun("day", "days")}."]
+  }
+
+  coming.sort_by(index => ledger.meetings[index].invite.span.start)
+  table_lines(coming.map(index => {
+    meeting = ledger.meetings[index]
+    note = if meeting.bumps() > 0 { bump_count(meeting.bumps()) } else { "" }
+    [view.span(meeting.invite.span), heading(index, meeting), note]
+  }))
+}
+
+pub fn show(ledger: Ledger, index: Size, view: Viewpoint) -> List<Text> {
+  meeting = ledger.meetings[index]
+  var lines: List<Text> = [heading(index, meeting)]
+  for position, move in meeting.moves { lines.push("  {position + 1}. {view.move(move)}") }
+  if meeting.expects_guest_move { lines.push("  Its next move will be the guest's request.") }
+  lines + ["  Now {standing(ledger, meeting, view)}, {bump_count(meeting.bumps())}."]
+}
