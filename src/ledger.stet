@@ -17,6 +17,10 @@ pub type Ledger {
   pub readonly meetings: List<Meeting> = [],
 }
   claim every method { @meetings.size >= old @meetings.size }
+  // Only these methods can end a debt.
+  claim every method except [sync, mark_held, drop, link] {
+    every index, was in old @meetings { was.status != :owed or @meetings[index].status == :owed }
+  }
 
 pub Ledger is Bytes
 
@@ -47,7 +51,7 @@ pub fn Ledger.owed(self) -> List<Size> {
 }
 
 // Whether the latest export was made after the meeting's time.
-fn Ledger.has_passed(self, meeting: Meeting) -> Bool {
+pub fn Ledger.has_passed(self, meeting: Meeting) -> Bool {
   @exported is some(exported) and meeting.invite.span.end <= exported
 }
 
@@ -149,4 +153,35 @@ pub fn Ledger.sync(edit self, export: Export, exported: Moment, starts: Moment? 
 
   @fixed = export.fixed.filter(event => event.span.end > exported)
   @exported = exported
+}
+
+pub fn Ledger.mark_held(edit self, index: Size) { @meetings[index].mark_held() }
+
+pub fn Ledger.drop(edit self, index: Size) { @meetings[index].drop() }
+
+pub fn Ledger.reopen(edit self, index: Size) { @meetings[index].reopen() }
+
+pub fn Ledger.mark_missed(edit self, index: Size) { @meetings[index].mark_missed() }
+
+pub fn Ledger.expect_guest_move(edit self, index: Size, is_expected: Bool) {
+  @meetings[index].expect_guest_move(is_expected)
+}
+
+pub fn Ledger.attribute_move(edit self, index: Size, move: Size, is_by_guest: Bool) {
+  @meetings[index].attribute_move(move, is_by_guest)
+}
+
+// Makes `replacement` the new booking of the meeting at `index`, which keeps its history.
+pub fn Ledger.link(edit self, index: Size, replacement: Size) {
+  require index != replacement, @meetings[replacement].can_stand_in()
+
+  // The debt only ends if the replacement has been held.
+  claim (old @meetings)[index].status != :owed
+    or @meetings[index].status == :owed
+    or (old @meetings)[replacement].status == :held
+
+  booking = @meetings[replacement]
+  @meetings[index].see(booking.invite)
+  if booking.status == :held { @meetings[index].mark_held() }
+  @meetings[replacement].give_way()
 }

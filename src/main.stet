@@ -5,6 +5,7 @@ import printf
 import system
 import time { Date }
 import zone { LocalTime }
+import ./corrections { Correction, GuestAsked }
 import ./ledger { Ledger }
 import ./listings
 import ./preferences { Setup }
@@ -22,12 +23,18 @@ data Options {
 }
 
 type Command =
-  | setup(Setup)                  // start a ledger, or show or change its settings
-  | sync(export: cli.File, Sync)  // compare a calendar export (.ics) with the last one
-  | owed                          // list the meetings that are still owed
-  | people                        // list who has been put off, and how often
-  | agenda(Agenda)                // list the coming meetings, with their numbers
-  | show(number: Int)             // tell one meeting's history
+  | setup(Setup)                          // start a ledger, or show or change its settings
+  | sync(export: cli.File, Sync)          // compare a calendar export (.ics) with the last one
+  | owed                                  // list the meetings that are still owed
+  | people                                // list who has been put off, and how often
+  | agenda(Agenda)                        // list the coming meetings, with their numbers
+  | show(number: Int)                     // tell one meeting's history
+  | guest_asked(number: Int, GuestAsked)  // the guest asked for the move, so it's no bump
+  | held(number: Int)                     // the meeting has taken place
+  | missed(number: Int)                   // it stayed on the calendar, but didn't take place
+  | drop(number: Int)                     // it's no longer needed
+  | reopen(number: Int)                   // it's owed after all; undoes held and drop
+  | link(owed: Int, replacement: Int)     // an owed meeting was booked again as this other one
 
 data Sync {
   starts: Date?,  // the export leaves out the days before this one
@@ -115,6 +122,14 @@ fn request(file: [u8], made: Moment, options: Sync, view: Viewpoint) -> syncing.
   syncing.Request { file, exported: min(made, view.now), starts, is_forced: options.force }
 }
 
+fn Session.correct(self, number: Int, correction: Correction) -> List<Text> {
+  @change((edit saved, view) => {
+    index = saved.ledger.find(number)
+    corrections.apply(edit saved.ledger, index, correction)
+    listings.show(saved.ledger, index, view)
+  })
+}
+
 fn run(options: Options) -> List<Text> {
   session = Session {
     path: options.ledger?.path() else "bumped.ledger",
@@ -131,6 +146,12 @@ fn run(options: Options) -> List<Text> {
       session.look((saved, view) => listings.agenda(saved.ledger, agenda.days, view))
     :show(number) =>
       session.look((saved, view) => listings.show(saved.ledger, saved.ledger.find(number), view))
+    :guest_asked(number, asked) => session.correct(number, :guest_asked(asked))
+    :held(number) => session.correct(number, :held)
+    :missed(number) => session.correct(number, :missed)
+    :drop(number) => session.correct(number, :drop)
+    :reopen(number) => session.correct(number, :reopen)
+    :link(number, replacement) => session.correct(number, :link(replacement))
   }
 }
 

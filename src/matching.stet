@@ -165,6 +165,7 @@ pub fn match_meetings(meetings: [Meeting], export: Export, coverage: Coverage) -
   // Identifiers can repeat, so the surest pairs are made first.
   matcher.pair_by_key((meeting, invite) => meeting.is_booked and meeting.invite.span == invite.span)
   matcher.pair_by_key((meeting, _) => meeting.is_booked)
+  matcher.pair_by_key((meeting, _) => meeting.status == :owed)
   matcher.pair_by_key((_, _) => true)
   matcher.pair_by_likeness(matcher.vanished(), :same_time)
 

@@ -137,6 +137,30 @@ pub fn Meeting.mark_held(edit self) { @status = :held }
 
 pub fn Meeting.drop(edit self) { @status = :dropped }
 
+pub fn Meeting.reopen(edit self) { @status = :owed }
+
+// Notes that the meeting stayed on the calendar but didn't take place. That counts as our doing,
+// as declining it would.
+pub fn Meeting.mark_missed(edit self) {
+  claim @status == :owed and not @is_booked
+
+  @status = :owed
+  @remove(true)
+}
+
+// Whether this could really be another meeting, recreated too differently to be recognized.
+pub fn Meeting.can_stand_in(self) -> Bool {
+  @is_booked and @moves.is_empty() and @status is :on_track | :held
+}
+
+// Stops tracking this meeting, since another has taken over its invite.
+pub fn Meeting.give_way(edit self) {
+  require @can_stand_in()
+
+  @is_booked = false
+  @status = :lapsed
+}
+
 // Says whether the guest will have asked for the next move that's noticed.
 pub fn Meeting.expect_guest_move(edit self, is_expected: Bool) { @expects_guest_move = is_expected }
 

@@ -1,0 +1,75 @@
+// The commands with which the assistant says what an export can't show.
+import cli
+import ./ledger { Ledger }
+import ./refusal { Refusal }
+
+pub data GuestAsked {
+  move: Int?,  // which move, as `show` numbers them (default: the latest)
+  next: Bool,  // the move hasn't been synced yet
+  undo: Bool,  // it wasn't the guest's request after all
+} where not (next and move is not none), "--next and --move can't be used together"
+
+pub GuestAsked is cli.Cli
+
+pub type Correction =
+  | guest_asked(GuestAsked)
+  | held
+  | missed
+  | drop
+  | reopen
+  | link(replacement: Int)
+
+fn refuse(index: Size, reason: Str) -> Refusal { Refusal { message: "#{index + 1} {reason}" } }
+
+pub fn apply(edit ledger: Ledger, index: Size, correction: Correction) {
+  require index < ledger.meetings.size
+
+  // A correction ends no debt but the one that it names, and only if that's what it's for.
+  claim ledger.meetings.size == old ledger.meetings.size
+  claim every other, was in old ledger.meetings {
+    was.status != :owed
+      or ledger.meetings[other].status == :owed
+      or (other == index and correction is :held | :drop | :link(_))
+  }
+
+  meeting = ledger.meetings[index]
+  match correction {
+    :guest_asked(request) => note_guest_request(edit ledger, index, request)
+    :held | :drop => {
+      if not meeting.is_open() { fail refuse(index, "is already settled") }
+      if correction is :held { ledger.mark_held(index) } else { ledger.drop(index) }
+    }
+    :missed => {
+      if not (meeting.is_booked and ledger.has_passed(meeting)) {
+        fail refuse(index, "has no time that had passed by the latest export")
+      }
+
+      ledger.mark_missed(index)
+    }
+    :reopen => {
+      if meeting.is_open() { fail refuse(index, "hasn't been settled") }
+      ledger.reopen(index)
+    }
+    :link(number) => {
+      replacement = ledger.find(number)
+      if not ledger.needs_time(meeting) { fail refuse(index, "isn't waiting for a new time") }
+      if not ledger.meetings[replacement].can_stand_in() {
+        fail refuse(replacement, "isn't a booked meeting with no history of its own")
+      }
+
+      ledger.link(index, replacement)
+    }
+  }
+}
+
+fn note_guest_request(edit ledger: Ledger, index: Size, request: GuestAsked) {
+  if request.next { return ledger.expect_guest_move(index, not request.undo) }
+  moves = ledger.meetings[index].moves.size
+  if moves == 0 {
+    fail refuse(index, "hasn't been moved. For a move that's still to be synced, add --next")
+  }
+
+  number = request.move else moves
+  if not (1 <= number <= moves) { fail refuse(index, "has no move {number}") }
+  ledger.attribute_move(index, number - 1, not request.undo)
+}
