@@ -1,5 +1,6 @@
-// The commands that show what's remembered: owed, people, agenda and show.
+// The commands that show what's remembered: owed, people, agenda, show and hours.
 import unicode
+import ./hours { Hours, Record }
 import ./invite { Guest }
 import ./ledger { Ledger }
 import ./meeting { Meeting }
@@ -100,4 +101,35 @@ pub fn show(ledger: Ledger, index: Size, view: Viewpoint) -> List<Text> {
   for position, move in meeting.moves { lines.push("  {position + 1}. {view.move(move)}") }
   if meeting.expects_guest_move { lines.push("  Its next move will be the guest's request.") }
   lines + ["  Now {standing(ledger, meeting, view)}, {bump_count(meeting.bumps())}."]
+}
+
+const weekday_names: [Str; 7] = ["Mon", "Tue", "Wed", "Thu", "Fri", "Sat", "Sun"]
+
+// A grid of the days and the hours that have had any meetings.
+pub fn week(learned: Hours) -> List<Text> {
+  var days = List<Int>(), times = List<Int>()
+  for hour in 0..24 {
+    for weekday in 1..=7 {
+      if learned.record(weekday, hour).total() == 0 { continue }
+      _ = days.push_unique(weekday)
+      _ = times.push_unique(hour)
+    }
+  }
+
+  if days.is_empty() { return ["No meeting has been held or bumped yet."] }
+  days.sort()
+  var rows: List<List<Text>> = [[""] + days.map(weekday => Text(weekday_names[weekday - 1]))]
+  for hour in times {
+    cells = days.map(weekday => risk_cell(learned, learned.record(weekday, hour)))
+    rows.push(["{hour.zero_pad(2)}:00"] + cells)
+  }
+
+  table_lines(rows, List.filled(days.size + 1, :right)) + [
+    "The estimated chance of a bump, with (bumped/all) so far. Other hours: {learned.estimate(Record {})}%.",
+  ]
+}
+
+fn risk_cell(learned: Hours, record: Record) -> Text {
+  if record.total() == 0 { return "-" }
+  "{learned.estimate(record)}% ({record.bumped}/{record.total()})"
 }

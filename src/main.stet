@@ -6,6 +6,7 @@ import system
 import time { Date }
 import zone { LocalTime }
 import ./corrections { Correction, GuestAsked }
+import ./hours
 import ./ledger { Ledger }
 import ./listings
 import ./preferences { Setup }
@@ -29,6 +30,7 @@ type Command =
   | people                                // list who has been put off, and how often
   | agenda(Agenda)                        // list the coming meetings, with their numbers
   | show(number: Int)                     // tell one meeting's history
+  | hours                                 // show which hours of the week get overrun
   | guest_asked(number: Int, GuestAsked)  // the guest asked for the move, so it's no bump
   | held(number: Int)                     // the meeting has taken place
   | missed(number: Int)                   // it stayed on the calendar, but didn't take place
@@ -146,6 +148,7 @@ fn run(options: Options) -> List<Text> {
       session.look((saved, view) => listings.agenda(saved.ledger, agenda.days, view))
     :show(number) =>
       session.look((saved, view) => listings.show(saved.ledger, saved.ledger.find(number), view))
+    :hours => session.look((saved, view) => listings.week(hours.learn(saved.ledger, view.zone)))
     :guest_asked(number, asked) => session.correct(number, :guest_asked(asked))
     :held(number) => session.correct(number, :held)
     :missed(number) => session.correct(number, :missed)

@@ -155,6 +155,12 @@ test "the listings" with scenarios {
     expect output("--now 2027-02-02 agenda")
       == "Thu 4 Feb 10:00-11:00  #1 Budget, with Dana  bumped 2 times"
     expect output("--now 2027-02-02 agenda --days 1") == "No meetings in the next 1 day."
+    expect output("hours") == """
+                   Tue        Wed
+      10:00  47% (1/1)  47% (1/1)
+      11:00  47% (1/1)          -
+      The estimated chance of a bump, with (bumped/all) so far. Other hours: 30%.
+      """
     expect refusal("show 3") == "bumped: there's no meeting #3"
   })
 }
@@ -163,6 +169,7 @@ test "the listings of a new ledger" with scenarios {
   with_tool(() => {
     expect output("owed") == "Nobody is owed a meeting."
     expect output("people") == "Nobody has been put off."
+    expect output("hours") == "No meeting has been held or bumped yet."
   })
 }
 
