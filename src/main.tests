@@ -53,7 +53,11 @@ test "setup changes just what it's given" with scenarios {
       Executive:  ceo@example.com
       Assistants: ea@example.com
       Time zone:  UTC
+      Hours:      09:00-17:00 on mon, tue, wed, thu, fri
       """
+    expect output("setup --day-starts 08:30 --workday sun --workday mon")
+      .contains("08:30-17:00 on mon, sun")
+    expect refusal("setup --day-ends 08:30").contains("has to start before it ends")
     expect refusal("setup --zone Mars").contains("Mars isn't a time zone")
     expect refusal("--ledger other setup").contains("needs --executive")
     expect run_command("setup --executive ceo").exit_code == 2

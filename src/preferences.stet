@@ -1,11 +1,13 @@
 // What the assistant tells us about the office, and the options of the command that sets it.
 import cli
+import time { TimeOfDay }
 import tzdata
 import zone { Zone }
 import ./export { Office, normal_address }
 import ./refusal { Refusal }
+import ./working_week { Weekday, WorkingWeek }
 
-pub data Preferences { office: Office, zone_name: Text }
+pub data Preferences { office: Office, zone_name: Text, week: WorkingWeek = WorkingWeek {} }
 
 pub fn Preferences.zone(self) -> Zone {
   tzdata.load(@zone_name) else fail Refusal {
@@ -19,10 +21,18 @@ pub data Setup {
   executive: List<Address>,  // whose calendar it is; repeat for each of their addresses
   assistant: List<Address>,  // someone who books for them, and so isn't a guest; may be repeated
   zone: Text?,               // the office's time zone; at first, this machine's
+  day_starts: TimeOfDay?,    // the start of working hours; at first, 09:00
+  day_ends: TimeOfDay?,      // the end of working hours; at first, 17:00
+  workday: List<Weekday>,    // a working day; repeat for each; at first, mon to fri
 }
 
 pub Setup is cli.Cli {
-  executive as "--executive EMAIL", assistant as "--assistant EMAIL", zone as "--zone NAME"
+  executive as "--executive EMAIL",
+  assistant as "--assistant EMAIL",
+  zone as "--zone NAME",
+  day_starts as "--day-starts HH:MM",
+  day_ends as "--day-ends HH:MM",
+  workday as "--workday"
 }
 
 // The preferences before the first setup is applied to them.
@@ -50,6 +60,16 @@ pub fn Preferences.apply(edit self, setup: Setup) {
 
   if setup.zone is some(name) { @zone_name = name }
   _ = @zone()
+
+  if setup.day_starts is some(starts) { @week.starts = starts }
+  if setup.day_ends is some(ends) { @week.ends = ends }
+  if not setup.workday.is_empty() {
+    @week.days = Weekday.all.filter(day => setup.workday.has(day))
+  }
+
+  if @week.starts >= @week.ends {
+    fail Refusal { message: "the working day has to start before it ends" }
+  }
 }
 
 pub fn Preferences.describe(self) -> List<Text> {
@@ -58,5 +78,6 @@ pub fn Preferences.describe(self) -> List<Text> {
     "Executive:  {@office.executive.join(", ")}",
     "Assistants: {assistants}",
     "Time zone:  {@zone_name}",
+    "Hours:      {@week.describe()}",
   ]
 }
