@@ -1,0 +1,171 @@
+// Finds new times for meetings.
+import zone { Zone }
+import ./hours { Hours }
+import ./ledger { Ledger }
+import ./span { Span }
+
+// `meeting` is a position in the ledger.
+pub data Offer { meeting: Size, slot: Span }
+
+// Where to look: the working hours, in order, and what's known about how well they hold.
+pub data Search { open: List<Span>, hours: Hours, zone: Zone }
+
+pub spec fn is_clear(slot: Span, busy: [Span]) -> Bool {
+  every taken in busy { slot.end <= taken.start or taken.end <= slot.start }
+}
+
+pub spec fn is_within(slot: Span, spans: [Span]) -> Bool {
+  any outer in spans { outer.start <= slot.start and slot.end <= outer.end }
+}
+
+pub spec fn is_free(slot: Span, ledger: Ledger) -> Bool {
+  (every event in ledger.fixed { not slot.overlaps(event.span) })
+    and every meeting in ledger.meetings {
+      not (meeting.is_booked and slot.overlaps(meeting.invite.span))
+    }
+}
+
+pub spec fn are_apart(offers: [Offer]) -> Bool {
+  every later in 0..offers.size {
+    every earlier in 0..later { not offers[earlier].slot.overlaps(offers[later].slot) }
+  }
+}
+
+// What's left of the gaps once `taken` is cut out of them.
+fn without(gaps: [Span], taken: Span) -> List<Span> {
+  claim every gap in result { not gap.overlaps(taken) and is_within(gap, gaps) }
+
+  var left = List<Span>()
+  for gap in gaps {
+    if gap.start < taken.start {
+      left.push(Span { start: gap.start, end: min(gap.end, taken.start) })
+    }
+
+    if taken.end < gap.end {
+      left.push(Span { start: max(gap.start, taken.end), end: gap.end })
+    }
+  }
+
+  left
+}
+
+fn without_all(spans: [Span], busy: [Span]) -> List<Span> {
+  claim every gap in result { is_clear(gap, busy) and is_within(gap, spans) }
+
+  var gaps = copy spans
+  for done, taken in busy {
+    invariant every gap in gaps { is_clear(gap, busy[..done]) and is_within(gap, spans) }
+
+    if gaps.any(gap => gap.overlaps(taken)) { gaps = without(gaps, taken) }
+  }
+
+  gaps
+}
+
+fn free_gaps(ledger: Ledger, open: [Span], reserved: [Span]) -> List<Span> {
+  claim every gap in result {
+    is_free(gap, ledger) and is_clear(gap, reserved) and is_within(gap, open)
+  }
+
+  fixed = ledger.fixed.map(event => event.span)
+  booked = ledger.meetings.filter_map(meeting => if meeting.is_booked {
+    meeting.invite.span
+  } else {
+    none
+  })
+
+  without_all(without_all(without_all(open, reserved), fixed), booked)
+}
+
+const step = 15m
+
+// The slots of this length in a gap. They start on the quarter hour, unless none that does fits.
+fn slots_in(gap: Span, length: Duration) -> List<Span> {
+  claim every slot in result { gap.contains(slot) and slot.length() == length }
+
+  var slots = List<Span>(), start = gap.start.round_up(step)
+  if gap.end - start < length { start = gap.start }
+  while start < gap.end and gap.end - start >= length {
+    slots.push(Span { start, end: start + length })
+    start += step
+  }
+
+  slots
+}
+
+// Each day of waiting costs as much as one more percent of risk. A tie goes to the earlier slot.
+fn Search.sturdiest(self, gaps: [Span], length: Duration) -> Span? {
+  claim if result is some(slot) { is_within(slot, gaps) and slot.length() == length }
+
+  first_day = @zone.start_of_day(@zone.to_local((try gaps.first()).start).date)
+  var best: Span? = none, lowest_cost = Int.max_value()
+  for gap in gaps {
+    days = (gap.start - first_day) / 24h
+    if days >= lowest_cost { break }
+    for slot in slots_in(gap, length) {
+      cost = days + @hours.risk(slot)
+      if cost < lowest_cost {
+        best = slot
+        lowest_cost = cost
+      }
+    }
+  }
+
+  best
+}
+
+// A meeting isn't offered a time that it has already lost, or two choices on the same day.
+fn Search.unsuitable(self, ledger: Ledger, meeting: Size, offers: [Offer]) -> List<Span> {
+  var spans = ledger.meetings[meeting].moves.map(move => move.from)
+  for offer in offers {
+    if offer.meeting != meeting { continue }
+    midnight = @zone.start_of_day(@zone.to_local(offer.slot.start).date)
+    spans.push(Span { start: midnight, end: midnight + 24h })
+  }
+
+  spans
+}
+
+// Offers each of these meetings up to `choices` slots, which can all be booked together. Earlier
+// meetings pick first, and every meeting gets a first choice before any gets a second.
+pub fn Search.offers(
+  self,
+  ledger: Ledger,
+  meetings: [Size],
+  choices: Int,
+  reserved: [Span] = [],
+) -> List<Offer> {
+  claim are_apart(result)
+  claim every offer in result {
+    is_free(offer.slot, ledger) and is_clear(offer.slot, reserved) and is_within(offer.slot, @open)
+  }
+
+  claim every offer in result {
+    meetings.has(offer.meeting)
+      and offer.slot.length() == ledger.meetings[offer.meeting].invite.span.length()
+  }
+
+  free = free_gaps(ledger, @open, reserved)
+  var gaps = copy free, offers = List<Offer>()
+  for _ in 0..choices {
+    invariant is_shared_out(free, gaps, offers)
+
+    for meeting in meetings {
+      invariant is_shared_out(free, gaps, offers)
+
+      suitable = without_all(gaps, @unsuitable(ledger, meeting, offers))
+      slot = @sturdiest(suitable, ledger.meetings[meeting].invite.span.length()) else continue
+      offers.push(Offer { meeting, slot })
+      gaps = without(gaps, slot)
+    }
+  }
+
+  offers
+}
+
+// The offers and the gaps that are left all come from the free time, and no offer overlaps any.
+spec fn is_shared_out(free: [Span], gaps: [Span], offers: [Offer]) -> Bool {
+  are_apart(offers)
+    and (every gap in gaps { is_within(gap, free) })
+    and (every offer in offers { is_within(offer.slot, free) and is_clear(offer.slot, gaps) })
+}

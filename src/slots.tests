@@ -1,0 +1,66 @@
+import ./export { Export, FixedEvent }
+import ./invite { Invite }
+import ./samples { at, invite_at, span_at }
+
+// Meetings of these lengths were all deleted from 10:00 on Tuesday the 2nd.
+fn with_deleted(lengths: [Duration], busy: [Span]) -> Ledger {
+  var ledger = Ledger()
+  invites = List.filled_by(lengths.size, index => Invite {
+    ..invite_at("02 10:00", "{index}"),
+    span: span_at("02 10:00", lengths[index]),
+  })
+
+  ledger.sync(Export { invites }, at("01 08:00"))
+  ledger.sync(
+    Export { fixed: busy.map(one => FixedEvent { title: "Busy", span: one }) },
+    at("01 09:00"),
+  )
+  ledger
+}
+
+fn offered(ledger: Ledger, open: [Span], choices: Int = 1) -> List<(Size, Moment)> {
+  search = Search { open, hours: hours.learn(ledger, Zone.new_utc()), zone: Zone.new_utc() }
+  search.offers(ledger, ledger.owed(), choices).map(offer => (offer.meeting, offer.slot.start))
+}
+
+test "an hour that gets overrun is passed over, unless the wait would be too long" {
+  ledger = with_deleted([1h], [])
+  expect offered(ledger, [span_at("09 09:30", 3h)]) == [(0, at("09 11:00"))]
+  expect offered(ledger, [span_at("09 10:00"), span_at("24 10:00")]) == [(0, at("24 10:00"))]
+  far = Span { start: at("24 10:00") + 21 * 24h, end: at("24 11:00") + 21 * 24h }
+  expect offered(ledger, [span_at("09 10:00"), far]) == [(0, at("09 10:00"))]
+}
+
+test "the time that a meeting lost isn't offered again" {
+  expect offered(with_deleted([1h], []), [span_at("02 10:00")]) == []
+}
+
+test "everyone gets a first choice before anyone gets a second, which is on another day" {
+  open = [span_at("03 09:00", 8h), span_at("04 09:00")]
+  expect offered(with_deleted([1h, 1h], []), open, choices: 2)
+    == [(0, at("03 09:00")), (1, at("03 10:00")), (0, at("04 09:00"))]
+}
+
+type Minute = Int where 0 <= it < 240
+type Minutes = Int where 1 <= it <= 120
+
+test "a slot is found whenever there's room, even off the quarter hour" (
+  events: List<(Minute, Minutes)>,
+  length: Minutes,
+) {
+  morning = at("03 09:00")
+  busy = events.map(((start, lasts)) => Span {
+    start: morning + 1m * start,
+    end: morning + 1m * (start + lasts),
+  })
+
+  var has_room = false
+  for minute in 0..=240 - length {
+    if events.all(((start, lasts)) => start + lasts <= minute or minute + length <= start) {
+      has_room = true
+    }
+  }
+
+  expect offered(with_deleted([1m * length], busy), [span_at("03 09:00", 4h)]).size
+    == if has_room { 1 } else { 0 }
+}
