@@ -9,6 +9,7 @@ import ./corrections { Correction, GuestAsked }
 import ./hours
 import ./ledger { Ledger }
 import ./listings
+import ./planning { Days, Suggest }
 import ./preferences { Setup }
 import ./refusal { Refusal }
 import ./storage { Saved }
@@ -31,6 +32,7 @@ type Command =
   | agenda(Agenda)                        // list the coming meetings, with their numbers
   | show(number: Int)                     // tell one meeting's history
   | hours                                 // show which hours of the week get overrun
+  | suggest(Suggest)                      // find new times for the meetings that need one
   | guest_asked(number: Int, GuestAsked)  // the guest asked for the move, so it's no bump
   | held(number: Int)                     // the meeting has taken place
   | missed(number: Int)                   // it stayed on the calendar, but didn't take place
@@ -43,8 +45,6 @@ data Sync {
   dry_run: Bool,  // show the changes, but don't save them
   force: Bool,    // accept an export in which most meetings are missing
 }
-
-type Days = Int where 1 <= it <= 366
 
 data Agenda {
   days: Days = 7,  // how far to look ahead
@@ -149,6 +149,7 @@ fn run(options: Options) -> List<Text> {
     :show(number) =>
       session.look((saved, view) => listings.show(saved.ledger, saved.ledger.find(number), view))
     :hours => session.look((saved, view) => listings.week(hours.learn(saved.ledger, view.zone)))
+    :suggest(suggest) => session.look((saved, view) => planning.suggest(saved, suggest, view))
     :guest_asked(number, asked) => session.correct(number, :guest_asked(asked))
     :held(number) => session.correct(number, :held)
     :missed(number) => session.correct(number, :missed)

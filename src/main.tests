@@ -1,6 +1,7 @@
 // These tests run the real main on a simulated machine, whose clock shows 1 March 2027.
 import server/scenarios {
-  CommandResult, check_all_or_nothing, check_concurrent, read_file_bytes, run_command, write_file,
+  CommandResult, check_all_or_nothing, check_concurrent, move_clock, read_file_bytes, run_command,
+  write_file,
 }
 import ./samples { export_of }
 
@@ -173,6 +174,7 @@ test "the listings of a new ledger" with scenarios {
   with_tool(() => {
     expect output("owed") == "Nobody is owed a meeting."
     expect output("people") == "Nobody has been put off."
+    expect output("suggest") == "No meeting needs a new time."
     expect output("hours") == "No meeting has been held or bumped yet."
   })
 }
@@ -224,6 +226,33 @@ test "a meeting that was recreated beyond recognition can be linked" with scenar
     expect refusal("link 2 {each(1, 2)}").contains("isn't a booked meeting with no history")
     expect output("link 2 3").ends_with("Now booked again for Fri 5 Feb 09:00-10:00, bumped once.")
     expect sync("05 12:00", events).ends_with("0 new meetings, 0 owed.")
+  })
+}
+
+test "suggest works around fixed events, meetings and fragile hours" with scenarios {
+  with_debts(() => {
+    _ = sync("01 11:00", [
+      block("Flight", "02 08:00", "PT2H"),
+      meeting("c", "Legal", "Fay", "02 12:30"),
+    ])
+    expect output("--now '2027-02-01 11:00' suggest") == """
+      #1 Budget, with Dana, bumped 3 times
+        Offer Tue 2 Feb 13:30-14:30 (35% risk of a bump)
+        Offer Wed 3 Feb 09:00-10:00 (35% risk of a bump)
+      #2 Hiring, with Eli, bumped once
+        Offer Tue 2 Feb 14:30-15:30 (35% risk of a bump)
+        Offer Wed 3 Feb 11:00-12:00 (35% risk of a bump)
+      This goes by the export of Mon 1 Feb 11:00.
+      """
+    expect output("--now 2027-02-05 suggest --days 2").count("No free slot was found") == 2
+  })
+}
+
+test "suggest never looks at times that the latest export doesn't cover" with scenarios {
+  with_debts(() => {
+    expect output("--now 2027-01-04 suggest --choices 1").contains("Offer Tue 2 Feb 09:00")
+    move_clock(400 * 24h)
+    expect refusal("suggest").contains("over a year old")
   })
 }
 
