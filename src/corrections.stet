@@ -18,6 +18,7 @@ pub type Correction =
   | drop
   | reopen
   | link(replacement: Int)
+  | limit(Size?)
 
 fn refuse(index: Size, reason: Str) -> Refusal { Refusal { message: "#{index + 1} {reason}" } }
 
@@ -50,6 +51,7 @@ pub fn apply(edit ledger: Ledger, index: Size, correction: Correction) {
       if meeting.is_open() { fail refuse(index, "hasn't been settled") }
       ledger.reopen(index)
     }
+    :limit(limit) => ledger.set_limit(index, limit)
     :link(number) => {
       replacement = ledger.find(number)
       if not ledger.needs_time(meeting) { fail refuse(index, "isn't waiting for a new time") }

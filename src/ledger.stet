@@ -163,6 +163,8 @@ pub fn Ledger.reopen(edit self, index: Size) { @meetings[index].reopen() }
 
 pub fn Ledger.mark_missed(edit self, index: Size) { @meetings[index].mark_missed() }
 
+pub fn Ledger.set_limit(edit self, index: Size, limit: Size?) { @meetings[index].set_limit(limit) }
+
 pub fn Ledger.expect_guest_move(edit self, index: Size, is_expected: Bool) {
   @meetings[index].expect_guest_move(is_expected)
 }
@@ -182,6 +184,7 @@ pub fn Ledger.link(edit self, index: Size, replacement: Size) {
 
   booking = @meetings[replacement]
   @meetings[index].see(booking.invite)
+  if booking.own_limit is some(limit) { @meetings[index].set_limit(limit) }
   if booking.status == :held { @meetings[index].mark_held() }
   @meetings[replacement].give_way()
 }

@@ -4,7 +4,7 @@ import ./hours { Hours, Record }
 import ./invite { Guest }
 import ./ledger { Ledger }
 import ./meeting { Meeting }
-import ./wording { Viewpoint, bump_count, heading }
+import ./wording { Viewpoint, heading }
 
 fn standing(ledger: Ledger, meeting: Meeting, view: Viewpoint) -> Text {
   when = view.span(meeting.invite.span)
@@ -25,9 +25,7 @@ pub fn owed(ledger: Ledger, view: Viewpoint) -> List<Text> {
     meeting = ledger.meetings[index]
     first_due = view.time(meeting.first_due())
     lines.push(heading(index, meeting))
-    lines.push(
-      "  First due {first_due}, {bump_count(meeting.bumps())}, {standing(ledger, meeting, view)}."
-    )
+    lines.push("  First due {first_due}, {view.bumps(meeting)}, {standing(ledger, meeting, view)}.")
   }
 
   if lines.is_empty() { ["Nobody is owed a meeting."] } else { lines }
@@ -90,7 +88,12 @@ pub fn agenda(ledger: Ledger, days: Int, view: Viewpoint) -> List<Text> {
   coming.sort_by(index => ledger.meetings[index].invite.span.start)
   table_lines(coming.map(index => {
     meeting = ledger.meetings[index]
-    note = if meeting.bumps() > 0 { bump_count(meeting.bumps()) } else { "" }
+    note = if meeting.bumps() > 0 or meeting.own_limit is not none {
+      view.bumps(meeting)
+    } else {
+      ""
+    }
+
     [view.span(meeting.invite.span), heading(index, meeting), note]
   }))
 }
@@ -100,7 +103,7 @@ pub fn show(ledger: Ledger, index: Size, view: Viewpoint) -> List<Text> {
   var lines: List<Text> = [heading(index, meeting)]
   for position, move in meeting.moves { lines.push("  {position + 1}. {view.move(move)}") }
   if meeting.expects_guest_move { lines.push("  Its next move will be the guest's request.") }
-  lines + ["  Now {standing(ledger, meeting, view)}, {bump_count(meeting.bumps())}."]
+  lines + ["  Now {standing(ledger, meeting, view)}, {view.bumps(meeting)}."]
 }
 
 const weekday_names: [Str; 7] = ["Mon", "Tue", "Wed", "Thu", "Fri", "Sat", "Sun"]

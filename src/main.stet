@@ -25,20 +25,21 @@ data Options {
 }
 
 type Command =
-  | setup(Setup)                          // start a ledger, or show or change its settings
-  | sync(export: cli.File, Sync)          // compare a calendar export (.ics) with the last one
-  | owed                                  // list the meetings that are still owed
-  | people                                // list who has been put off, and how often
-  | agenda(Agenda)                        // list the coming meetings, with their numbers
-  | show(number: Int)                     // tell one meeting's history
-  | hours                                 // show which hours of the week get overrun
-  | suggest(Suggest)                      // find new times for the meetings that need one
+  | setup(Setup)  // start a ledger, or show or change its settings
+  | sync(export: cli.File, Sync)  // compare a calendar export (.ics) with the last one
+  | owed  // list the meetings that are still owed
+  | people  // list who has been put off, and how often
+  | agenda(Agenda)  // list the coming meetings, with their numbers
+  | show(number: Int)  // tell one meeting's history
+  | hours  // show which hours of the week get overrun
+  | suggest(Suggest)  // find new times for the meetings that need one
   | guest_asked(number: Int, GuestAsked)  // the guest asked for the move, so it's no bump
-  | held(number: Int)                     // the meeting has taken place
-  | missed(number: Int)                   // it stayed on the calendar, but didn't take place
-  | drop(number: Int)                     // it's no longer needed
-  | reopen(number: Int)                   // it's owed after all; undoes held and drop
-  | link(owed: Int, replacement: Int)     // an owed meeting was booked again as this other one
+  | held(number: Int)  // the meeting has taken place
+  | missed(number: Int)  // it stayed on the calendar, but didn't take place
+  | drop(number: Int)  // it's no longer needed
+  | reopen(number: Int)  // it's owed after all; undoes held and drop
+  | link(owed: Int, replacement: Int)  // an owed meeting was booked again as this other one
+  | limit(number: Int, bumps: Size?)  // give it a bump limit of its own, or remove that; 0 pins it
 
 data Sync {
   starts: Date?,  // the export leaves out the days before this one
@@ -66,7 +67,7 @@ fn Session.viewpoint(self, saved: Saved) -> Viewpoint {
 
   // A slip in the year would otherwise mark a year of meetings as held.
   if now > @clock { fail Refusal { message: "--now can't be in the future" } }
-  Viewpoint { zone: home, now }
+  Viewpoint { zone: home, now, bump_limit: saved.preferences.bump_limit }
 }
 
 fn Session.look(
@@ -156,6 +157,7 @@ fn run(options: Options) -> List<Text> {
     :drop(number) => session.correct(number, :drop)
     :reopen(number) => session.correct(number, :reopen)
     :link(number, replacement) => session.correct(number, :link(replacement))
+    :limit(number, bumps) => session.correct(number, :limit(bumps))
   }
 }
 

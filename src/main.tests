@@ -55,6 +55,7 @@ test "setup changes just what it's given" with scenarios {
       Assistants: ea@example.com
       Time zone:  UTC
       Hours:      09:00-17:00 on mon, tue, wed, thu, fri
+      Bump limit: 3
       """
     expect output("setup --day-starts 08:30 --workday sun --workday mon")
       .contains("08:30-17:00 on mon, sun")
@@ -211,10 +212,10 @@ test "a missed meeting is owed until its new time, though its old one stays" wit
   with_debts(() => {
     expect refusal("missed 1").contains("has no time that had passed")
     _ = sync("04 12:00", [budget("04 10:00")])
-    expect output("missed 1").ends_with("Now needs a new time, bumped 3 times.")
+    expect output("missed 1").ends_with("Now needs a new time, bumped 3 times (at its limit).")
     expect sync("04 13:00", [budget("04 10:00")]).ends_with("2 owed.")
     expect sync("04 14:00", [budget("04 10:00"), budget("08 10:00", "c")]).contains("Booked again")
-    expect output("show 1").ends_with("Mon 8 Feb 10:00-11:00, bumped 3 times.")
+    expect output("show 1").ends_with("Mon 8 Feb 10:00-11:00, bumped 3 times (at its limit).")
   })
 }
 
@@ -236,7 +237,7 @@ test "suggest works around fixed events, meetings and fragile hours" with scenar
       meeting("c", "Legal", "Fay", "02 12:30"),
     ])
     expect output("--now '2027-02-01 11:00' suggest") == """
-      #1 Budget, with Dana, bumped 3 times
+      #1 Budget, with Dana, bumped 3 times (at its limit)
         Offer Tue 2 Feb 13:30-14:30 (35% risk of a bump)
         Offer Wed 3 Feb 09:00-10:00 (35% risk of a bump)
       #2 Hiring, with Eli, bumped once
@@ -253,6 +254,15 @@ test "suggest never looks at times that the latest export doesn't cover" with sc
     expect output("--now 2027-01-04 suggest --choices 1").contains("Offer Tue 2 Feb 09:00")
     move_clock(400 * 24h)
     expect refusal("suggest").contains("over a year old")
+  })
+}
+
+test "a meeting's own limit takes the place of the office's" with scenarios {
+  with_debts(() => {
+    _ = output("setup --bump-limit 2")
+    expect output("show 1").ends_with("bumped 2 times (at its limit).")
+    expect output("limit 1 5").ends_with("bumped 2 times (limit 5).")
+    expect output("limit 1").ends_with("bumped 2 times (at its limit).")
   })
 }
 

@@ -25,6 +25,7 @@ pub type Meeting {
   pub readonly status: Status = :on_track,
   pub readonly moves: List<Move> = [],
   pub readonly expects_guest_move: Bool = false,
+  pub readonly own_limit: Size? = none,  // In place of the office's bump limit.
 }
   // Only these three methods can end a debt, and each of them says when it does.
   claim every method except [confirm, mark_held, drop] {
@@ -40,6 +41,12 @@ pub fn Meeting.bumps(self) -> Size {
 
   @moves.count(move => move.is_bump())
 }
+
+pub fn Meeting.is_at_limit(self, office_limit: Size) -> Bool {
+  @bumps() >= (@own_limit else office_limit)
+}
+
+pub fn Meeting.set_limit(edit self, limit: Size?) { @own_limit = limit }
 
 pub fn Meeting.first_due(self) -> Moment { (@moves.first()?.from else @invite.span).start }
 

@@ -6,7 +6,7 @@ import ./refusal { Refusal }
 import ./slots { Offer, Search }
 import ./span { Span }
 import ./storage { Saved }
-import ./wording { Viewpoint, bump_count, heading }
+import ./wording { Viewpoint, heading }
 
 // The calendar is only known as far as the horizon.
 pub type Days = Int where 1 <= it <= 366
@@ -62,7 +62,7 @@ pub fn suggest(saved: Saved, options: Suggest, view: Viewpoint) -> List<Text> {
   var lines = List<Text>()
   for index in waiting {
     meeting = ledger.meetings[index]
-    lines.push("{heading(index, meeting)}, {bump_count(meeting.bumps())}")
+    lines.push("{heading(index, meeting)}, {view.bumps(meeting)}")
     lines += offer_lines(index, offers, search, view)
   }
 

@@ -7,7 +7,12 @@ import ./export { Office, normal_address }
 import ./refusal { Refusal }
 import ./working_week { Weekday, WorkingWeek }
 
-pub data Preferences { office: Office, zone_name: Text, week: WorkingWeek = WorkingWeek {} }
+pub data Preferences {
+  office: Office,
+  zone_name: Text,
+  week: WorkingWeek = WorkingWeek {},
+  bump_limit: Size = 3,
+}
 
 pub fn Preferences.zone(self) -> Zone {
   tzdata.load(@zone_name) else fail Refusal {
@@ -24,6 +29,7 @@ pub data Setup {
   day_starts: TimeOfDay?,    // the start of working hours; at first, 09:00
   day_ends: TimeOfDay?,      // the end of working hours; at first, 17:00
   workday: List<Weekday>,    // a working day; repeat for each; at first, mon to fri
+  bump_limit: Size?,         // never propose moving a meeting with this many bumps; at first, 3
 }
 
 pub Setup is cli.Cli {
@@ -60,6 +66,7 @@ pub fn Preferences.apply(edit self, setup: Setup) {
 
   if setup.zone is some(name) { @zone_name = name }
   _ = @zone()
+  if setup.bump_limit is some(limit) { @bump_limit = limit }
 
   if setup.day_starts is some(starts) { @week.starts = starts }
   if setup.day_ends is some(ends) { @week.ends = ends }
@@ -79,5 +86,6 @@ pub fn Preferences.describe(self) -> List<Text> {
     "Assistants: {assistants}",
     "Time zone:  {@zone_name}",
     "Hours:      {@week.describe()}",
+    "Bump limit: {@bump_limit}",
   ]
 }

@@ -4,7 +4,7 @@ import ./ical { Unreadable }
 import ./meeting { Meeting }
 import ./refusal { Refusal }
 import ./storage { Saved }
-import ./wording { Viewpoint, bump_count, heading }
+import ./wording { Viewpoint, heading }
 
 pub data Request { file: [u8], exported: Moment, starts: Moment?, is_forced: Bool }
 
@@ -83,7 +83,9 @@ fn news(was: Meeting, now: Meeting, view: Viewpoint) -> List<Text> {
       lines.push("It was recreated under a new identifier.")
     }
 
-    if now.bumps() > 1 { lines.push("It has now been {bump_count(now.bumps())}.") }
+    if move.is_bump() and (now.bumps() > 1 or now.is_at_limit(view.bump_limit)) {
+      lines.push("It has now been {view.bumps(now)}.")
+    }
   } else if is_rebooked {
     lines.push("Booked again for {view.span(now.invite.span)}.")
   }

@@ -4,8 +4,8 @@ import ./invite { Guest }
 import ./meeting { Meeting, Move }
 import ./span { Span }
 
-// Where and when the user is.
-pub data Viewpoint { zone: Zone, now: Moment }
+// Where and when the user is, and their office's bump limit.
+pub data Viewpoint { zone: Zone, now: Moment, bump_limit: Size }
 
 // The year is only shown if it isn't this one.
 pub fn Viewpoint.time(self, moment: Moment) -> Text {
@@ -50,10 +50,13 @@ pub fn heading(index: Size, meeting: Meeting) -> Text {
   "#{index + 1} {meeting.invite.title}, with {guest_names(meeting.invite.guests)}"
 }
 
-pub fn bump_count(bumps: Int) -> Text {
-  match bumps {
+pub fn Viewpoint.bumps(self, meeting: Meeting) -> Text {
+  count = match meeting.bumps() {
     0 => "never bumped"
     1 => "bumped once"
-    else => "bumped {bumps} times"
+    else => "bumped {meeting.bumps()} times"
   }
+
+  if meeting.is_at_limit(@bump_limit) { return "{count} (at its limit)" }
+  if meeting.own_limit is some(limit) { "{count} (limit {limit})" } else { count }
 }
