@@ -1,0 +1,111 @@
+// Makes room for an emergency by moving the meetings that it would hurt least to move.
+import ./ledger { Ledger }
+import ./meeting { Meeting }
+import ./span { Span }
+
+// What a move is judged by. `bumps_by_guest` is by address, over all meetings.
+pub type Scales { now: Moment, bump_limit: Size, bumps_by_guest: Map<Text, Int> }
+
+pub fn Scales.new(ledger: Ledger, now: Moment, bump_limit: Size) -> Scales {
+  var bumps_by_guest = Map<Text, Int>()
+  for meeting in ledger.meetings {
+    for move in meeting.moves {
+      if move.is_bump() {
+        for guest in move.guests { bumps_by_guest.increment(guest.address) }
+      }
+    }
+  }
+
+  Scales { now, bump_limit, bumps_by_guest }
+}
+
+// The most bumps that any one of its guests has had, in any meetings.
+pub fn Scales.guest_bumps(self, meeting: Meeting) -> Int {
+  meeting.invite.guests.filter_map(guest => @bumps_by_guest.get(guest.address)).max() else 0
+}
+
+pub fn Scales.is_short_notice(self, meeting: Meeting) -> Bool {
+  meeting.invite.span.start < @now + 24h
+}
+
+// Putting off the same meeting again weighs most, then short notice, then a guest who has often
+// been put off, and then the number of guests.
+pub fn Scales.harm(self, meeting: Meeting) -> Int {
+  if meeting.invite.is_declined_by_guests { return 1 }
+  notice = if @is_short_notice(meeting) { 10 } else { 0 }
+  10 + 20 * meeting.bumps() + notice + 5 * @guest_bumps(meeting) + 2 * meeting.invite.guests.size
+}
+
+pub fn Scales.may_move(self, meeting: Meeting) -> Bool {
+  not meeting.is_at_limit(@bump_limit) and meeting.invite.span.start >= @now
+}
+
+pub fn is_in_the_way(meeting: Meeting, slot: Span) -> Bool {
+  meeting.is_booked and meeting.invite.span.overlaps(slot)
+}
+
+// A slot, and the positions of the meetings that have to leave it.
+pub data Room { slot: Span, displaced: List<Size> }
+
+fn Scales.can_clear(self, ledger: Ledger, slot: Span) -> Bool {
+  ledger.fixed.all(event => not event.span.overlaps(slot))
+    and ledger.meetings.all(meeting => not is_in_the_way(meeting, slot) or @may_move(meeting))
+}
+
+fn Scales.harm_of_clearing(self, ledger: Ledger, slot: Span) -> Int {
+  ledger.meetings.sum(meeting => if is_in_the_way(meeting, slot) { @harm(meeting) } else { 0 })
+}
+
+// The first of the slots that can be cleared with the least harm.
+pub fn Scales.make_room(self, ledger: Ledger, slots: [Span]) -> Room? {
+  claim (result is none) == every slot in slots { not @can_clear(ledger, slot) }
+  claim if result is some(room) {
+    slots.has(room.slot)
+      and (every event in ledger.fixed { not event.span.overlaps(room.slot) })
+      and every index, meeting in ledger.meetings {
+        room.displaced.has(index) == (meeting.is_booked and meeting.invite.span.overlaps(room.slot))
+      }
+  }
+
+  // A meeting that's at its bump limit, or has already begun, is never proposed for moving.
+  claim if result is some(room) {
+    every index in room.displaced {
+      index < ledger.meetings.size
+        and ledger.meetings[index].bumps() < (ledger.meetings[index].own_limit else @bump_limit)
+        and ledger.meetings[index].invite.span.start >= @now
+    }
+  }
+
+  claim if result is some(room) {
+    every slot in slots {
+      not @can_clear(ledger, slot)
+        or @harm_of_clearing(ledger, room.slot) <= @harm_of_clearing(ledger, slot)
+    }
+  }
+
+  best = try slots
+    .filter(slot => @can_clear(ledger, slot))
+    .min_by(slot => @harm_of_clearing(ledger, slot))
+  var displaced = List<Size>()
+  for index, meeting in ledger.meetings {
+    if is_in_the_way(meeting, best) { displaced.push(index) }
+  }
+
+  Room { slot: best, displaced }
+}
+
+// The slots of this length that are worth trying within the open hours, in order. Any other could
+// start earlier, up to the end of some event, without running into anything more.
+pub fn candidates(ledger: Ledger, open: [Span], length: Duration) -> List<Span> {
+  require length > 0s
+
+  var starts = open.map(hours => hours.start) + ledger.fixed.map(event => event.span.end)
+  for meeting in ledger.meetings {
+    if meeting.is_booked { starts.push(meeting.invite.span.end) }
+  }
+
+  starts.sort()
+  starts.dedup()
+  slots = starts.filter_map(start => Span.of(start, start + length))
+  slots.filter(slot => open.any(hours => hours.contains(slot)))
+}
