@@ -9,7 +9,7 @@ import ./corrections { Correction, GuestAsked }
 import ./hours
 import ./ledger { Ledger }
 import ./listings
-import ./planning { Days, Suggest }
+import ./planning { Days, Emergency, Suggest }
 import ./preferences { Setup }
 import ./refusal { Refusal }
 import ./storage { Saved }
@@ -33,6 +33,7 @@ type Command =
   | show(number: Int)  // tell one meeting's history
   | hours  // show which hours of the week get overrun
   | suggest(Suggest)  // find new times for the meetings that need one
+  | emergency(Emergency)  // find the least harmful way to fit something in
   | guest_asked(number: Int, GuestAsked)  // the guest asked for the move, so it's no bump
   | held(number: Int)  // the meeting has taken place
   | missed(number: Int)  // it stayed on the calendar, but didn't take place
@@ -151,6 +152,8 @@ fn run(options: Options) -> List<Text> {
       session.look((saved, view) => listings.show(saved.ledger, saved.ledger.find(number), view))
     :hours => session.look((saved, view) => listings.week(hours.learn(saved.ledger, view.zone)))
     :suggest(suggest) => session.look((saved, view) => planning.suggest(saved, suggest, view))
+    :emergency(emergency) =>
+      session.look((saved, view) => planning.make_room(saved, emergency, view))
     :guest_asked(number, asked) => session.correct(number, :guest_asked(asked))
     :held(number) => session.correct(number, :held)
     :missed(number) => session.correct(number, :missed)

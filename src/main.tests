@@ -266,6 +266,49 @@ test "a meeting's own limit takes the place of the office's" with scenarios {
   })
 }
 
+test "an emergency moves the least harmful meeting, and never one at its limit" with scenarios {
+  with_debts(() => {
+    _ = sync("04 08:00", [block("Flight", "04 09:00"), budget("04 10:00"), hiring("04 11:00")])
+    emergency = "--now '2027-02-04 08:00' emergency"
+    expect output("{emergency} --by 2027-02-04T12:00") == """
+      Take Thu 4 Feb 11:00-12:00, and move:
+      #2 Hiring, with Eli
+        Now Thu 4 Feb 11:00-12:00, bumped once, under a day's notice.
+        Offer Fri 5 Feb 09:00-10:00 (30% risk of a bump)
+        Offer Mon 8 Feb 09:00-10:00 (30% risk of a bump)
+      This goes by the export of Thu 4 Feb 08:00.
+      """
+    expect output("{emergency} --by 2027-02-04T13:00").starts_with("Thu 4 Feb 12:00-13:00 is free")
+
+    _ = output("limit 2 1")
+    expect output("{emergency} --by 2027-02-04T12:00").contains("move:\n#1 Budget")
+    expect refusal("{emergency} --at 2027-02-04T09:30 --length 2h")
+      == "bumped: no room can be made. At Thu 4 Feb 09:30-11:30, Flight is fixed, and #2 Hiring is at its bump limit"
+  })
+}
+
+test "new times keep clear of the emergency and of each other" with scenarios {
+  with_tool(() => {
+    _ = sync("01 08:00", [budget("02 10:00"), hiring("02 11:00")])
+    plan = output("--now '2027-02-01 08:00' emergency --at 2027-02-02T09:00 --length 4h --days 1")
+    expect plan.lines().filter(line => line.starts_with("  Offer")) == [
+      "  Offer Tue 2 Feb 13:00-14:00 (10% risk of a bump)",
+      "  Offer Tue 2 Feb 14:00-15:00 (10% risk of a bump)",
+    ]
+  })
+}
+
+test "an emergency that can't be placed is refused" with scenarios {
+  with_tool(() => {
+    expect refusal("emergency --at 2027-03-02T09:00").contains("no export has been synced")
+    _ = sync("01 08:00", [])
+    expect refusal("emergency --at 2027-02-02T09:00").contains("has already passed")
+    expect refusal("emergency --at 2029-02-02T09:00").contains("only known a year ahead")
+    expect refusal("emergency --by 2027-03-05 --length 9h").contains("no working hours that long")
+    expect run_command(each("emergency", "emergency --by 2027-03-05 --length 0s")).exit_code == 2
+  })
+}
+
 table Concurrent | arguments: Str {
   move           | "--now 2027-02-02 sync moved.ics"
   delete         | "--now 2027-02-02 sync empty.ics"

@@ -23,12 +23,12 @@ pub fn Preferences.zone(self) -> Zone {
 type Address = Text where it.contains("@"), "has to be an email address"
 
 pub data Setup {
-  executive: List<Address>,  // whose calendar it is; repeat for each of their addresses
-  assistant: List<Address>,  // someone who books for them, and so isn't a guest; may be repeated
+  executive: List<Address>,  // an address of the person whose calendar it is
+  assistant: List<Address>,  // someone who books for them, and so isn't a guest
   zone: Text?,               // the office's time zone; at first, this machine's
   day_starts: TimeOfDay?,    // the start of working hours; at first, 09:00
   day_ends: TimeOfDay?,      // the end of working hours; at first, 17:00
-  workday: List<Weekday>,    // a working day; repeat for each; at first, mon to fri
+  workday: List<Weekday>,    // a working day; at first, mon to fri
   bump_limit: Size?,         // never propose moving a meeting with this many bumps; at first, 3
 }
 
