@@ -1,0 +1,63 @@
+#!/usr/bin/env python3
+"""Runs each command on ten years of a busy calendar, and checks the counts and the slots."""
+import os
+import re
+import subprocess
+import time
+from datetime import datetime, timedelta
+
+NOW = datetime(2026, 1, 1)
+SERIES = 40
+
+
+def bumped(*arguments):
+    began = time.monotonic()
+    command = [os.environ["PROGRAM"], "--now", "2026-01-01", *arguments]
+    printed = subprocess.run(command, check=True, capture_output=True, text=True).stdout
+    print(f"{time.monotonic() - began:.2f} s: {' '.join(arguments)}")
+    return printed
+
+
+def event(uid, title, guest, start, *more):
+    return ["BEGIN:VEVENT", f"UID:{uid}", f"SUMMARY:{title}", "DURATION:PT30M",
+            f"DTSTART;TZID=America/New_York:{start:%Y%m%dT%H%M%S}", f"DESCRIPTION:{'agenda ' * 60}",
+            "ORGANIZER:mailto:ceo@example.com", f"ATTENDEE:mailto:guest{guest}@example.com",
+            *more, "END:VEVENT"]
+
+
+def sync(meetings, generation):
+    """Every event gets a new identifier in each generation."""
+    lines = ["BEGIN:VCALENDAR"]
+    for number, start in meetings:
+        lines += event(f"{generation}-{number}", f"Topic {number}", number % 50, start)
+    for number in range(SERIES):
+        start = datetime(2017, 1, 2 + number % 5, 7) + timedelta(minutes=15 * (number // 5))
+        lines += event(f"{generation}-s{number}", f"Check-in {number}", number, start, "RRULE:FREQ=WEEKLY")
+    with open("calendar.ics", "w") as export:
+        export.write("\r\n".join(lines + ["END:VCALENDAR"]))
+    return bumped("sync", "calendar.ics")
+
+
+starts = [NOW + timedelta(days=day, hours=hour) for day in range(-9 * 365, 360) for hour in range(9, 17)]
+meetings = list(enumerate(starts))
+coming = [number for number, start in meetings if start > NOW]
+deleted, postponed = set(coming[0::4]), set(coming[1::4])
+changed = [(number, start + timedelta(minutes=30 * (number in postponed)))
+           for number, start in meetings if number not in deleted]
+
+bumped("setup", "--executive", "ceo@example.com", "--zone", "America/New_York")
+sync(meetings, 1)
+assert sync(changed, 2).endswith(f"0 new meetings, {len(deleted) + len(postponed)} owed.\n")
+assert bumped("owed").count("bumped once") == len(deleted) + len(postponed)
+for listing in ["people", "hours", "agenda"]:
+    bumped(listing)
+assert "and move:" in bumped("emergency", "--length", "3h", "--by", "2026-12-01")
+
+offers = [datetime.strptime(f"2026 {start}", "%Y %d %b %H:%M") for start
+          in re.findall(r"Offer \w+ (\d+ \w+ \d\d:\d\d)-", bumped("suggest", "--days", "360"))]
+assert len(offers) == 2 * len(deleted), len(offers)
+
+# Everything lasts half an hour, and the last check-in of each morning ends at 09:15.
+assert all(offer.weekday() < 5 and "09:15" <= f"{offer:%H:%M}" <= "16:30" for offer in offers)
+taken = sorted(offers + [start for _, start in changed])
+assert all(later - earlier >= timedelta(minutes=30) for earlier, later in zip(taken, taken[1:]))
