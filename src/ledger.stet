@@ -135,10 +135,7 @@ pub fn Ledger.sync(edit self, export: Export, exported: Moment, starts: Moment? 
   claim every event in export.fixed { event.span.end <= exported or @fixed.has(event) }
 
   since = @exported else exported
-  coverage = Coverage {
-    previous: Span { start: since, end: since + horizon },
-    starts: starts else since,
-  }
+  coverage = Coverage { previous: Span { start: since, end: since + horizon }, starts }
 
   matched = matching.match_meetings(@meetings, export, coverage)
   for index in 0..@meetings.size {

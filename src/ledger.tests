@@ -37,6 +37,35 @@ test "a debt isn't settled by a meeting that was declined, booked over or left o
   expect ledger.meetings[0].status == :owed and ledger.meetings[0].bumps() == 1
 }
 
+test "a meeting that was taken as held is only rebooked if it's soon deleted as well" {
+  held = invite_at("04 10:00")
+  again = invite_at("20 10:00", "b")
+  var ledger = with_debt()
+  is_recent = each(true, false)
+  is_deleted = each(true, false)
+  starts: Moment? = each(none, at("05 00:00"))
+  ledger.sync(Export { invites: [held] }, at(if is_recent { "04 12:00" } else { "12 12:00" }))
+  ledger.sync(
+    Export { invites: if is_deleted { [again] } else { [held, again] } },
+    at("13 09:00"),
+    starts,
+  )
+  expect ledger.meetings.map(one => (one.status, one.bumps()))
+    == if is_recent and is_deleted and starts is none {
+      [(:owed, 2)]
+    } else {
+      [(:held, 1), (:on_track, 0)]
+    }
+}
+
+test "an owed meeting that its guest declined is rebooked, though the old event stays" {
+  declined = Invite { ..invite_at("04 10:00"), is_declined_by_guests: true }
+  var ledger = with_debt()
+  ledger.sync(Export { invites: [declined] }, at("05 09:00"))
+  ledger.sync(Export { invites: [declined, invite_at("08 10:00", "b")] }, at("05 10:00"))
+  expect ledger.meetings.map(one => (one.bumps(), ledger.needs_time(one))) == [(1, false)]
+}
+
 test "declining a guest's invitation is a bump, even if they've already sent another" {
   theirs = Invite { ..invite_at("02 10:00"), is_run_by_guest: true }
   again = Invite { ..theirs, key: Key { uid: "b" }, span: span_at("03 10:00") }
@@ -80,7 +109,8 @@ test "a ledger agrees with what really happened" (actions: List<Action>) {
     match action {
       :postpone(person, hours, is_recreated, is_asked) => {
         edit truth = truths[Int(person)]
-        if truth.status == :held and is_recreated { continue }  // That's simply another meeting.
+        is_long_over = truth.status == :held and truth.invite.span.end <= now - 7 * 24h
+        if is_long_over and is_recreated { continue }  // That's simply another meeting.
         if truth.is_on_calendar and is_asked {
           ledger.meetings[Int(person)].expect_guest_move(true)
         }

@@ -9,8 +9,8 @@ import ./span { Span }
 pub data Coverage {
   // From when the previous export was made to as far as its series were spelled out.
   previous: Span,
-  // The new export says nothing about meetings that ended by this time.
-  starts: Moment,
+  // If the new export leaves out the past, it says nothing about meetings that ended by this time.
+  starts: Moment?,
 }
 
 // A number is a position among the export's invites.
@@ -39,6 +39,8 @@ fn Coverage.was_ahead(self, invite: Invite) -> Bool { invite.span.end > @previou
 fn Coverage.expects(self, meeting: Meeting) -> Bool {
   meeting.is_booked and @was_ahead(meeting.invite)
 }
+
+fn Coverage.includes(self, invite: Invite) -> Bool { invite.span.end > (@starts else return true) }
 
 fn Matcher.pair(edit self, meeting: Size, invite: Size) {
   @partners[meeting] = invite
@@ -73,7 +75,7 @@ fn Matcher.pair_by_key(edit self, accepts: fn(Meeting, Invite) -> Bool) {
 fn Matcher.vanished(self) -> List<Size> {
   var indexes = List<Size>()
   for index, meeting in @meetings {
-    is_covered = meeting.invite.span.end > @coverage.starts
+    is_covered = @coverage.includes(meeting.invite)
     if @partners[index] is none and @coverage.expects(meeting) and is_covered {
       indexes.push(index)
     }
@@ -82,11 +84,36 @@ fn Matcher.vanished(self) -> List<Size> {
   indexes.sorted_by(index => @meetings[index].invite.span.start)
 }
 
+// Older meetings drop out of exports without anyone having deleted them.
+const recent = 7 * 24h
+
+// The meetings that had no time ahead of them, and may have been booked again: those that are owed,
+// and any that was lately taken as held but has been deleted since.
+fn Matcher.awaiting_new_time(self) -> List<Size> {
+  listed = Set.of(@export.invites.map(invite => invite.key))
+  var owed = List<Size>(), erased = List<Size>()
+  for index, meeting in @meetings {
+    if @coverage.expects(meeting) { continue }
+    if meeting.status == :owed { owed.push(index) }
+
+    // A series' past occurrences aren't spelled out, so they're never listed.
+    invite = meeting.invite
+    is_erased =
+      invite.key.occurrence is none and not listed.has(invite.key) and @coverage.includes(invite)
+    is_recent = invite.span.end > @coverage.previous.start - recent
+    if meeting.status == :held and meeting.is_booked and is_recent and is_erased {
+      erased.push(index)
+    }
+  }
+
+  owed + erased
+}
+
 // A series' regular occurrence is no replacement for one that was deleted by itself or earlier on,
 // and nor is one that's only new because it has come within the horizon.
 fn Matcher.may_replace(self, meeting: Meeting, invite: Invite) -> Bool {
   if invite.key.occurrence is none or invite.span.start == meeting.invite.span.start { return true }
-  meeting.is_booked
+  @coverage.expects(meeting)
     and not @export.is_singled_out(meeting.invite.key)
     and invite.span.start < @coverage.previous.end
 }
@@ -170,11 +197,7 @@ pub fn match_meetings(meetings: [Meeting], export: Export, coverage: Coverage) -
   matcher.pair_by_likeness(matcher.vanished(), :same_time)
 
   displaced = matcher.vanished()
-  var lost = displaced.filter(index => meetings[index].is_open())
-  for index, meeting in meetings {
-    if meeting.status == :owed and not meeting.is_booked { lost.push(index) }
-  }
-
+  lost = displaced.filter(index => meetings[index].is_open()) + matcher.awaiting_new_time()
   matcher.pair_by_likeness(lost, :same_title)
   matcher.pair_by_likeness(lost, :reworded)
 
