@@ -96,6 +96,46 @@ test "sync reports moves, deletions, recreated meetings and those that were held
   })
 }
 
+test "moving a whole series is one bump, and so is deleting it" with scenarios {
+  with_tool(() => {
+    _ = sync("01 08:00", ["{budget("02 10:00")} | RRULE:FREQ=WEEKLY"])
+    later = "{budget("02 14:00")} | RRULE:FREQ=WEEKLY"
+    expect sync("01 09:00", [later]) == """
+      #1 Budget, with Dana
+        Moved from Tue 2 Feb 10:00 to Tue 2 Feb 14:00: a bump.
+      Export of Mon 1 Feb 09:00: 0 new meetings, 1 owed.
+      """
+
+    // The new meeting is the occurrence that has come within the horizon.
+    expect sync("08 09:00", ["{later} | EXDATE:20270216T140000Z"]) == """
+      #1 Budget, with Dana
+        Held on Tue 2 Feb 14:00.
+      #3 Budget, with Dana
+        Taken off Tue 16 Feb 14:00: a bump.
+      Export of Mon 8 Feb 09:00: 1 new meeting, 1 owed.
+      """
+    expect sync("08 10:00", []) == """
+      #2 Budget, with Dana
+        Taken off Tue 9 Feb 14:00: a bump.
+      Export of Mon 8 Feb 10:00: 0 new meetings, 2 owed.
+      """
+    expect output("show 4").ends_with("Now no longer tracked, never bumped.")
+    expect refusal("guest-asked 4").contains("hasn't been moved")
+  })
+}
+
+test "an export can show that a move was the guest's" with scenarios {
+  with_tool(() => {
+    people = each(
+      "ORGANIZER:mailto:dana@example.com | ATTENDEE:mailto:ceo@example.com",
+      "ORGANIZER:mailto:ceo@example.com | ATTENDEE;PARTSTAT=DECLINED:mailto:dana@example.com",
+    )
+    _ = sync("01 08:00", ["UID:a | {block("Budget", "02 10:00")} | {people}"])
+    expect sync("01 09:00", [budget("03 10:00", each("a", "b"))]).contains("the guest asked.")
+    expect output("owed").contains("never bumped")
+  })
+}
+
 test "an export that's damaged, old or mostly empty changes nothing" with scenarios {
   with_tool(() => {
     _ = sync("01 08:00", ["a", "b", "c", "d", "e"].map(uid => budget("02 10:00", uid)))

@@ -36,6 +36,13 @@ test "a series has its exceptions, extra dates and end applied" {
   expect times(["{weekly};UNTIL=20270209T095959Z"]) == ["02 10:00 60m"]
 }
 
+test "what an end or an exception leaves unsaid comes from the series" {
+  berlin = "DTSTART;TZID=Europe/Berlin:20270202T100000 | DURATION:PT1H | RRULE:FREQ=WEEKLY"
+  until = each("20270209", "20270209T100000")
+  exception = each("EXDATE;VALUE=DATE:20270202", "EXDATE:20270202T100000")
+  expect times(["{berlin};UNTIL={until} | {exception}"]) == ["09 09:00 60m"]
+}
+
 test "a series keeps its local time when the clocks change" {
   summer = "DTSTART;TZID=Europe/Berlin:20260701T100000 | DURATION:PT1H | RRULE:FREQ=MONTHLY"
   expect times([summer]) == ["01 09:00 60m"]
