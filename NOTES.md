@@ -22,3 +22,34 @@
 5. A meeting keeps its history when it's recreated under a new identifier, and one postponement is
    counted once, however often I sync.
 6. A damaged export, a crash or a second run at the same time never loses what was remembered.
+
+## Other rules that a user would notice
+- A bump is a move to a later start, a deletion, a cancellation or the executive's declining.
+  Booking a deleted meeting again is part of the same bump, and undoes it if the time is no later.
+- A meeting is a timed event with a guest. Rooms, the executive and the assistants aren't guests.
+- An event that's marked free takes no time, unless it's a meeting or is in the category "Fixed".
+- If all of a meeting's guests are replaced, it counts as deleted, and the event is a new meeting.
+- A new event is a lost meeting if it has the same title and all of its guests, or exactly its
+  guests and a title that has only gained or only lost words. Case, punctuation and words such as
+  "rescheduled" are ignored. The nearest in time wins. An event that was already known never does.
+- Moving or deleting a whole series displaces only the first occurrence affected, and any that were
+  already owed. Occurrences that are moved or deleted one by one each count.
+- A held or dropped meeting is owed again if its event is moved later. So is one that was held in
+  the week before the previous export, if it's deleted and recreated.
+- The first export is only a starting point. Nothing before it counts.
+- An export is taken to have been made when its file was last modified, or at `--now`. One that's
+  older than the last is refused.
+- An export that can't be fully understood is refused, with the line. That includes a rule that
+  repeats more than daily, BYWEEKNO, EXRULE, RANGE=THISANDFUTURE and an unknown time zone.
+- A sync needs `--force` if five or more meetings, and over half of them, have gone.
+- With `--starts`, an earlier meeting is taken as held, unless it was owed.
+- Series are known for 366 days past the latest export, and nothing is suggested beyond that.
+- An hour's risk is the share of its meetings that were bumped, pulled toward the calendar's overall
+  rate while there are few. A slot has the risk of its worst hour.
+- Suggestions start tomorrow, within working hours, and never at a time that the meeting has already
+  lost. The lowest risk wins, with each day's wait counted as one more percent. The most bumped
+  meeting picks first, and a meeting's choices are on different days.
+- Suggestions aren't reserved, so separate runs may offer the same slot.
+- The harm of moving a meeting is 10, plus 20 for each of its bumps, 10 for under a day's notice, 5
+  for each bump of its most bumped guest, and 2 for each guest. It's 1 if they've all declined.
+  If an emergency displaces several, their harms add up.
