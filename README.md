@@ -56,7 +56,7 @@ It exits with 1 if a command is refused, which changes nothing, and with 2 for a
 Proved, for every ledger and every export once it has been read:
 - A sync adds at most one bump to a meeting, and none if the move is known to be the guest's.
   Saying afterward that the guest asked stops that move from counting.
-- When a meeting is found at a later time, or an unsettled one is found to be deleted, it's owed.
+- An unsettled meeting becomes owed when it's recognized at a later time, or as deleted.
   A sync only ends a debt if the export shows the meeting, after its end and not declined by all of
   its guests. Only `held`, `drop` and `link` can also end one, and only for the meeting that they
   name. No meeting is ever removed from the ledger.

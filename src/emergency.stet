@@ -48,6 +48,16 @@ pub fn is_in_the_way(meeting: Meeting, slot: Span) -> Bool {
 pub data Room { slot: Span, displaced: List<Size> }
 
 fn Scales.can_clear(self, ledger: Ledger, slot: Span) -> Bool {
+  // Nothing else rules a slot out.
+  claim result
+    or (any event in ledger.fixed { event.span.overlaps(slot) })
+    or any meeting in ledger.meetings {
+      meeting.is_booked
+        and meeting.invite.span.overlaps(slot)
+        and (meeting.bumps() >= (meeting.own_limit else @bump_limit)
+          or meeting.invite.span.start < @now)
+    }
+
   ledger.fixed.all(event => not event.span.overlaps(slot))
     and ledger.meetings.all(meeting => not is_in_the_way(meeting, slot) or @may_move(meeting))
 }

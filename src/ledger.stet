@@ -100,6 +100,18 @@ spec fn is_fair_change(was: Meeting, now: Meeting, export: Export, exported: Mom
 fn apply_fate(edit meeting: Meeting, fate: Fate, export: Export, exported: Moment) {
   claim is_fair_change(old meeting, meeting, export, exported)
 
+  // Nobody who is displaced is forgotten.
+  claim if fate is :removed and (old meeting).is_booked and (old meeting).is_open() {
+    meeting.status == :owed
+  }
+
+  claim if fate is :found(_)
+      and (old meeting).is_booked
+      and (old meeting).is_open()
+      and meeting.invite.span.start > (old meeting).invite.span.start {
+    meeting.status == :owed or is_shown_held(meeting, export, exported)
+  }
+
   is_declined = export.declined.has(meeting.invite.key)
   match fate {
     :unchanged => {}
