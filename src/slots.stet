@@ -53,9 +53,7 @@ fn without_all(spans: [Span], busy: [Span]) -> List<Span> {
   claim every gap in result { is_clear(gap, busy) and is_within(gap, spans) }
 
   var gaps = copy spans
-  for done, taken in busy {
-    invariant every gap in gaps { is_clear(gap, busy[..done]) and is_within(gap, spans) }
-
+  for taken in busy {
     if gaps.any(gap => gap.overlaps(taken)) { gaps = without(gaps, taken) }
   }
 
@@ -151,8 +149,6 @@ pub fn Search.offers(
     invariant is_shared_out(free, gaps, offers)
 
     for meeting in meetings {
-      invariant is_shared_out(free, gaps, offers)
-
       suitable = without_all(gaps, @unsuitable(ledger, meeting, offers))
       slot = @sturdiest(suitable, ledger.meetings[meeting].invite.span.length()) else continue
       offers.push(Offer { meeting, slot })
