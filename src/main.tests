@@ -259,6 +259,98 @@ test "a missed meeting is owed until its new time, though its old one stays" wit
   })
 }
 
+// An event on Monday 2 March 2026, between times such as "0930".
+fn on_monday(title: Str, start: Str, end: Str, guest: Str? = none) -> Text {
+  event = "UID:{title} | SUMMARY:{title} | DTSTART:20260302T{start}00 | DTEND:20260302T{end}00"
+  name = guest else return event
+  "{event} | ORGANIZER:mailto:ceo@example.com | ATTENDEE;CN={name}:mailto:{name}@example.com"
+}
+
+const tuesday = "--now 2026-03-03T08:00"
+
+// Dana's review, #3, was booked over by a call. The chat never had its time to itself, the hold on
+// the vendor's hour went again, and the hiring plan only touches the call.
+fn with_crisis(scene: fn()) {
+  planned: List<Text> = [
+    on_monday("Lunch", "1200", "1300"),
+    on_monday("Vendor intro", "1000", "1100", "Tom"),
+    on_monday("Career chat", "1200", "1230", "Eli"),
+    on_monday("Budget review", "1500", "1600", "Dana"),
+    on_monday("Hiring plan", "1630", "1700", "Omar"),
+  ]
+  crisis = planned + [on_monday("Crisis call", "1430", "1630", "Ruth")]
+  with_tool(() => {
+    write_file("first.ics", export_of(planned))
+    write_file("second.ics", export_of(crisis + [on_monday("Hold", "1000", "1100")]))
+    write_file("third.ics", export_of(crisis))
+    expect output("--now 2026-03-02T08:00 sync first.ics")
+      == "Export of Mon 2 Mar 08:00: 4 new meetings, 0 owed."
+    expect output("--now 2026-03-02T09:00 sync second.ics")
+      == "Export of Mon 2 Mar 09:00: 1 new meeting, 0 owed."
+    expect output("{tuesday} sync third.ics") == """
+      #3 Budget review, with Dana
+        Not known to have been held on Mon 2 Mar 15:00-16:00: something was booked over it.
+      Export of Tue 3 Mar 08:00: 0 new meetings, 1 owed.
+      """
+    scene()
+  })
+}
+
+test "a meeting that was booked over is owed, with no bump" with scenarios {
+  with_crisis(() => {
+    expect output("{tuesday} sync third.ics")
+      == "Export of Tue 3 Mar 08:00: 0 new meetings, 1 owed."
+    expect output("{tuesday} owed") == """
+      #3 Budget review, with Dana
+        First due Mon 2 Mar 15:00, never bumped, not known to have been held on Mon 2 Mar 15:00-16:00.
+      """
+    expect output("{tuesday} hours") == """
+                  Mon
+      10:00  4% (0/1)
+      12:00  4% (0/1)
+      14:00  4% (0/1)
+      15:00  4% (0/1)
+      16:00  3% (0/2)
+      The estimated chance of a bump, with (bumped/all) so far. Other hours: 6%.
+      """
+    expect output("{tuesday} suggest") == """
+      #3 Budget review, with Dana, never bumped
+        Offer Wed 4 Mar 09:00-10:00 (6% risk of a bump)
+        Offer Thu 5 Mar 09:00-10:00 (6% risk of a bump)
+      This goes by the export of Tue 3 Mar 08:00.
+      """
+    expect output("{tuesday} missed 3") == """
+      #3 Budget review, with Dana
+        1. Taken off Mon 2 Mar 15:00: a bump.
+        Now needs a new time, bumped once.
+      """
+  })
+}
+
+test "the assistant's word ends the debt of a meeting that was booked over" with scenarios {
+  with_crisis(() => {
+    (command, standing) = each(("held", "held"), ("drop", "dropped"))
+    expect output("{tuesday} {command} 3").ends_with("Now {standing}, never bumped.")
+    expect output("{tuesday} sync third.ics")
+      == "Export of Tue 3 Mar 08:00: 0 new meetings, 0 owed."
+  })
+}
+
+test "a meeting that was booked over is bumped once by a move, and can then be held"
+    with scenarios {
+  with_crisis(() => {
+    moved = on_monday("Budget review", "1500", "1600", "Dana").replace("20260302", "20260304")
+    write_file("moved.ics", export_of([moved]))
+    expect output("{tuesday} sync moved.ics") == """
+      #3 Budget review, with Dana
+        Moved from Mon 2 Mar 15:00 to Wed 4 Mar 15:00: a bump.
+      Export of Tue 3 Mar 08:00: 0 new meetings, 1 owed.
+      """
+    expect output("--now 2026-03-05 sync moved.ics").contains("Held on Wed 4 Mar 15:00.")
+    expect output("show 3").ends_with("Now held, bumped once.")
+  })
+}
+
 test "a meeting that was recreated beyond recognition can be linked" with scenarios {
   with_debts(() => {
     events = [budget("04 10:00"), meeting("c", "Recruiting", "Eli", "05 09:00")]
