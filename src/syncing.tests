@@ -1,0 +1,164 @@
+// Compares sync with a model that keeps every export, on calendars that are full of overlaps.
+import random { Rng }
+import zone { Zone }
+import ./export { Office }
+import ./ledger { Ledger }
+import ./preferences { Preferences }
+import ./samples { at, export_of }
+
+table Kind     | is_meeting: Bool | is_fixed: Bool | lines: Str {
+  meeting      | true             | false          | "ORGANIZER:mailto:ceo@example.com"
+  run_by_guest | true             | true           | "ORGANIZER:mailto:GUEST"
+  marked_fixed | true             | true           | "CATEGORIES:Fixed"
+  block        | false            | true           | "TRANSP:OPAQUE"
+  free         | false            | false          | "TRANSP:TRANSPARENT"
+}
+
+// Times are whole hours of one day.
+data Event { id: Int, kind: Kind, start: Int, end: Int, is_declined: Bool = false }
+
+// They all have the same title, and each meeting has a guest of its own.
+fn Event.lines(self) -> Text {
+  times = "DTSTART:20270201T{@start.zero_pad(2)}0000Z | DURATION:PT{@end - @start}H"
+  event = "UID:{@id} | SUMMARY:Busy | {times} | {@kind.lines}"
+  if not @kind.is_meeting { return event }
+  reply = if @is_declined { "DECLINED" } else { "ACCEPTED" }
+  "{event} | ATTENDEE;PARTSTAT={reply}:mailto:GUEST".replace("GUEST", "{@id}@example.com")
+}
+
+// One export. It leaves out what ended by `starts`.
+data Snapshot { made: Int, starts: Int?, events: List<Event> }
+
+fn Snapshot.find(self, id: Int) -> Event? { @events.first_where(event => event.id == id) }
+
+fn Snapshot.shows_overlap(self, event: Event) -> Bool {
+  @events.any(
+    other => other.id != event.id
+      and (other.kind.is_fixed or (other.kind.is_meeting and not other.is_declined))
+      and other.start < event.end
+      and event.start < other.end
+  )
+}
+
+type Outcome = displaced | declined | held | booked_over
+
+// The export that ends a meeting's wait, and the start that the meeting then has.
+data Verdict { outcome: Outcome, export: Size, start: Int }
+
+// Returns none while the meeting is still to come.
+fn verdict(id: Int, history: [Snapshot]) -> Verdict? {
+  var last_shown: (Event, Snapshot)? = none, clear_starts = List<Int>()
+  for export, snapshot in history {
+    shown = snapshot.find(id)
+    if last_shown is some((was, _)) {
+      is_displaced = if shown is some(now) {
+        now.start > was.start
+      } else {
+        not (snapshot.starts is some(starts) and was.end <= starts)
+      }
+
+      if is_displaced {
+        return Verdict { outcome: :displaced, export, start: was.start }
+      }
+    } else if not (shown is some(new) and new.end > history[max(export - 1, 0)].made) {
+      continue  // What was over before we heard of it doesn't count.
+    }
+
+    if shown is some(now) {
+      last_shown = (now, snapshot)
+      if not snapshot.shows_overlap(now) { clear_starts.push(now.start) }
+    }
+
+    (event, deciding) = last_shown else panic("it has been shown")
+    if event.end > snapshot.made { continue }
+    outcome: Outcome = if event.is_declined {
+      :declined
+    } else if clear_starts.has(event.start) and deciding.shows_overlap(event) {
+      :booked_over
+    } else {
+      :held
+    }
+
+    return Verdict { outcome, export, start: event.start }
+  }
+
+  none
+}
+
+// Adds an event in the next few hours, or changes one that's there.
+fn edit_calendar(edit events: List<Event>, edit rng: Rng, id: Int, now: Int) {
+  start = max(now - 1, 0) + rng.below(5)
+  length = 1 + rng.below(3)
+  if events.is_empty() or rng.below(3) == 0 {
+    kind = Kind.all[rng.below(Kind.all.size)]
+    return events.push(Event { id, kind, start, end: start + length })
+  }
+
+  which = rng.below(events.size)
+  event = events[which]
+  match rng.below(4) {
+    0 => _ = events.remove(which)
+    1 => events[which].end = event.start + length
+    2 => events[which] = Event { ..event, start, end: start + length }
+    else => events[which].is_declined = not event.is_declined
+  }
+}
+
+fn moment_at(hour: Int) -> Moment { at("01 00:00") + 1h * hour }
+
+// Syncs the latest export, and checks every meeting against the model.
+fn check_latest(edit saved: Saved, history: [Snapshot]) {
+  latest = history[history.size - 1]
+  file = export_of(latest.events.map(event => event.lines()))
+  exported = moment_at(latest.made)
+  printed = sync(
+    edit saved,
+    Request { file, exported, starts: latest.starts.map(hour => moment_at(hour)), is_forced: true },
+    Viewpoint { zone: Zone.new_utc(), now: exported, bump_limit: 3 },
+  )
+
+  var newly_booked_over = 0
+  for meeting in saved.ledger.meetings {
+    id = meeting.invite.key.uid.to_int() else panic("a UID is a number")
+    state = (meeting.status, meeting.bumps())
+    decided = verdict(id, history) else {
+      expect state == (:on_track, 0)
+      continue
+    }
+
+    if decided.outcome == :booked_over and meeting.invite.span.start == moment_at(decided.start) {
+      expect meeting.status == :owed
+    }
+
+    if decided.export != history.size - 1 { continue }
+    match decided.outcome {
+      :displaced => expect not meeting.moves.is_empty()
+      :declined => expect state == (:on_track, 0)
+      :held => expect state == (:held, 0)
+      :booked_over => {
+        expect state == (:owed, 0) and saved.ledger.needs_time(meeting)
+        newly_booked_over += 1
+      }
+    }
+  }
+
+  expect printed.count(line => line.ends_with("something was booked over it.")) == newly_booked_over
+}
+
+// Generated lists of edits seldom book a meeting over, so the edits are drawn from a seed.
+test "a meeting is held or booked over as its exports show" (seed: u64) {
+  office = Office { executive: ["ceo@example.com"], assistants: [] }
+  var rng = random.new(seed)
+  for _ in 0..10 {
+    var saved = Saved { preferences: Preferences { office, zone_name: "UTC" }, ledger: Ledger() }
+    var events = List<Event>(), history = List<Snapshot>(), now = 0
+    for round in 0..8 {
+      for step in 0..rng.below(4) { edit_calendar(edit events, edit rng, 4 * round + step, now) }
+      starts: Int? = if rng.below(4) == 0 { rng.below(now + 1) } else { none }
+      shown = events.filter(event => event.end > (starts else 0))
+      history.push(Snapshot { made: now, starts, events: shown })
+      check_latest(edit saved, history)
+      now += rng.below(3)
+    }
+  }
+}
