@@ -8,8 +8,9 @@
   still has to happen, so it stays on the list until it's held or dropped.
 - **Is a move to an earlier time a bump?** Taken as no, since nobody was postponed.
 - **How do we know that a meeting was held?** An export that was made after its end still shows it,
-  its guests hadn't all declined, and nothing else was booked over it. The assistant can overrule
-  this either way.
+  its guests hadn't all declined, and it wasn't booked over, as README.md defines that. One that was
+  already owed stays so if anything overlaps it then, even if it never had that time to itself. The
+  assistant can overrule this either way.
 - **What is the bump limit?** Three, unless it's set for the whole calendar or for one meeting.
 - **Which events are fixed?** Busy events with no guest, busy all-day events, meetings that a guest
   organizes, and anything in the category "Fixed".
@@ -22,6 +23,8 @@
 5. A meeting keeps its history when it's recreated under a new identifier, and one postponement is
    counted once, however often I sync.
 6. A damaged export, a crash or a second run at the same time never loses what was remembered.
+7. A meeting that was booked over is never taken as held at that time without my word.
+8. Being booked over never counts as a bump by itself.
 
 ## Other rules that a user would notice
 - A bump is a move to a later start, a deletion, a cancellation or the executive's declining.
@@ -42,7 +45,9 @@
 - An export that can't be fully understood is refused, with the line. That includes a rule that
   repeats more than daily, BYWEEKNO, EXRULE, RANGE=THISANDFUTURE and an unknown time zone.
 - A sync needs `--force` if five or more meetings, and over half of them, have gone.
-- With `--starts`, an earlier meeting is taken as held, unless it was owed.
+- With `--starts`, an earlier meeting is taken as held, unless it was owed or booked over.
+- A meeting's time is its start. One that's made longer can run into something and so be booked
+  over, and one that was booked over isn't taken as held while it has that start.
 - Series are known for 366 days past the latest export, and nothing is suggested beyond that.
 - An hour's risk is the share of its meetings that were bumped, pulled toward the calendar's overall
   rate while there are few. A slot has the risk of its worst hour.

@@ -51,6 +51,23 @@ N is a meeting's number, as the listings show it. Every command has `--help`.
 It exits with 1 if a command is refused, which changes nothing, and with 2 for a bad command line.
 [NOTES.md](NOTES.md) says exactly what counts as a bump, as held and as fixed.
 
+## Meetings that were booked over
+
+An export can't tell which of two overlapping events took place, so there's one rule. A meeting
+that isn't yet owed or settled is booked over if some export showed it at its present start with
+nothing overlapping it, and the first export made at or after its end shows something overlapping
+it. If `--starts` leaves it out of that export, the last one that showed it decides. "Something" is
+another fixed event, or another meeting that its guests haven't all declined. Touching ends don't
+overlap, and a meeting that its own guests have all declined is neither held nor booked over.
+
+That sync makes the meeting owed, with no bump, and says so. `held` or `drop` ends the debt, and
+`missed` or a move to a later time makes one bump.
+
+The rule has a limit. A meeting that no export showed with its time to itself is still taken as
+held, such as the call that was booked on top, a chat booked into lunch, or a meeting that was both
+booked and booked over between two syncs. So is one whose overlap has gone again. Use `missed` if
+it didn't take place. And a meeting that did take place in spite of an overlap needs `held`.
+
 ## What's proved, and what's tested
 
 Proved, for every ledger and every export once it has been read:

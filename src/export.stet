@@ -10,8 +10,8 @@ import ./span { Span }
 // The addresses, in lower case, of the people who aren't guests.
 pub data Office { executive: List<Text>, assistants: List<Text> }
 
-// Time that's taken by something that we can't move.
-pub data FixedEvent { title: Text, span: Span }
+// Time that's taken by something that we can't move. If that's a meeting, it has a key.
+pub data FixedEvent { title: Text, span: Span, meeting: Key? = none }
 
 // A meeting that we can't move is in both `invites` and `fixed`.
 pub data Export {
@@ -103,7 +103,8 @@ fn Export.add(edit self, components: [Component], occurrence: Occurrence, office
   )
   is_free = components[occurrence.event].has_value("TRANSP", "TRANSPARENT")
   if is_marked_fixed or (if is_meeting { not hosting.is_empty() } else { not is_free }) {
-    @fixed.push(FixedEvent { title, span: occurrence.span })
+    meeting: Key? = if is_meeting { occurrence.key } else { none }
+    @fixed.push(FixedEvent { title, span: occurrence.span, meeting })
   }
 }
 

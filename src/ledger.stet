@@ -4,6 +4,7 @@ import ./export { Export, FixedEvent }
 import ./invite { Invite }
 import ./matching { Coverage, Fate }
 import ./meeting { Meeting }
+import ./overlaps { Busy }
 import ./refusal { Refusal }
 import ./span { Span }
 
@@ -65,8 +66,9 @@ pub fn Ledger.window(self, exported: Moment) -> Span {
   Span { start: min(@exported else exported, exported), end: exported + horizon }
 }
 
-// Whether the export shows something else booked over this meeting.
-fn is_booked_over(invite: Invite, export: Export) -> Bool {
+// Whether the export leaves it in doubt that a meeting that was already owed took place. Any other
+// event at its time does, unless it has the meeting's key, or is fixed and looks just like it.
+fn casts_doubt_on(invite: Invite, export: Export) -> Bool {
   export.invites.any(
     other => other.span.overlaps(invite.span)
       and other.key != invite.key
@@ -97,7 +99,7 @@ spec fn is_fair_change(was: Meeting, now: Meeting, export: Export, exported: Mom
     and now.bumps() <= was.bumps() + if guest_asked(was, export) { 0 } else { 1 }
 }
 
-fn apply_fate(edit meeting: Meeting, fate: Fate, export: Export, exported: Moment) {
+fn apply_fate(edit meeting: Meeting, fate: Fate, export: Export, busy: Busy, exported: Moment) {
   claim is_fair_change(old meeting, meeting, export, exported)
 
   // Nobody who is displaced is forgotten.
@@ -121,14 +123,16 @@ fn apply_fate(edit meeting: Meeting, fate: Fate, export: Export, exported: Momen
       // The executive turned down the old invitation, and this is a new one.
       if is_declined and invite.span.start > meeting.invite.span.start { meeting.remove(true) }
       meeting.see(invite)
+      meeting.note_overlap(busy.overlaps(invite))
       is_doubtful =
-        meeting.status == :owed and invite.span.end <= exported and is_booked_over(invite, export)
+        meeting.status == :owed and invite.span.end <= exported and casts_doubt_on(invite, export)
       if not is_doubtful { meeting.confirm(exported) }
     }
     :removed => meeting.remove(is_declined)
     :left_out => if meeting.status == :on_track { meeting.confirm(exported) }
     :followed(position) => if meeting.status == :on_track {
       meeting.follow_series(export.invites[position])
+      meeting.note_overlap(busy.overlaps(meeting.invite))
       meeting.confirm(exported)
     }
     :lapsed => meeting.follow_series(none)
@@ -150,12 +154,14 @@ pub fn Ledger.sync(edit self, export: Export, exported: Moment, starts: Moment? 
   coverage = Coverage { previous: Span { start: since, end: since + horizon }, starts }
 
   matched = matching.match_meetings(@meetings, export, coverage)
+  busy = Busy(export.invites, export.fixed)
   for index in 0..@meetings.size {
-    apply_fate(edit @meetings[index], matched.fates[index], export, exported)
+    apply_fate(edit @meetings[index], matched.fates[index], export, busy, exported)
   }
 
   for position in matched.added {
     var added = Meeting(export.invites[position])
+    added.note_overlap(busy.overlaps(added.invite))
     added.confirm(exported)
     @meetings.push(added)
   }

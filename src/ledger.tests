@@ -37,6 +37,18 @@ test "a debt isn't settled by a meeting that was declined, booked over or left o
   expect ledger.meetings[0].status == :owed and ledger.meetings[0].bumps() == 1
 }
 
+test "a meeting that was booked over isn't held at that time, even if it's seen there again" {
+  invite = invite_at("04 10:00")
+  longer = Invite { ..invite, span: span_at("04 10:00", 4h) }
+  crisis = FixedEvent { title: "Crisis", span: span_at("04 10:30") }
+  var ledger = Ledger()
+  ledger.sync(Export { invites: [invite] }, at("04 08:00"))
+  ledger.sync(Export { invites: [invite], fixed: [crisis] }, at("04 11:00"))
+  ledger.sync(Export { invites: [each(invite, longer, invite_at("05 10:00"))] }, at("04 12:00"))
+  ledger.sync(Export { invites: [longer] }, at("04 15:00"))
+  expect ledger.meetings.map(one => one.status) == [:owed]
+}
+
 test "a meeting that was taken as held is only rebooked if it's soon deleted as well" {
   held = invite_at("04 10:00")
   again = invite_at("20 10:00", "b")

@@ -25,7 +25,11 @@ pub type Meeting {
   pub readonly status: Status = :on_track,
   pub readonly moves: List<Move> = [],
   pub readonly expects_guest_move: Bool = false,
-  pub readonly own_limit: Size? = none,  // In place of the office's bump limit.
+  pub readonly own_limit: Size? = none,      // In place of the office's bump limit.
+  pub readonly is_overlapped: Bool = false,  // In the last export that showed it.
+  // Where an export has shown nothing overlapping it.
+  pub readonly clear_starts: List<Moment> = [],
+  pub readonly booked_over_starts: List<Moment> = [],  // Where it was then booked over.
 }
   // Only these three methods can end a debt, and each of them says when it does.
   claim every method except [confirm, mark_held, drop] {
@@ -115,15 +119,43 @@ pub fn Meeting.remove(edit self, is_declined_by_executive: Bool) {
   @is_booked = false
 }
 
-// Takes the meeting as held, if it's over by the time of an export that shows it.
+// Notes whether an export that shows the meeting has anything overlapping it.
+pub fn Meeting.note_overlap(edit self, is_overlapped: Bool) {
+  @is_overlapped = is_overlapped
+  if not is_overlapped { _ = @clear_starts.push_unique(@invite.span.start) }
+}
+
+// Whether the meeting had its present time to itself, and lost it. That's remembered, since a
+// meeting that's made longer is looked at again, and the overlap may have gone by then.
+fn Meeting.is_booked_over(self) -> Bool {
+  start = @invite.span.start
+  @booked_over_starts.has(start)
+    or (@status == :on_track and @is_overlapped and @clear_starts.has(start))
+}
+
+// Takes the meeting as held if it's over by the time of an export, or as owed if it was booked
+// over.
 pub fn Meeting.confirm(edit self, exported: Moment) {
-  spec took_place =
-    old @is_booked and old @invite.span.end <= exported and not old @invite.is_declined_by_guests
-  claim @status == if took_place and old @is_open() { :held } else { old @status }
-  claim identical(self, Meeting { ..old self, status: @status })
+  spec is_due = old @is_booked
+    and old @is_open()
+    and old @invite.span.end <= exported
+    and not old @invite.is_declined_by_guests
+  claim @status
+    == if not is_due { old @status } else if old @is_booked_over() { :owed } else { :held }
+  claim identical(self, Meeting {
+    ..old self,
+    status: @status,
+    booked_over_starts: @booked_over_starts,
+  })
 
   if not @is_booked or @invite.span.end > exported or @invite.is_declined_by_guests { return }
-  if @is_open() { @status = :held }
+  if not @is_open() { return }
+  if @is_booked_over() {
+    @status = :owed
+    _ = @booked_over_starts.push_unique(@invite.span.start)
+  } else {
+    @status = :held
+  }
 }
 
 // Follows a change to the meeting's whole series, which an earlier occurrence answers for. `latest`

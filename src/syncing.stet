@@ -90,6 +90,11 @@ fn news(was: Meeting, now: Meeting, view: Viewpoint) -> List<Text> {
     lines.push("Booked again for {view.span(now.invite.span)}.")
   }
 
+  if now.booked_over_starts.size > was.booked_over_starts.size {
+    when = view.span(now.invite.span)
+    lines.push("Not known to have been held on {when}: something was booked over it.")
+  }
+
   is_displaced = was.status == :owed or now.moves.size > was.moves.size
   if is_displaced and now.status == :held {
     lines.push("Held on {view.time(now.invite.span.start)}.")
