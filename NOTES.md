@@ -48,7 +48,8 @@
 - With `--starts`, an earlier meeting is taken as held, unless it was owed or booked over.
 - A meeting's time is its start. One that's made longer can run into something and so be booked
   over, and one that was booked over isn't taken as held while it has that start.
-- Series are known for 366 days past the latest export, and nothing is suggested beyond that.
+- Series are known for 366 days past the latest export, and nothing is suggested beyond that. They
+  still count as overlapping a meeting that's further ahead, for about the first year that it lasts.
 - An hour's risk is the share of its meetings that were bumped, pulled toward the calendar's overall
   rate while there are few. A slot has the risk of its worst hour.
 - Suggestions start tomorrow, within working hours, and never at a time that the meeting has already

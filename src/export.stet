@@ -21,6 +21,7 @@ pub data Export {
   declined: Set<Key> = Set(),          // What the executive has declined, which is in neither list.
   itemized_series: Set<Text> = Set(),  // The UIDs of series that have occurrences but no rule.
   names_executive: Bool = false,
+  outlying: List<Span> = [],  // Time that series take beyond the window, around the meetings there.
 }
 
 // Whether an occurrence that's missing went by itself, and not through a change to its series.
@@ -108,13 +109,21 @@ fn Export.add(edit self, components: [Component], occurrence: Occurrence, office
   }
 }
 
-// Series are spelled out within `window`. The invites are in order of their starts.
-pub fn read(file: [u8], office: Office, home: Zone, window: Span) -> Export {
+// Series are spelled out within `window`. `begun` has the times of the meetings that were under way
+// at its start. The invites are in order of their starts.
+pub fn read(file: [u8], office: Office, home: Zone, window: Span, begun: [Span] = []) -> Export {
   components = ical.parse(file)
-  expansion = occurrences.expand(components, home, window)
+  expansion = occurrences.expand(components, home, window, begun)
   var export = Export { struck_out: expansion.struck_out }, seen = Set<(Key, Span)>()
   for occurrence in expansion.occurrences {
     if seen.add((occurrence.key, occurrence.span)) { export.add(components, occurrence, office) }
+  }
+
+  var beyond = Export {}
+  for occurrence in expansion.outlying { beyond.add(components, occurrence, office) }
+  export.outlying = beyond.fixed.map(event => event.span)
+  for invite in beyond.invites {
+    if not invite.is_declined_by_guests { export.outlying.push(invite.span) }
   }
 
   export.invites.sort_by(one => one.span.start)

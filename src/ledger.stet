@@ -66,6 +66,15 @@ pub fn Ledger.window(self, exported: Moment) -> Span {
   Span { start: min(@exported else exported, exported), end: exported + horizon }
 }
 
+// The times of the meetings that were under way when the latest export was made.
+pub fn Ledger.under_way(self) -> List<Span> {
+  exported = @exported else return []
+  @meetings.filter_map(meeting => {
+    booking = meeting.invite.span
+    if meeting.is_booked and booking.start < exported < booking.end { booking } else { none }
+  })
+}
+
 // Whether the export leaves it in doubt that a meeting that was already owed took place. Any other
 // event at its time does, unless it has the meeting's key, or is fixed and looks just like it.
 fn casts_doubt_on(invite: Invite, export: Export) -> Bool {
@@ -154,7 +163,7 @@ pub fn Ledger.sync(edit self, export: Export, exported: Moment, starts: Moment? 
   coverage = Coverage { previous: Span { start: since, end: since + horizon }, starts }
 
   matched = matching.match_meetings(@meetings, export, coverage)
-  busy = Busy(export.invites, export.fixed)
+  busy = Busy(export)
   for index in 0..@meetings.size {
     apply_fate(edit @meetings[index], matched.fates[index], export, busy, exported)
   }

@@ -351,6 +351,47 @@ test "a meeting that was booked over is bumped once by a move, and can then be h
   })
 }
 
+test "a series overlaps a meeting that's under way, though its own time has passed" with scenarios {
+  with_tool(() => {
+    standup = "UID:s | {block("Standup", "01 10:00", "PT15M")} | RRULE:FREQ=DAILY"
+    was_clear = each(true, false)
+    _ = sync("02 10:20", [budget("02 10:00")] + if was_clear { [] } else { [standup] })
+    _ = sync("02 10:40", [budget("02 10:00"), standup])
+    ended = budget("02 10:00").replace("PT1H", each("PT1H", "PT30M"))
+    expect sync("02 12:00", [ended, standup])
+      .ends_with(if was_clear { "1 owed." } else { "0 owed." })
+  })
+}
+
+test "a series overlaps a meeting that's over a year ahead" with scenarios {
+  with_tool(() => {
+    lunch = "UID:l | DTSTART:20250101T120000Z | DURATION:PT1H | RRULE:FREQ=DAILY"
+    events = [budget("02 12:00"), hiring("03 12:00")]
+    write_file("early.ics", export_of(events + ["{lunch} | EXDATE:20270203T120000Z"]))
+    _ = output("--now 2025-06-01 sync early.ics")
+    expect sync("04 08:00", events + [lunch]) == """
+      #2 Hiring, with Eli
+        Not known to have been held on Wed 3 Feb 12:00-13:00: something was booked over it.
+      Export of Thu 4 Feb 08:00: 0 new meetings, 1 owed.
+      """
+  })
+}
+
+test "a meeting at either end of time doesn't stop a sync" with scenarios {
+  with_tool(() => {
+    (start, end) = each(
+      ("00010101T000000Z", "99991231T235959Z"),
+      ("20300101T000000Z", "99991231T235959Z"),
+      ("99991231T230000Z", "99991231T235959Z"),
+    )
+    events: List<Text> = [
+      "UID:a | DTSTART:{start} | DTEND:{end} | ATTENDEE:mailto:dana@example.com",
+      "UID:b | {block("Retreat", "01 10:00", "P2D")} | RRULE:FREQ=YEARLY;BYMONTH=12;BYMONTHDAY=31",
+    ]
+    expect sync("01 08:00", events).ends_with("1 new meeting, 0 owed.")
+  })
+}
+
 test "a meeting that was recreated beyond recognition can be linked" with scenarios {
   with_debts(() => {
     events = [budget("04 10:00"), meeting("c", "Recruiting", "Eli", "05 09:00")]

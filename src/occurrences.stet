@@ -14,7 +14,13 @@ import ./zones { Zones, moment_in, read_stamp }
 pub data Occurrence { key: Key, span: Span, is_all_day: Bool, event: Size, series: Size? = none }
 
 // `struck_out` has the occurrences that were deleted one by one from a series that goes on.
-pub data Expansion { occurrences: List<Occurrence> = [], struck_out: Set<Key> = Set() }
+// `outlying` has series' occurrences from outside the window, including all that overlap a timed
+// event that reaches out of it.
+pub data Expansion {
+  occurrences: List<Occurrence> = [],
+  struck_out: Set<Key> = Set(),
+  outlying: List<Occurrence> = [],
+}
 
 // When an event first starts, and how long it lasts.
 data Timing { start: Stamp, place: read Zone, length: Length }
@@ -160,13 +166,58 @@ fn current_versions(components: [Component], places: Zones) -> List<Version> {
   versions.filter(version => highest.get(version.key) == version.sequence)
 }
 
+// Spelling out a series for one long stretch is quicker than for many short ones.
+const shortest_gap = 180 * 24h
+
+// Stretches that cover the spans that begin before the window and last into it, or end after it. An
+// event may last for centuries, so no more of one is covered than the window's length.
+fn stretches_beyond(window: Span, spans: [Span]) -> List<Span> {
+  var stretches = List<Span>()
+  beyond = spans.filter(one => one.end > window.start and not window.contains(one))
+  for one in beyond.sorted_by(one => one.start) {
+    end = min(one.end, one.start + window.length())
+    if edit stretches.last() is some(last) and one.start < last.end + shortest_gap {
+      last = Span { start: last.start, end: max(last.end, end) }
+    } else {
+      stretches.push(Span { start: one.start, end })
+    }
+  }
+
+  stretches
+}
+
+// A series' occurrences in a stretch, other than those that are `listed` by themselves or struck
+// out.
+fn Expansion.repeats(
+  self,
+  components: [Component],
+  series: Version,
+  places: Zones,
+  listed: Set<Key>,
+  stretch: Span,
+) -> List<Occurrence> {
+  event = components[series.event]
+  timing = read_timing(event, places)
+  series_spans(event, timing, places, stretch).filter_map(repeat => {
+    key = Key { ..series.key, occurrence: repeat.start }
+    if listed.has(key) or @struck_out.has(key) { return none }
+    Occurrence {
+      key,
+      span: repeat,
+      is_all_day: timing.start.form == :date_only,
+      event: series.event,
+    }
+  })
+}
+
 // A series is only spelled out within `window`. Single events and exceptions are listed wherever
-// they fall, so that one that's moved far away isn't taken as deleted.
-pub fn expand(components: [Component], home: Zone, window: Span) -> Expansion {
+// they fall, so that one that's moved far away isn't taken as deleted. `begun` has the times of
+// events that were under way at the window's start, in case they've been cut short since.
+pub fn expand(components: [Component], home: Zone, window: Span, begun: [Span] = []) -> Expansion {
   places = Zones(components, home)
   versions = current_versions(components, places)
   listed = Set.of(versions.map(version => version.key))
-  var expansion = Expansion {}
+  var expansion = Expansion {}, all_series = List<Version>()
   for version in versions {
     event = components[version.event]
     if event.has_value("STATUS", "CANCELLED") {
@@ -198,10 +249,15 @@ pub fn expand(components: [Component], home: Zone, window: Span) -> Expansion {
       }
     }
 
-    for repeat in series_spans(event, timing, places, window) {
-      key = Key { ..version.key, occurrence: repeat.start }
-      if listed.has(key) or expansion.struck_out.has(key) { continue }
-      expansion.occurrences.push(Occurrence { key, span: repeat, is_all_day, event: version.event })
+    expansion.occurrences += expansion.repeats(components, version, places, listed, window)
+    all_series.push(version)
+  }
+
+  timed = expansion.occurrences.filter_map(one => if one.is_all_day { none } else { one.span })
+  for stretch in stretches_beyond(window, timed + begun) {
+    for series in all_series {
+      repeats = expansion.repeats(components, series, places, listed, stretch)
+      expansion.outlying += repeats.filter(one => not one.span.overlaps(window))
     }
   }
 

@@ -1,5 +1,5 @@
 // Tells whether anything overlaps a meeting, without a search of the whole calendar for each one.
-import ./export { FixedEvent }
+import ./export { Export }
 import ./invite { Invite, Key }
 import ./span { Span }
 
@@ -13,9 +13,10 @@ fn Booking.clashes_with(self, invite: Invite) -> Bool {
 // The bookings are in order of their starts, and `reach` has the latest end up to each of them.
 pub type Busy { bookings: List<Booking>, reach: List<Moment> }
 
-pub fn Busy.new(invites: [Invite], fixed: [FixedEvent]) -> Busy {
-  var bookings = fixed.map(event => Booking { span: event.span, meeting: event.meeting })
-  for invite in invites {
+pub fn Busy.new(export: Export) -> Busy {
+  var bookings = export.fixed.map(event => Booking { span: event.span, meeting: event.meeting })
+    + export.outlying.map(taken => Booking { span: taken, meeting: none })
+  for invite in export.invites {
     if not invite.is_declined_by_guests {
       bookings.push(Booking { span: invite.span, meeting: invite.key })
     }

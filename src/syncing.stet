@@ -27,6 +27,7 @@ pub fn sync(edit saved: Saved, request: Request, view: Viewpoint) -> List<Text> 
     saved.preferences.office,
     view.zone,
     saved.ledger.window(exported),
+    saved.ledger.under_way(),
   ) catch Unreadable { line, reason } {
     fail Refusal { message: "line {line} of the export: {reason}" }
   }

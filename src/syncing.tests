@@ -15,12 +15,13 @@ table Kind     | is_meeting: Bool | is_fixed: Bool | lines: Str {
 }
 
 // Times are whole hours of one day.
-data Event { id: Int, kind: Kind, start: Int, end: Int, is_declined: Bool = false }
+data Event { id: Int, kind: Kind, start: Int, end: Int, repeats: Bool, is_declined: Bool = false }
 
 // They all have the same title, and each meeting has a guest of its own.
 fn Event.lines(self) -> Text {
   times = "DTSTART:20270201T{@start.zero_pad(2)}0000Z | DURATION:PT{@end - @start}H"
-  event = "UID:{@id} | SUMMARY:Busy | {times} | {@kind.lines}"
+  rule = if @repeats { " | RRULE:FREQ=YEARLY;INTERVAL=2" } else { "" }
+  event = "UID:{@id} | SUMMARY:Busy | {times}{rule} | {@kind.lines}"
   if not @kind.is_meeting { return event }
   reply = if @is_declined { "DECLINED" } else { "ACCEPTED" }
   "{event} | ATTENDEE;PARTSTAT={reply}:mailto:GUEST".replace("GUEST", "{@id}@example.com")
@@ -91,16 +92,18 @@ fn edit_calendar(edit events: List<Event>, edit rng: Rng, id: Int, now: Int) {
   length = 1 + rng.below(3)
   if events.is_empty() or rng.below(3) == 0 {
     kind = Kind.all[rng.below(Kind.all.size)]
-    return events.push(Event { id, kind, start, end: start + length })
+    return events.push(Event { id, kind, start, end: start + length, repeats: rng.below(3) == 0 })
   }
 
   which = rng.below(events.size)
   event = events[which]
-  match rng.below(4) {
+
+  // A series that's moved may be taken as a new one, which matching's own tests cover.
+  match rng.below(if event.repeats and event.kind.is_meeting { 2 } else { 4 }) {
     0 => _ = events.remove(which)
-    1 => events[which].end = event.start + length
-    2 => events[which] = Event { ..event, start, end: start + length }
-    else => events[which].is_declined = not event.is_declined
+    1 => events[which].is_declined = not event.is_declined
+    2 => events[which].end = event.start + length
+    else => events[which] = Event { ..event, start, end: start + length }
   }
 }
 
