@@ -45,7 +45,9 @@
 - An export that can't be fully understood is refused, with the line. That includes a rule that
   repeats more than daily, BYWEEKNO, EXRULE, RANGE=THISANDFUTURE and an unknown time zone.
 - A sync needs `--force` if five or more meetings, and over half of them, have gone.
-- With `--starts`, an earlier meeting is taken as held, unless it was owed or booked over.
+- With `--starts`, an earlier meeting is taken as held, unless it was owed or booked over. A series'
+  occurrence on those days counts as left out, though its rule is still there. The export can show
+  that something overlaps it, but not that an overlap has gone.
 - A meeting's time is its start. One that's made longer can run into something and so be booked
   over, and one that was booked over isn't taken as held while it has that start.
 - Series are known for 366 days past the latest export, and nothing is suggested beyond that. They

@@ -108,7 +108,24 @@ spec fn is_fair_change(was: Meeting, now: Meeting, export: Export, exported: Mom
     and now.bumps() <= was.bumps() + if guest_asked(was, export) { 0 } else { 1 }
 }
 
-fn apply_fate(edit meeting: Meeting, fate: Fate, export: Export, busy: Busy, exported: Moment) {
+// A series' rule still gives its occurrences on the days that an export leaves out, though what was
+// booked over them is missing. So the export can't show that such a one had its time to itself.
+fn note_overlap(edit meeting: Meeting, busy: Busy, starts: Moment?) {
+  invite = meeting.invite
+  is_left_out =
+    invite.key.occurrence is not none and starts is some(first) and invite.span.end <= first
+  is_overlapped = busy.overlaps(invite)
+  if is_overlapped or not is_left_out { meeting.note_overlap(is_overlapped) }
+}
+
+fn apply_fate(
+  edit meeting: Meeting,
+  fate: Fate,
+  export: Export,
+  busy: Busy,
+  exported: Moment,
+  starts: Moment?,
+) {
   claim is_fair_change(old meeting, meeting, export, exported)
 
   // Nobody who is displaced is forgotten.
@@ -132,7 +149,7 @@ fn apply_fate(edit meeting: Meeting, fate: Fate, export: Export, busy: Busy, exp
       // The executive turned down the old invitation, and this is a new one.
       if is_declined and invite.span.start > meeting.invite.span.start { meeting.remove(true) }
       meeting.see(invite)
-      meeting.note_overlap(busy.overlaps(invite))
+      note_overlap(edit meeting, busy, starts)
       is_doubtful =
         meeting.status == :owed and invite.span.end <= exported and casts_doubt_on(invite, export)
       if not is_doubtful { meeting.confirm(exported) }
@@ -141,7 +158,7 @@ fn apply_fate(edit meeting: Meeting, fate: Fate, export: Export, busy: Busy, exp
     :left_out => if meeting.status == :on_track { meeting.confirm(exported) }
     :followed(position) => if meeting.status == :on_track {
       meeting.follow_series(export.invites[position])
-      meeting.note_overlap(busy.overlaps(meeting.invite))
+      note_overlap(edit meeting, busy, starts)
       meeting.confirm(exported)
     }
     :lapsed => meeting.follow_series(none)
@@ -165,12 +182,12 @@ pub fn Ledger.sync(edit self, export: Export, exported: Moment, starts: Moment? 
   matched = matching.match_meetings(@meetings, export, coverage)
   busy = Busy(export)
   for index in 0..@meetings.size {
-    apply_fate(edit @meetings[index], matched.fates[index], export, busy, exported)
+    apply_fate(edit @meetings[index], matched.fates[index], export, busy, exported, starts)
   }
 
   for position in matched.added {
     var added = Meeting(export.invites[position])
-    added.note_overlap(busy.overlaps(added.invite))
+    note_overlap(edit added, busy, starts)
     added.confirm(exported)
     @meetings.push(added)
   }

@@ -49,6 +49,18 @@ test "a meeting that was booked over isn't held at that time, even if it's seen 
   expect ledger.meetings.map(one => one.status) == [:owed]
 }
 
+test "a meeting that its guests declined isn't booked over, unless it's taken up again" {
+  declined = Invite { ..invite_at("04 10:00"), is_declined_by_guests: true }
+  longer = Invite { ..invite_at("04 10:00"), span: span_at("04 10:00", 2h) }
+  fixed: List<FixedEvent> = [FixedEvent { title: "Crisis", span: span_at("04 10:30") }]
+  var ledger = Ledger()
+  ledger.sync(Export { invites: [declined] }, at("04 08:00"))
+  ledger.sync(Export { invites: [declined], fixed }, at("04 11:00"))
+  expect ledger.meetings[0].status == :on_track
+  ledger.sync(Export { invites: [longer], fixed }, at("04 12:00"))
+  expect ledger.meetings[0].status == :owed
+}
+
 test "a meeting that was taken as held is only rebooked if it's soon deleted as well" {
   held = invite_at("04 10:00")
   again = invite_at("20 10:00", "b")

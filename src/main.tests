@@ -351,6 +351,42 @@ test "a meeting that was booked over is bumped once by a move, and can then be h
   })
 }
 
+test "for the days that an export leaves out, the one before it decides" with scenarios {
+  with_tool(() => {
+    is_series = each(true, false)
+    review: Text = if is_series {
+      "{budget("02 10:00")} | RRULE:FREQ=WEEKLY"
+    } else {
+      budget("02 10:00")
+    }
+
+    is_booked_over = each(true, false)
+    _ = sync("01 08:00", [review])
+    _ = sync("01 09:00", [
+      review,
+      block("Crisis", if is_booked_over { "02 10:30" } else { "02 11:00" }),
+    ])
+    write_file("later.ics", export_of(if is_series { [review] } else { [] }))
+    printed = output("--now 2027-02-03 sync later.ics --starts 2027-02-03")
+    expect printed.contains("something was booked over it") == is_booked_over
+    expect output("show 1").ends_with("Now held, never bumped.") != is_booked_over
+  })
+}
+
+test "moving a series onto another event doesn't book it over, unless it had that time before"
+    with scenarios {
+  with_tool(() => {
+    crisis = block("Crisis", "09 10:00")
+    weekly = "{budget("02 10:00")} | RRULE:FREQ=WEEKLY;COUNT=2"
+    had_time = each(true, false)
+    _ = sync("01 08:00", if had_time { [weekly] } else { [weekly, crisis] })
+    _ = sync("01 09:00", [weekly.replace("T10", "T14"), crisis])
+    _ = sync("01 10:00", [weekly, crisis])
+    expect sync("10 08:00", [weekly, crisis]).contains("Tue 9 Feb 10:00-11:00: something")
+      == had_time
+  })
+}
+
 test "a series overlaps a meeting that's under way, though its own time has passed" with scenarios {
   with_tool(() => {
     standup = "UID:s | {block("Standup", "01 10:00", "PT15M")} | RRULE:FREQ=DAILY"

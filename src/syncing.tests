@@ -27,7 +27,7 @@ fn Event.lines(self) -> Text {
   "{event} | ATTENDEE;PARTSTAT={reply}:mailto:GUEST".replace("GUEST", "{@id}@example.com")
 }
 
-// One export. It leaves out what ended by `starts`.
+// One export. It leaves out what ended by `starts`, but a series' rule stays in it.
 data Snapshot { made: Int, starts: Int?, events: List<Event> }
 
 fn Snapshot.find(self, id: Int) -> Event? { @events.first_where(event => event.id == id) }
@@ -41,40 +41,47 @@ fn Snapshot.shows_overlap(self, event: Event) -> Bool {
   )
 }
 
-type Outcome = displaced | declined | held | booked_over
+type Outcome = displaced | held | booked_over
 
 // The export that ends a meeting's wait, and the start that the meeting then has.
 data Verdict { outcome: Outcome, export: Size, start: Int }
 
-// Returns none while the meeting is still to come.
+// Returns none while the meeting is still to come, or declined by its guests.
 fn verdict(id: Int, history: [Snapshot]) -> Verdict? {
   var last_shown: (Event, Snapshot)? = none, clear_starts = List<Int>()
   for export, snapshot in history {
     shown = snapshot.find(id)
+
+    // Nothing more is learned about what was over by the previous export.
+    previous = history[max(export - 1, 0)].made
+    was_ahead = last_shown is some((was, _)) and was.end > previous
+    if not (was_ahead or shown is some(now) and now.end > previous) { continue }
+
     if last_shown is some((was, _)) {
       is_displaced = if shown is some(now) {
         now.start > was.start
       } else {
-        not (snapshot.starts is some(starts) and was.end <= starts)
+        was.end > (snapshot.starts else 0)
       }
 
       if is_displaced {
         return Verdict { outcome: :displaced, export, start: was.start }
       }
-    } else if not (shown is some(new) and new.end > history[max(export - 1, 0)].made) {
-      continue  // What was over before we heard of it doesn't count.
     }
 
     if shown is some(now) {
-      last_shown = (now, snapshot)
-      if not snapshot.shows_overlap(now) { clear_starts.push(now.start) }
+      is_clear = not snapshot.shows_overlap(now)
+      if is_clear and now.end <= (snapshot.starts else 0) and last_shown is some((_, earlier)) {
+        last_shown = (now, earlier)  // All that's left of its time is its series' rule.
+      } else {
+        last_shown = (now, snapshot)
+        if is_clear { clear_starts.push(now.start) }
+      }
     }
 
     (event, deciding) = last_shown else panic("it has been shown")
-    if event.end > snapshot.made { continue }
-    outcome: Outcome = if event.is_declined {
-      :declined
-    } else if clear_starts.has(event.start) and deciding.shows_overlap(event) {
+    if event.end > snapshot.made or event.is_declined { continue }
+    outcome: Outcome = if clear_starts.has(event.start) and deciding.shows_overlap(event) {
       :booked_over
     } else {
       :held
@@ -136,7 +143,6 @@ fn check_latest(edit saved: Saved, history: [Snapshot]) {
     if decided.export != history.size - 1 { continue }
     match decided.outcome {
       :displaced => expect not meeting.moves.is_empty()
-      :declined => expect state == (:on_track, 0)
       :held => expect state == (:held, 0)
       :booked_over => {
         expect state == (:owed, 0) and saved.ledger.needs_time(meeting)
@@ -158,7 +164,7 @@ test "a meeting is held or booked over as its exports show" (seed: u64) {
     for round in 0..8 {
       for step in 0..rng.below(4) { edit_calendar(edit events, edit rng, 4 * round + step, now) }
       starts: Int? = if rng.below(4) == 0 { rng.below(now + 1) } else { none }
-      shown = events.filter(event => event.end > (starts else 0))
+      shown = events.filter(event => event.repeats or event.end > (starts else 0))
       history.push(Snapshot { made: now, starts, events: shown })
       check_latest(edit saved, history)
       now += rng.below(3)
