@@ -50,6 +50,8 @@
   that something overlaps it, but not that an overlap has gone.
 - A meeting's time is its start. One that's made longer can run into something and so be booked
   over, and one that was booked over isn't taken as held while it has that start.
+- A ledger from before overlaps were noted only knows what its last export showed of the future. A
+  meeting that nothing there overlaps counts as having had its time to itself.
 - Series are known for 366 days past the latest export, and nothing is suggested beyond that. They
   still count as overlapping a meeting that's further ahead, for about the first year that it lasts.
 - An hour's risk is the share of its meetings that were bumped, pulled toward the calendar's overall

@@ -23,7 +23,41 @@ pub type Ledger {
     every index, was in old @meetings { was.status != :owed or @meetings[index].status == :owed }
   }
 
-pub Ledger is Bytes
+pub Ledger is Bytes {
+  version = 2
+
+  // The first version noted no overlaps, but it holds what its last export showed of the future.
+  fn upgrade(take old: LedgerV1) -> Ledger {
+    busy = Busy(old.last_export())
+    var meetings = take old.meetings
+    for edit meeting in meetings {
+      if meeting.is_booked
+          and old.exported is some(exported)
+          and meeting.invite.span.end > exported {
+        meeting.note_overlap(busy.overlaps(meeting.invite))
+      }
+    }
+
+    Ledger { exported: old.exported, fixed: old.fixed, meetings }
+  }
+}
+
+data LedgerV1 {
+  exported: Moment? = none,
+  fixed: List<FixedEvent> = [],
+  meetings: List<Meeting> = [],
+}
+
+pub LedgerV1 is Bytes
+
+// Its fixed events have no keys, so a meeting's own is told by its title and its time.
+fn LedgerV1.last_export(self) -> Export {
+  invites = @meetings.filter_map(meeting => if meeting.is_booked { meeting.invite } else { none })
+  var keys = Map.of(invites, invite => ((invite.title, invite.span), invite.key))
+  var fixed = copy @fixed
+  for edit event in fixed { event.meeting = keys.swap_remove((event.title, event.span)) }
+  Export { invites, fixed }
+}
 
 pub fn Ledger.new() -> Ledger { Ledger {} }
 

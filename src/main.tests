@@ -1,4 +1,5 @@
 // These tests run the real main on a simulated machine, whose clock shows 1 March 2027.
+import codec
 import server/scenarios {
   CommandResult, check_all_or_nothing, check_concurrent, move_clock, read_file_bytes, run_command,
   write_file,
@@ -159,6 +160,44 @@ test "a ledger that's missing or damaged isn't replaced by an empty one" with sc
     expect refusal("--ledger other sync calendar.ics").contains("no ledger here yet")
     write_file("bumped.ledger", "my notes")
     expect refusal("setup --executive ceo@example.com").contains("damaged")
+  })
+}
+
+// Saved before overlaps were noted, after an export of 2 February 2026. It took #1 as held, though
+// that had been booked over. On the 3rd, #2 and #4 had their times to themselves, and #3 was in
+// lunch.
+const first_version_ledger = """
+  ghzf8PKEvxCbQ7JItdaCm0W3yWFPY2VvQGV4YW1wbGUuY29tYIPYExskfLQbgNalA2XA32vArVHAbq7A4jzAnxIb
+  gGLuAQNDVVRDg0wR5OAM6KQGNAeWEuRjVr+kzerpYIZsLc5A7YZ5oK2mwKtGQnVkZ2V0AACCCrqs9EFh4KECOQXf
+  MFBkYW5hQGV4YW1wbGUuY29tRERhbmGCJB/0YR4A7IwbwUkGHgBI+UTASQbgAMAPoAFghmwtzkDthnmgrabAq0ZI
+  aXJpbmcAAIIKuqz0QWLgoQI5Bd8wT2VsaUBleGFtcGxlLmNvbUNFbGmCJB/0YR4ArDtX6UkGHgAIqIDoSQbgAMA9
+  +wFghmwtzkDthnmgrabAq0RDaGF0AACCCrqs9EFj4KECOQXfME9mYXlAZXhhbXBsZS5jb21DRmF5giQf9GEeAPRi
+  BOtJBh4AUM8t6kkG4ADAPfsBYIZsLc5A7YZ5oK2mwKtFTGVnYWwAAYIKuqz0QWTgoQI5Bd8wT2d1c0BleGFtcGxl
+  LmNvbUNHdXOCJB/0YR4APIqx7EkGHgCY9trrSQbgAMA9+wEeAEAMAcxJBqICbC3Aq0VMdW5jaIIkH/RhHgD0YgTr
+  SQYeAFDPLepJBkVMZWdhbIIkH/RhHgA8irHsSQYeAJj22utJBg==
+  """
+
+test "an old ledger keeps what was held, and knows what its last export showed" with scenarios {
+  with_tool(() => {
+    saved = codec.from_base64(first_version_ledger.replace("\n", "")) else panic("it's base64")
+    write_file("bumped.ledger", saved)
+    events: List<Text> = [
+      budget("01 10:00"),
+      block("Crisis", "01 10:00"),
+      hiring("03 10:00"),
+      meeting("c", "Chat", "Fay", "03 12:00"),
+      meeting("d", "Legal", "Gus", "03 14:00").replace("ceo@", "Gus@"),
+      block("Offsite", "03 09:00", "PT8H"),
+    ]
+    write_file("calendar.ics", export_of(events).replace("202702", "202602"))
+    expect output("--now 2026-02-04 sync calendar.ics") == """
+      #2 Hiring, with Eli
+        Not known to have been held on Tue 3 Feb 10:00-11:00: something was booked over it.
+      #4 Legal, with Gus
+        Not known to have been held on Tue 3 Feb 14:00-15:00: something was booked over it.
+      Export of Wed 4 Feb 00:00: 0 new meetings, 2 owed.
+      """
+    expect output("show {each(1, 3)}").ends_with("Now held, never bumped.")
   })
 }
 
