@@ -67,6 +67,8 @@ The rule has a limit. A meeting that no export showed with its time to itself is
 held, such as the call that was booked on top, a chat booked into lunch, or a meeting that was both
 booked and booked over between two syncs. So is one whose overlap has gone again. Use `missed` if
 it didn't take place. And a meeting that did take place in spite of an overlap needs `held`.
+A ledger from before this rule only remembers its last export, so a meeting that was already
+overlapped in that one is taken as held too.
 
 ## What's proved, and what's tested
 
@@ -77,6 +79,11 @@ Proved, for every ledger and every export once it has been read:
   A sync only ends a debt if the export shows the meeting, after its end and not declined by all of
   its guests. Only `held`, `drop` and `link` can also end one, and only for the meeting that they
   name. No meeting is ever removed from the ledger.
+- Once a meeting is found to be booked over, no sync takes it as held at that start. A sync adds no
+  bump to a meeting that stays booked at the same start, whatever overlaps it.
+- A meeting that isn't yet owed or settled, and was noted as having its present start to itself,
+  becomes owed if it's recognized there after its end with something overlapping it, unless its
+  guests have all declined. The search for overlaps misses none in what was read, and invents none.
 - The slots from one search never overlap each other, a fixed event, a booked meeting or time that
   was set aside for an emergency. Each is as long as its meeting.
 - An emergency's slot overlaps no fixed event, and every meeting in it is listed for moving. None of
@@ -88,6 +95,9 @@ Only tested:
   with Python's dateutil. The samples are handwritten, and none came from a real calendar service.
 - Recognizing which meeting is which, and so noticing a move or a deletion at all, and that a change
   to a whole series displaces only its next occurrence.
+- The rule for being booked over as a whole, which is compared with a model that keeps every export.
+  That includes which export decides with `--starts`, and that other meetings are still taken as held.
+- That an old ledger opens, with the overlaps that its last export showed.
 - The risk and harm scores, working hours, and that the search misses no free slot or better way to
   fit an emergency in.
 - The commands' use of the proved parts, and what they print.

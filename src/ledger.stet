@@ -4,7 +4,7 @@ import ./export { Export, FixedEvent }
 import ./invite { Invite }
 import ./matching { Coverage, Fate }
 import ./meeting { Meeting }
-import ./overlaps { Busy }
+import ./overlaps { Busy, shows_overlap }
 import ./refusal { Refusal }
 import ./span { Span }
 
@@ -142,6 +142,20 @@ spec fn is_fair_change(was: Meeting, now: Meeting, export: Export, exported: Mom
     and now.bumps() <= was.bumps() + if guest_asked(was, export) { 0 } else { 1 }
 }
 
+spec fn keeps_its_start(was: Meeting, now: Meeting) -> Bool {
+  was.is_booked and now.is_booked and now.invite.span.start == was.invite.span.start
+}
+
+// Whatever overlaps it, a meeting that stays where it is gains no bump. And it doesn't become held
+// where it has ever been booked over.
+spec fn is_fair_to_booked_over(was: Meeting, now: Meeting) -> Bool {
+  (not keeps_its_start(was, now) or now.bumps() == was.bumps())
+    and (every start in was.booked_over_starts { now.booked_over_starts.has(start) })
+    and (was.status == :held
+      or now.status != :held
+      or not now.booked_over_starts.has(now.invite.span.start))
+}
+
 // A series' rule still gives its occurrences on the days that an export leaves out, though what was
 // booked over them is missing. So the export can't show that such a one had its time to itself.
 fn note_overlap(edit meeting: Meeting, busy: Busy, starts: Moment?) {
@@ -160,7 +174,36 @@ fn apply_fate(
   exported: Moment,
   starts: Moment?,
 ) {
+  proved require busy.is_of(export)
   claim is_fair_change(old meeting, meeting, export, exported)
+  claim is_fair_to_booked_over(old meeting, meeting)
+
+  // What an export shows of a meeting's time is noted.
+  claim if fate is :found(_) and starts is none {
+    meeting.is_overlapped == shows_overlap(export, meeting.invite)
+      and (meeting.is_overlapped or meeting.clear_starts.has(meeting.invite.span.start))
+  }
+
+  // A meeting that had its time to itself is booked over if it has lost that by its end.
+  spec start = (old meeting).invite.span.start
+  spec was_clear = (old meeting).clear_starts.has(start)
+  claim if (old meeting).status == :on_track
+      and was_clear
+      and keeps_its_start(old meeting, meeting)
+      and meeting.invite.span.end <= exported
+      and not meeting.invite.is_declined_by_guests
+      and (fate is :left_out and (old meeting).is_overlapped
+        or fate is :found(_) | :followed(_) and shows_overlap(export, meeting.invite)) {
+    meeting.status == :owed and meeting.booked_over_starts.has(start)
+  }
+
+  // No other meeting is newly booked over.
+  claim if meeting.booked_over_starts != (old meeting).booked_over_starts {
+    (old meeting).status != :owed
+      and (old meeting).clear_starts.has(meeting.invite.span.start)
+      and meeting.is_overlapped
+      and meeting.invite.span.end <= exported
+  }
 
   // Nobody who is displaced is forgotten.
   claim if fate is :removed and (old meeting).is_booked and (old meeting).is_open() {
@@ -206,6 +249,7 @@ pub fn Ledger.sync(edit self, export: Export, exported: Moment, starts: Moment? 
   // bump, and none if its guest asked.
   claim every index, was in old @meetings {
     is_fair_change(was, @meetings[index], export, exported)
+      and is_fair_to_booked_over(was, @meetings[index])
   }
 
   claim every event in export.fixed { event.span.end <= exported or @fixed.has(event) }

@@ -35,6 +35,13 @@ pub type Meeting {
   claim every method except [confirm, mark_held, drop] {
     if old @status == :owed { @status == :owed }
   }
+  // Only the assistant's word makes a meeting held at a start where it was booked over.
+  claim every method {
+    every start in old @booked_over_starts { @booked_over_starts.has(start) }
+  }
+  claim every method except [mark_held] {
+    old @status == :held or @status != :held or not @booked_over_starts.has(@invite.span.start)
+  }
 
 pub Meeting is Bytes
 
