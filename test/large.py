@@ -10,9 +10,9 @@ NOW = datetime(2026, 1, 1)
 SERIES = 40
 
 
-def bumped(*arguments):
+def bumped(*arguments, now="2026-01-01"):
     began = time.monotonic()
-    command = [os.environ["PROGRAM"], "--now", "2026-01-01", *arguments]
+    command = [os.environ["PROGRAM"], "--now", now, *arguments]
     printed = subprocess.run(command, check=True, capture_output=True, text=True).stdout
     print(f"{time.monotonic() - began:.2f} s: {' '.join(arguments)}")
     return printed
@@ -25,9 +25,9 @@ def event(uid, title, guest, start, *more):
             *more, "END:VEVENT"]
 
 
-def sync(meetings, generation):
+def sync(meetings, generation, others=(), now="2026-01-01"):
     """Every event gets a new identifier in each generation."""
-    lines = ["BEGIN:VCALENDAR"]
+    lines = ["BEGIN:VCALENDAR", *others]
     for number, start in meetings:
         lines += event(f"{generation}-{number}", f"Topic {number}", number % 50, start)
     for number in range(SERIES):
@@ -35,7 +35,7 @@ def sync(meetings, generation):
         lines += event(f"{generation}-s{number}", f"Check-in {number}", number, start, "RRULE:FREQ=WEEKLY")
     with open("calendar.ics", "w") as export:
         export.write("\r\n".join(lines + ["END:VCALENDAR"]))
-    return bumped("sync", "calendar.ics")
+    return bumped("sync", "calendar.ics", now=now)
 
 
 starts = [NOW + timedelta(days=day, hours=hour) for day in range(-9 * 365, 360) for hour in range(9, 17)]
@@ -61,3 +61,9 @@ assert len(offers) == 2 * len(deleted), len(offers)
 assert all(offer.weekday() < 5 and "09:15" <= f"{offer:%H:%M}" <= "16:30" for offer in offers)
 taken = sorted(offers + [start for _, start in changed])
 assert all(later - earlier >= timedelta(minutes=30) for earlier, later in zip(taken, taken[1:]))
+
+# A year away is booked over every meeting. The check-ins never had their times to themselves.
+away = ["BEGIN:VEVENT", "UID:away", "DTSTART;VALUE=DATE:20260101", "DURATION:P365D", "END:VEVENT"]
+printed = sync(changed, 2, away, now="2026-12-31T12:00")
+assert printed.count("something was booked over it") == len(coming) - len(deleted) - len(postponed)
+assert printed.endswith(f" {len(coming)} owed.\n")
