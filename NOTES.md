@@ -11,6 +11,9 @@
   its guests hadn't all declined, and it wasn't booked over, as README.md defines that. One that was
   already owed stays so if anything overlaps it then, even if it never had that time to itself. The
   assistant can overrule this either way.
+- **Does `--starts` leave out a series' occurrence?** Its rule is still in the export, but what was
+  booked over it may not be. So on those days the export can show that something overlaps it, but
+  not that an overlap has gone.
 - **What is the bump limit?** Three, unless it's set for the whole calendar or for one meeting.
 - **Which events are fixed?** Busy events with no guest, busy all-day events, meetings that a guest
   organizes, and anything in the category "Fixed".
@@ -45,11 +48,11 @@
 - An export that can't be fully understood is refused, with the line. That includes a rule that
   repeats more than daily, BYWEEKNO, EXRULE, RANGE=THISANDFUTURE and an unknown time zone.
 - A sync needs `--force` if five or more meetings, and over half of them, have gone.
-- With `--starts`, an earlier meeting is taken as held, unless it was owed or booked over. A series'
-  occurrence on those days counts as left out, though its rule is still there. The export can show
-  that something overlaps it, but not that an overlap has gone.
+- With `--starts`, an earlier meeting is taken as held, unless it was owed or booked over.
 - A meeting's time is its start. One that's made longer can run into something and so be booked
   over, and one that was booked over isn't taken as held while it has that start.
+- A fixed event with a meeting's own title and time, or an event with its identifier, can book it
+  over. Neither keeps a meeting that was already owed from being taken as held.
 - A ledger from before overlaps were noted only knows what its last export showed of the future. A
   meeting that nothing there overlaps counts as having had its time to itself.
 - Series are known for 366 days past the latest export, and nothing is suggested beyond that. They

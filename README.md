@@ -81,9 +81,9 @@ Proved, for every ledger and every export once it has been read:
   name. No meeting is ever removed from the ledger.
 - Once a meeting is found to be booked over, no sync takes it as held at that start. A sync adds no
   bump to a meeting that stays booked at the same start, whatever overlaps it.
-- A meeting that isn't yet owed or settled, and was noted as having its present start to itself,
-  becomes owed if it's recognized there after its end with something overlapping it, unless its
-  guests have all declined. The search for overlaps misses none in what was read, and invents none.
+- A booked meeting that isn't yet owed or settled, and was noted as having its start to itself,
+  becomes owed if it's recognized still there after its end with something overlapping it, unless
+  its guests have all declined. The search for those overlaps misses none, and invents none.
 - The slots from one search never overlap each other, a fixed event, a booked meeting or time that
   was set aside for an emergency. Each is as long as its meeting.
 - An emergency's slot overlaps no fixed event, and every meeting in it is listed for moving. None of
