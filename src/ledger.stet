@@ -4,7 +4,7 @@ import ./export { Export, FixedEvent }
 import ./invite { Invite }
 import ./matching { Coverage, Fate }
 import ./meeting { Meeting }
-import ./overlaps { Busy, shows_overlap }
+import ./overlaps { Busy, intersect, shows_overlap }
 import ./refusal { Refusal }
 import ./span { Span }
 
@@ -112,6 +112,8 @@ pub fn Ledger.under_way(self) -> List<Span> {
 // Whether the export leaves it in doubt that a meeting that was already owed took place. Any other
 // event at its time does, unless it has the meeting's key, or is fixed and looks just like it.
 fn casts_doubt_on(invite: Invite, export: Export) -> Bool {
+  claim result == is_contested(invite, export)
+
   export.invites.any(
     other => other.span.overlaps(invite.span)
       and other.key != invite.key
@@ -121,6 +123,22 @@ fn casts_doubt_on(invite: Invite, export: Export) -> Bool {
       event => event.span.overlaps(invite.span)
         and (event.title, event.span) != (invite.title, invite.span)
     )
+    or export.outlying.any(taken => taken.overlaps(invite.span))
+}
+
+// Whether the export shows something else at this meeting's time. An event with the meeting's key
+// isn't something else, and nor is a fixed one with its title and time.
+spec fn is_contested(invite: Invite, export: Export) -> Bool {
+  (any other in export.invites {
+    intersect(other.span, invite.span)
+      and not other.is_declined_by_guests
+      and other.key != invite.key
+  })
+    or (any event in export.fixed {
+      intersect(event.span, invite.span)
+        and (event.title != invite.title or event.span != invite.span)
+    })
+    or any taken in export.outlying { intersect(taken, invite.span) }
 }
 
 // What an export has to show for a debt to be settled without the assistant's word.
@@ -129,6 +147,7 @@ spec fn is_shown_held(meeting: Meeting, export: Export, exported: Moment) -> Boo
     and export.invites.has(meeting.invite)
     and meeting.invite.span.end <= exported
     and not meeting.invite.is_declined_by_guests
+    and not is_contested(meeting.invite, export)
 }
 
 spec fn guest_asked(meeting: Meeting, export: Export) -> Bool {
@@ -205,6 +224,16 @@ fn apply_fate(
       and meeting.invite.span.end <= exported
   }
 
+  // A debt does end if the export shows that the meeting took place.
+  claim if fate is :found(_)
+      and starts is none
+      and meeting.invite.span.end <= exported
+      and not meeting.invite.is_declined_by_guests
+      and not is_contested(meeting.invite, export)
+      and not meeting.booked_over_starts.has(meeting.invite.span.start) {
+    meeting.status != :owed
+  }
+
   // Nobody who is displaced is forgotten.
   claim if fate is :removed and (old meeting).is_booked and (old meeting).is_open() {
     meeting.status == :owed
@@ -245,8 +274,8 @@ fn apply_fate(
 // Takes in an export that was made at `exported`. `starts` is for one that leaves out the meetings
 // that ended by then.
 pub fn Ledger.sync(edit self, export: Export, exported: Moment, starts: Moment? = none) {
-  // A debt only ends if the export shows that the meeting took place. A meeting gains at most one
-  // bump, and none if its guest asked.
+  // A debt only ends if the export shows that the meeting took place, with nothing else at its
+  // time. A meeting gains at most one bump, and none if its guest asked.
   claim every index, was in old @meetings {
     is_fair_change(was, @meetings[index], export, exported)
       and is_fair_to_booked_over(was, @meetings[index])

@@ -29,12 +29,26 @@ test "a debt isn't settled by a meeting that was declined, booked over or left o
       fixed: [FixedEvent { title: "Crisis", span: span_at("04 10:30") }],
     },
     Export { invites: [invite, invite_at("04 09:30", "b", guests: "eli")] },
+    Export { invites: [invite], outlying: [span_at("04 09:30")] },
     Export {},
   )
   var ledger = with_debt()
   ledger.sync(export, at("05 09:00"), starts: at("05 00:00"))
   ledger.sync(Export { invites: [invite] }, at("06 09:00"))
   expect ledger.meetings[0].status == :owed and ledger.meetings[0].bumps() == 1
+}
+
+test "a debt is settled in spite of the meeting's own copies, or a meeting that was declined" {
+  invite = invite_at("04 10:00")
+  declined = Invite { ..invite_at("04 10:00", "b", guests: "eli"), is_declined_by_guests: true }
+  export = each(
+    Export { invites: [invite], fixed: [FixedEvent { title: invite.title, span: invite.span }] },
+    Export { invites: [invite, invite_at("04 10:30")] },
+    Export { invites: [invite, declined] },
+  )
+  var ledger = with_debt()
+  ledger.sync(export, at("05 09:00"))
+  expect ledger.meetings[0].status == :held
 }
 
 test "a meeting that was booked over isn't held at that time, even if it's seen there again" {

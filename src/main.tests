@@ -438,6 +438,17 @@ test "a series overlaps a meeting that's under way, though its own time has pass
   })
 }
 
+test "an owed meeting stays so if a series overlapped it before the previous export"
+    with scenarios {
+  with_tool(() => {
+    (start, owed) = each(("01 10:00", 1), ("01 09:45", 0))
+    events = [budget("02 10:00"), "UID:s | {block("Standup", start, "PT15M")} | RRULE:FREQ=DAILY"]
+    _ = sync("01 08:00", [budget("01 14:00")])
+    _ = sync("02 10:20", events)
+    expect sync("02 12:00", events).ends_with("{owed} owed.")
+  })
+}
+
 test "a series overlaps a meeting that's over a year ahead" with scenarios {
   with_tool(() => {
     lunch = "UID:l | DTSTART:20250101T120000Z | DURATION:PT1H | RRULE:FREQ=DAILY"

@@ -3,7 +3,7 @@ import ./export { Export }
 import ./invite { Invite, Key }
 import ./span { Span }
 
-spec fn intersect(one: Span, other: Span) -> Bool {
+pub spec fn intersect(one: Span, other: Span) -> Bool {
   one.start < other.end and other.start < one.end
 }
 
