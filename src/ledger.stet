@@ -142,12 +142,15 @@ spec fn is_contested(invite: Invite, export: Export) -> Bool {
 }
 
 // What an export has to show for a debt to be settled without the assistant's word.
-spec fn is_shown_held(meeting: Meeting, export: Export, exported: Moment) -> Bool {
+spec fn is_shown_held(meeting: Meeting, export: Export, exported: Moment, starts: Moment?) -> Bool {
   meeting.status == :held
     and export.invites.has(meeting.invite)
     and meeting.invite.span.end <= exported
     and not meeting.invite.is_declined_by_guests
     and not is_contested(meeting.invite, export)
+    and if meeting.invite.key.occurrence is not none and starts is some(first) {
+      meeting.invite.span.end > first
+    }
 }
 
 spec fn guest_asked(meeting: Meeting, export: Export) -> Bool {
@@ -156,8 +159,14 @@ spec fn guest_asked(meeting: Meeting, export: Export) -> Bool {
     or (meeting.invite.is_run_by_guest and not export.declined.has(meeting.invite.key))
 }
 
-spec fn is_fair_change(was: Meeting, now: Meeting, export: Export, exported: Moment) -> Bool {
-  (was.status != :owed or now.status == :owed or is_shown_held(now, export, exported))
+spec fn is_fair_change(
+  was: Meeting,
+  now: Meeting,
+  export: Export,
+  exported: Moment,
+  starts: Moment?,
+) -> Bool {
+  (was.status != :owed or now.status == :owed or is_shown_held(now, export, exported, starts))
     and now.bumps() <= was.bumps() + if guest_asked(was, export) { 0 } else { 1 }
 }
 
@@ -177,12 +186,15 @@ spec fn is_fair_to_booked_over(was: Meeting, now: Meeting) -> Bool {
 
 // A series' rule still gives its occurrences on the days that an export leaves out, though what was
 // booked over them is missing. So the export can't show that such a one had its time to itself.
+fn is_only_implied(invite: Invite, starts: Moment?) -> Bool {
+  invite.key.occurrence is not none and starts is some(first) and invite.span.end <= first
+}
+
 fn note_overlap(edit meeting: Meeting, busy: Busy, starts: Moment?) {
-  invite = meeting.invite
-  is_left_out =
-    invite.key.occurrence is not none and starts is some(first) and invite.span.end <= first
-  is_overlapped = busy.overlaps(invite)
-  if is_overlapped or not is_left_out { meeting.note_overlap(is_overlapped) }
+  is_overlapped = busy.overlaps(meeting.invite)
+  if is_overlapped or not is_only_implied(meeting.invite, starts) {
+    meeting.note_overlap(is_overlapped)
+  }
 }
 
 fn apply_fate(
@@ -194,7 +206,7 @@ fn apply_fate(
   starts: Moment?,
 ) {
   proved require busy.is_of(export)
-  claim is_fair_change(old meeting, meeting, export, exported)
+  claim is_fair_change(old meeting, meeting, export, exported, starts)
   claim is_fair_to_booked_over(old meeting, meeting)
 
   // What an export shows of a meeting's time is noted.
@@ -226,7 +238,7 @@ fn apply_fate(
 
   // A debt does end if the export shows that the meeting took place.
   claim if fate is :found(_)
-      and starts is none
+      and not (starts is some(first) and meeting.invite.span.end <= first)
       and meeting.invite.span.end <= exported
       and not meeting.invite.is_declined_by_guests
       and not is_contested(meeting.invite, export)
@@ -243,7 +255,7 @@ fn apply_fate(
       and (old meeting).is_booked
       and (old meeting).is_open()
       and meeting.invite.span.start > (old meeting).invite.span.start {
-    meeting.status == :owed or is_shown_held(meeting, export, exported)
+    meeting.status == :owed or is_shown_held(meeting, export, exported, starts)
   }
 
   is_declined = export.declined.has(meeting.invite.key)
@@ -256,8 +268,9 @@ fn apply_fate(
       if is_declined and invite.span.start > meeting.invite.span.start { meeting.remove(true) }
       meeting.see(invite)
       note_overlap(edit meeting, busy, starts)
-      is_doubtful =
-        meeting.status == :owed and invite.span.end <= exported and casts_doubt_on(invite, export)
+      is_doubtful = meeting.status == :owed
+        and invite.span.end <= exported
+        and (is_only_implied(invite, starts) or casts_doubt_on(invite, export))
       if not is_doubtful { meeting.confirm(exported) }
     }
     :removed => meeting.remove(is_declined)
@@ -277,7 +290,7 @@ pub fn Ledger.sync(edit self, export: Export, exported: Moment, starts: Moment? 
   // A debt only ends if the export shows that the meeting took place, with nothing else at its
   // time. A meeting gains at most one bump, and none if its guest asked.
   claim every index, was in old @meetings {
-    is_fair_change(was, @meetings[index], export, exported)
+    is_fair_change(was, @meetings[index], export, exported, starts)
       and is_fair_to_booked_over(was, @meetings[index])
   }
 

@@ -412,6 +412,17 @@ test "for the days that an export leaves out, the one before it decides" with sc
   })
 }
 
+test "a meeting that was owed stays so if an export leaves its day out" with scenarios {
+  with_tool(() => {
+    rule = each("", " | RRULE:FREQ=WEEKLY")
+    review = "{budget("02 10:00")}{rule}"
+    _ = sync("01 08:00", ["{budget("02 09:00")}{rule}"])
+    _ = sync("01 09:00", [review, block("Crisis", each("02 10:30", "02 11:00"))])
+    write_file("later.ics", export_of(if rule.is_empty() { [] } else { [review] }))
+    expect output("--now 2027-02-03 sync later.ics --starts 2027-02-03").ends_with("1 owed.")
+  })
+}
+
 test "moving a series onto another event doesn't book it over, unless it had that time before"
     with scenarios {
   with_tool(() => {
