@@ -251,9 +251,9 @@ fn apply_fate(
     meeting.status == :owed
   }
 
+  // That goes for one that was settled too, since it evidently hasn't taken place.
   claim if fate is :found(_)
       and (old meeting).is_booked
-      and (old meeting).is_open()
       and meeting.invite.span.start > (old meeting).invite.span.start {
     meeting.status == :owed or is_shown_held(meeting, export, exported, starts)
   }
@@ -265,7 +265,10 @@ fn apply_fate(
       invite = export.invites[position]
 
       // The executive turned down the old invitation, and this is a new one.
-      if is_declined and invite.span.start > meeting.invite.span.start { meeting.remove(true) }
+      if is_declined and meeting.is_booked and invite.span.start > meeting.invite.span.start {
+        meeting.mark_missed()
+      }
+
       meeting.see(invite)
       note_overlap(edit meeting, busy, starts)
       is_doubtful = meeting.status == :owed

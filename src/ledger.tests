@@ -109,8 +109,12 @@ test "declining a guest's invitation is a bump, even if they've already sent ano
   again = Invite { ..theirs, key: Key { uid: "b" }, span: span_at("03 10:00") }
   var ledger = Ledger()
   ledger.sync(Export { invites: [theirs] }, at("01 08:00"))
-  ledger.sync(Export { invites: [again], declined: Set.of([theirs.key]) }, at("01 09:00"))
-  expect ledger.meetings.map(one => one.bumps()) == [1]
+
+  // By the second of these, it has been taken as held.
+  now = at(each("01 09:00", "02 12:00"))
+  ledger.sync(Export { invites: [theirs] }, now)
+  ledger.sync(Export { invites: [again], declined: Set.of([theirs.key]) }, now)
+  expect ledger.meetings.map(one => (one.status, one.bumps())) == [(:owed, 1)]
 }
 
 type Person = dana | eli | fay
