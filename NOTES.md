@@ -32,6 +32,9 @@
 ## Other rules that a user would notice
 - A bump is a move to a later start, a deletion, a cancellation or the executive's declining.
   Booking a deleted meeting again is part of the same bump, and undoes it if the time is no later.
+- `missed` is a bump even if a guest organizes the meeting, but not if its guests had all declined
+  or `guest-asked --next` came first.
+- `link` hands the new booking's own limit, and a `guest-asked --next` for it, to the meeting.
 - A meeting is a timed event with a guest. Rooms, the executive and the assistants aren't guests.
 - An event that's marked free takes no time, unless it's a meeting or is in the category "Fixed".
 - If all of a meeting's guests are replaced, it counts as deleted, and the event is a new meeting.

@@ -1,6 +1,7 @@
 // The commands with which the assistant says what an export can't show.
 import cli
 import ./ledger { Ledger }
+import ./meeting { Move }
 import ./refusal { Refusal }
 
 pub data GuestAsked {
@@ -27,10 +28,50 @@ pub fn apply(edit ledger: Ledger, index: Size, correction: Correction) {
 
   // A correction ends no debt but the one that it names, and only if that's what it's for.
   claim ledger.meetings.size == old ledger.meetings.size
-  claim every other, was in old ledger.meetings {
-    was.status != :owed
+  claim every other, before in old ledger.meetings {
+    before.status != :owed
       or ledger.meetings[other].status == :owed
       or (other == index and correction is :held | :drop | :link(_))
+  }
+
+  // No other meeting's moves change.
+  claim every other, before in old ledger.meetings {
+    other == index or ledger.meetings[other].moves == before.moves
+  }
+
+  // A correction adds at most one bump, and none if the guest had asked or declined. `missed` is
+  // the executive's doing even if a guest is the organizer, as declining would be.
+  spec was = (old ledger.meetings)[index]
+  spec guest_asked = was.expects_guest_move or was.invite.is_declined_by_guests
+  claim if succeeds {
+    now = ledger.meetings[index]
+    match correction {
+      :missed => now.bumps() == was.bumps() + if guest_asked { 0 } else { 1 }
+      :link(_) => if was.is_booked {
+        is_put_off = now.invite.span.start > was.invite.span.start
+        is_bump = is_put_off and not guest_asked and not was.invite.is_run_by_guest
+        now.bumps() == was.bumps() + if is_bump { 1 } else { 0 }
+      } else {
+        now.bumps() <= was.bumps()
+      }
+      :guest_asked(request) => if request.next {
+        now.moves == was.moves and now.expects_guest_move == not request.undo
+      } else {
+        number = request.move else was.moves.size
+        1 <= number <= was.moves.size
+          and now.moves == was.moves.with_item_at(number - 1, Move {
+            ..was.moves[number - 1],
+            is_by_guest: not request.undo,
+          })
+      }
+      :held | :drop | :reopen | :limit(_) => now.moves == was.moves
+    }
+  }
+
+  // The guest's request is never refused, if there's a move for it.
+  claim if correction is :guest_asked(request)
+      and (request.next or 1 <= (request.move else was.moves.size) <= was.moves.size) {
+    succeeds
   }
 
   meeting = ledger.meetings[index]

@@ -22,6 +22,24 @@ pub type Ledger {
   claim every method except [sync, mark_held, drop, link] {
     every index, was in old @meetings { was.status != :owed or @meetings[index].status == :owed }
   }
+  // Whichever method records a move, it's the guest's if they had asked for it or declined.
+  claim every method {
+    every index, was in old @meetings {
+      if was.expects_guest_move or was.invite.is_declined_by_guests {
+        every position, move in @meetings[index].moves {
+          position < was.moves.size or move.is_by_guest
+        }
+      }
+    }
+  }
+  // A guest's request stands until there's a move for it, or the assistant takes it back.
+  claim every method except [expect_guest_move] {
+    every index, was in old @meetings {
+      not was.expects_guest_move
+        or @meetings[index].expects_guest_move
+        or @meetings[index].moves.size > was.moves.size
+    }
+  }
 
 pub Ledger is Bytes {
   version = 2
@@ -346,9 +364,13 @@ pub fn Ledger.link(edit self, index: Size, replacement: Size) {
     or @meetings[index].status == :owed
     or (old @meetings)[replacement].status == :held
 
+  // A request to move the new booking still holds.
+  claim if (old @meetings)[replacement].expects_guest_move { @meetings[index].expects_guest_move }
+
   booking = @meetings[replacement]
   @meetings[index].see(booking.invite)
   if booking.own_limit is some(limit) { @meetings[index].set_limit(limit) }
+  if booking.expects_guest_move { @meetings[index].expect_guest_move(true) }
   if booking.status == :held { @meetings[index].mark_held() }
   @meetings[replacement].give_way()
 }

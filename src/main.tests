@@ -500,6 +500,26 @@ test "a meeting that was recreated beyond recognition can be linked" with scenar
   })
 }
 
+test "a guest's request for the new booking still holds once that's linked" with scenarios {
+  with_debts(() => {
+    _ = sync("01 11:00", [budget("04 10:00"), meeting("c", "Recruiting", "Eli", "05 09:00")])
+    _ = output("guest-asked 3 --next")
+    expect output("link 2 3").contains("Its next move will be the guest's request.")
+    _ = sync("01 12:00", [budget("04 10:00"), meeting("c", "Recruiting", "Eli", "08 09:00")])
+    expect output("show 2").ends_with("Mon 8 Feb 09:00-10:00, bumped once.")
+  })
+}
+
+test "missing or linking a meeting whose time has passed is a bump, unless the guest asked"
+    with scenarios {
+  with_crisis(() => {
+    is_asked = each(true, false)
+    if is_asked { _ = output("guest-asked 3 --next") }
+    expect output(each("missed 3", "link 3 4"))
+      .ends_with(if is_asked { "never bumped." } else { "bumped once." })
+  })
+}
+
 test "suggest works around fixed events, meetings and fragile hours" with scenarios {
   with_debts(() => {
     _ = sync("01 11:00", [

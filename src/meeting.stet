@@ -49,6 +49,9 @@ pub fn Meeting.new(take invite: Invite) -> Meeting { Meeting { invite } }
 
 pub fn Meeting.bumps(self) -> Size {
   claim result <= @moves.count(move => not move.is_by_guest)
+  claim result == @moves.count(
+    move => not move.is_by_guest and not (move.to is some(to) and to.start <= move.from.start)
+  )
 
   @moves.count(move => move.is_bump())
 }
