@@ -3,7 +3,7 @@ import bytes { Bytes }
 import ./export { Export, FixedEvent }
 import ./invite { Invite }
 import ./matching { Coverage, Fate }
-import ./meeting { Meeting }
+import ./meeting { Meeting, keeps_history }
 import ./overlaps { Busy, intersect, shows_overlap }
 import ./refusal { Refusal }
 import ./span { Span }
@@ -21,6 +21,13 @@ pub type Ledger {
   // Only these methods can end a debt.
   claim every method except [sync, mark_held, drop, link] {
     every index, was in old @meetings { was.status != :owed or @meetings[index].status == :owed }
+  }
+  // Only the assistant can change what a meeting's history says, or the limit that it was given.
+  claim every method except [attribute_move] {
+    every index, was in old @meetings { keeps_history(was, @meetings[index]) }
+  }
+  claim every method except [set_limit, link] {
+    every index, was in old @meetings { @meetings[index].own_limit == was.own_limit }
   }
   // Whichever method records a move, it's the guest's if they had asked for it or declined.
   claim every method {
@@ -192,6 +199,15 @@ spec fn keeps_its_start(was: Meeting, now: Meeting) -> Bool {
   was.is_booked and now.is_booked and now.invite.span.start == was.invite.span.start
 }
 
+// A meeting gains at most one move, and only if it has left the start that it had.
+spec fn counts_a_move_once(was: Meeting, now: Meeting) -> Bool {
+  now.moves.size == was.moves.size
+    or (now.moves.size == was.moves.size + 1
+      and was.is_booked
+      and not keeps_its_start(was, now)
+      and now.moves[was.moves.size].from == was.invite.span)
+}
+
 // Whatever overlaps it, a meeting that stays where it is gains no bump. And it doesn't become held
 // where it has ever been booked over.
 spec fn is_fair_to_booked_over(was: Meeting, now: Meeting) -> Bool {
@@ -226,6 +242,16 @@ fn apply_fate(
   proved require busy.is_of(export)
   claim is_fair_change(old meeting, meeting, export, exported, starts)
   claim is_fair_to_booked_over(old meeting, meeting)
+  claim keeps_history(old meeting, meeting)
+  claim counts_a_move_once(old meeting, meeting)
+
+  // A postponement that the guest didn't ask for does count.
+  claim if (old meeting).is_booked
+      and (fate is :removed and (old meeting).is_open()
+        or fate is :found(_) and meeting.invite.span.start > (old meeting).invite.span.start)
+      and not guest_asked(old meeting, export) {
+    meeting.bumps() == (old meeting).bumps() + 1
+  }
 
   // What an export shows of a meeting's time is noted.
   claim if fate is :found(_) and starts is none {
@@ -313,6 +339,12 @@ pub fn Ledger.sync(edit self, export: Export, exported: Moment, starts: Moment? 
   claim every index, was in old @meetings {
     is_fair_change(was, @meetings[index], export, exported, starts)
       and is_fair_to_booked_over(was, @meetings[index])
+      and counts_a_move_once(was, @meetings[index])
+  }
+
+  // A meeting that's new has no history, and no debt.
+  claim every index in (old @meetings.size)..@meetings.size {
+    @meetings[index].moves.is_empty() and @meetings[index].status != :owed
   }
 
   claim every event in export.fixed { event.span.end <= exported or @fixed.has(event) }

@@ -45,6 +45,26 @@ pub type Meeting {
 
 pub Meeting is Bytes
 
+// Every earlier move is still there as it was, and so is every bump. The one change is that a
+// deletion gets its new time when the meeting is booked again, which undoes its bump if that time
+// is no later.
+pub spec fn keeps_history(was: Meeting, now: Meeting) -> Bool {
+  is_rebooked = not was.is_booked and now.is_booked
+  is_given_back = is_rebooked
+    and was.moves.last() is some(deletion)
+    and deletion.to is none
+    and now.invite.span.start <= deletion.from.start
+  now.moves.size >= was.moves.size
+    and (every position, move in was.moves {
+      now.moves[position] == move
+        or (is_rebooked
+          and position == was.moves.size - 1
+          and move.to is none
+          and now.moves[position] == Move { ..move, to: now.invite.span })
+    })
+    and now.bumps() >= was.bumps() - if is_given_back { 1 } else { 0 }
+}
+
 pub fn Meeting.new(take invite: Invite) -> Meeting { Meeting { invite } }
 
 pub fn Meeting.bumps(self) -> Size {
