@@ -2,7 +2,7 @@
 import bytes { Bytes }
 import ./export { Export, FixedEvent }
 import ./invite { Invite }
-import ./matching { Coverage, Fate }
+import ./matching { Coverage, Fate, is_fitting, may_follow_series, shares_a_guest }
 import ./meeting { Meeting, keeps_history }
 import ./overlaps { Busy, intersect, shows_overlap }
 import ./refusal { Refusal }
@@ -218,6 +218,30 @@ spec fn is_fair_to_booked_over(was: Meeting, now: Meeting) -> Bool {
       or not now.booked_over_starts.has(now.invite.span.start))
 }
 
+// A meeting that the export should have shown is there, no later than it was, or else it's owed.
+// The exception is an occurrence that may have gone along with its whole series.
+spec fn is_accounted_for(
+  was: Meeting,
+  now: Meeting,
+  export: Export,
+  exported: Moment,
+  since: Moment,
+  starts: Moment?,
+) -> Bool {
+  is_due = was.is_booked
+    and was.is_open()
+    and was.invite.span.end > since
+    and not (starts is some(first) and was.invite.span.end <= first)
+  is_kept = now.is_booked
+    and export.invites.has(now.invite)
+    and now.invite.span.start <= was.invite.span.start
+  not is_due
+    or is_kept
+    or now.status == :owed
+    or is_shown_held(now, export, exported, starts)
+    or may_follow_series(was, export)
+}
+
 // A series' rule still gives its occurrences on the days that an export leaves out, though what was
 // booked over them is missing. So the export can't show that such a one had its time to itself.
 fn is_only_implied(invite: Invite, starts: Moment?) -> Bool {
@@ -251,6 +275,19 @@ fn apply_fate(
         or fate is :found(_) and meeting.invite.span.start > (old meeting).invite.span.start)
       and not guest_asked(old meeting, export) {
     meeting.bumps() == (old meeting).bumps() + 1
+  }
+
+  // The meeting takes on the invite that it was paired with, and no other.
+  claim match fate {
+    :found(position) => meeting.is_booked and meeting.invite == export.invites[position]
+    :followed(position) => if (old meeting).status == :on_track {
+      meeting.is_booked == (old meeting).is_booked and meeting.invite == export.invites[position]
+    }
+    :unchanged => meeting == old meeting
+    :left_out => meeting.invite == (old meeting).invite
+    :removed => not meeting.is_booked and meeting.invite == (old meeting).invite
+    :lapsed => meeting.invite == (old meeting).invite
+      and ((old meeting).status != :on_track or not meeting.is_booked)
   }
 
   // What an export shows of a meeting's time is noted.
@@ -342,9 +379,25 @@ pub fn Ledger.sync(edit self, export: Export, exported: Moment, starts: Moment? 
       and counts_a_move_once(was, @meetings[index])
   }
 
+  // Nobody drops off the calendar unnoticed, or has their meeting replaced by someone else's.
+  claim every index, was in old @meetings {
+    now = @meetings[index]
+    is_accounted_for(was, now, export, exported, old @exported else exported, starts)
+      and (now.invite == was.invite or shares_a_guest(was.invite, now.invite))
+  }
+
   // A meeting that's new has no history, and no debt.
   claim every index in (old @meetings.size)..@meetings.size {
     @meetings[index].moves.is_empty() and @meetings[index].status != :owed
+  }
+
+  // The planners will see all that the export has still to come.
+  claim @exported == exported
+  claim if (old @exported else exported) <= exported {
+    every invite in export.invites {
+      invite.span.end <= exported
+        or any meeting in @meetings { meeting.is_booked and meeting.invite == invite }
+    }
   }
 
   claim every event in export.fixed { event.span.end <= exported or @fixed.has(event) }

@@ -10,7 +10,15 @@ const filler: [Str; 8] = [
 
 pub type Traits { words: Set<Text>, guests: Set<Text> }
 
+pub spec fn Traits.is_of(self, invite: Invite) -> Bool {
+  every address: Text {
+    @guests.has(address) == any guest in invite.guests { guest.address == address }
+  }
+}
+
 pub fn Traits.of(invite: Invite) -> Traits {
+  claim result.is_of(invite)
+
   var spaced = ""
   for c in unicode.name_key(invite.title).chars {
     spaced.push_char(if unicode.is_letter(c) or c.is_digit() { c } else { ' ' })

@@ -22,6 +22,13 @@ pub type Fate =
   | followed(Size)  // Its whole series moved, and an earlier occurrence answers for that.
   | lapsed          // The same, for a series that was deleted or thinned out.
 
+pub spec fn Fate.partner(self) -> Size? {
+  match self {
+    :found(position) | :followed(position) => position
+    :unchanged | :removed | :left_out | :lapsed => none
+  }
+}
+
 // There's a fate for each meeting. `added` has the invites that are new meetings.
 pub data Matching { fates: List<Fate>, added: List<Size> }
 
@@ -31,6 +38,39 @@ type Matcher {
   coverage: Coverage,
   partners: List<Size?>,  // For each meeting, its invite.
   is_paired: List<Bool>,  // For each invite.
+}
+  claim @partners.size == @meetings.size and @is_paired.size == @export.invites.size
+  claim every index, partner in @partners {
+    if partner is some(position) {
+      position < @is_paired.size
+        and @is_paired[position]
+        and may_pair(@meetings[index], @export.invites[position], @coverage)
+    }
+  }
+  claim every position, is_paired in @is_paired { not is_paired or @partners.has(position) }
+  claim every later in 0..@partners.size {
+    every earlier in 0..later {
+      @partners[later] is none or @partners[earlier] != @partners[later]
+    }
+  }
+  claim every method {
+    @meetings == old @meetings and identical(@export, old @export) and @coverage == old @coverage
+  }
+  // A pair is never undone.
+  claim every method {
+    every index, partner in old @partners { partner is none or @partners[index] == partner }
+  }
+
+pub spec fn shares_a_guest(one: Invite, other: Invite) -> Bool {
+  any guest in one.guests {
+    any invited in other.guests { invited.address == guest.address }
+  }
+}
+
+// What every pair has to have. Nothing more is learned about what's in the past in both exports.
+spec fn may_pair(meeting: Meeting, invite: Invite, coverage: Coverage) -> Bool {
+  shares_a_guest(meeting.invite, invite)
+    and (coverage.expects(meeting) or coverage.was_ahead(invite))
 }
 
 // Whether it was still to come, or under way, at the previous export.
@@ -43,6 +83,10 @@ fn Coverage.expects(self, meeting: Meeting) -> Bool {
 fn Coverage.includes(self, invite: Invite) -> Bool { invite.span.end > (@starts else return true) }
 
 fn Matcher.pair(edit self, meeting: Size, invite: Size) {
+  proved require meeting < @partners.size and @partners[meeting] is none
+  proved require invite < @is_paired.size and not @is_paired[invite]
+  proved require may_pair(@meetings[meeting], @export.invites[invite], @coverage)
+
   @partners[meeting] = invite
   @is_paired[invite] = true
 }
@@ -73,6 +117,14 @@ fn Matcher.pair_by_key(edit self, accepts: fn(Meeting, Invite) -> Bool) {
 
 // The meetings that should have been in the export and weren't, earliest first.
 fn Matcher.vanished(self) -> List<Size> {
+  claim every index in result { index < @meetings.size }
+  claim every index, meeting in @meetings {
+    result.has(index)
+      == (@partners[index] is none
+        and @coverage.expects(meeting)
+        and @coverage.includes(meeting.invite))
+  }
+
   var indexes = List<Size>()
   for index, meeting in @meetings {
     is_covered = @coverage.includes(meeting.invite)
@@ -133,6 +185,12 @@ fn Matcher.pair_by_likeness(edit self, lost: [Size], pass: Pass) {
 
   var candidates = List<Candidate>(), filed = Map<(Text, Moment?), List<Size>>()
   for position, invite in @export.invites {
+    invariant every candidate in candidates {
+      candidate.position < @export.invites.size
+        and @coverage.was_ahead(@export.invites[candidate.position])
+        and candidate.traits.is_of(@export.invites[candidate.position])
+    }
+
     if @is_paired[position] or not @coverage.was_ahead(invite) { continue }
     for guest in invite.guests {
       filed.get_or_insert(pass.file_under(guest.address, invite.span.start), [])
@@ -150,6 +208,12 @@ fn Matcher.pair_by_likeness(edit self, lost: [Size], pass: Pass) {
     traits = Traits.of(meeting.invite)
     var nearest: (Duration, Size)? = none
     for filed_at in filed.get(pass.file_under(guest.address, start)) else continue {
+      invariant if nearest is some((_, position)) {
+        position < @is_paired.size
+          and not @is_paired[position]
+          and may_pair(meeting, @export.invites[position], @coverage)
+      }
+
       candidate = candidates[filed_at]
       invite = @export.invites[candidate.position]
       distance = (invite.span.start - start).abs()
@@ -166,9 +230,24 @@ fn Matcher.pair_by_likeness(edit self, lost: [Size], pass: Pass) {
   }
 }
 
+pub spec fn may_follow_series(meeting: Meeting, export: Export) -> Bool {
+  meeting.status == :on_track
+    and meeting.invite.key.occurrence is not none
+    and not export.is_singled_out(meeting.invite.key)
+}
+
 // Changing a whole series is one decision, so only the first occurrence that it affects is
 // displaced. Any that was already owed is still tracked by itself.
 fn Matcher.excuse_later_occurrences(self, displaced: [Size], edit fates: List<Fate>) {
+  claim fates.size == old fates.size
+  claim every index, fate in fates {
+    fate == (old fates)[index]
+      or (fate is :followed(_) | :lapsed
+        and displaced.has(index)
+        and fate.partner() == @partners[index]
+        and may_follow_series(@meetings[index], @export))
+  }
+
   var changed_series = Set<Text>()
   for index in displaced {
     meeting = @meetings[index]
@@ -180,7 +259,79 @@ fn Matcher.excuse_later_occurrences(self, displaced: [Size], edit fates: List<Fa
   }
 }
 
+// Whether a meeting may be given this fate. One that the export should show can't be passed over.
+pub spec fn is_fitting(fate: Fate, meeting: Meeting, export: Export, coverage: Coverage) -> Bool {
+  is_expected = meeting.is_booked and meeting.invite.span.end > coverage.previous.start
+  is_left_out = coverage.starts is some(first) and meeting.invite.span.end <= first
+  is_recognized = fate.partner() is some(position)
+    and position < export.invites.size
+    and shares_a_guest(meeting.invite, export.invites[position])
+  match fate {
+    :unchanged => not is_expected
+    :found(_) => is_recognized
+    :removed => is_expected and not is_left_out
+    :left_out => is_expected and is_left_out
+    :followed(_) => is_expected and is_recognized and may_follow_series(meeting, export)
+    :lapsed => is_expected and may_follow_series(meeting, export)
+  }
+}
+
+// No invite goes to two meetings, and each that was still to come goes to one, old or new.
+pub spec fn Matching.shares_out(self, invites: [Invite], since: Moment) -> Bool {
+  (every later in 0..@fates.size {
+    every earlier in 0..later {
+      @fates[later].partner() is none or @fates[earlier].partner() != @fates[later].partner()
+    }
+  })
+    and (every later in 0..@added.size {
+      every earlier in 0..later { @added[earlier] < @added[later] }
+    })
+    and (every position in @added {
+      position < invites.size and every fate in @fates { fate.partner() != position }
+    })
+    and every position, invite in invites {
+      invite.span.end <= since
+        or @added.has(position)
+        or any fate in @fates { fate.partner() == position }
+    }
+}
+
+// `displaced` has the meetings that weren't found by their identifiers or at their old times.
+fn Matcher.outcome(self, displaced: [Size]) -> Matching {
+  proved require every index in displaced {
+    index < @meetings.size and @coverage.expects(@meetings[index])
+  }
+
+  claim result.fates.size == @meetings.size
+  claim every index, fate in result.fates {
+    fate.partner() == @partners[index] and is_fitting(fate, @meetings[index], @export, @coverage)
+  }
+
+  claim result.shares_out(@export.invites, @coverage.previous.start)
+
+  var fates = List.filled_by(@meetings.size, index => {
+    if @partners[index] is some(position) { return Fate.found(position) }
+    meeting = @meetings[index]
+    if not @coverage.expects(meeting) { return :unchanged }
+    if @coverage.includes(meeting.invite) { :removed } else { :left_out }
+  })
+
+  @excuse_later_occurrences(displaced, edit fates)
+  prove every index, partner in @partners { fates[index].partner() == partner }
+
+  var added = List<Size>()
+  for position, invite in @export.invites {
+    if not @is_paired[position] and @coverage.was_ahead(invite) { added.push(position) }
+  }
+
+  Matching { fates, added }
+}
+
 pub fn match_meetings(meetings: [Meeting], export: Export, coverage: Coverage) -> Matching {
+  claim result.fates.size == meetings.size
+  claim every index, fate in result.fates { is_fitting(fate, meetings[index], export, coverage) }
+  claim result.shares_out(export.invites, coverage.previous.start)
+
   var matcher = Matcher {
     meetings,
     export,
@@ -201,18 +352,5 @@ pub fn match_meetings(meetings: [Meeting], export: Export, coverage: Coverage) -
   matcher.pair_by_likeness(lost, :same_title)
   matcher.pair_by_likeness(lost, :reworded)
 
-  var fates = List.filled_by(meetings.size, index => {
-    if matcher.partners[index] is some(position) { return Fate.found(position) }
-    if coverage.expects(meetings[index]) { :left_out } else { :unchanged }
-  })
-
-  for index in matcher.vanished() { fates[index] = :removed }
-  matcher.excuse_later_occurrences(displaced, edit fates)
-
-  var added = List<Size>()
-  for position, invite in export.invites {
-    if not matcher.is_paired[position] and coverage.was_ahead(invite) { added.push(position) }
-  }
-
-  Matching { fates, added }
+  matcher.outcome(displaced)
 }
