@@ -24,6 +24,15 @@ pub data Export {
   outlying: List<Span> = [],  // Time that series take beyond the window, around the meetings there.
 }
 
+// Each invite has a guest, and no two have the same key and the same time.
+pub spec fn Export.is_well_formed(self) -> Bool {
+  (every invite in @invites { not invite.guests.is_empty() }) and every later in 0..@invites.size {
+    every earlier in 0..later {
+      @invites[earlier].key != @invites[later].key or @invites[earlier].span != @invites[later].span
+    }
+  }
+}
+
 // Whether an occurrence that's missing went by itself, and not through a change to its series.
 pub fn Export.is_singled_out(self, key: Key) -> Bool {
   @struck_out.has(key) or @itemized_series.has(key.uid)
@@ -68,6 +77,13 @@ fn properties(components: [Component], occurrence: Occurrence, name: Str) -> Lis
 }
 
 fn Export.add(edit self, components: [Component], occurrence: Occurrence, office: Office) {
+  claim @invites == old @invites
+    or (@invites.last() is some(added)
+      and @invites == old @invites + [added]
+      and added.key == occurrence.key
+      and added.span == occurrence.span
+      and not added.guests.is_empty())
+
   attendees = properties(components, occurrence, "ATTENDEE")
   organizers = properties(components, occurrence, "ORGANIZER")
   executive = (attendees + organizers).filter(person => office.executive.has(address_of(person)))
@@ -112,10 +128,15 @@ fn Export.add(edit self, components: [Component], occurrence: Occurrence, office
 // Series are spelled out within `window`. `begun` has the times of the meetings that were under way
 // at its start. The invites are in order of their starts.
 pub fn read(file: [u8], office: Office, home: Zone, window: Span, begun: [Span] = []) -> Export {
+  claim if succeeds { result.is_well_formed() }
+
   components = ical.parse(file)
   expansion = occurrences.expand(components, home, window, begun)
   var export = Export { struck_out: expansion.struck_out }, seen = Set<(Key, Span)>()
   for occurrence in expansion.occurrences {
+    invariant export.is_well_formed()
+    invariant every invite in export.invites { seen.has((invite.key, invite.span)) }
+
     if seen.add((occurrence.key, occurrence.span)) { export.add(components, occurrence, office) }
   }
 

@@ -2,8 +2,10 @@
 import bytes { Bytes }
 import ./export { Export, FixedEvent }
 import ./invite { Invite }
-import ./matching { Coverage, Fate, is_fitting, may_follow_series, shares_a_guest }
-import ./meeting { Meeting, keeps_history }
+import ./matching {
+  Coverage, Fate, has_partner, is_to_come, may_follow_series, mirrors, shares_a_guest,
+}
+import ./meeting { Meeting, heeds_guest, keeps_history, keeps_request }
 import ./overlaps { Busy, intersect, shows_overlap }
 import ./refusal { Refusal }
 import ./span { Span }
@@ -29,23 +31,12 @@ pub type Ledger {
   claim every method except [set_limit, link] {
     every index, was in old @meetings { @meetings[index].own_limit == was.own_limit }
   }
-  // Whichever method records a move, it's the guest's if they had asked for it or declined.
   claim every method {
-    every index, was in old @meetings {
-      if was.expects_guest_move or was.invite.is_declined_by_guests {
-        every position, move in @meetings[index].moves {
-          position < was.moves.size or move.is_by_guest
-        }
-      }
-    }
+    every index, was in old @meetings { heeds_guest(was, @meetings[index]) }
   }
-  // A guest's request stands until there's a move for it, or the assistant takes it back.
+  // Only the assistant can take a guest's request back.
   claim every method except [expect_guest_move] {
-    every index, was in old @meetings {
-      not was.expects_guest_move
-        or @meetings[index].expects_guest_move
-        or @meetings[index].moves.size > was.moves.size
-    }
+    every index, was in old @meetings { keeps_request(was, @meetings[index]) }
   }
 
 pub Ledger is Bytes {
@@ -229,7 +220,7 @@ spec fn is_accounted_for(
   starts: Moment?,
 ) -> Bool {
   is_due = was.is_booked
-    and was.is_open()
+    and was.status is :on_track | :owed
     and was.invite.span.end > since
     and not (starts is some(first) and was.invite.span.end <= first)
   is_kept = now.is_booked
@@ -268,6 +259,8 @@ fn apply_fate(
   claim is_fair_to_booked_over(old meeting, meeting)
   claim keeps_history(old meeting, meeting)
   claim counts_a_move_once(old meeting, meeting)
+  claim heeds_guest(old meeting, meeting) and keeps_request(old meeting, meeting)
+  claim meeting.own_limit == (old meeting).own_limit
 
   // A postponement that the guest didn't ask for does count.
   claim if (old meeting).is_booked
@@ -291,9 +284,17 @@ fn apply_fate(
   }
 
   // What an export shows of a meeting's time is noted.
-  claim if fate is :found(_) and starts is none {
-    meeting.is_overlapped == shows_overlap(export, meeting.invite)
-      and (meeting.is_overlapped or meeting.clear_starts.has(meeting.invite.span.start))
+  claim if (fate is :found(_) or fate is :followed(_) and (old meeting).status == :on_track)
+      and not (starts is some(first) and meeting.invite.span.end <= first) {
+    is_overlap_noted(meeting, export)
+  }
+
+  // Seeing it again as it was changes nothing, until it's over.
+  claim if fate is :found(_)
+      and meeting.invite == (old meeting).invite
+      and is_to_come(old meeting, exported)
+      and is_overlap_noted(old meeting, export) {
+    meeting == old meeting
   }
 
   // A meeting that had its time to itself is booked over if it has lost that by its end.
@@ -368,9 +369,43 @@ fn apply_fate(
   }
 }
 
+fn first_seen(invite: Invite, busy: Busy, exported: Moment, starts: Moment?) -> Meeting {
+  claim result.is_booked
+    and result.invite == invite
+    and result.moves.is_empty()
+    and result.status != :owed
+  claim if not is_only_implied(invite, starts) {
+    result.is_overlapped == busy.has_clash(invite)
+      and (result.is_overlapped or result.clear_starts.has(invite.span.start))
+  }
+
+  var meeting = Meeting(invite)
+  note_overlap(edit meeting, busy, starts)
+  meeting.confirm(exported)
+  meeting
+}
+
+spec fn is_overlap_noted(meeting: Meeting, export: Export) -> Bool {
+  meeting.is_overlapped == shows_overlap(export, meeting.invite)
+    and (meeting.is_overlapped or meeting.clear_starts.has(meeting.invite.span.start))
+}
+
+// Whether the ledger's picture of the future is the one that this export gives.
+pub spec fn Ledger.has_taken_in(self, export: Export) -> Bool {
+  @exported is some(latest)
+    and mirrors(@meetings, export, latest)
+    and (every meeting in @meetings {
+      not is_to_come(meeting, latest) or is_overlap_noted(meeting, export)
+    })
+    and @fixed == export.fixed.filter(event => event.span.end > latest)
+}
+
 // Takes in an export that was made at `exported`. `starts` is for one that leaves out the meetings
 // that ended by then.
 pub fn Ledger.sync(edit self, export: Export, exported: Moment, starts: Moment? = none) {
+  proved require (@exported else exported) <= exported and (starts else exported) <= exported
+  proved require export.is_well_formed()
+
   // A debt only ends if the export shows that the meeting took place, with nothing else at its
   // time. A meeting gains at most one bump, and none if its guest asked.
   claim every index, was in old @meetings {
@@ -393,14 +428,18 @@ pub fn Ledger.sync(edit self, export: Export, exported: Moment, starts: Moment? 
 
   // The planners will see all that the export has still to come.
   claim @exported == exported
-  claim if (old @exported else exported) <= exported {
-    every invite in export.invites {
-      invite.span.end <= exported
-        or any meeting in @meetings { meeting.is_booked and meeting.invite == invite }
-    }
+  claim @has_taken_in(export)
+  claim every event in export.fixed { event.span.end <= exported or @fixed.has(event) }
+
+  // Taking the same export in again records no move and no meeting, however much later it is. If
+  // it's no later, nothing changes at all.
+  spec is_repeat = (old self).has_taken_in(export)
+  claim if is_repeat {
+    @meetings.size == old @meetings.size
+      and every index, was in old @meetings { @meetings[index].moves == was.moves }
   }
 
-  claim every event in export.fixed { event.span.end <= exported or @fixed.has(event) }
+  claim if is_repeat and old @exported == exported { self == old self }
 
   since = @exported else exported
   coverage = Coverage { previous: Span { start: since, end: since + horizon }, starts }
@@ -411,13 +450,16 @@ pub fn Ledger.sync(edit self, export: Export, exported: Moment, starts: Moment? 
     apply_fate(edit @meetings[index], matched.fates[index], export, busy, exported, starts)
   }
 
-  for position in matched.added {
-    var added = Meeting(export.invites[position])
-    note_overlap(edit added, busy, starts)
-    added.confirm(exported)
-    @meetings.push(added)
+  prove every index, fate in matched.fates { has_partner(@meetings[index], fate, export, exported) }
+  prove every meeting in @meetings {
+    not is_to_come(meeting, exported) or is_overlap_noted(meeting, export)
   }
 
+  spec known = @meetings
+  added =
+    matched.added.map(position => first_seen(export.invites[position], busy, exported, starts))
+  proof matching.shared_out_mirrors(known, added, matched, export, since, exported)
+  @meetings += added
   @fixed = export.fixed.filter(event => event.span.end > exported)
   @exported = exported
 }

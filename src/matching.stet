@@ -91,15 +91,71 @@ fn Matcher.pair(edit self, meeting: Size, invite: Size) {
   @is_paired[invite] = true
 }
 
-// Pairs the meetings that still have their identifiers. If none of a meeting's guests is left, its
-// slot was given to someone else, so that's no match.
-fn Matcher.pair_by_key(edit self, accepts: fn(Meeting, Invite) -> Bool) {
+spec fn Matcher.could_pair_by_key(self, index: Int, position: Int) -> Bool {
+  @partners.get(index) is some(none)
+    and @is_paired.get(position) == false
+    and @meetings.get(index) is some(meeting)
+    and @export.invites.get(position) is some(invite)
+    and meeting.invite.key == invite.key
+    and may_pair(meeting, invite, @coverage)
+}
+
+// The positions of the invites that have no meeting yet.
+fn Matcher.unpaired_by_key(self) -> Map<Key, List<Size>> {
+  claim every key, positions in result {
+    every position in positions {
+      position < @export.invites.size and @export.invites[position].key == key
+    }
+  }
+
+  claim every position, invite in @export.invites {
+    @is_paired[position] or result.get(invite.key) is some(positions) and positions.has(position)
+  }
+
   var by_key = Map<Key, List<Size>>()
   for position, invite in @export.invites {
     if not @is_paired[position] { by_key.get_or_insert(invite.key, []).push(position) }
   }
 
+  by_key
+}
+
+// Pairs the meetings that still have their identifiers. If none of a meeting's guests is left, its
+// slot was given to someone else, so that's no match.
+fn Matcher.pair_by_key(edit self, accepts: pure fn(Meeting, Invite) -> Bool) {
+  claim every index, partner in @partners {
+    if partner is some(position) and (old @partners)[index] is none {
+      @meetings[index].invite.key == @export.invites[position].key
+        and accepts(@meetings[index], @export.invites[position])
+    }
+  }
+
+  // No such pair is left over.
+  claim every index, meeting in @meetings {
+    every position, invite in @export.invites {
+      not (@could_pair_by_key(index, position) and accepts(meeting, invite))
+    }
+  }
+
+  by_key = @unpaired_by_key()
   for index in 0..@meetings.size {
+    invariant every position, was_paired in old @is_paired {
+      not was_paired or @is_paired[position]
+    }
+
+    invariant every done, partner in @partners {
+      if partner is some(position) and (old @partners)[done] is none {
+        @meetings[done].invite.key == @export.invites[position].key
+          and accepts(@meetings[done], @export.invites[position])
+      }
+    }
+
+    invariant every done in 0..index {
+      every position, invite in @export.invites {
+        not (@could_pair_by_key(done, position) and accepts(@meetings[done], invite))
+      }
+    }
+
     if @partners[index] is not none { continue }
     meeting = @meetings[index]
     candidates = by_key.get(meeting.invite.key) else continue
@@ -308,6 +364,8 @@ fn Matcher.outcome(self, displaced: [Size]) -> Matching {
   }
 
   claim result.shares_out(@export.invites, @coverage.previous.start)
+  claim every position in result.added { @coverage.was_ahead(@export.invites[position]) }
+  claim every index, fate in result.fates { displaced.has(index) or fate is not :followed(_) }
 
   var fates = List.filled_by(@meetings.size, index => {
     if @partners[index] is some(position) { return Fate.found(position) }
@@ -327,10 +385,85 @@ fn Matcher.outcome(self, displaced: [Size]) -> Matching {
   Matching { fates, added }
 }
 
+pub spec fn is_to_come(meeting: Meeting, since: Moment) -> Bool {
+  meeting.is_booked and meeting.invite.span.end > since
+}
+
+// Whether the meetings that are still to come are just those that the export shows, once each.
+pub spec fn mirrors(meetings: [Meeting], export: Export, since: Moment) -> Bool {
+  (every meeting in meetings {
+    not is_to_come(meeting, since) or export.invites.has(meeting.invite)
+  })
+    and (every invite in export.invites {
+      invite.span.end <= since
+        or any meeting in meetings { meeting.is_booked and meeting.invite == invite }
+    })
+    and every later in 0..meetings.size {
+      every earlier in 0..later {
+        not (is_to_come(meetings[earlier], since) and is_to_come(meetings[later], since))
+          or meetings[earlier].invite != meetings[later].invite
+      }
+    }
+}
+
+// Whether a meeting has taken on the invite that its fate names, or is out of the way if there's
+// none.
+pub spec fn has_partner(meeting: Meeting, fate: Fate, export: Export, exported: Moment) -> Bool {
+  match fate.partner() {
+    some(position) => meeting.is_booked and export.invites.get(position) == meeting.invite
+    none => not is_to_come(meeting, exported)
+  }
+}
+
+pub proof fn shared_out_mirrors(
+  known: [Meeting],
+  added: [Meeting],
+  matched: Matching,
+  export: Export,
+  since: Moment,
+  exported: Moment,
+) {
+  require export.is_well_formed()
+    and since <= exported
+    and matched.shares_out(export.invites, since)
+  require known.size == matched.fates.size and added.size == matched.added.size
+  require every index, fate in matched.fates { has_partner(known[index], fate, export, exported) }
+  require every index, position in matched.added {
+    added[index].is_booked and added[index].invite == export.invites[position]
+  }
+
+  claim mirrors(known + added, export, exported)
+}
+
+// Each meeting that's still to come is paired with its own invite, and nothing else is paired.
+spec fn Matcher.is_settled(self) -> Bool {
+  (every index, meeting in @meetings {
+    match @partners[index] {
+      some(position) =>
+        @coverage.expects(meeting) and @export.invites.get(position) == meeting.invite
+      none => not @coverage.expects(meeting)
+    }
+  })
+    and every position, invite in @export.invites {
+      @is_paired[position] or not @coverage.was_ahead(invite)
+    }
+}
+
 pub fn match_meetings(meetings: [Meeting], export: Export, coverage: Coverage) -> Matching {
   claim result.fates.size == meetings.size
   claim every index, fate in result.fates { is_fitting(fate, meetings[index], export, coverage) }
   claim result.shares_out(export.invites, coverage.previous.start)
+
+  // An export that has been taken in already has nothing new.
+  spec is_known = export.is_well_formed() and mirrors(meetings, export, coverage.previous.start)
+  claim if is_known {
+    result.added.is_empty() and every index, fate in result.fates {
+      fate is :unchanged
+        or fate is :found(position)
+          and is_to_come(meetings[index], coverage.previous.start)
+          and export.invites[position] == meetings[index].invite
+    }
+  }
 
   var matcher = Matcher {
     meetings,
@@ -342,6 +475,7 @@ pub fn match_meetings(meetings: [Meeting], export: Export, coverage: Coverage) -
 
   // Identifiers can repeat, so the surest pairs are made first.
   matcher.pair_by_key((meeting, invite) => meeting.is_booked and meeting.invite.span == invite.span)
+  prove if is_known { matcher.is_settled() }
   matcher.pair_by_key((meeting, _) => meeting.is_booked)
   matcher.pair_by_key((meeting, _) => meeting.status == :owed)
   matcher.pair_by_key((_, _) => true)
@@ -352,5 +486,6 @@ pub fn match_meetings(meetings: [Meeting], export: Export, coverage: Coverage) -
   matcher.pair_by_likeness(lost, :same_title)
   matcher.pair_by_likeness(lost, :reworded)
 
+  prove if is_known { matcher.is_settled() and displaced.is_empty() }
   matcher.outcome(displaced)
 }

@@ -45,6 +45,18 @@ pub type Meeting {
 
 pub Meeting is Bytes
 
+// Any new move is the guest's, if they had asked for it or declined.
+pub spec fn heeds_guest(was: Meeting, now: Meeting) -> Bool {
+  if was.expects_guest_move or was.invite.is_declined_by_guests {
+    every position, move in now.moves { position < was.moves.size or move.is_by_guest }
+  }
+}
+
+// A guest's request stands until there's a move for it.
+pub spec fn keeps_request(was: Meeting, now: Meeting) -> Bool {
+  not was.expects_guest_move or now.expects_guest_move or now.moves.size > was.moves.size
+}
+
 // Every earlier move is still there as it was, and so is every bump. The one change is that a
 // deletion gets its new time when the meeting is booked again, which undoes its bump if that time
 // is no later.

@@ -116,16 +116,37 @@ fn edit_calendar(edit events: List<Event>, edit rng: Rng, id: Int, now: Int) {
 
 fn moment_at(hour: Int) -> Moment { at("01 00:00") + 1h * hour }
 
+fn sync_snapshot(edit saved: Saved, snapshot: Snapshot, exported: Moment) -> List<Text> {
+  file = export_of(snapshot.events.map(event => event.lines()))
+  sync(
+    edit saved,
+    Request {
+      file,
+      exported,
+      starts: snapshot.starts.map(hour => moment_at(hour)),
+      is_forced: true,
+    },
+    Viewpoint { zone: Zone.new_utc(), now: exported, bump_limit: 3 },
+  )
+}
+
+// The claims on Ledger.sync are about the same Export, but a file that's synced again is read for
+// another window.
+fn check_repeat(take saved: Saved, snapshot: Snapshot) {
+  before = copy saved.ledger
+  printed = sync_snapshot(edit saved, snapshot, moment_at(snapshot.made))
+  expect printed.count(line => not line.starts_with("No event in this export names")) == 1
+  expect saved.ledger == before
+
+  _ = sync_snapshot(edit saved, snapshot, moment_at(snapshot.made + 2))
+  expect saved.ledger.meetings.map(one => one.moves) == before.meetings.map(one => one.moves)
+}
+
 // Syncs the latest export, and checks every meeting against the model.
 fn check_latest(edit saved: Saved, history: [Snapshot]) {
   latest = history[history.size - 1]
-  file = export_of(latest.events.map(event => event.lines()))
-  exported = moment_at(latest.made)
-  printed = sync(
-    edit saved,
-    Request { file, exported, starts: latest.starts.map(hour => moment_at(hour)), is_forced: true },
-    Viewpoint { zone: Zone.new_utc(), now: exported, bump_limit: 3 },
-  )
+  printed = sync_snapshot(edit saved, latest, moment_at(latest.made))
+  check_repeat(saved, latest)
 
   var newly_booked_over = 0
   for meeting in saved.ledger.meetings {
