@@ -34,6 +34,9 @@ pub spec fn are_apart(offers: [Offer]) -> Bool {
 // What's left of the gaps once `taken` is cut out of them.
 fn without(gaps: [Span], taken: Span) -> List<Span> {
   claim every gap in result { not gap.overlaps(taken) and is_within(gap, gaps) }
+  claim every slot: Span {
+    if is_within(slot, gaps) and not slot.overlaps(taken) { is_within(slot, result) }
+  }
 
   var left = List<Span>()
   for gap in gaps {
@@ -51,6 +54,9 @@ fn without(gaps: [Span], taken: Span) -> List<Span> {
 
 fn without_all(spans: [Span], busy: [Span]) -> List<Span> {
   claim every gap in result { is_clear(gap, busy) and is_within(gap, spans) }
+  claim every slot: Span {
+    if is_within(slot, spans) and is_clear(slot, busy) { is_within(slot, result) }
+  }
 
   var gaps = copy spans
   for taken in busy {
@@ -63,6 +69,12 @@ fn without_all(spans: [Span], busy: [Span]) -> List<Span> {
 fn free_gaps(ledger: Ledger, open: [Span], reserved: [Span]) -> List<Span> {
   claim every gap in result {
     is_free(gap, ledger) and is_clear(gap, reserved) and is_within(gap, open)
+  }
+
+  claim every slot: Span {
+    if is_within(slot, open) and is_free(slot, ledger) and is_clear(slot, reserved) {
+      is_within(slot, result)
+    }
   }
 
   fixed = ledger.fixed.map(event => event.span)
@@ -79,7 +91,9 @@ const step = 15m
 
 // The slots of this length in a gap. They start on the quarter hour, unless none that does fits.
 fn slots_in(gap: Span, length: Duration) -> List<Span> {
+  proved require length > 0s
   claim every slot in result { gap.contains(slot) and slot.length() == length }
+  claim if gap.length() >= length { not result.is_empty() }
 
   var slots = List<Span>(), start = gap.start.round_up(step)
   if gap.end - start < length { start = gap.start }
@@ -93,16 +107,25 @@ fn slots_in(gap: Span, length: Duration) -> List<Span> {
 
 // Each day of waiting costs as much as one more percent of risk. A tie goes to the earlier slot.
 fn Search.sturdiest(self, gaps: [Span], length: Duration) -> Span? {
+  proved require length > 0s
   claim if result is some(slot) { is_within(slot, gaps) and slot.length() == length }
+  claim if result is none {
+    every gap in gaps { gap.length() < length }
+  }
 
   first_day = @zone.start_of_day(@zone.to_local((try gaps.first()).start).date)
-  var best: Span? = none, lowest_cost = Int.max_value()
-  for gap in gaps {
+  var best: Span? = none, lowest_cost = 0
+  for tried, gap in gaps {
+    invariant best is not none or every passed in gaps[..tried] { passed.length() < length }
+
     days = (gap.start - first_day) / 24h
-    if days >= lowest_cost { break }
-    for slot in slots_in(gap, length) {
+    if best is not none and days >= lowest_cost { break }
+    spec had_one = best is not none
+    for place, slot in slots_in(gap, length) {
+      invariant (best is not none) == (had_one or place > 0)
+
       cost = days + @hours.risk(slot)
-      if cost < lowest_cost {
+      if best is none or cost < lowest_cost {
         best = slot
         lowest_cost = cost
       }
@@ -112,16 +135,53 @@ fn Search.sturdiest(self, gaps: [Span], length: Duration) -> Span? {
   best
 }
 
+fn Search.day_of(self, slot: Span) -> Span {
+  midnight = @zone.start_of_day(@zone.to_local(slot.start).date)
+  Span { start: midnight, end: midnight + 24h }
+}
+
 // A meeting isn't offered a time that it has already lost, or two choices on the same day.
+spec fn Search.suits(self, slot: Span, ledger: Ledger, meeting: Size, offers: [Offer]) -> Bool {
+  meeting < ledger.meetings.size
+    and (every move in ledger.meetings[meeting].moves { not slot.overlaps(move.from) })
+    and every offer in offers {
+      offer.meeting != meeting or not slot.overlaps(@day_of(offer.slot))
+    }
+}
+
 fn Search.unsuitable(self, ledger: Ledger, meeting: Size, offers: [Offer]) -> List<Span> {
+  claim every slot: Span {
+    if @suits(slot, ledger, meeting, offers) { is_clear(slot, result) }
+  }
+
   var spans = ledger.meetings[meeting].moves.map(move => move.from)
   for offer in offers {
-    if offer.meeting != meeting { continue }
-    midnight = @zone.start_of_day(@zone.to_local(offer.slot.start).date)
-    spans.push(Span { start: midnight, end: midnight + 24h })
+    if offer.meeting == meeting { spans.push(@day_of(offer.slot)) }
   }
 
   spans
+}
+
+// Whether no further slot could be offered to this meeting, at any minute of the open hours.
+pub spec fn Search.is_exhausted(
+  self,
+  ledger: Ledger,
+  meeting: Size,
+  reserved: [Span],
+  offers: [Offer],
+) -> Bool {
+  every slot: Span {
+    not (is_within(slot, @open)
+      and is_free(slot, ledger)
+      and is_clear(slot, reserved)
+      and (every offer in offers { not slot.overlaps(offer.slot) })
+      and @suits(slot, ledger, meeting, offers)
+      and slot.length() == ledger.meetings[meeting].invite.span.length())
+  }
+}
+
+pub spec fn count_for(meeting: Size, offers: [Offer]) -> Int {
+  offers.count(offer => offer.meeting == meeting)
 }
 
 // Offers each of these meetings up to `choices` slots, which can all be booked together. Earlier
@@ -133,6 +193,7 @@ pub fn Search.offers(
   choices: Int,
   reserved: [Span] = [],
 ) -> List<Offer> {
+  proved require every meeting in meetings { meeting < ledger.meetings.size }
   claim are_apart(result)
   claim every offer in result {
     is_free(offer.slot, ledger) and is_clear(offer.slot, reserved) and is_within(offer.slot, @open)
@@ -143,12 +204,26 @@ pub fn Search.offers(
       and offer.slot.length() == ledger.meetings[offer.meeting].invite.span.length()
   }
 
+  // A meeting only gets fewer choices than were asked for if there's no room for another.
+  claim every meeting in meetings {
+    count_for(meeting, result) >= choices or @is_exhausted(ledger, meeting, reserved, result)
+  }
+
   free = free_gaps(ledger, @open, reserved)
   var gaps = copy free, offers = List<Offer>()
-  for _ in 0..choices {
+  for round in 0..choices {
     invariant is_shared_out(free, gaps, offers)
+    invariant every meeting in meetings {
+      count_for(meeting, offers) >= round or @is_exhausted(ledger, meeting, reserved, offers)
+    }
 
-    for meeting in meetings {
+    for turn, meeting in meetings {
+      invariant is_shared_out(free, gaps, offers)
+      invariant every place, other in meetings {
+        count_for(other, offers) >= round + (if place < turn { 1 } else { 0 })
+          or @is_exhausted(ledger, other, reserved, offers)
+      }
+
       suitable = without_all(gaps, @unsuitable(ledger, meeting, offers))
       slot = @sturdiest(suitable, ledger.meetings[meeting].invite.span.length()) else continue
       offers.push(Offer { meeting, slot })
@@ -160,8 +235,14 @@ pub fn Search.offers(
 }
 
 // The offers and the gaps that are left all come from the free time, and no offer overlaps any.
+// No free time has been lost.
 spec fn is_shared_out(free: [Span], gaps: [Span], offers: [Offer]) -> Bool {
   are_apart(offers)
     and (every gap in gaps { is_within(gap, free) })
     and (every offer in offers { is_within(offer.slot, free) and is_clear(offer.slot, gaps) })
+    and every slot: Span {
+      if is_within(slot, free) and (every offer in offers { not slot.overlaps(offer.slot) }) {
+        is_within(slot, gaps)
+      }
+    }
 }
