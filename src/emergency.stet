@@ -1,6 +1,7 @@
 // Makes room for an emergency by moving the meetings that it would hurt least to move.
 import ./ledger { Ledger }
 import ./meeting { Meeting }
+import ./slots { is_within }
 import ./span { Span }
 
 // What a move is judged by. `bumps_by_guest` is by address, over all meetings.
@@ -104,10 +105,27 @@ pub fn Scales.make_room(self, ledger: Ledger, slots: [Span]) -> Room? {
   Room { slot: best, displaced }
 }
 
+// Whether `better` starts no later than `slot`, and runs into nothing that `slot` doesn't.
+pub spec fn is_no_worse(better: Span, slot: Span, ledger: Ledger) -> Bool {
+  better.start <= slot.start
+    and (every event in ledger.fixed {
+      not event.span.overlaps(better) or event.span.overlaps(slot)
+    })
+    and every meeting in ledger.meetings {
+      not is_in_the_way(meeting, better) or is_in_the_way(meeting, slot)
+    }
+}
+
 // The slots of this length that are worth trying within the open hours, in order. Any other could
 // start earlier, up to the end of some event, without running into anything more.
 pub fn candidates(ledger: Ledger, open: [Span], length: Duration) -> List<Span> {
   require length > 0s
+  claim every slot in result { is_within(slot, open) and slot.end == slot.start + length }
+  claim every slot: Span {
+    if is_within(slot, open) and slot.length() == length {
+      any candidate in result { is_no_worse(candidate, slot, ledger) }
+    }
+  }
 
   var starts = open.map(hours => hours.start) + ledger.fixed.map(event => event.span.end)
   for meeting in ledger.meetings {
@@ -117,5 +135,27 @@ pub fn candidates(ledger: Ledger, open: [Span], length: Duration) -> List<Span> 
   starts.sort()
   starts.dedup()
   slots = starts.filter_map(start => Span.of(start, start + length))
-  slots.filter(slot => open.any(hours => hours.contains(slot)))
+  fitting = slots.filter(slot => open.any(hours => hours.contains(slot)))
+  prove every hours in open { starts.has(hours.start) }
+  prove every event in ledger.fixed { starts.has(event.span.end) }
+  prove every meeting in ledger.meetings {
+    not meeting.is_booked or starts.has(meeting.invite.span.end)
+  }
+
+  prove every slot: Span {
+    if is_within(slot, open) and slot.length() == length {
+      any candidate in fitting { is_no_worse(candidate, slot, ledger) }
+    }
+  } by {
+    if starts.filter(start => start <= slot.start).max() is some(latest) {
+      prove every start in starts { start > slot.start or start <= latest }
+      if Span.of(latest, latest + length) is some(candidate) {
+        prove slots.has(candidate)
+        prove fitting.has(candidate)
+        prove is_no_worse(candidate, slot, ledger)
+      }
+    }
+  }
+
+  fitting
 }
