@@ -48,16 +48,19 @@ pub fn is_in_the_way(meeting: Meeting, slot: Span) -> Bool {
 // A slot, and the positions of the meetings that have to leave it.
 pub data Room { slot: Span, displaced: List<Size> }
 
+// Whether a slot has a fixed event, a meeting at its bump limit, or one that has begun.
+pub spec fn is_blocked(slot: Span, ledger: Ledger, bump_limit: Size, now: Moment) -> Bool {
+  (any event in ledger.fixed { event.span.overlaps(slot) }) or any meeting in ledger.meetings {
+    meeting.is_booked
+      and meeting.invite.span.overlaps(slot)
+      and (meeting.bumps() >= (meeting.own_limit else bump_limit)
+        or meeting.invite.span.start < now)
+  }
+}
+
 fn Scales.can_clear(self, ledger: Ledger, slot: Span) -> Bool {
   // Nothing else rules a slot out.
-  claim result
-    or (any event in ledger.fixed { event.span.overlaps(slot) })
-    or any meeting in ledger.meetings {
-      meeting.is_booked
-        and meeting.invite.span.overlaps(slot)
-        and (meeting.bumps() >= (meeting.own_limit else @bump_limit)
-          or meeting.invite.span.start < @now)
-    }
+  claim result == not is_blocked(slot, ledger, @bump_limit, @now)
 
   ledger.fixed.all(event => not event.span.overlaps(slot))
     and ledger.meetings.all(meeting => not is_in_the_way(meeting, slot) or @may_move(meeting))

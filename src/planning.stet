@@ -1,15 +1,16 @@
 // The commands that propose times. They only advise, and change nothing.
 import cli
 import zone { LocalTime }
-import ./emergency { Scales, is_in_the_way }
+import ./emergency { Room, Scales, is_blocked, is_in_the_way, is_no_worse }
 import ./hours
 import ./ledger { Ledger, horizon }
 import ./meeting { Meeting }
 import ./refusal { Refusal }
-import ./slots { Offer, Search }
+import ./slots { Offer, Search, are_apart, count_for, is_free, is_within }
 import ./span { Span }
 import ./storage { Saved }
 import ./wording { Viewpoint, heading }
+import ./working_week { WorkingWeek }
 import ./zones { moment_in }
 
 // The calendar is only known as far as the horizon.
@@ -42,13 +43,32 @@ fn known_future(ledger: Ledger, view: Viewpoint) -> Span {
     else fail Refusal { message: "the latest export is over a year old. Sync a new one first" }
 }
 
+// Whether a slot hasn't begun, and is within what the latest export says about the future.
+spec fn is_in_sight(slot: Span, ledger: Ledger, now: Moment) -> Bool {
+  ledger.exported is some(exported)
+    and slot.start >= now
+    and slot.start >= exported
+    and slot.end <= exported + horizon
+}
+
+// Whether the offers can all be booked, as far as the latest export shows.
+spec fn can_be_booked(offers: [Offer], ledger: Ledger, now: Moment) -> Bool {
+  are_apart(offers) and every offer in offers {
+    is_free(offer.slot, ledger) and is_in_sight(offer.slot, ledger, now)
+  }
+}
+
 // Guests need some notice, so the search starts tomorrow.
 fn search_ahead(saved: Saved, days: Days, view: Viewpoint) -> Search {
+  claim if succeeds {
+    every open in result.open { is_in_sight(open, saved.ledger, view.now) }
+  }
+
   known = known_future(saved.ledger, view)
   today = view.zone.to_local(known.start).date
   start = view.zone.start_of_day(today.plus_days(1) else panic("it's before the year 9999"))
   end = view.zone.start_of_day(today.plus_days(1 + days) else panic("it's before the year 9999"))
-  open = if Span.of(start, min(end, known.end)) is some(window) {
+  open = if Span.of(max(start, known.start), min(end, known.end)) is some(window) {
     saved.preferences.week.spans(window, view.zone)
   } else {
     []
@@ -67,14 +87,13 @@ fn as_of(ledger: Ledger, view: Viewpoint) -> Text {
   "This goes by the export of {view.time(ledger.exported else panic("planning needs an export"))}."
 }
 
-pub fn suggest(saved: Saved, options: Suggest, view: Viewpoint) -> List<Text> {
-  ledger = saved.ledger
-  waiting = ledger.owed().filter(index => ledger.needs_time(ledger.meetings[index]))
-  if waiting.is_empty() { return ["No meeting needs a new time."] }
-
-  // A meeting gets at most one choice a day.
-  search = search_ahead(saved, options.days, view)
-  offers = search.offers(ledger, waiting, min(options.choices, options.days))
+fn word_suggestions(
+  waiting: [Size],
+  offers: [Offer],
+  search: Search,
+  ledger: Ledger,
+  view: Viewpoint,
+) -> List<Text> {
   var lines = List<Text>()
   for index in waiting {
     meeting = ledger.meetings[index]
@@ -85,8 +104,66 @@ pub fn suggest(saved: Saved, options: Suggest, view: Viewpoint) -> List<Text> {
   lines + [as_of(ledger, view)]
 }
 
+spec fn is_waiting(meeting: Meeting, ledger: Ledger) -> Bool {
+  meeting.status == :owed
+    and (not meeting.is_booked
+      or ledger.exported is some(exported) and meeting.invite.span.end <= exported)
+}
+
+pub fn suggest(saved: Saved, options: Suggest, view: Viewpoint) -> List<Text> {
+  claim before word_suggestions(_, offers, _, _, _) {
+    can_be_booked(offers, saved.ledger, view.now)
+  }
+
+  // Every meeting that's waiting is offered its choices, as far as there's room.
+  claim before word_suggestions(listed, offers, searched, _, _) {
+    every index, meeting in saved.ledger.meetings {
+      listed.has(index) == is_waiting(meeting, saved.ledger)
+        and (not listed.has(index)
+          or count_for(index, offers) >= min(options.choices, options.days)
+          or searched.is_exhausted(saved.ledger, index, [], offers))
+    }
+  }
+
+  claim if succeeds and any meeting in saved.ledger.meetings { is_waiting(meeting, saved.ledger) } {
+    word_suggestions returned result
+  }
+
+  ledger = saved.ledger
+  waiting = ledger.owed().filter(index => ledger.needs_time(ledger.meetings[index]))
+  if waiting.is_empty() { return ["No meeting needs a new time."] }
+
+  // A meeting gets at most one choice a day.
+  search = search_ahead(saved, options.days, view)
+  offers = search.offers(ledger, waiting, min(options.choices, options.days))
+  word_suggestions(waiting, offers, search, ledger, view)
+}
+
+// Whether a slot is as long as the emergency, and at its time or over by its deadline.
+spec fn is_as_asked(slot: Span, options: Emergency, view: Viewpoint) -> Bool {
+  slot.end == slot.start + options.length
+    and (if options.at is some(at) { slot.start == moment_in(view.zone, at.date, at.time) })
+    and (if options.by is some(by) { slot.end <= moment_in(view.zone, by.date, by.time) })
+}
+
 // The slots that the emergency could have.
 fn possible_slots(saved: Saved, options: Emergency, known: Span, view: Viewpoint) -> List<Span> {
+  claim if succeeds {
+    every slot in result { is_as_asked(slot, options, view) and known.contains(slot) }
+  }
+
+  // No time that it could have is passed over, unless for one that's no worse.
+  claim if succeeds and options.at is not none { not result.is_empty() }
+  claim if succeeds {
+    every WorkingWeek.spans(_, _, _) returned open {
+      every slot: Span {
+        if is_within(slot, open) and slot.length() == options.length {
+          any tried in result { is_no_worse(tried, slot, saved.ledger) }
+        }
+      }
+    }
+  }
+
   local = options.at else options.by else panic("one of --at and --by is given")
   given = moment_in(view.zone, local.date, local.time)
   if given < known.start {
@@ -140,18 +217,18 @@ fn weighing(meeting: Meeting, scales: Scales, view: Viewpoint) -> Text {
   facts.join(", ")
 }
 
-pub fn make_room(saved: Saved, options: Emergency, view: Viewpoint) -> List<Text> {
-  ledger = saved.ledger
-  known = known_future(ledger, view)
-  scales = Scales(ledger, known.start, saved.preferences.bump_limit)
-  tried = possible_slots(saved, options, known, view)
-  room = scales.make_room(ledger, tried) else fail no_room(ledger, tried, scales, view)
+fn word_plan(
+  room: Room,
+  offers: [Offer],
+  search: Search,
+  scales: Scales,
+  ledger: Ledger,
+  view: Viewpoint,
+) -> List<Text> {
   if room.displaced.is_empty() {
     return ["{view.span(room.slot)} is free, so nothing has to move.", as_of(ledger, view)]
   }
 
-  search = search_ahead(saved, options.days, view)
-  offers = search.offers(ledger, room.displaced, default_choices, reserved: [room.slot])
   var lines: List<Text> = ["Take {view.span(room.slot)}, and move:"]
   for index in room.displaced {
     meeting = ledger.meetings[index]
@@ -161,4 +238,55 @@ pub fn make_room(saved: Saved, options: Emergency, view: Viewpoint) -> List<Text
   }
 
   lines + [as_of(ledger, view)]
+}
+
+pub fn make_room(saved: Saved, options: Emergency, view: Viewpoint) -> List<Text> {
+  claim if succeeds { word_plan returned result }
+
+  // A meeting that's at the office's limit or its own, or has begun, is never proposed for moving.
+  claim before word_plan(room, _, _, _, _, _) {
+    every index in room.displaced {
+      saved.ledger.meetings.get(index) is some(meeting)
+        and meeting.bumps() < (meeting.own_limit else saved.preferences.bump_limit)
+        and meeting.invite.span.start >= view.now
+    }
+  }
+
+  // The emergency gets the time that it needs, to itself once those meetings have moved.
+  claim before word_plan(room, _, _, _, _, _) {
+    is_as_asked(room.slot, options, view)
+      and is_in_sight(room.slot, saved.ledger, view.now)
+      and (every event in saved.ledger.fixed { not event.span.overlaps(room.slot) })
+      and every index, meeting in saved.ledger.meetings {
+        room.displaced.has(index) == (meeting.is_booked and meeting.invite.span.overlaps(room.slot))
+      }
+  }
+
+  // Their new times keep clear of it, and they each get some if there's room.
+  claim before word_plan(room, offers, searched, _, _, _) {
+    can_be_booked(offers, saved.ledger, view.now)
+      and (every offer in offers { not offer.slot.overlaps(room.slot) })
+      and every index in room.displaced {
+        count_for(index, offers) >= default_choices
+          or searched.is_exhausted(saved.ledger, index, [room.slot], offers)
+      }
+  }
+
+  // It only says that there's no room if each slot that it could have is blocked.
+  claim before no_room(_, _, _, _) {
+    last possible_slots returned slots
+      and saved.ledger.exported is some(exported)
+      and every slot in slots {
+        is_blocked(slot, saved.ledger, saved.preferences.bump_limit, max(view.now, exported))
+      }
+  }
+
+  ledger = saved.ledger
+  known = known_future(ledger, view)
+  scales = Scales(ledger, known.start, saved.preferences.bump_limit)
+  tried = possible_slots(saved, options, known, view)
+  room = scales.make_room(ledger, tried) else fail no_room(ledger, tried, scales, view)
+  search = search_ahead(saved, options.days, view)
+  offers = search.offers(ledger, room.displaced, default_choices, reserved: [room.slot])
+  word_plan(room, offers, search, scales, ledger, view)
 }
