@@ -34,6 +34,9 @@ pub fn apply(edit ledger: Ledger, index: Size, correction: Correction) {
       or (other == index and correction is :held | :drop | :link(_))
   }
 
+  // `limit` sets the limit that it's given.
+  claim if correction is :limit(limit) { succeeds and ledger.meetings[index].own_limit == limit }
+
   // No other meeting's moves change.
   claim every other, before in old ledger.meetings {
     other == index or ledger.meetings[other].moves == before.moves

@@ -12,6 +12,7 @@ import ./listings
 import ./planning { Days, Emergency, Suggest }
 import ./preferences { Setup }
 import ./refusal { Refusal }
+import ./slots { Search }
 import ./storage { Saved }
 import ./syncing
 import ./wording { Viewpoint }
@@ -59,10 +60,34 @@ Options is cli.Cli {
 Sync is cli.Cli { starts as "--starts DATE" }
 Agenda is cli.Cli
 
+// The planners get the ledger and the preferences just as they were saved.
+claim before planning.suggest(given, _, _) {
+  last storage.load returned saved and identical(given, saved)
+}
+
+claim before planning.make_room(given, _, _) {
+  last storage.load returned saved and identical(given, saved)
+}
+
+// No command can get round the claims on the planners, on sync or on the corrections.
+claim never uses Search.offers except [planning.suggest, planning.make_room]
+claim never uses Ledger.sync except [syncing.sync]
+claim never uses Ledger.mark_held except [corrections.apply]
+claim never uses Ledger.drop except [corrections.apply]
+claim never uses Ledger.link except [corrections.apply]
+claim never uses Ledger.attribute_move except [corrections.apply]
+
+// A file is only ever written by replacing it whole, in its turn.
+claim never uses files except [files.read, storage.change]
+
 // The ledger's path and the time, which every command needs.
 data Session { path: Path, clock: Moment, pretended: LocalTime? }
 
 fn Session.viewpoint(self, saved: Saved) -> Viewpoint {
+  claim if succeeds {
+    result.bump_limit == saved.preferences.bump_limit and result.now <= @clock
+  }
+
   home = saved.preferences.zone()
   now = if @pretended is some(local) { moment_in(home, local.date, local.time) } else { @clock }
 
@@ -99,6 +124,8 @@ fn Session.set_up(self, setup: Setup) -> List<Text> {
     @path,
     () => Saved { preferences: setup.defaults(machine_zone), ledger: Ledger() },
     (edit saved) => {
+      claim saved.ledger == (old saved).ledger
+
       saved.preferences.apply(setup)
       saved.preferences.describe()
     },
@@ -107,6 +134,8 @@ fn Session.set_up(self, setup: Setup) -> List<Text> {
 
 // An export only shows what was held up to when it was made, which is taken from the file's date.
 fn Session.sync(self, path: Path, options: Sync) -> List<Text> {
+  claim if options.dry_run { storage.change never called }
+
   modified = (io.stat(path) else fail io.error(path, :missing)).modified.moment()
   made = if @pretended is none { min(modified, @clock) } else { @clock }
   file = io.read(path)

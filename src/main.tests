@@ -623,6 +623,6 @@ test "two commands at once act as if one ran after the other" (
   with_pending_exports(() => check_concurrent(first.arguments, second.arguments))
 }
 
-test "whatever fails, a sync is saved whole or not at all" with scenarios {
-  with_pending_exports(() => check_all_or_nothing(Concurrent.move.arguments))
+test "whatever fails, a change is saved whole or not at all" with scenarios {
+  with_pending_exports(() => check_all_or_nothing(each(Concurrent.move, :drop, :setup).arguments))
 }

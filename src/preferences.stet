@@ -56,6 +56,8 @@ pub fn Setup.defaults(self, machine_zone: Text?) -> Preferences {
 
 // Changes just what was given.
 pub fn Preferences.apply(edit self, setup: Setup) {
+  claim if succeeds { @bump_limit == (setup.bump_limit else old @bump_limit) }
+
   if not setup.executive.is_empty() {
     @office.executive = setup.executive.map(one => normal_address(one))
   }

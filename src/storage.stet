@@ -9,6 +9,9 @@ pub data Saved { preferences: Preferences, ledger: Ledger }
 
 Saved is Bytes { is_saved = true }
 
+// What's saved reads back the same.
+claim every saved: Saved { bytes.try_decode<Saved>(bytes.encode(saved)) == saved }
+
 fn decode(contents: [u8]) -> Saved {
   bytes.try_decode<Saved>(contents) else fail Refusal {
     message: "the ledger is damaged, or isn't a ledger. It has been left as it is",
@@ -30,6 +33,8 @@ pub fn change(
   first: pure fn() -> Saved fails Refusal,
   command: pure fn(edit Saved) -> List<Text> fails Refusal,
 ) -> List<Text> {
+  claim never uses files except [io.update]
+
   var lines = List<Text>()
   io.update(path, contents => {
     var saved = if contents is some(found) { decode(found) } else { first() }

@@ -9,6 +9,10 @@ import ./wording { Viewpoint, heading }
 pub data Request { file: [u8], exported: Moment, starts: Moment?, is_forced: Bool }
 
 pub fn sync(edit saved: Saved, request: Request, view: Viewpoint) -> List<Text> {
+  // An export that can't be read changes nothing, and nor does any export change the preferences.
+  claim if export.read failed { fails and saved.ledger == (old saved).ledger }
+  claim saved.preferences == (old saved).preferences
+
   exported = request.exported
   if saved.ledger.exported is some(latest) and exported < latest {
     fail Refusal {
