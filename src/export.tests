@@ -1,3 +1,4 @@
+import ./ical { Unreadable }
 import ./samples { at, export_of, span_at }
 
 fn read_events(events: [Text]) -> Export {
@@ -43,6 +44,9 @@ test "a meeting is declined by its guests only if they all decline" {
   declines = "{event} | ATTENDEE;PARTSTAT=DECLINED:mailto:eli@example.com"
   expect read_events([declines]).invites[0].is_declined_by_guests
   expect not read_events(["{declines} | {dana}"]).invites[0].is_declined_by_guests
+  expect not read_events([
+    "{event} | ORGANIZER:mailto:dana@example.com",
+  ]).invites[0].is_declined_by_guests
 }
 
 test "what the executive declines takes no time" {
@@ -63,4 +67,16 @@ test "an occurrence can only have gone by itself if its series has no rule" {
   other = Key { uid: "a", occurrence: at("09 10:00") }
   expect read_events([occurrence]).is_singled_out(other)
   expect not read_events([occurrence, "{event} | RRULE:FREQ=DAILY;COUNT=2"]).is_singled_out(other)
+}
+
+test "an event that can't be fully understood is refused" {
+  extra = each(
+    "RRULE:FREQ=DAILY | EXRULE:FREQ=WEEKLY",
+    "RRULE:FREQ=DAILY | EXDATE:soon",
+    "RRULE:FREQ=DAILY;BYMINUTE=30",
+    "RRULE:FREQ=YEARLY;BYWEEKNO=5",
+    "RRULE:FREQ=MONTHLY;BYMONTHDAY=0",
+    "SEQUENCE:next",
+  )
+  expect read_events(["{event} | {extra}"]) fails Unreadable { .. }
 }

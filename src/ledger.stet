@@ -491,8 +491,10 @@ pub fn Ledger.link(edit self, index: Size, replacement: Size) {
     or @meetings[index].status == :owed
     or (old @meetings)[replacement].status == :held
 
-  // A request to move the new booking still holds.
+  // A request to move the new booking still holds, and so does a limit on moving it.
   claim if (old @meetings)[replacement].expects_guest_move { @meetings[index].expects_guest_move }
+  claim @meetings[index].own_limit
+    == ((old @meetings)[replacement].own_limit else (old @meetings)[index].own_limit)
 
   booking = @meetings[replacement]
   @meetings[index].see(booking.invite)

@@ -125,6 +125,28 @@ test "moving a whole series is one bump, and so is deleting it" with scenarios {
   })
 }
 
+test "occurrences that the executive declines one by one each count" with scenarios {
+  with_tool(() => {
+    weekly = "{budget("02 10:00")} | RRULE:FREQ=WEEKLY;COUNT=3"
+    declined = ["02", "09"].map(
+      day => "{budget("{day} 10:00")} | RECURRENCE-ID:202702{day}T100000Z | ATTENDEE;PARTSTAT=DECLINED:mailto:ceo@example.com"
+    )
+    _ = sync("01 08:00", [weekly])
+    expect sync("01 09:00", [weekly] + declined).ends_with("0 new meetings, 2 owed.")
+  })
+}
+
+test "a series that's deleted and put back is tracked again" with scenarios {
+  with_tool(() => {
+    weekly = "{budget("02 10:00")} | RRULE:FREQ=WEEKLY;COUNT=2"
+    _ = sync("01 08:00", [weekly])
+    _ = sync("01 09:00", [])
+    expect sync("01 10:00", [weekly]).ends_with("0 new meetings, 1 owed.")
+    expect output("show 1").contains("Taken off Tue 2 Feb 10:00 and put back: not a bump.")
+    expect sync("01 11:00", ["{weekly} | EXDATE:20270209T100000Z"]).ends_with("2 owed.")
+  })
+}
+
 test "an export can show that a move was the guest's" with scenarios {
   with_tool(() => {
     people = each(
@@ -151,6 +173,19 @@ test "an export that's damaged, old or mostly empty changes nothing" with scenar
     expect refusal("sync empty.ics").contains("5 of 5 meetings are missing")
     expect output("sync empty.ics --force --dry-run").ends_with("5 owed.\nNothing was saved.")
     expect output("sync empty.ics --starts 2027-03-01").ends_with("0 owed.")
+  })
+}
+
+test "a sync only needs --force if five meetings, and over half, have gone" with scenarios {
+  with_tool(() => {
+    (known, gone, is_refused) = each((4, 4, false), (10, 5, false), (9, 5, true))
+    events = List.filled_by(known, number => budget("02 10:00", "{number}"))
+    _ = sync("01 08:00", events)
+    write_file("fewer.ics", export_of(events[gone..]))
+    arguments = "--now 2027-02-02 sync fewer.ics"
+    if is_refused { expect refusal(arguments).contains("add --force") }
+    expect output(if is_refused { "{arguments} --force" } else { arguments })
+      .ends_with(" {gone} owed.")
   })
 }
 
@@ -250,6 +285,18 @@ test "the listings" with scenarios {
   })
 }
 
+test "people leaves out a move to an earlier time, and a debt that has ended" with scenarios {
+  with_tool(() => {
+    _ = sync("01 08:00", [budget("03 10:00"), hiring("02 11:00")])
+    _ = sync("01 09:00", [budget("02 10:00")])
+    _ = output("drop 1")
+    expect output("people") == """
+      Guest  Address          Bumps  Own moves  Owed
+      Eli    eli@example.com      1          0
+      """
+  })
+}
+
 test "the listings of a new ledger" with scenarios {
   with_tool(() => {
     expect output("owed") == "Nobody is owed a meeting."
@@ -292,6 +339,7 @@ test "a missed meeting is owed until its new time, though its old one stays" wit
     expect refusal("missed 1").contains("has no time that had passed")
     _ = sync("04 12:00", [budget("04 10:00")])
     expect output("missed 1").ends_with("Now needs a new time, bumped 3 times (at its limit).")
+    expect refusal("missed 1").contains("has no time that had passed")
     expect sync("04 13:00", [budget("04 10:00")]).ends_with("2 owed.")
     expect sync("04 14:00", [budget("04 10:00"), budget("08 10:00", "c")]).contains("Booked again")
     expect output("show 1").ends_with("Mon 8 Feb 10:00-11:00, bumped 3 times (at its limit).")
@@ -500,13 +548,15 @@ test "a meeting that was recreated beyond recognition can be linked" with scenar
   })
 }
 
-test "a guest's request for the new booking still holds once that's linked" with scenarios {
+test "a guest's request and a limit for the new booking still hold once that's linked"
+    with scenarios {
   with_debts(() => {
     _ = sync("01 11:00", [budget("04 10:00"), meeting("c", "Recruiting", "Eli", "05 09:00")])
     _ = output("guest-asked 3 --next")
+    _ = output("limit 3 0")
     expect output("link 2 3").contains("Its next move will be the guest's request.")
     _ = sync("01 12:00", [budget("04 10:00"), meeting("c", "Recruiting", "Eli", "08 09:00")])
-    expect output("show 2").ends_with("Mon 8 Feb 09:00-10:00, bumped once.")
+    expect output("show 2").ends_with("Mon 8 Feb 09:00-10:00, bumped once (at its limit).")
   })
 }
 

@@ -29,6 +29,29 @@ test "a recreated meeting is the nearest new one that looks most like it" {
   expect fates([invite_at("02 10:00")], after) == [:found(2)]
 }
 
+test "a meeting is recognized under a longer title, if there's none with its own" {
+  after: List<Invite> = [
+    invite_at("03 10:00", "b", title: "Payroll"),
+    invite_at("04 10:00", "c", title: "Budget prep"),
+  ]
+  expect fates([invite_at("02 10:00")], after) == [:found(1)]
+}
+
+test "an identifier that repeats goes to a booked meeting, then an owed one, and then any" {
+  booked = Meeting(invite_at("02 10:00"))
+  var owed = copy booked
+  owed.remove(false)
+  var dropped = copy owed
+  dropped.drop()
+
+  export = Export { invites: [invite_at("09 10:00", title: "Other")] }
+  coverage = coverage_from("01 00:00")
+  expect match_meetings([dropped, owed, booked], export, coverage).fates
+    == [:unchanged, :unchanged, :found(0)]
+  expect match_meetings([dropped, owed], export, coverage).fates == [:unchanged, :found(0)]
+  expect match_meetings([dropped], export, coverage).fates == [:found(0)]
+}
+
 test "a look-alike that was already there replaces nothing, and a new one replaces only one" {
   before = [invite_at("02 10:00", "a"), invite_at("09 10:00", "b")]
   expect fates(before, [before[1]]) == [:removed, :found(0)]
@@ -59,6 +82,31 @@ test "occurrences that are deleted one by one each count, and the series doesn't
   after = series("w", ["16 10:00", "23 10:00"])
   expect fates(before, after, [before[0].key, before[1].key]) == [:removed, :removed, :found(0)]
   expect fates(before, after) == [:removed, :lapsed, :found(0)]
+}
+
+test "an occurrence that was already owed doesn't go along with its series" {
+  var meetings = series("w", ["02 10:00", "09 10:00", "16 10:00"]).map(one => Meeting(one))
+  meetings[1].reopen()
+  expect match_meetings(meetings, Export {}, coverage_from("01 00:00")).fates
+    == [:removed, :removed, :lapsed]
+}
+
+test "a series' regular occurrence doesn't replace a meeting that was deleted earlier" {
+  var meeting = Meeting(invite_at("02 10:00"))
+  meeting.remove(false)
+  expect match_meetings(
+    [meeting],
+    Export { invites: series("w", ["09 10:00"]) },
+    coverage_from("01 00:00"),
+  ) == Matching { fates: [:unchanged], added: [0] }
+}
+
+test "an occurrence that was held isn't taken as deleted, though it's no longer spelled out" {
+  var meeting = Meeting(series("w", ["02 10:00"])[0])
+  meeting.confirm(at("03 00:00"))
+  coverage = Coverage { previous: span_at("03 00:00", 21 * 24h), starts: none }
+  expect match_meetings([meeting], Export { invites: [invite_at("04 10:00")] }, coverage)
+    == Matching { fates: [:unchanged], added: [0] }
 }
 
 test "a meeting from before the export starts wasn't deleted" {
