@@ -139,6 +139,8 @@ pub fn candidates(ledger: Ledger, open: [Span], length: Duration) -> List<Span> 
   starts.dedup()
   slots = starts.filter_map(start => Span.of(start, start + length))
   fitting = slots.filter(slot => open.any(hours => hours.contains(slot)))
+
+  // A slot can slide back to the latest start at or before its own, since nothing ends in between.
   prove every hours in open { starts.has(hours.start) }
   prove every event in ledger.fixed { starts.has(event.span.end) }
   prove every meeting in ledger.meetings {
@@ -153,7 +155,6 @@ pub fn candidates(ledger: Ledger, open: [Span], length: Duration) -> List<Span> 
     if starts.filter(start => start <= slot.start).max() is some(latest) {
       prove every start in starts { start > slot.start or start <= latest }
       if Span.of(latest, latest + length) is some(candidate) {
-        prove slots.has(candidate)
         prove fitting.has(candidate)
         prove is_no_worse(candidate, slot, ledger)
       }

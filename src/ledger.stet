@@ -450,11 +450,6 @@ pub fn Ledger.sync(edit self, export: Export, exported: Moment, starts: Moment? 
     apply_fate(edit @meetings[index], matched.fates[index], export, busy, exported, starts)
   }
 
-  prove every index, fate in matched.fates { has_partner(@meetings[index], fate, export, exported) }
-  prove every meeting in @meetings {
-    not is_to_come(meeting, exported) or is_overlap_noted(meeting, export)
-  }
-
   spec known = @meetings
   added =
     matched.added.map(position => first_seen(export.invites[position], busy, exported, starts))

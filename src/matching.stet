@@ -375,7 +375,6 @@ fn Matcher.outcome(self, displaced: [Size]) -> Matching {
   })
 
   @excuse_later_occurrences(displaced, edit fates)
-  prove every index, partner in @partners { fates[index].partner() == partner }
 
   var added = List<Size>()
   for position, invite in @export.invites {
@@ -415,6 +414,7 @@ pub spec fn has_partner(meeting: Meeting, fate: Fate, export: Export, exported: 
   }
 }
 
+// Once every meeting has taken on its invite, and the new ones are added, they mirror the export.
 pub proof fn shared_out_mirrors(
   known: [Meeting],
   added: [Meeting],

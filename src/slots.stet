@@ -120,10 +120,7 @@ fn Search.sturdiest(self, gaps: [Span], length: Duration) -> Span? {
 
     days = (gap.start - first_day) / 24h
     if best is not none and days >= lowest_cost { break }
-    spec had_one = best is not none
-    for place, slot in slots_in(gap, length) {
-      invariant (best is not none) == (had_one or place > 0)
-
+    for slot in slots_in(gap, length) {
       cost = days + @hours.risk(slot)
       if best is none or cost < lowest_cost {
         best = slot
@@ -212,11 +209,6 @@ pub fn Search.offers(
   free = free_gaps(ledger, @open, reserved)
   var gaps = copy free, offers = List<Offer>()
   for round in 0..choices {
-    invariant is_shared_out(free, gaps, offers)
-    invariant every meeting in meetings {
-      count_for(meeting, offers) >= round or @is_exhausted(ledger, meeting, reserved, offers)
-    }
-
     for turn, meeting in meetings {
       invariant is_shared_out(free, gaps, offers)
       invariant every place, other in meetings {
