@@ -9,8 +9,9 @@
 - **Is a move to an earlier time a bump?** Taken as no, since nobody was postponed.
 - **How do we know that a meeting was held?** An export that was made after its end still shows it,
   its guests hadn't all declined, and it wasn't booked over, as README.md defines that. One that was
-  already owed stays so if anything overlaps it then, even if it never had that time to itself. The
-  assistant can overrule this either way.
+  already owed stays so if anything overlaps it then, even if it never had that time to itself. Two
+  look-alikes, listed below, are taken as the meeting itself. The assistant can overrule this either
+  way.
 - **Does `--starts` leave out a series' occurrence?** Its rule is still in the export, but what was
   booked over it may not be. So on those days the export can show that something overlaps it, but
   not that an overlap has gone. One that was owed stays so, as a single meeting does.
@@ -44,7 +45,7 @@
 - Moving or deleting a whole series displaces only the first occurrence affected, and any that were
   already owed. Occurrences that are moved or deleted one by one each count.
 - A held or dropped meeting is owed again if its event is moved later. So is one that was held in
-  the week before the previous export, if it's deleted and recreated.
+  the week before the previous export, if it's deleted or declined, and then recreated.
 - The first export is only a starting point. Nothing before it counts.
 - An export is taken to have been made when its file was last modified, or at `--now`. One that's
   older than the last is refused.

@@ -72,33 +72,82 @@ overlapped in that one is taken as held too.
 
 ## What's proved, and what's tested
 
-Proved, for every ledger and every export once it has been read:
-- A sync adds at most one bump to a meeting, and none if the move is known to be the guest's.
-  Saying afterward that the guest asked stops that move from counting.
-- An unsettled meeting becomes owed when it's recognized at a later time, or as deleted.
-  A sync only ends a debt if the export shows the meeting, after its end and not declined by all of
-  its guests. Only `held`, `drop` and `link` can also end one, and only for the meeting that they
-  name. No meeting is ever removed from the ledger.
+The numbers are those of the rules in [NOTES.md](NOTES.md). The proofs hold for every ledger, and
+for every export once it has been read. They stop where a result is put into words, and say nothing
+of a run that crashes.
+
+**A guest's move is no bump (1).** Proved:
+- A sync adds at most one bump to a meeting, and none if the move is known to be the guest's. Any
+  other that's recognized as a postponement, or as deleting an unsettled meeting, adds one.
+- `missed` and `link` add at most one, and none if the guest had asked or the guests had all
+  declined. Nor does `link` if a guest organizes the meeting.
+- `guest-asked` stops the move that it names from counting, and changes no other. With `--next`, it
+  stands until there's a move or it's undone, and `link` hands it over.
+
+Only tested: telling from an export who organizes a meeting and who has declined, and that `people`,
+`hours` and the harm score leave a guest's moves out.
+
+**A displaced meeting stays owed (2).** Proved:
+- An unsettled meeting that the export should show is still there at no later a time, or else it's
+  owed, unless the same export shows that it took place. This leaves out a series' occurrence that
+  may have gone along with its series. A sync only gives a meeting an event with one of its guests.
+- A sync only ends a debt if the export shows the meeting after its end, not declined by all of its
+  guests, and with nothing else overlapping it. An event with its identifier, or a fixed one with
+  its title and time, isn't something else. A series' rule doesn't show a day that `--starts` leaves
+  out. If the meeting is recognized like that, and wasn't booked over there, the debt does end.
+- Only `held`, `drop` and `link` can also end one, and only for the meeting that they name. No
+  meeting is ever removed from the ledger.
+
+Only tested: that a change to a whole series displaces its next occurrence, and only that one.
+
+**Slots are free (3), and a meeting at its limit isn't moved (4).** Proved of the `suggest` and
+`emergency` commands, with the ledger and the bump limit as they were saved:
+- The slots from one run never overlap each other, a fixed event, a booked meeting or the
+  emergency's slot. Each is as long as its meeting, and within the year that the export covers. A
+  sync puts on the ledger every fixed event and meeting that isn't over.
+- Each meeting that needs a time gets its choices, unless the hours that are searched have no room
+  for another, apart from times that it has lost and days that it's already offered.
+- An emergency's slot is at the time or by the deadline that was given, and overlaps no fixed event.
+  Every meeting in it is listed for moving, and none of those has begun or is at its bump limit.
+- Of the slots that are tried, it has the lowest harm score, and one is chosen whenever any can be
+  cleared. For any other time in the hours that are searched, one that's tried starts no later and
+  runs into nothing more.
+
+Only tested: which hours are searched, the risk and harm scores, who picks first, and the printed
+lines. Apart from the risk, those are compared with a model of the calendar, in several time zones.
+
+**History is kept, and counted once (5).** Proved:
+- A sync keeps a meeting's earlier moves and bumps, and its own limit. The one change is that a
+  deletion gets its new time when the meeting is booked again, which undoes its bump if that time is
+  no later. Only `guest-asked` can change an earlier move in any other way.
+- A sync records at most one move for a meeting, and only if it has left its start.
+- Syncing the same export again straight away changes nothing at all. As of any later time, it still
+  records no move and no new meeting.
+
+Only tested: that the same file is read as the same events a second time, a repeat that comes after
+a correction, and recognizing a meeting that was recreated under a new identifier.
+
+**Nothing that was remembered is lost (6).** Proved: what's saved reads back the same, every write
+goes through one function, a dry run saves nothing, and an export that's refused as unreadable
+changes nothing.
+
+Only tested: that a damaged export is noticed, that a crash, a full disk or two runs at once leave
+the ledger whole, and that an old ledger opens, with the overlaps that its last export showed.
+
+**A meeting that was booked over isn't held (7) or bumped (8).** Proved:
 - Once a meeting is found to be booked over, no sync takes it as held at that start. A sync adds no
   bump to a meeting that stays booked at the same start, whatever overlaps it.
 - A booked meeting that isn't yet owed or settled, and was noted as having its start to itself,
   becomes owed if it's recognized still there after its end with something overlapping it, unless
   its guests have all declined. The search for those overlaps misses none, and invents none.
-- The slots from one search never overlap each other, a fixed event, a booked meeting or time that
-  was set aside for an emergency. Each is as long as its meeting.
-- An emergency's slot overlaps no fixed event, and every meeting in it is listed for moving. None of
-  those is at its bump limit or has begun. Of the slots that are tried, it has the lowest harm
-  score, and one is chosen whenever any can be cleared.
 
-Only tested:
-- Reading exports, which includes telling fixed events and guests' moves. Repeat rules are compared
-  with Python's dateutil. The samples are handwritten, and none came from a real calendar service.
-- Recognizing which meeting is which, and so noticing a move or a deletion at all, and that a change
-  to a whole series displaces only its next occurrence.
-- The rule for being booked over as a whole, which is compared with a model that keeps every export.
-  That includes which export decides with `--starts`, and that other meetings are still taken as held.
-- That an old ledger opens, with the overlaps that its last export showed.
-- The risk and harm scores, working hours, and that the search misses no free slot or better way to
-  fit an emergency in.
-- The commands' use of the proved parts, and what they print.
-- That a crash, a full disk or two runs at once leave the ledger whole.
+Only tested: the rule as a whole, which is compared with a model that keeps every export. That
+includes which export decides with `--starts`, and that other meetings are still taken as held.
+
+**Reading exports** is only tested, which includes telling which events are fixed. Repeat rules are
+compared with Python's dateutil. The samples are handwritten, and none came from a real calendar
+service.
+
+**Checked at run time** are the command line's values, that each stretch of time ends after it
+starts, and any index or sum that the compiler couldn't show to be in range. If one of those fails,
+the run stops and saves nothing.
