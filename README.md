@@ -113,8 +113,8 @@ Only tested: that a change to a whole series displaces its next occurrence, and 
   cleared. For any other time in the hours that are searched, one that's tried starts no later and
   runs into nothing more.
 
-Only tested: which hours are searched, the risk and harm scores, who picks first, and the printed
-lines. Apart from the risk, those are compared with a model of the calendar, in several time zones.
+Only tested: the risk score and who picks first. So are the hours that are searched, the harm score
+and the printed times, which are compared with a model of the calendar, in several time zones.
 
 **History is kept, and counted once (5).** Proved:
 - A sync keeps a meeting's earlier moves and bumps, and its own limit. The one change is that a

@@ -54,7 +54,10 @@ spec fn is_in_sight(slot: Span, ledger: Ledger, now: Moment) -> Bool {
 // Whether the offers can all be booked, as far as the latest export shows.
 spec fn can_be_booked(offers: [Offer], ledger: Ledger, now: Moment) -> Bool {
   are_apart(offers) and every offer in offers {
-    is_free(offer.slot, ledger) and is_in_sight(offer.slot, ledger, now)
+    is_free(offer.slot, ledger)
+      and is_in_sight(offer.slot, ledger, now)
+      and ledger.meetings.get(offer.meeting) is some(meeting)
+      and offer.slot.length() == meeting.invite.span.length()
   }
 }
 
@@ -262,7 +265,15 @@ pub fn make_room(saved: Saved, options: Emergency, view: Viewpoint) -> List<Text
       }
   }
 
-  // Their new times keep clear of it, and they each get some if there's room.
+  // It's the least harmful of all the slots that it could have.
+  claim before word_plan(room, _, _, _, _, _) {
+    last possible_slots returned slots
+      and any Scales.make_room(_, weighed, among) returned some(chosen) {
+        weighed == saved.ledger and among == slots and chosen == room
+      }
+  }
+
+  // The new times keep clear of it, and they each get some if there's room.
   claim before word_plan(room, offers, searched, _, _, _) {
     can_be_booked(offers, saved.ledger, view.now)
       and (every offer in offers { not offer.slot.overlaps(room.slot) })
