@@ -125,6 +125,17 @@ test "moving a whole series is one bump, and so is deleting it" with scenarios {
   })
 }
 
+test "an occurrence that's settled doesn't answer for a change to its series" with scenarios {
+  with_tool(() => {
+    weekly = "{budget("02 10:00")} | RRULE:FREQ=WEEKLY;COUNT=3"
+    _ = sync("02 08:00", [weekly])
+    _ = output(each("held 1", "drop 1"))
+    _ = sync("02 12:00", if each(true, false) { [] } else { [weekly.replace("T10", "T14")] })
+    expect output("owed")
+      .starts_with("#2 Budget, with Dana\n  First due Tue 9 Feb 10:00, bumped once")
+  })
+}
+
 test "occurrences that the executive declines one by one each count" with scenarios {
   with_tool(() => {
     weekly = "{budget("02 10:00")} | RRULE:FREQ=WEEKLY;COUNT=3"
