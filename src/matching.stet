@@ -292,6 +292,11 @@ pub spec fn may_follow_series(meeting: Meeting, export: Export) -> Bool {
     and not export.is_singled_out(meeting.invite.key)
 }
 
+// Only a meeting that still has to take place can be owed in another occurrence's stead.
+spec fn answers_for(first: Meeting, other: Meeting) -> Bool {
+  first.status is :on_track | :owed and first.invite.key.uid == other.invite.key.uid
+}
+
 // Changing a whole series is one decision, so only the first occurrence that it affects is
 // displaced. Any that was already owed is still tracked by itself.
 fn Matcher.excuse_later_occurrences(self, displaced: [Size], edit fates: List<Fate>) {
@@ -366,6 +371,14 @@ fn Matcher.outcome(self, displaced: [Size]) -> Matching {
   claim result.shares_out(@export.invites, @coverage.previous.start)
   claim every position in result.added { @coverage.was_ahead(@export.invites[position]) }
   claim every index, fate in result.fates { displaced.has(index) or fate is not :followed(_) }
+
+  // No series is changed without someone answering for it.
+  claim every index, fate in result.fates {
+    fate is not (:followed(_) | :lapsed) or any first in displaced {
+      answers_for(@meetings[first], @meetings[index])
+        and result.fates[first] is :found(_) | :removed
+    }
+  }
 
   var fates = List.filled_by(@meetings.size, index => {
     if @partners[index] is some(position) { return Fate.found(position) }
