@@ -42,8 +42,8 @@
 - A new event is a lost meeting if it has the same title and all of its guests, or exactly its
   guests and a title that has only gained or only lost words. Case, punctuation and words such as
   "rescheduled" are ignored. The nearest in time wins. An event that was already known never does.
-- Moving or deleting a whole series displaces only the first occurrence affected, and any that were
-  already owed. Occurrences that are moved or deleted one by one each count.
+- Moving or deleting a whole series displaces only the first unsettled occurrence affected, and any
+  that were already owed. Occurrences that are moved or deleted one by one each count.
 - A held or dropped meeting is owed again if its event is moved later. So is one that was held in
   the week before the previous export, if it's deleted or declined, and then recreated.
 - The first export is only a starting point. Nothing before it counts.

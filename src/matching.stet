@@ -297,9 +297,10 @@ spec fn answers_for(first: Meeting, other: Meeting) -> Bool {
   first.status is :on_track | :owed and first.invite.key.uid == other.invite.key.uid
 }
 
-// Changing a whole series is one decision, so only the first occurrence that it affects is
+// Changing a whole series is one decision, so only the first open occurrence that it affects is
 // displaced. Any that was already owed is still tracked by itself.
 fn Matcher.excuse_later_occurrences(self, displaced: [Size], edit fates: List<Fate>) {
+  proved require fates.size == @meetings.size and every index in displaced { index < fates.size }
   claim fates.size == old fates.size
   claim every index, fate in fates {
     fate == (old fates)[index]
@@ -309,13 +310,28 @@ fn Matcher.excuse_later_occurrences(self, displaced: [Size], edit fates: List<Fa
         and may_follow_series(@meetings[index], @export))
   }
 
-  var changed_series = Set<Text>()
+  claim every index, fate in fates {
+    fate == (old fates)[index] or any first in displaced {
+      answers_for(@meetings[first], @meetings[index]) and fates[first] == (old fates)[first]
+    }
+  }
+
+  var answering = Map<Text, Size>()
   for index in displaced {
+    invariant every uid, first in answering {
+      displaced.has(first) and @meetings[first].is_open() and @meetings[first].invite.key.uid == uid
+    }
+
+    invariant every other, fate in fates {
+      fate == (old fates)[other]
+        or answering.get(@meetings[other].invite.key.uid) is some(first) and first != other
+    }
+
     meeting = @meetings[index]
     key = meeting.invite.key
-    if key.occurrence is none or @export.is_singled_out(key) { continue }
-    is_first = changed_series.add(key.uid)
-    if is_first or meeting.status != :on_track { continue }
+    if key.occurrence is none or @export.is_singled_out(key) or not meeting.is_open() { continue }
+    first = answering.get_or_insert(key.uid, index)
+    if index == first or meeting.status != :on_track { continue }
     fates[index] = if @partners[index] is some(position) { :followed(position) } else { :lapsed }
   }
 }
@@ -360,7 +376,9 @@ pub spec fn Matching.shares_out(self, invites: [Invite], since: Moment) -> Bool 
 // `displaced` has the meetings that weren't found by their identifiers or at their old times.
 fn Matcher.outcome(self, displaced: [Size]) -> Matching {
   proved require every index in displaced {
-    index < @meetings.size and @coverage.expects(@meetings[index])
+    index < @meetings.size
+      and @coverage.expects(@meetings[index])
+      and @coverage.includes(@meetings[index].invite)
   }
 
   claim result.fates.size == @meetings.size
