@@ -147,6 +147,16 @@ test "occurrences that the executive declines one by one each count" with scenar
   })
 }
 
+test "an occurrence that was taken as held is owed if it's deleted and recreated" with scenarios {
+  with_tool(() => {
+    weekly = "{budget("02 10:00")} | RRULE:FREQ=WEEKLY;COUNT=3"
+    _ = sync("02 08:00", [weekly])
+    _ = sync("02 12:00", [weekly])
+    expect sync("02 13:00", ["{weekly} | EXDATE:20270202T100000Z", budget("04 10:00", "c")])
+      .ends_with("0 new meetings, 1 owed.")
+  })
+}
+
 test "a series that's deleted and put back is tracked again" with scenarios {
   with_tool(() => {
     weekly = "{budget("02 10:00")} | RRULE:FREQ=WEEKLY;COUNT=2"
@@ -479,6 +489,18 @@ test "a meeting that was owed stays so if an export leaves its day out" with sce
     _ = sync("01 09:00", [review, block("Crisis", each("02 10:30", "02 11:00"))])
     write_file("later.ics", export_of(if rule.is_empty() { [] } else { [review] }))
     expect output("--now 2027-02-03 sync later.ics --starts 2027-02-03").ends_with("1 owed.")
+  })
+}
+
+test "an owed meeting is recognized if it's recreated on a day after those that are left out"
+    with scenarios {
+  with_tool(() => {
+    _ = sync("01 08:00", [budget("02 09:00")])
+    _ = sync("01 09:00", [budget("02 10:00")])
+    write_file("later.ics", export_of([budget("04 10:00", "c")]))
+    expect output("--now 2027-02-03 sync later.ics --starts 2027-02-03")
+      .ends_with("0 new meetings, 1 owed.")
+    expect output("show 1").ends_with("Thu 4 Feb 10:00-11:00, bumped 2 times.")
   })
 }
 
