@@ -1,4 +1,5 @@
-// Compares sync with a model that keeps every export, on calendars that are full of overlaps.
+// Compares sync with a model that keeps every export, on calendars that are full of overlaps, and
+// then tries its other rules on every combination of their cases.
 import random { Rng }
 import zone { Zone }
 import ./export { Office }
@@ -116,17 +117,26 @@ fn edit_calendar(edit events: List<Event>, edit rng: Rng, id: Int, now: Int) {
 
 fn moment_at(hour: Int) -> Moment { at("01 00:00") + 1h * hour }
 
-fn sync_snapshot(edit saved: Saved, snapshot: Snapshot, exported: Moment) -> List<Text> {
-  file = export_of(snapshot.events.map(event => event.lines()))
+fn new_ledger() -> Saved {
+  office = Office { executive: ["ceo@example.com"], assistants: [] }
+  Saved { preferences: Preferences { office, zone_name: "UTC" }, ledger: Ledger() }
+}
+
+fn sync_file(edit saved: Saved, file: Str, made: Int, starts: Int? = none) -> List<Text> {
+  exported = moment_at(made)
   sync(
     edit saved,
-    Request {
-      file,
-      exported,
-      starts: snapshot.starts.map(hour => moment_at(hour)),
-      is_forced: true,
-    },
+    Request { file, exported, starts: starts.map(hour => moment_at(hour)), is_forced: true },
     Viewpoint { zone: Zone.new_utc(), now: exported, bump_limit: 3 },
+  )
+}
+
+fn sync_snapshot(edit saved: Saved, snapshot: Snapshot, made: Int) -> List<Text> {
+  sync_file(
+    edit saved,
+    export_of(snapshot.events.map(event => event.lines())),
+    made,
+    snapshot.starts,
   )
 }
 
@@ -134,18 +144,18 @@ fn sync_snapshot(edit saved: Saved, snapshot: Snapshot, exported: Moment) -> Lis
 // another window.
 fn check_repeat(take saved: Saved, snapshot: Snapshot) {
   before = copy saved.ledger
-  printed = sync_snapshot(edit saved, snapshot, moment_at(snapshot.made))
+  printed = sync_snapshot(edit saved, snapshot, snapshot.made)
   expect printed.count(line => not line.starts_with("No event in this export names")) == 1
   expect saved.ledger == before
 
-  _ = sync_snapshot(edit saved, snapshot, moment_at(snapshot.made + 2))
+  _ = sync_snapshot(edit saved, snapshot, snapshot.made + 2)
   expect saved.ledger.meetings.map(one => one.moves) == before.meetings.map(one => one.moves)
 }
 
 // Syncs the latest export, and checks every meeting against the model.
 fn check_latest(edit saved: Saved, history: [Snapshot]) {
   latest = history[history.size - 1]
-  printed = sync_snapshot(edit saved, latest, moment_at(latest.made))
+  printed = sync_snapshot(edit saved, latest, latest.made)
   check_repeat(saved, latest)
 
   var newly_booked_over = 0
@@ -177,10 +187,9 @@ fn check_latest(edit saved: Saved, history: [Snapshot]) {
 
 // Generated lists of edits seldom book a meeting over, so the edits are drawn from a seed.
 test "a meeting is held or booked over as its exports show" (seed: u64) {
-  office = Office { executive: ["ceo@example.com"], assistants: [] }
   var rng = random.new(seed)
   for _ in 0..10 {
-    var saved = Saved { preferences: Preferences { office, zone_name: "UTC" }, ledger: Ledger() }
+    var saved = new_ledger()
     var events = List<Event>(), history = List<Snapshot>(), now = 0
     for round in 0..8 {
       for step in 0..rng.below(4) { edit_calendar(edit events, edit rng, 4 * round + step, now) }
@@ -191,4 +200,64 @@ test "a meeting is held or booked over as its exports show" (seed: u64) {
       now += rng.below(3)
     }
   }
+}
+
+type Shape = single | in_series | in_series_with_no_rule
+type Loss = deleted | canceled | declined
+
+// An export with Dana's meeting at this hour, unless that has been lost, and then the `others`.
+fn calendar_with(shape: Shape, hour: Int, loss: Loss?, others: [Text] = []) -> Text {
+  event = "UID:a | SUMMARY:Budget | DURATION:PT1H | ATTENDEE:mailto:dana@example.com"
+  own_time = "{event} | DTSTART:20270201T{hour}0000Z"
+  own: Text = if shape == :single {
+    own_time
+  } else {
+    "{own_time} | RECURRENCE-ID:20270201T100000Z"
+  }
+
+  var events = copy others
+  if shape == :in_series {
+    struck_out = if loss == :deleted { " | EXDATE:20270201T100000Z" } else { "" }
+    events.push("{event} | DTSTART:20270201T100000Z | RRULE:FREQ=WEEKLY;COUNT=3{struck_out}")
+  } else if shape == :in_series_with_no_rule {
+    events.push("{event} | DTSTART:20270208T100000Z | RECURRENCE-ID:20270208T100000Z")
+  }
+
+  match loss {
+    none => events.push(own)
+    some(:deleted) => {}
+    some(:canceled) => events.push("{own} | STATUS:CANCELLED")
+    some(:declined) => events.push("{own} | ATTENDEE;PARTSTAT=DECLINED:mailto:ceo@example.com")
+  }
+
+  export_of(events)
+}
+
+test "however a meeting was lost, and whenever that was synced, its new event is the same meeting" {
+  shape = each(Shape.all)
+  loss = each(Loss.all)
+  was_bumped = each(true, false)
+  hour = if was_bumped { 11 } else { 10 }
+  var saved = new_ledger()
+  _ = sync_file(edit saved, calendar_with(shape, 10, none), 7)
+  _ = sync_file(edit saved, calendar_with(shape, hour, none), 8)
+
+  // There may be a sync before or after its end, with the meeting or without it.
+  between: Int? = each(none, 9, 13)
+  was_gone = between is not none and each(true, false)
+  if between is some(made) {
+    _ = sync_file(edit saved, calendar_with(shape, hour, if was_gone { loss } else { none }), made)
+  }
+
+  // A meeting that isn't owed is taken as held if its day is left out.
+  is_owed = saved.ledger.meetings[0].status == :owed
+  starts: Int? = if is_owed and each(true, false) { 24 } else { none }
+  again = "UID:b | SUMMARY:Budget | DTSTART:20270203T100000Z | DURATION:PT1H | ATTENDEE:mailto:dana@example.com"
+  known = saved.ledger.meetings.size
+  _ = sync_file(edit saved, calendar_with(shape, hour, loss, [again]), 32, starts)
+
+  meeting = saved.ledger.meetings[0]
+  expect saved.ledger.meetings.size == known
+  expect (meeting.invite.key.uid, meeting.status) == ("b", :owed)
+  expect meeting.bumps() == if was_bumped { 2 } else { 1 }
 }
