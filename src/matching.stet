@@ -82,6 +82,10 @@ fn Coverage.expects(self, meeting: Meeting) -> Bool {
 
 fn Coverage.includes(self, invite: Invite) -> Bool { invite.span.end > (@starts else return true) }
 
+fn Coverage.should_show(self, meeting: Meeting) -> Bool {
+  @expects(meeting) and @includes(meeting.invite)
+}
+
 fn Matcher.pair(edit self, meeting: Size, invite: Size) {
   proved require meeting < @partners.size and @partners[meeting] is none
   proved require invite < @is_paired.size and not @is_paired[invite]
@@ -183,10 +187,7 @@ fn Matcher.vanished(self) -> List<Size> {
 
   var indexes = List<Size>()
   for index, meeting in @meetings {
-    is_covered = @coverage.includes(meeting.invite)
-    if @partners[index] is none and @coverage.expects(meeting) and is_covered {
-      indexes.push(index)
-    }
+    if @partners[index] is none and @coverage.should_show(meeting) { indexes.push(index) }
   }
 
   indexes.sorted_by(index => @meetings[index].invite.span.start)
@@ -195,19 +196,21 @@ fn Matcher.vanished(self) -> List<Size> {
 // Older meetings drop out of exports without anyone having deleted them.
 const recent = 7 * 24h
 
-// The meetings that had no time ahead of them, and may have been booked again: those that are owed,
+// The meetings that the export needn't show, and may have been booked again: those that are owed,
 // and any that was lately taken as held but has been deleted since.
 fn Matcher.awaiting_new_time(self) -> List<Size> {
   listed = Set.of(@export.invites.map(invite => invite.key))
   var owed = List<Size>(), erased = List<Size>()
   for index, meeting in @meetings {
-    if @coverage.expects(meeting) { continue }
+    if @coverage.should_show(meeting) { continue }
     if meeting.status == :owed { owed.push(index) }
 
-    // A series' past occurrences aren't spelled out, so they're never listed.
+    // A rule's past occurrences aren't spelled out, so being unlisted doesn't show that one has
+    // gone.
     invite = meeting.invite
-    is_erased =
-      invite.key.occurrence is none and not listed.has(invite.key) and @coverage.includes(invite)
+    is_erased = (invite.key.occurrence is none or @export.is_singled_out(invite.key))
+      and not listed.has(invite.key)
+      and @coverage.includes(invite)
     is_recent = invite.span.end > @coverage.previous.start - recent
     if meeting.status == :held and meeting.is_booked and is_recent and is_erased {
       erased.push(index)
@@ -221,7 +224,7 @@ fn Matcher.awaiting_new_time(self) -> List<Size> {
 // and nor is one that's only new because it has come within the horizon.
 fn Matcher.may_replace(self, meeting: Meeting, invite: Invite) -> Bool {
   if invite.key.occurrence is none or invite.span.start == meeting.invite.span.start { return true }
-  @coverage.expects(meeting)
+  @coverage.should_show(meeting)
     and not @export.is_singled_out(meeting.invite.key)
     and invite.span.start < @coverage.previous.end
 }
@@ -376,9 +379,7 @@ pub spec fn Matching.shares_out(self, invites: [Invite], since: Moment) -> Bool 
 // `displaced` has the meetings that weren't found by their identifiers or at their old times.
 fn Matcher.outcome(self, displaced: [Size]) -> Matching {
   proved require every index in displaced {
-    index < @meetings.size
-      and @coverage.expects(@meetings[index])
-      and @coverage.includes(@meetings[index].invite)
+    index < @meetings.size and @coverage.should_show(@meetings[index])
   }
 
   claim result.fates.size == @meetings.size

@@ -101,6 +101,14 @@ test "a series' regular occurrence doesn't replace a meeting that was deleted ea
   ) == Matching { fates: [:unchanged], added: [0] }
 }
 
+test "a series' regular occurrence doesn't replace an owed meeting whose day is left out" {
+  var meeting = Meeting(invite_at("02 10:00"))
+  meeting.reopen()
+  export = Export { invites: series("w", ["09 10:00"]) }
+  expect match_meetings([meeting], export, coverage_from("03 00:00"))
+    == Matching { fates: [:left_out], added: [0] }
+}
+
 test "an occurrence that was held isn't taken as deleted, though it's no longer spelled out" {
   var meeting = Meeting(series("w", ["02 10:00"])[0])
   meeting.confirm(at("03 00:00"))
