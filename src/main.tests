@@ -210,6 +210,20 @@ test "a sync only needs --force if five meetings, and over half, have gone" with
   })
 }
 
+test "old meetings that were declined don't make an empty export believable" with scenarios {
+  with_tool(() => {
+    declined = List.filled_by(
+      5,
+      number => budget("02 10:00", "old {number}").replace("CN=", "PARTSTAT=DECLINED;CN="),
+    )
+    coming = List.filled_by(5, number => hiring("09 10:00", "new {number}"))
+    _ = sync("01 08:00", declined + coming)
+    _ = sync("03 08:00", declined + coming)
+    write_file("empty.ics", export_of([]))
+    expect refusal("--now 2027-02-04 sync empty.ics").contains("5 of 5 meetings are missing")
+  })
+}
+
 test "a ledger that's missing or damaged isn't replaced by an empty one" with scenarios {
   with_tool(() => {
     _ = sync("01 08:00", [])
