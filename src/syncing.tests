@@ -261,3 +261,54 @@ test "however a meeting was lost, and whenever that was synced, its new event is
   expect (meeting.invite.key.uid, meeting.status) == ("b", :owed)
   expect meeting.bumps() == if was_bumped { 2 } else { 1 }
 }
+
+type Few = Int where 0 <= it <= 12
+
+// What can become of a meeting in the morning, before an export that needn't show it.
+type Past = held | declined | owed | left_out
+
+test "whether an export needs --force depends only on the meetings that it should show" (
+  gone: Few,
+  kept: Few,
+  earlier: Few,
+) {
+  past = each(Past.all)
+  start = if past == :left_out { 3 } else { 1 }
+  morning = List.filled_by(earlier, number => Event {
+    id: 100 + number,
+    kind: :meeting,
+    start,
+    end: start + 1,
+    repeats: false,
+    is_declined: past == :declined,
+  })
+
+  coming = List.filled_by(gone + kept, id => Event {
+    id,
+    kind: :meeting,
+    start: 9,
+    end: 10,
+    repeats: false,
+  })
+
+  var saved = new_ledger()
+  _ = sync_snapshot(edit saved, Snapshot { made: 0, starts: none, events: morning + coming }, 0)
+  _ = sync_snapshot(edit saved, Snapshot { made: 2, starts: none, events: morning + coming }, 2)
+  if past == :owed {
+    for index in 0..earlier { saved.ledger.reopen(index) }
+  }
+
+  request = Request {
+    file: export_of(coming[gone..].map(event => event.lines())),
+    exported: moment_at(5),
+    starts: if past == :left_out { moment_at(4) } else { none },
+    is_forced: false,
+  }
+
+  view = Viewpoint { zone: Zone.new_utc(), now: request.exported, bump_limit: 3 }
+  if gone >= 5 and gone > kept {
+    expect sync(edit saved, request, view) fails Refusal { .. }
+  } else {
+    expect sync(edit saved, request, view) succeeds
+  }
+}
