@@ -51,7 +51,8 @@
   older than the last is refused.
 - An export that can't be fully understood is refused, with the line. That includes a rule that
   repeats more than daily, BYWEEKNO, EXRULE, RANGE=THISANDFUTURE and an unknown time zone.
-- A sync needs `--force` if five or more meetings, and over half of them, have gone.
+- A sync needs `--force` if five or more meetings have gone, and that's over half of the unsettled
+  ones that the export should show. A series counts once.
 - With `--starts`, an earlier meeting is taken as held, unless it was owed or booked over.
 - A meeting's time is its start. One that's made longer can run into something and so be booked
   over, and one that was booked over isn't taken as held while it has that start.

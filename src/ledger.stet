@@ -116,6 +116,12 @@ pub fn Ledger.window(self, exported: Moment) -> Span {
   Span { start: min(@exported else exported, exported), end: exported + horizon }
 }
 
+// What an export made at this time can tell us about, given the latest one.
+pub fn Ledger.coverage(self, exported: Moment, starts: Moment?) -> Coverage {
+  since = @exported else exported
+  Coverage { previous: Span { start: since, end: since + horizon }, starts }
+}
+
 // The times of the meetings that were under way when the latest export was made.
 pub fn Ledger.under_way(self) -> List<Span> {
   exported = @exported else return []
@@ -441,10 +447,8 @@ pub fn Ledger.sync(edit self, export: Export, exported: Moment, starts: Moment? 
 
   claim if is_repeat and old @exported == exported { self == old self }
 
-  since = @exported else exported
-  coverage = Coverage { previous: Span { start: since, end: since + horizon }, starts }
-
-  matched = matching.match_meetings(@meetings, export, coverage)
+  spec since = @exported else exported
+  matched = matching.match_meetings(@meetings, export, @coverage(exported, starts))
   busy = Busy(export)
   for index in 0..@meetings.size {
     apply_fate(edit @meetings[index], matched.fates[index], export, busy, exported, starts)

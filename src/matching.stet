@@ -82,7 +82,7 @@ fn Coverage.expects(self, meeting: Meeting) -> Bool {
 
 fn Coverage.includes(self, invite: Invite) -> Bool { invite.span.end > (@starts else return true) }
 
-fn Coverage.should_show(self, meeting: Meeting) -> Bool {
+pub fn Coverage.should_show(self, meeting: Meeting) -> Bool {
   @expects(meeting) and @includes(meeting.invite)
 }
 

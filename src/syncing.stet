@@ -1,6 +1,7 @@
 // The sync command: takes in an export, and says what has changed since the last one.
 import ./export
 import ./ical { Unreadable }
+import ./matching { Coverage }
 import ./meeting { Meeting }
 import ./refusal { Refusal }
 import ./storage { Saved }
@@ -37,9 +38,10 @@ pub fn sync(edit saved: Saved, request: Request, view: Viewpoint) -> List<Text> 
   }
 
   before = copy saved.ledger.meetings
+  coverage = saved.ledger.coverage(exported, request.starts)
   saved.ledger.sync(calendar, exported, request.starts)
   after = saved.ledger.meetings
-  if not request.is_forced { check_is_same_calendar(before, after) }
+  if not request.is_forced { check_is_same_calendar(before, after, coverage) }
 
   var lines = List<Text>()
   for index, was in before {
@@ -63,10 +65,10 @@ const suspicious_deletions = 5
 
 // Someone else's export, or part of one, would record a bump for nearly everybody. A series counts
 // once here, since its occurrences could outnumber everything else.
-fn check_is_same_calendar(before: [Meeting], after: [Meeting]) {
+fn check_is_same_calendar(before: [Meeting], after: [Meeting], coverage: Coverage) {
   var known = Set<Text>(), surviving = Set<Text>()
   for index, was in before {
-    if not (was.is_open() and was.is_booked) { continue }
+    if not (was.is_open() and coverage.should_show(was)) { continue }
     _ = known.add(was.invite.key.uid)
     if after[index].is_booked { _ = surviving.add(was.invite.key.uid) }
   }
