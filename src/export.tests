@@ -2,7 +2,11 @@ import ./ical { Unreadable }
 import ./samples { at, export_of, span_at }
 
 fn read_events(events: [Text]) -> Export {
-  office = Office { executive: ["ceo@example.com"], assistants: ["ea@example.com"] }
+  office = Office {
+    executive: ["ceo@example.com", "home@example.com"],
+    assistants: ["ea@example.com"],
+  }
+
   read(export_of(events), office, Zone.new_utc(), span_at("01 00:00", 28 * 24h))
 }
 
@@ -53,6 +57,17 @@ test "what the executive declines takes no time" {
   export = read_events(["{event} | {dana} | ATTENDEE;PARTSTAT=DECLINED:mailto:ceo@example.com"])
   expect export.invites.is_empty() and export.fixed.is_empty()
   expect export.declined.has(Key { uid: "a" })
+}
+
+test "a meeting isn't declined by its guests while the one who organizes it is coming" {
+  declines = "ATTENDEE;PARTSTAT=DECLINED:mailto:eli@example.com"
+  export = read_events(["{event} | ORGANIZER:mailto:dana@example.com | {declines}"])
+  expect not export.invites[0].is_declined_by_guests
+}
+
+test "what the executive has accepted takes time, though another of their addresses declined" {
+  replies = "ATTENDEE;PARTSTAT=ACCEPTED:mailto:ceo@example.com | ATTENDEE;PARTSTAT=DECLINED:mailto:home@example.com"
+  expect counts("{event} | ORGANIZER:mailto:dana@example.com | {replies}") == (1, 1)
 }
 
 test "an exception keeps its series' title and guests, and a repeated event is read once" {
