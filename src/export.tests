@@ -95,3 +95,40 @@ test "an event that can't be fully understood is refused" {
   )
   expect read_events(["{event} | {extra}"]) fails Unreadable { .. }
 }
+
+table Reply  | status: Str? {
+  not_listed | none
+  awaited    | "NEEDS-ACTION"
+  accepted   | "ACCEPTED"
+  tentative  | "TENTATIVE"
+  declined   | "DECLINED"
+}
+
+fn with_replies(replies: [(Str, Reply)], organizer: Str) -> Export {
+  var lines = "{event} | ORGANIZER:mailto:{organizer}@example.com"
+  for (name, reply) in replies {
+    lines.add(" | ATTENDEE;PARTSTAT={reply.status else continue}:mailto:{name}@example.com")
+  }
+
+  read_events([lines])
+}
+
+test "a meeting is declined by its guests if each of them has said so, whoever organizes it" {
+  replies: List<(Str, Reply)> = [("dana", each(Reply.all)), ("eli", each(Reply.all))]
+  export = with_replies(replies, each("ceo", "ea", "dana"))
+  invite = export.invites.first() else return
+  expect invite.is_declined_by_guests == invite.guests.all(
+    guest => replies.any(((name, reply)) => guest.address.starts_with(name) and reply == :declined)
+  )
+}
+
+test "an event takes the executive's time unless they've declined, and aren't coming by another address" {
+  replies: List<(Str, Reply)> = [("ceo", each(Reply.all)), ("home", each(Reply.all))]
+  organizer = each("ceo", "home", "dana")
+  is_coming = replies.any(
+    ((name, reply)) => reply is :accepted | :tentative or name == organizer and reply != :declined
+  )
+  is_declined = replies.any(((_, reply)) => reply == :declined)
+  expect with_replies(replies, organizer).fixed.size
+    == if is_declined and not is_coming { 0 } else { 1 }
+}
