@@ -37,6 +37,8 @@
   or `guest-asked --next` came first.
 - `link` hands the new booking's own limit, and a `guest-asked --next` for it, to the meeting.
 - A meeting is a timed event with a guest. Rooms, the executive and the assistants aren't guests.
+- An organizer is taken to be coming unless they've declined. The executive has declined an event if
+  one of their addresses has, and no other organizes it or has accepted, even tentatively.
 - An event that's marked free takes no time, unless it's a meeting or is in the category "Fixed".
 - If all of a meeting's guests are replaced, it counts as deleted, and the event is a new meeting.
 - A new event is a lost meeting if it has the same title and all of its guests, or exactly its

@@ -46,6 +46,8 @@ fn address_of(person: Property) -> Text {
   normal_address(if is_mail { person.value } else { person.parameter("EMAIL") else person.value })
 }
 
+fn Office.is_executive(self, person: Property) -> Bool { @executive.has(address_of(person)) }
+
 fn Office.is_guest(self, person: Property) -> Bool {
   address = address_of(person)
   is_thing = person.has_parameter("CUTYPE", "ROOM") or person.has_parameter("CUTYPE", "RESOURCE")
@@ -53,6 +55,18 @@ fn Office.is_guest(self, person: Property) -> Bool {
 }
 
 fn has_declined(person: Property) -> Bool { person.has_parameter("PARTSTAT", "DECLINED") }
+
+fn has_accepted(person: Property) -> Bool {
+  person.has_parameter("PARTSTAT", "ACCEPTED") or person.has_parameter("PARTSTAT", "TENTATIVE")
+}
+
+// Whether some of these attendees have declined, and none of `expected` is left. An organizer
+// needn't be among the attendees, and is expected unless they've declined there.
+fn is_turned_down(attendees: [Property], expected: [Property]) -> Bool {
+  declining = Set.of(attendees.filter(has_declined).map(address_of))
+  not declining.is_empty()
+    and expected.all(person => declining.has(address_of(person)) and not has_accepted(person))
+}
 
 fn guests_among(people: [Property]) -> List<Guest> {
   var guests = people.map(person => {
@@ -86,9 +100,10 @@ fn Export.add(edit self, components: [Component], occurrence: Occurrence, office
 
   attendees = properties(components, occurrence, "ATTENDEE")
   organizers = properties(components, occurrence, "ORGANIZER")
-  executive = (attendees + organizers).filter(person => office.executive.has(address_of(person)))
-  if not executive.is_empty() { @names_executive = true }
-  if executive.any(has_declined) {
+  own_replies = attendees.filter(person => office.is_executive(person))
+  own_hosting = organizers.filter(person => office.is_executive(person))
+  if own_replies.size + own_hosting.size > 0 { @names_executive = true }
+  if is_turned_down(own_replies, own_replies.filter(has_accepted) + own_hosting) {
     _ = @declined.add(occurrence.key)
     if occurrence.series is not none { _ = @struck_out.add(occurrence.key) }
     return
@@ -110,7 +125,7 @@ fn Export.add(edit self, components: [Component], occurrence: Occurrence, office
       span: occurrence.span,
       guests,
       is_run_by_guest: not hosting.is_empty(),
-      is_declined_by_guests: not invited.is_empty() and invited.all(has_declined),
+      is_declined_by_guests: is_turned_down(invited, invited + hosting),
     })
   }
 

@@ -47,7 +47,8 @@ test "the office and its rooms aren't guests, and nobody is a guest twice" {
 test "a meeting is declined by its guests only if they all decline" {
   declines = "{event} | ATTENDEE;PARTSTAT=DECLINED:mailto:eli@example.com"
   expect read_events([declines]).invites[0].is_declined_by_guests
-  expect not read_events(["{declines} | {dana}"]).invites[0].is_declined_by_guests
+  other = each(dana, "ATTENDEE;PARTSTAT=ACCEPTED:mailto:eli@example.com")
+  expect not read_events(["{declines} | {other}"]).invites[0].is_declined_by_guests
   expect not read_events([
     "{event} | ORGANIZER:mailto:dana@example.com",
   ]).invites[0].is_declined_by_guests
