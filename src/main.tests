@@ -544,6 +544,16 @@ test "a series overlaps a meeting that's under way, though its own time has pass
   })
 }
 
+test "an occurrence that's cut short after a sync during it isn't taken as deleted" with scenarios {
+  with_tool(() => {
+    weekly = "{budget("02 10:00")} | RRULE:FREQ=WEEKLY;COUNT=2"
+    _ = sync("02 10:40", [weekly])
+    expect sync("02 12:00", [weekly.replace("PT1H", "PT30M")])
+      == "Export of Tue 2 Feb 12:00: 0 new meetings, 0 owed."
+    expect output("show 1").ends_with("Now held, never bumped.")
+  })
+}
+
 test "an owed meeting stays so if a series overlapped it before the previous export"
     with scenarios {
   with_tool(() => {
