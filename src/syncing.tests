@@ -107,7 +107,7 @@ fn edit_calendar(edit events: List<Event>, edit rng: Rng, id: Int, now: Int) {
   event = events[which]
 
   // A series that's moved may be taken as a new one, which matching's own tests cover.
-  match rng.below(if event.repeats and event.kind.is_meeting { 2 } else { 4 }) {
+  match rng.below(if event.repeats and event.kind.is_meeting { 3 } else { 4 }) {
     0 => _ = events.remove(which)
     1 => events[which].is_declined = not event.is_declined
     2 => events[which].end = event.start + length
