@@ -212,7 +212,8 @@ fn Expansion.repeats(
 
 // A series is only spelled out within `window`. Single events and exceptions are listed wherever
 // they fall, so that one that's moved far away isn't taken as deleted. `begun` has the times of
-// events that were under way at the window's start, in case they've been cut short since.
+// events that were under way at the window's start. Those are listed too, in case they've been cut
+// short since.
 pub fn expand(components: [Component], home: Zone, window: Span, begun: [Span] = []) -> Expansion {
   places = Zones(components, home)
   versions = current_versions(components, places)
@@ -256,8 +257,14 @@ pub fn expand(components: [Component], home: Zone, window: Span, begun: [Span] =
   timed = expansion.occurrences.filter_map(one => if one.is_all_day { none } else { one.span })
   for stretch in stretches_beyond(window, timed + begun) {
     for series in all_series {
-      repeats = expansion.repeats(components, series, places, listed, stretch)
-      expansion.outlying += repeats.filter(one => not one.span.overlaps(window))
+      for repeat in expansion.repeats(components, series, places, listed, stretch) {
+        if repeat.span.overlaps(window) { continue }
+        if begun.any(one => one.start == repeat.span.start) {
+          expansion.occurrences.push(repeat)
+        } else {
+          expansion.outlying.push(repeat)
+        }
+      }
     }
   }
 
