@@ -506,6 +506,22 @@ test "a meeting that was owed stays so if an export leaves its day out" with sce
   })
 }
 
+test "an occurrence keeps its history if its exception is left out along with its day"
+    with scenarios {
+  with_tool(() => {
+    weekly = "{budget("02 10:00")} | RRULE:FREQ=WEEKLY;COUNT=2"
+    (exception, standing) = each(
+      ("{budget("02 10:00")} | STATUS:CANCELLED", "needs a new time, bumped once"),
+      (budget("02 09:00"), "held, never bumped"),
+    )
+    _ = sync("01 08:00", [weekly])
+    _ = sync("01 09:00", [weekly, "{exception} | RECURRENCE-ID:20270202T100000Z"])
+    write_file("later.ics", export_of([weekly]))
+    _ = output("--now 2027-02-03 sync later.ics --starts 2027-02-03")
+    expect output("show 1").ends_with("Now {standing}.")
+  })
+}
+
 test "an owed meeting is recognized if it's recreated on a day after those that are left out"
     with scenarios {
   with_tool(() => {
