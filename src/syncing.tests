@@ -208,7 +208,7 @@ type Loss = deleted | canceled | declined
 // An export with Dana's meeting at this hour, unless that has been lost, and then the `others`.
 fn calendar_with(shape: Shape, hour: Int, loss: Loss?, others: [Text] = []) -> Text {
   event = "UID:a | SUMMARY:Budget | DURATION:PT1H | ATTENDEE:mailto:dana@example.com"
-  own_time = "{event} | DTSTART:20270201T{hour}0000Z"
+  own_time = "{event} | DTSTART:20270201T{hour.zero_pad(2)}0000Z"
   own: Text = if shape == :single {
     own_time
   } else {
@@ -260,6 +260,22 @@ test "however a meeting was lost, and whenever that was synced, its new event is
   expect saved.ledger.meetings.size == known
   expect (meeting.invite.key.uid, meeting.status) == ("b", :owed)
   expect meeting.bumps() == if was_bumped { 2 } else { 1 }
+}
+
+test "an export that leaves out a meeting's day records no move for it, and takes none back" {
+  shape = each(Shape.all)
+  loss: Loss? = each(none, :deleted, :canceled, :declined)
+  var saved = new_ledger()
+  _ = sync_file(edit saved, calendar_with(shape, 10, none), 7)
+  _ = sync_file(edit saved, calendar_with(shape, each(9, 10, 11), loss), 8)
+  before = copy saved.ledger.meetings
+
+  // A rule stays, with its EXDATE if it had one, but an exception is an event on that day.
+  var later = calendar_with(shape, 10, :deleted)
+  if loss != :deleted { later = later.replace("EXDATE:20270201T100000Z\r\n", "") }
+  _ = sync_file(edit saved, later, 32, starts: 24)
+  expect saved.ledger.meetings.map(one => one.moves) == before.map(one => one.moves)
+  expect saved.ledger.meetings[0].status == if before[0].status == :owed { :owed } else { :held }
 }
 
 type Few = Int where 0 <= it <= 12
