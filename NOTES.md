@@ -14,7 +14,8 @@
   way.
 - **Does `--starts` leave out a series' occurrence?** Its rule is still in the export, but what was
   booked over it may not be. So on those days the export can show that something overlaps it, but
-  not that an overlap has gone. One that was owed stays so, as a single meeting does.
+  not that an overlap has gone, or that one that was moved or taken off is back at its regular time.
+  One that was owed stays so, as a single meeting does.
 - **What is the bump limit?** Three, unless it's set for the whole calendar or for one meeting.
 - **Which events are fixed?** Busy events with no guest, busy all-day events, meetings that a guest
   organizes, and anything in the category "Fixed".

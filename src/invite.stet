@@ -20,3 +20,6 @@ pub data Invite {
 pub fn Invite.has_guest(self, address: Str) -> Bool {
   @guests.any(guest => guest.address == address)
 }
+
+// Whether this is an occurrence that starts when its series says.
+pub fn Invite.is_at_regular_time(self) -> Bool { @key.occurrence == @span.start }

@@ -1,7 +1,7 @@
 // All that's remembered about a calendar, and how each new export changes it.
 import bytes { Bytes }
 import ./export { Export, FixedEvent }
-import ./invite { Invite }
+import ./invite { Invite, Key }
 import ./matching {
   Coverage, Fate, has_partner, is_to_come, may_follow_series, mirrors, shares_a_guest,
 }
@@ -243,6 +243,40 @@ spec fn is_accounted_for(
 // booked over them is missing. So the export can't show that such a one had its time to itself.
 fn is_only_implied(invite: Invite, starts: Moment?) -> Bool {
   invite.key.occurrence is not none and starts is some(first) and invite.span.end <= first
+}
+
+// An export that leaves out a day may leave out the exception that moved an occurrence or took it
+// off, and the rule then gives its regular time again. This removes those from the export.
+pub fn Ledger.remove_overruled(self, edit export: Export, starts: Moment?) {
+  claim if (old export).is_well_formed() { export.is_well_formed() }
+
+  // Nothing is removed but occurrences on the days that are left out.
+  claim every invite in (old export).invites {
+    export.invites.has(invite)
+      or invite.key.occurrence is not none and starts is some(first) and invite.span.end <= first
+  }
+
+  claim every event in (old export).fixed {
+    export.fixed.has(event) or starts is some(first) and event.span.end <= first
+  }
+
+  var changed = Set<Key>()
+  for meeting in @meetings {
+    invite = meeting.invite
+    if is_only_implied(invite, starts) and not (meeting.is_booked and invite.is_at_regular_time()) {
+      _ = changed.add(invite.key)
+    }
+  }
+
+  overruled = export.invites.filter(
+    invite => is_only_implied(invite, starts)
+      and invite.is_at_regular_time()
+      and changed.has(invite.key)
+  )
+  export.invites.retain(invite => not overruled.has(invite))
+  export.fixed.retain(
+    event => not overruled.any(invite => event.meeting == invite.key and event.span == invite.span)
+  )
 }
 
 fn note_overlap(edit meeting: Meeting, busy: Busy, starts: Moment?) {

@@ -27,7 +27,7 @@ pub fn sync(edit saved: Saved, request: Request, view: Viewpoint) -> List<Text> 
     }
   }
 
-  calendar = export.read(
+  var calendar = export.read(
     request.file,
     saved.preferences.office,
     view.zone,
@@ -37,6 +37,7 @@ pub fn sync(edit saved: Saved, request: Request, view: Viewpoint) -> List<Text> 
     fail Refusal { message: "line {line} of the export: {reason}" }
   }
 
+  saved.ledger.remove_overruled(edit calendar, request.starts)
   before = copy saved.ledger.meetings
   coverage = saved.ledger.coverage(exported, request.starts)
   saved.ledger.sync(calendar, exported, request.starts)
