@@ -78,6 +78,24 @@ test "an exception keeps its series' title and guests, and a repeated event is r
     == [("Budget", at("09 10:00")), ("Budget", at("10 10:00"))]
 }
 
+const weekly = "{event} | {dana} | RRULE:FREQ=WEEKLY;COUNT=2"
+const put_off = "UID:a | RECURRENCE-ID:20270202T100000Z | DTSTART:20270203T100000Z"
+
+test "an exception with no end is as long as its series" {
+  expect read_events([weekly, put_off]).invites.map(one => one.span)
+    == [span_at("03 10:00"), span_at("09 10:00")]
+}
+
+test "an exception with no status is canceled along with its series" {
+  expect read_events(["{weekly} | STATUS:CANCELLED", "{put_off} | DURATION:PT1H"]) == Export {}
+}
+
+test "an exception has the guests of its series' latest version" {
+  earlier = weekly.replace("Dana@", "eli@")
+  export = read_events(["{weekly} | SEQUENCE:1", earlier, "{put_off} | DURATION:PT1H"])
+  expect export.invites.map(one => one.has_guest("dana@example.com")) == [true, true]
+}
+
 test "an occurrence can only have gone by itself if its series has no rule" {
   occurrence = "{event} | {dana} | RECURRENCE-ID:20270202T100000Z"
   other = Key { uid: "a", occurrence: at("09 10:00") }
