@@ -96,6 +96,32 @@ test "an exception has the guests of its series' latest version" {
   expect export.invites.map(one => one.has_guest("dana@example.com")) == [true, true]
 }
 
+table Shared | line: Str {
+  title      | "SUMMARY:Budget"
+  length     | "DURATION:PT2H"
+  guest      | "ATTENDEE:mailto:dana@example.com"
+  organizer  | "ORGANIZER:mailto:eli@example.com"
+  category   | "CATEGORIES:Fixed"
+  canceled   | "STATUS:CANCELLED"
+}
+
+test "an exception is read the same whatever it leaves to its series, and in any order" (
+  properties: List<(Shared, Bool)>,
+) {
+  all = properties.map(((property, _)) => " | {property.line}").join("")
+  restated = properties
+    .filter(((_, is_restated)) => is_restated)
+    .map(((property, _)) => " | {property.line}")
+    .join("")
+  series = "UID:a | SEQUENCE:1 | DTSTART:20270202T100000Z | RRULE:FREQ=WEEKLY;COUNT=2{all}"
+  outdated = weekly.replace("Budget", "Outdated")
+  exception = "{put_off}{restated}"
+  expected = read_events([series, "{put_off}{all}"])
+  export = read_events(each([outdated, series, exception], [exception, series, outdated]))
+  expect export.invites == expected.invites
+  expect Set.of(export.fixed) == Set.of(expected.fixed)
+}
+
 test "an occurrence can only have gone by itself if its series has no rule" {
   occurrence = "{event} | {dana} | RECURRENCE-ID:20270202T100000Z"
   other = Key { uid: "a", occurrence: at("09 10:00") }
