@@ -47,6 +47,8 @@
   "rescheduled" are ignored. The nearest in time wins. An event that was already known never does.
 - Moving or deleting a whole series displaces only the first unsettled occurrence affected, and any
   that were already owed. Occurrences that are moved or deleted one by one each count.
+- An exception gets the title, people, categories, length and status that it leaves out from its
+  series. It's only free if it says so itself.
 - A held or dropped meeting is owed again if its event is moved later. So is one that was held in
   the week before the previous export, if it's deleted or declined, and then recreated.
 - The first export is only a starting point. Nothing before it counts.

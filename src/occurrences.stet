@@ -25,6 +25,8 @@ pub data Expansion {
 // When an event first starts, and how long it lasts.
 data Timing { start: Stamp, place: read Zone, length: Length }
 
+fn Timing.is_all_day(self) -> Bool { @start.form == :date_only }
+
 fn Timing.first_moment(self) -> Moment { moment_in(@place, @start.date, @start.time) }
 
 // Returns none if the event takes no time, as a reminder doesn't.
@@ -66,7 +68,7 @@ fn read_timing(event: Component, places: Zones) -> Timing {
 // The start that an EXDATE, RDATE or RECURRENCE-ID names. What it leaves out comes from the series.
 fn Timing.named_start(self, property: Property, value: Str, places: Zones) -> Moment {
   named = read_stamp(property, value)
-  if named.form == :date_only or @start.form == :date_only {
+  if named.form == :date_only or @is_all_day() {
     moment_in(@place, named.date, @start.time)
   } else if named.form == :local and property.parameter("TZID") is none {
     moment_in(@place, named.date, named.time)
@@ -129,13 +131,33 @@ fn is_series(event: Component) -> Bool {
   event.get("RECURRENCE-ID") is none and (event.get("RRULE") else event.get("RDATE")) is not none
 }
 
+fn is_canceled(event: Component) -> Bool { event.has_value("STATUS", "CANCELLED") }
+
 // One VEVENT. Of several with the same key, those with the highest sequence are current.
 data Version { key: Key, sequence: Int, event: Size, series: Size? }
+
+// An exception with no end is as long as its series, unless just one of them is all day.
+fn Version.timing(self, components: [Component], places: Zones) -> Timing {
+  event = components[@event]
+  own = read_timing(event, places)
+  if (event.get("DTEND") else event.get("DURATION")) is not none { return own }
+  usual = read_timing(components[@series else return own], places)
+  if usual.is_all_day() == own.is_all_day() { Timing { ..own, length: usual.length } } else { own }
+}
+
+// Whether this is an exception with no status of its own, in a series that's canceled.
+fn Version.is_canceled_with_series(self, components: [Component]) -> Bool {
+  components[@event].get("STATUS") is none
+    and @series is some(series)
+    and is_canceled(components[series])
+}
 
 fn current_versions(components: [Component], places: Zones) -> List<Version> {
   var series_by_uid = Map<Text, Size>()
   for position, event in components {
-    if event.name == "VEVENT" and is_series(event) { series_by_uid[uid_of(event)] = position }
+    if event.name != "VEVENT" or not is_series(event) { continue }
+    edit latest = series_by_uid.get_or_insert(uid_of(event), position)
+    if sequence_of(event) >= sequence_of(components[latest]) { latest = position }
   }
 
   var versions = List<Version>(), highest = Map<Key, Int>()
@@ -201,12 +223,7 @@ fn Expansion.repeats(
   series_spans(event, timing, places, stretch).filter_map(repeat => {
     key = Key { ..series.key, occurrence: repeat.start }
     if listed.has(key) or @struck_out.has(key) { return none }
-    Occurrence {
-      key,
-      span: repeat,
-      is_all_day: timing.start.form == :date_only,
-      event: series.event,
-    }
+    Occurrence { key, span: repeat, is_all_day: timing.is_all_day(), event: series.event }
   })
 }
 
@@ -221,19 +238,19 @@ pub fn expand(components: [Component], home: Zone, window: Span, begun: [Span] =
   var expansion = Expansion {}, all_series = List<Version>()
   for version in versions {
     event = components[version.event]
-    if event.has_value("STATUS", "CANCELLED") {
+    if version.is_canceled_with_series(components) { continue }
+    if is_canceled(event) {
       if version.key.occurrence is not none { _ = expansion.struck_out.add(version.key) }
       continue
     }
 
-    timing = read_timing(event, places)
-    is_all_day = timing.start.form == :date_only
+    timing = version.timing(components, places)
     if not is_series(event) {
       only = timing.span_from(timing.first_moment()) else continue
       expansion.occurrences.push(Occurrence {
         key: version.key,
         span: only,
-        is_all_day,
+        is_all_day: timing.is_all_day(),
         event: version.event,
         series: version.series,
       })
