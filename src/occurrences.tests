@@ -22,6 +22,10 @@ test "an event's length comes from its end, its duration or its being all day" {
   expect times(["DTSTART:20270202T100000Z"]) == []
 }
 
+test "an all-day event lasts for all of a length that's given in hours" {
+  expect times(["DTSTART;VALUE=DATE:20270202 | DURATION:PT48H"]) == ["02 00:00 2880m"]
+}
+
 test "a series has its exceptions, extra dates and end applied" {
   events = [
     "{weekly};UNTIL=20270223T100000Z | EXDATE:20270202T100000Z | RDATE:20270226T080000Z/PT2H",
