@@ -26,6 +26,21 @@ test "an all-day event lasts for all of a length that's given in hours" {
   expect times(["DTSTART;VALUE=DATE:20270202 | DURATION:PT48H"]) == ["02 00:00 2880m"]
 }
 
+type Hours = Int where 1 <= it <= 120
+
+test "an event lasts until its end, however its start and its end are written" (hours: Hours) {
+  end = zone.format("%Y%m%dT%H%M%S", at("02 00:00") + 1h * hours)
+  start = each(";VALUE=DATE:20270202", ":20270202T000000", ":20270202T000000Z")
+  length: Text = each(
+    "DTEND:{end}",
+    "DTEND:{end}Z",
+    "DURATION:PT{hours}H",
+    "DURATION:P{hours / 24}DT{hours % 24}H",
+  )
+  least = if start.contains("DATE") { 24 } else { 0 }
+  expect times(["DTSTART{start} | {length}"]) == ["02 00:00 {60 * max(hours, least)}m"]
+}
+
 test "a series has its exceptions, extra dates and end applied" {
   events = [
     "{weekly};UNTIL=20270223T100000Z | EXDATE:20270202T100000Z | RDATE:20270226T080000Z/PT2H",
