@@ -49,19 +49,26 @@ fn read_timing(event: Component, places: Zones) -> Timing {
   var length = Length {}
   if event.get("DTEND") is some(property) {
     end = read_stamp(property, property.value)
-    exact = places.moment(property, end) - places.moment(start_property, start)
+    ends = places.moment(property, end)
+    exact = ends - places.moment(start_property, start)
     if exact < 0s { fail property.unreadable("is before the event's start") }
-    length = if is_all_day {
+    length = if not is_all_day {
+      Length { exact }
+    } else if end.form == :date_only {
       Length { days: time.days_between(start.date, end.date) }
     } else {
-      Length { exact }
+      local = places.of(start_property, start).to_local(ends)
+      Length {
+        days: time.days_between(start.date, local.date),
+        exact: 1ms * local.time.ms_since_midnight(),
+      }
     }
   } else if event.get("DURATION") is some(property) {
     length =
       stamp.parse_length(property.value) else fail property.unreadable("isn't a length of time")
   }
 
-  if is_all_day and length.days < 1 { length = Length { days: 1 } }
+  if is_all_day and length.days < 1 and length.exact <= 24h { length = Length { days: 1 } }
   Timing { start, place: places.of(start_property, start), length }
 }
 
