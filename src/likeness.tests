@@ -18,3 +18,16 @@ test compare {
   "Q2 budget review", "dana eli"              => "different"
   "!!!", "dana eli"                           => "different"
 }
+
+fn are_alike(gone: Str, newer: Str) -> Bool {
+  one = Traits.of(invite_at("02 10:00", title: gone))
+  other = Traits.of(invite_at("03 10:00", title: newer))
+  one.is_repeated_by(other) or one.is_reworded_by(other)
+}
+
+test are_alike {
+  "Interview 1 of 2", "Interview 2 of 2"    => false
+  "مقابلة ١", "مقابلة ٢"                    => false
+  "दिन", "दान"                              => false
+  "Lunch ❤\u{FE0F} Dana", "Lunch with Dana" => true
+}
