@@ -31,3 +31,24 @@ test are_alike {
   "दिन", "दान"                              => false
   "Lunch ❤\u{FE0F} Dana", "Lunch with Dana" => true
 }
+
+test "every letter, mark and number counts in a title" {
+  for code in 0..0x3100 {
+    c = Char.of(u32(code)) else continue
+    is_written =
+      unicode.category(c).label[0] is 'L' | 'M' | 'N' and not unicode.is_default_ignorable(c)
+    if is_written { expect not are_alike("Plan x{c}", "Plan x") }
+  }
+}
+
+type Word = one | two | three
+type Title = List<Word> where 1 <= it.size <= 4
+
+test "titles are alike if one has all of the other's words, as many times" (
+  gone: Title,
+  newer: Title,
+) {
+  gains = Word.all.map(word => newer.count(one => one == word) - gone.count(one => one == word))
+  expect are_alike(gone.map(word => word.name).join(" "), newer.map(word => word.name).join(" "))
+    == (gains.all(gain => gain >= 0) or gains.all(gain => gain <= 0))
+}
