@@ -43,8 +43,10 @@
 - An event that's marked free takes no time, unless it's a meeting or is in the category "Fixed".
 - If all of a meeting's guests are replaced, it counts as deleted, and the event is a new meeting.
 - A new event is a lost meeting if it has the same title and all of its guests, or exactly its
-  guests and a title that has only gained or only lost words. Case, punctuation and words such as
-  "rescheduled" are ignored. The nearest in time wins. An event that was already known never does.
+  guests and a title that has only gained or only lost words. Case, punctuation, the words' order and
+  words such as "rescheduled" are ignored. The nearest in time wins. An event that was already known
+  never does, and a series' occurrence only replaces a meeting at its own time, or one that went in
+  the same export and not as a single occurrence.
 - Moving or deleting a whole series displaces only the first unsettled occurrence affected, and any
   that were already owed. Occurrences that are moved or deleted one by one each count.
 - An exception gets the title, people, categories, length and status that it leaves out from its

@@ -8,7 +8,8 @@ const filler: [Str; 8] = [
   "rescheduled", "resched", "rebooked", "moved", "postponed", "updated", "fw", "re",
 ]
 
-pub type Traits { words: Set<Text>, guests: Set<Text> }
+// Each word has its count so far, so that "2 of 2" isn't a part of "1 of 2".
+pub type Traits { words: Set<(Text, Int)>, guests: Set<Text> }
 
 pub spec fn Traits.is_of(self, invite: Invite) -> Bool {
   every address: Text {
@@ -16,17 +17,25 @@ pub spec fn Traits.is_of(self, invite: Invite) -> Bool {
   }
 }
 
+// Letters, marks and numbers, unless they're invisible.
+fn is_part_of_word(c: Char) -> Bool {
+  unicode.category(c).label[0] is 'L' | 'M' | 'N' and not unicode.is_default_ignorable(c)
+}
+
 pub fn Traits.of(invite: Invite) -> Traits {
   claim result.is_of(invite)
 
   var spaced = ""
   for c in unicode.name_key(invite.title).chars {
-    spaced.push_char(if unicode.is_letter(c) or c.is_digit() { c } else { ' ' })
+    spaced.push_char(if is_part_of_word(c) { c } else { ' ' })
   }
 
-  var words = Set<Text>()
+  var words = Set<(Text, Int)>(), counts = Map<Text, Int>()
   for word in spaced.words() {
-    if not filler.has(word) { _ = words.add(word) }
+    if filler.has(word) { continue }
+    edit count = counts.get_or_insert(word, 0)
+    count += 1
+    _ = words.add((word, count))
   }
 
   Traits { words, guests: Set.of(invite.guests.map(guest => guest.address)) }
