@@ -711,6 +711,15 @@ test "new times keep clear of the emergency and of each other" with scenarios {
   })
 }
 
+test "of the meetings that an emergency moves, the most bumped picks first" with scenarios {
+  with_tool(() => {
+    _ = sync("01 07:00", [hiring("02 09:00"), budget("02 10:00")])
+    _ = sync("01 08:00", [hiring("02 09:00"), budget("02 11:00")])
+    expect output("--now '2027-02-01 08:00' emergency --at 2027-02-02T09:00 --length 7h --days 1")
+      .contains("bumped once.\n  Offer Tue 2 Feb 16:00-17:00")
+  })
+}
+
 test "an emergency that can't be placed is refused" with scenarios {
   with_tool(() => {
     expect refusal("emergency --at 2027-03-02T09:00").contains("no export has been synced")
