@@ -88,10 +88,19 @@ pub fn Ledger.find(self, number: Int) -> Size {
   number - 1
 }
 
+pub spec fn Ledger.has_most_bumped_first(self, indexes: [Size]) -> Bool {
+  every later in 0..indexes.size {
+    every earlier in 0..later {
+      @meetings[indexes[earlier]].bumps() >= @meetings[indexes[later]].bumps()
+    }
+  }
+}
+
 // The positions of the meetings that are owed: the most bumped first, and then the longest waiting.
 pub fn Ledger.owed(self) -> List<Size> {
   claim every index, meeting in @meetings { result.has(index) == (meeting.status == :owed) }
   claim every index in result { index < @meetings.size }
+  claim @has_most_bumped_first(result)
 
   var indexes = List<Size>()
   for index, meeting in @meetings {

@@ -191,6 +191,7 @@ pub fn Search.offers(
   reserved: [Span] = [],
 ) -> List<Offer> {
   proved require every meeting in meetings { meeting < ledger.meetings.size }
+  proved require ledger.has_most_bumped_first(meetings)
   claim are_apart(result)
   claim every offer in result {
     is_free(offer.slot, ledger) and is_clear(offer.slot, reserved) and is_within(offer.slot, @open)
