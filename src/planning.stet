@@ -298,6 +298,7 @@ pub fn make_room(saved: Saved, options: Emergency, view: Viewpoint) -> List<Text
   tried = possible_slots(saved, options, known, view)
   room = scales.make_room(ledger, tried) else fail no_room(ledger, tried, scales, view)
   search = search_ahead(saved, options.days, view)
-  offers = search.offers(ledger, room.displaced, default_choices, reserved: [room.slot])
+  offers =
+    search.offers(ledger, ledger.in_turn(room.displaced), default_choices, reserved: [room.slot])
   word_plan(room, offers, search, scales, ledger, view)
 }
