@@ -662,6 +662,16 @@ test "suggest works around fixed events, meetings and fragile hours" with scenar
   })
 }
 
+test "a meeting's choices are on different days, even if one has 25 hours" with scenarios {
+  with_tool(() => {
+    _ = output("setup --zone America/New_York --workday sun --day-starts 22:00 --day-ends 23:59")
+    write_file("first.ics", export_of([budget("02 10:00").replace("PT1H", "PT30M")]))
+    write_file("empty.ics", export_of([]))
+    for name in ["first", "empty"] { _ = output("--now 2026-10-30 sync {name}.ics") }
+    expect output("--now 2026-10-30 suggest").count("Offer Sun 1 Nov") == 1
+  })
+}
+
 test "suggest never looks at times that the latest export doesn't cover" with scenarios {
   with_debts(() => {
     expect output("--now 2027-01-04 suggest --choices 1").contains("Offer Tue 2 Feb 09:00")
