@@ -1,3 +1,5 @@
+import time { Date }
+import tzdata
 import ./export { Export, FixedEvent }
 import ./invite { Invite }
 import ./samples { at, invite_at, span_at }
@@ -39,6 +41,27 @@ test "everyone gets a first choice before anyone gets a second, which is on anot
   open = [span_at("03 09:00", 8h), span_at("04 09:00")]
   expect offered(with_deleted([1h, 1h], []), open, choices: 2)
     == [(0, at("03 09:00")), (1, at("03 10:00")), (0, at("04 09:00"))]
+}
+
+test "each day of a year gives a meeting one choice, wherever the clocks change" {
+  name = each("America/New_York", "America/Santiago", "Australia/Lord_Howe", "Africa/Cairo")
+  place = tzdata.load(name) else panic("tzdata has it")
+  ledger = with_deleted([15m], [])
+  midnights = Date { year: 2027, month: 3, day: 1 }.through(Date { year: 2028, month: 3, day: 1 })
+    .map(date => place.start_of_day(date))
+
+  // These are the first or the last half hours of three days.
+  is_early = each(true, false)
+  for first in 0..midnights.size - 3 {
+    open = midnights[first..first + 3].map(midnight => {
+      start = if is_early { midnight } else { midnight - 30m }
+      Span { start, end: start + 30m }
+    })
+
+    search = Search { open, hours: hours.learn(ledger, place), zone: place }
+    offers = search.offers(ledger, [0], 4)
+    expect open.map(day => offers.count(offer => day.contains(offer.slot))) == [1, 1, 1]
+  }
 }
 
 type Minute = Int where 0 <= it < 240
