@@ -1,4 +1,5 @@
 // Finds new times for meetings.
+import time { Date }
 import zone { Zone }
 import ./hours { Hours }
 import ./ledger { Ledger }
@@ -105,6 +106,8 @@ fn slots_in(gap: Span, length: Duration) -> List<Span> {
   slots
 }
 
+fn Search.date_of(self, span: Span) -> Date { @zone.to_local(span.start).date }
+
 // Each day of waiting costs as much as one more percent of risk. A tie goes to the earlier slot.
 fn Search.sturdiest(self, gaps: [Span], length: Duration) -> Span? {
   proved require length > 0s
@@ -113,12 +116,12 @@ fn Search.sturdiest(self, gaps: [Span], length: Duration) -> Span? {
     every gap in gaps { gap.length() < length }
   }
 
-  first_day = @zone.start_of_day(@zone.to_local((try gaps.first()).start).date)
+  first_day = @date_of(try gaps.first())
   var best: Span? = none, lowest_cost = 0
   for tried, gap in gaps {
     invariant best is not none or every passed in gaps[..tried] { passed.length() < length }
 
-    days = (gap.start - first_day) / 24h
+    days = time.days_between(first_day, @date_of(gap))
     if best is not none and days >= lowest_cost { break }
     for slot in slots_in(gap, length) {
       cost = days + @hours.risk(slot)
@@ -133,8 +136,9 @@ fn Search.sturdiest(self, gaps: [Span], length: Duration) -> Span? {
 }
 
 fn Search.day_of(self, slot: Span) -> Span {
-  midnight = @zone.start_of_day(@zone.to_local(slot.start).date)
-  Span { start: midnight, end: midnight + 24h }
+  date = @date_of(slot)
+  next = date.plus_days(1) else panic("it's before the year 9999")
+  Span { start: @zone.start_of_day(date), end: @zone.start_of_day(next) }
 }
 
 // A meeting isn't offered a time that it has already lost, or two choices on the same day.

@@ -1,4 +1,3 @@
-import time { Date }
 import tzdata
 import ./export { Export, FixedEvent }
 import ./invite { Invite }
