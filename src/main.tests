@@ -67,6 +67,16 @@ test "setup changes just what it's given" with scenarios {
   })
 }
 
+test "naming an assistant later doesn't bump a meeting that was only with them" with scenarios {
+  with_tool(() => {
+    events = [meeting("c", "Diary", "ea", "02 09:00"), budget("02 10:00")]
+    _ = sync("01 08:00", events)
+    _ = output("setup --assistant ea@example.com")
+    expect sync("01 09:00", events) == "Export of Mon 1 Feb 09:00: 0 new meetings, 0 owed."
+    expect output("show 1").ends_with("Now no longer tracked, never bumped.")
+  })
+}
+
 test "sync reports moves, deletions, recreated meetings and those that were held" with scenarios {
   with_tool(() => {
     expect sync("01 08:00", [budget("02 10:00"), hiring("02 11:00")])
