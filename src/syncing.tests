@@ -328,3 +328,27 @@ test "whether an export needs --force depends only on the meetings that it shoul
     expect sync(edit saved, request, view) succeeds
   }
 }
+
+type Person = Int where 0 <= it <= 3
+
+test "whoever joins or leaves the office, the same calendar gives no move and no debt" (
+  meetings: List<(Kind, Person, Person, Bool)>,
+  offices: List<(List<Person>, List<Person>)>,
+) {
+  file = export_of(List.filled_by(meetings.size, id => {
+    (kind, one, other, repeats) = meetings[id]
+    lines = Event { id, kind, start: 9, end: 10, repeats }.lines()
+    "{lines.replace("{id}@", "{one}@")} | ATTENDEE:mailto:{other}@example.com"
+  }))
+
+  var saved = new_ledger()
+  for (executive, assistants) in offices {
+    saved.preferences.office = Office {
+      executive: executive.map(guest => "{guest}@example.com"),
+      assistants: assistants.map(guest => "{guest}@example.com"),
+    }
+
+    _ = sync_file(edit saved, file, 0)
+    expect saved.ledger.meetings.all(one => one.moves.is_empty() and one.status != :owed)
+  }
+}
