@@ -38,6 +38,9 @@
   or `guest-asked --next` came first.
 - `link` hands the new booking's own limit, and a `guest-asked --next` for it, to the meeting.
 - A meeting is a timed event with a guest. Rooms, the executive and the assistants aren't guests.
+- After `setup` adds an address, the next sync stops tracking, with no move, a meeting that has no
+  other guest or that the executive declined by that address. One that was owed stays so. Until that
+  sync, the address is still a guest, so a move of a meeting that it organizes is the guest's.
 - An organizer is taken to be coming unless they've declined. The executive has declined an event if
   one of their addresses has, and no other organizes it or has accepted, even tentatively.
 - An event that's marked free takes no time, unless it's a meeting or is in the category "Fixed".

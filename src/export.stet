@@ -46,12 +46,16 @@ fn address_of(person: Property) -> Text {
   normal_address(if is_mail { person.value } else { person.parameter("EMAIL") else person.value })
 }
 
+pub fn Office.has(self, address: Str) -> Bool {
+  @executive.has(address) or @assistants.has(address)
+}
+
 fn Office.is_executive(self, person: Property) -> Bool { @executive.has(address_of(person)) }
 
 fn Office.is_guest(self, person: Property) -> Bool {
   address = address_of(person)
   is_thing = person.has_parameter("CUTYPE", "ROOM") or person.has_parameter("CUTYPE", "RESOURCE")
-  not (is_thing or address.is_empty() or @executive.has(address) or @assistants.has(address))
+  not (is_thing or address.is_empty() or @has(address))
 }
 
 fn has_declined(person: Property) -> Bool { person.has_parameter("PARTSTAT", "DECLINED") }

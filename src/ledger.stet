@@ -1,6 +1,6 @@
 // All that's remembered about a calendar, and how each new export changes it.
 import bytes { Bytes }
-import ./export { Export, FixedEvent }
+import ./export { Export, FixedEvent, Office }
 import ./invite { Invite, Key }
 import ./matching {
   Coverage, Fate, has_partner, is_to_come, may_follow_series, mirrors, shares_a_guest,
@@ -511,6 +511,31 @@ pub fn Ledger.sync(edit self, export: Export, exported: Moment, starts: Moment? 
   @meetings += added
   @fixed = export.fixed.filter(event => event.span.end > exported)
   @exported = exported
+}
+
+// Withdraws the meetings that only came from an address that the office has since been given: those
+// that had no other guest, and those that the executive has declined by that address.
+pub fn Ledger.withdraw_misread(edit self, office: Office, export: Export) {
+  claim @meetings.size == old @meetings.size and @exported == old @exported
+
+  // No move is recorded, and no other meeting changes.
+  claim every index, was in old @meetings {
+    @meetings[index].moves == was.moves
+      and (@meetings[index] == was
+        or (every guest in was.invite.guests {
+          office.executive.has(guest.address) or office.assistants.has(guest.address)
+        })
+        or export.declined.has(was.invite.key)
+          and any guest in was.invite.guests { office.executive.has(guest.address) })
+  }
+
+  for edit meeting in @meetings {
+    guests = meeting.invite.guests
+    is_misread = guests.all(guest => office.has(guest.address))
+      or export.declined.has(meeting.invite.key)
+        and guests.any(guest => office.executive.has(guest.address))
+    if is_misread and meeting.is_open() { meeting.withdraw() }
+  }
 }
 
 pub fn Ledger.mark_held(edit self, index: Size) { @meetings[index].mark_held() }

@@ -72,6 +72,7 @@ claim before planning.make_room(given, _, _) {
 // No command can get round the claims on the planners, on sync or on the corrections.
 claim never uses Search.offers except [planning.suggest, planning.make_room]
 claim never uses Ledger.sync except [syncing.sync]
+claim never uses Ledger.withdraw_misread except [syncing.sync]
 claim never uses Ledger.mark_held except [corrections.apply]
 claim never uses Ledger.drop except [corrections.apply]
 claim never uses Ledger.link except [corrections.apply]

@@ -77,6 +77,21 @@ test "naming an assistant later doesn't bump a meeting that was only with them" 
   })
 }
 
+test "what the executive had declined by an address that's added later isn't a bump"
+    with scenarios {
+  with_tool(() => {
+    events: List<Text> = [
+      "{budget("02 10:00")} | ATTENDEE;PARTSTAT=DECLINED:mailto:home@example.com".replace(
+        "ceo@",
+        "Dana@",
+      ),
+    ]
+    _ = sync("01 08:00", events)
+    _ = output("setup --executive ceo@example.com --executive home@example.com")
+    expect sync("01 09:00", events) == "Export of Mon 1 Feb 09:00: 0 new meetings, 0 owed."
+  })
+}
+
 test "sync reports moves, deletions, recreated meetings and those that were held" with scenarios {
   with_tool(() => {
     expect sync("01 08:00", [budget("02 10:00"), hiring("02 11:00")])

@@ -242,6 +242,12 @@ pub fn Meeting.give_way(edit self) {
   @status = :lapsed
 }
 
+// Takes the meeting off the calendar with no move, since it should never have been read as one.
+pub fn Meeting.withdraw(edit self) {
+  @is_booked = false
+  if @status == :on_track { @status = :lapsed }
+}
+
 // Says whether the guest will have asked for the next move that's noticed.
 pub fn Meeting.expect_guest_move(edit self, is_expected: Bool) { @expects_guest_move = is_expected }
 

@@ -37,6 +37,7 @@ pub fn sync(edit saved: Saved, request: Request, view: Viewpoint) -> List<Text> 
     fail Refusal { message: "line {line} of the export: {reason}" }
   }
 
+  saved.ledger.withdraw_misread(saved.preferences.office, calendar)
   saved.ledger.remove_overruled(edit calendar, request.starts)
   before = copy saved.ledger.meetings
   coverage = saved.ledger.coverage(exported, request.starts)
