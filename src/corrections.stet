@@ -34,12 +34,28 @@ pub fn apply(edit ledger: Ledger, index: Size, correction: Correction) {
       or (other == index and correction is :held | :drop | :link(_))
   }
 
+  // Each command leaves the meeting as it says.
+  claim if succeeds {
+    status = ledger.meetings[index].status
+    match correction {
+      :held => status == :held
+      :drop => status == :dropped
+      :missed | :reopen => status == :owed
+      :guest_asked(_) | :limit(_) => status == (old ledger.meetings)[index].status
+      :link(_) => status is :owed | :held
+    }
+  }
+
   // `limit` sets the limit that it's given.
   claim if correction is :limit(limit) { succeeds and ledger.meetings[index].own_limit == limit }
 
-  // No other meeting's moves change.
+  // No other meeting's moves change, and nor does its limit or its guest's request.
   claim every other, before in old ledger.meetings {
-    other == index or ledger.meetings[other].moves == before.moves
+    after = ledger.meetings[other]
+    other == index
+      or (after.moves == before.moves
+        and after.own_limit == before.own_limit
+        and after.expects_guest_move == before.expects_guest_move)
   }
 
   // A correction adds at most one bump, and none if the guest had asked or declined. `missed` is

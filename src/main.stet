@@ -77,6 +77,10 @@ claim never uses Ledger.mark_held except [corrections.apply]
 claim never uses Ledger.drop except [corrections.apply]
 claim never uses Ledger.link except [corrections.apply]
 claim never uses Ledger.attribute_move except [corrections.apply]
+claim never uses Ledger.expect_guest_move except [corrections.apply]
+claim never uses Ledger.mark_missed except [corrections.apply]
+claim never uses Ledger.reopen except [corrections.apply]
+claim never uses Ledger.set_limit except [corrections.apply]
 
 // A file is only ever written by replacing it whole, in its turn.
 claim never uses files except [files.read, storage.change]

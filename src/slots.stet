@@ -155,6 +155,8 @@ fn Search.unsuitable(self, ledger: Ledger, meeting: Size, offers: [Offer]) -> Li
     if @suits(slot, ledger, meeting, offers) { is_clear(slot, result) }
   }
 
+  claim every move in ledger.meetings[meeting].moves { result.has(move.from) }
+
   var spans = ledger.meetings[meeting].moves.map(move => move.from)
   for offer in offers {
     if offer.meeting == meeting { spans.push(@day_of(offer.slot)) }
@@ -206,6 +208,11 @@ pub fn Search.offers(
       and offer.slot.length() == ledger.meetings[offer.meeting].invite.span.length()
   }
 
+  // Nobody is offered a time that they were moved out of.
+  claim every offer in result {
+    every move in ledger.meetings[offer.meeting].moves { not offer.slot.overlaps(move.from) }
+  }
+
   // A meeting only gets fewer choices than were asked for if there's no room for another.
   claim every meeting in meetings {
     count_for(meeting, result) >= choices or @is_exhausted(ledger, meeting, reserved, result)
@@ -216,6 +223,13 @@ pub fn Search.offers(
   for round in 0..choices {
     for turn, meeting in meetings {
       invariant is_shared_out(free, gaps, offers)
+      invariant every offer in offers {
+        offer.meeting < ledger.meetings.size
+          and every move in ledger.meetings[offer.meeting].moves {
+            not offer.slot.overlaps(move.from)
+          }
+      }
+
       invariant every place, other in meetings {
         count_for(other, offers) >= round + (if place < turn { 1 } else { 0 })
           or @is_exhausted(ledger, other, reserved, offers)

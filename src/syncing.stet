@@ -1,6 +1,7 @@
 // The sync command: takes in an export, and says what has changed since the last one.
 import ./export
 import ./ical { Unreadable }
+import ./ledger { Ledger }
 import ./matching { Coverage }
 import ./meeting { Meeting }
 import ./refusal { Refusal }
@@ -13,6 +14,12 @@ pub fn sync(edit saved: Saved, request: Request, view: Viewpoint) -> List<Text> 
   // An export that can't be read changes nothing, and nor does any export change the preferences.
   claim if export.read failed { fails and saved.ledger == (old saved).ledger }
   claim saved.preferences == (old saved).preferences
+
+  // The ledger takes the export in, as of the time and the first day that were given.
+  claim if succeeds { Ledger.sync returned _ }
+  claim before Ledger.sync(_, _, made, first) {
+    made == request.exported and first == request.starts
+  }
 
   exported = request.exported
   if saved.ledger.exported is some(latest) and exported < latest {

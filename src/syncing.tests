@@ -3,7 +3,6 @@
 import random { Rng }
 import zone { Zone }
 import ./export { Office }
-import ./ledger { Ledger }
 import ./preferences { Preferences }
 import ./samples { at, export_of }
 
