@@ -266,7 +266,10 @@ fn is_only_implied(invite: Invite, starts: Moment?) -> Bool {
 pub fn Ledger.remove_overruled(self, edit export: Export, starts: Moment?) {
   claim if (old export).is_well_formed() { export.is_well_formed() }
 
-  // Nothing is removed but occurrences on the days that are left out.
+  // Nothing is added, and nothing is removed but occurrences on the days that are left out.
+  claim identical(export, Export { ..old export, invites: export.invites, fixed: export.fixed })
+  claim every invite in export.invites { (old export).invites.has(invite) }
+  claim every event in export.fixed { (old export).fixed.has(event) }
   claim every invite in (old export).invites {
     export.invites.has(invite)
       or invite.key.occurrence is not none and starts is some(first) and invite.span.end <= first
