@@ -17,6 +17,25 @@
   not that an overlap has gone, or that one that was moved or taken off is back at its regular time.
   One that was owed stays so, as a single meeting does.
 - **What is the bump limit?** Three, unless it's set for the whole calendar or for one meeting.
+- **Does a series have a limit?** Taken as no. Each occurrence has its own, so a series that has
+  been moved three times can still have its next occurrence proposed for moving. The alternative is
+  to add up a series' bumps.
+- **Is a look-alike the new booking while the old event is still there?** Only if the meeting was
+  already waiting for a time before that sync. So one that's booked over and sent again between the
+  same two syncs needs `link`, and until then the new one counts as never bumped. Matching it sooner
+  could take a second meeting with that guest for the first.
+- **Did the guest ask, if their decline first shows on the canceled event?** Taken as no, so it's a
+  bump until `guest-asked`. The decline may have come after the cancellation.
+- **Is a guest still owed once they're taken off an owed meeting?** Taken as no, if any other guest
+  stays. They keep their bumps, and the debt goes with the meeting.
+- **Does `missed` stand if the event is then made longer?** Not if it now ends after the previous
+  export. It's then taken as put back and run late, so the bump is undone and it can be held.
+- **Does changing `--zone` move times that have no zone?** Taken as yes, so the next sync counts
+  each as a move, and as a bump if it's later. The alternative is to keep reading them in the first
+  zone.
+- **Is a fresh copy of an old export refused?** No, since only the file's date is looked at. It
+  seems to move meetings back, and the next export bumps them again. SEQUENCE could tell, where it's
+  kept.
 - **Which events are fixed?** Busy events with no guest, busy all-day events, meetings that a guest
   organizes, and anything in the category "Fixed".
 
@@ -46,10 +65,10 @@
 - An event that's marked free takes no time, unless it's a meeting or is in the category "Fixed".
 - If all of a meeting's guests are replaced, it counts as deleted, and the event is a new meeting.
 - A new event is a lost meeting if it has the same title and all of its guests, or exactly its
-  guests and a title that has only gained or only lost words. Case, punctuation, the words' order and
-  words such as "rescheduled" are ignored. The nearest in time wins. An event that was already known
-  never does, and a series' occurrence only replaces a meeting at its own time, or one that went in
-  the same export and not as a single occurrence.
+  guests and a title that has only gained or only lost words. Case, punctuation, the words' order
+  and words such as "rescheduled" are ignored. The nearest in time wins. An event that was already
+  known never does, and a series' occurrence only replaces a meeting at its own time, or one that
+  went in the same export and not as a single occurrence.
 - Moving or deleting a whole series displaces only the first unsettled occurrence affected, and any
   that were already owed. Occurrences that are moved or deleted one by one each count.
 - An exception gets the title, people, categories, length and status that it leaves out from its
@@ -57,6 +76,8 @@
 - A held or dropped meeting is owed again if its event is moved later. So is one that was held in
   the week before the previous export, if it's deleted or declined, and then recreated.
 - The first export is only a starting point. Nothing before it counts.
+- An event with no UID is known by its title and its start. Of two events with the same identifier
+  and the same time, only the first is read.
 - An export is taken to have been made when its file was last modified, or at `--now`. One that's
   older than the last is refused.
 - An export that can't be fully understood is refused, with the line. That includes a rule that
@@ -76,7 +97,7 @@
   rate while there are few. A slot has the risk of its worst hour.
 - Suggestions start tomorrow, within working hours, and never at a time that the meeting has already
   lost. The lowest risk wins, with each day's wait counted as one more percent. The most bumped
-  meeting picks first, and a meeting's choices are on different days.
+  meeting picks first, after an emergency too, and a meeting's choices are on different days.
 - Suggestions aren't reserved, so separate runs may offer the same slot.
 - The harm of moving a meeting is 10, plus 20 for each of its bumps, 10 for under a day's notice, 5
   for each bump of its most bumped guest, and 2 for each guest. It's 1 if they've all declined.

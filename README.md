@@ -49,6 +49,7 @@ N is a meeting's number, as the listings show it. Every command has `--help`.
 | `limit N BUMPS` | Gives one meeting a limit of its own. With 0, it's never proposed for moving |
 
 It exits with 1 if a command is refused, which changes nothing, and with 2 for a bad command line.
+After changing an address with `setup`, sync the last export again before the next one.
 [NOTES.md](NOTES.md) says exactly what counts as a bump, as held and as fixed.
 
 ## Meetings that were booked over
@@ -76,9 +77,15 @@ The numbers are those of the rules in [NOTES.md](NOTES.md). The proofs hold for 
 for every export once it has been read. They stop where a result is put into words, and say nothing
 of a run that crashes.
 
+What's said of a sync starts after two steps. One sets aside meetings that only came from an address
+that `setup` has since been given, and the other a series' occurrences that an exception had changed
+on the days that `--starts` leaves out. It's proved that they touch nothing else that's still to
+come, record no move and end no debt. That they set aside all that they should is only tested.
+
 **A guest's move is no bump (1).** Proved:
 - A sync adds at most one bump to a meeting, and none if the move is known to be the guest's. Any
-  other that's recognized as a postponement, or as deleting an unsettled meeting, adds one.
+  other that's recognized as a postponement, or as deleting an unsettled meeting, adds one, unless
+  it's an occurrence that goes along with its series.
 - `missed` and `link` add at most one, and none if the guest had asked or the guests had all
   declined. Nor does `link` if a guest organizes the meeting.
 - `guest-asked` stops the move that it names from counting, and changes no other. With `--next`, it
@@ -90,7 +97,9 @@ Only tested: telling from an export who organizes a meeting and who has declined
 **A displaced meeting stays owed (2).** Proved:
 - An unsettled meeting that the export should show is still there at no later a time, or else it's
   owed, unless the same export shows that it took place. This leaves out a series' occurrence that
-  may have gone along with its series. A sync only gives a meeting an event with one of its guests.
+  may have gone along with its series. That's only let off if another, which is unsettled and
+  wasn't found where it had been, is tracked by itself. A sync only gives a meeting an event with
+  one of its guests.
 - A sync only ends a debt if the export shows the meeting after its end, not declined by all of its
   guests, and with nothing else overlapping it. An event with its identifier, or a fixed one with
   its title and time, isn't something else. A series' rule doesn't show a day that `--starts` leaves
@@ -106,15 +115,18 @@ Only tested: that a change to a whole series displaces its next occurrence, and 
   emergency's slot. Each is as long as its meeting, and within the year that the export covers. A
   sync puts on the ledger every fixed event and meeting that isn't over.
 - Each meeting that needs a time gets its choices, unless the hours that are searched have no room
-  for another, apart from times that it has lost and days that it's already offered.
+  for another, apart from times that it has lost and days that it's already offered. The search is
+  given the most bumped meetings first, and offers none a time that it has lost.
 - An emergency's slot is at the time or by the deadline that was given, and overlaps no fixed event.
   Every meeting in it is listed for moving, and none of those has begun or is at its bump limit.
 - Of the slots that are tried, it has the lowest harm score, and one is chosen whenever any can be
   cleared. For any other time in the hours that are searched, one that's tried starts no later and
   runs into nothing more.
 
-Only tested: the risk score and who picks first. So are the hours that are searched, the harm score
-and the printed times, which are compared with a model of the calendar, in several time zones.
+Only tested: the risk score, that the search takes the meetings in order, and that a meeting's
+choices are on different days, and where those begin and end. So are the hours that are searched,
+the harm score and the printed times, which are compared with a model of the calendar, in several
+time zones.
 
 **History is kept, and counted once (5).** Proved:
 - A sync keeps a meeting's earlier moves and bumps, and its own limit. The one change is that a
@@ -124,15 +136,17 @@ and the printed times, which are compared with a model of the calendar, in sever
 - Syncing the same export again straight away changes nothing at all. As of any later time, it still
   records no move and no new meeting.
 
-Only tested: that the same file is read as the same events a second time, a repeat that comes after
-a correction, and recognizing a meeting that was recreated under a new identifier.
+Only tested: that the same file is read as the same events a second time, that the two steps above
+change nothing more then, a repeat that comes after a correction, and recognizing a meeting that was
+recreated under a new identifier.
 
 **Nothing that was remembered is lost (6).** Proved: what's saved reads back the same, every write
 goes through one function, a dry run saves nothing, and an export that's refused as unreadable
 changes nothing.
 
-Only tested: that a damaged export is noticed, that a crash, a full disk or two runs at once leave
-the ledger whole, and that an old ledger opens, with the overlaps that its last export showed.
+Only tested: that a damaged or mostly empty export is noticed, that a crash, a full disk or two runs
+at once leave the ledger whole, and that an old ledger opens, with the overlaps that its last export
+showed.
 
 **A meeting that was booked over isn't held (7) or bumped (8).** Proved:
 - Once a meeting is found to be booked over, no sync takes it as held at that start. A sync adds no
