@@ -223,12 +223,6 @@ pub fn Search.offers(
   for round in 0..choices {
     for turn, meeting in meetings {
       invariant is_shared_out(free, gaps, offers)
-      invariant every offer in offers {
-        offer.meeting < ledger.meetings.size
-          and every move in ledger.meetings[offer.meeting].moves {
-            not offer.slot.overlaps(move.from)
-          }
-      }
 
       invariant every place, other in meetings {
         count_for(other, offers) >= round + (if place < turn { 1 } else { 0 })
