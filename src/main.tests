@@ -520,6 +520,18 @@ test "for the days that an export leaves out, the one before it decides" with sc
   })
 }
 
+test "an occurrence on a day that's left out is judged by the length that it was last shown with"
+    with scenarios {
+  with_tool(() => {
+    weekly = "{budget("02 10:00")} | RRULE:FREQ=WEEKLY;COUNT=2"
+    _ = sync("01 08:00", [weekly])
+    _ = sync("02 10:40", [weekly, block("Crisis", "02 10:30")])
+    write_file("later.ics", export_of([weekly.replace("PT1H", "PT30M")]))
+    expect output("--now 2027-02-03 sync later.ics --starts 2027-02-03")
+      .contains("something was booked over it")
+  })
+}
+
 test "a meeting that was owed stays so if an export leaves its day out" with scenarios {
   with_tool(() => {
     rule = each("", " | RRULE:FREQ=WEEKLY")

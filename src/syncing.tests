@@ -48,7 +48,8 @@ data Verdict { outcome: Outcome, export: Size, start: Int }
 
 // Returns none while the meeting is still to come, or declined by its guests.
 fn verdict(id: Int, history: [Snapshot]) -> Verdict? {
-  var last_shown: (Event, Snapshot)? = none, clear_starts = List<Int>()
+  // The Bool says whether something overlapped it, in the last export that could tell.
+  var last_shown: (Event, Bool)? = none, clear_starts = List<Int>()
   for export, snapshot in history {
     shown = snapshot.find(id)
 
@@ -74,14 +75,14 @@ fn verdict(id: Int, history: [Snapshot]) -> Verdict? {
       if is_clear and now.end <= (snapshot.starts else 0) and last_shown is some((_, earlier)) {
         last_shown = (now, earlier)  // All that's left of its time is its series' rule.
       } else {
-        last_shown = (now, snapshot)
+        last_shown = (now, not is_clear)
         if is_clear { clear_starts.push(now.start) }
       }
     }
 
-    (event, deciding) = last_shown else panic("it has been shown")
+    (event, is_overlapped) = last_shown else panic("it has been shown")
     if event.end > snapshot.made or event.is_declined { continue }
-    outcome: Outcome = if clear_starts.has(event.start) and deciding.shows_overlap(event) {
+    outcome: Outcome = if clear_starts.has(event.start) and is_overlapped {
       :booked_over
     } else {
       :held
