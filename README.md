@@ -97,9 +97,8 @@ Only tested: telling from an export who organizes a meeting and who has declined
 **A displaced meeting stays owed (2).** Proved:
 - An unsettled meeting that the export should show is still there at no later a time, or else it's
   owed, unless the same export shows that it took place. This leaves out a series' occurrence that
-  may have gone along with its series. That's only let off if another, which is unsettled and
-  wasn't found where it had been, is tracked by itself. A sync only gives a meeting an event with
-  one of its guests.
+  may have gone along with its series. That's only let off if another unsettled one of that series
+  is tracked by itself. A sync only gives a meeting an event with one of its guests.
 - A sync only ends a debt if the export shows the meeting after its end, not declined by all of its
   guests, and with nothing else overlapping it. An event with its identifier, or a fixed one with
   its title and time, isn't something else. A series' rule doesn't show a day that `--starts` leaves
