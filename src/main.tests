@@ -498,6 +498,26 @@ test "a meeting that was booked over is bumped once by a move, and can then be h
   })
 }
 
+test "a meeting that's booked over and sent again between two syncs keeps its history"
+    with scenarios {
+  with_tool(() => {
+    _ = output("setup --bump-limit 2")
+    _ = sync("01 08:00", [budget("02 10:00")])
+    _ = sync("02 08:00", [budget("03 10:00")])
+    events = [budget("03 10:00"), block("Board call", "03 10:00"), budget("05 10:00", "c")]
+    expect sync("04 08:00", events) == """
+      #1 Budget, with Dana
+        Moved from Wed 3 Feb 10:00 to Fri 5 Feb 10:00: a bump.
+        It was recreated under a new identifier.
+        It has now been bumped 2 times (at its limit).
+      Export of Thu 4 Feb 08:00: 0 new meetings, 1 owed.
+      """
+    expect sync("04 08:30", events) == "Export of Thu 4 Feb 08:30: 0 new meetings, 1 owed."
+    expect output("--now 2027-02-04T08:30 suggest") == "No meeting needs a new time."
+    expect refusal("--now 2027-02-04T08:30 emergency --at 2027-02-05T10:00").contains("bump limit")
+  })
+}
+
 test "for the days that an export leaves out, the one before it decides" with scenarios {
   with_tool(() => {
     is_series = each(true, false)
