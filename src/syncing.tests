@@ -3,6 +3,7 @@
 import random { Rng }
 import zone { Zone }
 import ./export { Office }
+import ./invite { Key }
 import ./preferences { Preferences }
 import ./samples { at, export_of }
 
@@ -186,18 +187,81 @@ fn check_latest(edit saved: Saved, history: [Snapshot]) {
 }
 
 // Generated lists of edits seldom book a meeting over, so the edits are drawn from a seed.
+fn draw_history(edit rng: Rng) -> List<Snapshot> {
+  var events = List<Event>(), history = List<Snapshot>(), now = 0
+  for round in 0..8 {
+    for step in 0..rng.below(4) { edit_calendar(edit events, edit rng, 4 * round + step, now) }
+    starts: Int? = if rng.below(4) == 0 { rng.below(now + 1) } else { none }
+    shown = events.filter(event => event.repeats or event.end > (starts else 0))
+    history.push(Snapshot { made: now, starts, events: shown })
+    now += rng.below(3)
+  }
+
+  history
+}
+
 test "a meeting is held or booked over as its exports show" (seed: u64) {
   var rng = random.new(seed)
   for _ in 0..10 {
     var saved = new_ledger()
-    var events = List<Event>(), history = List<Snapshot>(), now = 0
-    for round in 0..8 {
-      for step in 0..rng.below(4) { edit_calendar(edit events, edit rng, 4 * round + step, now) }
-      starts: Int? = if rng.below(4) == 0 { rng.below(now + 1) } else { none }
-      shown = events.filter(event => event.repeats or event.end > (starts else 0))
-      history.push(Snapshot { made: now, starts, events: shown })
-      check_latest(edit saved, history)
-      now += rng.below(3)
+    history = draw_history(edit rng)
+    for count in 1..=history.size { check_latest(edit saved, history[..count]) }
+  }
+}
+
+// The ledger after an export that also has `extra`, with this title and an identifier of its own.
+fn with_extra(take saved: Saved, snapshot: Snapshot, extra: Event, title: Str) -> Ledger {
+  lines = extra.lines().replace("UID:{extra.id} | SUMMARY:Busy", "UID:new | SUMMARY:{title}")
+  file = export_of(snapshot.events.map(event => event.lines()) + [lines])
+  _ = sync_file(edit saved, file, snapshot.made, snapshot.starts)
+  saved.ledger
+}
+
+// Compares an export that has a look-alike of one meeting with the same under another title, which
+// shows how the sync would otherwise leave that meeting.
+fn check_look_alike(saved: Saved, snapshot: Snapshot, index: Size, look_alike: Event) {
+  unmatched = with_extra(saved, snapshot, look_alike, "Other")
+  ledger = with_extra(saved, snapshot, look_alike, "Busy")
+  was = saved.ledger.meetings[index]
+  left = unmatched.meetings[index]
+  is_new_booking = unmatched.needs_time(left)
+    and unmatched.meetings.any(meeting => meeting.invite.key == Key { uid: "new" })
+    and moment_at(look_alike.start) >= left.invite.span.end
+  expect ledger.meetings.size == unmatched.meetings.size - if is_new_booking { 1 } else { 0 }
+  for other in 0..saved.ledger.meetings.size {
+    expect (ledger.meetings[other] == unmatched.meetings[other])
+      == not (other == index and is_new_booking)
+  }
+
+  if not is_new_booking { return }
+  guest_asked = was.invite.is_run_by_guest
+    or was.invite.is_declined_by_guests
+    or left.invite.is_declined_by_guests and left.invite.span.start == was.invite.span.start
+  is_bump = moment_at(look_alike.start) > was.invite.span.start and not guest_asked
+  now = ledger.meetings[index]
+  expect (now.invite.key.uid, now.bumps()) == ("new", was.bumps() + if is_bump { 1 } else { 0 })
+}
+
+test "a new look-alike is a meeting's new booking just if that would be left owed in the past" (
+  seed: u64,
+) {
+  var rng = random.new(seed)
+  for _ in 0..5 {
+    var saved = new_ledger()
+    for snapshot in draw_history(edit rng) {
+      for index, was in saved.ledger.meetings {
+        // One that has gone, or was already waiting, is looked for in any case.
+        id = was.invite.key.uid.to_int() else panic("a UID is a number")
+        is_left_out = was.invite.span.end <= moment_at(snapshot.starts else 0)
+        is_there = snapshot.find(id) is not none or is_left_out and was.status != :owed
+        if not (was.is_booked and is_there) or saved.ledger.needs_time(was) { continue }
+
+        start = max(snapshot.made - 2, 0) + rng.below(5)
+        look_alike = Event { id, kind: :meeting, start, end: start + 1, repeats: rng.below(5) == 0 }
+        check_look_alike(saved, snapshot, index, look_alike)
+      }
+
+      _ = sync_snapshot(edit saved, snapshot, snapshot.made)
     }
   }
 }
@@ -206,9 +270,21 @@ type Shape = single | in_series | in_series_with_no_rule
 type Loss = deleted | canceled | declined
 
 // An export with Dana's meeting at this hour, unless that has been lost, and then the `others`.
-fn calendar_with(shape: Shape, hour: Int, loss: Loss?, others: [Text] = []) -> Text {
+fn calendar_with(
+  shape: Shape,
+  hour: Int,
+  loss: Loss?,
+  others: [Text] = [],
+  has_dana_declined: Bool = false,
+) -> Text {
   event = "UID:a | SUMMARY:Budget | DURATION:PT1H | ATTENDEE:mailto:dana@example.com"
-  own_time = "{event} | DTSTART:20270201T{hour.zero_pad(2)}0000Z"
+  replied = if has_dana_declined {
+    event.replace("ATTENDEE", "ATTENDEE;PARTSTAT=DECLINED")
+  } else {
+    event
+  }
+
+  own_time = "{replied} | DTSTART:20270201T{hour.zero_pad(2)}0000Z"
   own: Text = if shape == :single {
     own_time
   } else {
@@ -260,6 +336,32 @@ test "however a meeting was lost, and whenever that was synced, its new event is
   expect saved.ledger.meetings.size == known
   expect (meeting.invite.key.uid, meeting.status) == ("b", :owed)
   expect meeting.bumps() == if was_bumped { 2 } else { 1 }
+}
+
+test "a meeting that's sent again has the same history, whether or not a sync came first" {
+  shape = each(Shape.all)
+  (hour, is_declined) = each((10, false), (11, false), (11, true))
+  var saved = new_ledger()
+  _ = sync_file(edit saved, calendar_with(shape, 10, none), 7)
+  _ = sync_file(edit saved, calendar_with(shape, hour, none), 8)
+  saved.ledger.expect_guest_move(0, each(false, true))
+
+  // It's booked over, or else it was owed and Dana has declined. The old event stays.
+  call: List<Text> = if is_declined {
+    []
+  } else {
+    ["UID:c | DTSTART:20270201T100000Z | DURATION:PT2H"]
+  }
+
+  var synced_between = copy saved
+  _ = sync_file(edit synced_between, calendar_with(shape, hour, none, call, is_declined), 12)
+
+  title = each("Budget", "Budget review")
+  again = "UID:b | SUMMARY:{title} | DTSTART:20270201T{each(12, 15)}0000Z | DURATION:PT1H | ATTENDEE:mailto:dana@example.com"
+  file = calendar_with(shape, hour, none, call + [again], is_declined)
+  expect sync_file(edit saved, file, 14) == sync_file(edit synced_between, file, 14)
+  expect saved.ledger == synced_between.ledger
+  expect saved.ledger.meetings[0].invite.key.uid == "b"
 }
 
 test "an export that leaves out a meeting's day records no move for it, and takes none back" {
