@@ -1,4 +1,4 @@
-// Whether a meeting with a new identifier looks like one that has gone. A wrong match would settle
+// Finds the event with a new identifier that looks like a lost meeting. A wrong match would settle
 // someone's debt with someone else's meeting, so this errs toward saying no.
 import unicode
 import ./invite { Invite }
@@ -50,4 +50,72 @@ pub fn Traits.is_repeated_by(self, newer: Traits) -> Bool {
 pub fn Traits.is_reworded_by(self, newer: Traits) -> Bool {
   if newer.guests != @guests or @words.is_empty() or newer.words.is_empty() { return false }
   newer.words.has_all(@words) or @words.has_all(newer.words)
+}
+
+// How alike two invites have to be.
+pub type Pass = same_time | same_title | reworded
+
+// Candidates are filed under each guest, and under their start if that has to match.
+fn Pass.file_under(self, address: Str, start: Moment) -> (Text, Moment?) {
+  (address, if self == :same_time { start } else { none })
+}
+
+// The invites that could be a lost meeting's new booking, at these `positions` among an export's.
+pub type Candidates {
+  pub readonly invites: [Invite],
+  pub readonly positions: List<Size>,
+  pass: Pass,
+  traits: List<Traits>,
+  filed: Map<(Text, Moment?), List<Size>>,
+}
+  claim @traits.size == @positions.size
+  claim every index, position in @positions {
+    position < @invites.size and @traits[index].is_of(@invites[position])
+  }
+
+pub fn Candidates.new(invites: [Invite], take positions: List<Size>, pass: Pass) -> Candidates {
+  claim result.invites == invites and result.positions == old positions
+
+  var filed = Map<(Text, Moment?), List<Size>>()
+  for index, position in positions {
+    invite = invites[position]
+    for guest in invite.guests {
+      filed.get_or_insert(pass.file_under(guest.address, invite.span.start), []).push(index)
+    }
+  }
+
+  traits = positions.map(position => Traits.of(invites[position]))
+  Candidates { invites, positions, pass, traits, filed }
+}
+
+pub spec fn keeps_its_guests(lost: Invite, newer: Invite) -> Bool {
+  not lost.guests.is_empty() and every guest in lost.guests {
+    any invited in newer.guests { invited.address == guest.address }
+  }
+}
+
+// The position of the nearest in time that looks like `lost`, of those that are accepted.
+pub fn Candidates.nearest(self, lost: Invite, accepts: pure fn(Size) -> Bool) -> Size? {
+  claim if result is some(position) {
+    @positions.has(position) and accepts(position) and keeps_its_guests(lost, @invites[position])
+  }
+
+  guest = try lost.guests.first()
+  filed = try @filed.get(@pass.file_under(guest.address, lost.span.start))
+  traits = Traits.of(lost)
+  var nearest: (Duration, Size)? = none
+  for index in filed {
+    invariant if nearest is some((_, position)) {
+      @positions.has(position) and accepts(position) and keeps_its_guests(lost, @invites[position])
+    }
+
+    position = @positions[index]
+    distance = (@invites[position].span.start - lost.span.start).abs()
+    if nearest is some((best, _)) and best <= distance or not accepts(position) { continue }
+    is_alike = traits.is_repeated_by(@traits[index])
+      or @pass != :same_title and traits.is_reworded_by(@traits[index])
+    if is_alike { nearest = (distance, position) }
+  }
+
+  nearest.map(((_, position)) => position)
 }

@@ -1,7 +1,7 @@
 // Works out what became of each known meeting, by pairing it with an invite in a new export.
 import ./export { Export }
 import ./invite { Invite, Key }
-import ./likeness { Traits }
+import ./likeness { Candidates, Pass }
 import ./meeting { Meeting }
 import ./span { Span }
 
@@ -229,63 +229,39 @@ fn Matcher.may_replace(self, meeting: Meeting, invite: Invite) -> Bool {
     and invite.span.start < @coverage.previous.end
 }
 
-data Candidate { position: Size, traits: Traits }
+// The positions of the invites that would be new meetings, as things stand.
+fn Matcher.unpaired_ahead(self) -> List<Size> {
+  claim every position in result { position < @export.invites.size }
+  claim every position, invite in @export.invites {
+    result.has(position) == (not @is_paired[position] and @coverage.was_ahead(invite))
+  }
 
-type Pass = same_time | same_title | reworded
+  claim every later in 0..result.size {
+    every earlier in 0..later { result[earlier] < result[later] }
+  }
 
-// Candidates are filed under each guest, and under their start if that has to match.
-fn Pass.file_under(self, address: Str, start: Moment) -> (Text, Moment?) {
-  (address, if self == :same_time { start } else { none })
+  var positions = List<Size>()
+  for position, invite in @export.invites {
+    if not @is_paired[position] and @coverage.was_ahead(invite) { positions.push(position) }
+  }
+
+  positions
 }
 
 // Pairs each of these meetings with the nearest new invite that looks like it.
 fn Matcher.pair_by_likeness(edit self, lost: [Size], pass: Pass) {
   if lost.all(index => @partners[index] is not none) { return }
 
-  var candidates = List<Candidate>(), filed = Map<(Text, Moment?), List<Size>>()
-  for position, invite in @export.invites {
-    invariant every candidate in candidates {
-      candidate.position < @export.invites.size
-        and @coverage.was_ahead(@export.invites[candidate.position])
-        and candidate.traits.is_of(@export.invites[candidate.position])
-    }
-
-    if @is_paired[position] or not @coverage.was_ahead(invite) { continue }
-    for guest in invite.guests {
-      filed.get_or_insert(pass.file_under(guest.address, invite.span.start), [])
-        .push(candidates.size)
-    }
-
-    candidates.push(Candidate { position, traits: Traits.of(invite) })
-  }
-
+  candidates = Candidates(@export.invites, @unpaired_ahead(), pass)
   for index in lost {
     if @partners[index] is not none { continue }
     meeting = @meetings[index]
-    start = meeting.invite.span.start
-    guest = meeting.invite.guests.first() else continue
-    traits = Traits.of(meeting.invite)
-    var nearest: (Duration, Size)? = none
-    for filed_at in filed.get(pass.file_under(guest.address, start)) else continue {
-      invariant if nearest is some((_, position)) {
-        position < @is_paired.size
-          and not @is_paired[position]
-          and may_pair(meeting, @export.invites[position], @coverage)
-      }
+    nearest = candidates.nearest(
+      meeting.invite,
+      position => not @is_paired[position] and @may_replace(meeting, @export.invites[position]),
+    )
 
-      candidate = candidates[filed_at]
-      invite = @export.invites[candidate.position]
-      distance = (invite.span.start - start).abs()
-      if @is_paired[candidate.position] or nearest is some((best, _)) and best <= distance {
-        continue
-      }
-
-      is_alike = traits.is_repeated_by(candidate.traits)
-        or pass != :same_title and traits.is_reworded_by(candidate.traits)
-      if is_alike and @may_replace(meeting, invite) { nearest = (distance, candidate.position) }
-    }
-
-    if nearest is some((_, position)) { @pair(index, position) }
+    if nearest is some(position) { @pair(index, position) }
   }
 }
 
@@ -408,12 +384,7 @@ fn Matcher.outcome(self, displaced: [Size]) -> Matching {
 
   @excuse_later_occurrences(displaced, edit fates)
 
-  var added = List<Size>()
-  for position, invite in @export.invites {
-    if not @is_paired[position] and @coverage.was_ahead(invite) { added.push(position) }
-  }
-
-  Matching { fates, added }
+  Matching { fates, added: @unpaired_ahead() }
 }
 
 pub spec fn is_to_come(meeting: Meeting, since: Moment) -> Bool {
