@@ -20,10 +20,9 @@
 - **Does a series have a limit?** Taken as no. Each occurrence has its own, so a series that has
   been moved three times can still have its next occurrence proposed for moving. The alternative is
   to add up a series' bumps.
-- **Is a look-alike the new booking while the old event is still there?** Only if the meeting was
-  already waiting for a time before that sync. So one that's booked over and sent again between the
-  same two syncs needs `link`, and until then the new one counts as never bumped. Matching it sooner
-  could take a second meeting with that guest for the first.
+- **How many bumps is it if one export shows a meeting moved, booked over there and sent again?**
+  Taken as one, from where the last export had it to its last event, as for any meeting that's moved
+  twice between two syncs. A sync in between would have counted two.
 - **Did the guest ask, if their decline first shows on the canceled event?** Taken as no, so it's a
   bump until `guest-asked`. The decline may have come after the cancellation.
 - **Is a guest still owed once they're taken off an owed meeting?** Taken as no, if any other guest
@@ -69,6 +68,11 @@
   and words such as "rescheduled" are ignored. The nearest in time wins. An event that was already
   known never does, and a series' occurrence only replaces a meeting at its own time, or one that
   went in the same export and not as a single occurrence.
+- When a sync would leave a booked meeting owed with its time passed, it looks for the new booking
+  by that same test, after every other match. That has to be new in the export, start at or after
+  the old event's end, and not be a series' occurrence. If it would leave the meeting the same way,
+  the search goes on from there. The move is the guest's if the old event has its old start and
+  they've all declined it. An old event is only tracked again if it's later put in the future.
 - Moving or deleting a whole series displaces only the first unsettled occurrence affected, and any
   that were already owed. Occurrences that are moved or deleted one by one each count.
 - An exception gets the title, people, categories, length and status that it leaves out from its

@@ -64,6 +64,13 @@ overlap, and a meeting that its own guests have all declined is neither held nor
 That sync makes the meeting owed, with no bump, and says so. `held` or `drop` ends the debt, and
 `missed` or a move to a later time makes one bump.
 
+If you've already sent a new invitation and left the old one, that sync takes it as the move. So it
+does for any meeting that it would leave owed with its time passed. The new event has to have the
+meeting's title and guests, start at or after the old one's end, and not be part of a series. It
+also has to be new in that export: **one that an earlier sync already knew needs `link`**, and until
+then it counts as another meeting, never bumped. That happens if you send it and sync before the old
+time is over.
+
 The rule has a limit. A meeting that no export showed with its time to itself is still taken as
 held, such as the call that was booked on top, a chat booked into lunch, or a meeting that was both
 booked and booked over between two syncs. So is one whose overlap has gone again. Use `missed` if
@@ -137,7 +144,7 @@ time zones.
 
 Only tested: that the same file is read as the same events a second time, that the two steps above
 change nothing more then, a repeat that comes after a correction, and recognizing a meeting that was
-recreated under a new identifier.
+recreated under a new identifier, or sent again with its old event left in place.
 
 **Nothing that was remembered is lost (6).** Proved: what's saved reads back the same, every write
 goes through one function, a dry run saves nothing, and an export that's refused as unreadable
@@ -152,7 +159,10 @@ showed.
   bump to a meeting that stays booked at the same start, whatever overlaps it.
 - A booked meeting that isn't yet owed or settled, and was noted as having its start to itself,
   becomes owed if it's recognized still there after its end with something overlapping it, unless
-  its guests have all declined. The search for those overlaps misses none, and invents none.
+  its guests have all declined or it's moved to a new event. The search for those overlaps misses
+  none, and invents none.
+- Such a new event is one that no other meeting was given. It has one of the meeting's guests, isn't
+  a series' occurrence, and starts at or after the end of the old one, which has passed.
 
 Only tested: the rule as a whole, which is compared with a model that keeps every export. That
 includes which export decides with `--starts`, and that other meetings are still taken as held.

@@ -2,10 +2,12 @@
 import bytes { Bytes }
 import ./export { Export, FixedEvent, Office }
 import ./invite { Invite, Key }
+import ./likeness { Candidates, Pass }
 import ./matching {
-  Coverage, Fate, has_partner, is_to_come, may_follow_series, mirrors, shares_a_guest,
+  Coverage, Fate, Matching, has_partner, is_fitting, is_to_come, may_follow_series, mirrors,
+  shares_a_guest,
 }
-import ./meeting { Meeting, heeds_guest, keeps_history, keeps_request }
+import ./meeting { Meeting, heeds_guest, keeps_history, keeps_request, only_gains_notes }
 import ./overlaps { Busy, intersect, shows_overlap }
 import ./refusal { Refusal }
 import ./span { Span }
@@ -428,6 +430,106 @@ fn apply_fate(
   }
 }
 
+// The invite that a meeting is booked with after this fate, unless that's old news.
+fn booking_after(fate: Fate, meeting: Meeting, export: Export) -> read Invite? {
+  match fate {
+    :found(position) | :followed(position) => export.invites.get(position)
+    :left_out => meeting.invite
+    :unchanged | :removed | :lapsed => none
+  }
+}
+
+// If its fate would leave a meeting owed with its time passed, returns the nearest of the
+// `unclaimed` events from then on that looks like it, and notes what the old one showed.
+fn find_sent_again(
+  edit meeting: Meeting,
+  fate: Fate,
+  candidates: Candidates,
+  unclaimed: Set<Size>,
+  export: Export,
+  busy: Busy,
+  coverage: Coverage,
+  exported: Moment,
+) -> Size? {
+  proved require busy.is_of(export) and candidates.invites == export.invites
+  proved require is_fitting(fate, meeting, export, coverage)
+  claim if result is none { meeting == old meeting } else { only_gains_notes(old meeting, meeting) }
+  claim if result is some(position) {
+    unclaimed.has(position)
+      and is_fitting(:found(position), meeting, export, coverage)
+      and booking_after(fate, old meeting, export) is some(passed)
+      and passed.span.end <= min(exported, export.invites[position].span.start)
+  }
+
+  booking = try booking_after(fate, meeting, export)
+  if booking.span.end > exported { return none }
+  position = try candidates.nearest(
+    booking,
+    other => unclaimed.has(other) and export.invites[other].span.start >= booking.span.end,
+  )
+
+  var left = copy meeting
+  apply_fate(edit left, fate, export, busy, exported, coverage.starts)
+  if left.status != :owed { return none }
+  meeting.note_old_event(left)
+  position
+}
+
+// Gives the meetings that were sent again their new events, which a series' occurrence never is.
+fn pair_sent_again(
+  edit meetings: List<Meeting>,
+  edit matched: Matching,
+  pass: Pass,
+  export: Export,
+  busy: Busy,
+  coverage: Coverage,
+  exported: Moment,
+) {
+  proved require busy.is_of(export) and matched.fits(meetings, export, coverage)
+  proved require matched.shares_out(export.invites, exported)
+  claim matched.fits(meetings, export, coverage) and matched.shares_out(export.invites, exported)
+  claim meetings.size == old meetings.size
+  claim every index, was in old meetings { only_gains_notes(was, meetings[index]) }
+
+  // No event is taken from another meeting.
+  claim matched.added.size <= (old matched).added.size
+  claim every position in matched.added { (old matched).added.has(position) }
+  claim every index, fate in matched.fates {
+    (fate == (old matched).fates[index] and meetings[index] == (old meetings)[index])
+      or fate is :found(position)
+        and (old matched).added.has(position)
+        and export.invites[position].key.occurrence is none
+  }
+
+  singles = matched.added.filter(position => export.invites[position].key.occurrence is none)
+  var unclaimed = Set.of(singles), index = 0
+  candidates = Candidates(export.invites, singles, pass)
+  while index < meetings.size {
+    invariant every position in unclaimed {
+      matched.added.has(position) and export.invites[position].key.occurrence is none
+    }
+
+    fate = matched.fates[index]
+    match find_sent_again(
+      edit meetings[index],
+      fate,
+      candidates,
+      unclaimed,
+      export,
+      busy,
+      coverage,
+      exported,
+    ) {
+      none => index += 1
+      // The new event may leave it owed in the past as well, so it's tried again.
+      some(position) => {
+        matched.reassign(index, position)
+        _ = unclaimed.swap_remove(position)
+      }
+    }
+  }
+}
+
 fn first_seen(invite: Invite, busy: Busy, exported: Moment, starts: Moment?) -> Meeting {
   claim result.is_booked
     and result.invite == invite
@@ -500,9 +602,11 @@ pub fn Ledger.sync(edit self, export: Export, exported: Moment, starts: Moment? 
 
   claim if is_repeat and old @exported == exported { self == old self }
 
-  spec since = @exported else exported
-  matched = matching.match_meetings(@meetings, export, @coverage(exported, starts))
+  coverage = @coverage(exported, starts)
+  var matched = matching.match_meetings(@meetings, export, coverage)
   busy = Busy(export)
+  pair_sent_again(edit @meetings, edit matched, :same_title, export, busy, coverage, exported)
+  pair_sent_again(edit @meetings, edit matched, :reworded, export, busy, coverage, exported)
   for index in 0..@meetings.size {
     apply_fate(edit @meetings[index], matched.fates[index], export, busy, exported, starts)
   }
@@ -510,7 +614,7 @@ pub fn Ledger.sync(edit self, export: Export, exported: Moment, starts: Moment? 
   spec known = @meetings
   added =
     matched.added.map(position => first_seen(export.invites[position], busy, exported, starts))
-  proof matching.shared_out_mirrors(known, added, matched, export, since, exported)
+  proof matching.shared_out_mirrors(known, added, matched, export, exported)
   @meetings += added
   @fixed = export.fixed.filter(event => event.span.end > exported)
   @exported = exported

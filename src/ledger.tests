@@ -104,6 +104,46 @@ test "an owed meeting that its guest declined is rebooked, though the old event 
   expect ledger.meetings.map(one => (one.bumps(), ledger.needs_time(one))) == [(1, false)]
 }
 
+// Syncs the `earlier` invites, and then the `later` ones with a crisis all through the 4th. Returns
+// each meeting's identifier and bumps.
+fn after_crisis(take earlier: List<Invite>, take later: List<Invite>) -> List<(Text, Int)> {
+  var ledger = Ledger()
+  ledger.sync(Export { invites: earlier }, at("03 08:00"))
+  crisis = FixedEvent { title: "Crisis", span: span_at("04 00:00", 24h) }
+  ledger.sync(Export { invites: later, fixed: [crisis] }, at("05 08:00"))
+  ledger.meetings.map(one => (one.invite.key.uid, Int(one.bumps())))
+}
+
+test "a meeting that has gone gets a look-alike before one that was booked over does" {
+  overrun = invite_at("04 10:00")
+  again = invite_at("08 10:00", "c", title: each("Budget", "Budget prep"))
+  expect after_crisis([overrun, invite_at("20 10:00", "b")], [overrun, again])
+    == [("a", 0), ("c", 0)]
+}
+
+test "a new event goes to one meeting that was booked over, and first to one with its title" {
+  overrun = [
+    invite_at("04 10:00", title: each("Budget", "Budget prep")),
+    invite_at("04 12:00", "b"),
+  ]
+  expect after_crisis(overrun, overrun + [invite_at("08 10:00", "c")])
+    == if overrun[0].title == "Budget" { [("c", 1), ("b", 0)] } else { [("a", 0), ("c", 1)] }
+}
+
+test "a look-alike that an earlier sync knew isn't the new booking of one that's booked over" {
+  invites = [invite_at("04 10:00"), invite_at("08 10:00", "b")]
+  expect after_crisis(invites, invites) == [("a", 0), ("b", 0)]
+}
+
+test "a meeting that was put off twice between two syncs makes one move, to its last event" {
+  overrun: List<Invite> = each(
+    [invite_at("04 14:00")],
+    [invite_at("04 14:00", "b")],
+    [invite_at("04 10:00"), invite_at("04 14:00", "b")],
+  )
+  expect after_crisis([invite_at("04 10:00")], overrun + [invite_at("08 10:00", "c")]) == [("c", 1)]
+}
+
 test "declining a guest's invitation is a bump, even if they've already sent another" {
   theirs = Invite { ..invite_at("02 10:00"), is_run_by_guest: true }
   again = Invite { ..theirs, key: Key { uid: "b" }, span: span_at("03 10:00") }

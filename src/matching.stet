@@ -332,8 +332,13 @@ pub spec fn is_fitting(fate: Fate, meeting: Meeting, export: Export, coverage: C
   }
 }
 
-// No invite goes to two meetings, and each that was still to come goes to one, old or new.
-pub spec fn Matching.shares_out(self, invites: [Invite], since: Moment) -> Bool {
+pub spec fn Matching.fits(self, meetings: [Meeting], export: Export, coverage: Coverage) -> Bool {
+  @fates.size == meetings.size
+    and every index, fate in @fates { is_fitting(fate, meetings[index], export, coverage) }
+}
+
+// No invite goes to two meetings, old or new.
+pub spec fn Matching.is_one_to_one(self) -> Bool {
   (every later in 0..@fates.size {
     every earlier in 0..later {
       @fates[later].partner() is none or @fates[earlier].partner() != @fates[later].partner()
@@ -342,14 +347,34 @@ pub spec fn Matching.shares_out(self, invites: [Invite], since: Moment) -> Bool 
     and (every later in 0..@added.size {
       every earlier in 0..later { @added[earlier] < @added[later] }
     })
-    and (every position in @added {
-      position < invites.size and every fate in @fates { fate.partner() != position }
-    })
+    and every position in @added {
+      every fate in @fates { fate.partner() != position }
+    }
+}
+
+// Besides that, each invite that was still to come goes to one.
+pub spec fn Matching.shares_out(self, invites: [Invite], since: Moment) -> Bool {
+  @is_one_to_one()
+    and (every position in @added { position < invites.size })
     and every position, invite in invites {
       invite.span.end <= since
         or @added.has(position)
         or any fate in @fates { fate.partner() == position }
     }
+}
+
+// Gives a meeting an invite that would have been a new one. The invite that it had goes to nobody.
+pub fn Matching.reassign(edit self, index: Size, position: Size) {
+  claim @fates == (old @fates).with_item_at(index, :found(position))
+  claim every other: Size {
+    @added.has(other) == ((old @added).has(other) and other != position)
+  }
+
+  claim @added.size <= old @added.size
+  claim if (old self).is_one_to_one() and (old @added).has(position) { @is_one_to_one() }
+
+  @fates[index] = :found(position)
+  @added.retain(other => other != position)
 }
 
 // `displaced` has the meetings that weren't found by their identifiers or at their old times.
@@ -423,12 +448,9 @@ pub proof fn shared_out_mirrors(
   added: [Meeting],
   matched: Matching,
   export: Export,
-  since: Moment,
   exported: Moment,
 ) {
-  require export.is_well_formed()
-    and since <= exported
-    and matched.shares_out(export.invites, since)
+  require export.is_well_formed() and matched.shares_out(export.invites, exported)
   require known.size == matched.fates.size and added.size == matched.added.size
   require every index, fate in matched.fates { has_partner(known[index], fate, export, exported) }
   require every index, position in matched.added {
@@ -453,8 +475,7 @@ spec fn Matcher.is_settled(self) -> Bool {
 }
 
 pub fn match_meetings(meetings: [Meeting], export: Export, coverage: Coverage) -> Matching {
-  claim result.fates.size == meetings.size
-  claim every index, fate in result.fates { is_fitting(fate, meetings[index], export, coverage) }
+  claim result.fits(meetings, export, coverage)
   claim result.shares_out(export.invites, coverage.previous.start)
 
   // An export that has been taken in already has nothing new.

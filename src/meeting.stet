@@ -77,6 +77,17 @@ pub spec fn keeps_history(was: Meeting, now: Meeting) -> Bool {
     and now.bumps() >= was.bumps() - if is_given_back { 1 } else { 0 }
 }
 
+// All that may have been added is that its guests declined, and where it was booked over.
+pub spec fn only_gains_notes(was: Meeting, now: Meeting) -> Bool {
+  identical(now, Meeting {
+    ..was,
+    invite: Invite { ..was.invite, is_declined_by_guests: now.invite.is_declined_by_guests },
+    booked_over_starts: now.booked_over_starts,
+  })
+    and (now.invite.is_declined_by_guests or not was.invite.is_declined_by_guests)
+    and every start in was.booked_over_starts { now.booked_over_starts.has(start) }
+}
+
 pub fn Meeting.new(take invite: Invite) -> Meeting { Meeting { invite } }
 
 pub fn Meeting.bumps(self) -> Size {
@@ -197,6 +208,21 @@ pub fn Meeting.confirm(edit self, exported: Moment) {
     _ = @booked_over_starts.push_unique(@invite.span.start)
   } else {
     @status = :held
+  }
+}
+
+// Keeps what an export shows of the meeting's old event, when it has a newer one as well. `left` is
+// the meeting as that old event would have left it.
+pub fn Meeting.note_old_event(edit self, left: Meeting) {
+  claim only_gains_notes(old self, self)
+  claim every start in left.booked_over_starts { @booked_over_starts.has(start) }
+  claim @invite.is_declined_by_guests
+    == (old @invite.is_declined_by_guests
+      or left.invite.is_declined_by_guests and left.invite.span.start == @invite.span.start)
+
+  for start in left.booked_over_starts { _ = @booked_over_starts.push_unique(start) }
+  if left.invite.is_declined_by_guests and left.invite.span.start == @invite.span.start {
+    @invite.is_declined_by_guests = true
   }
 }
 

@@ -106,7 +106,8 @@ fn news(was: Meeting, now: Meeting, view: Viewpoint) -> List<Text> {
     lines.push("Booked again for {view.span(now.invite.span)}.")
   }
 
-  if now.booked_over_starts.size > was.booked_over_starts.size {
+  start = now.invite.span.start
+  if now.booked_over_starts.has(start) and not was.booked_over_starts.has(start) {
     when = view.span(now.invite.span)
     lines.push("Not known to have been held on {when}: something was booked over it.")
   }
