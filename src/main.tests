@@ -205,6 +205,19 @@ test "an export can show that a move was the guest's" with scenarios {
   })
 }
 
+test "a decline that first shows on the canceled event is the guest's move" with scenarios {
+  with_tool(() => {
+    _ = sync("01 08:00", [hiring("04 11:00")])
+    canceled = "{hiring("04 11:00").replace("CN=", "PARTSTAT=DECLINED;CN=")} | STATUS:CANCELLED"
+    expect sync("02 08:00", [canceled]) == """
+      #1 Hiring, with Eli
+        Taken off Thu 4 Feb 11:00: the guest asked.
+      Export of Tue 2 Feb 08:00: 0 new meetings, 1 owed.
+      """
+    expect output("owed").ends_with("never bumped, needs a new time.")
+  })
+}
+
 test "an export that's damaged, old or mostly empty changes nothing" with scenarios {
   with_tool(() => {
     _ = sync("01 08:00", ["a", "b", "c", "d", "e"].map(uid => budget("02 10:00", uid)))
