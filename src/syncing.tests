@@ -380,6 +380,73 @@ test "an export that leaves out a meeting's day records no move for it, and take
   expect saved.ledger.meetings[0].status == if before[0].status == :owed { :owed } else { :held }
 }
 
+// What's canceled: a single event, an occurrence by itself, a whole series, or a series in which
+// the occurrence has an exception.
+type Canceled = event | occurrence | series | series_with_exception
+
+table Answer | line: Str {
+  uninvited  | ""
+  awaited    | " | ATTENDEE:mailto:GUEST@example.com"
+  declined   | " | ATTENDEE;PARTSTAT=DECLINED:mailto:GUEST@example.com"
+}
+
+// A meeting that the series, if any, has at 10:00, with these answers from Dana, Eli and Fay.
+fn answered(what: Canceled, hour: Int, answers: [Answer; 3], is_canceled: Bool) -> List<Text> {
+  status = if is_canceled { " | STATUS:CANCELLED" } else { "" }
+  named = "UID:a | SUMMARY:Budget | DURATION:PT1H"
+  var own = "{named} | DTSTART:20270201T{hour}0000Z"
+  for index, name in ["dana", "eli", "fay"] { own.add(answers[index].line.replace("GUEST", name)) }
+  rule = "RRULE:FREQ=WEEKLY;COUNT=2"
+  series = "{named} | DTSTART:20270201T100000Z | {rule} | ATTENDEE:mailto:dana@example.com"
+  exception = "{own} | RECURRENCE-ID:20270201T100000Z"
+  match what {
+    :event => ["{own}{status}"]
+    :occurrence => [series, "{exception}{status}"]
+    :series => ["{own} | {rule}{status}"]
+    :series_with_exception => ["{series}{status}", exception]
+  }
+}
+
+const both_awaited: [Answer; 3] = [:awaited, :awaited, :uninvited]
+const both_declined: [Answer; 3] = [:declined, :declined, :uninvited]
+const recreated = "UID:b | SUMMARY:Budget | DTSTART:20270203T100000Z | DURATION:PT1H | ATTENDEE:mailto:dana@example.com | ATTENDEE:mailto:eli@example.com"
+
+test "a cancellation is the guests' move just if it shows that they all declined the old time" {
+  what = each(Canceled.all)
+  var saved = new_ledger()
+  _ = sync_file(edit saved, export_of(answered(what, 11, both_awaited, false)), 7)
+
+  hour = each(11, 12)
+  answers = [each(Answer.all), each(Answer.all), each(Answer.uninvited, :awaited)]
+  is_recreated = each(false, true)
+  others: List<Text> = if is_recreated { [recreated] } else { [] }
+  is_theirs = hour == 11 and answers[0] == :declined and answers[1] == :declined
+
+  // What a later export shows of the canceled event changes nothing.
+  for events in [answered(what, hour, answers, true), answered(what, 11, both_declined, true)] {
+    _ = sync_file(edit saved, export_of(events + others), 8)
+    meeting = saved.ledger.meetings[0]
+    expect (meeting.status, meeting.is_booked) == (:owed, is_recreated)
+    expect meeting.moves.map(move => move.is_by_guest) == [is_theirs]
+  }
+}
+
+test "the first export to show a meeting canceled decides, even if its move comes later" {
+  what = each(Canceled.event, :occurrence, :series_with_exception)
+  var saved = new_ledger()
+  planned = answered(what, 11, both_awaited, false)
+  _ = sync_file(edit saved, export_of(planned), 7)
+
+  // Its time passes, with a call booked over it, so canceling it isn't yet a move.
+  _ = sync_file(edit saved, export_of(planned + ["DTSTART:20270201T110000Z | DURATION:PT1H"]), 12)
+  first = each(both_awaited, both_declined)
+  _ = sync_file(edit saved, export_of(answered(what, 11, first, true)), 13)
+  later: List<Text> =
+    each([], answered(what, 11, both_awaited, true), answered(what, 11, both_declined, true))
+  _ = sync_file(edit saved, export_of(later + [recreated]), 14)
+  expect saved.ledger.meetings[0].moves.map(move => move.is_by_guest) == [first == both_declined]
+}
+
 type Few = Int where 0 <= it <= 12
 
 // What can become of a meeting in the morning, before an export that needn't show it.
