@@ -23,8 +23,6 @@
 - **How many bumps is it if one export shows a meeting moved, booked over there and sent again?**
   Taken as one, from where the last export had it to its last event, as for any meeting that's moved
   twice between two syncs. A sync in between would have counted two.
-- **Did the guest ask, if their decline first shows on the canceled event?** Taken as no, so it's a
-  bump until `guest-asked`. The decline may have come after the cancellation.
 - **Is a guest still owed once they're taken off an owed meeting?** Taken as no, if any other guest
   stays. They keep their bumps, and the debt goes with the meeting.
 - **Does `missed` stand if the event is then made longer?** Not if it now ends after the previous
@@ -52,6 +50,13 @@
 ## Other rules that a user would notice
 - A bump is a move to a later start, a deletion, a cancellation or the executive's declining.
   Booking a deleted meeting again is part of the same bump, and undoes it if the time is no later.
+- If the first export to show a meeting canceled has it at its old start, with every guest that it
+  had as declined, the move is the guest's, and the meeting is still owed. That includes an
+  occurrence that's canceled by itself or with its series, and a meeting that's recreated. If its
+  time had passed, that export still decides for the move that's recorded later.
+- A decline that first shows on an event that has moved, or after its cancellation, excuses nothing.
+  Nor does a canceled event whose start can't be read, which doesn't stop the sync. A canceled
+  exception with no start has its regular one, and a series' past occurrences aren't looked at.
 - `missed` is a bump even if a guest organizes the meeting, but not if its guests had all declined
   or `guest-asked --next` came first.
 - `link` hands the new booking's own limit, and a `guest-asked --next` for it, to the meeting.

@@ -93,13 +93,16 @@ come, record no move and end no debt. That they set aside all that they should i
 - A sync adds at most one bump to a meeting, and none if the move is known to be the guest's. Any
   other that's recognized as a postponement, or as deleting an unsettled meeting, adds one, unless
   it's an occurrence that goes along with its series.
+- That's known if the first export to show it canceled at its start has all of its guests declined.
+  A decline on a canceled event with another start, or in a later export, makes no difference.
 - `missed` and `link` add at most one, and none if the guest had asked or the guests had all
   declined. Nor does `link` if a guest organizes the meeting.
 - `guest-asked` stops the move that it names from counting, and changes no other. With `--next`, it
   stands until there's a move or it's undone, and `link` hands it over.
 
-Only tested: telling from an export who organizes a meeting and who has declined, and that `people`,
-`hours` and the harm score leave a guest's moves out.
+Only tested: telling from an export who organizes a meeting, what's canceled and who has declined,
+heeding a decline that first shows on the old event of a meeting that was sent again, and that
+`people`, `hours` and the harm score leave a guest's moves out.
 
 **A displaced meeting stays owed (2).** Proved:
 - An unsettled meeting that the export should show is still there at no later a time, or else it's

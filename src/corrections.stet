@@ -61,7 +61,8 @@ pub fn apply(edit ledger: Ledger, index: Size, correction: Correction) {
   // A correction adds at most one bump, and none if the guest had asked or declined. `missed` is
   // the executive's doing even if a guest is the organizer, as declining would be.
   spec was = (old ledger.meetings)[index]
-  spec guest_asked = was.expects_guest_move or was.invite.is_declined_by_guests
+  spec guest_asked =
+    was.expects_guest_move or was.invite.is_declined_by_guests or was.invite.canceled_by == :guests
   claim if succeeds {
     now = ledger.meetings[index]
     match correction {

@@ -22,15 +22,21 @@ pub data Export {
   itemized_series: Set<Text> = Set(),  // The UIDs of series that have occurrences but no rule.
   names_executive: Bool = false,
   outlying: List<Span> = [],  // Time that series take beyond the window, around the meetings there.
+  // The addresses that have declined each canceled event, by its key and its start.
+  canceled: Map<(Key, Moment), Set<Text>> = Map(),
 }
 
-// Each invite has a guest, and no two have the same key and the same time.
+// Each invite has a guest and isn't canceled, and no two have the same key and the same time.
 pub spec fn Export.is_well_formed(self) -> Bool {
-  (every invite in @invites { not invite.guests.is_empty() }) and every later in 0..@invites.size {
-    every earlier in 0..later {
-      @invites[earlier].key != @invites[later].key or @invites[earlier].span != @invites[later].span
+  (every invite in @invites {
+    not invite.guests.is_empty() and not @canceled.has((invite.key, invite.span.start))
+  })
+    and every later in 0..@invites.size {
+      every earlier in 0..later {
+        @invites[earlier].key != @invites[later].key
+          or @invites[earlier].span != @invites[later].span
+      }
     }
-  }
 }
 
 // Whether an occurrence that's missing went by itself, and not through a change to its series.
@@ -72,6 +78,12 @@ fn is_turned_down(attendees: [Property], expected: [Property]) -> Bool {
     and expected.all(person => declining.has(address_of(person)) and not has_accepted(person))
 }
 
+// The addresses of the attendees who have declined, and aren't also listed as coming.
+fn decliners(attendees: [Property]) -> Set<Text> {
+  Set.of(attendees.filter(has_declined).map(address_of))
+    .difference(Set.of(attendees.filter(has_accepted).map(address_of)))
+}
+
 fn guests_among(people: [Property]) -> List<Guest> {
   var guests = people.map(person => {
     address = address_of(person)
@@ -85,13 +97,13 @@ fn guests_among(people: [Property]) -> List<Guest> {
 }
 
 // Outlook leaves out of an exception what it shares with its series.
+fn inherited(components: [Component], event: Size, series: Size?, name: Str) -> List<Property> {
+  own = components[event].all(name)
+  if own.is_empty() and series is some(position) { components[position].all(name) } else { own }
+}
+
 fn properties(components: [Component], occurrence: Occurrence, name: Str) -> List<Property> {
-  own = components[occurrence.event].all(name)
-  if own.is_empty() and occurrence.series is some(series) {
-    components[series].all(name)
-  } else {
-    own
-  }
+  inherited(components, occurrence.event, occurrence.series, name)
 }
 
 fn Export.add(edit self, components: [Component], occurrence: Occurrence, office: Office) {
@@ -153,10 +165,20 @@ pub fn read(file: [u8], office: Office, home: Zone, window: Span, begun: [Span] 
   expansion = occurrences.expand(components, home, window, begun)
   var export = Export { struck_out: expansion.struck_out }, seen = Set<(Key, Span)>()
   for occurrence in expansion.occurrences {
-    invariant export.is_well_formed()
+    invariant export.is_well_formed() and export.canceled.is_empty()
     invariant every invite in export.invites { seen.has((invite.key, invite.span)) }
 
     if seen.add((occurrence.key, occurrence.span)) { export.add(components, occurrence, office) }
+  }
+
+  // A canceled copy of a meeting that's still there says nothing.
+  booked = Set.of(export.invites.map(invite => (invite.key, invite.span.start)))
+  for one in expansion.canceled {
+    invariant export.is_well_formed()
+
+    if booked.has((one.key, one.start)) { continue }
+    attendees = inherited(components, one.event, one.series, "ATTENDEE")
+    _ = export.canceled.get_or_insert((one.key, one.start), decliners(attendees))
   }
 
   var beyond = Export {}

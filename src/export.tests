@@ -87,7 +87,35 @@ test "an exception with no end is as long as its series" {
 }
 
 test "an exception with no status is canceled along with its series" {
-  expect read_events(["{weekly} | STATUS:CANCELLED", "{put_off} | DURATION:PT1H"]) == Export {}
+  export = read_events(["{weekly} | STATUS:CANCELLED", "{put_off} | DURATION:PT1H"])
+  expect export == Export { canceled: export.canceled }
+  expect export.canceled.map(((_, start), _) => start) == [at("09 10:00"), at("03 10:00")]
+}
+
+// When each canceled event would have started, and who has declined it.
+fn cancellations(events: [Text]) -> List<(Moment, List<Text>)> {
+  read_events(events).canceled.map(((_, start), decliners) => (start, decliners.keys()))
+}
+
+const declined = "ATTENDEE;PARTSTAT=DECLINED:mailto:Dana@example.com"
+
+test "a canceled occurrence has its series' replies and its regular start, unless it says" {
+  bare = "UID:a | RECURRENCE-ID:20270202T100000Z | STATUS:CANCELLED"
+  series = weekly.replace(dana, declined)
+  expect cancellations([series, bare]) == [(at("02 10:00"), ["dana@example.com"])]
+  expect cancellations([series, "{put_off} | {dana} | STATUS:CANCELLED"]) == [(at("03 10:00"), [])]
+}
+
+test "what isn't shown as canceled at a clear start excuses nothing, and isn't refused" {
+  canceled = "UID:a | STATUS:CANCELLED | {declined}"
+  events: List<Text> = each(
+    [canceled],
+    ["{canceled} | DTSTART:soon"],
+    ["{canceled} | DTSTART:20270202T100000Z | DURATION:PT1H | RRULE:FREQ=HOURLY"],
+    ["{event} | STATUS:CANCELLED | RRULE:FREQ=DAILY;COUNT=1 | EXDATE:20270202T100000Z"],
+    ["{canceled} | DTSTART:20270202T100000Z", "{event} | {dana}"],
+  )
+  expect cancellations(events) == []
 }
 
 test "an exception has the guests of its series' latest version" {

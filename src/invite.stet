@@ -8,13 +8,22 @@ pub data Key { uid: Text, occurrence: Moment? = none }
 // The address is in lower case, and is what identifies a guest.
 pub data Guest { address: Text, name: Text }
 
+// Whose doing a cancellation is.
+pub type Side = office | guests
+
 pub data Invite {
   key: Key,
   title: Text,
   span: Span,
   guests: List<Guest>,
-  is_run_by_guest: Bool = false,        // A guest is the organizer.
+  is_run_by_guest: Bool = false,  // A guest is the organizer.
   is_declined_by_guests: Bool = false,  // Every guest has declined.
+  canceled_by: Side? = none,  // Going by the first export to show it canceled at this start.
+}
+
+// Whether the guests had all declined it, or did so by the time that it was canceled.
+pub fn Invite.is_given_up_by_guests(self) -> Bool {
+  @is_declined_by_guests or @canceled_by == :guests
 }
 
 pub fn Invite.has_guest(self, address: Str) -> Bool {

@@ -1,7 +1,7 @@
 // All that's remembered about a calendar, and how each new export changes it.
 import bytes { Bytes }
 import ./export { Export, FixedEvent, Office }
-import ./invite { Invite, Key }
+import ./invite { Invite, Key, Side }
 import ./likeness { Candidates, Pass }
 import ./matching {
   Coverage, Fate, Matching, has_partner, is_fitting, is_to_come, may_follow_series, mirrors,
@@ -193,9 +193,22 @@ spec fn is_shown_held(meeting: Meeting, export: Export, exported: Moment, starts
     }
 }
 
+// Whose doing it is, going by the first export to show a meeting canceled at its start.
+spec fn canceler(meeting: Meeting, export: Export) -> Side? {
+  invite = meeting.invite
+  if not meeting.is_booked or invite.canceled_by is not none { return invite.canceled_by }
+  decliners = try export.canceled.get((invite.key, invite.span.start))
+  if (every guest in invite.guests { decliners.has(guest.address) }) {
+    Side.guests
+  } else {
+    Side.office
+  }
+}
+
 spec fn guest_asked(meeting: Meeting, export: Export) -> Bool {
   meeting.expects_guest_move
     or meeting.invite.is_declined_by_guests
+    or canceler(meeting, export) == :guests
     or (meeting.invite.is_run_by_guest and not export.declined.has(meeting.invite.key))
 }
 
@@ -300,6 +313,24 @@ pub fn Ledger.remove_overruled(self, edit export: Export, starts: Moment?) {
   )
 }
 
+spec fn is_cancellation_noted(meeting: Meeting, export: Export) -> Bool {
+  meeting.invite.canceled_by == canceler(meeting, export)
+}
+
+fn note_cancellations(edit meetings: List<Meeting>, export: Export) {
+  claim meetings.size == old meetings.size
+  claim every index, was in old meetings {
+    meetings[index].is_same_but_for_canceler(was)
+      and meetings[index].invite.canceled_by == canceler(was, export)
+  }
+
+  for edit meeting in meetings {
+    if not meeting.is_booked { continue }
+    decliners = export.canceled.get((meeting.invite.key, meeting.invite.span.start)) else continue
+    meeting.note_cancellation(decliners)
+  }
+}
+
 fn note_overlap(edit meeting: Meeting, busy: Busy, starts: Moment?) {
   is_overlapped = busy.overlaps(meeting.invite)
   if is_overlapped or not is_only_implied(meeting.invite, starts) {
@@ -315,7 +346,7 @@ fn apply_fate(
   exported: Moment,
   starts: Moment?,
 ) {
-  proved require busy.is_of(export)
+  proved require busy.is_of(export) and is_cancellation_noted(meeting, export)
   claim is_fair_change(old meeting, meeting, export, exported, starts)
   claim is_fair_to_booked_over(old meeting, meeting)
   claim keeps_history(old meeting, meeting)
@@ -453,6 +484,7 @@ fn find_sent_again(
 ) -> Size? {
   proved require busy.is_of(export) and candidates.invites == export.invites
   proved require is_fitting(fate, meeting, export, coverage)
+    and is_cancellation_noted(meeting, export)
   claim if result is none { meeting == old meeting } else { only_gains_notes(old meeting, meeting) }
   claim if result is some(position) {
     unclaimed.has(position)
@@ -487,6 +519,7 @@ fn pair_sent_again(
 ) {
   proved require busy.is_of(export) and matched.fits(meetings, export, coverage)
   proved require matched.shares_out(export.invites, exported)
+  proved require every meeting in meetings { is_cancellation_noted(meeting, export) }
   claim matched.fits(meetings, export, coverage) and matched.shares_out(export.invites, exported)
   claim meetings.size == old meetings.size
   claim every index, was in old meetings { only_gains_notes(was, meetings[index]) }
@@ -558,6 +591,7 @@ pub spec fn Ledger.has_taken_in(self, export: Export) -> Bool {
     and (every meeting in @meetings {
       not is_to_come(meeting, latest) or is_overlap_noted(meeting, export)
     })
+    and (every meeting in @meetings { is_cancellation_noted(meeting, export) })
     and @fixed == export.fixed.filter(event => event.span.end > latest)
 }
 
@@ -579,7 +613,8 @@ pub fn Ledger.sync(edit self, export: Export, exported: Moment, starts: Moment? 
   claim every index, was in old @meetings {
     now = @meetings[index]
     is_accounted_for(was, now, export, exported, old @exported else exported, starts)
-      and (now.invite == was.invite or shares_a_guest(was.invite, now.invite))
+      and (now.invite == Invite { ..was.invite, canceled_by: canceler(was, export) }
+        or shares_a_guest(was.invite, now.invite))
   }
 
   // A meeting that's new has no history, and no debt.
@@ -602,6 +637,7 @@ pub fn Ledger.sync(edit self, export: Export, exported: Moment, starts: Moment? 
 
   claim if is_repeat and old @exported == exported { self == old self }
 
+  note_cancellations(edit @meetings, export)
   coverage = @coverage(exported, starts)
   var matched = matching.match_meetings(@meetings, export, coverage)
   busy = Busy(export)

@@ -1,6 +1,6 @@
 // One meeting's history: what counts as a bump, and when the meeting is owed.
 import bytes { Bytes }
-import ./invite { Guest, Invite }
+import ./invite { Guest, Invite, Side }
 import ./span { Span }
 
 // `lapsed` is for a meeting that was never displaced and needs no more tracking, such as a later
@@ -47,7 +47,9 @@ pub Meeting is Bytes
 
 // Any new move is the guest's, if they had asked for it or declined.
 pub spec fn heeds_guest(was: Meeting, now: Meeting) -> Bool {
-  if was.expects_guest_move or was.invite.is_declined_by_guests {
+  if was.expects_guest_move
+      or was.invite.is_declined_by_guests
+      or was.invite.canceled_by == :guests {
     every position, move in now.moves { position < was.moves.size or move.is_by_guest }
   }
 }
@@ -88,6 +90,10 @@ pub spec fn only_gains_notes(was: Meeting, now: Meeting) -> Bool {
     and every start in was.booked_over_starts { now.booked_over_starts.has(start) }
 }
 
+pub spec fn Meeting.is_same_but_for_canceler(self, was: Meeting) -> Bool {
+  self == Meeting { ..was, invite: Invite { ..was.invite, canceled_by: @invite.canceled_by } }
+}
+
 pub fn Meeting.new(take invite: Invite) -> Meeting { Meeting { invite } }
 
 pub fn Meeting.bumps(self) -> Size {
@@ -112,7 +118,7 @@ pub fn Meeting.is_open(self) -> Bool { @status is :on_track | :owed }
 
 // Whether a move that's noticed now would be the guest's doing.
 fn Meeting.is_guest_moving(self) -> Bool {
-  @expects_guest_move or @invite.is_declined_by_guests or @invite.is_run_by_guest
+  @expects_guest_move or @invite.is_given_up_by_guests() or @invite.is_run_by_guest
 }
 
 fn Meeting.record_move(edit self, to: Span?, is_by_guest: Bool) {
@@ -124,8 +130,10 @@ fn Meeting.record_move(edit self, to: Span?, is_by_guest: Bool) {
 // it owed again, since it evidently hasn't taken place.
 pub fn Meeting.see(edit self, take latest: Invite) {
   spec is_put_off = old @is_booked and (old latest).span.start > old @invite.span.start
-  spec guest_asked =
-    old @expects_guest_move or old @invite.is_declined_by_guests or old @invite.is_run_by_guest
+  spec guest_asked = old @expects_guest_move
+    or old @invite.is_declined_by_guests
+    or old @invite.canceled_by == :guests
+    or old @invite.is_run_by_guest
   claim @is_booked and @invite == old latest
   claim if is_put_off { @status == :owed }
   claim if is_put_off and not guest_asked { @bumps() == old @bumps() + 1 }
@@ -153,6 +161,7 @@ pub fn Meeting.remove(edit self, is_declined_by_executive: Bool) {
   spec is_displaced = old @is_booked and old @is_open()
   spec guest_asked = old @expects_guest_move
     or old @invite.is_declined_by_guests
+    or old @invite.canceled_by == :guests
     or (old @invite.is_run_by_guest and not is_declined_by_executive)
   claim not @is_booked
   claim if is_displaced { @status == :owed }
@@ -160,7 +169,7 @@ pub fn Meeting.remove(edit self, is_declined_by_executive: Bool) {
 
   if @is_booked and @is_open() {
     is_by_guest = if is_declined_by_executive {
-      @expects_guest_move or @invite.is_declined_by_guests
+      @expects_guest_move or @invite.is_given_up_by_guests()
     } else {
       @is_guest_moving()
     }
@@ -170,6 +179,14 @@ pub fn Meeting.remove(edit self, is_declined_by_executive: Bool) {
   }
 
   @is_booked = false
+}
+
+// Notes that an export shows the meeting canceled at its start, and declined by these addresses. A
+// decline that only comes after the cancellation didn't cause it.
+pub fn Meeting.note_cancellation(edit self, decliners: Set<Text>) {
+  if @invite.canceled_by is not none { return }
+  is_declined = @invite.guests.all(guest => decliners.has(guest.address))
+  @invite.canceled_by = if is_declined { Side.guests } else { Side.office }
 }
 
 // Notes whether an export that shows the meeting has anything overlapping it.

@@ -2,7 +2,7 @@
 // applied.
 import time { Date }
 import zone { Zone }
-import ./ical { Component, Property }
+import ./ical { Component, Property, Unreadable }
 import ./invite { Key }
 import ./recurrence
 import ./span { Span }
@@ -13,6 +13,9 @@ import ./zones { Zones, moment_in, read_stamp }
 // changed by itself, and may leave out what it shares with the rest.
 pub data Occurrence { key: Key, span: Span, is_all_day: Bool, event: Size, series: Size? = none }
 
+// An occurrence that's shown as canceled. It needn't have an end.
+pub data Cancellation { key: Key, start: Moment, event: Size, series: Size? }
+
 // `struck_out` has the occurrences that were deleted one by one from a series that goes on.
 // `outlying` has series' occurrences from outside the window, including all that overlap a timed
 // event that reaches out of it.
@@ -20,6 +23,7 @@ pub data Expansion {
   occurrences: List<Occurrence> = [],
   struck_out: Set<Key> = Set(),
   outlying: List<Occurrence> = [],
+  canceled: List<Cancellation> = [],
 }
 
 // When an event first starts, and how long it lasts.
@@ -234,6 +238,36 @@ fn Expansion.repeats(
   })
 }
 
+// The occurrences that a series' EXDATEs delete.
+fn Version.exclusions(self, event: Component, timing: Timing, places: Zones) -> List<Key> {
+  event.all("EXDATE").flat_map(property => property.value.split(',')
+    .map(value => Key { ..@key, occurrence: timing.named_start(property, value, places) }))
+}
+
+// What a canceled event would have been. An exception with no start has its regular one.
+fn Version.cancellations(
+  self,
+  components: [Component],
+  places: Zones,
+  listed: Set<Key>,
+  window: Span,
+) -> List<Cancellation> {
+  event = components[@event]
+  if not is_series(event) {
+    start = if event.get("DTSTART") is none and @key.occurrence is some(regular) {
+      regular
+    } else {
+      read_timing(event, places).first_moment()
+    }
+
+    return [Cancellation { key: @key, start, event: @event, series: @series }]
+  }
+
+  struck_out = Set.of(@exclusions(event, read_timing(event, places), places))
+  Expansion { struck_out }.repeats(components, self, places, listed, window)
+    .map(one => Cancellation { key: one.key, start: one.span.start, event: @event, series: none })
+}
+
 // A series is only spelled out within `window`. Single events and exceptions are listed wherever
 // they fall, so that one that's moved far away isn't taken as deleted. `begun` has the times of
 // events that were under way at the window's start. Those are listed too, in case they've been cut
@@ -245,9 +279,17 @@ pub fn expand(components: [Component], home: Zone, window: Span, begun: [Span] =
   var expansion = Expansion {}, all_series = List<Version>()
   for version in versions {
     event = components[version.event]
-    if version.is_canceled_with_series(components) { continue }
-    if is_canceled(event) {
-      if version.key.occurrence is not none { _ = expansion.struck_out.add(version.key) }
+    if is_canceled(event) and version.key.occurrence is not none {
+      _ = expansion.struck_out.add(version.key)
+    }
+
+    if is_canceled(event) or version.is_canceled_with_series(components) {
+      // It takes no time, so it's no reason to refuse the export if its start can't be read.
+      canceled = version.cancellations(components, places, listed, window) catch Unreadable(_) {
+        continue
+      }
+
+      expansion.canceled += canceled
       continue
     }
 
@@ -265,15 +307,7 @@ pub fn expand(components: [Component], home: Zone, window: Span, begun: [Span] =
       continue
     }
 
-    for property in event.all("EXDATE") {
-      for value in property.value.split(',') {
-        _ = expansion.struck_out.add(Key {
-          ..version.key,
-          occurrence: timing.named_start(property, value, places),
-        })
-      }
-    }
-
+    expansion.struck_out.extend(version.exclusions(event, timing, places))
     expansion.occurrences += expansion.repeats(components, version, places, listed, window)
     all_series.push(version)
   }

@@ -441,8 +441,10 @@ test "the first export to show a meeting canceled decides, even if its move come
   _ = sync_file(edit saved, export_of(planned + ["DTSTART:20270201T110000Z | DURATION:PT1H"]), 12)
   first = each(both_awaited, both_declined)
   _ = sync_file(edit saved, export_of(answered(what, 11, first, true)), 13)
-  later: List<Text> =
-    each([], answered(what, 11, both_awaited, true), answered(what, 11, both_declined, true))
+
+  // By the time that it's recreated, the canceled event may have other replies, or have gone.
+  var later = answered(what, 11, each(both_awaited, both_declined), true)
+  if each(false, true) { later.retain(event => event.contains("RRULE")) }
   _ = sync_file(edit saved, export_of(later + [recreated]), 14)
   expect saved.ledger.meetings[0].moves.map(move => move.is_by_guest) == [first == both_declined]
 }
