@@ -235,6 +235,19 @@ test "an export that's damaged, old or mostly empty changes nothing" with scenar
   })
 }
 
+test "a fresh copy of an old export is refused, so a postponement is counted once" with scenarios {
+  with_tool(() => {
+    moved = ["{budget("03 10:00")} | SEQUENCE:1"]
+    _ = sync("01 08:00", [budget("02 10:00")])
+    _ = sync("01 09:00", moved)
+    write_file("copy.ics", export_of([budget("02 10:00")]))
+    expect refusal("--now 2027-02-01T10:00 sync copy.ics{each("", " --dry-run")}")
+      == "bumped: this export looks older than the last one. It has #1 Budget, with Dana, at Tue 2 Feb 10:00 instead of Wed 3 Feb 10:00, with a lower SEQUENCE. Export the calendar again, or if this one is right, add --force"
+    expect sync("01 11:00", moved) == "Export of Mon 1 Feb 11:00: 0 new meetings, 1 owed."
+    expect output("show 1").ends_with("bumped once.")
+  })
+}
+
 test "a sync only needs --force if five meetings, and over half, have gone" with scenarios {
   with_tool(() => {
     (known, gone, is_refused) = each((4, 4, false), (10, 5, false), (9, 5, true))
