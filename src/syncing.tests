@@ -123,11 +123,17 @@ fn new_ledger() -> Saved {
   Saved { preferences: Preferences { office, zone_name: "UTC" }, ledger: Ledger() }
 }
 
-fn sync_file(edit saved: Saved, file: Str, made: Int, starts: Int? = none) -> List<Text> {
+fn sync_file(
+  edit saved: Saved,
+  file: Str,
+  made: Int,
+  starts: Int? = none,
+  is_forced: Bool = true,
+) -> List<Text> {
   exported = moment_at(made)
   sync(
     edit saved,
-    Request { file, exported, starts: starts.map(hour => moment_at(hour)), is_forced: true },
+    Request { file, exported, starts: starts.map(hour => moment_at(hour)), is_forced },
     Viewpoint { zone: Zone.new_utc(), now: exported, bump_limit: 3 },
   )
 }
@@ -447,6 +453,55 @@ test "the first export to show a meeting canceled decides, even if its move come
   if each(false, true) { later.retain(event => event.contains("RRULE")) }
   _ = sync_file(edit saved, export_of(later + [recreated]), 14)
   expect saved.ledger.meetings[0].moves.map(move => move.is_by_guest) == [first == both_declined]
+}
+
+// What's given a time and a SEQUENCE.
+type Revised = event | series | occurrence
+
+data Edition { hour: Int, sequence: Int? }
+
+// The series that an occurrence is in. It has no exception while it's the same as this.
+const regular = Edition { hour: 10, sequence: 1 }
+
+fn each_edition() -> Edition {
+  Edition { hour: each(10, 14), sequence: each(none, 0, 1, 2) }
+}
+
+fn Edition.lines(self) -> Text {
+  sequence = if @sequence is some(number) { " | SEQUENCE:{number}" } else { "" }
+  "UID:a | SUMMARY:Budget | DTSTART:20270201T{@hour}0000Z | DURATION:PT1H | ATTENDEE:mailto:dana@example.com{sequence}"
+}
+
+fn Edition.file(self, what: Revised) -> Text {
+  rule = "RRULE:FREQ=WEEKLY;COUNT=2"
+  export_of(match what {
+    :event => [@lines()]
+    :series => ["{@lines()} | {rule}"]
+    :occurrence if self == regular => ["{@lines()} | {rule}"]
+    :occurrence => ["{regular.lines()} | {rule}", "{@lines()} | RECURRENCE-ID:20270201T100000Z"]
+  })
+}
+
+test "an export is refused just if it takes a meeting that it should show back to an earlier edition" {
+  what = each(Revised.all)
+  last = each_edition()
+  made = each(7, 12, 16)
+  var saved = new_ledger()
+  _ = sync_file(edit saved, last.file(what), 6)
+  _ = sync_file(edit saved, last.file(what), made)
+  before = copy saved.ledger
+
+  // A series has another occurrence a week later.
+  next = each_edition()
+  starts: Int? = each(none, 24)
+  is_compared = what == :series or (last.hour + 1 > made and starts is none)
+  if is_compared and next.hour != last.hour and (next.sequence else 0) < (last.sequence else 0) {
+    expect sync_file(edit saved, next.file(what), 30, starts, is_forced: false) fails Refusal { .. }
+    expect saved.ledger == before
+    expect sync_file(edit saved, next.file(what), 30, starts) succeeds
+  } else {
+    expect sync_file(edit saved, next.file(what), 30, starts, is_forced: false) succeeds
+  }
 }
 
 type Few = Int where 0 <= it <= 12
