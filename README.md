@@ -150,7 +150,7 @@ change nothing more then, a repeat that comes after a correction, and recognizin
 recreated under a new identifier, or sent again with its old event left in place.
 
 **Nothing that was remembered is lost (6).** Proved: what's saved reads back the same, every write
-goes through one function, a dry run saves nothing, and an export that's refused as unreadable
+goes through one function, a dry run saves nothing, and an export that's refused, for any reason,
 changes nothing.
 
 Only tested: that a damaged or mostly empty export is noticed, that a crash, a full disk or two runs

@@ -11,12 +11,16 @@ import ./wording { Viewpoint, heading }
 pub data Request { file: [u8], exported: Moment, starts: Moment?, is_forced: Bool }
 
 pub fn sync(edit saved: Saved, request: Request, view: Viewpoint) -> List<Text> {
-  // An export that can't be read changes nothing, and nor does any export change the preferences.
-  claim if export.read failed { fails and saved.ledger == (old saved).ledger }
+  // An export that's refused changes nothing, and nor does any export change the preferences.
+  claim if export.read failed { fails }
+  claim if fails { saved.ledger == (old saved).ledger }
   claim saved.preferences == (old saved).preferences
 
   // The ledger takes the export in, as of the time and the first day that were given.
-  claim if succeeds { Ledger.sync returned _ }
+  claim if succeeds {
+    Ledger.sync returned _ and saved.ledger.exported == request.exported
+  }
+
   claim before Ledger.sync(_, _, made, first) {
     made == request.exported and first == request.starts
   }
@@ -44,14 +48,16 @@ pub fn sync(edit saved: Saved, request: Request, view: Viewpoint) -> List<Text> 
     fail Refusal { message: "line {line} of the export: {reason}" }
   }
 
-  saved.ledger.withdraw_misread(saved.preferences.office, calendar)
-  saved.ledger.remove_overruled(edit calendar, request.starts)
-  before = copy saved.ledger.meetings
-  coverage = saved.ledger.coverage(exported, request.starts)
-  saved.ledger.sync(calendar, exported, request.starts)
-  after = saved.ledger.meetings
-  if not request.is_forced { check_is_same_calendar(before, after, coverage) }
+  var ledger = copy saved.ledger
+  ledger.withdraw_misread(saved.preferences.office, calendar)
+  ledger.remove_overruled(edit calendar, request.starts)
+  before = copy ledger.meetings
+  coverage = ledger.coverage(exported, request.starts)
+  ledger.sync(calendar, exported, request.starts)
+  if not request.is_forced { check_is_same_calendar(before, ledger.meetings, coverage) }
 
+  saved.ledger = ledger
+  after = saved.ledger.meetings
   var lines = List<Text>()
   for index, was in before {
     told = news(was, after[index], view)
