@@ -30,9 +30,9 @@
 - **Does changing `--zone` move times that have no zone?** Taken as yes, so the next sync counts
   each as a move, and as a bump if it's later. The alternative is to keep reading them in the first
   zone.
-- **Is a fresh copy of an old export refused?** No, since only the file's date is looked at. It
-  seems to move meetings back, and the next export bumps them again. SEQUENCE could tell, where it's
-  kept.
+- **Is an occurrence under the same identifier once its whole series has moved?** Taken as yes, if
+  the series keeps its UID, so that a copy from before that move is refused. The price is that a real
+  export needs `--force` if moving a series drops an exception that had a higher SEQUENCE.
 - **Which events are fixed?** Busy events with no guest, busy all-day events, meetings that a guest
   organizes, and anything in the category "Fixed".
 
@@ -89,6 +89,11 @@
   and the same time, only the first is read.
 - An export is taken to have been made when its file was last modified, or at `--now`. One that's
   older than the last is refused.
+- An export is also refused, even in a dry run, if it gives a meeting both another start and a lower
+  SEQUENCE than the last one did, under the same identifier. That's for each meeting that it should
+  show, settled or not, and even if the event has other guests. A missing SEQUENCE is 0, and an
+  occurrence has its exception's, or else its series'. A canceled event, or one that the executive
+  has declined, gives no start. `--force` takes the export, and the next is compared with that one.
 - An export that can't be fully understood is refused, with the line. That includes a rule that
   repeats more than daily, BYWEEKNO, EXRULE, RANGE=THISANDFUTURE and an unknown time zone.
 - A sync needs `--force` if five or more meetings have gone, and that's over half of the unsettled

@@ -36,7 +36,7 @@ N is a meeting's number, as the listings show it. Every command has `--help`.
 | Command | What it does |
 |-|-|
 | `setup` | Sets the executive's and the assistants' addresses, the time zone, the working hours and the bump limit |
-| `sync FILE` | Compares an export with the last one. Add `--starts DATE` if it leaves out earlier days, or `--dry-run` to save nothing |
+| `sync FILE` | Compares an export with the last one. Add `--starts DATE` if it leaves out earlier days, `--dry-run` to save nothing, or `--force` to take one that looks old or mostly empty |
 | `owed`, `people` | List the meetings that are owed, and each guest's bumps |
 | `agenda`, `show N` | List the coming meetings, and one meeting's history |
 | `hours` | Shows the chance of a bump in each hour of the week |
@@ -77,6 +77,24 @@ booked and booked over between two syncs. So is one whose overlap has gone again
 it didn't take place. And a meeting that did take place in spite of an overlap needs `held`.
 A ledger from before this rule only remembers its last export, so a meeting that was already
 overlapped in that one is taken as held too.
+
+## Copies of old exports
+
+Syncing an old export would move meetings back, and the next real one would bump them again. So
+`sync` refuses a file that's dated before the last, and also one that gives a meeting both another
+start and a lower SEQUENCE than the last export did, under the same identifier. Calendars raise that
+number when they move an event. If the export is right after all, add `--force`.
+
+An old export with a fresh date **isn't noticed** if all that has happened since is that:
+- Meetings were added, deleted, canceled or declined, or were put back after that.
+- Meetings were recreated under new identifiers, or have no UID.
+- Meetings were moved, but the calendar didn't raise their SEQUENCE, or doesn't write one.
+- Meetings were moved, but were over by the last export, or are on days that `--starts` leaves out.
+- A whole series was moved, and its old occurrences aren't recognized as the same meetings, because
+  it was also renamed, or they were all over by the last export.
+
+Nor is any noticed in the first sync of a ledger from before this check, which has no SEQUENCE to
+compare. If you're unsure of a file, look at `sync --dry-run` first.
 
 ## What's proved, and what's tested
 
@@ -145,7 +163,11 @@ time zones.
 - Syncing the same export again straight away changes nothing at all. As of any later time, it still
   records no move and no new meeting.
 
-Only tested: that the same file is read as the same events a second time, that the two steps above
+Checked on every sync without `--force`, by a search that's proved to miss none and invent none:
+that no meeting that the export should show goes to another start with a lower SEQUENCE, under the
+same identifier.
+
+Only tested: reading each SEQUENCE and comparing two of them, that the same file is read as the same events a second time, that the two steps above
 change nothing more then, a repeat that comes after a correction, and recognizing a meeting that was
 recreated under a new identifier, or sent again with its old event left in place.
 

@@ -24,6 +24,8 @@ pub data Export {
   outlying: List<Span> = [],  // Time that series take beyond the window, around the meetings there.
   // The addresses that have declined each canceled event, by its key and its start.
   canceled: Map<(Key, Moment), Set<Text>> = Map(),
+  // Moved occurrences that are at their regular times, however far off.
+  put_back: List<Invite> = [],
 }
 
 // Each invite has a guest and isn't canceled, and no two have the same key and the same time.
@@ -142,6 +144,7 @@ fn Export.add(edit self, components: [Component], occurrence: Occurrence, office
       guests,
       is_run_by_guest: not hosting.is_empty(),
       is_declined_by_guests: is_turned_down(invited, invited + hosting),
+      sequence: occurrence.sequence,
     })
   }
 
@@ -157,12 +160,20 @@ fn Export.add(edit self, components: [Component], occurrence: Occurrence, office
 }
 
 // Series are spelled out within `window`. `begun` has the times of the meetings that were under way
-// at its start. The invites are in order of their starts.
-pub fn read(file: [u8], office: Office, home: Zone, window: Span, begun: [Span] = []) -> Export {
+// at its start, and `moved` the occurrences that weren't at their regular times. The invites are in
+// order of their starts.
+pub fn read(
+  file: [u8],
+  office: Office,
+  home: Zone,
+  window: Span,
+  begun: [Span] = [],
+  moved: [Key] = [],
+) -> Export {
   claim if succeeds { result.is_well_formed() }
 
   components = ical.parse(file)
-  expansion = occurrences.expand(components, home, window, begun)
+  expansion = occurrences.expand(components, home, window, begun, moved)
   var export = Export { struck_out: expansion.struck_out }, seen = Set<(Key, Span)>()
   for occurrence in expansion.occurrences {
     invariant export.is_well_formed() and export.canceled.is_empty()
@@ -187,6 +198,10 @@ pub fn read(file: [u8], office: Office, home: Zone, window: Span, begun: [Span] 
   for invite in beyond.invites {
     if not invite.is_declined_by_guests { export.outlying.push(invite.span) }
   }
+
+  var regular = Export {}
+  for occurrence in expansion.put_back { regular.add(components, occurrence, office) }
+  export.put_back = regular.invites
 
   export.invites.sort_by(one => one.span.start)
   export

@@ -149,6 +149,15 @@ pub fn Ledger.under_way(self) -> List<Span> {
   })
 }
 
+// The keys of the occurrences that are still to come, and aren't at their regular times.
+pub fn Ledger.moved_occurrences(self) -> List<Key> {
+  @meetings.filter_map(meeting => {
+    invite = meeting.invite
+    is_moved = invite.key.occurrence is not none and not invite.is_at_regular_time()
+    if is_moved and meeting.is_booked and not @has_passed(meeting) { invite.key } else { none }
+  })
+}
+
 // Whether the export leaves it in doubt that a meeting that was already owed took place. Any other
 // event at its time does, unless it has the meeting's key, or is fixed and looks just like it.
 fn casts_doubt_on(invite: Invite, export: Export) -> Bool {

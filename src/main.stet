@@ -46,7 +46,7 @@ type Command =
 data Sync {
   starts: Date?,  // the export leaves out the days before this one
   dry_run: Bool,  // show the changes, but don't save them
-  force: Bool,    // accept an export in which most meetings are missing
+  force: Bool,    // accept an export that looks older than the last, or lacks most meetings
 }
 
 data Agenda {

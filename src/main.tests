@@ -248,6 +248,41 @@ test "a fresh copy of an old export is refused, so a postponement is counted onc
   })
 }
 
+test "an older export is taken with --force, and the next is compared with it" with scenarios {
+  with_tool(() => {
+    _ = sync("01 08:00", ["{budget("04 10:00")} | SEQUENCE:5"])
+    write_file("copy.ics", export_of(["{budget("03 10:00")} | SEQUENCE:2"]))
+    write_file("older.ics", export_of(["{budget("02 10:00")} | SEQUENCE:1"]))
+    expect output("--now 2027-02-01T09:00 sync copy.ics --force").contains("10:00: not a bump.")
+    expect refusal("--now 2027-02-01T09:00 sync older.ics").contains("instead of Wed 3 Feb 10:00")
+    expect sync("01 10:00", ["{budget("05 10:00")} | SEQUENCE:3"]).contains("10:00: a bump.")
+  })
+}
+
+test "an older export is noticed by the identifier, whatever the meeting would be paired with"
+    with scenarios {
+  with_tool(() => {
+    _ = sync("01 07:00", [budget("02 10:00")])
+    _ = sync("01 08:00", ["{budget("04 10:00")} | SEQUENCE:1"])
+    events: List<Text> = each(
+      [hiring("02 10:00", "a")],
+      [budget("02 10:00"), block("Crisis", "02 10:00"), budget("05 10:00", "c")],
+    )
+    write_file("copy.ics", export_of(events))
+    expect refusal("--now 2027-02-03 sync copy.ics").contains("looks older")
+  })
+}
+
+test "a lower SEQUENCE isn't refused unless it comes with another start for that identifier"
+    with scenarios {
+  with_tool(() => {
+    twice = [budget("02 10:00"), hiring("03 10:00", "a")]
+    _ = sync("01 08:00", twice.map(event => "{event} | SEQUENCE:1"))
+    events: List<Text> = each(twice, [budget("04 10:00", "c"), hiring("05 10:00", "d")])
+    expect sync("01 09:00", events).contains("0 new meetings")
+  })
+}
+
 test "a sync only needs --force if five meetings, and over half, have gone" with scenarios {
   with_tool(() => {
     (known, gone, is_refused) = each((4, 4, false), (10, 5, false), (9, 5, true))
@@ -319,6 +354,35 @@ test "an old ledger keeps what was held, and knows what its last export showed" 
       Export of Wed 4 Feb 00:00: 0 new meetings, 2 owed.
       """
     expect output("show {each(1, 3)}").ends_with("Now held, never bumped.")
+  })
+}
+
+// Saved before SEQUENCE was kept, after an export of 1 February 2026 that moved #1 from the 3rd to
+// the 4th, with SEQUENCE 5.
+const ledger_with_no_sequences = """
+  ghzf8PKEvxCbQ7JItdaCm0W3yWFPY2VvQGV4YW1wbGUuY29tYIPYExskfLQbgNalA2XA32vArVHAbq7A4jzAnxIb
+  gGLuAQNDVVRDhAAATBHk4AzoAqEJNAeWEuAi5GNWv6TN4unq6f/8oQRhCrgV5j+tpoIkH/RhHgAME3X9SQYeAGh/
+  nvxJBoIkH/RhHgCsO1fpSQYeAAiogOhJBgChAjkF3zBQZGFuYUBleGFtcGxlLmNvbUREYW5hhmwtzkDthnmgrabA
+  q0ZCdWRnZXQAAIIKuqz0QWHgoQI5Bd8wUGRhbmFAZXhhbXBsZS5jb21ERGFuYYIkH/RhHgAME3X9SQYeAGh/nvxJ
+  BusCAAiogOhJBgAAaH+e/EkGAOAAwLP8QAEAHgCkZW6/SQZg
+  """
+
+test "an old ledger keeps its bumps, and has no SEQUENCE to compare until its next sync"
+    with scenarios {
+  with_tool(() => {
+    saved = codec.from_base64(ledger_with_no_sequences.replace("\n", "")) else panic("it's base64")
+    write_file("bumped.ledger", saved)
+    for (name, event) in [
+      ("copy", "{budget("03 10:00")} | SEQUENCE:-1"),
+      ("same", "{budget("04 10:00")} | SEQUENCE:5"),
+    ] {
+      write_file("{name}.ics", export_of([event]).replace("202702", "202602"))
+    }
+
+    expect output("--now 2026-02-02 sync copy.ics --dry-run").contains("10:00: not a bump.")
+    expect output("--now 2026-02-02 sync same.ics").starts_with("Export of")
+    expect refusal("--now 2026-02-02 sync copy.ics").contains("looks older")
+    expect output("show 1").ends_with("bumped once.")
   })
 }
 

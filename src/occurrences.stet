@@ -11,19 +11,27 @@ import ./zones { Zones, moment_in, read_stamp }
 
 // `event` is a position among the export's components. So is `series`, for an occurrence that was
 // changed by itself, and may leave out what it shares with the rest.
-pub data Occurrence { key: Key, span: Span, is_all_day: Bool, event: Size, series: Size? = none }
+pub data Occurrence {
+  key: Key,
+  span: Span,
+  is_all_day: Bool,
+  sequence: Int,
+  event: Size,
+  series: Size? = none,
+}
 
 // An occurrence that's shown as canceled. It needn't have an end.
 pub data Cancellation { key: Key, start: Moment, event: Size, series: Size? }
 
 // `struck_out` has the occurrences that were deleted one by one from a series that goes on.
 // `outlying` has series' occurrences from outside the window, including all that overlap a timed
-// event that reaches out of it.
+// event that reaches out of it. `put_back` has the regular times of those that had been moved.
 pub data Expansion {
   occurrences: List<Occurrence> = [],
   struck_out: Set<Key> = Set(),
   outlying: List<Occurrence> = [],
   canceled: List<Cancellation> = [],
+  put_back: List<Occurrence> = [],
 }
 
 // When an event first starts, and how long it lasts.
@@ -234,7 +242,13 @@ fn Expansion.repeats(
   series_spans(event, timing, places, stretch).filter_map(repeat => {
     key = Key { ..series.key, occurrence: repeat.start }
     if listed.has(key) or @struck_out.has(key) { return none }
-    Occurrence { key, span: repeat, is_all_day: timing.is_all_day(), event: series.event }
+    Occurrence {
+      key,
+      span: repeat,
+      is_all_day: timing.is_all_day(),
+      sequence: series.sequence,
+      event: series.event,
+    }
   })
 }
 
@@ -271,8 +285,14 @@ fn Version.cancellations(
 // A series is only spelled out within `window`. Single events and exceptions are listed wherever
 // they fall, so that one that's moved far away isn't taken as deleted. `begun` has the times of
 // events that were under way at the window's start. Those are listed too, in case they've been cut
-// short since.
-pub fn expand(components: [Component], home: Zone, window: Span, begun: [Span] = []) -> Expansion {
+// short since. `moved` has occurrences that an exception had moved, maybe from outside the window.
+pub fn expand(
+  components: [Component],
+  home: Zone,
+  window: Span,
+  begun: [Span] = [],
+  moved: [Key] = [],
+) -> Expansion {
   places = Zones(components, home)
   versions = current_versions(components, places)
   listed = Set.of(versions.map(version => version.key))
@@ -300,6 +320,7 @@ pub fn expand(components: [Component], home: Zone, window: Span, begun: [Span] =
         key: version.key,
         span: only,
         is_all_day: timing.is_all_day(),
+        sequence: version.sequence,
         event: version.event,
         series: version.series,
       })
@@ -324,6 +345,16 @@ pub fn expand(components: [Component], home: Zone, window: Span, begun: [Span] =
         }
       }
     }
+  }
+
+  for key in moved {
+    regular = key.occurrence else continue
+    if listed.has(key) { continue }
+    series = all_series.first_where(one => one.key.uid == key.uid) else continue
+    expansion.put_back += expansion.repeats(components, series, places, listed, Span {
+      start: regular,
+      end: regular + 1s,
+    }).filter(repeat => repeat.key == key)
   }
 
   expansion

@@ -1,5 +1,6 @@
 // The sync command: takes in an export, and says what has changed since the last one.
-import ./export
+import ./editions
+import ./export { Export }
 import ./ical { Unreadable }
 import ./ledger { Ledger }
 import ./matching { Coverage }
@@ -25,6 +26,9 @@ pub fn sync(edit saved: Saved, request: Request, view: Viewpoint) -> List<Text> 
     made == request.exported and first == request.starts
   }
 
+  // Only --force gets an export past the check that it isn't an old one.
+  claim if succeeds and not request.is_forced { editions.find_setback returned none }
+
   exported = request.exported
   if saved.ledger.exported is some(latest) and exported < latest {
     fail Refusal {
@@ -44,6 +48,7 @@ pub fn sync(edit saved: Saved, request: Request, view: Viewpoint) -> List<Text> 
     view.zone,
     saved.ledger.window(exported),
     saved.ledger.under_way(),
+    saved.ledger.moved_occurrences(),
   ) catch Unreadable { line, reason } {
     fail Refusal { message: "line {line} of the export: {reason}" }
   }
@@ -54,7 +59,10 @@ pub fn sync(edit saved: Saved, request: Request, view: Viewpoint) -> List<Text> 
   before = copy ledger.meetings
   coverage = ledger.coverage(exported, request.starts)
   ledger.sync(calendar, exported, request.starts)
-  if not request.is_forced { check_is_same_calendar(before, ledger.meetings, coverage) }
+  if not request.is_forced {
+    check_is_not_older(before, ledger.meetings, calendar, coverage, view)
+    check_is_same_calendar(before, ledger.meetings, coverage)
+  }
 
   saved.ledger = ledger
   after = saved.ledger.meetings
@@ -73,6 +81,22 @@ pub fn sync(edit saved: Saved, request: Request, view: Viewpoint) -> List<Text> 
   added = (after.size - before.size).with_noun("new meeting", "new meetings")
   owed = after.count(meeting => meeting.status == :owed)
   lines + ["Export of {view.time(exported)}: {added}, {owed} owed."]
+}
+
+// An old export would move meetings back, and the next one would count their bumps again.
+fn check_is_not_older(
+  before: [Meeting],
+  after: [Meeting],
+  calendar: Export,
+  coverage: Coverage,
+  view: Viewpoint,
+) {
+  setback = editions.find_setback(before, after, calendar, coverage) else return
+  was = before[setback.index]
+  times = "at {view.time(setback.start)} instead of {view.time(was.invite.span.start)}"
+  fail Refusal {
+    message: "this export looks older than the last one. It has {heading(setback.index, was)}, {times}, with a lower SEQUENCE. Export the calendar again, or if this one is right, add --force",
+  }
 }
 
 // With fewer deletions than this, even an emptied calendar is believable.
