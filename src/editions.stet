@@ -1,7 +1,7 @@
 // Tells a copy of an old export from a new one. A calendar raises an event's SEQUENCE when it's
 // moved, so an old export has the event at another start, with a lower one.
 import ./export { Export }
-import ./invite { Invite }
+import ./invite { Invite, Key }
 import ./matching { Coverage }
 import ./meeting { Meeting }
 
@@ -17,6 +17,29 @@ fn sets_back(invite: Invite, last: Invite) -> Bool {
     and given < known
 }
 
+// A meeting isn't paired with an earlier edition, and doesn't have only those under its key.
+spec fn is_up_to_date(last: Invite, paired: Invite, export: Export) -> Bool {
+  given = export.invites + export.put_back
+  not sets_back(paired, last)
+    and ((every invite in given { invite.key != last.key })
+      or any invite in given { invite.key == last.key and not sets_back(invite, last) })
+}
+
+// Most of a long export is in the past, so only the invites with these keys are grouped.
+fn group_with_keys(export: Export, keys: Set<Key>) -> Map<Key, List<Invite>> {
+  spec given = export.invites + export.put_back
+  claim every key, group in result {
+    not group.is_empty() and every invite in group { invite.key == key and given.has(invite) }
+  }
+
+  claim every invite in given {
+    not keys.has(invite.key) or result.get(invite.key) is some(group) and group.has(invite)
+  }
+
+  needed = export.invites.filter(invite => keys.has(invite.key)) + export.put_back
+  needed.group_by(invite => invite.key)
+}
+
 // Finds a meeting that the export should show, and gives in an earlier edition than the last one
 // did. `before` and `after` are the ledger's meetings on each side of taking it in.
 pub fn find_setback(
@@ -26,29 +49,32 @@ pub fn find_setback(
   coverage: Coverage,
 ) -> Setback? {
   require before.size <= after.size
-
-  // No meeting is paired with an earlier edition unnoticed, or has only those under its key.
-  spec given = export.invites + export.put_back
   claim if result is none {
     every index, was in before {
-      if coverage.should_show(was) {
-        not sets_back(after[index].invite, was.invite)
-          and ((every invite in given { invite.key != was.invite.key }) or any invite in given {
-            invite.key == was.invite.key and not sets_back(invite, was.invite)
-          })
-      }
+      not coverage.should_show(was) or is_up_to_date(was.invite, after[index].invite, export)
     }
   }
 
-  // And none is found without one.
   claim if result is some(Setback { index, start }) {
-    coverage.should_show(before[index]) and any invite in given + [after[index].invite] {
-      invite.span.start == start and sets_back(invite, before[index].invite)
-    }
+    coverage.should_show(before[index])
+      and any invite in export.invites + export.put_back + [after[index].invite] {
+        invite.span.start == start and sets_back(invite, before[index].invite)
+      }
   }
 
-  by_key = (export.invites + export.put_back).group_by(invite => invite.key)
+  var keys = Set<Key>()
+  for was in before {
+    if coverage.should_show(was) { _ = keys.add(was.invite.key) }
+  }
+
+  by_key = group_with_keys(export, keys)
+  prove every was in before { not coverage.should_show(was) or keys.has(was.invite.key) }
   for index, was in before {
+    invariant every done in 0..index {
+      not coverage.should_show(before[done])
+        or is_up_to_date(before[done].invite, after[done].invite, export)
+    }
+
     if not coverage.should_show(was) { continue }
 
     // Moving a whole series changes its occurrences' keys, so this goes by what they were paired

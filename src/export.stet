@@ -182,14 +182,18 @@ pub fn read(
     if seen.add((occurrence.key, occurrence.span)) { export.add(components, occurrence, office) }
   }
 
-  // A canceled copy of a meeting that's still there says nothing.
-  booked = Set.of(export.invites.map(invite => (invite.key, invite.span.start)))
   for one in expansion.canceled {
-    invariant export.is_well_formed()
-
-    if booked.has((one.key, one.start)) { continue }
     attendees = inherited(components, one.event, one.series, "ATTENDEE")
     _ = export.canceled.get_or_insert((one.key, one.start), decliners(attendees))
+  }
+
+  // A canceled copy of a meeting that's still there says nothing.
+  for done, invite in export.invites {
+    invariant every kept in export.invites[..done] {
+      not export.canceled.has((kept.key, kept.span.start))
+    }
+
+    _ = export.canceled.swap_remove((invite.key, invite.span.start))
   }
 
   var beyond = Export {}
