@@ -608,6 +608,70 @@ test "a meeting that's booked over and sent again between two syncs keeps its hi
   })
 }
 
+test "a week with a decline, a copy of an old export and two meetings that are sent again"
+    with scenarios {
+  with_tool(() => {
+    _ = output("setup --bump-limit 2")
+    plan = meeting("plan", "Hiring plan", "Ann", "03 12:00")
+    vendor = meeting("vendor", "Vendor intro", "Tom", "03 14:00")
+    chat = meeting("chat", "Career chat", "Eli", "04 11:00")
+    design = "{meeting("design", "Design review", "Bo", "04 14:00")} | ATTENDEE;CN=Cy:mailto:cy@example.com"
+    planned = [budget("02 10:00"), plan, vendor, chat, design]
+    expect sync("01 08:00", planned) == "Export of Mon 1 Feb 08:00: 5 new meetings, 0 owed."
+
+    // Eli and Bo have declined, and Cy hasn't.
+    changed: List<Text> = [
+      "{budget("03 10:00")} | SEQUENCE:1",
+      plan,
+      vendor,
+      "{chat.replace("CN=Eli", "CN=Eli;PARTSTAT=DECLINED")} | STATUS:CANCELLED | SEQUENCE:1",
+      "{design.replace("CN=Bo", "CN=Bo;PARTSTAT=DECLINED")} | STATUS:CANCELLED | SEQUENCE:1",
+    ]
+    expect sync("02 08:00", changed) == """
+      #1 Budget, with Dana
+        Moved from Tue 2 Feb 10:00 to Wed 3 Feb 10:00: a bump.
+      #4 Career chat, with Eli
+        Taken off Thu 4 Feb 11:00: the guest asked.
+      #5 Design review, with Bo, Cy
+        Taken off Thu 4 Feb 14:00: a bump.
+      Export of Tue 2 Feb 08:00: 0 new meetings, 3 owed.
+      """
+
+    write_file("copy.ics", export_of(planned))
+    expect refusal("--now 2027-02-02T09:00 sync copy.ics").contains("--force")
+
+    // The hiring plan was held, so its look-alike is a new meeting.
+    overrun = changed + [
+      block("Board call", "03 10:00"),
+      block("Press call", "03 14:00"),
+      meeting("vendor2", "Vendor intro", "Tom", "03 16:00"),
+      budget("05 10:00", "budget2"),
+      meeting("plan2", "Hiring plan", "Ann", "10 12:00"),
+    ]
+    expect sync("04 08:00", overrun) == """
+      #1 Budget, with Dana
+        Moved from Wed 3 Feb 10:00 to Fri 5 Feb 10:00: a bump.
+        It was recreated under a new identifier.
+        It has now been bumped 2 times (at its limit).
+      #3 Vendor intro, with Tom
+        Moved from Wed 3 Feb 14:00 to Wed 3 Feb 16:00: a bump.
+        It was recreated under a new identifier.
+        Held on Wed 3 Feb 16:00.
+      Export of Thu 4 Feb 08:00: 1 new meeting, 3 owed.
+      """
+    expect sync("04 08:30", overrun) == "Export of Thu 4 Feb 08:30: 0 new meetings, 3 owed."
+    expect refusal("--now 2027-02-04T08:30 emergency --at 2027-02-05T10:00").contains("limit")
+    expect output("--now 2027-02-04T08:30 owed") == """
+      #1 Budget, with Dana
+        First due Tue 2 Feb 10:00, bumped 2 times (at its limit), booked again for Fri 5 Feb 10:00-11:00.
+      #5 Design review, with Bo, Cy
+        First due Thu 4 Feb 14:00, bumped once, needs a new time.
+      #4 Career chat, with Eli
+        First due Thu 4 Feb 11:00, never bumped, needs a new time.
+      """
+  })
+}
+
 test "for the days that an export leaves out, the one before it decides" with scenarios {
   with_tool(() => {
     is_series = each(true, false)

@@ -25,17 +25,18 @@ def event(uid, title, guest, start, *more):
             *more, "END:VEVENT"]
 
 
-def sync(meetings, generation, others=(), now="2026-01-01"):
-    """Every event gets a new identifier in each generation."""
+def sync(meetings, generation, others=(), *options, now="2026-01-01"):
+    """Every event gets a new identifier in each generation. One that's on the half hour has been moved."""
     lines = ["BEGIN:VCALENDAR", *others]
     for number, start in meetings:
-        lines += event(f"{generation}-{number}", f"Topic {number}", number % 50, start)
+        lines += event(f"{generation}-{number}", f"Topic {number}", number % 50, start,
+                       f"SEQUENCE:{start.minute // 30}")
     for number in range(SERIES):
         start = datetime(2017, 1, 2 + number % 5, 7) + timedelta(minutes=15 * (number // 5))
         lines += event(f"{generation}-s{number}", f"Check-in {number}", number, start, "RRULE:FREQ=WEEKLY")
     with open("calendar.ics", "w") as export:
         export.write("\r\n".join(lines + ["END:VCALENDAR"]))
-    return bumped("sync", "calendar.ics", now=now)
+    return bumped("sync", "calendar.ics", *options, now=now)
 
 
 starts = [NOW + timedelta(days=day, hours=hour) for day in range(-9 * 365, 360) for hour in range(9, 17)]
@@ -62,8 +63,22 @@ assert all(offer.weekday() < 5 and "09:15" <= f"{offer:%H:%M}" <= "16:30" for of
 taken = sorted(offers + [start for _, start in changed])
 assert all(later - earlier >= timedelta(minutes=30) for earlier, later in zip(taken, taken[1:]))
 
+try:
+    sync(meetings, 2)
+    raise AssertionError("an export from before the moves was taken in")
+except subprocess.CalledProcessError as refusal:
+    assert refusal.returncode == 1 and "looks older than the last" in refusal.stderr
+
 # A year away is booked over every meeting. The check-ins never had their times to themselves.
 away = ["BEGIN:VEVENT", "UID:away", "DTSTART;VALUE=DATE:20260101", "DURATION:P365D", "END:VEVENT"]
+
+# Each of them may have been sent again for the next year, with the old event left in place.
+again = [line for number, start in changed if start > NOW
+         for line in event(f"3-{number}", f"Topic {number}", number % 50, start + timedelta(days=365))]
+printed = sync(changed, 2, away + again, "--dry-run", now="2026-12-31T12:00")
+assert printed.count("It was recreated") == len(coming) - len(deleted)
+assert "something was booked over it" not in printed
+
 printed = sync(changed, 2, away, now="2026-12-31T12:00")
 assert printed.count("something was booked over it") == len(coming) - len(deleted) - len(postponed)
 assert printed.endswith(f" {len(coming)} owed.\n")
