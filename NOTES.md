@@ -76,7 +76,7 @@
 - When a sync would leave a booked meeting owed with its time passed, it looks for the new booking
   by that same test, after every other match. That has to be new in the export, start at or after
   the old event's end, and not be a series' occurrence. If it would leave the meeting the same way,
-  the search goes on from there. The move is the guest's if the old event has its old start and
+  the search goes on from there, after the other meetings'. The move is the guest's if the old event has its old start and
   they've all declined it. An old event is only tracked again if it's later put in the future.
 - Moving or deleting a whole series displaces only the first unsettled occurrence affected, and any
   that were already owed. Occurrences that are moved or deleted one by one each count.

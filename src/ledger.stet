@@ -2,7 +2,7 @@
 import bytes { Bytes }
 import ./export { Export, FixedEvent, Office }
 import ./invite { Invite, Key, Side }
-import ./likeness { Candidates, Pass }
+import ./likeness { Candidates }
 import ./matching {
   Coverage, Fate, Matching, has_partner, is_fitting, is_to_come, may_follow_series, mirrors,
   shares_a_guest,
@@ -516,11 +516,18 @@ fn find_sent_again(
   position
 }
 
+// One meeting's search for its new event. All look for their own titles before any looks for a
+// reworded one. A new event may leave its meeting owed in the past too, so that gets another round.
+data Turn { round: Int = 0, is_reworded: Bool = false, index: Size }
+
+fn comes_first(one: Turn, other: Turn) -> Bool {
+  (one.round, one.is_reworded, one.index) < (other.round, other.is_reworded, other.index)
+}
+
 // Gives the meetings that were sent again their new events, which a series' occurrence never is.
 fn pair_sent_again(
   edit meetings: List<Meeting>,
   edit matched: Matching,
-  pass: Pass,
   export: Export,
   busy: Busy,
   coverage: Coverage,
@@ -544,17 +551,23 @@ fn pair_sent_again(
   }
 
   singles = matched.added.filter(position => export.invites[position].key.occurrence is none)
-  var unclaimed = Set.of(singles), index = 0
-  candidates = Candidates(export.invites, singles, pass)
-  while index < meetings.size {
+  same_title = Candidates(export.invites, singles, :same_title)
+  reworded = Candidates(export.invites, singles, :reworded)
+  var unclaimed = Set.of(singles), turns = Heap<Turn>()
+  for index, fate in matched.fates {
+    if fate is not :unchanged { turns.push(Turn { index }, comes_first) }
+  }
+
+  while turns.pop(comes_first) is some(turn) {
     invariant every position in unclaimed {
       matched.added.has(position) and export.invites[position].key.occurrence is none
     }
 
-    fate = matched.fates[index]
+    index = turn.index
+    candidates = if turn.is_reworded { reworded } else { same_title }
     match find_sent_again(
       edit meetings[index],
-      fate,
+      matched.fates[index],
       candidates,
       unclaimed,
       export,
@@ -562,11 +575,13 @@ fn pair_sent_again(
       coverage,
       exported,
     ) {
-      none => index += 1
-      // The new event may leave it owed in the past as well, so it's tried again.
+      none => if not turn.is_reworded {
+        turns.push(Turn { ..turn, is_reworded: true }, comes_first)
+      }
       some(position) => {
         matched.reassign(index, position)
         _ = unclaimed.swap_remove(position)
+        turns.push(Turn { round: turn.round + 1, index }, comes_first)
       }
     }
   }
@@ -650,8 +665,7 @@ pub fn Ledger.sync(edit self, export: Export, exported: Moment, starts: Moment? 
   coverage = @coverage(exported, starts)
   var matched = matching.match_meetings(@meetings, export, coverage)
   busy = Busy(export)
-  pair_sent_again(edit @meetings, edit matched, :same_title, export, busy, coverage, exported)
-  pair_sent_again(edit @meetings, edit matched, :reworded, export, busy, coverage, exported)
+  pair_sent_again(edit @meetings, edit matched, export, busy, coverage, exported)
   for index in 0..@meetings.size {
     apply_fate(edit @meetings[index], matched.fates[index], export, busy, exported, starts)
   }

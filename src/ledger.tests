@@ -130,6 +130,13 @@ test "a new event goes to one meeting that was booked over, and first to one wit
     == if overrun[0].title == "Budget" { [("c", 1), ("b", 0)] } else { [("a", 0), ("c", 1)] }
 }
 
+test "a meeting whose new event is booked over too doesn't take another meeting's" {
+  title = each("Budget", "Budget prep")
+  overrun: List<Invite> = [invite_at("04 10:00"), invite_at("04 12:00", "b", title)]
+  again = [invite_at("04 14:00", "c"), invite_at("08 10:00", "d")]
+  expect after_crisis(overrun, overrun + again) == [("c", 1), ("d", 1)]
+}
+
 test "a look-alike that an earlier sync knew isn't the new booking of one that's booked over" {
   invites = [invite_at("04 10:00"), invite_at("08 10:00", "b")]
   expect after_crisis(invites, invites) == [("a", 0), ("b", 0)]
