@@ -1,53 +1,51 @@
 # Notes
 
 ## Open questions about the spec
-- **How do we know that the guest asked for a move?** An export doesn't say. A move is taken to be
-  the guest's if a guest organizes the meeting, if every guest had declined the old time, or if the
-  assistant says so, before the move or after it.
-- **Is a meeting owed when its guest put it off?** Taken as yes. It isn't a bump, but the meeting
-  still has to happen, so it stays on the list until it's held or dropped.
-- **Is a move to an earlier time a bump?** Taken as no, since nobody was postponed.
-- **How do we know that a meeting was held?** An export that was made after its end still shows it,
-  its guests hadn't all declined, and it wasn't booked over, as README.md defines that. One that was
-  already owed stays so if anything overlaps it then, even if it never had that time to itself. Two
-  look-alikes, listed below, are taken as the meeting itself. The assistant can overrule this either
-  way.
-- **Does `--starts` leave out a series' occurrence?** Its rule is still in the export, but what was
-  booked over it may not be. So on those days the export can show that something overlaps it, but
-  not that an overlap has gone, or that one that was moved or taken off is back at its regular time.
-  One that was owed stays so, as a single meeting does.
-- **What is the bump limit?** Three, unless it's set for the whole calendar or for one meeting.
-- **Does a series have a limit?** Taken as no. Each occurrence has its own, so a series that has
-  been moved three times can still have its next occurrence proposed for moving. The alternative is
-  to add up a series' bumps.
 - **How many bumps is it if one export shows a meeting moved, booked over there and sent again?**
   Taken as one, from where the last export had it to its last event, as for any meeting that's moved
   twice between two syncs. A sync in between would have counted two.
-- **Is a guest still owed once they're taken off an owed meeting?** Taken as no, if any other guest
-  stays. They keep their bumps, and the debt goes with the meeting.
-- **Does `missed` stand if the event is then made longer?** Not if it now ends after the previous
-  export. It's then taken as put back and run late, so the bump is undone and it can be held.
-- **Does changing `--zone` move times that have no zone?** Taken as yes, so the next sync counts
-  each as a move, and as a bump if it's later. The alternative is to keep reading them in the first
-  zone.
 - **Is an occurrence under the same identifier once its whole series has moved?** Taken as yes, if
-  the series keeps its UID, so that a copy from before that move is refused. The price is that a real
-  export needs `--force` if moving a series drops an exception that had a higher SEQUENCE.
-- **Which events are fixed?** Busy events with no guest, busy all-day events, meetings that a guest
-  organizes, and anything in the category "Fixed".
+  the series keeps its UID, so that a copy from before that move is refused. The price is that a
+  real export needs `--force` if moving a series drops an exception that had a higher SEQUENCE.
 
 ## Rules that must always hold
 1. A move that the guest asked for never counts as a bump.
 2. A displaced meeting stays owed until it's held or I expressly drop it.
 3. Suggested slots never overlap each other, or a fixed event.
 4. A meeting at its bump limit is never proposed for moving.
-5. A meeting keeps its history when it's recreated under a new identifier, and one postponement is
-   counted once, however often I sync.
-6. A damaged export, a crash or a second run at the same time never loses what was remembered.
+5. A meeting keeps its history when it's recreated or sent again under a new identifier, and one
+   postponement is counted once, however often I sync.
+6. A damaged export, a crash or a second run at the same time never loses what was remembered. A
+   refused export changes nothing.
 7. A meeting that was booked over is never taken as held at that time without my word.
 8. Being booked over never counts as a bump by itself.
 
 ## Other rules that a user would notice
+The owner has decided these. Only the questions above are open.
+- A move is the guest's if a guest organizes the meeting, if every guest had declined the old time,
+  or if the assistant says so, before the move or after it.
+- A meeting that its guest put off is owed. It isn't a bump, but the meeting still has to happen, so
+  it stays on the list until it's held or dropped.
+- A move to an earlier time isn't a bump, since nobody was postponed.
+- A meeting was held if an export that was made after its end still shows it, its guests hadn't all
+  declined, and it wasn't booked over, as README.md defines that. One that was already owed stays so
+  if anything overlaps it then, even if it never had that time to itself. Two look-alikes, listed
+  below, are taken as the meeting itself. The assistant can overrule this either way.
+- `--starts` leaves out a series' occurrence too. Its rule is still in the export, but what was
+  booked over it may not be. So on those days the export can show that something overlaps it, but
+  not that an overlap has gone, or that one that was moved or taken off is back at its regular time.
+  One that was owed stays so, as a single meeting does.
+- The bump limit is three, unless it's set for the whole calendar or for one meeting.
+- A series has no limit. Each occurrence has its own, so a series that has been moved three times
+  can still have its next occurrence proposed for moving.
+- A guest who's taken off an owed meeting is no longer owed, if any other guest stays. They keep
+  their bumps, and the debt goes with the meeting.
+- `missed` doesn't stand if the event is then made to end after the previous export. It's taken as
+  put back and run late, so the bump is undone and it can be held.
+- Changing `--zone` moves times that have no zone. The next sync counts each as a move, and as a
+  bump if it's later.
+- The fixed events are busy events with no guest, busy all-day events, meetings that a guest
+  organizes, and anything in the category "Fixed".
 - A bump is a move to a later start, a deletion, a cancellation or the executive's declining.
   Booking a deleted meeting again is part of the same bump, and undoes it if the time is no later.
 - If the first export to show a meeting canceled has it at its old start, with every guest that it
@@ -76,8 +74,9 @@
 - When a sync would leave a booked meeting owed with its time passed, it looks for the new booking
   by that same test, after every other match. That has to be new in the export, start at or after
   the old event's end, and not be a series' occurrence. If it would leave the meeting the same way,
-  the search goes on from there, after the other meetings'. The move is the guest's if the old event has its old start and
-  they've all declined it. An old event is only tracked again if it's later put in the future.
+  the search goes on from there, after the other meetings'. The move is the guest's if the old event
+  has its old start and they've all declined it. The old event is no new meeting, unless it's later
+  given a time that ends after the previous export.
 - Moving or deleting a whole series displaces only the first unsettled occurrence affected, and any
   that were already owed. Occurrences that are moved or deleted one by one each count.
 - An exception gets the title, people, categories, length and status that it leaves out from its

@@ -52,6 +52,9 @@ It exits with 1 if a command is refused, which changes nothing, and with 2 for a
 After changing an address with `setup`, sync the last export again before the next one.
 [NOTES.md](NOTES.md) says exactly what counts as a bump, as held and as fixed.
 
+**Changing `--zone` moves every meeting whose time has no zone in the export.** The next sync counts
+each as a move, and as a bump if that makes it later.
+
 ## Meetings that were booked over
 
 An export can't tell which of two overlapping events took place, so there's one rule. A meeting
@@ -83,9 +86,9 @@ overlapped in that one is taken as held too.
 Syncing an old export would move meetings back, and the next real one would bump them again. So
 `sync` refuses a file that's dated before the last, and also one that gives a meeting both another
 start and a lower SEQUENCE than the last export did, under the same identifier. Calendars raise that
-number when they move an event. If the export is right after all, add `--force`.
+number when they move an event. If an export with a lower one is right after all, add `--force`.
 
-An old export with a fresh date **isn't noticed** if all that has happened since is that:
+This **can't notice** an old export with a fresh date, if all that has happened since is that:
 - Meetings were added, deleted, canceled or declined, or were put back after that.
 - Meetings were recreated under new identifiers, or have no UID.
 - Meetings were moved, but the calendar didn't raise their SEQUENCE, or doesn't write one.
@@ -93,7 +96,7 @@ An old export with a fresh date **isn't noticed** if all that has happened since
 - A whole series was moved, and its old occurrences aren't recognized as the same meetings, because
   it was also renamed, or they were all over by the last export.
 
-Nor is any noticed in the first sync of a ledger from before this check, which has no SEQUENCE to
+Nor can it notice any in the first sync of a ledger from before this check, which has no SEQUENCE to
 compare. If you're unsure of a file, look at `sync --dry-run` first.
 
 ## What's proved, and what's tested
@@ -167,9 +170,10 @@ Checked on every sync without `--force`, by a search that's proved to miss none 
 that no meeting that the export should show goes to another start with a lower SEQUENCE, under the
 same identifier.
 
-Only tested: reading each SEQUENCE and comparing two of them, that the same file is read as the same events a second time, that the two steps above
-change nothing more then, a repeat that comes after a correction, and recognizing a meeting that was
-recreated under a new identifier, or sent again with its old event left in place.
+Only tested: reading each SEQUENCE and comparing two of them, that the same file is read as the same
+events a second time, that the two steps above change nothing more then, a repeat that comes after a
+correction, and recognizing a meeting that was recreated under a new identifier, or sent again with
+its old event left in place.
 
 **Nothing that was remembered is lost (6).** Proved: what's saved reads back the same, every write
 goes through one function, a dry run saves nothing, and an export that's refused, for any reason,
