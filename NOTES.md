@@ -1,16 +1,16 @@
 # Notes
 
 ## Open questions about the spec
-- **How many bumps is it if one export shows a meeting moved, booked over there and sent again?**
-  Taken as one, from where the last export had it to its last event, as for any meeting that's moved
-  twice between two syncs. A sync in between would have counted two.
-- **Is an occurrence under the same identifier once its whole series has moved?** Taken as yes, if
-  the series keeps its UID, so that a copy from before that move is refused. The price is that a
-  real export needs `--force` if moving a series drops an exception that had a higher SEQUENCE.
+- **Does `reopen` make a debt of its own of an occurrence that was held or dropped?** Taken as no:
+  only of one that was made up. It just undoes `held` or `drop`, so a later occurrence may make the
+  debt up at once, and a second `reopen` then makes it a debt of its own.
+- **Can an occurrence be left for a next that the same emergency moves?** Taken as yes, since that
+  one is still booked. "Leave it for" then gives its present time, and it has its own offers.
 
 ## Rules that must always hold
 1. A move that the guest asked for never counts as a bump.
-2. A displaced meeting stays owed until it's held or I expressly drop it.
+2. A displaced meeting stays owed until it's held or I expressly drop it, or it's made up in a series
+   that I've marked as standing.
 3. Suggested slots never overlap each other, or a fixed event.
 4. A meeting at its bump limit is never proposed for moving.
 5. A meeting keeps its history when it's recreated or sent again under a new identifier, and one
@@ -19,6 +19,10 @@
    refused export changes nothing.
 7. A meeting that was booked over is never taken as held at that time without my word.
 8. Being booked over never counts as a bump by itself.
+9. A debt is only made up by a later meeting of its series that was held with all of its guests, and
+   comes back if that meeting turns out not to have been held.
+10. An occurrence whose bumps in a row reach its limit is never proposed for moving.
+11. Marking, unmarking and making up never change anyone's bumps.
 
 ## Other rules that a user would notice
 The owner has decided these. Only the questions above are open.
@@ -37,7 +41,7 @@ The owner has decided these. Only the questions above are open.
   One that was owed stays so, as a single meeting does.
 - The bump limit is three, unless it's set for the whole calendar or for one meeting.
 - A series has no limit. Each occurrence has its own, so a series that has been moved three times
-  can still have its next occurrence proposed for moving.
+  can still have its next occurrence proposed for moving, unless it's a standing meeting.
 - A guest who's taken off an owed meeting is no longer owed, if any other guest stays. They keep
   their bumps, and the debt goes with the meeting.
 - `missed` doesn't stand if the event is then made to end after the previous export. It's taken as
@@ -48,6 +52,8 @@ The owner has decided these. Only the questions above are open.
   organizes, and anything in the category "Fixed".
 - A bump is a move to a later start, a deletion, a cancellation or the executive's declining.
   Booking a deleted meeting again is part of the same bump, and undoes it if the time is no later.
+- A meeting that one export shows moved, booked over there and sent again has one bump, from where
+  the last export had it to its last event, as does any that's moved twice between two syncs.
 - If the first export to show a meeting canceled has it at its old start, with every guest that it
   had as declined, the move is the guest's, and the meeting is still owed. That includes an
   occurrence that's canceled by itself or with its series, and a meeting that's recreated. If its
@@ -93,6 +99,8 @@ The owner has decided these. Only the questions above are open.
   show, settled or not, and even if the event has other guests. A missing SEQUENCE is 0, and an
   occurrence has its exception's, or else its series'. A canceled event, or one that the executive
   has declined, gives no start. `--force` takes the export, and the next is compared with that one.
+- An occurrence is under the same identifier once its whole series has moved, if that keeps its UID.
+  So a real export needs `--force` if moving a series drops an exception with a higher SEQUENCE.
 - An export that can't be fully understood is refused, with the line. That includes a rule that
   repeats more than daily, BYWEEKNO, EXRULE, RANGE=THISANDFUTURE and an unknown time zone.
 - A sync needs `--force` if five or more meetings have gone, and that's over half of the unsettled
@@ -115,3 +123,32 @@ The owner has decided these. Only the questions above are open.
 - The harm of moving a meeting is 10, plus 20 for each of its bumps, 10 for under a day's notice, 5
   for each bump of its most bumped guest, and 2 for each guest. It's 1 if they've all declined.
   If an emergency displaces several, their harms add up.
+
+### Standing meetings
+- `standing N` marks N's series, past included, and is refused for a meeting that's in no series.
+  Everything below but a series' membership is for marked series only.
+- An occurrence stays in its series when it's recreated or linked. A meeting that's in no series
+  joins that of the occurrence that becomes its booking. An old ledger opens unmarked, with each
+  meeting in its present event's series.
+- A series keeps its mark and its history under a new identifier, if a sync recognizes one of its
+  occurrences as an occurrence there, other than one that was deleted or declined by itself. Two
+  series never become one: a new identifier goes to the one with the most occurrences under it.
+- An occurrence's *place* is the start that it has, or last had. It *covers* another of its series
+  if it has a later place and all of that one's guests, going by the addresses that are invited.
+- An owed occurrence that needs a new time is made up by the earliest held one that covers it. It's
+  then settled, takes no look-alike and keeps its bumps. It's owed again once no held one covers it,
+  its series is unmarked, or its own event is booked again.
+- `reopen` makes one that was made up a debt of its own for good. That's never made up, and is
+  offered slots like any other meeting.
+- A command says "Made up by #5." when it makes one up, or changes which occurrence does, and "Owed
+  again." when it brings one back. That goes for the meeting that the command names too.
+- An unsettled occurrence's *bumps in a row* are its own, and those of the rest of its series,
+  dropped or not, from starts before its place and after that of the last held one before it. They
+  decide its limit, its harm of 20 a bump and its turn for a slot, and nothing else.
+- An occurrence's *next* is the earliest unsettled one that covers it, is booked for a time that
+  hadn't passed by the latest export, and isn't declined by all of its guests.
+- `suggest` lists the debts with the same series, guests and next once, as the one with the latest
+  place, and offers none of the times that they lost.
+- An occurrence's offers, in an emergency too, are on days before its next's, and after that of the
+  last one before its own place that's held or still to come, which means unsettled and booked for a
+  time that hadn't passed. It's left for its next if that's owed itself, or if no slot fits.
