@@ -10,7 +10,12 @@ pub data GuestAsked {
   undo: Bool,  // it wasn't the guest's request after all
 } where not (next and move is not none), "--next and --move can't be used together"
 
+pub data Marking {
+  undo: Bool,  // it isn't a standing meeting after all
+}
+
 pub GuestAsked is cli.Cli
+pub Marking is cli.Cli
 
 pub type Correction =
   | guest_asked(GuestAsked)
@@ -20,6 +25,7 @@ pub type Correction =
   | reopen
   | link(replacement: Int)
   | limit(Size?)
+  | standing(Marking)
 
 fn refuse(index: Size, reason: Str) -> Refusal { Refusal { message: "#{index + 1} {reason}" } }
 
@@ -41,13 +47,22 @@ pub fn apply(edit ledger: Ledger, index: Size, correction: Correction) {
       :held => status == :held
       :drop => status == :dropped
       :missed | :reopen => status == :owed
-      :guest_asked(_) | :limit(_) => status == (old ledger.meetings)[index].status
+      :guest_asked(_) | :limit(_) | :standing(_) => status == (old ledger.meetings)[index].status
       :link(_) => status is :owed | :held
     }
   }
 
   // `limit` sets the limit that it's given.
   claim if correction is :limit(limit) { succeeds and ledger.meetings[index].own_limit == limit }
+
+  // `standing` marks or unmarks any meeting that's in a series, and changes no meeting.
+  claim if correction is :standing(marking) {
+    ledger.meetings == old ledger.meetings
+      and succeeds == (ledger.meetings[index].series is not none)
+      and if succeeds {
+        ledger.is_standing(ledger.meetings[index]) == not marking.undo
+      }
+  }
 
   // No other meeting's moves change, and nor does its limit or its guest's request.
   claim every other, before in old ledger.meetings {
@@ -84,7 +99,7 @@ pub fn apply(edit ledger: Ledger, index: Size, correction: Correction) {
             is_by_guest: not request.undo,
           })
       }
-      :held | :drop | :reopen | :limit(_) => now.moves == was.moves
+      :held | :drop | :reopen | :limit(_) | :standing(_) => now.moves == was.moves
     }
   }
 
@@ -113,6 +128,10 @@ pub fn apply(edit ledger: Ledger, index: Size, correction: Correction) {
       ledger.reopen(index)
     }
     :limit(limit) => ledger.set_limit(index, limit)
+    :standing(marking) => {
+      series = meeting.series else fail refuse(index, "isn't in a series")
+      ledger.set_standing(series, not marking.undo)
+    }
     :link(number) => {
       replacement = ledger.find(number)
       if not ledger.needs_time(meeting) { fail refuse(index, "isn't waiting for a new time") }

@@ -20,6 +20,8 @@ pub type Ledger {
   pub readonly exported: Moment? = none,  // When the latest export was made.
   pub readonly fixed: List<FixedEvent> = [],
   pub readonly meetings: List<Meeting> = [],
+  series_by_uid: Map<Text, Size> = Map(),    // The number of each series that has been seen.
+  pub readonly standing: Set<Size> = Set(),  // The series that are marked as standing meetings.
 }
   claim every method { @meetings.size >= old @meetings.size }
   // Only these methods can end a debt.
@@ -40,12 +42,36 @@ pub type Ledger {
   claim every method except [expect_guest_move] {
     every index, was in old @meetings { keeps_request(was, @meetings[index]) }
   }
+  // An occurrence never leaves its series, and only the assistant marks or unmarks one.
+  claim every method {
+    every index, was in old @meetings {
+      was.series is none or @meetings[index].series == was.series
+    }
+  }
+  claim every method except [set_standing] { @standing == old @standing }
 
 pub Ledger is Bytes {
+  version = 3
+
+  // The second version knew no series, so each meeting goes in its present event's.
+  fn upgrade(take old: LedgerV2) -> Ledger {
+    var ledger = Ledger { exported: old.exported, fixed: old.fixed, meetings: old.meetings }
+    ledger.sort_into_series()
+    ledger
+  }
+}
+
+data LedgerV2 {
+  exported: Moment? = none,
+  fixed: List<FixedEvent> = [],
+  meetings: List<Meeting> = [],
+}
+
+pub LedgerV2 is Bytes {
   version = 2
 
   // The first version noted no overlaps, but it holds what its last export showed of the future.
-  fn upgrade(take old: LedgerV1) -> Ledger {
+  fn upgrade(take old: LedgerV1) -> LedgerV2 {
     busy = Busy(old.last_export())
     var meetings = take old.meetings
     for edit meeting in meetings {
@@ -56,7 +82,7 @@ pub Ledger is Bytes {
       }
     }
 
-    Ledger { exported: old.exported, fixed: old.fixed, meetings }
+    LedgerV2 { exported: old.exported, fixed: old.fixed, meetings }
   }
 }
 
@@ -127,6 +153,10 @@ pub fn Ledger.has_passed(self, meeting: Meeting) -> Bool {
 // Whether a meeting is owed, and has no time that it could still be held at.
 pub fn Ledger.needs_time(self, meeting: Meeting) -> Bool {
   meeting.status == :owed and (not meeting.is_booked or @has_passed(meeting))
+}
+
+pub fn Ledger.is_standing(self, meeting: Meeting) -> Bool {
+  meeting.series is some(series) and @standing.has(series)
 }
 
 // The stretch that an export made at this time has to be read for.
@@ -704,6 +734,28 @@ pub fn Ledger.withdraw_misread(edit self, office: Office, export: Export) {
   }
 }
 
+// Puts each occurrence that has no series yet in its event's.
+pub fn Ledger.sort_into_series(edit self) {
+  claim @exported == old @exported and @fixed == old @fixed and @meetings.size == old @meetings.size
+  claim every index, was in old @meetings { @meetings[index].is_same_but_for_series(was) }
+
+  for edit meeting in @meetings {
+    if meeting.invite.key.occurrence is none { continue }
+    unused = @series_by_uid.size
+    series = @series_by_uid.get_or_insert(meeting.invite.key.uid, unused)
+    meeting.join(series)
+  }
+}
+
+pub fn Ledger.set_standing(edit self, series: Size, is_standing: Bool) {
+  claim @meetings == old @meetings
+  claim every other: Size {
+    @standing.has(other) == if other == series { is_standing } else { (old @standing).has(other) }
+  }
+
+  if is_standing { _ = @standing.add(series) } else { _ = @standing.swap_remove(series) }
+}
+
 pub fn Ledger.mark_held(edit self, index: Size) { @meetings[index].mark_held() }
 
 pub fn Ledger.drop(edit self, index: Size) { @meetings[index].drop() }
@@ -738,6 +790,7 @@ pub fn Ledger.link(edit self, index: Size, replacement: Size) {
 
   booking = @meetings[replacement]
   @meetings[index].see(booking.invite)
+  @meetings[index].join(booking.series)
   if booking.own_limit is some(limit) { @meetings[index].set_limit(limit) }
   if booking.expects_guest_move { @meetings[index].expect_guest_move(true) }
   if booking.status == :held { @meetings[index].mark_held() }

@@ -6,7 +6,7 @@ import ./ledger { Ledger }
 import ./meeting { Meeting }
 import ./wording { Viewpoint, heading }
 
-fn standing(ledger: Ledger, meeting: Meeting, view: Viewpoint) -> Text {
+fn situation(ledger: Ledger, meeting: Meeting, view: Viewpoint) -> Text {
   when = view.span(meeting.invite.span)
   match meeting.status {
     :on_track => "booked for {when}"
@@ -25,7 +25,9 @@ pub fn owed(ledger: Ledger, view: Viewpoint) -> List<Text> {
     meeting = ledger.meetings[index]
     first_due = view.time(meeting.first_due())
     lines.push(heading(index, meeting))
-    lines.push("  First due {first_due}, {view.bumps(meeting)}, {standing(ledger, meeting, view)}.")
+    lines.push(
+      "  First due {first_due}, {view.bumps(meeting)}, {situation(ledger, meeting, view)}."
+    )
   }
 
   if lines.is_empty() { ["Nobody is owed a meeting."] } else { lines }
@@ -101,9 +103,10 @@ pub fn agenda(ledger: Ledger, days: Int, view: Viewpoint) -> List<Text> {
 pub fn show(ledger: Ledger, index: Size, view: Viewpoint) -> List<Text> {
   meeting = ledger.meetings[index]
   var lines: List<Text> = [heading(index, meeting)]
+  if ledger.is_standing(meeting) { lines.push("  It's a standing meeting.") }
   for position, move in meeting.moves { lines.push("  {position + 1}. {view.move(move)}") }
   if meeting.expects_guest_move { lines.push("  Its next move will be the guest's request.") }
-  lines + ["  Now {standing(ledger, meeting, view)}, {view.bumps(meeting)}."]
+  lines + ["  Now {situation(ledger, meeting, view)}, {view.bumps(meeting)}."]
 }
 
 const weekday_names: [Str; 7] = ["Mon", "Tue", "Wed", "Thu", "Fri", "Sat", "Sun"]

@@ -5,7 +5,7 @@ import printf
 import system
 import time { Date }
 import zone { LocalTime }
-import ./corrections { Correction, GuestAsked }
+import ./corrections { Correction, GuestAsked, Marking }
 import ./hours
 import ./ledger { Ledger }
 import ./listings
@@ -42,6 +42,7 @@ type Command =
   | reopen(number: Int)  // it's owed after all; undoes held and drop
   | link(owed: Int, replacement: Int)  // an owed meeting was booked again as this other one
   | limit(number: Int, bumps: Size?)  // give it a bump limit of its own, or remove that; 0 pins it
+  | standing(number: Int, Marking)  // a later occurrence of its series makes up for a skipped one
 
 data Sync {
   starts: Date?,  // the export leaves out the days before this one
@@ -81,6 +82,7 @@ claim never uses Ledger.expect_guest_move except [corrections.apply]
 claim never uses Ledger.mark_missed except [corrections.apply]
 claim never uses Ledger.reopen except [corrections.apply]
 claim never uses Ledger.set_limit except [corrections.apply]
+claim never uses Ledger.set_standing except [corrections.apply]
 
 // A file is only ever written by replacing it whole, in its turn.
 claim never uses files except [files.read, storage.change]
@@ -195,6 +197,7 @@ fn run(options: Options) -> List<Text> {
     :reopen(number) => session.correct(number, :reopen)
     :link(number, replacement) => session.correct(number, :link(replacement))
     :limit(number, bumps) => session.correct(number, :limit(bumps))
+    :standing(number, marking) => session.correct(number, :standing(marking))
   }
 }
 

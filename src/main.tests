@@ -952,6 +952,92 @@ test "an emergency that can't be placed is refused" with scenarios {
   })
 }
 
+// Sam's 1:1, on Tuesdays at 10:00 from 2 February, less the days that are `skipped`.
+fn one_to_one(skipped: Str = "", uid: Str = "sam", count: Int = 4) -> Text {
+  exclusions = skipped.words().map(day => " | EXDATE:202702{day}T100000Z").join("")
+  "{meeting(uid, "1:1", "Sam", "02 10:00")} | RRULE:FREQ=WEEKLY;COUNT={count}{exclusions}"
+}
+
+// The numbers, up to `last`, of the meetings that `show` calls standing.
+fn standing_numbers(last: Int) -> List<Int> {
+  List
+    .filled_by(last, index => index + 1)
+    .filter(number => output("show {number}").contains("It's a standing meeting."))
+}
+
+test "standing marks a whole series, past and future, and nothing else" with scenarios {
+  with_tool(() => {
+    others: List<Text> = [budget("24 10:00"), "{hiring("25 10:00")} | RRULE:FREQ=DAILY;COUNT=1"]
+    _ = sync("01 08:00", others + [one_to_one(count: 3)])
+    _ = sync("03 08:00", others + [one_to_one(count: 3)])
+    expect output("standing 2") == """
+      #2 1:1, with Sam
+        It's a standing meeting.
+        Now booked for Tue 9 Feb 10:00-11:00, never bumped.
+      """
+    _ = sync("03 09:00", others + [one_to_one()])
+    expect standing_numbers(6) == [1, 2, 3, 6]
+    expect refusal("standing 4{each("", " --undo")}") == "bumped: #4 isn't in a series"
+    expect output("standing 1 --undo") == "#1 1:1, with Sam\n  Now held, never bumped."
+    expect standing_numbers(6) == []
+  })
+}
+
+test "an occurrence stays in its series when it's recreated or linked" with scenarios {
+  with_tool(() => {
+    _ = sync("01 08:00", [one_to_one()])
+    _ = sync("01 09:00", [
+      one_to_one("02 09 16"),
+      meeting("x", "1:1", "Sam", "03 10:00"),
+      meeting("y", "Coffee", "Sam", "10 10:00"),
+      "{meeting("z", "Walk", "Sam", "17 10:00")} | RRULE:FREQ=WEEKLY;COUNT=2",
+    ])
+    _ = output("link 2 5")
+    _ = output("link 3 6")
+    _ = output("standing {each(1, 2, 3, 4)}")
+    expect standing_numbers(7) == [1, 2, 3, 4]
+  })
+}
+
+test "a meeting joins the series of the occurrence that becomes its booking" with scenarios {
+  with_tool(() => {
+    is_recognized = each(true, false)
+    _ = sync("01 08:00", [
+      meeting("x", if is_recognized { "1:1" } else { "Hi" }, "Sam", "01 10:00"),
+    ])
+    _ = sync("01 09:00", [one_to_one()])
+    if not is_recognized { _ = output("link 1 2") }
+    _ = output("standing 1")
+    expect standing_numbers(4) == [1, 2, 3, 4]
+  })
+}
+
+// Saved before series were kept, after an export of 18 February 2026. Of a series of three, #1 was
+// skipped, #2 was recreated as a single event and then deleted, and #3 was held.
+const ledger_with_no_series = """
+  ghzf8PKEvxCbQ7JItdaCm0W3yWFPY2VvQGV4YW1wbGUuY29tYIPYExskfLQbgNalA2XA32vArVHAbq7A4jzAnxIbgGLuAQND
+  VVRDhAAATBHk4AzoAqMJNAeWEuAi5GNWv6TN4unq6f/8oQRhCrgV5j+tpuCCJB/0YR4ArDtX6UkGHgAIqIDoSQYAoQI5Bd8w
+  T3NhbUBleGFtcGxlLmNvbUNTYW2IbC3OQO2Gtpd5oK2mwKsr00MxOjEAAOCCCrqs9ENzYW0eAAiogOhJBqECOQXfME9zYW1A
+  ZXhhbXBsZS5jb21DU2FtgiQf9GEeAKw7V+lJBh4ACKiA6EkGAOsBAAiogOhJBgDgAMCz/EAAAKIEYQq4FeY/raaCJB/0YR4A
+  rPZFikoGHgAIY2+JSgaCJB/0YR4ATB8odkoGHgCoi1F1SgYAoQI5Bd8wT3NhbUBleGFtcGxlLmNvbUNTYW3ggiQf9GEeAKz2
+  RYpKBh4ACGNviUoGAKECOQXfME9zYW1AZXhhbXBsZS5jb21DU2FtiGwtzkDthraXeaCtpsCrK9NDMToxAADgggq6rPRBeOCh
+  AjkF3zBPc2FtQGV4YW1wbGUuY29tQ1NhbYIkH/RhHgCs9kWKSgYeAAhjb4lKBgDrAgCoi1F1SgYAAAhjb4lKBgDgAMCz/EAA
+  AGCIbC3OQO2Gtpd5oK2mwKsr00MxOjEAAOCCCrqs9ENzYW0eAEhvIgJLBqECOQXfME9zYW1AZXhhbXBsZS5jb21DU2FtgiQf
+  9GEeAOwC+QJLBh4ASG8iAksGAOsBAEhvIgJLBgDgAMAPoEABAB4AQILeDUsGYA==
+  """
+
+test "an old ledger opens unmarked, with each meeting in its present event's series"
+    with scenarios {
+  with_tool(() => {
+    saved = codec.from_base64(ledger_with_no_series.replace("\n", "")) else panic("it's base64")
+    write_file("bumped.ledger", saved)
+    expect standing_numbers(3) == []
+    expect refusal("standing 2").contains("isn't in a series")
+    _ = output("standing 3")
+    expect standing_numbers(3) == [1, 3]
+  })
+}
+
 table Concurrent | arguments: Str {
   move           | "--now 2027-02-02 sync moved.ics"
   delete         | "--now 2027-02-02 sync empty.ics"

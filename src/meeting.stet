@@ -30,6 +30,7 @@ pub type Meeting {
   // Where an export has shown nothing overlapping it.
   pub readonly clear_starts: List<Moment> = [],
   pub readonly booked_over_starts: List<Moment> = [],  // Where it was then booked over.
+  pub readonly series: Size? = none,  // The ledger's number for the series that it's in.
 }
   // Only these three methods can end a debt, and each of them says when it does.
   claim every method except [confirm, mark_held, drop] {
@@ -94,6 +95,10 @@ pub spec fn Meeting.is_same_but_for_canceler(self, was: Meeting) -> Bool {
   self == Meeting { ..was, invite: Invite { ..was.invite, canceled_by: @invite.canceled_by } }
 }
 
+pub spec fn Meeting.is_same_but_for_series(self, was: Meeting) -> Bool {
+  self == Meeting { ..was, series: @series }
+}
+
 pub fn Meeting.new(take invite: Invite) -> Meeting { Meeting { invite } }
 
 pub fn Meeting.bumps(self) -> Size {
@@ -110,6 +115,11 @@ pub fn Meeting.is_at_limit(self, office_limit: Size) -> Bool {
 }
 
 pub fn Meeting.set_limit(edit self, limit: Size?) { @own_limit = limit }
+
+// An occurrence stays in its first series, whatever event it's given later.
+pub fn Meeting.join(edit self, series: Size?) {
+  if @series is none { @series = series }
+}
 
 pub fn Meeting.first_due(self) -> Moment { (@moves.first()?.from else @invite.span).start }
 
