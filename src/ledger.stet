@@ -734,6 +734,28 @@ pub fn Ledger.withdraw_misread(edit self, office: Office, export: Export) {
   }
 }
 
+// Gives a new identifier to the series that has the most occurrences recognized under it. `before`
+// has the meetings as they were before the export. One that went by itself says nothing of the
+// rest.
+pub fn Ledger.recognize_series(edit self, before: [Meeting], export: Export) {
+  require before.size <= @meetings.size
+  claim identical(self, Ledger { ..old self, series_by_uid: @series_by_uid })
+
+  var recognized = Map<(Text, Size), Int>()
+  for index, was in before {
+    last = was.invite.key
+    latest = @meetings[index].invite.key
+    if last.occurrence is none or latest.occurrence is none or latest == last { continue }
+    if export.struck_out.has(last) { continue }
+    if @series_by_uid.get(last.uid) is some(series) { recognized.increment((latest.uid, series)) }
+  }
+
+  for entry in recognized.entry_list().sorted_by(one => -one.value) {
+    (uid, series) = entry.key
+    _ = @series_by_uid.get_or_insert(uid, series)
+  }
+}
+
 // Puts each occurrence that has no series yet in its event's.
 pub fn Ledger.sort_into_series(edit self) {
   claim @exported == old @exported and @fixed == old @fixed and @meetings.size == old @meetings.size

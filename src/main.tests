@@ -1012,6 +1012,45 @@ test "a meeting joins the series of the occurrence that becomes its booking" wit
   })
 }
 
+test "a series stays marked, with its past, under one new identifier after another" with scenarios {
+  with_tool(() => {
+    _ = sync("01 08:00", [one_to_one(count: 2)])
+    _ = sync("03 08:00", [one_to_one(count: 2)])
+    is_marked_first = each(true, false)
+    if is_marked_first { _ = output("standing 1") }
+
+    // It's recreated at its own time or another, or after it has been off the calendar for a sync.
+    (hour, was_gone) = each(("T10", false), ("T14", false), ("T10", true))
+    if was_gone { _ = sync("03 09:00", []) }
+    _ = sync("03 10:00", [one_to_one(uid: "b", count: 2).replace("T10", hour)])
+    _ = sync("03 11:00", [one_to_one(uid: "c", count: 3).replace("T10", hour)])
+    _ = sync("03 12:00", [one_to_one(uid: "c").replace("T10", hour)])
+    if not is_marked_first { _ = output("standing 4") }
+    expect standing_numbers(4) == [1, 2, 3, 4]
+  })
+}
+
+test "another series isn't marked for taking the place of one occurrence" with scenarios {
+  with_tool(() => {
+    _ = sync("01 08:00", [one_to_one(count: 2)])
+    _ = output("standing 1")
+    other = "{meeting("b", "1:1", "Sam", "09 10:00")} | RRULE:FREQ=DAILY;COUNT=2"
+    expect sync("01 09:00", [one_to_one("09", count: 2), other]).ends_with("1 new meeting, 0 owed.")
+    expect standing_numbers(3) == [1, 2]
+  })
+}
+
+test "a new identifier goes to the series with the most occurrences under it" with scenarios {
+  with_tool(() => {
+    mondays = "{meeting("a", "1:1", "Sam", "01 10:00")} | RRULE:FREQ=WEEKLY;COUNT=1"
+    _ = sync("01 08:00", [mondays, one_to_one(count: 2)])
+    _ = output("standing 2")
+    both = "{meeting("b", "1:1", "Sam", "01 10:00")} | RRULE:FREQ=WEEKLY;BYDAY=MO,TU;COUNT=4"
+    expect sync("01 09:00", [both]).ends_with("1 new meeting, 0 owed.")
+    expect standing_numbers(4) == [2, 3, 4]
+  })
+}
+
 // Saved before series were kept, after an export of 18 February 2026. Of a series of three, #1 was
 // skipped, #2 was recreated as a single event and then deleted, and #3 was held.
 const ledger_with_no_series = """

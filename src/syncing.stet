@@ -64,6 +64,7 @@ pub fn sync(edit saved: Saved, request: Request, view: Viewpoint) -> List<Text> 
     check_is_same_calendar(before, ledger.meetings, coverage)
   }
 
+  ledger.recognize_series(before, calendar)
   ledger.sort_into_series()
   saved.ledger = ledger
   after = saved.ledger.meetings
