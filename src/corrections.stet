@@ -1,8 +1,11 @@
 // The commands with which the assistant says what an export can't show.
 import cli
 import ./ledger { Ledger }
+import ./listings
 import ./meeting { Move }
 import ./refusal { Refusal }
+import ./standing { is_squared }
+import ./wording { Viewpoint, heading, making_up }
 
 pub data GuestAsked {
   move: Int?,  // which move, as `show` numbers them (default: the latest)
@@ -29,14 +32,39 @@ pub type Correction =
 
 fn refuse(index: Size, reason: Str) -> Refusal { Refusal { message: "#{index + 1} {reason}" } }
 
+// Corrects a meeting and shows it, and then tells of the debts that this made up or brought back.
+pub fn correct(
+  edit ledger: Ledger,
+  number: Int,
+  correction: Correction,
+  view: Viewpoint,
+) -> List<Text> {
+  claim if succeeds { is_squared(ledger) }
+
+  index = ledger.find(number)
+  before = ledger.meetings.map(meeting => meeting.status)
+  apply(edit ledger, index, correction)
+  ledger.make_up()
+
+  var lines = listings.show(ledger, index, view)
+  for other, was in before {
+    meeting = ledger.meetings[other]
+    told = making_up(was, meeting.status) else continue
+    lines += [heading(other, meeting), "  {told}"]
+  }
+
+  lines
+}
+
 pub fn apply(edit ledger: Ledger, index: Size, correction: Correction) {
   require index < ledger.meetings.size
 
   // A correction ends no debt but the one that it names, and only if that's what it's for.
   claim ledger.meetings.size == old ledger.meetings.size
   claim every other, before in old ledger.meetings {
-    before.status != :owed
+    not before.is_debt()
       or ledger.meetings[other].status == :owed
+      or ledger.meetings[other].status == before.status
       or (other == index and correction is :held | :drop | :link(_))
   }
 
@@ -50,6 +78,12 @@ pub fn apply(edit ledger: Ledger, index: Size, correction: Correction) {
       :guest_asked(_) | :limit(_) | :standing(_) => status == (old ledger.meetings)[index].status
       :link(_) => status is :owed | :held
     }
+  }
+
+  // Only reopening one that was made up makes it a debt of its own.
+  claim every other, before in old ledger.meetings {
+    is_reopened = other == index and correction is :reopen and before.status is :made_up(_)
+    ledger.meetings[other].is_own_debt == (before.is_own_debt or is_reopened)
   }
 
   // `limit` sets the limit that it's given.

@@ -11,6 +11,7 @@ import ./meeting { Meeting, heeds_guest, keeps_history, keeps_request, only_gain
 import ./overlaps { Busy, intersect, shows_overlap }
 import ./refusal { Refusal }
 import ./span { Span }
+import ./standing { Standing, is_squared }
 
 // A series may never end, so it's spelled out this far past each export.
 pub const horizon = 366 * 24h
@@ -24,9 +25,12 @@ pub type Ledger {
   pub readonly standing: Set<Size> = Set(),  // The series that are marked as standing meetings.
 }
   claim every method { @meetings.size >= old @meetings.size }
-  // Only these methods can end a debt.
-  claim every method except [sync, mark_held, drop, link] {
+  // Only these methods can end a debt. One that's made up can still come back.
+  claim every method except [sync, mark_held, drop, link, make_up] {
     every index, was in old @meetings { was.status != :owed or @meetings[index].status == :owed }
+  }
+  claim every method except [sync, mark_held, drop, link] {
+    every index, was in old @meetings { not was.is_debt() or @meetings[index].is_debt() }
   }
   // Only the assistant can change what a meeting's history says, or the limit that it was given.
   claim every method except [attribute_move] {
@@ -150,9 +154,14 @@ pub fn Ledger.has_passed(self, meeting: Meeting) -> Bool {
   @exported is some(exported) and meeting.invite.span.end <= exported
 }
 
+// Whether a meeting is booked for a time that hadn't passed by the latest export.
+pub fn Ledger.is_ahead(self, meeting: Meeting) -> Bool {
+  meeting.is_booked and not @has_passed(meeting)
+}
+
 // Whether a meeting is owed, and has no time that it could still be held at.
 pub fn Ledger.needs_time(self, meeting: Meeting) -> Bool {
-  meeting.status == :owed and (not meeting.is_booked or @has_passed(meeting))
+  meeting.status == :owed and not @is_ahead(meeting)
 }
 
 pub fn Ledger.is_standing(self, meeting: Meeting) -> Bool {
@@ -184,7 +193,7 @@ pub fn Ledger.moved_occurrences(self) -> List<Key> {
   @meetings.filter_map(meeting => {
     invite = meeting.invite
     is_moved = invite.key.occurrence is not none and not invite.is_at_regular_time()
-    if is_moved and meeting.is_booked and not @has_passed(meeting) { invite.key } else { none }
+    if is_moved and @is_ahead(meeting) { invite.key } else { none }
   })
 }
 
@@ -258,7 +267,10 @@ spec fn is_fair_change(
   exported: Moment,
   starts: Moment?,
 ) -> Bool {
-  (was.status != :owed or now.status == :owed or is_shown_held(now, export, exported, starts))
+  (not was.is_debt()
+      or now.status == :owed
+      or now.status == was.status
+      or is_shown_held(now, export, exported, starts))
     and now.bumps() <= was.bumps() + if guest_asked(was, export) { 0 } else { 1 }
 }
 
@@ -767,6 +779,21 @@ pub fn Ledger.sort_into_series(edit self) {
     series = @series_by_uid.get_or_insert(meeting.invite.key.uid, unused)
     meeting.join(series)
   }
+}
+
+// Makes up each debt that a held occurrence covers, and brings back those that none does any more.
+pub fn Ledger.make_up(edit self) {
+  claim is_squared(self)
+  claim if is_squared(old self) { self == old self }
+
+  // Nothing changes but whether each debt is made up, so nobody's bumps do.
+  claim identical(self, Ledger { ..old self, meetings: @meetings })
+  claim @meetings.size == old @meetings.size
+  claim every index, was in old @meetings { @meetings[index].is_same_but_for_maker(was) }
+
+  marked = Standing(self)
+  makers = @meetings.map(meeting => marked.maker(meeting))
+  for index, maker in makers { @meetings[index].make_up(maker) }
 }
 
 pub fn Ledger.set_standing(edit self, series: Size, is_standing: Bool) {

@@ -14,6 +14,7 @@ fn situation(ledger: Ledger, meeting: Meeting, view: Viewpoint) -> Text {
     :owed if ledger.needs_time(meeting) => "not known to have been held on {when}"
     :owed => "booked again for {when}"
     :held => "held"
+    :made_up(maker) => "made up by #{maker + 1}"
     :dropped => "dropped"
     :lapsed => "no longer tracked"
   }

@@ -74,6 +74,7 @@ claim before planning.make_room(given, _, _) {
 claim never uses Search.offers except [planning.suggest, planning.make_room]
 claim never uses Ledger.sync except [syncing.sync]
 claim never uses Ledger.withdraw_misread except [syncing.sync]
+claim never uses corrections.apply except [corrections.correct]
 claim never uses Ledger.mark_held except [corrections.apply]
 claim never uses Ledger.drop except [corrections.apply]
 claim never uses Ledger.link except [corrections.apply]
@@ -163,11 +164,7 @@ fn request(file: [u8], made: Moment, options: Sync, view: Viewpoint) -> syncing.
 }
 
 fn Session.correct(self, number: Int, correction: Correction) -> List<Text> {
-  @change((edit saved, view) => {
-    index = saved.ledger.find(number)
-    corrections.apply(edit saved.ledger, index, correction)
-    listings.show(saved.ledger, index, view)
-  })
+  @change((edit saved, view) => corrections.correct(edit saved.ledger, number, correction, view))
 }
 
 fn run(options: Options) -> List<Text> {

@@ -1051,6 +1051,129 @@ test "a new identifier goes to the series with the most occurrences under it" wi
   })
 }
 
+// The 1:1 is a standing meeting. #1 and #2 were skipped, and #3 and #4 are still to come.
+fn with_skips(scene: fn()) {
+  with_tool(() => {
+    _ = sync("01 08:00", [one_to_one()])
+    _ = output("standing 1")
+    _ = sync("10 08:00", [one_to_one("02 09")])
+    scene()
+  })
+}
+
+// The same, once #3 has been held on the 16th.
+fn with_skips_made_up(scene: fn()) {
+  with_skips(() => {
+    expect sync("17 08:00", [one_to_one("02 09")])
+      == "{told([1, 2], "Made up by #3.")}\nExport of Wed 17 Feb 08:00: 0 new meetings, 0 owed."
+    scene()
+  })
+}
+
+fn told(numbers: [Int], news: Str) -> Text {
+  numbers.map(number => "#{number} 1:1, with Sam\n  {news}").join("\n")
+}
+
+test "a debt that's made up is settled, and keeps its bumps" with scenarios {
+  with_skips_made_up(() => {
+    expect output("show 1").ends_with("Now made up by #3, bumped once.")
+    expect output("owed") == "Nobody is owed a meeting."
+    expect output("suggest") == "No meeting needs a new time."
+    expect output("people").ends_with("sam@example.com      2          0")
+    expect refusal("{each("held", "drop")} 1") == "bumped: #1 is already settled"
+    expect refusal("link 1 4") == "bumped: #1 isn't waiting for a new time"
+    expect sync("18 08:00", [one_to_one("02 09"), meeting("x", "1:1", "Sam", "19 10:00")])
+      == "Export of Thu 18 Feb 08:00: 1 new meeting, 0 owed."
+  })
+}
+
+test "debts come back if the occurrence that made them up wasn't held, or it's unmarked"
+    with scenarios {
+  with_skips_made_up(() => {
+    command = each("missed 3", "reopen 3", "standing 3 --undo")
+    expect output(command) == "{output("show 3")}\n{told([1, 2], "Owed again.")}"
+    expect output("owed").contains("#1 1:1")
+  })
+}
+
+test "debts come back if a sync finds that their occurrence was put off" with scenarios {
+  with_skips_made_up(() => {
+    moved = meeting("sam", "1:1", "Sam", "18 10:00")
+    events: List<Text> = each(
+      [one_to_one("02 09"), "{moved} | RECURRENCE-ID:20270216T100000Z"],
+      [one_to_one("02 09 16"), moved.replace("UID:sam", "UID:x")],
+    )
+    expect sync("17 09:00", events).starts_with("{told([1, 2], "Owed again.")}\n#3 1:1")
+    expect sync("19 08:00", events).starts_with("{told([1, 2], "Made up by #3.")}\n#3 1:1")
+  })
+}
+
+test "marking a series, or holding an occurrence by hand, makes up its debts" with scenarios {
+  with_skips(() => {
+    expect output("held 4").ends_with("Now held, never bumped.\n{told([1, 2], "Made up by #4.")}")
+    _ = output("standing 1 --undo")
+    expect output("standing 1")
+      .ends_with("Now made up by #4, bumped once.\n{told([1, 2], "Made up by #4.")}")
+    expect output("held 3").ends_with(told([1, 2], "Made up by #3."))
+  })
+}
+
+test "a debt passes to the next held occurrence, if the first was missed" with scenarios {
+  with_skips_made_up(() => {
+    expect sync("24 08:00", [one_to_one("02 09")]).starts_with("Export of")
+    expect output("missed 3").ends_with(told([1, 2, 3], "Made up by #4."))
+  })
+}
+
+test "reopening one that was made up makes it a debt of its own" with scenarios {
+  with_skips_made_up(() => {
+    expect output("reopen 1").ends_with("a new time, bumped once.\n{told([1], "Owed again.")}")
+    expect sync("24 08:00", [one_to_one("02 09")])
+      == "Export of Wed 24 Feb 08:00: 0 new meetings, 1 owed."
+  })
+}
+
+test "reopening one that was dropped only undoes that" with scenarios {
+  with_skips(() => {
+    _ = output("drop 1")
+    _ = output("held 3")
+    expect output("reopen 1").ends_with(told([1], "Made up by #3."))
+  })
+}
+
+test "an occurrence only makes up a debt if it has all of its guests" with scenarios {
+  with_tool(() => {
+    eli = " | ATTENDEE;CN=Eli:mailto:eli@example.com"
+    is_debt_with_eli = each(true, false)
+    (first, later): (Str, Str) = if is_debt_with_eli { (eli, "") } else { ("", eli) }
+    _ = sync("01 08:00", ["{one_to_one()}{first}"])
+    _ = output("standing 1")
+    expect sync("10 08:00", ["{one_to_one("02")}{later}"]).contains("a bump.\n  Made up by #2.")
+      != is_debt_with_eli
+  })
+}
+
+test "one that was made up is tracked as a debt again if its own event is booked again"
+    with scenarios {
+  with_skips_made_up(() => {
+    moved = "{meeting("sam", "1:1", "Sam", "18 10:00")} | RECURRENCE-ID:20270202T100000Z"
+    (now, news) = each(("17 09:00", "Owed again."), ("19 08:00", "Held on Thu 18 Feb 10:00."))
+    expect sync(now, [one_to_one("09"), moved])
+      .starts_with(told([1], "Booked again for Thu 18 Feb 10:00-11:00.\n  {news}\nExport of"))
+    expect output("show 1").contains("1. Moved from Tue 2 Feb 10:00 to Thu 18 Feb 10:00: a bump.")
+  })
+}
+
+test "an occurrence that was booked over is made up, with no bump" with scenarios {
+  with_tool(() => {
+    _ = sync("01 08:00", [one_to_one()])
+    _ = output("standing 1")
+    expect sync("10 08:00", [one_to_one(), block("Crisis", "02 10:00")])
+      .contains("something was booked over it.\n  Made up by #2.\n")
+    expect output("show 1").ends_with("Now made up by #2, never bumped.")
+  })
+}
+
 // Saved before series were kept, after an export of 18 February 2026. Of a series of three, #1 was
 // skipped, #2 was recreated as a single event and then deleted, and #3 was held.
 const ledger_with_no_series = """

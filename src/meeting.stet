@@ -4,8 +4,9 @@ import ./invite { Guest, Invite, Side }
 import ./span { Span }
 
 // `lapsed` is for a meeting that was never displaced and needs no more tracking, such as a later
-// occurrence of a series that was deleted.
-pub type Status = on_track | owed | held | dropped | lapsed
+// occurrence of a series that was deleted. `made_up` has the position in the ledger of the
+// occurrence that was held in this one's stead.
+pub type Status = on_track | owed | held | dropped | lapsed | made_up(Size)
 
 // One time that a meeting left its slot. After a deletion, `to` is none until it's booked again.
 pub data Move { from: Span, to: Span?, guests: List<Guest>, is_by_guest: Bool }
@@ -31,10 +32,15 @@ pub type Meeting {
   pub readonly clear_starts: List<Moment> = [],
   pub readonly booked_over_starts: List<Moment> = [],  // Where it was then booked over.
   pub readonly series: Size? = none,  // The ledger's number for the series that it's in.
+  pub readonly is_own_debt: Bool = false,  // No other occurrence will do for it.
 }
-  // Only these three methods can end a debt, and each of them says when it does.
-  claim every method except [confirm, mark_held, drop] {
+  // Only these methods can end a debt, and each of them says when it does. One that's made up can
+  // still come back.
+  claim every method except [confirm, mark_held, drop, make_up] {
     if old @status == :owed { @status == :owed }
+  }
+  claim every method except [confirm, mark_held, drop] {
+    if old @is_debt() { @is_debt() }
   }
   // Only the assistant's word makes a meeting held at a start where it was booked over.
   claim every method {
@@ -99,6 +105,10 @@ pub spec fn Meeting.is_same_but_for_series(self, was: Meeting) -> Bool {
   self == Meeting { ..was, series: @series }
 }
 
+pub spec fn Meeting.is_same_but_for_maker(self, was: Meeting) -> Bool {
+  self == was or was.is_debt() and @is_debt() and self == Meeting { ..was, status: @status }
+}
+
 pub fn Meeting.new(take invite: Invite) -> Meeting { Meeting { invite } }
 
 pub fn Meeting.bumps(self) -> Size {
@@ -121,10 +131,16 @@ pub fn Meeting.join(edit self, series: Size?) {
   if @series is none { @series = series }
 }
 
+// The start that it has, or last had.
+pub fn Meeting.place(self) -> Moment { @invite.span.start }
+
 pub fn Meeting.first_due(self) -> Moment { (@moves.first()?.from else @invite.span).start }
 
 // Whether the meeting still has to take place.
 pub fn Meeting.is_open(self) -> Bool { @status is :on_track | :owed }
+
+// Whether the meeting is owed, or would be if it weren't made up.
+pub fn Meeting.is_debt(self) -> Bool { @status is :owed | :made_up(_) }
 
 // Whether a move that's noticed now would be the guest's doing.
 fn Meeting.is_guest_moving(self) -> Bool {
@@ -150,6 +166,7 @@ pub fn Meeting.see(edit self, take latest: Invite) {
   claim if guest_asked or not is_put_off { @bumps() <= old @bumps() }
   claim if old @is_booked { @bumps() >= old @bumps() }
 
+  if @is_debt() { @status = :owed }
   if not @is_booked {
     if @status != :owed {
       @status = :on_track
@@ -271,7 +288,16 @@ pub fn Meeting.mark_held(edit self) { @status = :held }
 
 pub fn Meeting.drop(edit self) { @status = :dropped }
 
-pub fn Meeting.reopen(edit self) { @status = :owed }
+// Settles a debt by the occurrence at this position, or with none, leaves it owed.
+pub fn Meeting.make_up(edit self, maker: Size?) {
+  if not @is_debt() { return }
+  @status = if maker is some(position) { :made_up(position) } else { :owed }
+}
+
+pub fn Meeting.reopen(edit self) {
+  if @status is :made_up(_) { @is_own_debt = true }
+  @status = :owed
+}
 
 // Notes that the meeting stayed on the calendar but didn't take place. That counts as our doing,
 // as declining it would.

@@ -6,8 +6,9 @@ import ./ledger { Ledger }
 import ./matching { Coverage }
 import ./meeting { Meeting }
 import ./refusal { Refusal }
+import ./standing { is_squared }
 import ./storage { Saved }
-import ./wording { Viewpoint, heading }
+import ./wording { Viewpoint, heading, making_up }
 
 pub data Request { file: [u8], exported: Moment, starts: Moment?, is_forced: Bool }
 
@@ -25,6 +26,8 @@ pub fn sync(edit saved: Saved, request: Request, view: Viewpoint) -> List<Text> 
   claim before Ledger.sync(_, _, made, first) {
     made == request.exported and first == request.starts
   }
+
+  claim if succeeds { is_squared(saved.ledger) }
 
   // Only --force gets an export past the check that it isn't an old one.
   claim if succeeds and not request.is_forced { editions.find_setback returned none }
@@ -66,6 +69,7 @@ pub fn sync(edit saved: Saved, request: Request, view: Viewpoint) -> List<Text> 
 
   ledger.recognize_series(before, calendar)
   ledger.sort_into_series()
+  ledger.make_up()
   saved.ledger = ledger
   after = saved.ledger.meetings
   var lines = List<Text>()
@@ -124,7 +128,7 @@ fn check_is_same_calendar(before: [Meeting], after: [Meeting], coverage: Coverag
 
 fn news(was: Meeting, now: Meeting, view: Viewpoint) -> List<Text> {
   var lines = List<Text>()
-  is_rebooked = was.status == :owed and now.is_booked and not was.is_booked
+  is_rebooked = was.is_debt() and now.is_booked and not was.is_booked
   if now.moves.size > was.moves.size and now.moves.last() is some(move) {
     lines.push(view.move(move))
     if now.is_booked and now.invite.key.uid != was.invite.key.uid {
@@ -144,10 +148,11 @@ fn news(was: Meeting, now: Meeting, view: Viewpoint) -> List<Text> {
     lines.push("Not known to have been held on {when}: something was booked over it.")
   }
 
-  is_displaced = was.status == :owed or now.moves.size > was.moves.size
+  is_displaced = was.is_debt() or now.moves.size > was.moves.size
   if is_displaced and now.status == :held {
     lines.push("Held on {view.time(now.invite.span.start)}.")
   }
 
+  if making_up(was.status, now.status) is some(line) { lines.push(line) }
   lines
 }

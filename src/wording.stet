@@ -1,7 +1,7 @@
 // How times, meetings and moves are put to the user.
 import zone { Zone }
 import ./invite { Guest }
-import ./meeting { Meeting, Move }
+import ./meeting { Meeting, Move, Status }
 import ./span { Span }
 
 // Where and when the user is, and their office's bump limit.
@@ -48,6 +48,15 @@ fn guest_names(guests: [Guest]) -> Text {
 // The user knows a meeting by its position in the ledger, counting from 1.
 pub fn heading(index: Size, meeting: Meeting) -> Text {
   "#{index + 1} {meeting.invite.title}, with {guest_names(meeting.invite.guests)}"
+}
+
+// What to say if a meeting has been made up, or brought back.
+pub fn making_up(was: Status, now: Status) -> Text? {
+  match now {
+    :made_up(maker) if now != was => "Made up by #{maker + 1}."
+    :owed if was is :made_up(_) => "Owed again."
+    else => none
+  }
 }
 
 pub fn Viewpoint.bumps(self, meeting: Meeting) -> Text {
