@@ -3,9 +3,15 @@ import ./ledger { Ledger }
 import ./meeting { Meeting }
 import ./slots { is_within }
 import ./span { Span }
+import ./standing { Standing, in_a_row }
 
 // What a move is judged by. `bumps_by_guest` is by address, over all meetings.
-pub type Scales { now: Moment, bump_limit: Size, bumps_by_guest: Map<Text, Int> }
+pub type Scales {
+  pub readonly marked: Standing,
+  now: Moment,
+  bump_limit: Size,
+  bumps_by_guest: Map<Text, Int>,
+}
 
 pub fn Scales.new(ledger: Ledger, now: Moment, bump_limit: Size) -> Scales {
   var bumps_by_guest = Map<Text, Int>()
@@ -17,7 +23,7 @@ pub fn Scales.new(ledger: Ledger, now: Moment, bump_limit: Size) -> Scales {
     }
   }
 
-  Scales { now, bump_limit, bumps_by_guest }
+  Scales { marked: Standing(ledger), now, bump_limit, bumps_by_guest }
 }
 
 // The most bumps that any one of its guests has had, in any meetings.
@@ -31,18 +37,35 @@ pub fn Scales.is_short_notice(self, meeting: Meeting) -> Bool {
 
 // Putting off the same meeting again weighs most, then short notice, then a guest who has often
 // been put off, and then the number of guests.
-pub fn Scales.harm(self, meeting: Meeting) -> Int {
+pub fn Scales.harm(self, index: Size) -> Int {
+  meeting = @marked.ledger.meetings[index]
   if meeting.invite.is_declined_by_guests { return 1 }
   notice = if @is_short_notice(meeting) { 10 } else { 0 }
-  10 + 20 * meeting.bumps() + notice + 5 * @guest_bumps(meeting) + 2 * meeting.invite.guests.size
+  bumps = @marked.bumps_in_a_row(index)
+  10 + 20 * bumps + notice + 5 * @guest_bumps(meeting) + 2 * meeting.invite.guests.size
 }
 
-pub fn Scales.may_move(self, meeting: Meeting) -> Bool {
-  not meeting.is_at_limit(@bump_limit) and meeting.invite.span.start >= @now
+pub fn Scales.may_move(self, index: Size) -> Bool {
+  not @marked.is_at_limit(index, @bump_limit) and @marked.ledger.meetings[index].place() >= @now
 }
 
-pub fn is_in_the_way(meeting: Meeting, slot: Span) -> Bool {
+fn is_in_the_way(meeting: Meeting, slot: Span) -> Bool {
   meeting.is_booked and meeting.invite.span.overlaps(slot)
+}
+
+// The positions of the meetings that are booked in a slot.
+pub fn in_the_way(ledger: Ledger, slot: Span) -> List<Size> {
+  claim every index in result { index < ledger.meetings.size }
+  claim every index, meeting in ledger.meetings {
+    result.has(index) == (meeting.is_booked and meeting.invite.span.overlaps(slot))
+  }
+
+  var indexes = List<Size>()
+  for index, meeting in ledger.meetings {
+    if is_in_the_way(meeting, slot) { indexes.push(index) }
+  }
+
+  indexes
 }
 
 // A slot, and the positions of the meetings that have to leave it.
@@ -50,29 +73,32 @@ pub data Room { slot: Span, displaced: List<Size> }
 
 // Whether a slot has a fixed event, a meeting at its bump limit, or one that has begun.
 pub spec fn is_blocked(slot: Span, ledger: Ledger, bump_limit: Size, now: Moment) -> Bool {
-  (any event in ledger.fixed { event.span.overlaps(slot) }) or any meeting in ledger.meetings {
-    meeting.is_booked
-      and meeting.invite.span.overlaps(slot)
-      and (meeting.bumps() >= (meeting.own_limit else bump_limit)
-        or meeting.invite.span.start < now)
-  }
+  (any event in ledger.fixed { event.span.overlaps(slot) })
+    or any index, meeting in ledger.meetings {
+      meeting.is_booked
+        and meeting.invite.span.overlaps(slot)
+        and (in_a_row(index, ledger) >= (meeting.own_limit else bump_limit)
+          or meeting.invite.span.start < now)
+    }
 }
 
-fn Scales.can_clear(self, ledger: Ledger, slot: Span) -> Bool {
+fn Scales.can_clear(self, slot: Span) -> Bool {
   // Nothing else rules a slot out.
-  claim result == not is_blocked(slot, ledger, @bump_limit, @now)
+  claim result == not is_blocked(slot, @marked.ledger, @bump_limit, @now)
 
+  ledger = @marked.ledger
   ledger.fixed.all(event => not event.span.overlaps(slot))
-    and ledger.meetings.all(meeting => not is_in_the_way(meeting, slot) or @may_move(meeting))
+    and in_the_way(ledger, slot).all(index => @may_move(index))
 }
 
-fn Scales.harm_of_clearing(self, ledger: Ledger, slot: Span) -> Int {
-  ledger.meetings.sum(meeting => if is_in_the_way(meeting, slot) { @harm(meeting) } else { 0 })
+fn Scales.harm_of_clearing(self, slot: Span) -> Int {
+  in_the_way(@marked.ledger, slot).sum(index => @harm(index))
 }
 
 // The first of the slots that can be cleared with the least harm.
-pub fn Scales.make_room(self, ledger: Ledger, slots: [Span]) -> Room? {
-  claim (result is none) == every slot in slots { not @can_clear(ledger, slot) }
+pub fn Scales.make_room(self, slots: [Span]) -> Room? {
+  spec ledger = @marked.ledger
+  claim (result is none) == every slot in slots { not @can_clear(slot) }
   claim if result is some(room) {
     slots.has(room.slot)
       and (every event in ledger.fixed { not event.span.overlaps(room.slot) })
@@ -85,27 +111,19 @@ pub fn Scales.make_room(self, ledger: Ledger, slots: [Span]) -> Room? {
   claim if result is some(room) {
     every index in room.displaced {
       index < ledger.meetings.size
-        and ledger.meetings[index].bumps() < (ledger.meetings[index].own_limit else @bump_limit)
+        and in_a_row(index, ledger) < (ledger.meetings[index].own_limit else @bump_limit)
         and ledger.meetings[index].invite.span.start >= @now
     }
   }
 
   claim if result is some(room) {
     every slot in slots {
-      not @can_clear(ledger, slot)
-        or @harm_of_clearing(ledger, room.slot) <= @harm_of_clearing(ledger, slot)
+      not @can_clear(slot) or @harm_of_clearing(room.slot) <= @harm_of_clearing(slot)
     }
   }
 
-  best = try slots
-    .filter(slot => @can_clear(ledger, slot))
-    .min_by(slot => @harm_of_clearing(ledger, slot))
-  var displaced = List<Size>()
-  for index, meeting in ledger.meetings {
-    if is_in_the_way(meeting, best) { displaced.push(index) }
-  }
-
-  Room { slot: best, displaced }
+  best = try slots.filter(slot => @can_clear(slot)).min_by(slot => @harm_of_clearing(slot))
+  Room { slot: best, displaced: in_the_way(@marked.ledger, best) }
 }
 
 // Whether `better` starts no later than `slot`, and runs into nothing that `slot` doesn't.

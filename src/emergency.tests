@@ -23,7 +23,7 @@ fn ledger_of(meetings: [(Invite, Int)], fixed: [Span] = []) -> Ledger {
 // What's moved to fit an hour in between 09:00 and 11:00 on the 3rd.
 fn displaced(ledger: Ledger, now: Str = "01 00:00") -> List<Size>? {
   slots = candidates(ledger, [span_at("03 09:00", 2h)], 1h)
-  Scales(ledger, at(now), 3).make_room(ledger, slots)?.displaced
+  Scales(ledger, at(now), 3).make_room(slots)?.displaced
 }
 
 test "the meeting to move is the one that it hurts least" {
@@ -77,6 +77,6 @@ test "the candidates do as well as trying every minute" (
   )
   scales = Scales(ledger, at("01 00:00"), 3)
   every_minute = List.filled_by(181 - length, start => minutes_after_nine(start, length))
-  expect scales.make_room(ledger, candidates(ledger, [minutes_after_nine(0, 180)], 1m * length))
-    == scales.make_room(ledger, every_minute)
+  expect scales.make_room(candidates(ledger, [minutes_after_nine(0, 180)], 1m * length))
+    == scales.make_room(every_minute)
 }

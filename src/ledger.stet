@@ -128,14 +128,7 @@ pub spec fn Ledger.has_most_bumped_first(self, indexes: [Size]) -> Bool {
   }
 }
 
-// Puts the most bumped of these meetings first, and then the longest waiting.
-pub fn Ledger.in_turn(self, indexes: [Size]) -> List<Size> {
-  claim is_permutation(result, indexes) and @has_most_bumped_first(result)
-
-  indexes.sorted_by(index => (-@meetings[index].bumps(), @meetings[index].first_due()))
-}
-
-// The positions of the meetings that are owed, in turn.
+// The positions of the meetings that are owed: the most bumped first, and then the longest waiting.
 pub fn Ledger.owed(self) -> List<Size> {
   claim every index, meeting in @meetings { result.has(index) == (meeting.status == :owed) }
   claim every index in result { index < @meetings.size }
@@ -146,7 +139,7 @@ pub fn Ledger.owed(self) -> List<Size> {
     if meeting.status == :owed { indexes.push(index) }
   }
 
-  @in_turn(indexes)
+  indexes.sorted_by(index => (-@meetings[index].bumps(), @meetings[index].first_due()))
 }
 
 // Whether the latest export was made after the meeting's time.

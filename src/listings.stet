@@ -4,6 +4,7 @@ import ./hours { Hours, Record }
 import ./invite { Guest }
 import ./ledger { Ledger }
 import ./meeting { Meeting }
+import ./standing { Standing }
 import ./wording { Viewpoint, heading }
 
 fn situation(ledger: Ledger, meeting: Meeting, view: Viewpoint) -> Text {
@@ -21,14 +22,14 @@ fn situation(ledger: Ledger, meeting: Meeting, view: Viewpoint) -> Text {
 }
 
 pub fn owed(ledger: Ledger, view: Viewpoint) -> List<Text> {
+  marked = Standing(ledger)
   var lines = List<Text>()
   for index in ledger.owed() {
     meeting = ledger.meetings[index]
     first_due = view.time(meeting.first_due())
+    bumps = view.bumps(index, marked)
     lines.push(heading(index, meeting))
-    lines.push(
-      "  First due {first_due}, {view.bumps(meeting)}, {situation(ledger, meeting, view)}."
-    )
+    lines.push("  First due {first_due}, {bumps}, {situation(ledger, meeting, view)}.")
   }
 
   if lines.is_empty() { ["Nobody is owed a meeting."] } else { lines }
@@ -89,10 +90,11 @@ pub fn agenda(ledger: Ledger, days: Int, view: Viewpoint) -> List<Text> {
   }
 
   coming.sort_by(index => ledger.meetings[index].invite.span.start)
+  marked = Standing(ledger)
   table_lines(coming.map(index => {
     meeting = ledger.meetings[index]
-    note = if meeting.bumps() > 0 or meeting.own_limit is not none {
-      view.bumps(meeting)
+    note = if marked.bumps_in_a_row(index) > 0 or meeting.own_limit is not none {
+      view.bumps(index, marked)
     } else {
       ""
     }
@@ -107,7 +109,7 @@ pub fn show(ledger: Ledger, index: Size, view: Viewpoint) -> List<Text> {
   if ledger.is_standing(meeting) { lines.push("  It's a standing meeting.") }
   for position, move in meeting.moves { lines.push("  {position + 1}. {view.move(move)}") }
   if meeting.expects_guest_move { lines.push("  Its next move will be the guest's request.") }
-  lines + ["  Now {situation(ledger, meeting, view)}, {view.bumps(meeting)}."]
+  lines + ["  Now {situation(ledger, meeting, view)}, {view.bumps(index, Standing(ledger))}."]
 }
 
 const weekday_names: [Str; 7] = ["Mon", "Tue", "Wed", "Thu", "Fri", "Sat", "Sun"]

@@ -1174,6 +1174,66 @@ test "an occurrence that was booked over is made up, with no bump" with scenario
   })
 }
 
+test "an unsettled occurrence counts its series' bumps, wherever its own are printed"
+    with scenarios {
+  with_skips(() => {
+    expect output("--now 2027-02-10T08:00 agenda")
+      == "Tue 16 Feb 10:00-11:00  #3 1:1, with Sam  never bumped, after 2 in its series"
+    expect output("limit 4 5").ends_with("never bumped, after 2 in its series (limit 5).")
+    expect sync("10 09:00", [one_to_one("02 09 16")])
+      .contains("It has now been bumped once, after 2 in its series (at its limit).")
+
+    // The list's order still goes by each one's own bumps.
+    expect output("owed").lines().filter(line => not line.starts_with("#")) == [
+      "  First due Tue 2 Feb 10:00, bumped once, needs a new time.",
+      "  First due Tue 9 Feb 10:00, bumped once, after 1 in its series, needs a new time.",
+      "  First due Tue 16 Feb 10:00, bumped once, after 2 in its series (at its limit), needs a new time.",
+    ]
+  })
+}
+
+test "a dropped occurrence's bumps count, but not a guest's move or those before a held one"
+    with scenarios {
+  with_skips(() => {
+    (command, ending) = each(
+      ("drop 1", ", after 2 in its series."),
+      ("guest-asked 1", ", after 1 in its series."),
+      ("held 1", ", after 1 in its series."),
+      ("held 2", "."),
+      ("drop 4", "."),
+      ("standing 1 --undo", "."),
+    )
+    _ = output(command)
+    expect output("show 4").ends_with("never bumped{ending}")
+  })
+}
+
+test "an occurrence whose bumps in a row reach its limit isn't moved" with scenarios {
+  with_skips(() => {
+    emergency = "--now 2027-02-10T08:00 emergency --at 2027-02-16T10:00"
+    expect output(emergency).contains("never bumped, after 2 in its series, a guest has had 2")
+    _ = output(each("setup --bump-limit 2", "limit 3 2"))
+    expect refusal(emergency).ends_with("#3 1:1 is at its bump limit")
+    _ = output("standing 1 --undo")
+    expect output(emergency).starts_with("Take Tue 16 Feb 10:00-11:00, and move:\n#3 1:1")
+  })
+}
+
+test "bumps in a row weigh in an emergency, and decide who picks first" with scenarios {
+  with_skips(() => {
+    is_marked = each(true, false)
+    if not is_marked { _ = output("standing 1 --undo") }
+    _ = sync("10 09:00", [one_to_one("02 09"), budget("15 09:00")])
+    _ = sync("16 08:00", [one_to_one("02 09"), budget("16 09:00")])
+    emergency = "--now 2027-02-16T08:00 emergency"
+    expect output("{emergency} --by 2027-02-16T11:00")
+      .contains(if is_marked { "move:\n#5 Budget" } else { "move:\n#3 1:1" })
+    plan = output("{emergency} --at 2027-02-16T09:00 --length 2h --days 1")
+    offers = plan.lines().filter(line => line.starts_with("  Offer"))
+    expect offers.size == 2 and offers.is_sorted() == is_marked
+  })
+}
+
 // Saved before series were kept, after an export of 18 February 2026. Of a series of three, #1 was
 // skipped, #2 was recreated as a single event and then deleted, and #3 was held.
 const ledger_with_no_series = """

@@ -120,10 +120,6 @@ pub fn Meeting.bumps(self) -> Size {
   @moves.count(move => move.is_bump())
 }
 
-pub fn Meeting.is_at_limit(self, office_limit: Size) -> Bool {
-  @bumps() >= (@own_limit else office_limit)
-}
-
 pub fn Meeting.set_limit(edit self, limit: Size?) { @own_limit = limit }
 
 // An occurrence stays in its first series, whatever event it's given later.

@@ -1,13 +1,14 @@
 // The commands that propose times. They only advise, and change nothing.
 import cli
 import zone { LocalTime }
-import ./emergency { Room, Scales, is_blocked, is_in_the_way, is_no_worse }
+import ./emergency { Room, Scales, in_the_way, is_blocked, is_no_worse }
 import ./hours
 import ./ledger { Ledger, horizon }
 import ./meeting { Meeting }
 import ./refusal { Refusal }
 import ./slots { Offer, Search, are_apart, count_for, is_free, is_within }
 import ./span { Span }
+import ./standing { Standing, in_a_row }
 import ./storage { Saved }
 import ./wording { Viewpoint, heading }
 import ./working_week { WorkingWeek }
@@ -94,13 +95,14 @@ fn word_suggestions(
   waiting: [Size],
   offers: [Offer],
   search: Search,
-  ledger: Ledger,
+  marked: Standing,
   view: Viewpoint,
 ) -> List<Text> {
+  ledger = marked.ledger
   var lines = List<Text>()
   for index in waiting {
     meeting = ledger.meetings[index]
-    lines.push("{heading(index, meeting)}, {view.bumps(meeting)}")
+    lines.push("{heading(index, meeting)}, {view.bumps(index, marked)}")
     lines += offer_lines(index, offers, search, view)
   }
 
@@ -133,13 +135,14 @@ pub fn suggest(saved: Saved, options: Suggest, view: Viewpoint) -> List<Text> {
   }
 
   ledger = saved.ledger
-  waiting = ledger.owed().filter(index => ledger.needs_time(ledger.meetings[index]))
+  marked = Standing(ledger)
+  waiting = marked.in_turn(ledger.owed().filter(index => ledger.needs_time(ledger.meetings[index])))
   if waiting.is_empty() { return ["No meeting needs a new time."] }
 
   // A meeting gets at most one choice a day.
   search = search_ahead(saved, options.days, view)
   offers = search.offers(ledger, waiting, min(options.choices, options.days))
-  word_suggestions(waiting, offers, search, ledger, view)
+  word_suggestions(waiting, offers, search, marked, view)
 }
 
 // Whether a slot is as long as the emergency, and at its time or over by its deadline.
@@ -198,18 +201,20 @@ fn no_room(ledger: Ledger, tried: [Span], scales: Scales, view: Viewpoint) -> Re
 
   var obstacles =
     ledger.fixed.filter(event => event.span.overlaps(slot)).map(event => "{event.title} is fixed")
-  for index, meeting in ledger.meetings {
-    if not is_in_the_way(meeting, slot) or scales.may_move(meeting) { continue }
-    reason = if meeting.is_at_limit(view.bump_limit) { "is at its bump limit" } else { "has begun" }
-    obstacles.push("#{index + 1} {meeting.invite.title} {reason}")
+  for index in in_the_way(ledger, slot) {
+    if scales.may_move(index) { continue }
+    is_at_limit = scales.marked.is_at_limit(index, view.bump_limit)
+    reason = if is_at_limit { "is at its bump limit" } else { "has begun" }
+    obstacles.push("#{index + 1} {ledger.meetings[index].invite.title} {reason}")
   }
 
   Refusal { message: "no room can be made. At {view.span(slot)}, {obstacles.join(", and ")}" }
 }
 
 // The facts that went into a meeting's harm.
-fn weighing(meeting: Meeting, scales: Scales, view: Viewpoint) -> Text {
-  var facts: List<Text> = [view.bumps(meeting)]
+fn weighing(index: Size, scales: Scales, view: Viewpoint) -> Text {
+  meeting = scales.marked.ledger.meetings[index]
+  var facts: List<Text> = [view.bumps(index, scales.marked)]
   if meeting.invite.is_declined_by_guests { facts.push("declined by its guests") }
   if scales.is_short_notice(meeting) { facts.push("under a day's notice") }
   guest_bumps = scales.guest_bumps(meeting)
@@ -236,7 +241,7 @@ fn word_plan(
   for index in room.displaced {
     meeting = ledger.meetings[index]
     lines.push(heading(index, meeting))
-    lines.push("  Now {view.span(meeting.invite.span)}, {weighing(meeting, scales, view)}.")
+    lines.push("  Now {view.span(meeting.invite.span)}, {weighing(index, scales, view)}.")
     lines += offer_lines(index, offers, search, view)
   }
 
@@ -247,10 +252,12 @@ pub fn make_room(saved: Saved, options: Emergency, view: Viewpoint) -> List<Text
   claim if succeeds { word_plan returned result }
 
   // A meeting that's at the office's limit or its own, or has begun, is never proposed for moving.
+  // That holds of its own bumps, and of its bumps in a row.
   claim before word_plan(room, _, _, _, _, _) {
     every index in room.displaced {
       saved.ledger.meetings.get(index) is some(meeting)
         and meeting.bumps() < (meeting.own_limit else saved.preferences.bump_limit)
+        and in_a_row(index, saved.ledger) < (meeting.own_limit else saved.preferences.bump_limit)
         and meeting.invite.span.start >= view.now
     }
   }
@@ -268,8 +275,8 @@ pub fn make_room(saved: Saved, options: Emergency, view: Viewpoint) -> List<Text
   // It's the least harmful of all the slots that it could have.
   claim before word_plan(room, _, _, _, _, _) {
     last possible_slots returned slots
-      and any Scales.make_room(_, weighed, among) returned some(chosen) {
-        weighed == saved.ledger and among == slots and chosen == room
+      and any Scales.make_room(weighed, among) returned some(chosen) {
+        weighed.marked.ledger == saved.ledger and among == slots and chosen == room
       }
   }
 
@@ -296,9 +303,10 @@ pub fn make_room(saved: Saved, options: Emergency, view: Viewpoint) -> List<Text
   known = known_future(ledger, view)
   scales = Scales(ledger, known.start, saved.preferences.bump_limit)
   tried = possible_slots(saved, options, known, view)
-  room = scales.make_room(ledger, tried) else fail no_room(ledger, tried, scales, view)
+  room = scales.make_room(tried) else fail no_room(ledger, tried, scales, view)
   search = search_ahead(saved, options.days, view)
-  offers =
-    search.offers(ledger, ledger.in_turn(room.displaced), default_choices, reserved: [room.slot])
+  offers = search.offers(ledger, scales.marked.in_turn(room.displaced), default_choices, reserved: [
+    room.slot,
+  ])
   word_plan(room, offers, search, scales, ledger, view)
 }

@@ -4,6 +4,7 @@ import zone { Zone }
 import ./hours { Hours }
 import ./ledger { Ledger }
 import ./span { Span }
+import ./standing { are_in_turn }
 
 // `meeting` is a position in the ledger.
 pub data Offer { meeting: Size, slot: Span }
@@ -197,7 +198,7 @@ pub fn Search.offers(
   reserved: [Span] = [],
 ) -> List<Offer> {
   proved require every meeting in meetings { meeting < ledger.meetings.size }
-  proved require ledger.has_most_bumped_first(meetings)
+  proved require are_in_turn(meetings, ledger)
   claim are_apart(result)
   claim every offer in result {
     is_free(offer.slot, ledger) and is_clear(offer.slot, reserved) and is_within(offer.slot, @open)

@@ -112,3 +112,74 @@ pub spec fn is_squared(ledger: Ledger) -> Bool {
     }
   }
 }
+
+// Whether a start is before a meeting's place, and after that of the last held one before it.
+spec fn is_in_the_row(start: Moment, meeting: Meeting, ledger: Ledger) -> Bool {
+  start < meeting.invite.span.start and every other in ledger.meetings {
+    not (stand_together(meeting, other, ledger)
+      and other.status == :held
+      and start <= other.invite.span.start < meeting.invite.span.start)
+  }
+}
+
+// A meeting's own bumps, and if it's unsettled, those of its marked series that lead up to it.
+pub spec fn in_a_row(index: Int, ledger: Ledger) -> Int {
+  meeting = ledger.meetings.get(index) else return 0
+  if meeting.status is not (:on_track | :owed) { return meeting.bumps() }
+  meeting.bumps() + range_list(0, ledger.meetings.size).sum(position => {
+    other = ledger.meetings[position]
+    if position == index or not stand_together(meeting, other, ledger) { return 0 }
+    other.moves.count(move => move.is_bump() and is_in_the_row(move.from.start, meeting, ledger))
+  })
+}
+
+// The latest place before a meeting's own, among its series' occurrences that are accepted.
+fn Standing.place_before(self, meeting: Meeting, accepts: pure fn(Meeting) -> Bool) -> Moment? {
+  @occurrences(meeting)
+    .filter_map(position => {
+      other = @ledger.meetings[position]
+      if other.place() < meeting.place() and accepts(other) { other.place() } else { none }
+    })
+    .max()
+}
+
+// How many of its series' other bumps a meeting counts.
+pub fn Standing.bumps_before(self, index: Size) -> Int {
+  claim @ledger.meetings[index].bumps() + result == in_a_row(index, @ledger)
+
+  meeting = @ledger.meetings[index]
+  if not meeting.is_open() { return 0 }
+  last_held = @place_before(meeting, other => other.status == :held)
+  @occurrences(meeting).sum(position => {
+    if position == index { return 0 }
+    @ledger.meetings[position].moves.count(move => {
+      start = move.from.start
+      move.is_bump() and start < meeting.place() and not (last_held is some(held) and start <= held)
+    })
+  })
+}
+
+pub fn Standing.bumps_in_a_row(self, index: Size) -> Int {
+  claim result == in_a_row(index, @ledger)
+
+  @ledger.meetings[index].bumps() + @bumps_before(index)
+}
+
+pub fn Standing.is_at_limit(self, index: Size, office_limit: Size) -> Bool {
+  @bumps_in_a_row(index) >= (@ledger.meetings[index].own_limit else office_limit)
+}
+
+pub spec fn are_in_turn(indexes: [Size], ledger: Ledger) -> Bool {
+  every later in 0..indexes.size {
+    every earlier in 0..later {
+      in_a_row(indexes[earlier], ledger) >= in_a_row(indexes[later], ledger)
+    }
+  }
+}
+
+// Puts first the meetings with the most bumps in a row, and then the longest waiting.
+pub fn Standing.in_turn(self, indexes: [Size]) -> List<Size> {
+  claim is_permutation(result, indexes) and are_in_turn(result, @ledger)
+
+  indexes.sorted_by(index => (-@bumps_in_a_row(index), @ledger.meetings[index].first_due(), index))
+}

@@ -6,7 +6,7 @@ import ./ledger { Ledger }
 import ./matching { Coverage }
 import ./meeting { Meeting }
 import ./refusal { Refusal }
-import ./standing { is_squared }
+import ./standing { Standing, is_squared }
 import ./storage { Saved }
 import ./wording { Viewpoint, heading, making_up }
 
@@ -72,9 +72,10 @@ pub fn sync(edit saved: Saved, request: Request, view: Viewpoint) -> List<Text> 
   ledger.make_up()
   saved.ledger = ledger
   after = saved.ledger.meetings
+  marked = Standing(saved.ledger)
   var lines = List<Text>()
   for index, was in before {
-    told = news(was, after[index], view)
+    told = news(was, index, marked, view)
     if not told.is_empty() {
       lines += [heading(index, after[index])] + told.map(line => "  {line}")
     }
@@ -126,7 +127,8 @@ fn check_is_same_calendar(before: [Meeting], after: [Meeting], coverage: Coverag
   }
 }
 
-fn news(was: Meeting, now: Meeting, view: Viewpoint) -> List<Text> {
+fn news(was: Meeting, index: Size, marked: Standing, view: Viewpoint) -> List<Text> {
+  now = marked.ledger.meetings[index]
   var lines = List<Text>()
   is_rebooked = was.is_debt() and now.is_booked and not was.is_booked
   if now.moves.size > was.moves.size and now.moves.last() is some(move) {
@@ -135,8 +137,8 @@ fn news(was: Meeting, now: Meeting, view: Viewpoint) -> List<Text> {
       lines.push("It was recreated under a new identifier.")
     }
 
-    if move.is_bump() and (now.bumps() > 1 or now.is_at_limit(view.bump_limit)) {
-      lines.push("It has now been {view.bumps(now)}.")
+    if move.is_bump() and (now.bumps() > 1 or marked.is_at_limit(index, view.bump_limit)) {
+      lines.push("It has now been {view.bumps(index, marked)}.")
     }
   } else if is_rebooked {
     lines.push("Booked again for {view.span(now.invite.span)}.")

@@ -3,6 +3,7 @@ import zone { Zone }
 import ./invite { Guest }
 import ./meeting { Meeting, Move, Status }
 import ./span { Span }
+import ./standing { Standing }
 
 // Where and when the user is, and their office's bump limit.
 pub data Viewpoint { zone: Zone, now: Moment, bump_limit: Size }
@@ -59,13 +60,16 @@ pub fn making_up(was: Status, now: Status) -> Text? {
   }
 }
 
-pub fn Viewpoint.bumps(self, meeting: Meeting) -> Text {
-  count = match meeting.bumps() {
+pub fn Viewpoint.bumps(self, index: Size, marked: Standing) -> Text {
+  meeting = marked.ledger.meetings[index]
+  var count: Text = match meeting.bumps() {
     0 => "never bumped"
     1 => "bumped once"
     else => "bumped {meeting.bumps()} times"
   }
 
-  if meeting.is_at_limit(@bump_limit) { return "{count} (at its limit)" }
+  others = marked.bumps_before(index)
+  if others > 0 { count.add(", after {others} in its series") }
+  if marked.is_at_limit(index, @bump_limit) { return "{count} (at its limit)" }
   if meeting.own_limit is some(limit) { "{count} (limit {limit})" } else { count }
 }
