@@ -5,7 +5,7 @@ import ./invite { Guest }
 import ./ledger { Ledger }
 import ./meeting { Meeting }
 import ./standing { Standing }
-import ./wording { Viewpoint, heading }
+import ./wording { Viewpoint, heading, numbers }
 
 fn situation(ledger: Ledger, meeting: Meeting, view: Viewpoint) -> Text {
   when = view.span(meeting.invite.span)
@@ -59,13 +59,12 @@ pub fn people(ledger: Ledger) -> List<Text> {
   var rows: List<List<Text>> = [["Guest", "Address", "Bumps", "Own moves", "Owed"]]
   for tally in tallies.values()
       .sorted_by(one => (-one.bumps, -one.owed.size, one.guest.address[..])) {
-    numbers = tally.owed.map(index => "#{index + 1}").join(" ")
     rows.push([
       tally.guest.name,
       tally.guest.address,
       "{tally.bumps}",
       "{tally.own_moves}",
-      numbers,
+      numbers(tally.owed),
     ])
   }
 

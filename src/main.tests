@@ -1234,6 +1234,105 @@ test "bumps in a row weigh in an emergency, and decide who picks first" with sce
   })
 }
 
+// What a planner prints on the morning of the 10th, without the risks or its last line.
+fn plan_of(command: Str) -> Text {
+  lines = output("--now 2027-02-10T08:00 {command}").lines()
+  lines[..lines.size - 1]
+    .map(line => if line.starts_with("  Offer") { line.cut('-').0 } else { line })
+    .join("\n")
+}
+
+test "a standing meeting's debts are offered one time, before the day of their next"
+    with scenarios {
+  with_skips(() => {
+    expect plan_of("suggest --choices 9") == """
+      #2 1:1, with Sam, bumped once, after 1 in its series
+        Also for #1.
+        Offer Thu 11 Feb 09:00
+        Offer Fri 12 Feb 09:00
+        Offer Mon 15 Feb 09:00
+      """
+  })
+}
+
+test "debts with different nexts each get the days after the occurrence before them"
+    with scenarios {
+  with_skips(() => {
+    _ = sync("10 08:00", [one_to_one("02 09 23")])
+    expect plan_of("suggest") == """
+      #4 1:1, with Sam, bumped once, after 2 in its series (at its limit)
+        Offer Wed 17 Feb 09:00
+        Offer Thu 18 Feb 09:00
+      #2 1:1, with Sam, bumped once, after 1 in its series
+        Also for #1.
+        Offer Thu 11 Feb 09:00
+        Offer Fri 12 Feb 09:00
+      """
+  })
+}
+
+test "a shared time is none that any of the debts lost" with scenarios {
+  with_skips(() => {
+    _ = output("setup --workday tue --day-starts 10:00 --day-ends 11:00")
+    _ = sync("10 08:00", [one_to_one("02 09 16 23")])
+    expect plan_of("suggest")
+      .ends_with("Also for #1 #2 #3.\n  No free slot was found. Try more --days.")
+    expect plan_of("suggest --days 21").ends_with("#3.\n  Offer Tue 2 Mar 10:00")
+  })
+}
+
+test "debts are left for their next if no slot fits, or if it's owed itself" with scenarios {
+  with_skips(() => {
+    (event, hour) = each(
+      (block("Offsite", "11 00:00", "P5D"), 10),
+      ("{meeting("sam", "1:1", "Sam", "16 14:00")} | RECURRENCE-ID:20270216T100000Z", 14),
+    )
+    _ = sync("10 08:00", [one_to_one("02 09"), event])
+    expect plan_of("suggest")
+      .ends_with("its series\n  Also for #1.\n  Leave it for #3 on Tue 16 Feb {hour}:00.")
+  })
+}
+
+test "an occurrence that's dropped, declined or lacks a guest is nobody's next" with scenarios {
+  with_skips(() => {
+    third = "{meeting("sam", "1:1", "Sam", "16 10:00")} | RECURRENCE-ID:20270216T100000Z"
+    event = each(third, third.replace("CN=", "PARTSTAT=DECLINED;CN="), third.replace("Sam", "Eli"))
+    _ = sync("10 08:00", [one_to_one("02 09"), event])
+    if not event.contains("DECLINED") { _ = output("drop 3") }
+    _ = output("setup --workday sun")
+    expect plan_of("suggest --days 1").ends_with("Leave it for #4 on Tue 23 Feb 10:00.")
+  })
+}
+
+test "a debt of its own is listed by itself, and offered any day" with scenarios {
+  with_skips(() => {
+    _ = output("held 3")
+    _ = output("reopen 1")
+    _ = output("reopen 3")
+    expect plan_of("suggest") == """
+      #2 1:1, with Sam, bumped once, after 1 in its series
+        Leave it for #3 on Tue 16 Feb 10:00.
+      #1 1:1, with Sam, bumped once
+        Offer Thu 11 Feb 09:00
+        Offer Fri 12 Feb 09:00
+      """
+    expect plan_of("suggest --choices 9").contains("Offer Wed 17 Feb")
+  })
+}
+
+test "an occurrence on the last day of time leaves no day after it" with scenarios {
+  with_tool(() => {
+    _ = output("setup --zone {each("UTC", "Pacific/Auckland")}")
+    events = ["10", "12"].map(
+      hour => "UID:a | DTSTART:99991231T{hour}0000Z | RECURRENCE-ID:99991231T{hour}0000Z | DURATION:PT1H | ATTENDEE:mailto:sam@example.com"
+    )
+    _ = sync("01 08:00", events)
+    _ = output("standing 1")
+    _ = sync("01 09:00", events[..1])
+    expect plan_of("suggest").ends_with("No free slot was found. Try more --days.")
+  })
+}
+
 // Saved before series were kept, after an export of 18 February 2026. Of a series of three, #1 was
 // skipped, #2 was recreated as a single event and then deleted, and #3 was held.
 const ledger_with_no_series = """

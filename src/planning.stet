@@ -5,12 +5,13 @@ import ./emergency { Room, Scales, in_the_way, is_blocked, is_no_worse }
 import ./hours
 import ./ledger { Ledger, horizon }
 import ./meeting { Meeting }
+import ./needs { Need, in_turn }
 import ./refusal { Refusal }
-import ./slots { Offer, Search, are_apart, count_for, is_free, is_within }
+import ./slots { Offer, Search, are_apart, count_for, is_acceptable, is_free, is_within }
 import ./span { Span }
 import ./standing { Standing, in_a_row }
 import ./storage { Saved }
-import ./wording { Viewpoint, heading }
+import ./wording { Viewpoint, heading, numbers }
 import ./working_week { WorkingWeek }
 import ./zones { moment_in }
 
@@ -81,8 +82,46 @@ fn search_ahead(saved: Saved, days: Days, view: Viewpoint) -> Search {
   Search { open, hours: hours.learn(saved.ledger, view.zone), zone: view.zone }
 }
 
-fn offer_lines(meeting: Size, offers: [Offer], search: Search, view: Viewpoint) -> List<Text> {
-  slots = offers.filter(offer => offer.meeting == meeting).map(offer => offer.slot)
+// Whether each need is offered its choices, as far as there's room on its days, and no other time.
+// One whose next is owed is offered none.
+spec fn are_served(
+  listed: [Need],
+  offers: [Offer],
+  choices: Int,
+  search: Search,
+  reserved: [Span],
+  ledger: Ledger,
+) -> Bool {
+  (every need in listed {
+    is_left(need, ledger)
+      or count_for(need.meeting, offers) >= choices
+      or search.is_exhausted(ledger, need, reserved, offers)
+  })
+    and every offer in offers {
+      any need in listed {
+        need.meeting == offer.meeting
+          and not is_left(need, ledger)
+          and is_acceptable(offer.slot, need, ledger)
+      }
+    }
+}
+
+spec fn is_left(need: Need, ledger: Ledger) -> Bool {
+  need.next is some(next) and ledger.meetings.get(next)?.status == :owed
+}
+
+fn offer_lines(
+  need: Need,
+  offers: [Offer],
+  search: Search,
+  ledger: Ledger,
+  view: Viewpoint,
+) -> List<Text> {
+  slots = offers.filter(offer => offer.meeting == need.meeting).map(offer => offer.slot)
+  if slots.is_empty() and need.next is some(next) {
+    return ["  Leave it for #{next + 1} on {view.time(ledger.meetings[next].place())}."]
+  }
+
   if slots.is_empty() { return ["  No free slot was found. Try more --days."] }
   slots.map(slot => "  Offer {view.span(slot)} ({search.hours.risk(slot)}% risk of a bump)")
 }
@@ -92,7 +131,7 @@ fn as_of(ledger: Ledger, view: Viewpoint) -> Text {
 }
 
 fn word_suggestions(
-  waiting: [Size],
+  listed: [Need],
   offers: [Offer],
   search: Search,
   marked: Standing,
@@ -100,10 +139,11 @@ fn word_suggestions(
 ) -> List<Text> {
   ledger = marked.ledger
   var lines = List<Text>()
-  for index in waiting {
-    meeting = ledger.meetings[index]
-    lines.push("{heading(index, meeting)}, {view.bumps(index, marked)}")
-    lines += offer_lines(index, offers, search, view)
+  for need in listed {
+    index = need.meeting
+    lines.push("{heading(index, ledger.meetings[index])}, {view.bumps(index, marked)}")
+    if not need.also_for.is_empty() { lines.push("  Also for {numbers(need.also_for)}.") }
+    lines += offer_lines(need, offers, search, ledger, view)
   }
 
   lines + [as_of(ledger, view)]
@@ -120,14 +160,19 @@ pub fn suggest(saved: Saved, options: Suggest, view: Viewpoint) -> List<Text> {
     can_be_booked(offers, saved.ledger, view.now)
   }
 
-  // Every meeting that's waiting is offered its choices, as far as there's room.
+  // Every meeting that's waiting is listed, by itself or with one whose new time will do for it.
+  claim before word_suggestions(listed, _, _, _, _) {
+    (every index, meeting in saved.ledger.meetings {
+      is_waiting(meeting, saved.ledger) == any need in listed { need.is_for(index) }
+    })
+      and every need in listed {
+        need.is_bounded(saved.ledger, view.zone)
+          and every other in need.also_for { need.may_stand_for(other, saved.ledger) }
+      }
+  }
+
   claim before word_suggestions(listed, offers, searched, _, _) {
-    every index, meeting in saved.ledger.meetings {
-      listed.has(index) == is_waiting(meeting, saved.ledger)
-        and (not listed.has(index)
-          or count_for(index, offers) >= min(options.choices, options.days)
-          or searched.is_exhausted(saved.ledger, index, [], offers))
-    }
+    are_served(listed, offers, min(options.choices, options.days), searched, [], saved.ledger)
   }
 
   claim if succeeds and any meeting in saved.ledger.meetings { is_waiting(meeting, saved.ledger) } {
@@ -135,14 +180,17 @@ pub fn suggest(saved: Saved, options: Suggest, view: Viewpoint) -> List<Text> {
   }
 
   ledger = saved.ledger
-  marked = Standing(ledger)
-  waiting = marked.in_turn(ledger.owed().filter(index => ledger.needs_time(ledger.meetings[index])))
+  waiting = ledger.owed().filter(index => ledger.needs_time(ledger.meetings[index]))
   if waiting.is_empty() { return ["No meeting needs a new time."] }
+
+  marked = Standing(ledger)
+  listed = in_turn(needs.gather(waiting, marked, view.zone), marked)
+  searching = listed.filter(need => need.wants_offers(ledger))
 
   // A meeting gets at most one choice a day.
   search = search_ahead(saved, options.days, view)
-  offers = search.offers(ledger, waiting, min(options.choices, options.days))
-  word_suggestions(waiting, offers, search, marked, view)
+  offers = search.offers(ledger, searching, min(options.choices, options.days))
+  word_suggestions(listed, offers, search, marked, view)
 }
 
 // Whether a slot is as long as the emergency, and at its time or over by its deadline.
@@ -242,7 +290,7 @@ fn word_plan(
     meeting = ledger.meetings[index]
     lines.push(heading(index, meeting))
     lines.push("  Now {view.span(meeting.invite.span)}, {weighing(index, scales, view)}.")
-    lines += offer_lines(index, offers, search, view)
+    lines += offer_lines(Need { meeting: index }, offers, search, ledger, view)
   }
 
   lines + [as_of(ledger, view)]
@@ -286,7 +334,7 @@ pub fn make_room(saved: Saved, options: Emergency, view: Viewpoint) -> List<Text
       and (every offer in offers { not offer.slot.overlaps(room.slot) })
       and every index in room.displaced {
         count_for(index, offers) >= default_choices
-          or searched.is_exhausted(saved.ledger, index, [room.slot], offers)
+          or searched.is_exhausted(saved.ledger, Need { meeting: index }, [room.slot], offers)
       }
   }
 
@@ -305,8 +353,7 @@ pub fn make_room(saved: Saved, options: Emergency, view: Viewpoint) -> List<Text
   tried = possible_slots(saved, options, known, view)
   room = scales.make_room(tried) else fail no_room(ledger, tried, scales, view)
   search = search_ahead(saved, options.days, view)
-  offers = search.offers(ledger, scales.marked.in_turn(room.displaced), default_choices, reserved: [
-    room.slot,
-  ])
+  searching = in_turn(room.displaced.map(meeting => Need { meeting }), scales.marked)
+  offers = search.offers(ledger, searching, default_choices, reserved: [room.slot])
   word_plan(room, offers, search, scales, ledger, view)
 }

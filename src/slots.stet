@@ -3,8 +3,8 @@ import time { Date }
 import zone { Zone }
 import ./hours { Hours }
 import ./ledger { Ledger }
+import ./needs { Need, are_in_turn }
 import ./span { Span }
-import ./standing { are_in_turn }
 
 // `meeting` is a position in the ledger.
 pub data Offer { meeting: Size, slot: Span }
@@ -142,35 +142,59 @@ fn Search.day_of(self, slot: Span) -> Span {
   Span { start: @zone.start_of_day(date), end: @zone.start_of_day(next) }
 }
 
-// A meeting isn't offered a time that it has already lost, or two choices on the same day.
-spec fn Search.suits(self, slot: Span, ledger: Ledger, meeting: Size, offers: [Offer]) -> Bool {
-  meeting < ledger.meetings.size
-    and (every move in ledger.meetings[meeting].moves { not slot.overlaps(move.from) })
-    and every offer in offers {
-      offer.meeting != meeting or not slot.overlaps(@day_of(offer.slot))
-    }
+// Whether a slot is on a need's days, and at no time that any of its meetings has already lost.
+pub spec fn is_acceptable(slot: Span, need: Need, ledger: Ledger) -> Bool {
+  need.allows(slot) and every index, meeting in ledger.meetings {
+    not need.is_for(index) or every move in meeting.moves { not slot.overlaps(move.from) }
+  }
 }
 
-fn Search.unsuitable(self, ledger: Ledger, meeting: Size, offers: [Offer]) -> List<Span> {
+// Nor is a meeting offered two choices on the same day.
+spec fn Search.suits(self, slot: Span, ledger: Ledger, need: Need, offers: [Offer]) -> Bool {
+  is_acceptable(slot, need, ledger) and every offer in offers {
+    offer.meeting != need.meeting or not slot.overlaps(@day_of(offer.slot))
+  }
+}
+
+fn Search.unsuitable(self, ledger: Ledger, need: Need, offers: [Offer]) -> List<Span> {
   claim every slot: Span {
-    if @suits(slot, ledger, meeting, offers) { is_clear(slot, result) }
+    if @suits(slot, ledger, need, offers) { is_clear(slot, result) }
   }
 
-  claim every move in ledger.meetings[meeting].moves { result.has(move.from) }
+  claim every index, meeting in ledger.meetings {
+    not need.is_for(index) or every move in meeting.moves { result.has(move.from) }
+  }
 
-  var spans = ledger.meetings[meeting].moves.map(move => move.from)
+  var spans = ledger.meetings[need.meeting].moves.map(move => move.from)
+  for other in need.also_for { spans += ledger.meetings[other].moves.map(move => move.from) }
   for offer in offers {
-    if offer.meeting == meeting { spans.push(@day_of(offer.slot)) }
+    if offer.meeting == need.meeting { spans.push(@day_of(offer.slot)) }
   }
 
   spans
 }
 
-// Whether no further slot could be offered to this meeting, at any minute of the open hours.
+// The parts of the gaps that a need could be offered.
+fn Search.suitable(self, gaps: [Span], ledger: Ledger, need: Need, offers: [Offer]) -> List<Span> {
+  claim every gap in result { is_within(gap, gaps) and is_acceptable(gap, need, ledger) }
+  claim every slot: Span {
+    if is_within(slot, gaps) and @suits(slot, ledger, need, offers) { is_within(slot, result) }
+  }
+
+  on_its_days = gaps.filter_map(
+    gap => Span.of(
+      max(gap.start, need.earliest else gap.start),
+      min(gap.end, need.latest else gap.end),
+    )
+  )
+  without_all(on_its_days, @unsuitable(ledger, need, offers))
+}
+
+// Whether no further slot could be offered for this need, at any minute of the open hours.
 pub spec fn Search.is_exhausted(
   self,
   ledger: Ledger,
-  meeting: Size,
+  need: Need,
   reserved: [Span],
   offers: [Offer],
 ) -> Bool {
@@ -179,8 +203,9 @@ pub spec fn Search.is_exhausted(
       and is_free(slot, ledger)
       and is_clear(slot, reserved)
       and (every offer in offers { not slot.overlaps(offer.slot) })
-      and @suits(slot, ledger, meeting, offers)
-      and slot.length() == ledger.meetings[meeting].invite.span.length())
+      and @suits(slot, ledger, need, offers)
+      and ledger.meetings.get(need.meeting) is some(meeting)
+      and slot.length() == meeting.invite.span.length())
   }
 }
 
@@ -188,51 +213,53 @@ pub spec fn count_for(meeting: Size, offers: [Offer]) -> Int {
   offers.count(offer => offer.meeting == meeting)
 }
 
-// Offers each of these meetings up to `choices` slots, which can all be booked together. Earlier
-// meetings pick first, and every meeting gets a first choice before any gets a second.
+// Offers each of these needs up to `choices` slots, which can all be booked together. Earlier ones
+// pick first, and every one gets a first choice before any gets a second.
 pub fn Search.offers(
   self,
   ledger: Ledger,
-  meetings: [Size],
+  needs: [Need],
   choices: Int,
   reserved: [Span] = [],
 ) -> List<Offer> {
-  proved require every meeting in meetings { meeting < ledger.meetings.size }
-  proved require are_in_turn(meetings, ledger)
+  proved require every need in needs { need.meeting < ledger.meetings.size }
+  proved require are_in_turn(needs, ledger)
   claim are_apart(result)
   claim every offer in result {
     is_free(offer.slot, ledger) and is_clear(offer.slot, reserved) and is_within(offer.slot, @open)
   }
 
   claim every offer in result {
-    meetings.has(offer.meeting)
+    offer.meeting < ledger.meetings.size
       and offer.slot.length() == ledger.meetings[offer.meeting].invite.span.length()
   }
 
-  // Nobody is offered a time that they were moved out of.
+  // Nobody is offered a time that they were moved out of, or one that's not on their days.
   claim every offer in result {
-    every move in ledger.meetings[offer.meeting].moves { not offer.slot.overlaps(move.from) }
+    any need in needs {
+      need.meeting == offer.meeting and is_acceptable(offer.slot, need, ledger)
+    }
   }
 
   // A meeting only gets fewer choices than were asked for if there's no room for another.
-  claim every meeting in meetings {
-    count_for(meeting, result) >= choices or @is_exhausted(ledger, meeting, reserved, result)
+  claim every need in needs {
+    count_for(need.meeting, result) >= choices or @is_exhausted(ledger, need, reserved, result)
   }
 
   free = free_gaps(ledger, @open, reserved)
   var gaps = copy free, offers = List<Offer>()
   for round in 0..choices {
-    for turn, meeting in meetings {
+    for turn, need in needs {
       invariant is_shared_out(free, gaps, offers)
 
-      invariant every place, other in meetings {
-        count_for(other, offers) >= round + (if place < turn { 1 } else { 0 })
+      invariant every place, other in needs {
+        count_for(other.meeting, offers) >= round + (if place < turn { 1 } else { 0 })
           or @is_exhausted(ledger, other, reserved, offers)
       }
 
-      suitable = without_all(gaps, @unsuitable(ledger, meeting, offers))
-      slot = @sturdiest(suitable, ledger.meetings[meeting].invite.span.length()) else continue
-      offers.push(Offer { meeting, slot })
+      length = ledger.meetings[need.meeting].invite.span.length()
+      slot = @sturdiest(@suitable(gaps, ledger, need, offers), length) else continue
+      offers.push(Offer { meeting: need.meeting, slot })
       gaps = without(gaps, slot)
     }
   }

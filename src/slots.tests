@@ -21,7 +21,8 @@ fn with_deleted(lengths: [Duration], busy: [Span]) -> Ledger {
 
 fn offered(ledger: Ledger, open: [Span], choices: Int = 1) -> List<(Size, Moment)> {
   search = Search { open, hours: hours.learn(ledger, Zone.new_utc()), zone: Zone.new_utc() }
-  search.offers(ledger, ledger.owed(), choices).map(offer => (offer.meeting, offer.slot.start))
+  needs = ledger.owed().map(meeting => Need { meeting })
+  search.offers(ledger, needs, choices).map(offer => (offer.meeting, offer.slot.start))
 }
 
 test "an hour that gets overrun is passed over, unless the wait would be too long" {
@@ -58,7 +59,7 @@ test "each day of a year gives a meeting one choice, wherever the clocks change"
     })
 
     search = Search { open, hours: hours.learn(ledger, place), zone: place }
-    offers = search.offers(ledger, [0], 4)
+    offers = search.offers(ledger, [Need { meeting: 0 }], 4)
     expect open.map(day => offers.count(offer => day.contains(offer.slot))) == [1, 1, 1]
   }
 }

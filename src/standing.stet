@@ -86,11 +86,14 @@ fn Standing.earliest_cover(self, meeting: Meeting, accepts: pure fn(Meeting) -> 
   covering.min_by(position => (@ledger.meetings[position].place(), position))
 }
 
+spec fn has_time(meeting: Meeting, ledger: Ledger) -> Bool {
+  meeting.is_booked
+    and not (ledger.exported is some(exported) and meeting.invite.span.end <= exported)
+}
+
 // Whether a debt is made up by this occurrence, or by none.
 pub spec fn is_maker(maker: Size?, debt: Meeting, ledger: Ledger) -> Bool {
-  has_time =
-    debt.is_booked and not (ledger.exported is some(exported) and debt.invite.span.end <= exported)
-  if has_time or debt.is_own_debt { return maker is none }
+  if has_time(debt, ledger) or debt.is_own_debt { return maker is none }
   is_earliest_cover(maker, debt, ledger, other => other.status == :held)
 }
 
@@ -169,17 +172,51 @@ pub fn Standing.is_at_limit(self, index: Size, office_limit: Size) -> Bool {
   @bumps_in_a_row(index) >= (@ledger.meetings[index].own_limit else office_limit)
 }
 
-pub spec fn are_in_turn(indexes: [Size], ledger: Ledger) -> Bool {
-  every later in 0..indexes.size {
-    every earlier in 0..later {
-      in_a_row(indexes[earlier], ledger) >= in_a_row(indexes[later], ledger)
-    }
-  }
+spec fn is_to_be_held(meeting: Meeting, ledger: Ledger) -> Bool {
+  meeting.status is :on_track | :owed and has_time(meeting, ledger)
 }
 
-// Puts first the meetings with the most bumps in a row, and then the longest waiting.
-pub fn Standing.in_turn(self, indexes: [Size]) -> List<Size> {
-  claim is_permutation(result, indexes) and are_in_turn(result, @ledger)
+pub spec fn is_next(next: Size?, meeting: Meeting, ledger: Ledger) -> Bool {
+  is_earliest_cover(
+    next,
+    meeting,
+    ledger,
+    other => is_to_be_held(other, ledger) and not other.invite.is_declined_by_guests,
+  )
+}
 
-  indexes.sorted_by(index => (-@bumps_in_a_row(index), @ledger.meetings[index].first_due(), index))
+// The position of the first occurrence that's still expected to take place and would do for this.
+pub fn Standing.next(self, meeting: Meeting) -> Size? {
+  claim is_next(result, meeting, @ledger)
+
+  @earliest_cover(
+    meeting,
+    other => other.is_open() and @ledger.is_ahead(other) and not other.invite.is_declined_by_guests,
+  )
+}
+
+spec fn precedes(other: Meeting, meeting: Meeting, ledger: Ledger) -> Bool {
+  stand_together(meeting, other, ledger)
+    and other.invite.span.start < meeting.invite.span.start
+    and (other.status == :held or is_to_be_held(other, ledger))
+}
+
+pub spec fn is_previous(previous: Moment?, meeting: Meeting, ledger: Ledger) -> Bool {
+  (previous is none or any other in ledger.meetings {
+    precedes(other, meeting, ledger) and previous == other.invite.span.start
+  })
+    and every other in ledger.meetings {
+      not precedes(other, meeting, ledger)
+        or previous is some(place) and other.invite.span.start <= place
+    }
+}
+
+// The place of the last occurrence before this one that's held or still to come.
+pub fn Standing.previous(self, meeting: Meeting) -> Moment? {
+  claim is_previous(result, meeting, @ledger)
+
+  @place_before(
+    meeting,
+    other => other.status == :held or other.is_open() and @ledger.is_ahead(other),
+  )
 }

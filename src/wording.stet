@@ -51,6 +51,8 @@ pub fn heading(index: Size, meeting: Meeting) -> Text {
   "#{index + 1} {meeting.invite.title}, with {guest_names(meeting.invite.guests)}"
 }
 
+pub fn numbers(indexes: [Size]) -> Text { indexes.map(index => "#{index + 1}").join(" ") }
+
 // What to say if a meeting has been made up, or brought back.
 pub fn making_up(was: Status, now: Status) -> Text? {
   match now {
