@@ -1320,6 +1320,29 @@ test "a debt of its own is listed by itself, and offered any day" with scenarios
   })
 }
 
+test "an occurrence that an emergency moves stays between its neighbors" with scenarios {
+  with_skips(() => {
+    expect plan_of("emergency --at 2027-02-23T10:00").ends_with("""
+      in all.
+        Offer Wed 17 Feb 09:00
+        Offer Thu 18 Feb 09:00
+      """)
+    _ = output("setup --workday tue")
+    expect plan_of("emergency --at 2027-02-16T10:00").ends_with("in all.\n  Offer Tue 16 Feb 09:00")
+    expect plan_of("emergency --at 2027-02-16T09:00 --length 8h")
+      .ends_with("in all.\n  Leave it for #4 on Tue 23 Feb 10:00.")
+  })
+}
+
+test "an occurrence that an emergency moves is left for a next that's owed" with scenarios {
+  with_skips(() => {
+    moved = "{meeting("sam", "1:1", "Sam", "24 10:00")} | RECURRENCE-ID:20270223T100000Z"
+    _ = sync("10 08:00", [one_to_one("02 09"), moved])
+    expect plan_of("emergency --at 2027-02-16T10:00")
+      .ends_with("in all.\n  Leave it for #4 on Wed 24 Feb 10:00.")
+  })
+}
+
 test "an occurrence on the last day of time leaves no day after it" with scenarios {
   with_tool(() => {
     _ = output("setup --zone {each("UTC", "Pacific/Auckland")}")

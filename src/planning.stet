@@ -275,22 +275,24 @@ fn weighing(index: Size, scales: Scales, view: Viewpoint) -> Text {
 
 fn word_plan(
   room: Room,
+  moving: [Need],
   offers: [Offer],
   search: Search,
   scales: Scales,
-  ledger: Ledger,
   view: Viewpoint,
 ) -> List<Text> {
+  ledger = scales.marked.ledger
   if room.displaced.is_empty() {
     return ["{view.span(room.slot)} is free, so nothing has to move.", as_of(ledger, view)]
   }
 
   var lines: List<Text> = ["Take {view.span(room.slot)}, and move:"]
-  for index in room.displaced {
+  for need in moving {
+    index = need.meeting
     meeting = ledger.meetings[index]
     lines.push(heading(index, meeting))
     lines.push("  Now {view.span(meeting.invite.span)}, {weighing(index, scales, view)}.")
-    lines += offer_lines(Need { meeting: index }, offers, search, ledger, view)
+    lines += offer_lines(need, offers, search, ledger, view)
   }
 
   lines + [as_of(ledger, view)]
@@ -328,14 +330,18 @@ pub fn make_room(saved: Saved, options: Emergency, view: Viewpoint) -> List<Text
       }
   }
 
+  // Just those meetings are listed, each by itself.
+  claim before word_plan(room, moving, _, _, _, _) {
+    moving.map(need => need.meeting) == room.displaced and every need in moving {
+      need.also_for.is_empty() and need.is_bounded(saved.ledger, view.zone)
+    }
+  }
+
   // The new times keep clear of it, and they each get some if there's room.
-  claim before word_plan(room, offers, searched, _, _, _) {
+  claim before word_plan(room, moving, offers, searched, _, _) {
     can_be_booked(offers, saved.ledger, view.now)
       and (every offer in offers { not offer.slot.overlaps(room.slot) })
-      and every index in room.displaced {
-        count_for(index, offers) >= default_choices
-          or searched.is_exhausted(saved.ledger, Need { meeting: index }, [room.slot], offers)
-      }
+      and are_served(moving, offers, default_choices, searched, [room.slot], saved.ledger)
   }
 
   // It only says that there's no room if each slot that it could have is blocked.
@@ -353,7 +359,8 @@ pub fn make_room(saved: Saved, options: Emergency, view: Viewpoint) -> List<Text
   tried = possible_slots(saved, options, known, view)
   room = scales.make_room(tried) else fail no_room(ledger, tried, scales, view)
   search = search_ahead(saved, options.days, view)
-  searching = in_turn(room.displaced.map(meeting => Need { meeting }), scales.marked)
+  moving = room.displaced.map(index => Need(index, scales.marked, view.zone))
+  searching = in_turn(moving.filter(need => need.wants_offers(ledger)), scales.marked)
   offers = search.offers(ledger, searching, default_choices, reserved: [room.slot])
-  word_plan(room, offers, search, scales, ledger, view)
+  word_plan(room, moving, offers, search, scales, view)
 }
