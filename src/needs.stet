@@ -101,8 +101,8 @@ pub fn gather(debts: [Size], marked: Standing, home: Zone) -> List<Need> {
   }
 
   debts.group_by(index => kind_of(index, marked)).map((_, group) => {
-    listed =
-      group.max_by(index => marked.ledger.meetings[index].place()) else panic("a group isn't empty")
+    listed = group.max_by(index => (marked.ledger.meetings[index].place(), index))
+      else panic("a group isn't empty")
     Need { ..Need(listed, marked, home), also_for: group.filter(index => index != listed).sorted() }
   })
 }
