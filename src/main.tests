@@ -1356,6 +1356,56 @@ test "an occurrence on the last day of time leaves no day after it" with scenari
   })
 }
 
+test "three skipped 1:1s share one offer, protect the fourth and are made up by it" with scenarios {
+  with_tool(() => {
+    people = "ORGANIZER:mailto:ceo@example.com | ATTENDEE"
+    sam = "UID:sam | SUMMARY:1:1 | DTSTART:20260303T100000 | DTEND:20260303T103000 | {people};CN=Sam:mailto:sam@example.com | RRULE:FREQ=WEEKLY;COUNT=6"
+    others: List<Text> = [
+      "UID:budget | SUMMARY:Budget review | DTSTART:20260318T090000 | DTEND:20260318T100000 | {people};CN=Dana:mailto:dana@example.com",
+      "UID:offsite | SUMMARY:Offsite | DTSTART:20260319T000000 | DTEND:20260324T000000",
+    ]
+    skips = "EXDATE:20260303T100000 | EXDATE:20260310T100000 | EXDATE:20260317T100000"
+    write_file("first.ics", export_of([sam] + others))
+    write_file("skipped.ics", export_of(["{sam} | {skips}"] + others))
+    expect output("sync first.ics --now 2026-03-02T08:00")
+      == "Export of Mon 2 Mar 08:00: 7 new meetings, 0 owed."
+
+    now = "--now 2026-03-17T08:00"
+    expect output("sync skipped.ics {now}") == """
+      #1 1:1, with Sam
+        Taken off Tue 3 Mar 10:00: a bump.
+      #2 1:1, with Sam
+        Taken off Tue 10 Mar 10:00: a bump.
+      #3 1:1, with Sam
+        Taken off Tue 17 Mar 10:00: a bump.
+      Export of Tue 17 Mar 08:00: 0 new meetings, 3 owed.
+      """
+    expect output("standing 5 {now}") == """
+      #5 1:1, with Sam
+        It's a standing meeting.
+        Now booked for Tue 24 Mar 10:00-10:30, never bumped, after 3 in its series (at its limit).
+      """
+    expect output("suggest {now}") == """
+      #3 1:1, with Sam, bumped once, after 2 in its series (at its limit)
+        Also for #1 #2.
+        Offer Wed 18 Mar 10:00-10:30 (30% risk of a bump)
+      This goes by the export of Tue 17 Mar 08:00.
+      """
+    expect refusal("emergency --at 2026-03-24T10:00 --length 30m {now}").contains("limit")
+
+    later = "--now 2026-03-25T08:00"
+    expect output("sync skipped.ics {later}")
+      == "{told([1, 2, 3], "Made up by #5.")}\nExport of Wed 25 Mar 08:00: 0 new meetings, 0 owed."
+    expect output("missed 5 {later}") == """
+      #5 1:1, with Sam
+        It's a standing meeting.
+        1. Taken off Tue 24 Mar 10:00: a bump.
+        Now needs a new time, bumped once, after 3 in its series (at its limit).
+      {told([1, 2, 3], "Owed again.")}
+      """
+  })
+}
+
 // Saved before series were kept, after an export of 18 February 2026. Of a series of three, #1 was
 // skipped, #2 was recreated as a single event and then deleted, and #3 was held.
 const ledger_with_no_series = """
