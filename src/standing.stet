@@ -76,14 +76,19 @@ pub spec fn is_earliest_cover(
 fn Standing.earliest_cover(self, meeting: Meeting, accepts: pure fn(Meeting) -> Bool) -> Size? {
   claim is_earliest_cover(result, meeting, @ledger, accepts)
 
-  covering = @occurrences(meeting).filter(position => {
+  // Every debt that was ever made up is looked at again, so guests are compared as late as can be.
+  var earliest: (Moment, Size)? = none
+  for position in @occurrences(meeting) {
     other = @ledger.meetings[position]
-    other.place() > meeting.place()
-      and accepts(other)
-      and meeting.invite.guests.all(guest => other.invite.has_guest(guest.address))
-  })
+    rank = (other.place(), position)
+    if other.place() <= meeting.place() or earliest is some(best) and best <= rank { continue }
+    if accepts(other)
+        and meeting.invite.guests.all(guest => other.invite.has_guest(guest.address)) {
+      earliest = rank
+    }
+  }
 
-  covering.min_by(position => (@ledger.meetings[position].place(), position))
+  earliest.map(((_, position)) => position)
 }
 
 spec fn has_time(meeting: Meeting, ledger: Ledger) -> Bool {
