@@ -787,6 +787,7 @@ pub fn Ledger.make_up(edit self) {
   marked = Standing(self)
   makers = @meetings.map(meeting => marked.maker(meeting))
   for index, maker in makers { @meetings[index].make_up(maker) }
+  proof standing.makers_stand(old self, self)
 }
 
 pub fn Ledger.set_standing(edit self, series: Size, is_standing: Bool) {

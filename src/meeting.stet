@@ -149,7 +149,7 @@ fn Meeting.record_move(edit self, to: Span?, is_by_guest: Bool) {
 }
 
 // Notes that an export shows the meeting as `latest`. Putting off a meeting that was settled makes
-// it owed again, since it evidently hasn't taken place.
+// it owed again, since it evidently hasn't taken place. So does any change to one that was made up.
 pub fn Meeting.see(edit self, take latest: Invite) {
   spec is_put_off = old @is_booked and (old latest).span.start > old @invite.span.start
   spec guest_asked = old @expects_guest_move
@@ -162,7 +162,7 @@ pub fn Meeting.see(edit self, take latest: Invite) {
   claim if guest_asked or not is_put_off { @bumps() <= old @bumps() }
   claim if old @is_booked { @bumps() >= old @bumps() }
 
-  if @is_debt() { @status = :owed }
+  if @is_debt() and not (@is_booked and latest == @invite) { @status = :owed }
   if not @is_booked {
     if @status != :owed {
       @status = :on_track

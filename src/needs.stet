@@ -68,6 +68,16 @@ pub fn Need.new(index: Size, marked: Standing, home: Zone) -> Need {
 type Kind = alone(Size) | shared(series: Size?, guests: List<Text>, next: Size?)
 
 fn kind_of(index: Size, marked: Standing) -> Kind {
+  spec debt = marked.ledger.meetings[index]
+  claim match result {
+    :alone(own) => own == index
+    :shared(series, guests, next) => series == debt.series
+      and stand_together(debt, debt, marked.ledger)
+      and not debt.is_own_debt
+      and guests == debt.invite.guests.map(guest => guest.address)
+      and is_next(next, debt, marked.ledger)
+  }
+
   meeting = marked.ledger.meetings[index]
   if meeting.is_own_debt or not marked.ledger.is_standing(meeting) { return :alone(index) }
   :shared(meeting.series, meeting.invite.guests.map(guest => guest.address), marked.next(meeting))
@@ -100,11 +110,21 @@ pub fn gather(debts: [Size], marked: Standing, home: Zone) -> List<Need> {
       and every other in need.also_for { need.may_stand_for(other, marked.ledger) }
   }
 
-  debts.group_by(index => kind_of(index, marked)).map((_, group) => {
-    listed = group.max_by(index => (marked.ledger.meetings[index].place(), index))
-      else panic("a group isn't empty")
-    Need { ..Need(listed, marked, home), also_for: group.filter(index => index != listed).sorted() }
-  })
+  debts.group_by(index => kind_of(index, marked)).map((_, group) => for_all(group, marked, home))
+}
+
+fn for_all(group: [Size], marked: Standing, home: Zone) -> Need {
+  proved require every one in group {
+    every other in group { kind_of(one, marked) == kind_of(other, marked) }
+  }
+
+  claim every index: Size { group.has(index) == result.is_for(index) }
+  claim result.is_bounded(marked.ledger, home)
+  claim every other in result.also_for { result.may_stand_for(other, marked.ledger) }
+
+  listed = group.max_by(index => (marked.ledger.meetings[index].place(), index))
+    else panic("a group isn't empty")
+  Need { ..Need(listed, marked, home), also_for: group.filter(index => index != listed).sorted() }
 }
 
 pub spec fn are_in_turn(needs: [Need], ledger: Ledger) -> Bool {

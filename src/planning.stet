@@ -190,6 +190,14 @@ pub fn suggest(saved: Saved, options: Suggest, view: Viewpoint) -> List<Text> {
   // A meeting gets at most one choice a day.
   search = search_ahead(saved, options.days, view)
   offers = search.offers(ledger, searching, min(options.choices, options.days))
+  spec choices = min(options.choices, options.days)
+  prove every need in listed {
+    is_left(need, ledger)
+      or count_for(need.meeting, offers) >= choices
+      or search.is_exhausted(ledger, need, [], offers)
+  }
+
+  prove are_served(listed, offers, choices, search, [], ledger)
   word_suggestions(listed, offers, search, marked, view)
 }
 

@@ -7,12 +7,20 @@ pub spec fn stand_together(one: Meeting, other: Meeting, ledger: Ledger) -> Bool
   one.series is some(series) and ledger.standing.has(series) and other.series == one.series
 }
 
+// The positions of a series' occurrences, among the first `count` meetings.
+spec fn positions_in(series: Size, ledger: Ledger, count: Int) -> List<Int> {
+  range_list(0, count).filter(position => ledger.meetings.get(position)?.series == series)
+}
+
 // The positions of each marked series' occurrences, so that no rule searches the whole ledger.
 pub type Standing { pub readonly ledger: read Ledger, by_series: Map<Size, List<Size>> }
   claim every series, positions in @by_series {
     @ledger.standing.has(series) and every position in positions {
       position < @ledger.meetings.size and @ledger.meetings[position].series == series
     }
+  }
+  claim every series, positions in @by_series {
+    positions == positions_in(series, @ledger, @ledger.meetings.size)
   }
   claim every position, meeting in @ledger.meetings {
     if meeting.series is some(series) and @ledger.standing.has(series) {
@@ -25,6 +33,12 @@ pub fn Standing.new(ledger: Ledger) -> Standing {
 
   var by_series = Map<Size, List<Size>>()
   for position, meeting in ledger.meetings {
+    invariant every series: Size {
+      if ledger.standing.has(series) {
+        (by_series.get(series) else []) == positions_in(series, ledger, position)
+      }
+    }
+
     if meeting.series is some(series) and ledger.standing.has(series) {
       by_series.get_or_insert(series, []).push(position)
     }
@@ -38,6 +52,10 @@ fn Standing.occurrences(self, meeting: Meeting) -> [Size] {
   claim every position in result { position < @ledger.meetings.size }
   claim every position, other in @ledger.meetings {
     result.has(position) == stand_together(meeting, other, @ledger)
+  }
+
+  claim if meeting.series is some(series) and @ledger.standing.has(series) {
+    result == positions_in(series, @ledger, @ledger.meetings.size)
   }
 
   @by_series.get(meeting.series else return []) else return []
@@ -78,7 +96,22 @@ fn Standing.earliest_cover(self, meeting: Meeting, accepts: pure fn(Meeting) -> 
 
   // Every debt that was ever made up is looked at again, so guests are compared as late as can be.
   var earliest: (Moment, Size)? = none
-  for position in @occurrences(meeting) {
+  occurrences = @occurrences(meeting)
+  for done, position in occurrences {
+    invariant if earliest is some((place, found)) {
+      @ledger.meetings.get(found) is some(cover)
+        and place == cover.invite.span.start
+        and accepts(cover)
+        and covers(cover, meeting, @ledger)
+    }
+
+    invariant every passed in occurrences[..done] {
+      rival = @ledger.meetings[passed]
+      if accepts(rival) and covers(rival, meeting, @ledger) {
+        earliest is some(best) and best <= (rival.invite.span.start, passed)
+      }
+    }
+
     other = @ledger.meetings[position]
     rank = (other.place(), position)
     if other.place() <= meeting.place() or earliest is some(best) and best <= rank { continue }
@@ -121,6 +154,21 @@ pub spec fn is_squared(ledger: Ledger) -> Bool {
   }
 }
 
+// A debt's maker is the only one that it could have, whichever other debts are made up.
+pub proof fn makers_stand(was: Ledger, now: Ledger) {
+  require now.exported == was.exported and now.standing == was.standing
+  require now.meetings.size == was.meetings.size
+  require every index, meeting in was.meetings {
+    now.meetings[index].is_same_but_for_maker(meeting)
+  }
+
+  claim every index, meeting in was.meetings {
+    every maker: Size? {
+      if is_maker(maker, meeting, was) { is_maker(maker, now.meetings[index], now) }
+    }
+  }
+}
+
 // Whether a start is before a meeting's place, and after that of the last held one before it.
 spec fn is_in_the_row(start: Moment, meeting: Meeting, ledger: Ledger) -> Bool {
   start < meeting.invite.span.start and every other in ledger.meetings {
@@ -134,11 +182,16 @@ spec fn is_in_the_row(start: Moment, meeting: Meeting, ledger: Ledger) -> Bool {
 pub spec fn in_a_row(index: Int, ledger: Ledger) -> Int {
   meeting = ledger.meetings.get(index) else return 0
   if meeting.status is not (:on_track | :owed) { return meeting.bumps() }
-  meeting.bumps() + range_list(0, ledger.meetings.size).sum(position => {
-    other = ledger.meetings[position]
-    if position == index or not stand_together(meeting, other, ledger) { return 0 }
-    other.moves.count(move => move.is_bump() and is_in_the_row(move.from.start, meeting, ledger))
-  })
+  meeting.bumps()
+    + range_list(0, ledger.meetings.size).sum(position => share_of(position, index, ledger))
+}
+
+// How many of the bumps at one position count for the meeting at another.
+spec fn share_of(position: Int, index: Int, ledger: Ledger) -> Size {
+  meeting = ledger.meetings.get(index) else return 0
+  other = ledger.meetings.get(position) else return 0
+  if position == index or not stand_together(meeting, other, ledger) { return 0 }
+  other.moves.count(move => move.is_bump() and is_in_the_row(move.from.start, meeting, ledger))
 }
 
 // The latest place before a meeting's own, among its series' occurrences that are accepted.
@@ -158,13 +211,47 @@ pub fn Standing.bumps_before(self, index: Size) -> Int {
   meeting = @ledger.meetings[index]
   if not meeting.is_open() { return 0 }
   last_held = @place_before(meeting, other => other.status == :held)
-  @occurrences(meeting).sum(position => {
-    if position == index { return 0 }
-    @ledger.meetings[position].moves.count(move => {
-      start = move.from.start
-      move.is_bump() and start < meeting.place() and not (last_held is some(held) and start <= held)
-    })
-  })
+  prove every start: Moment {
+    is_in_the_row(start, meeting, @ledger) == is_between(start, last_held, meeting.place())
+  }
+
+  occurrences = @occurrences(meeting)
+  var bumps = 0
+  for done, position in occurrences {
+    invariant bumps == occurrences[..done].sum(passed => share_of(passed, index, @ledger))
+
+    if position == index { continue }
+    bumps += @ledger.meetings[position].moves.count(
+      move => move.is_bump() and is_between(move.from.start, last_held, meeting.place())
+    )
+  }
+
+  proof only_its_series_counts(index, @ledger)
+  bumps
+}
+
+fn is_between(start: Moment, after: Moment?, before: Moment) -> Bool {
+  start < before and start > (after else return true)
+}
+
+proof fn only_its_series_counts(index: Size, ledger: Ledger) {
+  require index < ledger.meetings.size
+
+  spec size = ledger.meetings.size
+  claim range_list(0, size).sum(position => share_of(position, index, ledger))
+    == if ledger.meetings[index].series is some(series) and ledger.standing.has(series) {
+      positions_in(series, ledger, size).sum(position => share_of(position, index, ledger))
+    } else {
+      0
+    }
+
+  if ledger.meetings[index].series is some(series) {
+    filter_sum(
+      range_list(0, size),
+      position => ledger.meetings.get(position)?.series == series,
+      position => share_of(position, index, ledger),
+    )
+  }
 }
 
 pub fn Standing.bumps_in_a_row(self, index: Size) -> Int {
