@@ -4,7 +4,7 @@ import ./ledger { Ledger }
 import ./listings
 import ./meeting { Move }
 import ./refusal { Refusal }
-import ./standing { is_squared }
+import ./standing { cheats_nobody, is_squared }
 import ./wording { Viewpoint, heading, making_up }
 
 pub data GuestAsked {
@@ -39,7 +39,14 @@ pub fn correct(
   correction: Correction,
   view: Viewpoint,
 ) -> List<Text> {
-  claim if succeeds { is_squared(ledger) }
+  claim if succeeds { is_squared(ledger) and cheats_nobody(ledger) }
+
+  // Marking and unmarking change nobody's bumps, and no command changes another meeting's.
+  claim ledger.meetings.size == old ledger.meetings.size
+  claim every other, was in old ledger.meetings {
+    ledger.meetings[other].moves == was.moves
+      or (other == number - 1 and correction is not :standing(_))
+  }
 
   index = ledger.find(number)
   before = ledger.meetings.map(meeting => meeting.status)

@@ -154,7 +154,23 @@ pub spec fn is_squared(ledger: Ledger) -> Bool {
   }
 }
 
-// A debt's maker is the only one that it could have, whichever other debts are made up.
+// Nobody is taken as made up unless a later meeting of their marked series is held, with them in
+// it.
+pub spec fn cheats_nobody(ledger: Ledger) -> Bool {
+  every debt in ledger.meetings {
+    if debt.status is :made_up(position) {
+      ledger.meetings.get(position) is some(maker)
+        and maker.status == :held
+        and maker.series is some(series)
+        and debt.series == series
+        and ledger.standing.has(series)
+        and maker.invite.span.start > debt.invite.span.start
+        and every guest in debt.invite.guests { maker.invite.has_guest(guest.address) }
+    }
+  }
+}
+
+// Making one debt up has no bearing on which occurrence makes up another.
 pub proof fn makers_stand(was: Ledger, now: Ledger) {
   require now.exported == was.exported and now.standing == was.standing
   require now.meetings.size == was.meetings.size

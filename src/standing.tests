@@ -247,7 +247,12 @@ fn World.change_calendar(edit self, edit rng: Rng, id: Size) -> List<Text> {
     else => @today += 1
   }
 
-  @sync()
+  printed = @sync()
+
+  // The same export again changes nothing.
+  synced = copy @saved.ledger
+  expect news_in(@sync()).is_empty() and @saved.ledger == synced
+  printed
 }
 
 fn World.correct(edit self, edit rng: Rng, id: Size) -> List<Text> {

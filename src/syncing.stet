@@ -6,7 +6,7 @@ import ./ledger { Ledger }
 import ./matching { Coverage }
 import ./meeting { Meeting }
 import ./refusal { Refusal }
-import ./standing { Standing, is_squared }
+import ./standing { Standing, cheats_nobody, is_squared }
 import ./storage { Saved }
 import ./wording { Viewpoint, heading, making_up }
 
@@ -27,7 +27,8 @@ pub fn sync(edit saved: Saved, request: Request, view: Viewpoint) -> List<Text> 
     made == request.exported and first == request.starts
   }
 
-  claim if succeeds { is_squared(saved.ledger) }
+  // It leaves just those debts made up that should be.
+  claim if succeeds { is_squared(saved.ledger) and cheats_nobody(saved.ledger) }
 
   // Only --force gets an export past the check that it isn't an old one.
   claim if succeeds and not request.is_forced { editions.find_setback returned none }
