@@ -260,14 +260,6 @@ proof fn only_its_series_counts(index: Size, ledger: Ledger) {
     } else {
       0
     }
-
-  if ledger.meetings[index].series is some(series) {
-    filter_sum(
-      range_list(0, size),
-      position => ledger.meetings.get(position)?.series == series,
-      position => share_of(position, index, ledger),
-    )
-  }
 }
 
 pub fn Standing.bumps_in_a_row(self, index: Size) -> Int {
