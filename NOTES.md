@@ -9,8 +9,8 @@
 
 ## Rules that must always hold
 1. A move that the guest asked for never counts as a bump.
-2. A displaced meeting stays owed until it's held or I expressly drop it, or it's made up in a series
-   that I've marked as standing.
+2. A displaced meeting stays owed until it's held or I expressly drop it, or it's made up in a
+   series that I've marked as standing.
 3. Suggested slots never overlap each other, or a fixed event.
 4. A meeting at its bump limit is never proposed for moving.
 5. A meeting keeps its history when it's recreated or sent again under a new identifier, and one

@@ -47,6 +47,7 @@ N is a meeting's number, as the listings show it. Every command has `--help`.
 | `missed N` | Says that a meeting stayed on the calendar but didn't take place |
 | `link N M` | Says that M is the new booking of N, if that wasn't recognized |
 | `limit N BUMPS` | Gives one meeting a limit of its own. With 0, it's never proposed for moving |
+| `standing N` | Marks N's series as a standing meeting, in which a later occurrence will do for a skipped one. `--undo` unmarks it |
 
 It exits with 1 if a command is refused, which changes nothing, and with 2 for a bad command line.
 After changing an address with `setup`, sync the last export again before the next one.
@@ -54,6 +55,28 @@ After changing an address with `setup`, sync the last export again before the ne
 
 **Changing `--zone` moves every meeting whose time has no zone in the export.** The next sync counts
 each as a move, and as a bump if that makes it later.
+
+## Standing meetings
+
+If a weekly 1:1 is skipped three times, the guest is owed three meetings. `standing N` is your word
+that a later occurrence will do. It goes for N's whole series, past included:
+
+- **Making up.** A debt that needs a time is made up by the earliest later occurrence that's held
+  with all of its guests. It keeps its bumps, and comes back if that one turns out not to have been
+  held. `reopen` makes one that was made up a debt of its own, which nothing makes up.
+- **Bumps in a row.** An unsettled occurrence also counts its series' bumps since the last held one
+  before it, as in "never bumped, after 3 in its series (at its limit)". That total decides whether
+  `emergency` may move it, how much harm that does, and its turn for a slot.
+- **One new time for all.** `suggest` lists together the debts that have the same guests and the
+  same next occurrence. Their offers are on the days between their neighbors in the series, and so
+  are an emergency's. If none fits, or the next has itself been put off, it says to leave it for
+  that.
+
+An occurrence stays in its series when it's recreated or linked, and a series stays marked when a
+sync recognizes it under a new identifier. **One that isn't recognized is a new series,** even if
+you `link` an occurrence to it, so mark that too. A ledger from before this knows only each
+meeting's present event, so an occurrence that had already been recreated as a single event is in no
+series.
 
 ## Meetings that were booked over
 
@@ -109,6 +132,9 @@ What's said of a sync starts after two steps. One sets aside meetings that only 
 that `setup` has since been given, and the other a series' occurrences that an exception had changed
 on the days that `--starts` leaves out. It's proved that they touch nothing else that's still to
 come, record no move and end no debt. That they set aside all that they should is only tested.
+Two more come after it, which put occurrences in their series and make debts up. It's proved that
+they change nothing else about any meeting. Every correction ends by making debts up too. So a debt
+that's said below to be owed, or not to end, may be made up, as "Standing meetings (9 to 11)" says.
 
 **A guest's move is no bump (1).** Proved:
 - A sync adds at most one bump to a meeting, and none if the move is known to be the guest's. Any
@@ -146,7 +172,9 @@ Only tested: that a change to a whole series displaces its next occurrence, and 
   sync puts on the ledger every fixed event and meeting that isn't over.
 - Each meeting that needs a time gets its choices, unless the hours that are searched have no room
   for another, apart from times that it has lost and days that it's already offered. The search is
-  given the most bumped meetings first, and offers none a time that it has lost.
+  given those with the most bumps in a row first, and offers none a time that it has lost. A
+  standing meeting's occurrence may share its choices, be kept to some days or be left for its next,
+  as below.
 - An emergency's slot is at the time or by the deadline that was given, and overlaps no fixed event.
   Every meeting in it is listed for moving, and none of those has begun or is at its bump limit.
 - Of the slots that are tried, it has the lowest harm score, and one is chosen whenever any can be
@@ -171,9 +199,9 @@ that no meeting that the export should show goes to another start with a lower S
 same identifier.
 
 Only tested: reading each SEQUENCE and comparing two of them, that the same file is read as the same
-events a second time, that the two steps above change nothing more then, a repeat that comes after a
-correction, and recognizing a meeting that was recreated under a new identifier, or sent again with
-its old event left in place.
+events a second time, that the steps before and after a sync change nothing more then, a repeat that
+comes after a correction, and recognizing a meeting that was recreated under a new identifier, or
+sent again with its old event left in place.
 
 **Nothing that was remembered is lost (6).** Proved: what's saved reads back the same, every write
 goes through one function, a dry run saves nothing, and an export that's refused, for any reason,
@@ -181,7 +209,7 @@ changes nothing.
 
 Only tested: that a damaged or mostly empty export is noticed, that a crash, a full disk or two runs
 at once leave the ledger whole, and that an old ledger opens, with the overlaps that its last export
-showed.
+showed and each meeting in its present event's series.
 
 **A meeting that was booked over isn't held (7) or bumped (8).** Proved:
 - Once a meeting is found to be booked over, no sync takes it as held at that start. A sync adds no
@@ -195,6 +223,24 @@ showed.
 
 Only tested: the rule as a whole, which is compared with a model that keeps every export. That
 includes which export decides with `--starts`, and that other meetings are still taken as held.
+
+**Standing meetings (9 to 11).** Proved:
+- After every sync and correction, a debt is made up just if it needs a time, isn't a debt of its
+  own, and a later occurrence of its marked series is held with all of its guests invited. The
+  earliest of those is the one that's named. Otherwise it's owed.
+- Making up changes nothing but that, and marking or unmarking changes no meeting's moves. The only
+  correction that makes a debt of its own is reopening one that was made up.
+- No occurrence leaves its series, and only `standing` marks or unmarks one.
+- `emergency` never moves an occurrence whose bumps in a row have reached its limit.
+- `suggest` lists every debt that needs a time, by itself or under one of the same marked series,
+  guests and next, whose place is no earlier. No offer is at a time that any of them lost.
+- An occurrence's offers are after the day of the last one before it that's held or still to come,
+  and before its next's day. It gets none if its next is owed. A debt of its own has no such bounds.
+
+Only tested: which series a meeting is put in, and recognizing a series under a new identifier. So
+is that one that's made up takes no look-alike, that debts which could share a time always do, where
+a day begins and ends, the harm of bumps in a row, and what's printed. The output of `show`, `suggest`
+and `emergency`, and the news of making up, are compared with a plain model of the rules.
 
 **Reading exports** is only tested, which includes telling which events are fixed. Repeat rules are
 compared with Python's dateutil. The samples are handwritten, and none came from a real calendar
