@@ -239,8 +239,8 @@ includes which export decides with `--starts`, and that other meetings are still
 
 Only tested: which series a meeting is put in, and recognizing a series under a new identifier. So
 is that one that's made up takes no look-alike, that debts which could share a time always do, where
-a day begins and ends, the harm of bumps in a row, and what's printed. The output of `show`, `suggest`
-and `emergency`, and the news of making up, are compared with a plain model of the rules.
+a day begins and ends, the harm of bumps in a row, and what's printed. The output of `show`,
+`suggest` and `emergency`, and the news of making up, are compared with a plain model of the rules.
 
 **Reading exports** is only tested, which includes telling which events are fixed. Repeat rules are
 compared with Python's dateutil. The samples are handwritten, and none came from a real calendar
