@@ -1,11 +1,10 @@
 # Notes
 
 ## Open questions about the spec
-- **Does `reopen` make a debt of its own of an occurrence that was held or dropped?** Taken as no:
-  only of one that was made up. It just undoes `held` or `drop`, so a later occurrence may make the
-  debt up at once, and a second `reopen` then makes it a debt of its own.
-- **Can an occurrence be left for a next that the same emergency moves?** Taken as yes, since that
-  one is still booked. "Leave it for" then gives its present time, and it has its own offers.
+- **Should a double-booked meeting that's at its bump limit be offered new times?** The ticket makes
+  no exception, but offering it one proposes it for moving, against rules 4 and 10. Taken as no.
+  It's still listed as double-booked, so that there's time to act, and then comes "It's at its bump
+  limit, so it isn't proposed for moving." Raising its `limit` gets it offers.
 
 ## Rules that must always hold
 1. A move that the guest asked for never counts as a bump.
@@ -23,9 +22,11 @@
    comes back if that meeting turns out not to have been held.
 10. An occurrence whose bumps in a row reach its limit is never proposed for moving.
 11. Marking, unmarking and making up never change anyone's bumps.
+12. All the offers from one run can be booked together, on the calendar as it stands.
+13. Being listed as double-booked makes no meeting owed, and counts no bump.
 
 ## Other rules that a user would notice
-The owner has decided these. Only the questions above are open.
+The owner has decided these. Only the question above is open.
 - A move is the guest's if a guest organizes the meeting, if every guest had declined the old time,
   or if the assistant says so, before the move or after it.
 - A meeting that its guest put off is owed. It isn't a bump, but the meeting still has to happen, so
@@ -124,6 +125,18 @@ The owner has decided these. Only the questions above are open.
   for each bump of its most bumped guest, and 2 for each guest. It's 1 if they've all declined.
   If an emergency displaces several, their harms add up.
 
+### Double-booked meetings
+- `suggest` also lists a meeting that's booked and unsettled, hasn't begun, starts by the last day
+  that's searched, and has something overlapping it in the latest export. It has to be owed or have
+  had that start to itself in some export, and not be fixed or declined by all of its guests.
+- It takes its turn among the debts, and its offers follow their rules. Its own time stays taken. A
+  standing meeting's occurrence is listed by itself, with its offers bounded as in an emergency.
+- A meeting has begun if its start is before now, or before the latest export, as in an emergency.
+- The last day that's searched needn't be a working day, and is no later than the one on which the
+  366 days run out. So with no export, or one that's older than that, nothing is double-booked.
+- In a ledger from before SEQUENCE was kept, and until its next sync, a meeting is taken as fixed if
+  a fixed event has its title and time.
+
 ### Standing meetings
 - `standing N` marks N's series, past included, and is refused for a meeting that's in no series.
   Everything below but a series' membership is for marked series only.
@@ -139,7 +152,8 @@ The owner has decided these. Only the questions above are open.
   then settled, takes no look-alike and keeps its bumps. It's owed again once no held one covers it,
   its series is unmarked, or its own event is booked again.
 - `reopen` makes one that was made up a debt of its own for good. That's never made up, and is
-  offered slots like any other meeting.
+  offered slots like any other meeting. On one that was held or dropped it only undoes that, so a
+  later occurrence may make the debt up at once.
 - A command says "Made up by #5." when it makes one up, or changes which occurrence does, and "Owed
   again." when it brings one back. That goes for the meeting that the command names too.
 - An unsettled occurrence's *bumps in a row* are its own, and those of the rest of its series,
@@ -152,3 +166,5 @@ The owner has decided these. Only the questions above are open.
 - An occurrence's offers, in an emergency too, are on days before its next's, and after that of the
   last one before its own place that's held or still to come, which means unsettled and booked for a
   time that hadn't passed. It's left for its next if that's owed itself, or if no slot fits.
+- An occurrence can be left for a next that the same emergency moves, or that's double-booked, since
+  that one is still booked. "Leave it for" gives its present time, and it has its own offers.
