@@ -2,10 +2,12 @@
 // then tries its other rules on every combination of their cases.
 import random { Rng }
 import zone { Zone }
+import ./double_bookings
 import ./export { Office }
 import ./invite { Key }
 import ./preferences { Preferences }
 import ./samples { at, export_of }
+import ./span { Span }
 
 table Kind     | is_meeting: Bool | is_fixed: Bool | lines: Str {
   meeting      | true             | false          | "ORGANIZER:mailto:ceo@example.com"
@@ -212,6 +214,40 @@ test "a meeting is held or booked over as its exports show" (seed: u64) {
     var saved = new_ledger()
     history = draw_history(edit rng)
     for count in 1..=history.size { check_latest(edit saved, history[..count]) }
+  }
+}
+
+// Whether the exports show a meeting double-booked, with a start between these hours. Only its
+// status is taken from the ledger.
+fn is_double_booked(meeting: Meeting, history: [Snapshot], from: Int, until: Int) -> Bool {
+  id = meeting.invite.key.uid.to_int() else panic("a UID is a number")
+  latest = history[history.size - 1]
+  event = latest.find(id) else return false
+  had_its_start = history.any(
+    past => past.find(id) is some(was) and was.start == event.start and not past.shows_overlap(was)
+  )
+  from <= event.start < until
+    and latest.shows_overlap(event)
+    and (meeting.status == :owed or meeting.status == :on_track and had_its_start)
+    and not (event.kind.is_fixed or event.is_declined)
+}
+
+test "a meeting is double-booked as its exports show" (seed: u64) {
+  var rng = random.new(seed)
+  for _ in 0..10 {
+    var saved = new_ledger()
+    history = draw_history(edit rng)
+    for round, snapshot in history {
+      _ = sync_snapshot(edit saved, snapshot, snapshot.made)
+      meetings = saved.ledger.meetings
+      from = snapshot.made + rng.below(2)
+      until = from + 1 + rng.below(4)
+      period = Span { start: moment_at(from), end: moment_at(until) }
+      expect double_bookings.find(saved.ledger, period)
+        == List
+          .filled_by(meetings.size, index => index)
+          .filter(index => is_double_booked(meetings[index], history[..=round], from, until))
+    }
   }
 }
 
