@@ -1,6 +1,7 @@
 // The commands that propose times. They only advise, and change nothing.
 import cli
 import zone { LocalTime }
+import ./double_bookings
 import ./emergency { Room, Scales, in_the_way, is_blocked, is_no_worse }
 import ./hours
 import ./ledger { Ledger, horizon }
@@ -63,6 +64,12 @@ spec fn can_be_booked(offers: [Offer], ledger: Ledger, now: Moment) -> Bool {
   }
 }
 
+// The start of the day that's this many days after a moment's own.
+fn days_after(moment: Moment, days: Int, view: Viewpoint) -> Moment {
+  date = view.zone.to_local(moment).date.plus_days(days) else panic("it's before the year 9999")
+  view.zone.start_of_day(date)
+}
+
 // Guests need some notice, so the search starts tomorrow.
 fn search_ahead(saved: Saved, days: Days, view: Viewpoint) -> Search {
   claim if succeeds {
@@ -70,9 +77,8 @@ fn search_ahead(saved: Saved, days: Days, view: Viewpoint) -> Search {
   }
 
   known = known_future(saved.ledger, view)
-  today = view.zone.to_local(known.start).date
-  start = view.zone.start_of_day(today.plus_days(1) else panic("it's before the year 9999"))
-  end = view.zone.start_of_day(today.plus_days(1 + days) else panic("it's before the year 9999"))
+  start = days_after(known.start, 1, view)
+  end = days_after(known.start, 1 + days, view)
   open = if Span.of(max(start, known.start), min(end, known.end)) is some(window) {
     saved.preferences.week.spans(window, view.zone)
   } else {
@@ -80,6 +86,22 @@ fn search_ahead(saved: Saved, days: Days, view: Viewpoint) -> Search {
   }
 
   Search { open, hours: hours.learn(saved.ledger, view.zone), zone: view.zone }
+}
+
+// From now to the end of the last day that's searched. Without a recent export, no day is.
+fn days_in_view(ledger: Ledger, days: Days, view: Viewpoint) -> Span? {
+  known = known_future(ledger, view) catch Refusal(_) { return none }
+  last_known = known.end - 1us
+  Span.of(
+    known.start,
+    min(days_after(known.start, 1 + days, view), days_after(last_known, 1, view)),
+  )
+}
+
+// A debt has no time to lose, but to offer a booked meeting another is to propose moving it.
+fn has_to_stay(need: Need, marked: Standing, bump_limit: Size) -> Bool {
+  marked.ledger.is_ahead(marked.ledger.meetings[need.meeting])
+    and marked.is_at_limit(need.meeting, bump_limit)
 }
 
 // Whether each need is offered its choices, as far as there's room on its days, and no other time.
@@ -141,9 +163,18 @@ fn word_suggestions(
   var lines = List<Text>()
   for need in listed {
     index = need.meeting
-    lines.push("{heading(index, ledger.meetings[index])}, {view.bumps(index, marked)}")
+    meeting = ledger.meetings[index]
+    lines.push("{heading(index, meeting)}, {view.bumps(index, marked)}")
     if not need.also_for.is_empty() { lines.push("  Also for {numbers(need.also_for)}.") }
-    lines += offer_lines(need, offers, search, ledger, view)
+    if ledger.is_ahead(meeting) {
+      lines.push("  Double-booked at {view.span(meeting.invite.span)}.")
+    }
+
+    if has_to_stay(need, marked, view.bump_limit) {
+      lines.push("  It's at its bump limit, so it isn't proposed for moving.")
+    } else {
+      lines += offer_lines(need, offers, search, ledger, view)
+    }
   }
 
   lines + [as_of(ledger, view)]
@@ -181,11 +212,20 @@ pub fn suggest(saved: Saved, options: Suggest, view: Viewpoint) -> List<Text> {
 
   ledger = saved.ledger
   waiting = ledger.owed().filter(index => ledger.needs_time(ledger.meetings[index]))
-  if waiting.is_empty() { return ["No meeting needs a new time."] }
+  double_booked = match days_in_view(ledger, options.days, view) {
+    some(period) => double_bookings.find(ledger, period)
+    none => []
+  }
+
+  if waiting.is_empty() and double_booked.is_empty() { return ["No meeting needs a new time."] }
 
   marked = Standing(ledger)
-  listed = in_turn(needs.gather(waiting, marked, view.zone), marked)
-  searching = listed.filter(need => need.wants_offers(ledger))
+  debts = needs.gather(waiting, marked, view.zone)
+  listed = in_turn(debts + double_booked.map(index => Need(index, marked, view.zone)), marked)
+  searching = listed.filter(
+    need => need.wants_offers(ledger)
+      and not has_to_stay(need, marked, saved.preferences.bump_limit)
+  )
 
   // A meeting gets at most one choice a day.
   search = search_ahead(saved, options.days, view)

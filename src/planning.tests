@@ -147,7 +147,13 @@ fn World.check_offers(self, lines: [Text], reserved: [Slot]) -> List<Event> {
   }
 
   // Each meeting has one offer on each day that has room for it, other than in a time that it lost.
+  // One that's booked and at its limit has none.
   for (event, offers) in listed {
+    if not event.is_deleted and event.bumps() >= @saved.preferences.bump_limit {
+      expect offers.is_empty()
+      continue
+    }
+
     length = event.slot.end - event.slot.start
     lost = Slot { start: event.slot.start - event.moves, end: event.slot.end }
     expect offers.all(slot => slot.end - slot.start == length and not slot.meets(lost))
@@ -163,12 +169,26 @@ fn World.check_offers(self, lines: [Text], reserved: [Slot]) -> List<Event> {
   listed.map(((event, _)) => event)
 }
 
-test "suggest offers every deleted meeting the free time that there is" (seed: u64) {
+// Nothing is added after the first export, so an overlapped meeting never had its time to itself.
+// It's owed if it has moved.
+fn World.is_double_booked(self, event: Event) -> Bool {
+  event.kind == :meeting
+    and event.moves > 0
+    and @events.any(other => other.id != event.id and other.takes(event.slot))
+}
+
+test "suggest offers every deleted or double-booked meeting the free time that there is" (
+  seed: u64,
+) {
   var rng = random.new(seed)
   world = draw_world(edit rng)
-  listed = world.check_offers(suggest(world.saved, Suggest { days: 2 }, world.view), [])
-  expect listed.sorted_by(event => event.id)
-    == world.events.filter(event => event.kind.is_meeting and event.is_deleted)
+  lines = suggest(world.saved, Suggest { days: 2 }, world.view)
+  listed = world.check_offers(lines, [])
+  expect listed.sorted_by(event => event.id) == world.events.filter(
+    event => event.kind.is_meeting and event.is_deleted or world.is_double_booked(event)
+  )
+  expect lines.filter(line => line.starts_with("  Double-booked at")).map(line => slot_in(line))
+    == listed.filter(event => not event.is_deleted).map(event => event.slot)
   expect listed.map(event => -event.bumps()).is_sorted()
 }
 

@@ -35,6 +35,7 @@ data World {
   today: Int = -1,
   is_marked: [Bool; 2] = [false, false],
   own_debts: Set<Size> = Set(),
+  clear_days: Set<(Size, Int)> = Set(),  // Where an export showed an occurrence by itself.
 }
 
 fn midnight(day: Int) -> Moment { at("02 00:00") + 24h * day }
@@ -61,8 +62,21 @@ fn World.view(self) -> Viewpoint {
   Viewpoint { zone: Zone.new_utc(), now: midnight(@today), bump_limit: limit }
 }
 
+fn World.is_overlapped(self, event: Event) -> Bool {
+  @events.any(
+    other => other.id != event.id
+      and (other.id % 2, other.day) == (event.id % 2, event.day)
+      and not (other.is_deleted or other.is_declined)
+  )
+}
+
 fn World.sync(edit self) -> List<Text> {
-  file = export_of(@events.filter(event => not event.is_deleted).map(event => event.lines()))
+  shown = @events.filter(event => not event.is_deleted)
+  for event in shown {
+    if not @is_overlapped(event) { _ = @clear_days.add((event.id, event.day)) }
+  }
+
+  file = export_of(shown.map(event => event.lines()))
   view = @view()
   syncing.sync(
     edit @saved,
@@ -165,6 +179,15 @@ fn World.shares_time(self, id: Size, other: Size) -> Bool {
     and @next(id) == @next(other)
 }
 
+fn World.is_double_booked(self, id: Size) -> Bool {
+  event = @events[id]
+  @is_to_come(id)
+    and event.day <= @today + days
+    and @is_overlapped(event)
+    and (@meeting(id).status == :owed or @clear_days.has((id, event.day)))
+    and not event.is_declined
+}
+
 fn World.check_suggest(self) {
   debts = @ids().filter(id => @lacks_time(id) and @is_unsettled(id))
   listed = debts.filter(
@@ -173,8 +196,22 @@ fn World.check_suggest(self) {
     )
   )
   var expected = List<Text>()
-  for id in listed.sorted_by(one => (-@total(one), @meeting(one).first_due())) {
+  double_booked = @ids().filter(id => @is_double_booked(id))
+  for id in (listed + double_booked).sorted_by(
+    one => (-@total(one), @meeting(one).first_due(), one)
+  ) {
     expected.push("#{id + 1}")
+    if double_booked.has(id) {
+      expected.push("  Double-booked at {@view().span(@meeting(id).invite.span)}.")
+      expected += if @total(id) < limit {
+        @advice(id, days)
+      } else {
+        ["  It's at its bump limit, so it isn't proposed for moving."]
+      }
+
+      continue
+    }
+
     also_for = debts.filter(other => @shares_time(id, other)).map(other => "#{other + 1}")
     if not also_for.is_empty() { expected.push("  Also for {also_for.join(" ")}.") }
     expected += @advice(id, days)
