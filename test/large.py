@@ -2,6 +2,7 @@
 """Runs each command on ten years of a busy calendar, and checks the counts and the slots."""
 import os
 import re
+import shutil
 import subprocess
 import time
 from datetime import datetime, timedelta
@@ -39,6 +40,16 @@ def sync(meetings, generation, others=(), *options, now="2026-01-01"):
     return bumped("sync", "calendar.ics", *options, now=now)
 
 
+def offers_in(printed):
+    return [datetime.strptime(f"{day} {year or NOW.year} {clock}", "%d %b %Y %H:%M") for day, year, clock
+            in re.findall(r"Offer \w+ (\d+ \w+) (?:(\d{4}) )?(\d\d:\d\d)-", printed)]
+
+
+def are_apart(starts):
+    taken = sorted(starts)
+    return all(later - earlier >= timedelta(minutes=30) for earlier, later in zip(taken, taken[1:]))
+
+
 starts = [NOW + timedelta(days=day, hours=hour) for day in range(-9 * 365, 360) for hour in range(9, 17)]
 meetings = list(enumerate(starts))
 coming = [number for number, start in meetings if start > NOW]
@@ -54,20 +65,29 @@ for listing in ["people", "hours", "agenda"]:
     bumped(listing)
 assert "and move:" in bumped("emergency", "--length", "3h", "--by", "2026-12-01")
 
-offers = [datetime.strptime(f"2026 {start}", "%Y %d %b %H:%M") for start
-          in re.findall(r"Offer \w+ (\d+ \w+ \d\d:\d\d)-", bumped("suggest", "--days", "360"))]
+offers = offers_in(bumped("suggest", "--days", "360"))
 assert len(offers) == 2 * len(deleted), len(offers)
 
 # Everything lasts half an hour, and the last check-in of each morning ends at 09:15.
 assert all(offer.weekday() < 5 and "09:15" <= f"{offer:%H:%M}" <= "16:30" for offer in offers)
-taken = sorted(offers + [start for _, start in changed])
-assert all(later - earlier >= timedelta(minutes=30) for earlier, later in zip(taken, taken[1:]))
+assert are_apart(offers + [start for _, start in changed])
 
 try:
     sync(meetings, 2)
     raise AssertionError("an export from before the moves was taken in")
 except subprocess.CalledProcessError as refusal:
     assert refusal.returncode == 1 and "looks older than the last" in refusal.stderr
+
+# A daily block takes every afternoon, so those meetings compete with the debts for the mornings.
+block = ["BEGIN:VEVENT", "UID:block", "DTSTART:20260101T130000", "DURATION:PT4H", "RRULE:FREQ=DAILY", "END:VEVENT"]
+shutil.copy("bumped.ledger", "unblocked.ledger")
+sync(changed, 2, block)
+printed = bumped("suggest", "--days", "366", "--choices", "366")
+assert printed.count("Double-booked at") == sum(start > NOW and start.hour >= 13 for _, start in changed)
+offers = offers_in(printed)
+assert len(offers) > len(deleted) and all(f"{offer:%H:%M}" <= "12:30" for offer in offers)
+assert are_apart(offers + [start for _, start in changed])
+shutil.move("unblocked.ledger", "bumped.ledger")
 
 # A year away is booked over every meeting. The check-ins never had their times to themselves.
 away = ["BEGIN:VEVENT", "UID:away", "DTSTART;VALUE=DATE:20260101", "DURATION:P365D", "END:VEVENT"]

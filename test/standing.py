@@ -18,8 +18,8 @@ def bumped(day, *arguments):
     return printed
 
 
-def sync(day, skipped=(), uid="first"):
-    lines = ["BEGIN:VCALENDAR"]
+def sync(day, skipped=(), uid="first", others=()):
+    lines = ["BEGIN:VCALENDAR", *others]
     for number in range(SERIES):
         start = FIRST + timedelta(hours=9 + number)
         lines += ["BEGIN:VEVENT", f"UID:{uid}-{number}", f"SUMMARY:Check-in {number}", "DURATION:PT30M",
@@ -40,6 +40,13 @@ for year in range(1, YEARS + 1):
 for number in range(SERIES):
     assert bumped(today, "standing", str(number + 1)).count("Made up by") == today // 3
 assert bumped(today, "owed") == "Nobody is owed a meeting.\n"
+
+# A year away double-books every occurrence, and each is left for its next.
+away = ["BEGIN:VEVENT", "UID:away", f"DTSTART;VALUE=DATE:{FIRST + timedelta(days=today):%Y%m%d}",
+        "DURATION:P400D", "END:VEVENT"]
+sync(today, others=away)
+printed = bumped(today, "suggest", "--days", "360")
+assert printed.count("Double-booked at") == printed.count("Leave it for") == SERIES * 361
 
 # Two days in every three of the coming year are skipped too, and then each series is recreated.
 coming = [day for day in range(today, today + 360) if day % 3 < 2]
