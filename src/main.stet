@@ -168,6 +168,9 @@ fn Session.correct(self, number: Int, correction: Correction) -> List<Text> {
 }
 
 fn run(options: Options) -> List<Text> {
+  // Being listed changes nothing that's remembered, so it makes no debt and no bump.
+  claim if options.command is :suggest(_) { storage.change never called }
+
   session = Session {
     path: options.ledger?.path() else "bumped.ledger",
     clock: Clock.now(),

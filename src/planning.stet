@@ -1,12 +1,12 @@
 // The commands that propose times. They only advise, and change nothing.
 import cli
-import zone { LocalTime }
-import ./double_bookings
+import zone { LocalTime, Zone }
+import ./double_bookings { is_double_booked }
 import ./emergency { Room, Scales, in_the_way, is_blocked, is_no_worse }
 import ./hours
 import ./ledger { Ledger, horizon }
 import ./meeting { Meeting }
-import ./needs { Need, in_turn }
+import ./needs { Need, are_in_turn, in_turn }
 import ./refusal { Refusal }
 import ./slots { Offer, Search, are_apart, count_for, is_acceptable, is_free, is_within }
 import ./span { Span }
@@ -90,6 +90,10 @@ fn search_ahead(saved: Saved, days: Days, view: Viewpoint) -> Search {
 
 // From now to the end of the last day that's searched. Without a recent export, no day is.
 fn days_in_view(ledger: Ledger, days: Days, view: Viewpoint) -> Span? {
+  claim if result is some(period) {
+    ledger.exported is some(exported) and period.start == max(view.now, exported)
+  }
+
   known = known_future(ledger, view) catch Refusal(_) { return none }
   last_known = known.end - 1us
   Span.of(
@@ -98,8 +102,17 @@ fn days_in_view(ledger: Ledger, days: Days, view: Viewpoint) -> Span? {
   )
 }
 
+spec fn is_kept_at_limit(index: Size, ledger: Ledger, bump_limit: Size) -> Bool {
+  ledger.meetings.get(index) is some(meeting)
+    and meeting.is_booked
+    and not (ledger.exported is some(exported) and meeting.invite.span.end <= exported)
+    and in_a_row(index, ledger) >= (meeting.own_limit else bump_limit)
+}
+
 // A debt has no time to lose, but to offer a booked meeting another is to propose moving it.
 fn has_to_stay(need: Need, marked: Standing, bump_limit: Size) -> Bool {
+  claim result == is_kept_at_limit(need.meeting, marked.ledger, bump_limit)
+
   marked.ledger.is_ahead(marked.ledger.meetings[need.meeting])
     and marked.is_at_limit(need.meeting, bump_limit)
 }
@@ -186,28 +199,110 @@ spec fn is_waiting(meeting: Meeting, ledger: Ledger) -> Bool {
       or ledger.exported is some(exported) and meeting.invite.span.end <= exported)
 }
 
+spec fn needs_listing(meeting: Meeting, ledger: Ledger, period: Span?) -> Bool {
+  is_waiting(meeting, ledger) or period is some(days) and is_double_booked(meeting, ledger, days)
+}
+
+spec fn may_be_moved(index: Size, saved: Saved, now: Moment) -> Bool {
+  meeting = saved.ledger.meetings.get(index) else return false
+  limit = meeting.own_limit else saved.preferences.bump_limit
+  meeting.bumps() < limit
+    and in_a_row(index, saved.ledger) < limit
+    and meeting.invite.span.start >= now
+    and every event in saved.ledger.fixed {
+      event.meeting != meeting.invite.key or event.span != meeting.invite.span
+    }
+}
+
+// The debts, some of which share a need, and the double-booked meetings, in their turns for a slot.
+fn list_needs(debts: [Size], double_booked: [Size], marked: Standing, home: Zone) -> List<Need> {
+  claim are_in_turn(result, marked.ledger)
+  claim every index: Size {
+    (debts.has(index) or double_booked.has(index)) == any need in result { need.is_for(index) }
+  }
+
+  claim every need in result {
+    need.is_bounded(marked.ledger, home) and every other in need.also_for {
+      need.may_stand_for(other, marked.ledger) and debts.has(need.meeting) and debts.has(other)
+    }
+  }
+
+  singles = double_booked.map(index => Need(index, marked, home))
+  in_turn(needs.gather(debts, marked, home) + singles, marked)
+}
+
+// Those of the listed needs that slots are looked for.
+fn to_search(listed: [Need], marked: Standing, bump_limit: Size) -> List<Need> {
+  spec ledger = marked.ledger
+  claim if are_in_turn(listed, ledger) { are_in_turn(result, ledger) }
+  claim every need in result {
+    listed.has(need)
+      and not is_left(need, ledger)
+      and not is_kept_at_limit(need.meeting, ledger, bump_limit)
+  }
+
+  claim every need in listed {
+    result.has(need) or is_left(need, ledger) or is_kept_at_limit(need.meeting, ledger, bump_limit)
+  }
+
+  listed.filter(
+    need => need.wants_offers(marked.ledger) and not has_to_stay(need, marked, bump_limit)
+  )
+}
+
 pub fn suggest(saved: Saved, options: Suggest, view: Viewpoint) -> List<Text> {
   claim before word_suggestions(_, offers, _, _, _) {
     can_be_booked(offers, saved.ledger, view.now)
   }
 
-  // Every meeting that's waiting is listed, by itself or with one whose new time will do for it.
+  // Every meeting that's waiting or double-booked is listed, and no other. One that's waiting may
+  // be listed with another whose new time will do for it.
   claim before word_suggestions(listed, _, _, _, _) {
-    (every index, meeting in saved.ledger.meetings {
-      is_waiting(meeting, saved.ledger) == any need in listed { need.is_for(index) }
-    })
-      and every need in listed {
-        need.is_bounded(saved.ledger, view.zone)
-          and every other in need.also_for { need.may_stand_for(other, saved.ledger) }
+    last days_in_view returned period and every index, meeting in saved.ledger.meetings {
+      needs_listing(meeting, saved.ledger, period) == any need in listed { need.is_for(index) }
+    }
+  }
+
+  claim before word_suggestions(listed, _, _, _, _) {
+    every need in listed {
+      need.is_bounded(saved.ledger, view.zone) and every other in need.also_for {
+        need.may_stand_for(other, saved.ledger)
+          and is_waiting(saved.ledger.meetings[need.meeting], saved.ledger)
+          and is_waiting(saved.ledger.meetings[other], saved.ledger)
       }
+    }
   }
 
   claim before word_suggestions(listed, offers, searched, _, _) {
-    are_served(listed, offers, min(options.choices, options.days), searched, [], saved.ledger)
+    are_served(
+      listed.filter(
+        need => not is_kept_at_limit(need.meeting, saved.ledger, saved.preferences.bump_limit)
+      ),
+      offers,
+      min(options.choices, options.days),
+      searched,
+      [],
+      saved.ledger,
+    )
   }
 
-  claim if succeeds and any meeting in saved.ledger.meetings { is_waiting(meeting, saved.ledger) } {
-    word_suggestions returned result
+  // Nobody is asked to give up a time that they still have, if their meeting has begun, is fixed
+  // or is at its limit.
+  claim before word_suggestions(_, offers, _, _, _) {
+    every offer in offers {
+      saved.ledger.meetings.get(offer.meeting) is some(meeting)
+        and (is_waiting(meeting, saved.ledger) or may_be_moved(offer.meeting, saved, view.now))
+    }
+  }
+
+  // It only says that no meeting needs a new time if there's none to list.
+  claim if succeeds {
+    last days_in_view returned period
+      and if (any meeting in saved.ledger.meetings {
+        needs_listing(meeting, saved.ledger, period)
+      }) {
+        word_suggestions returned result
+      }
   }
 
   ledger = saved.ledger
@@ -220,24 +315,23 @@ pub fn suggest(saved: Saved, options: Suggest, view: Viewpoint) -> List<Text> {
   if waiting.is_empty() and double_booked.is_empty() { return ["No meeting needs a new time."] }
 
   marked = Standing(ledger)
-  debts = needs.gather(waiting, marked, view.zone)
-  listed = in_turn(debts + double_booked.map(index => Need(index, marked, view.zone)), marked)
-  searching = listed.filter(
-    need => need.wants_offers(ledger)
-      and not has_to_stay(need, marked, saved.preferences.bump_limit)
-  )
+  listed = list_needs(waiting, double_booked, marked, view.zone)
+  searching = to_search(listed, marked, saved.preferences.bump_limit)
 
   // A meeting gets at most one choice a day.
   search = search_ahead(saved, options.days, view)
   offers = search.offers(ledger, searching, min(options.choices, options.days))
   spec choices = min(options.choices, options.days)
-  prove every need in listed {
+  spec movable = listed.filter(
+    need => not is_kept_at_limit(need.meeting, saved.ledger, saved.preferences.bump_limit)
+  )
+  prove every need in movable {
     is_left(need, ledger)
       or count_for(need.meeting, offers) >= choices
       or search.is_exhausted(ledger, need, [], offers)
   }
 
-  prove are_served(listed, offers, choices, search, [], ledger)
+  prove are_served(movable, offers, choices, search, [], ledger)
   word_suggestions(listed, offers, search, marked, view)
 }
 
