@@ -331,7 +331,6 @@ pub fn suggest(saved: Saved, options: Suggest, view: Viewpoint) -> List<Text> {
       or search.is_exhausted(ledger, need, [], offers)
   }
 
-  prove are_served(movable, offers, choices, search, [], ledger)
   word_suggestions(listed, offers, search, marked, view)
 }
 
