@@ -134,6 +134,8 @@ The owner has decided these. Only the question above is open.
 - A meeting has begun if its start is before now, or before the latest export, as in an emergency.
 - The last day that's searched needn't be a working day, and is no later than the one on which the
   366 days run out. So with no export, or one that's older than that, nothing is double-booked.
+- After a `link`, a meeting is judged by its new time at once. If that ends over 366 days ahead,
+  it's only sure to be judged rightly from the next sync.
 - In a ledger from before SEQUENCE was kept, and until its next sync, a meeting is taken as fixed if
   a fixed event has its title and time.
 

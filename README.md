@@ -40,7 +40,7 @@ N is a meeting's number, as the listings show it. Every command has `--help`.
 | `owed`, `people` | List the meetings that are owed, and each guest's bumps |
 | `agenda`, `show N` | List the coming meetings, and one meeting's history |
 | `hours` | Shows the chance of a bump in each hour of the week |
-| `suggest` | Offers slots to the owed meetings that have no time |
+| `suggest` | Offers slots to the owed meetings that have no time, and to those that are double-booked |
 | `emergency` | Makes room `--at` a time or `--by` a deadline, for `--length` |
 | `guest-asked N` | Says that the guest asked for the latest move, or with `--next` for the coming one |
 | `held N`, `drop N` | End a debt, and `reopen N` undoes that |
@@ -77,6 +77,23 @@ sync recognizes it under a new identifier. **One that isn't recognized is a new 
 you `link` an occurrence to it, so mark that too. A ledger from before this knows only each
 meeting's present event, so an occurrence that had already been recreated as a single event is in no
 series.
+
+## Double-booked meetings
+
+If you book something on top of a meeting, `suggest` lists it among the debts until it begins:
+
+    #3 Budget review, with Dana, never bumped
+      Double-booked at Wed 4 Mar 10:00-11:00.
+      Offer Wed 4 Mar 11:00-12:00 (18% risk of a bump)
+
+That's for an unsettled meeting that starts by the last day that's searched, and is owed or had that
+start to itself in some export. So the call that was booked on top isn't listed, and nor is a chat
+that was booked into lunch, unless it's owed. Nor is a meeting that's fixed, or that its guests have
+all declined. Its present time stays taken, and being listed makes no debt and no bump. A standing
+meeting's occurrence is listed by itself, and kept between its neighbors.
+
+**One that's at its bump limit is listed, but offered no time,** since it's never proposed for
+moving. To get offers for it after all, raise its `limit`.
 
 ## Meetings that were booked over
 
@@ -241,6 +258,21 @@ Only tested: which series a meeting is put in, and recognizing a series under a 
 is that one that's made up takes no look-alike, that debts which could share a time always do, where
 a day begins and ends, the harm of bumps in a row, and what's printed. The output of `show`,
 `suggest` and `emergency`, and the news of making up, are compared with a plain model of the rules.
+
+**Double-booked meetings (4, 10, 12 and 13).** Proved:
+- `suggest` lists just the debts that need a time and the meetings that are double-booked within the
+  days in question, going by what the ledger holds. It only says that no meeting needs a new time if
+  there are none. A double-booked one never shares its offers with another.
+- Their offers keep to all that's said above of slots and of a standing meeting's occurrences, so
+  none overlaps another or any meeting's present time. Each gets its choices as a debt does, unless
+  it's at its limit.
+- A meeting that still has a time is offered no other if it has begun, is noted as fixed, or is at
+  its limit, by its own bumps or those in a row.
+- `suggest` saves nothing, so it makes no debt and counts no bump.
+
+Only tested: which days are in question, and what's printed, which includes that one at its limit
+isn't left for its next. So is the rule as a whole, from the exports on, which is compared with a
+model that keeps every export.
 
 **Reading exports** is only tested, which includes telling which events are fixed. Repeat rules are
 compared with Python's dateutil. The samples are handwritten, and none came from a real calendar
