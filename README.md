@@ -142,23 +142,35 @@ compare. If you're unsure of a file, look at `sync --dry-run` first.
 ## What's proved, and what's tested
 
 The numbers are those of the rules in [NOTES.md](NOTES.md). The proofs hold for every ledger, and
-for every export once it has been read. They stop where a result is put into words, and say nothing
-of a run that crashes.
+for every export once it has been read. These gaps are shared by all the rules, and are only tested:
+- **Which event is which meeting.** Debts, bumps and limits go with the event that a sync takes to
+  be the meeting, and guests are told apart by their addresses alone.
+- **Whether an occurrence changed by itself or with its whole series.** A change to a series should
+  displace just its next occurrence, and the rest *go along*, with no bump or debt. The proofs let
+  any occurrence go along unless it's already owed, or the export shows it deleted, canceled or
+  declined by itself. They do require that another unsettled one of that series doesn't go along.
+- **The command around the rules:** reading the command line, handing a sync the saved ledger and
+  the export, saving its result, and putting it into words.
 
-What's said of a sync starts after two steps. One sets aside meetings that only came from an address
-that `setup` has since been given, and the other a series' occurrences that an exception had changed
-on the days that `--starts` leaves out. It's proved that they touch nothing else that's still to
-come, record no move and end no debt. That they set aside all that they should is only tested.
-Two more come after it, which put occurrences in their series and make debts up. It's proved that
-they change nothing else about any meeting. Every correction ends by making debts up too. So a debt
-that's said below to be owed, or not to end, may be made up, as "Standing meetings (9 to 11)" says.
+[REVIEWS.md](REVIEWS.md) has cases in which the first two go wrong, so that a debt is lost or a
+limit passes to another occurrence. The proofs also say nothing of a run that crashes.
+
+A sync first sets aside two things: meetings that were misread before `setup` was given an address,
+and a series' regular times on days that `--starts` leaves out, where an exception had changed them.
+It's proved that this touches nothing else that's still to come, records no move and ends no debt.
+That it sets aside all that it should is only tested. What's said below of a sync starts from there.
+
+A sync ends by putting occurrences in their series and making debts up, which is proved to change
+nothing else about any meeting. Commands such as `held` make debts up too. So wherever a debt is
+said below to stay owed, one in a standing meeting may be made up instead.
 
 **A guest's move is no bump (1).** Proved:
-- A sync adds at most one bump to a meeting, and none if the move is known to be the guest's. Any
-  other that's recognized as a postponement, or as deleting an unsettled meeting, adds one, unless
-  it's an occurrence that goes along with its series.
-- That's known if the first export to show it canceled at its start has all of its guests declined.
-  A decline on a canceled event with another start, or in a later export, makes no difference.
+- A sync adds at most one bump to a meeting, and none if the move is known to be the guest's.
+  Otherwise, postponing a meeting or deleting an unsettled one adds a bump, unless it's an
+  occurrence that goes along with its series.
+- A cancellation is known to be the guest's if the first export to show it canceled at its start has
+  all of its guests declined. A decline on a canceled event with another start, or in a later
+  export, makes no difference.
 - `missed` and `link` add at most one, and none if the guest had asked or the guests had all
   declined. Nor does `link` if a guest organizes the meeting.
 - `guest-asked` stops the move that it names from counting, and changes no other. With `--next`, it
@@ -169,18 +181,16 @@ heeding a decline that first shows on the old event of a meeting that was sent a
 `people`, `hours` and the harm score leave a guest's moves out.
 
 **A displaced meeting stays owed (2).** Proved:
-- An unsettled meeting that the export should show is still there at no later a time, or else it's
-  owed, unless the same export shows that it took place. This leaves out a series' occurrence that
-  may have gone along with its series. That's only let off if another unsettled one of that series
-  is tracked by itself. A sync only gives a meeting an event with one of its guests.
-- A sync only ends a debt if the export shows the meeting after its end, not declined by all of its
-  guests, and with nothing else overlapping it. An event with its identifier, or a fixed one with
-  its title and time, isn't something else. A series' rule doesn't show a day that `--starts` leaves
-  out. If the meeting is recognized like that, and wasn't booked over there, the debt does end.
+- After a sync, an unsettled meeting that the export should show is still booked for no later a
+  time, is owed, or is shown to have taken place. This leaves out an occurrence that goes along with
+  its series. A sync only matches a meeting with an event that has one of its guests.
+- A sync only ends a debt if an export that was made after the meeting's end shows it, not declined
+  by all of its guests, and with nothing else overlapping it. An event with its identifier, or a
+  fixed one with its title and time, doesn't count as overlapping. Such an export does end the debt,
+  unless the meeting had been booked over there, or `--starts` leaves its day out. A series' rule
+  alone never ends a debt on such a day.
 - Only `held`, `drop` and `link` can also end one, and only for the meeting that they name. No
   meeting is ever removed from the ledger.
-
-Only tested: that a change to a whole series displaces its next occurrence, and only that one.
 
 **Slots are free (3), and a meeting at its limit isn't moved (4).** Proved of the `suggest` and
 `emergency` commands, with the ledger and the bump limit as they were saved:
@@ -194,31 +204,30 @@ Only tested: that a change to a whole series displaces its next occurrence, and 
   as below.
 - An emergency's slot is at the time or by the deadline that was given, and overlaps no fixed event.
   Every meeting in it is listed for moving, and none of those has begun or is at its bump limit.
-- Of the slots that are tried, it has the lowest harm score, and one is chosen whenever any can be
-  cleared. For any other time in the hours that are searched, one that's tried starts no later and
-  runs into nothing more.
+- An emergency gets the slot with the lowest harm score of those that are tried, and gets one
+  whenever any of them can be cleared. A time in the searched hours is only left untried if one
+  that's tried starts no later and displaces nothing more.
 
-Only tested: the risk score, that the search takes the meetings in order, and that a meeting's
-choices are on different days, and where those begin and end. So are the hours that are searched,
-the harm score and the printed times, which are compared with a model of the calendar, in several
-time zones.
+Only tested: the risk score, that the search takes the meetings in order, that a meeting's choices
+are on different days, and where a day begins and ends. So are the hours that are searched, the harm
+score and the printed times, which are compared with a model of the calendar, in several time zones.
 
 **History is kept, and counted once (5).** Proved:
 - A sync keeps a meeting's earlier moves and bumps, and its own limit. The one change is that a
   deletion gets its new time when the meeting is booked again, which undoes its bump if that time is
   no later. Only `guest-asked` can change an earlier move in any other way.
 - A sync records at most one move for a meeting, and only if it has left its start.
-- Syncing the same export again straight away changes nothing at all. As of any later time, it still
-  records no move and no new meeting.
+- Syncing the same events again as of the same time changes nothing at all. As of a later time, it
+  records no move and no new meeting. The same *file* can add meetings then, since a series is
+  always read for 366 days ahead.
 
 Checked on every sync without `--force`, by a search that's proved to miss none and invent none:
 that no meeting that the export should show goes to another start with a lower SEQUENCE, under the
 same identifier.
 
-Only tested: reading each SEQUENCE and comparing two of them, that the same file is read as the same
-events a second time, that the steps before and after a sync change nothing more then, a repeat that
-comes after a correction, and recognizing a meeting that was recreated under a new identifier, or
-sent again with its old event left in place.
+Only tested: reading and comparing each SEQUENCE, that a file is read the same way twice, that the
+first and last steps of a sync change nothing on a repeat, and a repeat that comes after a command
+such as `held`.
 
 **Nothing that was remembered is lost (6).** Proved: what's saved reads back the same, every write
 goes through one function, a dry run saves nothing, and an export that's refused, for any reason,
@@ -231,37 +240,38 @@ showed and each meeting in its present event's series.
 **A meeting that was booked over isn't held (7) or bumped (8).** Proved:
 - Once a meeting is found to be booked over, no sync takes it as held at that start. A sync adds no
   bump to a meeting that stays booked at the same start, whatever overlaps it.
-- A booked meeting that isn't yet owed or settled, and was noted as having its start to itself,
-  becomes owed if it's recognized still there after its end with something overlapping it, unless
-  its guests have all declined or it's moved to a new event. The search for those overlaps misses
-  none, and invents none.
-- Such a new event is one that no other meeting was given. It has one of the meeting's guests, isn't
-  a series' occurrence, and starts at or after the end of the old one, which has passed.
+- A meeting that was noted as having its start to itself, and isn't yet owed or settled, becomes
+  owed if it's still there after its end with something overlapping it. That's unless its guests
+  have all declined, or it has been sent again as a new event. The search for overlaps misses none,
+  and invents none.
+- An event is only taken as a meeting sent again if it starts at or after the old one's end, which
+  has passed. It has one of the meeting's guests, and isn't another meeting or in a series.
 
 Only tested: the rule as a whole, which is compared with a model that keeps every export. That
 includes which export decides with `--starts`, and that other meetings are still taken as held.
 
 **Standing meetings (9 to 11).** Proved:
-- After every sync and correction, a debt is made up just if it needs a time, isn't a debt of its
-  own, and a later occurrence of its marked series is held with all of its guests invited. The
-  earliest of those is the one that's named. Otherwise it's owed.
-- Making up changes nothing but that, and marking or unmarking changes no meeting's moves. The only
-  correction that makes a debt of its own is reopening one that was made up.
+- After every sync, and every command such as `held`, a debt is made up if and only if it needs a
+  time, isn't a debt of its own, and a later occurrence of its marked series is held with all of its
+  guests invited. They needn't all have accepted. The earliest such occurrence is the one named.
+- Making up changes nothing else, and marking or unmarking changes no meeting's moves. The only
+  command that makes a debt of its own is `reopen`, on one that was made up.
 - No occurrence leaves its series, and only `standing` marks or unmarks one.
 - `emergency` never moves an occurrence whose bumps in a row have reached its limit.
-- `suggest` lists every debt that needs a time, by itself or under one of the same marked series,
-  guests and next, whose place is no earlier. No offer is at a time that any of them lost.
-- An occurrence's offers are after the day of the last one before it that's held or still to come,
-  and before its next's day. It gets none if its next is owed. A debt of its own has no such bounds.
+- `suggest` lists every debt that needs a time. Debts are only listed together if they have the same
+  marked series, guests and next occurrence, and then under the latest of them. No offer is at a
+  time that any of them lost.
+- An occurrence's offers are on the days between the last one before it that's held or still to
+  come, and its next. It gets none if its next is owed. A debt of its own has no such bounds.
 
-Only tested: which series a meeting is put in, and recognizing a series under a new identifier. So
-is that one that's made up takes no look-alike, that debts which could share a time always do, where
-a day begins and ends, the harm of bumps in a row, and what's printed. The output of `show`,
-`suggest` and `emergency`, and the news of making up, are compared with a plain model of the rules.
+Only tested: which series a meeting is put in, recognizing a series under a new identifier, that a
+new event isn't taken as the booking of one that's made up, that debts which could share a time
+always do, and the harm of bumps in a row. The output of `show`, `suggest` and `emergency`, and the
+news of making up, are compared with a plain model of the rules.
 
 **Double-booked meetings (4, 10, 12 and 13).** Proved:
-- `suggest` lists just the debts that need a time and the meetings that are double-booked within the
-  days in question, going by what the ledger holds. It only says that no meeting needs a new time if
+- `suggest` lists just the debts that need a time, and the meetings that the ledger shows as
+  double-booked by the last day that's searched. It only says that no meeting needs a new time if
   there are none. A double-booked one never shares its offers with another.
 - Their offers keep to all that's said above of slots and of a standing meeting's occurrences, so
   none overlaps another or any meeting's present time. Each gets its choices as a debt does, unless
@@ -270,9 +280,8 @@ a day begins and ends, the harm of bumps in a row, and what's printed. The outpu
   its limit, by its own bumps or those in a row.
 - `suggest` saves nothing, so it makes no debt and counts no bump.
 
-Only tested: which days are in question, and what's printed, which includes that one at its limit
-isn't left for its next. So is the rule as a whole, from the exports on, which is compared with a
-model that keeps every export.
+Only tested: which day is the last, and that one at its limit isn't told to wait for its next. So is
+the rule as a whole, starting from the exports, which is compared with a model that keeps them all.
 
 **Reading exports** is only tested, which includes telling which events are fixed. Repeat rules are
 compared with Python's dateutil. The samples are handwritten, and none came from a real calendar
