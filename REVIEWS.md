@@ -85,3 +85,106 @@ I tried these gaps. Most are deliberate, and README.md or NOTES.md names them, b
   from UTC to New York bumps every meeting whose time has no zone.
 - A ledger with one bit changed was read without complaint in 58% of about 9,600 tries. One that was
   cut short was always refused.
+
+## 2027-01-09, of d6a47cd
+
+I read the code, and looked where the review above didn't. I tried look-alikes that compete for one
+event; changes to meetings that are already held or dropped; series that are declined, cut back or
+brought back; zone names; alarms; a private ledger and a failed write; and 32,000 events, 3,000
+ended series and 1,000 guests (under 1 s each). I also ran 1,500 drawn histories, with corrections,
+repeated syncs and garbled exports, about half of them begun by one of three older builds. I saw no
+panic, no repeat that changed a listing, and no history lost in an upgrade.
+
+The setup and **S** are as above, and the bugs' numbers go on from there. **R** is Dana's "Review",
+with `UID:a`, on 3 March at 10:00-11:00.
+
+### Bugs, worst first
+
+**6. A deleted meeting takes a look-alike's event, so someone who wasn't put off is bumped, and a
+pinned meeting can be proposed for moving.** This is like bug 1, but between separate meetings.
+- Input: sync R and a second "Review" with Dana, on 24 March at 10:00. Run `limit 2 0`. Sync with R
+  deleted, and the second recreated under a new UID at 09:30. Run `emergency --at 2026-03-24T09:30`.
+- Right: #1 has a bump and needs a time. #2 has moved earlier, with no bump, since "The nearest in
+  time wins". The emergency is refused (rule 4). That's what happens if #2 is recreated a sync
+  before R is deleted.
+- Seen: #1 is "Moved from Tue 3 Mar 10:00 to Tue 24 Mar 09:30", and #2 is "Taken off". Dana has 2
+  bumps, and the emergency says "Take Tue 24 Mar 09:30-10:30, and move: #1".
+- It happens even if the look-alike keeps its UID. Sync S and a second weekly "1:1", with Dana and
+  Eli, from 5 March at 14:00. Sync with S deleted, and the second series at 13:30. Eli gets a bump,
+  `suggest` says "No meeting needs a new time.", and their meeting on the 5th ends Dana's debt. In
+  two syncs, only S's #1 is bumped and owed.
+
+**7. An export's own time zone is ignored if it's named `EST` or `GMT`, so in summer a slot is
+offered on top of a fixed event.**
+- Input: with `--zone America/New_York`, sync on 6 April. The export has a VTIMEZONE with `TZID:EST`
+  and New York's two rules (-0400 from March's second Sunday, and -0500 from November's first). It
+  has "Board", with no guests, from `DTSTART;TZID=EST:20260407T090000` to 10:00, and a meeting of an
+  hour. Sync again without the meeting. Run `suggest`, and `emergency --at 2026-04-07T09:00`.
+- Right: 09:00-10:00 is taken (rule 3). In iCalendar, a TZID means the file's VTIMEZONE of that
+  name. The same file is read rightly if the zone is named `Eastern`.
+- Seen: "Offer Tue 7 Apr 09:00-10:00", and "Tue 7 Apr 09:00-10:00 is free", with no warning. The
+  same slot is offered in Europe/London, with `TZID:GMT` and British summer time.
+
+**8. A meeting that was held, and is still on the calendar, is bumped and owed again.**
+- Input: sync R on 2 and 4 March, so it's held. On the 5th, sync it with `RRULE:FREQ=WEEKLY;COUNT=4`
+  added, and a new "Review prep" with Dana on 9 March.
+- Right: #1 stays held, and the prep is a new meeting, as it is without the RRULE. NOTES.md only
+  brings a held meeting back if it's moved later, or "deleted or declined, and then recreated".
+- Seen: "#1 Review prep", "Moved from Tue 3 Mar 10:00 to Mon 9 Mar 10:00: a bump.", and Dana is
+  owed.
+- The same goes if R only gets a new UID, as when a calendar is imported again, and Dana's next
+  "Review" is booked. The look-alike needn't come in the same export.
+
+**9. A series that's deleted, and recreated in a later export, loses its occurrences' limits.**
+- Input: sync S, and run `limit 3 0`. Sync without it. Sync S with `UID:t`, at the same times. Run
+  `emergency --at 2026-03-17T10:00`.
+- Right: it's refused, as it is if S comes back with `UID:s`. That's rules 4 and 5, and an
+  occurrence "replaces a meeting at its own time".
+- Seen: only #1 is recognized, and the rest are "3 new meetings". The emergency says "Take Tue 17
+  Mar 10:00-11:00, and move: #6".
+
+**10. Declining a whole series is one more bump for each occurrence that was ever edited.**
+- Input: sync S with two exceptions, for 10 and 17 March, that keep their times, have another title
+  and name no people. Sync it again with `ATTENDEE;PARTSTAT=DECLINED:mailto:maria@example.com` added
+  to the series alone.
+- Right: one bump and one debt, since nothing was declined one by one. That's what happens without
+  the exceptions, or with them if the series is canceled.
+- Seen: #1, #2 and #3 are each "Taken off", and Dana has 3 bumps and 3 debts.
+
+**11. A series that's moved to a weekday that it once had is taken as deleted.**
+- Input: sync S with `RRULE:FREQ=WEEKLY;UNTIL=20260401T000000Z;BYDAY=TU,TH`. Sync it from 5 March
+  with `BYDAY=TH`, and run `drop 1`. Sync that again on the 9th, and then from 3 March with
+  `BYDAY=TU`.
+- Right: "Moved from Thu 12 Mar 10:00 to Tue 10 Mar 10:00: not a bump.", as for a series that never
+  had Tuesdays.
+- Seen: "Taken off Thu 12 Mar 10:00: a bump." `suggest` offers it new times, though it's booked for
+  the 10th.
+
+**12. Putting a deleted meeting back doesn't undo its bump, if it was dropped in between.**
+- Input: sync R, sync without it, run `drop 1`, and sync R again. Run `show 1`.
+- Right: "never bumped", as without the `drop`. Booking a deleted meeting again "undoes it if the
+  time is no later".
+- Seen: "Now booked for Tue 3 Mar 10:00-11:00, bumped once."
+
+### For the owner to decide
+I tried these too. None is in the list above.
+- **A mistyped `link` can't be undone.** It takes a meeting with quite other guests, without asking.
+  Dana's debt becomes Eli's meeting and ends with it, and `reopen` then makes Eli owed.
+- **A meeting that was deleted can be taken as held, so its guest is never owed.** One way is to
+  sync a fresh copy of an old export after the meeting's time, which the next real export doesn't
+  mend. The other is to use `--starts` for a later day than the meeting's.
+- A 15-minute "Prep for budget review" ends the same guest's debt for an hour's "Budget review". And
+  all titles with no letters or digits are alike, such as emoji, or Cyrillic that isn't in UTF-8.
+- `setup --assistant` replaces the list. Naming a second assistant alone makes the first a guest, so
+  moves of what they organize become "the guest asked". So do Maria's, if her calendar writes her as
+  `ORGANIZER:invalid:nomail`, which `setup` won't take as an address.
+- If a yearly series is put off to just past the 366 days, it's "Taken off" and offered tomorrow.
+  Its new date later becomes another meeting, and the debt stays. Removing an exception that's past
+  the 366 days is a bump too, though the occurrence is still there.
+- Deleting a series is no bump at all if the guest had declined just its next occurrence.
+- One unsupported event, even from 2015, stops every sync, in spite of `--force` and `--starts`. Nor
+  does `--force` take a file that's dated before the last, though its help says "looks older".
+- `emergency` moves a live meeting rather than a larger one that was dropped but is still booked.
+- `reopen` after a mistaken `drop` leaves a meeting owed, though it was never displaced.
+- A meeting with no end or length isn't tracked, and nothing says so. One that's longer than the
+  working day is told to "Try more --days.", even at 366.
