@@ -1609,6 +1609,48 @@ test "a double-booked occurrence is listed by itself, and stays between its neig
   })
 }
 
+// A VTIMEZONE whose clocks go forward and back on these Sundays, such as "3;BYDAY=2SU".
+fn defined_zone(name: Str, winter: Str, summer: Str, forward: Str, back: Str) -> Text {
+  parts = [("DAYLIGHT", winter, summer, forward), ("STANDARD", summer, winter, back)].map(
+    ((
+      part,
+      from,
+      to,
+      day,
+    )) => "BEGIN:{part}\nDTSTART:19700101T020000\nTZOFFSETFROM:{from}\nTZOFFSETTO:{to}\nRRULE:FREQ=YEARLY;BYMONTH={day}\nEND:{part}\n"
+  )
+  "BEGIN:VTIMEZONE\nTZID:{name}\n{parts.join("")}END:VTIMEZONE\n"
+}
+
+test "a fixed event's hour is taken in summer, in a zone that the export defines" with scenarios {
+  with_tool(() => {
+    (home, name, definition) = each(
+      (
+        "America/New_York",
+        "EST",
+        defined_zone("EST", "-0500", "-0400", "3;BYDAY=2SU", "11;BYDAY=1SU"),
+      ),
+      (
+        "Europe/London",
+        "GMT",
+        defined_zone("GMT", "+0000", "+0100", "3;BYDAY=-1SU", "10;BYDAY=-1SU"),
+      ),
+    )
+    _ = output("setup --zone {home}")
+    board = "SUMMARY:Board | DTSTART;TZID={name}:20260407T090000 | DURATION:PT1H"
+    review = on_monday("Review", "1500", "1600", "Dana").replace("20260302", "20260406")
+    now = "--now 2026-04-06T08:00"
+    for count in [2, 1] {
+      file = export_of([board, review][..count])
+      write_file("calendar.ics", file.replace("END:VCALENDAR", "{definition}END:VCALENDAR"))
+      _ = output("{now} sync calendar.ics")
+    }
+
+    expect output("{now} suggest").contains("Offer Tue 7 Apr 10:00-11:00")
+    expect refusal("{now} emergency --at 2026-04-07T09:00").ends_with("Board is fixed")
+  })
+}
+
 table Concurrent | arguments: Str {
   move           | "--now 2027-02-02 sync moved.ics"
   delete         | "--now 2027-02-02 sync empty.ics"
