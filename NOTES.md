@@ -10,7 +10,7 @@
 1. A move that the guest asked for never counts as a bump.
 2. A displaced meeting stays owed until it's held or I expressly drop it, or it's made up in a
    series that I've marked as standing.
-3. Suggested slots never overlap each other, or a fixed event.
+3. Suggested slots never overlap each other, or a fixed event at the time that the export gives it.
 4. A meeting at its bump limit is never proposed for moving.
 5. A meeting keeps its history when it's recreated or sent again under a new identifier, and one
    postponement is counted once, however often I sync.
@@ -49,6 +49,8 @@ The owner has decided these. Only the question above is open.
   put back and run late, so the bump is undone and it can be held.
 - Changing `--zone` moves times that have no zone. The next sync counts each as a move, and as a
   bump if it's later.
+- A zone that the export defines goes by that definition, even if it's named EST or GMT. If its name
+  has a slash, as America/New_York does, the definition is only used if the name is unknown.
 - The fixed events are busy events with no guest, busy all-day events, meetings that a guest
   organizes, and anything in the category "Fixed".
 - A bump is a move to a later start, a deletion, a cancellation or the executive's declining.

@@ -114,17 +114,6 @@ pinned meeting can be proposed for moving.** This is like bug 1, but between sep
   `suggest` says "No meeting needs a new time.", and their meeting on the 5th ends Dana's debt. In
   two syncs, only S's #1 is bumped and owed.
 
-**7. An export's own time zone is ignored if it's named `EST` or `GMT`, so in summer a slot is
-offered on top of a fixed event.**
-- Input: with `--zone America/New_York`, sync on 6 April. The export has a VTIMEZONE with `TZID:EST`
-  and New York's two rules (-0400 from March's second Sunday, and -0500 from November's first). It
-  has "Board", with no guests, from `DTSTART;TZID=EST:20260407T090000` to 10:00, and a meeting of an
-  hour. Sync again without the meeting. Run `suggest`, and `emergency --at 2026-04-07T09:00`.
-- Right: 09:00-10:00 is taken (rule 3). In iCalendar, a TZID means the file's VTIMEZONE of that
-  name. The same file is read rightly if the zone is named `Eastern`.
-- Seen: "Offer Tue 7 Apr 09:00-10:00", and "Tue 7 Apr 09:00-10:00 is free", with no warning. The
-  same slot is offered in Europe/London, with `TZID:GMT` and British summer time.
-
 **8. A meeting that was held, and is still on the calendar, is bumped and owed again.**
 - Input: sync R on 2 and 4 March, so it's held. On the 5th, sync it with `RRULE:FREQ=WEEKLY;COUNT=4`
   added, and a new "Review prep" with Dana on 9 March.

@@ -20,8 +20,14 @@ pub fn read_stamp(property: Property, value: Str) -> Stamp {
 
 pub type Zones { home: Zone, utc: Zone, by_id: Map<Text, Zone> }
 
-// An IANA name is looked up, and the export's own VTIMEZONE is used for any other, such as
-// Outlook's "Eastern Standard Time". `home` is for all-day events and times with no zone.
+// A name with a slash is IANA's, whose rules may be newer than the export's. Any other, even "EST",
+// means what the export says that it does.
+fn find_zone(components: [Component], id: Str) -> Zone? {
+  if id.contains("/") { return tzdata.load(id) else defined_zone(components, id) }
+  defined_zone(components, id) else tzdata.load(id)
+}
+
+// `home` is for all-day events and times with no zone.
 pub fn Zones.new(components: [Component], take home: Zone) -> Zones {
   var by_id = Map<Text, Zone>()
   for component in components {
@@ -29,9 +35,8 @@ pub fn Zones.new(components: [Component], take home: Zone) -> Zones {
     for property in component.properties {
       id = property.parameter("TZID") else continue
       if by_id.has(id) { continue }
-      by_id[id] = tzdata.load(id)
-        else defined_zone(components, id)
-        else fail property.unreadable("is in the unknown time zone {id}")
+      by_id[id] =
+        find_zone(components, id) else fail property.unreadable("is in the unknown time zone {id}")
     }
   }
 
