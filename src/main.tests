@@ -1651,6 +1651,18 @@ test "a fixed event's hour is taken in summer, in a zone that the export defines
   })
 }
 
+test "an all-day series' EXDATE in UTC frees the day that begins then" with scenarios {
+  with_tool(() => {
+    _ = output("setup --zone Europe/Berlin")
+    _ = sync("01 08:00", [
+      "SUMMARY:Out | DTSTART;VALUE=DATE:20270203 | RRULE:FREQ=DAILY;COUNT=3 | EXDATE:20270203T230000Z",
+    ])
+    emergency = "--now 2027-02-01T08:00 emergency --at 2027-02-"
+    expect refusal("{emergency}03T10:00").ends_with("Out is fixed")
+    expect output("{emergency}04T10:00").contains("is free")
+  })
+}
+
 table Concurrent | arguments: Str {
   move           | "--now 2027-02-02 sync moved.ics"
   delete         | "--now 2027-02-02 sync empty.ics"
