@@ -1,3 +1,4 @@
+import tzdata
 import zone
 import ./ical { Unreadable }
 import ./samples { at, export_of, span_at }
@@ -60,6 +61,26 @@ test "what an end or an exception leaves unsaid comes from the series" {
   until = each("20270209", "20270209T100000")
   exception = each("EXDATE;VALUE=DATE:20270202", "EXDATE:20270202T100000")
   expect times(["{berlin};UNTIL={until} | {exception}"]) == ["09 09:00 60m"]
+}
+
+test "an all-day series loses the day that's named, in any zone and however that's written" {
+  for name in tzdata.names() {
+    home = tzdata.load(name) else panic("it's listed")
+    days = [3, 4, 5].map(day => home.start_of_day(Date { year: 2027, month: 2, day }))
+    written: List<Text> = [
+      ";VALUE=DATE:20270204",
+      ":20270204T000000",
+      ":20270204T000000Z",
+      ";TZID={name}:20270204T000000",
+      ":{zone.format("%Y%m%dT%H%M%SZ", days[1])}",
+      ";TZID=Asia/Tokyo:{zone.format("%Y%m%dT%H%M%S", days[1] + 9h)}",
+    ]
+    for exclusion in written {
+      event = "DTSTART;VALUE=DATE:20270203 | RRULE:FREQ=DAILY;COUNT=3 | EXDATE{exclusion}"
+      expansion = expand(ical.parse(export_of([event])), home, span_at("01 00:00", 28 * 24h))
+      expect (name, expansion.occurrences.map(one => one.span.start)) == (name, [days[0], days[2]])
+    }
+  }
 }
 
 test "a series keeps its local time when the clocks change" {
