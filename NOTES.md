@@ -51,6 +51,8 @@ The owner has decided these. Only the question above is open.
   bump if it's later.
 - A zone that the export defines goes by that definition, even if it's named EST or GMT. If its name
   has a slash, as America/New_York does, the definition is only used if the name is unknown.
+- An all-day series' EXDATE, RDATE or RECURRENCE-ID that has a time names the day that begins at
+  that instant in the office's zone, if one does, and otherwise the date that's written.
 - The fixed events are busy events with no guest, busy all-day events, meetings that a guest
   organizes, and anything in the category "Fixed".
 - A bump is a move to a later start, a deletion, a cancellation or the executive's declining.

@@ -55,15 +55,6 @@ one can be proposed for moving.**
 - Seen: "Moved from Fri 13 Mar 10:00 to Mon 16 Mar 10:00: a bump.", and Dana is owed. The last
   occurrence, #4, becomes the first, on 9 March.
 
-**5. An all-day series' EXDATE in UTC frees the wrong day.**
-- Input: with `--zone Europe/Berlin`, sync "Out", with no guests, `DTSTART;VALUE=DATE:20260304`,
-  `RRULE:FREQ=DAILY;COUNT=3` and `EXDATE:20260304T230000Z`. That instant is when 5 March begins
-  there. Run `emergency --at 2026-03-04T10:00`.
-- Right: 4 March is fixed, and 5 March is free. An EXDATE with a time is irregular here, so refusing
-  the export would do too.
-- Seen: "Wed 4 Mar 10:00-11:00 is free", and the 5th is fixed. `suggest` offers the 4th too, against
-  rule 3.
-
 ### For the owner to decide
 I tried these gaps. Most are deliberate, and README.md or NOTES.md names them, but each could hurt.
 - **A new invitation that's sent before the old time is over can become impossible to link.** That's

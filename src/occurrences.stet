@@ -87,6 +87,13 @@ fn read_timing(event: Component, places: Zones) -> Timing {
 // The start that an EXDATE, RDATE or RECURRENCE-ID names. What it leaves out comes from the series.
 fn Timing.named_start(self, property: Property, value: Str, places: Zones) -> Moment {
   named = read_stamp(property, value)
+
+  // A day can be named by the instant that it begins, which has another date in other zones.
+  if @is_all_day() {
+    instant = places.moment(property, named)
+    if instant == moment_in(@place, @place.to_local(instant).date, @start.time) { return instant }
+  }
+
   if named.form == :date_only or @is_all_day() {
     moment_in(@place, named.date, @start.time)
   } else if named.form == :local and property.parameter("TZID") is none {
