@@ -1663,6 +1663,20 @@ test "an all-day series' EXDATE in UTC frees the day that begins then" with scen
   })
 }
 
+test "booking a deleted meeting again uses up the guest's request" with scenarios {
+  with_debts(() => {
+    _ = output("guest-asked 2 --next")
+    _ = sync("01 11:00", [budget("04 10:00"), hiring("05 10:00")])
+    expect output("show 2") == """
+      #2 Hiring, with Eli
+        1. Moved from Tue 2 Feb 11:00 to Fri 5 Feb 10:00: a bump.
+        Now booked again for Fri 5 Feb 10:00-11:00, bumped once.
+      """
+    expect sync("01 12:00", [budget("04 10:00"), hiring("08 10:00")])
+      .contains("Moved from Fri 5 Feb 10:00 to Mon 8 Feb 10:00: a bump.")
+  })
+}
+
 table Concurrent | arguments: Str {
   move           | "--now 2027-02-02 sync moved.ics"
   delete         | "--now 2027-02-02 sync empty.ics"
