@@ -7,7 +7,9 @@ import ./matching {
   Coverage, Fate, Matching, has_partner, is_fitting, is_to_come, may_follow_series, mirrors,
   shares_a_guest,
 }
-import ./meeting { Meeting, heeds_guest, keeps_history, keeps_request, only_gains_notes }
+import ./meeting {
+  Meeting, heeds_guest, keeps_history, keeps_request, only_gains_notes, spends_request,
+}
 import ./overlaps { Busy, intersect, shows_overlap }
 import ./refusal { Refusal }
 import ./span { Span }
@@ -45,6 +47,10 @@ pub type Ledger {
   // Only the assistant can take a guest's request back.
   claim every method except [expect_guest_move] {
     every index, was in old @meetings { keeps_request(was, @meetings[index]) }
+  }
+  // It only excuses one change. `link` may hand over another that was made for the new booking.
+  claim every method except [link] {
+    every index, was in old @meetings { spends_request(was, @meetings[index]) }
   }
   // An occurrence never leaves its series, and only the assistant marks or unmarks one.
   claim every method {
@@ -396,6 +402,7 @@ fn apply_fate(
   claim keeps_history(old meeting, meeting)
   claim counts_a_move_once(old meeting, meeting)
   claim heeds_guest(old meeting, meeting) and keeps_request(old meeting, meeting)
+  claim spends_request(old meeting, meeting)
   claim meeting.own_limit == (old meeting).own_limit
 
   // A postponement that the guest didn't ask for does count.
@@ -827,7 +834,12 @@ pub fn Ledger.link(edit self, index: Size, replacement: Size) {
     or (old @meetings)[replacement].status == :held
 
   // A request to move the new booking still holds, and so does a limit on moving it.
-  claim if (old @meetings)[replacement].expects_guest_move { @meetings[index].expects_guest_move }
+  claim if (old @meetings)[replacement].expects_guest_move {
+    @meetings[index].expects_guest_move
+  } else {
+    spends_request((old @meetings)[index], @meetings[index])
+  }
+
   claim @meetings[index].own_limit
     == ((old @meetings)[replacement].own_limit else (old @meetings)[index].own_limit)
 

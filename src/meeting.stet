@@ -61,9 +61,19 @@ pub spec fn heeds_guest(was: Meeting, now: Meeting) -> Bool {
   }
 }
 
-// A guest's request stands until there's a move for it.
+// Whether a meeting has been moved, taken off or booked again.
+spec fn is_rescheduled(was: Meeting, now: Meeting) -> Bool {
+  now.moves.size > was.moves.size or (now.is_booked and not was.is_booked)
+}
+
+// A guest's request stands until the meeting is rescheduled.
 pub spec fn keeps_request(was: Meeting, now: Meeting) -> Bool {
-  not was.expects_guest_move or now.expects_guest_move or now.moves.size > was.moves.size
+  not was.expects_guest_move or now.expects_guest_move or is_rescheduled(was, now)
+}
+
+// It's then used up, so that it can't excuse a later move of the office's.
+pub spec fn spends_request(was: Meeting, now: Meeting) -> Bool {
+  not (now.expects_guest_move and is_rescheduled(was, now))
 }
 
 // Every earlier move is still there as it was, and so is every bump. The one change is that a
