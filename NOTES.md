@@ -68,6 +68,8 @@ The owner has decided these. Only the question above is open.
   exception with no start has its regular one, and a series' past occurrences aren't looked at.
 - `missed` is a bump even if a guest organizes the meeting, but not if its guests had all declined
   or `guest-asked --next` came first.
+- Booking a deleted meeting again, by a sync or by `link`, uses up a `guest-asked --next` for it.
+  The deletion's bump is as it would be without one.
 - `link` hands the new booking's own limit, and a `guest-asked --next` for it, to the meeting.
 - A meeting is a timed event with a guest. Rooms, the executive and the assistants aren't guests.
 - After `setup` adds an address, the next sync stops tracking, with no move, a meeting that has no

@@ -174,7 +174,8 @@ said below to stay owed, one in a standing meeting may be made up instead.
 - `missed` and `link` add at most one, and none if the guest had asked or the guests had all
   declined. Nor does `link` if a guest organizes the meeting.
 - `guest-asked` stops the move that it names from counting, and changes no other. With `--next`, it
-  stands until there's a move or it's undone, and `link` hands it over.
+  stands until it's undone or the meeting is moved, taken off or booked again, and no longer. `link`
+  hands over one that was made for the new booking.
 
 Only tested: telling from an export who organizes a meeting, what's canceled and who has declined,
 heeding a decline that first shows on the old event of a meeting that was sent again, and that

@@ -174,6 +174,7 @@ pub fn Meeting.see(edit self, take latest: Invite) {
 
   if @is_debt() and not (@is_booked and latest == @invite) { @status = :owed }
   if not @is_booked {
+    @expects_guest_move = false  // The request was for this booking, and not for the deletion.
     if @status != :owed {
       @status = :on_track
     } else if edit @moves.last() is some(deletion) and deletion.to is none {
