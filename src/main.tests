@@ -1677,6 +1677,42 @@ test "booking a deleted meeting again uses up the guest's request" with scenario
   })
 }
 
+// Dana's weekly 1:1, on four Tuesdays from 3 March 2026, less the days that are `skipped`.
+fn with_dana(start: Str = "1000", skipped: Str = "", uid: Str = "dana") -> Text {
+  exclusions = skipped.words().map(day => " | EXDATE:202603{day}T{start}00").join("")
+  "{hour_in_march(uid, "1:1", "03 {start}", "Dana")} | RRULE:FREQ=WEEKLY;COUNT=4{exclusions}"
+}
+
+// An hour from a start such as "03 1000". `guests` are names with spaces between them.
+fn hour_in_march(uid: Str, title: Str, start: Str, guests: Str) -> Text {
+  people = guests.words().map(name => " | ATTENDEE;CN={name}:mailto:{name}@example.com").join("")
+  "UID:{uid} | SUMMARY:{title} | DTSTART:202603{start.replace(" ", "T")}00 | DURATION:PT1H | ORGANIZER:mailto:ceo@example.com{people}"
+}
+
+// What a sync on this morning in March says, without its last line.
+fn sync_in_march(events: [Text], day: Str = "02") -> Text {
+  write_file("calendar.ics", export_of(events))
+  lines = output("--now 2026-03-{day}T08:00 sync calendar.ics").lines()
+  lines[..lines.size - 1].join("\n")
+}
+
+test "debts that are listed together are offered a day that does for them all" with scenarios {
+  with_tool(() => {
+    _ = sync_in_march([with_dana()])
+    _ = output("standing 1")
+    skipped = with_dana(skipped: "10 17")
+    _ = sync_in_march([skipped], "09")
+    suggest = "--now 2026-03-09T08:00 suggest"
+    expect output(suggest).contains("  Also for #2.\n  Offer Wed 18 Mar 09:00")
+    expect output("{suggest} --days 8")
+      .contains("  Also for #2.\n  Leave it for #4 on Tue 24 Mar 10:00.")
+
+    booked = [skipped, hour_in_march("again", "1:1", "18 0900", "Dana")]
+    for day in ["09", "19"] { _ = sync_in_march(booked, day) }
+    expect output("owed") == "Nobody is owed a meeting."
+  })
+}
+
 table Concurrent | arguments: Str {
   move           | "--now 2027-02-02 sync moved.ics"
   delete         | "--now 2027-02-02 sync empty.ics"
