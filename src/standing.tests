@@ -145,7 +145,8 @@ fn World.next(self, id: Size) -> Size? {
 }
 
 // Only the afternoons are working hours, so every day has room, and the same risk as the others.
-fn World.advice(self, id: Size, choices: Int) -> List<Text> {
+// A day has to cover each of the debts that are listed `together`.
+fn World.advice(self, id: Size, choices: Int, together: [Size] = []) -> List<Text> {
   previous = @others(id)
     .last_where(other => @start(other) < @start(id) and (@is_held(other) or @is_to_come(other)))
   next = @next(id)
@@ -154,6 +155,7 @@ fn World.advice(self, id: Size, choices: Int) -> List<Text> {
     .filter(
       day => (@own_debts.has(id) or not (previous is some(other) and day <= day_of(@start(other))))
         and not (next is some(other) and day >= day_of(@start(other)))
+        and together.all(debt => day > day_of(@start(debt)))
     )
   if next is some(other) and (allowed.is_empty() or @meeting(other).status == :owed) {
     return ["  Leave it for #{other + 1} on {@view().time(@start(other))}."]
@@ -212,9 +214,13 @@ fn World.check_suggest(self) {
       continue
     }
 
-    also_for = debts.filter(other => @shares_time(id, other)).map(other => "#{other + 1}")
-    if not also_for.is_empty() { expected.push("  Also for {also_for.join(" ")}.") }
-    expected += @advice(id, days)
+    also_for = debts.filter(other => @shares_time(id, other))
+    if also_for.is_empty() {
+      expected += @advice(id, days)
+    } else {
+      expected.push("  Also for {also_for.map(other => "#{other + 1}").join(" ")}.")
+      expected += @advice(id, days, together: also_for + [id])
+    }
   }
 
   printed = outline(planning.suggest(@saved, Suggest { days, choices: days }, @view()))
