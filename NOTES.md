@@ -170,7 +170,8 @@ The owner has decided these. Only the question above is open.
 - An occurrence's *next* is the earliest unsettled one that covers it, is booked for a time that
   hadn't passed by the latest export, and isn't declined by all of its guests.
 - `suggest` lists the debts with the same series, guests and next once, as the one with the latest
-  place, or the highest number in a tie, and offers none of the times that they lost.
+  place, or the highest number in a tie, and offers none of the times that they lost. Two or more
+  are only offered days after all of their places.
 - An occurrence's offers, in an emergency too, are on days before its next's, and after that of the
   last one before its own place that's held or still to come, which means unsettled and booked for a
   time that hadn't passed. It's left for its next if that's owed itself, or if no slot fits.

@@ -69,8 +69,8 @@ that a later occurrence will do. It goes for N's whole series, past included:
   `emergency` may move it, how much harm that does, and its turn for a slot.
 - **One new time for all.** `suggest` lists together the debts that have the same guests and the
   same next occurrence. Their offers are on the days between their neighbors in the series, and so
-  are an emergency's. If none fits, or the next has itself been put off, it says to leave it for
-  that.
+  are an emergency's. Debts that are listed together are only offered days after all of them. If
+  none fits, or the next has itself been put off, it says to leave it for that.
 
 An occurrence stays in its series when it's recreated or linked, and a series stays marked when a
 sync recognizes it under a new identifier. **One that isn't recognized is a new series,** even if
@@ -263,7 +263,8 @@ includes which export decides with `--starts`, and that other meetings are still
   marked series, guests and next occurrence, and then under the latest of them. No offer is at a
   time that any of them lost.
 - An occurrence's offers are on the days between the last one before it that's held or still to
-  come, and its next. It gets none if its next is owed. A debt of its own has no such bounds.
+  come, and its next. For debts that are listed together, they start after the day of the latest. It
+  gets none if its next is owed. A debt of its own has no such bounds.
 
 Only tested: which series a meeting is put in, recognizing a series under a new identifier, that a
 new event isn't taken as the booking of one that's made up, that debts which could share a time

@@ -33,8 +33,9 @@ fn end_of_day(moment: Moment, home: Zone) -> Moment {
   home.start_of_day(tomorrow)
 }
 
-// Whether a need's days are those between its meeting's neighbors. A debt of its own has none, and
-// nor has a meeting that isn't in a marked series.
+// Whether a need's days are those between its meeting's neighbors, and after its own place if it's
+// for other debts too. A debt of its own has none, and nor has a meeting that isn't in a marked
+// series.
 pub spec fn Need.is_bounded(self, ledger: Ledger, home: Zone) -> Bool {
   meeting = ledger.meetings.get(@meeting) else return false
   if meeting.is_own_debt {
@@ -43,9 +44,13 @@ pub spec fn Need.is_bounded(self, ledger: Ledger, home: Zone) -> Bool {
 
   is_next(@next, meeting, ledger)
     and @latest == @next.map(next => start_of_day(ledger.meetings[next].invite.span.start, home))
-    and any previous: Moment? {
-      is_previous(previous, meeting, ledger)
-        and @earliest == previous.map(place => end_of_day(place, home))
+    and if @also_for.is_empty() {
+      any previous: Moment? {
+        is_previous(previous, meeting, ledger)
+          and @earliest == previous.map(place => end_of_day(place, home))
+      }
+    } else {
+      @earliest == end_of_day(meeting.invite.span.start, home)
     }
 }
 
@@ -124,7 +129,12 @@ fn for_all(group: [Size], marked: Standing, home: Zone) -> Need {
 
   listed = group.max_by(index => (marked.ledger.meetings[index].place(), index))
     else panic("a group isn't empty")
-  Need { ..Need(listed, marked, home), also_for: group.filter(index => index != listed).sorted() }
+  need = Need(listed, marked, home)
+  also_for = group.filter(index => index != listed).sorted()
+  if also_for.is_empty() { return need }
+
+  // The new meeting will only make up those whose places are before it.
+  Need { ..need, also_for, earliest: end_of_day(marked.ledger.meetings[listed].place(), home) }
 }
 
 pub spec fn are_in_turn(needs: [Need], ledger: Ledger) -> Bool {
