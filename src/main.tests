@@ -1713,6 +1713,56 @@ test "debts that are listed together are offered a day that does for them all" w
   })
 }
 
+// The same, for guests who have no email address.
+fn with_no_email(uid: Str, title: Str, start: Str, guests: Str) -> Text {
+  people = guests.words().map(name => " | ATTENDEE;CN=\"{name}\":invalid:nomail").join("")
+  "{hour_in_march(uid, title, start, "")}{people}"
+}
+
+test "guests with no email address are told apart by name" with scenarios {
+  with_tool(() => {
+    _ = sync_in_march([with_no_email("a", "Interview", "03 1000", "Ann")])
+    _ = sync_in_march([])
+    for day in ["02", "05"] {
+      expect sync_in_march([with_no_email("b", "Interview", "04 1000", "Eli")], day) == ""
+    }
+
+    _ = sync_in_march([with_no_email("b", "Interview", "06 1000", "Eli")], "05")
+    expect output("people") == """
+      Guest  Address         Bumps  Own moves  Owed
+      Ann    invalid:nomail      1          0  #1
+      Eli    invalid:nomail      1          0  #2
+      """
+  })
+}
+
+// Saved while guests with no email address were one person, after an export of 2 March 2026. Ann's
+// #1 had been put off to the 4th. #2 is with Eli and Bo, but only Eli was kept.
+const ledger_with_no_names = """
+  ghzf8PKEvxCbQ7JItdaCm0W3yWFPY2VvQGV4YW1wbGUuY29tYIPYExskfLQbgNalA2XA32vArVHAbq7A4jzAnxIbgGLuAQND
+  VVRDhgAATBFPNYt65OAM6AOiCzQHlhLgIso05GNznVa/pM3i6erp//yhBGEKuBXmP62mgiQf9GEeAIyhuDBMBh4A6A3iL0wG
+  giQf9GEeACzKmhxMBh4AiDbEG0wGAKECOQXfME5pbnZhbGlkOm5vbWFpbENBbm6IbC3OQO2Gtpd5oK2mwKsr00lJbnRlcnZp
+  ZXcAAOCCCrqs9EFh4KECOQXfME5pbnZhbGlkOm5vbWFpbENBbm6CJB/0YR4AjKG4MEwGHgDoDeIvTAYA6wIAiDbEG0wGAADo
+  DeIvTAYAAODgAMCz/EABAGCIbC3OQO2Gtpd5oK2mwKsr00VQYW5lbAAA4IIKuqz0QWLgoQI5Bd8wTmludmFsaWQ6bm9tYWls
+  Q0VsaYIkH/RhHgDseNZETAYeAEjl/0NMBgDrAQBI5f9DTAYAAODgAMA9+0ABAGBgHgDgN/kFTAZg
+  """
+
+test "an old ledger's guests with no email address keep their meetings and bumps" with scenarios {
+  with_tool(() => {
+    saved = codec.from_base64(ledger_with_no_names.replace("\n", "")) else panic("it's base64")
+    write_file("bumped.ledger", saved)
+    panel = with_no_email(each("b", "c"), "Panel", "05 1000", "Eli Bo")
+    expect sync_in_march([with_no_email("a", "Interview", "04 1000", "Ann"), panel]) == ""
+    _ = sync_in_march([])
+    expect output("people") == """
+      Guest  Address         Bumps  Own moves  Owed
+      Ann    invalid:nomail      2          0  #1
+      Bo     invalid:nomail      1          0  #2
+      Eli    invalid:nomail      1          0  #2
+      """
+  })
+}
+
 table Concurrent | arguments: Str {
   move           | "--now 2027-02-02 sync moved.ics"
   delete         | "--now 2027-02-02 sync empty.ics"
