@@ -614,3 +614,35 @@ test "whoever joins or leaves the office, the same calendar gives no move and no
     expect saved.ledger.meetings.all(one => one.moves.is_empty() and one.status != :owed)
   }
 }
+
+// Ways to write a guest. Those with the same number are one person.
+table Written    | person: Int | line: Str {
+  by_address     | 1           | ";CN=Ann:mailto:ann@example.com"
+  renamed        | 1           | ";CN=Ann Lee:MAILTO:Ann@example.com"
+  by_parameter   | 1           | ";CN=Ann;EMAIL=ann@example.com:invalid:nomail"
+  namesake       | 2           | ";CN=Ann:mailto:lee@example.com"
+  by_name        | 3           | ";CN=Ann:invalid:nomail"
+  retyped        | 3           | `;CN=" ANN":INVALID:NOMAIL`
+  by_longer_name | 4           | ";CN=Ann Lee:invalid:nomail"
+  by_other_name  | 5           | ";CN=Eli:invalid:nomail"
+  nameless       | 6           | ":invalid:nomail"
+  by_account     | 7           | ";CN=Ann:urn:uuid:7"
+  account_again  | 7           | ";CN=Eli:urn:uuid:7"
+}
+
+test "an event is only taken for a meeting, or a decline for a guest's, if it's the same person" {
+  (one, other) = (each(Written.all), each(Written.all))
+  is_same = one.person == other.person
+  event = "SUMMARY:Interview | DTSTART:20270201T100000Z | DURATION:PT1H | ATTENDEE"
+  var saved = new_ledger()
+  _ = sync_file(edit saved, export_of(["UID:a | {event}{one.line}"]), 7)
+
+  var canceled = copy saved
+  decline = "UID:a | STATUS:CANCELLED | {event};PARTSTAT=DECLINED{other.line}"
+  _ = sync_file(edit canceled, export_of([decline]), 8)
+  expect canceled.ledger.meetings[0].moves.map(move => move.is_by_guest) == [is_same]
+
+  _ = sync_file(edit saved, export_of(["UID:{each("a", "b")} | {event}{other.line}"]), 12)
+  expect saved.ledger.meetings.map(meeting => meeting.status)
+    == if is_same { [:held] } else { [:owed, :held] }
+}
