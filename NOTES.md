@@ -24,6 +24,7 @@
 11. Marking, unmarking and making up never change anyone's bumps.
 12. All the offers from one run can be booked together, on the calendar as it stands.
 13. Being listed as double-booked makes no meeting owed, and counts no bump.
+14. A sync never takes other people's event for someone's meeting.
 
 ## Other rules that a user would notice
 The owner has decided these. Only the question above is open.
@@ -72,6 +73,8 @@ The owner has decided these. Only the question above is open.
   The deletion's bump is as it would be without one.
 - `link` hands the new booking's own limit, and a `guest-asked --next` for it, to the meeting.
 - A meeting is a timed event with a guest. Rooms, the executive and the assistants aren't guests.
+- A guest whose address is `invalid:nomail` is known by their name, in any case. `people` shows that
+  address for each of them.
 - After `setup` adds an address, the next sync stops tracking, with no move, a meeting that has no
   other guest or that the executive declined by that address. One that was owed stays so. Until that
   sync, the address is still a guest, so a move of a meeting that it organizes is the guest's.

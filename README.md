@@ -56,6 +56,11 @@ After changing an address with `setup`, sync the last export again before the ne
 **Changing `--zone` moves every meeting whose time has no zone in the export.** The next sync counts
 each as a move, and as a bump if that makes it later.
 
+**Guests with no email address** (`invalid:nomail`) are told apart by name, ignoring case. So two
+who have the same name, or none, are one person, and one whose name is changed is a new guest. A
+ledger from before this kept only the first such guest of each meeting, so its earlier bumps and
+debts are theirs alone.
+
 ## Standing meetings
 
 If a weekly 1:1 is skipped three times, the guest is owed three meetings. `standing N` is your word
@@ -144,7 +149,7 @@ compare. If you're unsure of a file, look at `sync --dry-run` first.
 The numbers are those of the rules in [NOTES.md](NOTES.md). The proofs hold for every ledger, and
 for every export once it has been read. These gaps are shared by all the rules, and are only tested:
 - **Which event is which meeting.** Debts, bumps and limits go with the event that a sync takes to
-  be the meeting, and guests are told apart by their addresses alone.
+  be the meeting. Guests are told apart by their addresses, or their names if they have none.
 - **Whether an occurrence changed by itself or with its whole series.** A change to a series should
   displace just its next occurrence, and the rest *go along*, with no bump or debt. The proofs let
   any occurrence go along unless it's already owed, or the export shows it deleted, canceled or

@@ -40,13 +40,6 @@ one can be proposed for moving.**
   and a new UID from 10 March at the same hour, and the new series has EXDATEs for the 17th and the
   24th. Only the 17th is owed.
 
-**3. Guests with no email address are taken as one person, so one's meeting ends another's debt.**
-- Input: sync "Interview" on 3 March, with `ATTENDEE;CN="Dana":invalid:nomail`, which is how some
-  calendars write a guest who has only a name. Sync without it. On the 3rd and again on the 5th,
-  sync an "Interview" on 4 March with a new UID and `ATTENDEE;CN="Eli":invalid:nomail`.
-- Right: Dana is still owed (rule 2), and Eli's is a new meeting. Refusing the export would do too.
-- Seen: "#1 Interview, with Eli", "Booked again", and then "Held". Nobody is owed.
-
 **4. Moving a whole series earlier can count as a bump.**
 - Input: sync S, but starting on Fri 13 March. Sync it starting on Mon 9 March, with `SEQUENCE:1`.
   All four meetings are now four days earlier, under the same UID.

@@ -49,10 +49,15 @@ pub fn Export.is_singled_out(self, key: Key) -> Bool {
 pub fn normal_address(address: Str) -> Text { unicode.lower(address.trim()).trim_prefix("mailto:") }
 
 // Apple's calendar puts an account's id in the value, and the address in EMAIL.
-fn address_of(person: Property) -> Text {
+fn as_guest(person: Property) -> Guest {
   is_mail = person.value.lower_ascii().starts_with("mailto:")
-  normal_address(if is_mail { person.value } else { person.parameter("EMAIL") else person.value })
+  address =
+    normal_address(if is_mail { person.value } else { person.parameter("EMAIL") else person.value })
+  name = (person.parameter("CN") else "").trim()
+  Guest(address, if name.is_empty() { address } else { name })
 }
+
+fn address_of(person: Property) -> Text { as_guest(person).address }
 
 pub fn Office.has(self, address: Str) -> Bool {
   @executive.has(address) or @assistants.has(address)
@@ -87,12 +92,7 @@ fn decliners(attendees: [Property]) -> Set<Text> {
 }
 
 fn guests_among(people: [Property]) -> List<Guest> {
-  var guests = people.map(person => {
-    address = address_of(person)
-    name = (person.parameter("CN") else "").trim()
-    Guest { address, name: if name.is_empty() { address } else { name } }
-  })
-
+  var guests = people.map(as_guest)
   guests.sort_by(guest => guest.address[..])
   guests.dedup_by(guest => guest.address[..])
   guests

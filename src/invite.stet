@@ -1,12 +1,39 @@
 // What a calendar export says about one meeting.
+import bytes { Bytes }
+import unicode
 import ./span { Span }
 
 // A calendar's own name for a meeting. In a repeating series, `occurrence` is the time that the
 // series gave to this one, which stays the same if it's moved.
 pub data Key { uid: Text, occurrence: Moment? = none }
 
-// The address is in lower case, and is what identifies a guest.
+// What a calendar writes for everyone who has no email address.
+const no_address = "invalid:nomail"
+
+// The address is in lower case, and is what identifies a guest. So for one who has none, it ends
+// with their name.
 pub data Guest { address: Text, name: Text }
+
+// Takes the address as an export has it, in lower case.
+pub fn Guest.new(address: Str, name: Str) -> Guest {
+  if address != no_address { return Guest { address, name } }
+  Guest { address: "{no_address} {unicode.name_key(name)}", name }
+}
+
+pub fn Guest.written_address(self) -> Str {
+  if @address.starts_with("{no_address} ") { no_address } else { @address }
+}
+
+pub Guest is Bytes {
+  version = 2
+
+  // The first version kept every address as it was written.
+  fn upgrade(take old: GuestV1) -> Guest { Guest(old.address, old.name) }
+}
+
+data GuestV1 { address: Text, name: Text }
+
+pub GuestV1 is Bytes
 
 // Whose doing a cancellation is.
 pub type Side = office | guests

@@ -61,7 +61,7 @@ pub fn people(ledger: Ledger) -> List<Text> {
       .sorted_by(one => (-one.bumps, -one.owed.size, one.guest.address[..])) {
     rows.push([
       tally.guest.name,
-      tally.guest.address,
+      tally.guest.written_address(),
       "{tally.bumps}",
       "{tally.own_moves}",
       numbers(tally.owed),
