@@ -1763,6 +1763,40 @@ test "an old ledger's guests with no email address keep their meetings and bumps
   })
 }
 
+// An exception to the 1:1's occurrence at `regular`, which leaves it there unless there's a
+// `start`.
+fn exception(regular: Str, guests: Str = "Dana", start: Str? = none) -> Text {
+  "{hour_in_march("dana", "1:1", start else regular, guests)} | RECURRENCE-ID:202603{regular.replace(" ", "T")}00"
+}
+
+const second_and_fourth_are_taken_off = """
+  #2 1:1, with Dana
+    Taken off Tue 10 Mar 10:00: a bump.
+  #4 1:1, with Dana
+    Taken off Tue 24 Mar 10:00: a bump.
+  """
+
+test "two occurrences that one export gives to others, or to nobody, both count" with scenarios {
+  with_tool(() => {
+    (second, fourth) = each(("Eli", "Tom"), ("ceo", "ceo"))
+    _ = sync_in_march([with_dana()])
+    expect sync_in_march([with_dana(), exception("10 1000", second), exception("24 1000", fourth)])
+      == second_and_fourth_are_taken_off
+  })
+}
+
+test "two occurrences that one export takes back from others both count" with scenarios {
+  with_tool(() => {
+    _ = sync_in_march([with_dana(), exception("10 1000", "Eli"), exception("24 1000", "Tom")])
+    expect sync_in_march([with_dana()]) == """
+      #2 1:1, with Eli
+        Taken off Tue 10 Mar 10:00: a bump.
+      #4 1:1, with Tom
+        Taken off Tue 24 Mar 10:00: a bump.
+      """
+  })
+}
+
 table Concurrent | arguments: Str {
   move           | "--now 2027-02-02 sync moved.ics"
   delete         | "--now 2027-02-02 sync empty.ics"
