@@ -1,5 +1,6 @@
 // Values that the tests of several modules share.
 import time
+import zone
 import ./invite { Guest, Invite, Key }
 import ./span { Span }
 
@@ -32,3 +33,47 @@ pub fn export_of(events: [Text]) -> Text {
   body = events.map(event => "BEGIN:VEVENT\r\n{event.replace(" | ", "\r\n")}\r\nEND:VEVENT\r\n")
   "BEGIN:VCALENDAR\r\n{body.join("")}END:VCALENDAR\r\n"
 }
+
+// What can be done to one occurrence of a series. `lines` go in its exception, if it has one.
+pub table Change  | delay: Duration | lines: Str? {
+  untouched       | 0s              | none
+  deleted         | 0s              | none
+  retitled        | 0s              | "SUMMARY:Special"
+  put_off         | 27h             | "LOCATION:Here"
+  brought_forward | -1h             | "LOCATION:Here"
+  canceled        | 0s              | "STATUS:CANCELLED"
+  declined        | 0s              | "ATTENDEE;PARTSTAT=DECLINED:mailto:ceo@example.com"
+  joined          | 0s              | "ATTENDEE:mailto:dana@example.com | ATTENDEE:mailto:bo@example.com"
+  given_away      | 0s              | "ATTENDEE:mailto:tom@example.com"
+  emptied         | 0s              | "ATTENDEE:mailto:ceo@example.com"
+  made_all_day    | 0s              | "DURATION:P1D"
+  made_instant    | 0s              | "DURATION:PT0S"
+}
+
+// A weekly series of one-hour meetings.
+pub data Weekly {
+  uid: Text = "a",
+  title: Text = "Budget",
+  first: Moment,
+  people: Text = "ATTENDEE:mailto:dana@example.com",
+}
+
+// Its events, with an occurrence for each of the changes.
+pub fn Weekly.events(self, changes: [Change]) -> List<Text> {
+  rule = "RRULE:FREQ=WEEKLY;COUNT={changes.size}"
+  var events: List<Text> = [
+    "UID:{@uid} | SUMMARY:{@title} | DTSTART:{stamp(@first)} | DURATION:PT1H | {rule} | {@people}",
+  ]
+  for week, change in changes {
+    regular = @first + 7 * 24h * week
+    if change == :deleted { events[0].add(" | EXDATE:{stamp(regular)}") }
+    lines = change.lines else continue
+    start = stamp(regular + change.delay)
+    written = if change == :made_all_day { start[..8] } else { start[..] }
+    events.push("UID:{@uid} | RECURRENCE-ID:{stamp(regular)} | DTSTART:{written} | {lines}")
+  }
+
+  events
+}
+
+fn stamp(moment: Moment) -> Text { zone.format("%Y%m%dT%H%M%SZ", moment) }

@@ -6,7 +6,7 @@ import ./double_bookings
 import ./export { Office }
 import ./invite { Key }
 import ./preferences { Preferences }
-import ./samples { at, export_of }
+import ./samples { Change, Weekly, at, export_of }
 import ./span { Span }
 
 table Kind     | is_meeting: Bool | is_fixed: Bool | lines: Str {
@@ -645,4 +645,51 @@ test "an event is only taken for a meeting, or a decline for a guest's, if it's 
   _ = sync_file(edit saved, export_of(["UID:{each("a", "b")} | {event}{other.line}"]), 12)
   expect saved.ledger.meetings.map(meeting => meeting.status)
     == if is_same { [:held] } else { [:owed, :held] }
+}
+
+// The ledger after each of these calendars in turn.
+fn after_calendars(calendars: [List<Text>]) -> Ledger {
+  var saved = new_ledger()
+  for events in calendars { _ = sync_file(edit saved, export_of(events), 7) }
+  saved.ledger
+}
+
+test "two occurrences that change by themselves fare the same in one export as in two" {
+  people = each("ATTENDEE:mailto:dana@example.com", "ATTENDEE:mailto:ceo@example.com")
+  series = Weekly { first: at("02 10:00"), people }
+  (was, now) = (each(Change.all), each(Change.all))
+  first = series.events([:untouched, was, :untouched, was])
+  between = series.events([:untouched, now, :untouched, was])
+  last = series.events([:untouched, now, :untouched, now])
+  expect after_calendars([first, last]).meetings == after_calendars([first, between, last]).meetings
+}
+
+table Upheaval | people: Str {
+  canceled     | "ATTENDEE:mailto:dana@example.com | STATUS:CANCELLED"
+  declined     | "ATTENDEE:mailto:dana@example.com | ATTENDEE;PARTSTAT=DECLINED:mailto:ceo@example.com"
+  given_away   | "ATTENDEE:mailto:eli@example.com"
+  emptied      | "ATTENDEE:mailto:ceo@example.com"
+}
+
+test "an occurrence that's taken off by itself counts, though its whole series is lost too" {
+  series = Weekly { first: at("02 10:00") }
+  upheaval = each(Upheaval.all)
+  change = each(Change.untouched, :deleted, :canceled, :declined, :given_away)
+  ledger = after_calendars([
+    series.events([:untouched, :untouched, :untouched]),
+    Weekly { ..series, people: upheaval.people }.events([:untouched, :untouched, change]),
+  ])
+
+  // An exception with no status of its own is canceled along with its series.
+  goes_along = change == :untouched or (upheaval, change) == (:canceled, :given_away)
+  expect ledger.meetings[..3].map(one => (one.status, one.bumps()))
+    == [(:owed, 1), (:lapsed, 0), if goes_along { (:lapsed, 0) } else { (:owed, 1) }]
+}
+
+test "a series that's given to others is one bump, though its exceptions go with it" {
+  series = Weekly { first: at("02 10:00") }
+  events = series.events([:untouched, :retitled, :brought_forward])
+    .map(event => if each(false, true) { event } else { "{event} | {series.people}" })
+  ledger = after_calendars([events, events.map(event => event.replace("dana@", "eli@"))])
+  expect ledger.meetings[..3].map(one => one.status) == [:owed, :lapsed, :lapsed]
 }
