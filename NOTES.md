@@ -25,6 +25,7 @@
 12. All the offers from one run can be booked together, on the calendar as it stands.
 13. Being listed as double-booked makes no meeting owed, and counts no bump.
 14. A sync never takes other people's event for someone's meeting.
+15. An occurrence that's displaced by itself counts, whatever else that export does to its series.
 
 ## Other rules that a user would notice
 The owner has decided these. Only the question above is open.
@@ -95,6 +96,8 @@ The owner has decided these. Only the question above is open.
   given a time that ends after the previous export.
 - Moving or deleting a whole series displaces only the first unsettled occurrence affected, and any
   that were already owed. Occurrences that are moved or deleted one by one each count.
+- An occurrence that loses all of its guests, or is made all-day or of no length, is deleted by
+  itself, unless it just has its series' guests before and after.
 - An exception gets the title, people, categories, length and status that it leaves out from its
   series. It's only free if it says so itself.
 - A held or dropped meeting is owed again if its event is moved later. So is one that was held in

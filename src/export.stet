@@ -13,6 +13,9 @@ pub data Office { executive: List<Text>, assistants: List<Text> }
 // Time that's taken by something that we can't move. If that's a meeting, it has a key.
 pub data FixedEvent { title: Text, span: Span, meeting: Key? = none }
 
+// When an occurrence starts, whom it's a meeting with, and whether its series is with other people.
+pub data Showing { start: Moment, guests: List<Guest>, has_own_guests: Bool }
+
 // A meeting that we can't move is in both `invites` and `fixed`.
 pub data Export {
   invites: List<Invite> = [],
@@ -26,6 +29,8 @@ pub data Export {
   canceled: Map<(Key, Moment), Set<Text>> = Map(),
   // Moved occurrences that are at their regular times, however far off.
   put_back: List<Invite> = [],
+  // Each occurrence that's there, meeting or not, and each exception that's canceled.
+  showings: Map<Key, Showing> = Map(),
 }
 
 // Each invite has a guest and isn't canceled, and no two have the same key and the same time.
@@ -44,6 +49,25 @@ pub spec fn Export.is_well_formed(self) -> Bool {
 // Whether an occurrence that's missing went by itself, and not through a change to its series.
 pub fn Export.is_singled_out(self, key: Key) -> Bool {
   @struck_out.has(key) or @itemized_series.has(key.uid)
+}
+
+// Whether an occurrence is still there with none of the guests that it last had. That's left to its
+// series if it had the series' guests then, and has them now.
+pub fn Export.gives_away(self, last: Invite) -> Bool {
+  showing = @showings.get(last.key) else return false
+  (showing.has_own_guests or last.has_own_guests)
+    and not showing.guests.any(guest => last.has_guest(guest.address))
+}
+
+// Whether an occurrence is later than it was, and later than its series says.
+fn Export.puts_off(self, last: Invite) -> Bool {
+  showing = @showings.get(last.key) else return false
+  showing.start > max(last.span.start, last.key.occurrence else return false)
+}
+
+// Whether an occurrence has been displaced by itself, since it was last seen like this.
+pub fn Export.displaces_alone(self, last: Invite) -> Bool {
+  @is_singled_out(last.key) or @gives_away(last) or @puts_off(last)
 }
 
 pub fn normal_address(address: Str) -> Text { unicode.lower(address.trim()).trim_prefix("mailto:") }
@@ -98,6 +122,12 @@ fn guests_among(people: [Property]) -> List<Guest> {
   guests
 }
 
+fn Office.has_declined(self, attendees: [Property], organizers: [Property]) -> Bool {
+  replies = attendees.filter(person => @is_executive(person))
+  hosting = organizers.filter(person => @is_executive(person))
+  is_turned_down(replies, replies.filter(has_accepted) + hosting)
+}
+
 // Outlook leaves out of an exception what it shares with its series.
 fn inherited(components: [Component], event: Size, series: Size?, name: Str) -> List<Property> {
   own = components[event].all(name)
@@ -106,6 +136,20 @@ fn inherited(components: [Component], event: Size, series: Size?, name: Str) -> 
 
 fn properties(components: [Component], occurrence: Occurrence, name: Str) -> List<Property> {
   inherited(components, occurrence.event, occurrence.series, name)
+}
+
+// Whom an event is a meeting with. That's nobody if the executive has declined it.
+fn Office.guests_at(self, components: [Component], event: Size, series: Size?) -> List<Guest> {
+  attendees = inherited(components, event, series, "ATTENDEE")
+  organizers = inherited(components, event, series, "ORGANIZER")
+  if @has_declined(attendees, organizers) { return [] }
+  guests_among((attendees + organizers).filter(person => @is_guest(person)))
+}
+
+// Whether an exception's guests aren't those of its series.
+fn Office.are_own(self, guests: [Guest], components: [Component], series: Size?) -> Bool {
+  usual = @guests_at(components, series else return false, none)
+  guests.map(guest => guest.address) != usual.map(guest => guest.address)
 }
 
 fn Export.add(edit self, components: [Component], occurrence: Occurrence, office: Office) {
@@ -118,10 +162,12 @@ fn Export.add(edit self, components: [Component], occurrence: Occurrence, office
 
   attendees = properties(components, occurrence, "ATTENDEE")
   organizers = properties(components, occurrence, "ORGANIZER")
-  own_replies = attendees.filter(person => office.is_executive(person))
-  own_hosting = organizers.filter(person => office.is_executive(person))
-  if own_replies.size + own_hosting.size > 0 { @names_executive = true }
-  if is_turned_down(own_replies, own_replies.filter(has_accepted) + own_hosting) {
+  if attendees.any(person => office.is_executive(person))
+      or organizers.any(person => office.is_executive(person)) {
+    @names_executive = true
+  }
+
+  if office.has_declined(attendees, organizers) {
     _ = @declined.add(occurrence.key)
     if occurrence.series is not none { _ = @struck_out.add(occurrence.key) }
     return
@@ -130,8 +176,13 @@ fn Export.add(edit self, components: [Component], occurrence: Occurrence, office
   title = properties(components, occurrence, "SUMMARY").first()?.text() else "(no title)"
   invited = attendees.filter(person => office.is_guest(person))
   hosting = organizers.filter(person => office.is_guest(person))
-  guests = guests_among(invited + hosting)
-  is_meeting = not guests.is_empty() and not occurrence.is_all_day
+  guests: List<Guest> = if occurrence.is_all_day { [] } else { guests_among(invited + hosting) }
+  has_own_guests = office.are_own(guests, components, occurrence.series)
+  if occurrence.key.occurrence is not none {
+    @showings[occurrence.key] = Showing { start: occurrence.span.start, guests, has_own_guests }
+  }
+
+  is_meeting = not guests.is_empty()
   if is_meeting {
     if occurrence.series is none and components[occurrence.event].get("RECURRENCE-ID") is not none {
       _ = @itemized_series.add(occurrence.key.uid)
@@ -145,6 +196,7 @@ fn Export.add(edit self, components: [Component], occurrence: Occurrence, office
       is_run_by_guest: not hosting.is_empty(),
       is_declined_by_guests: is_turned_down(invited, invited + hosting),
       sequence: occurrence.sequence,
+      has_own_guests,
     })
   }
 
@@ -185,6 +237,10 @@ pub fn read(
   for one in expansion.canceled {
     attendees = inherited(components, one.event, one.series, "ATTENDEE")
     _ = export.canceled.get_or_insert((one.key, one.start), decliners(attendees))
+    if one.series is none { continue }
+    guests = office.guests_at(components, one.event, one.series)
+    has_own_guests = office.are_own(guests, components, one.series)
+    _ = export.showings.get_or_insert(one.key, Showing { start: one.start, guests, has_own_guests })
   }
 
   // A canceled copy of a meeting that's still there says nothing.

@@ -88,7 +88,7 @@ test "an exception with no end is as long as its series" {
 
 test "an exception with no status is canceled along with its series" {
   export = read_events(["{weekly} | STATUS:CANCELLED", "{put_off} | DURATION:PT1H"])
-  expect export == Export { canceled: export.canceled }
+  expect export == Export { canceled: export.canceled, showings: export.showings }
   expect export.canceled.map(((_, start), _) => start) == [at("09 10:00"), at("03 10:00")]
 }
 

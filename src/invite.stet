@@ -47,6 +47,7 @@ pub data Invite {
   is_declined_by_guests: Bool = false,  // Every guest has declined.
   canceled_by: Side? = none,  // Going by the first export to show it canceled at this start.
   sequence: Int? = none,  // Its SEQUENCE. A ledger from before these were kept has none.
+  has_own_guests: Bool = false,  // It's an occurrence, and they aren't those of its series.
 }
 
 // Whether the guests had all declined it, or did so by the time that it was canceled.

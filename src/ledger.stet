@@ -758,7 +758,7 @@ pub fn Ledger.recognize_series(edit self, before: [Meeting], export: Export) {
     last = was.invite.key
     latest = @meetings[index].invite.key
     if last.occurrence is none or latest.occurrence is none or latest == last { continue }
-    if export.struck_out.has(last) { continue }
+    if export.struck_out.has(last) or export.gives_away(was.invite) { continue }
     if @series_by_uid.get(last.uid) is some(series) { recognized.increment((latest.uid, series)) }
   }
 

@@ -225,7 +225,7 @@ fn Matcher.awaiting_new_time(self) -> List<Size> {
 fn Matcher.may_replace(self, meeting: Meeting, invite: Invite) -> Bool {
   if invite.key.occurrence is none or invite.span.start == meeting.invite.span.start { return true }
   @coverage.should_show(meeting)
-    and not @export.is_singled_out(meeting.invite.key)
+    and not @export.displaces_alone(meeting.invite)
     and invite.span.start < @coverage.previous.end
 }
 
@@ -268,7 +268,7 @@ fn Matcher.pair_by_likeness(edit self, lost: [Size], pass: Pass) {
 pub spec fn may_follow_series(meeting: Meeting, export: Export) -> Bool {
   meeting.status == :on_track
     and meeting.invite.key.occurrence is not none
-    and not export.is_singled_out(meeting.invite.key)
+    and not export.displaces_alone(meeting.invite)
 }
 
 // Only a meeting that still has to take place can be owed in another occurrence's stead.
@@ -308,7 +308,8 @@ fn Matcher.excuse_later_occurrences(self, displaced: [Size], edit fates: List<Fa
 
     meeting = @meetings[index]
     key = meeting.invite.key
-    if key.occurrence is none or @export.is_singled_out(key) or not meeting.is_open() { continue }
+    if key.occurrence is none or not meeting.is_open() { continue }
+    if @export.displaces_alone(meeting.invite) { continue }
     first = answering.get_or_insert(key.uid, index)
     if index == first or meeting.status != :on_track { continue }
     fates[index] = if @partners[index] is some(position) { :followed(position) } else { :lapsed }

@@ -23,7 +23,7 @@ pub data Occurrence {
 // An occurrence that's shown as canceled. It needn't have an end.
 pub data Cancellation { key: Key, start: Moment, event: Size, series: Size? }
 
-// `struck_out` has the occurrences that were deleted one by one from a series that goes on.
+// `struck_out` has the occurrences that were deleted one by one.
 // `outlying` has series' occurrences from outside the window, including all that overlap a timed
 // event that reaches out of it. `put_back` has the regular times of those that had been moved.
 pub data Expansion {
@@ -265,28 +265,30 @@ fn Version.exclusions(self, event: Component, timing: Timing, places: Zones) -> 
     .map(value => Key { ..@key, occurrence: timing.named_start(property, value, places) }))
 }
 
-// What a canceled event would have been. An exception with no start has its regular one.
-fn Version.cancellations(
-  self,
+// Notes what a canceled event would have been. An exception with no start has its regular one.
+fn Expansion.add_canceled(
+  edit self,
   components: [Component],
+  version: Version,
   places: Zones,
   listed: Set<Key>,
   window: Span,
-) -> List<Cancellation> {
-  event = components[@event]
+) {
+  Version { key, event: position, series, .. } = version
+  event = components[position]
   if not is_series(event) {
-    start = if event.get("DTSTART") is none and @key.occurrence is some(regular) {
+    start = if event.get("DTSTART") is none and key.occurrence is some(regular) {
       regular
     } else {
       read_timing(event, places).first_moment()
     }
 
-    return [Cancellation { key: @key, start, event: @event, series: @series }]
+    return @canceled.push(Cancellation { key, start, event: position, series })
   }
 
-  struck_out = Set.of(@exclusions(event, read_timing(event, places), places))
-  Expansion { struck_out }.repeats(components, self, places, listed, window)
-    .map(one => Cancellation { key: one.key, start: one.span.start, event: @event, series: none })
+  @struck_out.extend(version.exclusions(event, read_timing(event, places), places))
+  @canceled += @repeats(components, version, places, listed, window)
+    .map(one => Cancellation { key: one.key, start: one.span.start, event: position, series: none })
 }
 
 // A series is only spelled out within `window`. Single events and exceptions are listed wherever
@@ -312,17 +314,17 @@ pub fn expand(
 
     if is_canceled(event) or version.is_canceled_with_series(components) {
       // It takes no time, so it's no reason to refuse the export if its start can't be read.
-      canceled = version.cancellations(components, places, listed, window) catch Unreadable(_) {
-        continue
-      }
-
-      expansion.canceled += canceled
+      expansion.add_canceled(components, version, places, listed, window) catch Unreadable(_) {}
       continue
     }
 
     timing = version.timing(components, places)
     if not is_series(event) {
-      only = timing.span_from(timing.first_moment()) else continue
+      only = timing.span_from(timing.first_moment()) else {
+        if version.series is not none { _ = expansion.struck_out.add(version.key) }
+        continue
+      }
+
       expansion.occurrences.push(Occurrence {
         key: version.key,
         span: only,

@@ -671,19 +671,16 @@ table Upheaval | people: Str {
   emptied      | "ATTENDEE:mailto:ceo@example.com"
 }
 
-test "an occurrence that's taken off by itself counts, though its whole series is lost too" {
+test "an occurrence that's displaced by itself counts, though its whole series is lost too" {
   series = Weekly { first: at("02 10:00") }
   upheaval = each(Upheaval.all)
-  change = each(Change.untouched, :deleted, :canceled, :declined, :given_away)
+  change = each(Change.untouched, :deleted, :canceled, :declined, :given_away, :put_off)
   ledger = after_calendars([
     series.events([:untouched, :untouched, :untouched]),
     Weekly { ..series, people: upheaval.people }.events([:untouched, :untouched, change]),
   ])
-
-  // An exception with no status of its own is canceled along with its series.
-  goes_along = change == :untouched or (upheaval, change) == (:canceled, :given_away)
   expect ledger.meetings[..3].map(one => (one.status, one.bumps()))
-    == [(:owed, 1), (:lapsed, 0), if goes_along { (:lapsed, 0) } else { (:owed, 1) }]
+    == [(:owed, 1), (:lapsed, 0), if change == :untouched { (:lapsed, 0) } else { (:owed, 1) }]
 }
 
 test "a series that's given to others is one bump, though its exceptions go with it" {
