@@ -1797,6 +1797,37 @@ test "two occurrences that one export takes back from others both count" with sc
   })
 }
 
+test "a deleted meeting doesn't take the event of a look-alike that's recreated" with scenarios {
+  with_tool(() => {
+    _ = sync_in_march([
+      hour_in_march("a", "Review", "03 1400", "Ivy"),
+      hour_in_march("b", "Review", "24 1400", "Ivy"),
+    ])
+    _ = output("limit 2 0")
+    expect sync_in_march([hour_in_march("c", "Review", "24 1330", "Ivy")]) == """
+      #1 Review, with Ivy
+        Taken off Tue 3 Mar 14:00: a bump.
+      #2 Review, with Ivy
+        Moved from Tue 24 Mar 14:00 to Tue 24 Mar 13:30: not a bump.
+        It was recreated under a new identifier.
+      """
+    expect refusal("--now 2026-03-02T08:00 emergency --at 2026-03-24T13:30").contains("bump limit")
+  })
+}
+
+test "a deleted series doesn't take the occurrences of a look-alike that moves" with scenarios {
+  with_tool(() => {
+    thursdays = "{hour_in_march("both", "1:1", "05 1400", "Dana Eli")} | RRULE:FREQ=WEEKLY;COUNT=4"
+    _ = sync_in_march([with_dana(), thursdays])
+    expect sync_in_march([thursdays.replace("T1400", "T1330")]) == """
+      #1 1:1, with Dana
+        Taken off Tue 3 Mar 10:00: a bump.
+      #2 1:1, with Dana, Eli
+        Moved from Thu 5 Mar 14:00 to Thu 5 Mar 13:30: not a bump.
+      """
+  })
+}
+
 table Concurrent | arguments: Str {
   move           | "--now 2027-02-02 sync moved.ics"
   delete         | "--now 2027-02-02 sync empty.ics"
