@@ -122,3 +122,84 @@ test "a meeting from before the export starts wasn't deleted" {
   expect match_meetings(meetings, Export {}, coverage_from("03 00:00")).fates
     == [:left_out, :removed]
 }
+
+type Hour = Int where 0 <= it <= 60
+
+fn singles_at(hours: [Hour], generation: Str) -> List<Invite> {
+  List.filled_by(hours.size, number => {
+    start = at("02 00:00") + 1h * hours[number]
+    Invite {
+      ..invite_at("02 00:00", "{generation} {number}"),
+      span: Span { start, end: start + 1h },
+    }
+  })
+}
+
+test "no single meeting loses an event to one that's further from it" (
+  old_hours: List<Hour>,
+  new_hours: List<Hour>,
+) {
+  given = fates(singles_at(old_hours, "old"), singles_at(new_hours, "new"))
+  distances = List.filled_by(given.size, index => match given[index] {
+    :found(position) => (new_hours[position] - old_hours[index]).abs()
+    else => Int.max_value()
+  })
+
+  for position, hour in new_hours {
+    holder = given.find(:found(position))
+    for index, was in old_hours {
+      distance = (hour - was).abs()
+      expect distances[index] <= distance or holder is some(other) and distances[other] <= distance
+    }
+  }
+}
+
+type Shift = Int where -20 <= it <= 100
+
+// A weekly series of three, or a single meeting, from this many hours after the 3rd at 10:00.
+fn look_alike(uid: Str, is_series: Bool, hours: Int) -> List<Invite> {
+  List.filled_by(if is_series { 3 } else { 1 }, week => {
+    start = at("03 10:00") + 1h * hours + 7 * 24h * week
+    Invite {
+      ..invite_at("03 10:00"),
+      key: Key { uid, occurrence: if is_series { start } else { none } },
+      span: Span { start, end: start + 1h },
+    }
+  })
+}
+
+// Which of the first three invites each of the first three meetings is given.
+fn first_partners(given: [Fate]) -> List<Int?> {
+  given[..3].map(fate => match fate {
+    :found(position) | :followed(position) => position
+    else => none
+  })
+}
+
+test "a series that keeps its identifier keeps its occurrences, whatever else looks like it" (
+  shift: Shift,
+  others: List<(Bool, Shift, Bool)>,
+) {
+  var before = look_alike("w", true, 0), after = look_alike("w", true, shift)
+  for number, (is_series, hours, is_new) in others.first_items(4) {
+    edit side = if is_new { after } else { before }
+    side += look_alike("{number}", is_series, each(hours, shift, 0))
+  }
+
+  expect first_partners(fates(before, after)) == [0, 1, 2]
+}
+
+test "a meeting that's recreated nearby isn't displaced by the deletion of a look-alike" {
+  kept = look_alike("kept", each(true, false), 24)
+  recreated = look_alike("new", kept.size > 1, 24 + each(-1, 1))
+  deleted = look_alike("deleted", each(true, false), each(0, 48))
+  given = fates(kept + deleted, recreated)
+  expect given[..kept.size] == fates(kept, recreated)
+  expect given[kept.size..] == fates(deleted, [])
+}
+
+test "a series that keeps its identifier for its later part leaves the rest to another" {
+  before = series("w", ["02 10:00", "09 10:00", "16 10:00"])
+  earlier = series("x", each(["02 10:00", "09 10:00"], ["02 09:00", "09 09:00"]))
+  expect first_partners(fates(before, earlier + series("w", ["16 09:30"]))) == [0, 1, 2]
+}
