@@ -88,6 +88,13 @@ The owner has decided these. Only the question above is open.
   and words such as "rescheduled" are ignored. The nearest in time wins. An event that was already
   known never does, and a series' occurrence only replaces a meeting at its own time, or one that
   went in the same export and not as a single occurrence.
+- If meetings that went in one export compete for an event, one with its title comes before one
+  that's reworded, then the nearest in time, and then the earliest. Those that went before come
+  after them, by number. A series' occurrences choose in order, so just its next one competes.
+- A series that keeps its UID keeps its occurrences, under any title and with any of their guests.
+  Each takes the one that's nearest to its regular time, in order, and another meeting can only have
+  one that's left over at its own time. If the UID now has too few, as when it stays with just the
+  later part of a series, the earlier ones may take nearer look-alikes.
 - When a sync would leave a booked meeting owed with its time passed, it looks for the new booking
   by that same test, after every other match. That has to be new in the export, start at or after
   the old event's end, and not be a series' occurrence. If it would leave the meeting the same way,

@@ -61,6 +61,21 @@ who have the same name, or none, are one person, and one whose name is changed i
 ledger from before this kept only the first such guest of each meeting, so its earlier bumps and
 debts are theirs alone.
 
+## Which event is which meeting
+
+A meeting is followed by its identifier, so long as one of its guests is left. A series that keeps
+its identifier keeps its own occurrences, even if it's moved and renamed. **The rest is a guess,**
+since an export doesn't say what was done to the calendar:
+
+- A meeting whose identifier has gone is taken to be the nearest new event with its title and
+  guests. If several go in one export and compete for an event, the nearest in time gets it, though
+  one with the same title comes before one that's reworded. So if you delete Ivy's review on the
+  24th and put off her other one to the 23rd as a new event, it's read the other way round.
+- When a series moves, each occurrence is taken to have gone to the nearest new time that's left, in
+  order. That can be a week out if a weekly series moves by four days or more.
+
+To leave nothing to guess between two look-alikes, change one, sync, and then change the other.
+
 ## Standing meetings
 
 If a weekly 1:1 is skipped three times, the guest is owed three meetings. `standing N` is your word
@@ -139,7 +154,7 @@ This **can't notice** an old export with a fresh date, if all that has happened 
 - Meetings were moved, but the calendar didn't raise their SEQUENCE, or doesn't write one.
 - Meetings were moved, but were over by the last export, or are on days that `--starts` leaves out.
 - A whole series was moved, and its old occurrences aren't recognized as the same meetings, because
-  it was also renamed, or they were all over by the last export.
+  it was also given to other people, or they were all over by the last export.
 
 Nor can it notice any in the first sync of a ledger from before this check, which has no SEQUENCE to
 compare. If you're unsure of a file, look at `sync --dry-run` first.

@@ -54,8 +54,6 @@ I tried these gaps. Most are deliberate, and README.md or NOTES.md names them, b
   likelier now that `suggest` lists double-booked meetings. If the old event stays, `suggest` goes
   on offering times, and `link` is refused until the old time has passed. If the new event is moved
   by then, `link` is refused for good. One meeting is then two debts, with separate limits.
-- A series that's moved an hour earlier, and is also renamed or loses a guest, gets a bump and a
-  debt that needs a new time, though its UID is the same. A single meeting is followed.
 - A debt can end at a meeting that its guest declined, if another guest didn't. That goes for making
   up too, though rule 9 says "held with all of its guests".
 - A meeting that was booked and then booked over between two syncs is never listed as double-booked,
@@ -83,20 +81,6 @@ The setup and **S** are as above, and the bugs' numbers go on from there. **R** 
 with `UID:a`, on 3 March at 10:00-11:00.
 
 ### Bugs, worst first
-
-**6. A deleted meeting takes a look-alike's event, so someone who wasn't put off is bumped, and a
-pinned meeting can be proposed for moving.** This is like bug 1, but between separate meetings.
-- Input: sync R and a second "Review" with Dana, on 24 March at 10:00. Run `limit 2 0`. Sync with R
-  deleted, and the second recreated under a new UID at 09:30. Run `emergency --at 2026-03-24T09:30`.
-- Right: #1 has a bump and needs a time. #2 has moved earlier, with no bump, since "The nearest in
-  time wins". The emergency is refused (rule 4). That's what happens if #2 is recreated a sync
-  before R is deleted.
-- Seen: #1 is "Moved from Tue 3 Mar 10:00 to Tue 24 Mar 09:30", and #2 is "Taken off". Dana has 2
-  bumps, and the emergency says "Take Tue 24 Mar 09:30-10:30, and move: #1".
-- It happens even if the look-alike keeps its UID. Sync S and a second weekly "1:1", with Dana and
-  Eli, from 5 March at 14:00. Sync with S deleted, and the second series at 13:30. Eli gets a bump,
-  `suggest` says "No meeting needs a new time.", and their meeting on the 5th ends Dana's debt. In
-  two syncs, only S's #1 is bumped and owed.
 
 **8. A meeting that was held, and is still on the calendar, is bumped and owed again.**
 - Input: sync R on 2 and 4 March, so it's held. On the 5th, sync it with `RRULE:FREQ=WEEKLY;COUNT=4`

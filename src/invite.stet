@@ -61,3 +61,6 @@ pub fn Invite.has_guest(self, address: Str) -> Bool {
 
 // Whether this is an occurrence that starts when its series says.
 pub fn Invite.is_at_regular_time(self) -> Bool { @key.occurrence == @span.start }
+
+// When its series says that it starts, if it's in one.
+pub fn Invite.regular_start(self) -> Moment { @key.occurrence else @span.start }

@@ -36,8 +36,9 @@ type Matcher {
   meetings: [Meeting],
   export: read Export,
   coverage: Coverage,
-  partners: List<Size?>,  // For each meeting, its invite.
-  is_paired: List<Bool>,  // For each invite.
+  known_series: Set<Text>,  // The UIDs of those that had occurrences still to come.
+  partners: List<Size?>,    // For each meeting, its invite.
+  is_paired: List<Bool>,    // For each invite.
 }
   claim @partners.size == @meetings.size and @is_paired.size == @export.invites.size
   claim every index, partner in @partners {
@@ -220,13 +221,23 @@ fn Matcher.awaiting_new_time(self) -> List<Size> {
   owed + erased
 }
 
-// A series' regular occurrence is no replacement for one that was deleted by itself or earlier on,
-// and nor is one that's only new because it has come within the horizon.
+// Whether a meeting that's missing may have gone with the rest of a series.
+fn Matcher.went_with_series(self, meeting: Meeting) -> Bool {
+  meeting.invite.key.occurrence is not none and not @export.displaces_alone(meeting.invite)
+}
+
+fn Matcher.is_in_known_series(self, invite: Invite) -> Bool {
+  invite.key.occurrence is not none and @known_series.has(invite.key.uid)
+}
+
+// A series' regular occurrence is no replacement for one that was deleted by itself or earlier on.
+// Nor is one that's only new because it has come within the horizon, or its own series has changed.
 fn Matcher.may_replace(self, meeting: Meeting, invite: Invite) -> Bool {
   if invite.key.occurrence is none or invite.span.start == meeting.invite.span.start { return true }
   @coverage.should_show(meeting)
     and not @export.displaces_alone(meeting.invite)
     and invite.span.start < @coverage.previous.end
+    and not @is_in_known_series(invite)
 }
 
 // The positions of the invites that would be new meetings, as things stand.
@@ -248,21 +259,124 @@ fn Matcher.unpaired_ahead(self) -> List<Size> {
   positions
 }
 
-// Pairs each of these meetings with the nearest new invite that looks like it.
-fn Matcher.pair_by_likeness(edit self, lost: [Size], pass: Pass) {
-  if lost.all(index => @partners[index] is not none) { return }
+fn distance(one: Invite, other: Invite) -> Duration { (one.span.start - other.span.start).abs() }
+
+fn regular_distance(one: Invite, other: Invite) -> Duration {
+  (one.regular_start() - other.regular_start()).abs()
+}
+
+// Pairs the occurrences of each series that has kept its identifier, and has new times.
+fn Matcher.pair_within_series(edit self) {
+  lost =
+    @vanished().filter(index => @meetings[index].is_open() and @went_with_series(@meetings[index]))
+  if lost.is_empty() { return }
+
+  invites = @export.invites
+  unpaired =
+    @unpaired_ahead().filter(position => invites[position].span.start < @coverage.previous.end)
+  own = unpaired
+    .filter(position => @is_in_known_series(invites[position]))
+    .group_by(position => invites[position].key.uid)
+  if own.is_empty() { return }
+
+  others = Candidates(
+    invites,
+    unpaired.filter(position => not @is_in_known_series(invites[position])),
+    :reworded,
+  )
+  for uid, indexes in lost.group_by(index => @meetings[index].invite.key.uid) {
+    if own.get(uid) is some(positions) { @pair_occurrences(indexes, positions, others) }
+  }
+}
+
+// Gives each of one series' `lost` meetings the nearest of its new occurrences, in order. Those
+// that can keep their starts choose first, and those that were put off from the past choose last.
+fn Matcher.pair_occurrences(edit self, lost: [Size], positions: [Size], others: Candidates) {
+  invites = @export.invites
+  starts = Set.of(positions.map(position => invites[position].span.start))
+  in_turn = lost.sorted_by(index => {
+    last = @meetings[index].invite
+    is_overdue = last.regular_start() + last.span.length() <= @coverage.previous.start
+    (not starts.has(last.span.start), is_overdue, last.regular_start())
+  })
+
+  var spare = lost.size - positions.size
+  for turn, index in in_turn {
+    last = @meetings[index].invite
+    if @partners[index] is not none or not @coverage.expects(@meetings[index]) { continue }
+    position = positions
+        .filter(
+          other => not @is_paired[other]
+            and last.guests.any(guest => invites[other].has_guest(guest.address))
+        )
+        .min_by(
+          other => (
+            invites[other].span.start != last.span.start,
+            regular_distance(last, invites[other]),
+          )
+        )
+      else continue
+
+    // If the identifier only stayed with the later part of the series, the rest is elsewhere.
+    gap = regular_distance(last, invites[position])
+    is_split_off = spare > 0
+      and in_turn.get(turn + 1) is some(next)
+      and regular_distance(@meetings[next].invite, invites[position]) < gap
+      and others.nearest(last, other => distance(last, invites[other]) < gap) is not none
+    if is_split_off { spare -= 1 } else { @pair(index, position) }
+  }
+}
+
+// The meeting whose turn it is in a queue. No invite that it could have is nearer than `distance`.
+data Bid { distance: Duration = 0s, queue: Size, turn: Size = 0 }
+
+fn outbids(one: Bid, other: Bid) -> Bool {
+  (one.distance, one.queue) < (other.distance, other.queue)
+}
+
+// Pairs each of these meetings with the nearest new invite that looks like it. Those in a queue
+// choose in order, and of those whose turn it is, the one that's nearest to its choice goes first.
+fn Matcher.pair_by_likeness(edit self, queues: [List<Size>], pass: Pass) {
+  if queues.all(queue => queue.all(index => @partners[index] is not none)) { return }
 
   candidates = Candidates(@export.invites, @unpaired_ahead(), pass)
-  for index in lost {
-    if @partners[index] is not none { continue }
+  var bids = Heap.of(List.filled_by(queues.size, queue => Bid { queue }), outbids)
+  while bids.pop(outbids) is some(bid) {
+    index = queues[bid.queue].get(bid.turn) else continue
     meeting = @meetings[index]
-    nearest = candidates.nearest(
-      meeting.invite,
-      position => not @is_paired[position] and @may_replace(meeting, @export.invites[position]),
-    )
+    if @partners[index] is none
+        and candidates.nearest(
+          meeting.invite,
+          position => not @is_paired[position] and @may_replace(meeting, @export.invites[position]),
+        ) is some(position) {
+      exact = Bid { ..bid, distance: distance(meeting.invite, @export.invites[position]) }
+      if bids.peek() is some(rival) and outbids(rival, exact) {
+        bids.push(exact, outbids)
+        continue
+      }
 
-    if nearest is some(position) { @pair(index, position) }
+      @pair(index, position)
+    }
+
+    bids.push(Bid { queue: bid.queue, turn: bid.turn + 1 }, outbids)
   }
+}
+
+// The occurrences that went with one series share a queue, so that they stay in order.
+fn Matcher.queue_up(self, lost: [Size]) -> List<List<Size>> {
+  lost
+    .group_by(index => {
+      meeting = @meetings[index]
+      alone: Size? = if @went_with_series(meeting) { none } else { index }
+      (meeting.invite.key.uid, alone)
+    })
+    .values()
+}
+
+// Whether a meeting is paired with an invite at the start that it had.
+fn Matcher.keeps_start(self, index: Size) -> Bool {
+  @partners[index] is some(position)
+    and @export.invites[position].span.start == @meetings[index].invite.span.start
 }
 
 pub spec fn may_follow_series(meeting: Meeting, export: Export) -> Bool {
@@ -308,8 +422,7 @@ fn Matcher.excuse_later_occurrences(self, displaced: [Size], edit fates: List<Fa
 
     meeting = @meetings[index]
     key = meeting.invite.key
-    if key.occurrence is none or not meeting.is_open() { continue }
-    if @export.displaces_alone(meeting.invite) { continue }
+    if not (meeting.is_open() and @went_with_series(meeting)) { continue }
     first = answering.get_or_insert(key.uid, index)
     if index == first or meeting.status != :on_track { continue }
     fates[index] = if @partners[index] is some(position) { :followed(position) } else { :lapsed }
@@ -490,10 +603,17 @@ pub fn match_meetings(meetings: [Meeting], export: Export, coverage: Coverage) -
     }
   }
 
+  var known_series = Set<Text>()
+  for meeting in meetings {
+    key = meeting.invite.key
+    if key.occurrence is not none and coverage.expects(meeting) { _ = known_series.add(key.uid) }
+  }
+
   var matcher = Matcher {
     meetings,
     export,
     coverage,
+    known_series,
     partners: List.filled(meetings.size, none),
     is_paired: List.filled(export.invites.size, false),
   }
@@ -504,12 +624,18 @@ pub fn match_meetings(meetings: [Meeting], export: Export, coverage: Coverage) -
   matcher.pair_by_key((meeting, _) => meeting.is_booked)
   matcher.pair_by_key((meeting, _) => meeting.status == :owed)
   matcher.pair_by_key((_, _) => true)
-  matcher.pair_by_likeness(matcher.vanished(), :same_time)
 
-  displaced = matcher.vanished()
-  lost = displaced.filter(index => meetings[index].is_open()) + matcher.awaiting_new_time()
-  matcher.pair_by_likeness(lost, :same_title)
-  matcher.pair_by_likeness(lost, :reworded)
+  vanished = matcher.vanished()
+  matcher.pair_within_series()
+  matcher.pair_by_likeness([vanished], :same_time)
+
+  displaced = vanished.filter(index => not matcher.keeps_start(index))
+  lost = matcher.queue_up(displaced.filter(index => meetings[index].is_open()))
+  waiting = [matcher.awaiting_new_time()]
+  for pass in [Pass.same_title, :reworded] {
+    matcher.pair_by_likeness(lost, pass)
+    matcher.pair_by_likeness(waiting, pass)
+  }
 
   prove if is_known { matcher.is_settled() and displaced.is_empty() }
   matcher.outcome(displaced)

@@ -203,3 +203,28 @@ test "a series that keeps its identifier for its later part leaves the rest to a
   earlier = series("x", each(["02 10:00", "09 10:00"], ["02 09:00", "09 09:00"]))
   expect first_partners(fates(before, earlier + series("w", ["16 09:30"]))) == [0, 1, 2]
 }
+
+test "a series that keeps its identifier is followed through a new time and title, but not to others" {
+  before = series("w", ["02 10:00", "09 10:00"])
+  guests = each("dana eli", "eli")
+  after = series("w", ["02 09:00", "09 09:00"]).map(one => Invite {
+    ..invite_at("01 00:00", title: "Other", guests: guests),
+    key: one.key,
+    span: one.span,
+  })
+
+  expect fates(before, after)
+    == if guests == "eli" { [:removed, :lapsed] } else { [:found(0), :followed(1)] }
+}
+
+test "an occurrence that had been put off doesn't take another's time when its series moves" {
+  var before = series("w", ["02 10:00", "09 10:00", "16 10:00"])
+  before[0].span = span_at("08 10:00")
+  after = series("w", ["02 09:00", "09 09:00", "16 09:00"])
+  expect first_partners(fates(before, after)) == [0, 1, 2]
+
+  // By now, its regular time has passed.
+  coverage = Coverage { previous: span_at("03 00:00", 21 * 24h), starts: none }
+  given = match_meetings(before.map(one => Meeting(one)), Export { invites: after }, coverage).fates
+  expect first_partners(given) == [none, 1, 2]
+}
