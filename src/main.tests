@@ -1828,6 +1828,41 @@ test "a deleted series doesn't take the occurrences of a look-alike that moves" 
   })
 }
 
+test "an occurrence that's displaced as its series moves counts, and the next keeps its limit"
+    with scenarios {
+  with_tool(() => {
+    _ = sync_in_march([with_dana()])
+    _ = output("limit 4 0")
+    (events, news): (List<Text>, Str) = each(
+      ([with_dana("0930", skipped: "17")], "Taken off Tue 17 Mar 10:00"),
+      (
+        [with_dana("0930"), exception("17 0930", start: "19 0930")],
+        "Moved from Tue 17 Mar 10:00 to Thu 19 Mar 09:30",
+      ),
+    )
+    expect sync_in_march(events) == """
+      #1 1:1, with Dana
+        Moved from Tue 3 Mar 10:00 to Tue 3 Mar 09:30: not a bump.
+      #3 1:1, with Dana
+        {news}: a bump.
+      """
+    expect output("people").ends_with("1          0  #3")
+    expect refusal("--now 2026-03-02T08:00 emergency --at 2026-03-24T09:30")
+      .ends_with("#4 1:1 is at its bump limit")
+  })
+}
+
+test "two occurrences that are deleted from a series as it's split both count" with scenarios {
+  with_tool(() => {
+    _ = sync_in_march([with_dana()])
+    rest = with_dana(skipped: "10 24", uid: "rest").replace("DTSTART:20260303", "DTSTART:20260310")
+    expect sync_in_march([
+      with_dana().replace("COUNT=4", "COUNT=1"),
+      rest.replace("COUNT=4", "COUNT=3"),
+    ]) == second_and_fourth_are_taken_off
+  })
+}
+
 table Concurrent | arguments: Str {
   move           | "--now 2027-02-02 sync moved.ics"
   delete         | "--now 2027-02-02 sync empty.ics"
