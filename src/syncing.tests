@@ -1,5 +1,6 @@
 // Compares sync with a model that keeps every export, on calendars that are full of overlaps, and
 // then tries its other rules on every combination of their cases.
+import arrays
 import random { Rng }
 import zone { Zone }
 import ./double_bookings
@@ -689,4 +690,64 @@ test "a series that's given to others is one bump, though its exceptions go with
     .map(event => if each(false, true) { event } else { "{event} | {series.people}" })
   ledger = after_calendars([events, events.map(event => event.replace("dana@", "eli@"))])
   expect ledger.meetings[..3].map(one => one.status) == [:owed, :lapsed, :lapsed]
+}
+
+// Where a series of five from the 4th at 10:00 goes, and what else is done to it.
+table Shift  | by: Duration {
+  nowhere    | 0s
+  earlier    | -30m
+  later      | 4h
+  day_before | -24h
+  days_later | 4 * 24h
+  week_later | 7 * 24h + 1h
+}
+
+type Identity = kept | renamed | recreated
+
+fn shifted(series: Weekly, shift: Shift, identity: Identity) -> Weekly {
+  Weekly {
+    ..series,
+    first: series.first + shift.by,
+    uid: if identity == :recreated { "b" } else { series.uid },
+    title: if identity == :renamed { "Plans" } else { series.title },
+  }
+}
+
+// Each meeting's event or the one that it lost, whether it's owed, and whether it was bumped.
+fn fortunes(ledger: Ledger) -> List<(Key, Moment?, Bool, Int)> {
+  ledger.meetings.map(one => {
+    start: Moment? = if one.is_booked { one.invite.span.start } else { none }
+    (one.invite.key, start, one.status == :owed, Int(min(one.bumps(), 1)))
+  })
+}
+
+// `changes` are made as the series moves, and the occurrences that are `skipped` never were there.
+fn check_moves_first(shift: Shift, identity: Identity, changes: [Change; 5], skipped: [Bool; 5]) {
+  series = Weekly { first: at("04 10:00") }
+  moved = shifted(series, shift, identity)
+  before = skipped.map(is_skipped => if is_skipped { Change.deleted } else { :untouched })
+  after = List.filled_by(5, week => if skipped[week] { Change.deleted } else { changes[week] })
+  at_once = after_calendars([series.events(before), moved.events(after)])
+  in_turn = after_calendars([series.events(before), moved.events(before), moved.events(after)])
+  expect at_once.meetings.all(one => one.bumps() <= 1)
+  expect fortunes(at_once) == fortunes(in_turn)
+  expect at_once.meetings.map(one => one.series) == in_turn.meetings.map(one => one.series)
+}
+
+test "any change to one occurrence comes out as if its series' move had been synced first" {
+  var changes = [Change.untouched; 5]
+  changes[each(0, 2, 4)] = each(Change.all)
+  check_moves_first(each(Shift.all), each(Identity.all), changes, [false; 5])
+}
+
+test "so do changes to several, among others that were skipped all along" (seed: u64) {
+  var rng = random.new(seed)
+  for _ in 0..10 {
+    check_moves_first(
+      Shift.all[rng.below(Shift.all.size)],
+      Identity.all[rng.below(Identity.all.size)],
+      arrays.map([0; 5], _ => Change.all[rng.below(Change.all.size)]),
+      arrays.map([0; 5], _ => rng.below(4) == 0),
+    )
+  }
 }
