@@ -103,6 +103,10 @@ The owner has decided these. Only the question above is open.
   given a time that ends after the previous export.
 - Moving or deleting a whole series displaces only the first unsettled occurrence affected, and any
   that were already owed. Occurrences that are moved or deleted one by one each count.
+- If a series is moved, split or recreated in the export that displaces an occurrence by itself, the
+  occurrences are matched first, as if there were no exceptions. That one then has one move, from
+  where the last export had it. If it's the first that the series' move affects, it answers for that
+  too, unless it already had a time of its own.
 - An occurrence that loses all of its guests, or is made all-day or of no length, is deleted by
   itself, unless it just has its series' guests before and after.
 - An exception gets the title, people, categories, length and status that it leaves out from its

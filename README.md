@@ -72,9 +72,13 @@ since an export doesn't say what was done to the calendar:
   one with the same title comes before one that's reworded. So if you delete Ivy's review on the
   24th and put off her other one to the 23rd as a new event, it's read the other way round.
 - When a series moves, each occurrence is taken to have gone to the nearest new time that's left, in
-  order. That can be a week out if a weekly series moves by four days or more.
+  order. That can be a week out if a weekly series moves by four days or more, and then so can an
+  occurrence that's deleted or put off in the same export. Otherwise that one counts, and the rest
+  keep their numbers and limits.
+- An occurrence that was already skipped is taken to stay so when its series moves. A ledger from
+  before this doesn't know which those are, so sync the last export again before the next one.
 
-To leave nothing to guess between two look-alikes, change one, sync, and then change the other.
+To leave less to guess, make one change, sync, and then make the other.
 
 ## Standing meetings
 

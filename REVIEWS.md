@@ -15,31 +15,6 @@ on Mon 2 Mar 2026 unless it says otherwise. Maria organizes every meeting. **S**
 
 ### Bugs, worst first
 
-**1. If a series moves, an occurrence that's deleted in the same export is never owed, and a pinned
-one can be proposed for moving.**
-- Input: sync S, and run `limit 4 0`. Sync S at 09:30-10:30, with `SEQUENCE:1` and
-  `EXDATE:20260317T093000`. Run `owed`, and `emergency --at 2026-03-24T09:30`.
-- Right: 17 March is owed, with a bump, and the emergency is refused because 24 March is pinned.
-  That's rules 2 and 4, and "Occurrences that are moved or deleted one by one each count". It's also
-  what happens if the two changes come in two syncs.
-- Seen: "Nobody is owed a meeting." 24 March has become #3, and #4 is "no longer tracked". The
-  emergency says "Take Tue 24 Mar 09:30-10:30, and move: #3". In an endless series, each later
-  occurrence takes the number and the limit of the one before it.
-- Likewise, if the 17th is put off to the 19th by an exception in that export, there's no bump or
-  debt. And if the EXDATE is for 3 March, the regular meeting on the 10th ends that debt, though the
-  series isn't standing.
-
-**2. Of two occurrences that are displaced one by one in the same export, the second can be lost.**
-- Input: sync S. Sync it again with two exceptions at their regular times:
-  `RECURRENCE-ID:20260310T100000` with Eli as its only attendee, and `RECURRENCE-ID:20260324T100000`
-  with Tom.
-- Right: #2 and #4 are both owed, and Dana has 2 bumps, as she does if they come in two syncs.
-  NOTES.md says that replacing all the guests counts as deleting, and that each such one counts.
-- Seen: only #2 is reported, and Dana has 1 bump. #4 is "no longer tracked, never bumped".
-- The same goes if the two exceptions have no guest left. It also goes if S is split, with `COUNT=1`
-  and a new UID from 10 March at the same hour, and the new series has EXDATEs for the 17th and the
-  24th. Only the 17th is owed.
-
 **4. Moving a whole series earlier can count as a bump.**
 - Input: sync S, but starting on Fri 13 March. Sync it starting on Mon 9 March, with `SEQUENCE:1`.
   All four meetings are now four days earlier, under the same UID.

@@ -31,6 +31,10 @@ pub data Export {
   put_back: List<Invite> = [],
   // Each occurrence that's there, meeting or not, and each exception that's canceled.
   showings: Map<Key, Showing> = Map(),
+  // The meetings that series' rules would give, but for an EXDATE or an exception.
+  excepted: List<Invite> = [],
+  // The key that each occurrence had before its series moved. The ledger fills this in.
+  former_keys: Map<Key, Key> = Map(),
 }
 
 // Each invite has a guest and isn't canceled, and no two have the same key and the same time.
@@ -59,10 +63,13 @@ pub fn Export.gives_away(self, last: Invite) -> Bool {
     and not showing.guests.any(guest => last.has_guest(guest.address))
 }
 
-// Whether an occurrence is later than it was, and later than its series says.
+pub fn Export.former_key(self, key: Key) -> Key { @former_keys.get(key) else key }
+
+// Whether an occurrence is later than its series says, and by more than it was.
 fn Export.puts_off(self, last: Invite) -> Bool {
   showing = @showings.get(last.key) else return false
-  showing.start > max(last.span.start, last.key.occurrence else return false)
+  former_start = @former_key(last.key).occurrence else return false
+  showing.start - last.regular_start() > max(last.span.start - former_start, 0s)
 }
 
 // Whether an occurrence has been displaced by itself, since it was last seen like this.
@@ -262,6 +269,13 @@ pub fn read(
   var regular = Export {}
   for occurrence in expansion.put_back { regular.add(components, occurrence, office) }
   export.put_back = regular.invites
+
+  var excepted = Export {}
+  for occurrence in expansion.excepted {
+    if not excepted.showings.has(occurrence.key) { excepted.add(components, occurrence, office) }
+  }
+
+  export.excepted = excepted.invites
 
   export.invites.sort_by(one => one.span.start)
   export

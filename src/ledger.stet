@@ -12,6 +12,7 @@ import ./meeting {
 }
 import ./overlaps { Busy, intersect, shows_overlap }
 import ./refusal { Refusal }
+import ./series_moves
 import ./span { Span }
 import ./standing { Standing, is_squared }
 
@@ -25,6 +26,7 @@ pub type Ledger {
   pub readonly meetings: List<Meeting> = [],
   series_by_uid: Map<Text, Size> = Map(),    // The number of each series that has been seen.
   pub readonly standing: Set<Size> = Set(),  // The series that are marked as standing meetings.
+  excepted: List<Invite> = [],               // Those of the latest export that were still to come.
 }
   claim every method { @meetings.size >= old @meetings.size }
   // Only these methods can end a debt. One that's made up can still come back.
@@ -744,6 +746,38 @@ pub fn Ledger.withdraw_misread(edit self, office: Office, export: Export) {
         and guests.any(guest => office.executive.has(guest.address))
     if is_misread and meeting.is_open() { meeting.withdraw() }
   }
+}
+
+// Gives each occurrence whose series has moved the key that it has in the export, so that a sync
+// sees what was done to it there. What the export says of its old key still counts.
+pub fn Ledger.follow_series_moves(
+  edit self,
+  edit export: Export,
+  exported: Moment,
+  starts: Moment?,
+) {
+  claim @meetings.size == old @meetings.size and @exported == old @exported
+  claim identical(export, Export {
+    ..old export,
+    declined: export.declined,
+    former_keys: export.former_keys,
+  })
+
+  // Only keys change, once any cancellation has been noted.
+  claim every index, was in old @meetings {
+    @meetings[index].is_same_but_for_key(was, canceler(was, old export))
+  }
+
+  keys = series_moves.new_keys(@meetings, @excepted, export, @coverage(exported, starts))
+  note_cancellations(edit @meetings, export)
+  for index, key in keys {
+    former = @meetings[index].invite.key
+    export.former_keys[key] = former
+    if export.declined.has(former) { _ = export.declined.add(key) }
+    @meetings[index].set_key(key)
+  }
+
+  @excepted = export.excepted.filter(invite => invite.span.end > exported)
 }
 
 // Gives a new identifier to the series that has the most occurrences recognized under it. `before`

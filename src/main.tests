@@ -1863,6 +1863,63 @@ test "two occurrences that are deleted from a series as it's split both count" w
   })
 }
 
+test "an occurrence that was deleted as its series moved is booked again if it's put back"
+    with scenarios {
+  with_tool(() => {
+    uid = each("dana", "other")
+    _ = sync_in_march([with_dana()])
+    _ = sync_in_march([with_dana("0930", "17", uid)])
+    expect sync_in_march([with_dana("0930", "17", uid)]) == ""
+    expect sync_in_march([with_dana("0930", "", uid)])
+      == "#3 1:1, with Dana\n  Booked again for Tue 17 Mar 09:30-10:30."
+  })
+}
+
+test "whose move it is doesn't depend on which of a recreated series' identifiers says so"
+    with scenarios {
+  with_tool(() => {
+    declines = "PARTSTAT=DECLINED;CN="
+    theirs = with_dana().replace("ceo@", "Dana@")
+    refused = " | ATTENDEE;PARTSTAT=DECLINED:mailto:ceo@example.com"
+    (first, events, news): (Text, List<Text>, Str) = each(
+      (
+        with_dana(),
+        [
+          "{with_dana().replace("CN=", declines)} | STATUS:CANCELLED",
+          with_dana("1400", uid: "new"),
+        ],
+        "to Tue 3 Mar 14:00: the guest asked.",
+      ),
+      (
+        with_dana(),
+        [
+          with_dana(uid: "new"),
+          "{exception("17 1000").replace("UID:dana", "UID:new").replace("CN=", declines)} | STATUS:CANCELLED",
+        ],
+        "Taken off Tue 17 Mar 10:00: the guest asked.",
+      ),
+      (
+        theirs,
+        ["{theirs}{refused}", theirs.replace("UID:dana", "UID:new").replace("T1000", "T1400")],
+        "to Tue 3 Mar 14:00: a bump.",
+      ),
+      (
+        theirs,
+        [
+          theirs.replace("T1000", "T0930"),
+          "{exception("17 0930")}{refused}".replace(
+            "ORGANIZER:mailto:ceo",
+            "ORGANIZER:mailto:Dana",
+          ),
+        ],
+        "Taken off Tue 17 Mar 10:00: a bump.",
+      ),
+    )
+    _ = sync_in_march([first])
+    expect sync_in_march(events).contains(news)
+  })
+}
+
 table Concurrent | arguments: Str {
   move           | "--now 2027-02-02 sync moved.ics"
   delete         | "--now 2027-02-02 sync empty.ics"

@@ -176,19 +176,20 @@ fn Matcher.pair_by_key(edit self, accepts: pure fn(Meeting, Invite) -> Bool) {
   }
 }
 
-// The meetings that should have been in the export and weren't, earliest first.
+// The meetings that should have been in the export and weren't, or were only there because they
+// have been given their series' new times as keys, earliest first.
 fn Matcher.vanished(self) -> List<Size> {
-  claim every index in result { index < @meetings.size }
-  claim every index, meeting in @meetings {
-    result.has(index)
-      == (@partners[index] is none
-        and @coverage.expects(meeting)
-        and @coverage.includes(meeting.invite))
+  claim every index in result {
+    index < @meetings.size and @coverage.should_show(@meetings[index])
   }
 
   var indexes = List<Size>()
   for index, meeting in @meetings {
-    if @partners[index] is none and @coverage.should_show(meeting) { indexes.push(index) }
+    if not @coverage.should_show(meeting) { continue }
+    key = meeting.invite.key
+    if @partners[index] is none or @export.former_key(key).occurrence != key.occurrence {
+      indexes.push(index)
+    }
   }
 
   indexes.sorted_by(index => @meetings[index].invite.span.start)
@@ -266,9 +267,12 @@ fn regular_distance(one: Invite, other: Invite) -> Duration {
 }
 
 // Pairs the occurrences of each series that has kept its identifier, and has new times.
-fn Matcher.pair_within_series(edit self) {
-  lost =
-    @vanished().filter(index => @meetings[index].is_open() and @went_with_series(@meetings[index]))
+fn Matcher.pair_within_series(edit self, vanished: [Size]) {
+  lost = vanished.filter(
+    index => @partners[index] is none
+      and @meetings[index].is_open()
+      and @went_with_series(@meetings[index])
+  )
   if lost.is_empty() { return }
 
   invites = @export.invites
@@ -386,8 +390,9 @@ pub spec fn may_follow_series(meeting: Meeting, export: Export) -> Bool {
 }
 
 // Only a meeting that still has to take place can be owed in another occurrence's stead.
-spec fn answers_for(first: Meeting, other: Meeting) -> Bool {
-  first.status is :on_track | :owed and first.invite.key.uid == other.invite.key.uid
+spec fn answers_for(first: Meeting, other: Meeting, export: Export) -> Bool {
+  first.status is :on_track | :owed
+    and export.former_key(first.invite.key).uid == export.former_key(other.invite.key).uid
 }
 
 // Changing a whole series is one decision, so only the first open occurrence that it affects is
@@ -405,26 +410,34 @@ fn Matcher.excuse_later_occurrences(self, displaced: [Size], edit fates: List<Fa
 
   claim every index, fate in fates {
     fate == (old fates)[index] or any first in displaced {
-      answers_for(@meetings[first], @meetings[index]) and fates[first] == (old fates)[first]
+      answers_for(@meetings[first], @meetings[index], @export)
+        and fates[first] == (old fates)[first]
     }
   }
 
   var answering = Map<Text, Size>()
   for index in displaced {
     invariant every uid, first in answering {
-      displaced.has(first) and @meetings[first].is_open() and @meetings[first].invite.key.uid == uid
+      displaced.has(first)
+        and @meetings[first].is_open()
+        and @export.former_key(@meetings[first].invite.key).uid == uid
     }
 
     invariant every other, fate in fates {
       fate == (old fates)[other]
-        or answering.get(@meetings[other].invite.key.uid) is some(first) and first != other
+        or answering.get(@export.former_key(@meetings[other].invite.key).uid) is some(first)
+          and first != other
     }
 
     meeting = @meetings[index]
-    key = meeting.invite.key
-    if not (meeting.is_open() and @went_with_series(meeting)) { continue }
-    first = answering.get_or_insert(key.uid, index)
-    if index == first or meeting.status != :on_track { continue }
+    former = @export.former_key(meeting.invite.key)
+    goes_along = @went_with_series(meeting)
+
+    // One that was then displaced by itself can answer for the series too, with the one bump.
+    was_carried = former.occurrence == meeting.place() and not meeting.invite.is_at_regular_time()
+    if not (meeting.is_open() and (goes_along or was_carried)) { continue }
+    first = answering.get_or_insert(former.uid, index)
+    if index == first or meeting.status != :on_track or not goes_along { continue }
     fates[index] = if @partners[index] is some(position) { :followed(position) } else { :lapsed }
   }
 }
@@ -509,7 +522,7 @@ fn Matcher.outcome(self, displaced: [Size]) -> Matching {
   // No series is changed without someone answering for it.
   claim every index, fate in result.fates {
     fate is not (:followed(_) | :lapsed) or any first in displaced {
-      answers_for(@meetings[first], @meetings[index])
+      answers_for(@meetings[first], @meetings[index], @export)
         and result.fates[first] is :found(_) | :removed
     }
   }
@@ -605,7 +618,7 @@ pub fn match_meetings(meetings: [Meeting], export: Export, coverage: Coverage) -
 
   var known_series = Set<Text>()
   for meeting in meetings {
-    key = meeting.invite.key
+    key = export.former_key(meeting.invite.key)
     if key.occurrence is not none and coverage.expects(meeting) { _ = known_series.add(key.uid) }
   }
 
@@ -626,7 +639,7 @@ pub fn match_meetings(meetings: [Meeting], export: Export, coverage: Coverage) -
   matcher.pair_by_key((_, _) => true)
 
   vanished = matcher.vanished()
-  matcher.pair_within_series()
+  matcher.pair_within_series(vanished)
   matcher.pair_by_likeness([vanished], :same_time)
 
   displaced = vanished.filter(index => not matcher.keeps_start(index))

@@ -1,6 +1,6 @@
 // One meeting's history: what counts as a bump, and when the meeting is owed.
 import bytes { Bytes }
-import ./invite { Guest, Invite, Side }
+import ./invite { Guest, Invite, Key, Side }
 import ./span { Span }
 
 // `lapsed` is for a meeting that was never displaced and needs no more tracking, such as a later
@@ -111,6 +111,10 @@ pub spec fn Meeting.is_same_but_for_canceler(self, was: Meeting) -> Bool {
   self == Meeting { ..was, invite: Invite { ..was.invite, canceled_by: @invite.canceled_by } }
 }
 
+pub spec fn Meeting.is_same_but_for_key(self, was: Meeting, canceled_by: Side?) -> Bool {
+  self == Meeting { ..was, invite: Invite { ..was.invite, key: @invite.key, canceled_by } }
+}
+
 pub spec fn Meeting.is_same_but_for_series(self, was: Meeting) -> Bool {
   self == Meeting { ..was, series: @series }
 }
@@ -131,6 +135,8 @@ pub fn Meeting.bumps(self) -> Size {
 }
 
 pub fn Meeting.set_limit(edit self, limit: Size?) { @own_limit = limit }
+
+pub fn Meeting.set_key(edit self, key: Key) { @invite.key = key }
 
 // An occurrence stays in its first series, whatever event it's given later.
 pub fn Meeting.join(edit self, series: Size?) {

@@ -26,12 +26,14 @@ pub data Cancellation { key: Key, start: Moment, event: Size, series: Size? }
 // `struck_out` has the occurrences that were deleted one by one.
 // `outlying` has series' occurrences from outside the window, including all that overlap a timed
 // event that reaches out of it. `put_back` has the regular times of those that had been moved.
+// `excepted` has what the rules give, in the window, for those with an EXDATE or an exception.
 pub data Expansion {
   occurrences: List<Occurrence> = [],
   struck_out: Set<Key> = Set(),
   outlying: List<Occurrence> = [],
   canceled: List<Cancellation> = [],
   put_back: List<Occurrence> = [],
+  excepted: List<Occurrence> = [],
 }
 
 // When an event first starts, and how long it lasts.
@@ -234,8 +236,30 @@ fn stretches_beyond(window: Span, spans: [Span]) -> List<Span> {
   stretches
 }
 
-// A series' occurrences in a stretch, other than those that are `listed` by themselves or struck
-// out.
+// All that a series' rule gives in a stretch.
+fn Version.spell_out(
+  self,
+  components: [Component],
+  places: Zones,
+  stretch: Span,
+) -> List<Occurrence> {
+  event = components[@event]
+  timing = read_timing(event, places)
+  series_spans(event, timing, places, stretch).map(repeat => Occurrence {
+    key: Key { ..@key, occurrence: repeat.start },
+    span: repeat,
+    is_all_day: timing.is_all_day(),
+    sequence: @sequence,
+    event: @event,
+  })
+}
+
+// Whether an occurrence is `listed` by itself or struck out.
+fn Expansion.is_excepted(self, key: Key, listed: Set<Key>) -> Bool {
+  listed.has(key) or @struck_out.has(key)
+}
+
+// A series' occurrences in a stretch, other than those that are excepted.
 fn Expansion.repeats(
   self,
   components: [Component],
@@ -244,19 +268,8 @@ fn Expansion.repeats(
   listed: Set<Key>,
   stretch: Span,
 ) -> List<Occurrence> {
-  event = components[series.event]
-  timing = read_timing(event, places)
-  series_spans(event, timing, places, stretch).filter_map(repeat => {
-    key = Key { ..series.key, occurrence: repeat.start }
-    if listed.has(key) or @struck_out.has(key) { return none }
-    Occurrence {
-      key,
-      span: repeat,
-      is_all_day: timing.is_all_day(),
-      sequence: series.sequence,
-      event: series.event,
-    }
-  })
+  series.spell_out(components, places, stretch)
+    .filter(repeat => not @is_excepted(repeat.key, listed))
 }
 
 // The occurrences that a series' EXDATEs delete.
@@ -338,7 +351,14 @@ pub fn expand(
     }
 
     expansion.struck_out.extend(version.exclusions(event, timing, places))
-    expansion.occurrences += expansion.repeats(components, version, places, listed, window)
+    for repeat in version.spell_out(components, places, window) {
+      if expansion.is_excepted(repeat.key, listed) {
+        expansion.excepted.push(repeat)
+      } else {
+        expansion.occurrences.push(repeat)
+      }
+    }
+
     all_series.push(version)
   }
 

@@ -62,6 +62,7 @@ pub fn sync(edit saved: Saved, request: Request, view: Viewpoint) -> List<Text> 
   ledger.remove_overruled(edit calendar, request.starts)
   before = copy ledger.meetings
   coverage = ledger.coverage(exported, request.starts)
+  ledger.follow_series_moves(edit calendar, exported, request.starts)
   ledger.sync(calendar, exported, request.starts)
   if not request.is_forced {
     check_is_not_older(before, ledger.meetings, calendar, coverage, view)

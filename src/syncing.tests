@@ -704,10 +704,10 @@ table Shift  | by: Duration {
 
 type Identity = kept | renamed | recreated
 
-fn shifted(series: Weekly, shift: Shift, identity: Identity) -> Weekly {
+fn shifted(series: Weekly, by: Duration, identity: Identity) -> Weekly {
   Weekly {
     ..series,
-    first: series.first + shift.by,
+    first: series.first + by,
     uid: if identity == :recreated { "b" } else { series.uid },
     title: if identity == :renamed { "Plans" } else { series.title },
   }
@@ -724,7 +724,7 @@ fn fortunes(ledger: Ledger) -> List<(Key, Moment?, Bool, Int)> {
 // `changes` are made as the series moves, and the occurrences that are `skipped` never were there.
 fn check_moves_first(shift: Shift, identity: Identity, changes: [Change; 5], skipped: [Bool; 5]) {
   series = Weekly { first: at("04 10:00") }
-  moved = shifted(series, shift, identity)
+  moved = shifted(series, shift.by, identity)
   before = skipped.map(is_skipped => if is_skipped { Change.deleted } else { :untouched })
   after = List.filled_by(5, week => if skipped[week] { Change.deleted } else { changes[week] })
   at_once = after_calendars([series.events(before), moved.events(after)])
@@ -750,4 +750,18 @@ test "so do changes to several, among others that were skipped all along" (seed:
       arrays.map([0; 5], _ => rng.below(4) == 0),
     )
   }
+}
+
+test "an occurrence that was skipped all along is nobody's loss when its series changes" {
+  series = Weekly { first: at("06 10:00") }
+  changes = arrays.map([0; 5], _ => each(Change.untouched, :deleted))
+  count = each(5, 3)
+  moved = shifted(series, each(Shift.all.map(shift => shift.by) + [-4 * 24h]), each(Identity.all))
+  ledger = after_calendars([series.events(changes), moved.events(changes[..count])])
+
+  // At most one meeting answers for the series, and none is taken off while the series has room.
+  expect ledger.meetings.count(one => one.status == :owed) <= 1
+  expect ledger.meetings.count(one => one.is_booked)
+    == changes[..count].count(change => change == :untouched)
+  expect ledger.meetings.size == changes.count(change => change == :untouched)
 }
