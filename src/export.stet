@@ -59,8 +59,7 @@ pub fn Export.is_singled_out(self, key: Key) -> Bool {
 // series if it had the series' guests then, and has them now.
 pub fn Export.gives_away(self, last: Invite) -> Bool {
   showing = @showings.get(last.key) else return false
-  (showing.has_own_guests or last.has_own_guests)
-    and not showing.guests.any(guest => last.has_guest(guest.address))
+  (showing.has_own_guests or last.has_own_guests) and not last.has_any(showing.guests)
 }
 
 pub fn Export.former_key(self, key: Key) -> Key { @former_keys.get(key) else key }
@@ -272,7 +271,8 @@ pub fn read(
 
   var excepted = Export {}
   for occurrence in expansion.excepted {
-    if not excepted.showings.has(occurrence.key) { excepted.add(components, occurrence, office) }
+    is_repeat = excepted.showings.has(occurrence.key)  // An event can be there twice.
+    if not is_repeat { excepted.add(components, occurrence, office) }
   }
 
   export.excepted = excepted.invites

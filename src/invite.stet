@@ -59,6 +59,10 @@ pub fn Invite.has_guest(self, address: Str) -> Bool {
   @guests.any(guest => guest.address == address)
 }
 
+pub fn Invite.has_any(self, guests: [Guest]) -> Bool {
+  guests.any(guest => @has_guest(guest.address))
+}
+
 // Whether this is an occurrence that starts when its series says.
 pub fn Invite.is_at_regular_time(self) -> Bool { @key.occurrence == @span.start }
 

@@ -26,7 +26,7 @@ pub type Ledger {
   pub readonly meetings: List<Meeting> = [],
   series_by_uid: Map<Text, Size> = Map(),    // The number of each series that has been seen.
   pub readonly standing: Set<Size> = Set(),  // The series that are marked as standing meetings.
-  excepted: List<Invite> = [],               // Those of the latest export that were still to come.
+  excepted: List<Invite> = [],               // The latest export's, if they were still to come.
 }
   claim every method { @meetings.size >= old @meetings.size }
   // Only these methods can end a debt. One that's made up can still come back.

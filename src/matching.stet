@@ -179,8 +179,13 @@ fn Matcher.pair_by_key(edit self, accepts: pure fn(Meeting, Invite) -> Bool) {
 // The meetings that should have been in the export and weren't, or were only there because they
 // have been given their series' new times as keys, earliest first.
 fn Matcher.vanished(self) -> List<Size> {
-  claim every index in result {
-    index < @meetings.size and @coverage.should_show(@meetings[index])
+  claim every index in result { index < @meetings.size }
+  claim every index, meeting in @meetings {
+    key = meeting.invite.key
+    result.has(index)
+      == ((@partners[index] is none or @export.former_key(key).occurrence != key.occurrence)
+        and @coverage.expects(meeting)
+        and @coverage.includes(meeting.invite))
   }
 
   var indexes = List<Size>()
@@ -268,6 +273,10 @@ fn regular_distance(one: Invite, other: Invite) -> Duration {
 
 // Pairs the occurrences of each series that has kept its identifier, and has new times.
 fn Matcher.pair_within_series(edit self, vanished: [Size]) {
+  proved require every index in vanished {
+    index < @meetings.size and @coverage.expects(@meetings[index])
+  }
+
   lost = vanished.filter(
     index => @partners[index] is none
       and @meetings[index].is_open()
@@ -296,6 +305,10 @@ fn Matcher.pair_within_series(edit self, vanished: [Size]) {
 // Gives each of one series' `lost` meetings the nearest of its new occurrences, in order. Those
 // that can keep their starts choose first, and those that were put off from the past choose last.
 fn Matcher.pair_occurrences(edit self, lost: [Size], positions: [Size], others: Candidates) {
+  proved require every index in lost {
+    index < @meetings.size and @coverage.expects(@meetings[index])
+  }
+
   invites = @export.invites
   starts = Set.of(positions.map(position => invites[position].span.start))
   in_turn = lost.sorted_by(index => {
@@ -306,20 +319,12 @@ fn Matcher.pair_occurrences(edit self, lost: [Size], positions: [Size], others: 
 
   var spare = lost.size - positions.size
   for turn, index in in_turn {
+    if @partners[index] is not none { continue }
     last = @meetings[index].invite
-    if @partners[index] is not none or not @coverage.expects(@meetings[index]) { continue }
-    position = positions
-        .filter(
-          other => not @is_paired[other]
-            and last.guests.any(guest => invites[other].has_guest(guest.address))
-        )
-        .min_by(
-          other => (
-            invites[other].span.start != last.span.start,
-            regular_distance(last, invites[other]),
-          )
-        )
-      else continue
+    free = positions.filter(other => not @is_paired[other] and last.has_any(invites[other].guests))
+    position = free.min_by(other => {
+      (invites[other].span.start != last.span.start, regular_distance(last, invites[other]))
+    }) else continue
 
     // If the identifier only stayed with the later part of the series, the rest is elsewhere.
     gap = regular_distance(last, invites[position])

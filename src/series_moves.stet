@@ -45,8 +45,7 @@ fn lost_occurrences(meetings: [Meeting], export: Export, coverage: Coverage) -> 
     last = meeting.invite
     is_expected = meeting.is_open() and coverage.should_show(meeting)
     if last.key.occurrence is none or not is_expected { continue }
-    is_there = export.showings.get(last.key) is some(showing)
-      and showing.guests.any(guest => last.has_guest(guest.address))
+    is_there = export.showings.get(last.key) is some(showing) and last.has_any(showing.guests)
     if not is_there { lost.push(index) }
   }
 
