@@ -55,7 +55,8 @@ pub fn Traits.is_reworded_by(self, newer: Traits) -> Bool {
 // How alike two invites have to be.
 pub type Pass = same_time | same_title | reworded
 
-// Candidates are filed under each guest, and under their start if that has to match.
+// Candidates are filed in order of time under each guest, and under their start if that has to
+// match.
 fn Pass.file_under(self, address: Str, start: Moment) -> (Text, Moment?) {
   (address, if self == :same_time { start } else { none })
 }
@@ -84,6 +85,10 @@ pub fn Candidates.new(invites: [Invite], take positions: List<Size>, pass: Pass)
     }
   }
 
+  for _, edit indexes in filed {
+    indexes.sort_by(index => invites[positions[index]].span.start)
+  }
+
   traits = positions.map(position => Traits.of(invites[position]))
   Candidates { invites, positions, pass, traits, filed }
 }
@@ -103,18 +108,27 @@ pub fn Candidates.nearest(self, lost: Invite, accepts: pure fn(Size) -> Bool) ->
   guest = try lost.guests.first()
   filed = try @filed.get(@pass.file_under(guest.address, lost.span.start))
   traits = Traits.of(lost)
-  var nearest: (Duration, Size)? = none
-  for index in filed {
-    invariant if nearest is some((_, position)) {
-      @positions.has(position) and accepts(position) and keeps_its_guests(lost, @invites[position])
-    }
+  later = filed.partition_point(index => @invites[@positions[index]].span.start < lost.span.start)
 
-    position = @positions[index]
-    distance = (@invites[position].span.start - lost.span.start).abs()
-    if nearest is some((best, _)) and best <= distance or not accepts(position) { continue }
-    is_alike = traits.is_repeated_by(@traits[index])
-      or @pass != :same_title and traits.is_reworded_by(@traits[index])
-    if is_alike { nearest = (distance, position) }
+  // Each side is searched outward, as far as the best so far. In a tie, the first filed wins.
+  var nearest: (Duration, Size)? = none
+  for is_later in [true, false] {
+    for step in 0..if is_later { filed.size - later } else { later } {
+      invariant if nearest is some((_, position)) {
+        @positions.has(position)
+          and accepts(position)
+          and keeps_its_guests(lost, @invites[position])
+      }
+
+      index = filed[if is_later { later + step } else { later - 1 - step }]
+      position = @positions[index]
+      distance = (@invites[position].span.start - lost.span.start).abs()
+      if nearest is some((best, _)) and (is_later or best < distance) { break }
+      if not accepts(position) { continue }
+      is_alike = traits.is_repeated_by(@traits[index])
+        or @pass != :same_title and traits.is_reworded_by(@traits[index])
+      if is_alike { nearest = (distance, position) }
+    }
   }
 
   nearest.map(((_, position)) => position)

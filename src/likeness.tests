@@ -52,3 +52,23 @@ test "titles are alike if one has all of the other's words, as many times" (
   expect are_alike(gone.map(word => word.name).join(" "), newer.map(word => word.name).join(" "))
     == (gains.all(gain => gain >= 0) or gains.all(gain => gain <= 0))
 }
+
+type Hour = Int where 0 <= it <= 8
+
+test "the nearest look-alike is found in any order, and the earlier in a tie" (
+  from: Hour,
+  events: List<(Hour, Bool, Bool)>,
+) {
+  invites = events.map(
+    ((hour, is_alike, _)) => invite_at(
+      "02 0{hour}:00",
+      title: if is_alike { "Budget" } else { "Other" },
+    )
+  )
+  positions = List.filled_by(events.size, position => Size(position))
+  found = Candidates(invites, positions, :same_title)
+    .nearest(invite_at("02 0{from}:00"), position => events[position].2)
+  expect found == positions
+    .filter(position => events[position].1 and events[position].2)
+    .min_by(position => ((events[position].0 - from).abs(), events[position].0, position))
+}
