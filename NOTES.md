@@ -1,10 +1,10 @@
 # Notes
 
 ## Open questions about the spec
-- **Should a double-booked meeting that's at its bump limit be offered new times?** The ticket makes
-  no exception, but offering it one proposes it for moving, against rules 4 and 10. Taken as no.
-  It's still listed as double-booked, so that there's time to act, and then comes "It's at its bump
-  limit, so it isn't proposed for moving." Raising its `limit` gets it offers.
+- **Is an occurrence owed if its series moves earlier, and it's put off by less than that in the
+  same export?** Say the series goes from 10:00 to 09:00, and one occurrence to 09:30. Two syncs
+  would give it a bump and a debt, and the ticket asks for debts to come out as they would then. But
+  it's no later than the last export had it, and an earlier time isn't a bump. Taken as no.
 
 ## Rules that must always hold
 1. A move that the guest asked for never counts as a bump.
@@ -28,7 +28,7 @@
 15. An occurrence that's displaced by itself counts, whatever else that export does to its series.
 
 ## Other rules that a user would notice
-The owner has decided these. Only the question above is open.
+These are decided. Only the question above is open.
 - A move is the guest's if a guest organizes the meeting, if every guest had declined the old time,
   or if the assistant says so, before the move or after it.
 - A meeting that its guest put off is owed. It isn't a bump, but the meeting still has to happen, so
@@ -74,8 +74,8 @@ The owner has decided these. Only the question above is open.
   The deletion's bump is as it would be without one.
 - `link` hands the new booking's own limit, and a `guest-asked --next` for it, to the meeting.
 - A meeting is a timed event with a guest. Rooms, the executive and the assistants aren't guests.
-- A guest whose address is `invalid:nomail` is known by their name, in any case. `people` shows that
-  address for each of them.
+- A guest whose address is `invalid:nomail` is known by their name, ignoring case. `people` shows
+  that address for each of them.
 - After `setup` adds an address, the next sync stops tracking, with no move, a meeting that has no
   other guest or that the executive declined by that address. One that was owed stays so. Until that
   sync, the address is still a guest, so a move of a meeting that it organizes is the guest's.
@@ -154,6 +154,8 @@ The owner has decided these. Only the question above is open.
   had that start to itself in some export, and not be fixed or declined by all of its guests.
 - It takes its turn among the debts, and its offers follow their rules. Its own time stays taken. A
   standing meeting's occurrence is listed by itself, with its offers bounded as in an emergency.
+- One that's at its bump limit gets no offers. It's still listed, and then comes "It's at its bump
+  limit, so it isn't proposed for moving."
 - A meeting has begun if its start is before now, or before the latest export, as in an emergency.
 - The last day that's searched needn't be a working day, and is no later than the one on which the
   366 days run out. So with no export, or one that's older than that, nothing is double-booked.

@@ -56,6 +56,10 @@ After changing an address with `setup`, sync the last export again before the ne
 **Changing `--zone` moves every meeting whose time has no zone in the export.** The next sync counts
 each as a move, and as a bump if that makes it later.
 
+A time zone that the export defines goes by that definition, unless its name has a slash. A ledger
+from before this may have misread times in a zone such as `EST`, and the next sync counts each as a
+move too. Summer time makes them earlier, so that's no bump.
+
 **Guests with no email address** (`invalid:nomail`) are told apart by name, ignoring case. So two
 who have the same name, or none, are one person, and one whose name is changed is a new guest. A
 ledger from before this kept only the first such guest of each meeting, so its earlier bumps and
@@ -168,21 +172,25 @@ compare. If you're unsure of a file, look at `sync --dry-run` first.
 The numbers are those of the rules in [NOTES.md](NOTES.md). The proofs hold for every ledger, and
 for every export once it has been read. These gaps are shared by all the rules, and are only tested:
 - **Which event is which meeting.** Debts, bumps and limits go with the event that a sync takes to
-  be the meeting. Guests are told apart by their addresses, or their names if they have none.
-- **Whether an occurrence changed by itself or with its whole series.** A change to a series should
-  displace just its next occurrence, and the rest *go along*, with no bump or debt. The proofs let
-  any occurrence go along unless it's already owed, or the export shows it deleted, canceled or
-  declined by itself. They do require that another unsettled one of that series doesn't go along.
+  be the meeting. Guests are told apart by their addresses, or their names if they have none. Drawn
+  look-alikes test that the nearest gets an event, and that a series keeps its own occurrences.
+- **Whether an occurrence changed by itself or with its whole series (15).** A change to a series
+  should displace just its next occurrence, and the rest *go along*, with no bump or debt. The
+  proofs let any occurrence go along unless it's already owed, or is found to have been displaced by
+  itself. They do require that another unsettled one of that series doesn't go along. Changing an
+  occurrence as its series moves is compared with syncing the move first.
 - **The command around the rules:** reading the command line, handing a sync the saved ledger and
   the export, saving its result, and putting it into words.
 
-[REVIEWS.md](REVIEWS.md) has cases in which the first two go wrong, so that a debt is lost or a
-limit passes to another occurrence. The proofs also say nothing of a run that crashes.
+[REVIEWS.md](REVIEWS.md) has cases in which the first two go wrong, so that someone is bumped for
+nothing or an occurrence loses its limit. The proofs also say nothing of a run that crashes.
 
 A sync first sets aside two things: meetings that were misread before `setup` was given an address,
 and a series' regular times on days that `--starts` leaves out, where an exception had changed them.
 It's proved that this touches nothing else that's still to come, records no move and ends no debt.
-That it sets aside all that it should is only tested. What's said below of a sync starts from there.
+That it sets aside all that it should is only tested. It then gives the occurrences of a series that
+has moved their new identifiers, and notes cancellations, which is proved to change nothing else
+about any meeting. What's said below of a sync starts from there.
 
 A sync ends by putting occurrences in their series and making debts up, which is proved to change
 nothing else about any meeting. Commands such as `held` make debts up too. So wherever a debt is
@@ -205,7 +213,7 @@ Only tested: telling from an export who organizes a meeting, what's canceled and
 heeding a decline that first shows on the old event of a meeting that was sent again, and that
 `people`, `hours` and the harm score leave a guest's moves out.
 
-**A displaced meeting stays owed (2).** Proved:
+**A displaced meeting stays owed (2), and only takes an event with one of its guests (14).** Proved:
 - After a sync, an unsettled meeting that the export should show is still booked for no later a
   time, is owed, or is shown to have taken place. This leaves out an occurrence that goes along with
   its series. A sync only matches a meeting with an event that has one of its guests.
@@ -309,9 +317,9 @@ news of making up, are compared with a plain model of the rules.
 Only tested: which day is the last, and that one at its limit isn't told to wait for its next. So is
 the rule as a whole, starting from the exports, which is compared with a model that keeps them all.
 
-**Reading exports** is only tested, which includes telling which events are fixed. Repeat rules are
-compared with Python's dateutil. The samples are handwritten, and none came from a real calendar
-service.
+**Reading exports** is only tested, which includes telling which events are fixed, and their time
+zones. Repeat rules are compared with Python's dateutil. The samples are handwritten, and none came
+from a real calendar service.
 
 **Checked at run time** are the command line's values, that each stretch of time ends after it
 starts, and any index or sum that the compiler couldn't show to be in range. If one of those fails,
