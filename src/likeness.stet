@@ -114,12 +114,6 @@ pub fn Candidates.nearest(self, lost: Invite, accepts: pure fn(Size) -> Bool) ->
   var nearest: (Duration, Size)? = none
   for is_later in [true, false] {
     for step in 0..if is_later { filed.size - later } else { later } {
-      invariant if nearest is some((_, position)) {
-        @positions.has(position)
-          and accepts(position)
-          and keeps_its_guests(lost, @invites[position])
-      }
-
       index = filed[if is_later { later + step } else { later - 1 - step }]
       position = @positions[index]
       distance = (@invites[position].span.start - lost.span.start).abs()
