@@ -1,6 +1,5 @@
 // Compares sync with a model that keeps every export, on calendars that are full of overlaps, and
 // then tries its other rules on every combination of their cases.
-import arrays
 import random { Rng }
 import zone { Zone }
 import ./double_bookings
@@ -722,7 +721,7 @@ fn fortunes(ledger: Ledger) -> List<(Key, Moment?, Bool, Int)> {
 }
 
 // `changes` are made as the series moves, and the occurrences that are `skipped` never were there.
-fn check_moves_first(shift: Shift, identity: Identity, changes: [Change; 5], skipped: [Bool; 5]) {
+fn check_moves_first(shift: Shift, identity: Identity, changes: [Change], skipped: [Bool]) {
   series = Weekly { first: at("04 10:00") }
   moved = shifted(series, shift.by, identity)
   before = skipped.map(is_skipped => if is_skipped { Change.deleted } else { :untouched })
@@ -746,15 +745,15 @@ test "so do changes to several, among others that were skipped all along" (seed:
     check_moves_first(
       Shift.all[rng.below(Shift.all.size)],
       Identity.all[rng.below(Identity.all.size)],
-      arrays.map([0; 5], _ => Change.all[rng.below(Change.all.size)]),
-      arrays.map([0; 5], _ => rng.below(4) == 0),
+      List.filled_by(5, _ => Change.all[rng.below(Change.all.size)]),
+      List.filled_by(5, _ => rng.below(4) == 0),
     )
   }
 }
 
 test "an occurrence that was skipped all along is nobody's loss when its series changes" {
   series = Weekly { first: at("06 10:00") }
-  changes = arrays.map([0; 5], _ => each(Change.untouched, :deleted))
+  changes = List.filled_by(5, _ => each(Change.untouched, :deleted))
   count = each(5, 3)
   moved = shifted(series, each(Shift.all.map(shift => shift.by) + [-4 * 24h]), each(Identity.all))
   ledger = after_calendars([series.events(changes), moved.events(changes[..count])])
