@@ -1,34 +1,25 @@
 # Notes
 
-## Open questions about the spec
-- **Is an occurrence owed if its series moves earlier, and it's put off by less than that in the
-  same export?** Say the series goes from 10:00 to 09:00, and one occurrence to 09:30. Two syncs
-  would give it a bump and a debt, and the ticket asks for debts to come out as they would then. But
-  it's no later than the last export had it, and an earlier time isn't a bump. Taken as no.
-
 ## Rules that must always hold
 1. A move that the guest asked for never counts as a bump.
 2. A displaced meeting stays owed until it's held or I expressly drop it, or it's made up in a
-   series that I've marked as standing.
-3. Suggested slots never overlap each other, or a fixed event at the time that the export gives it.
-4. A meeting at its bump limit is never proposed for moving.
+   series that I've marked as standing. It's only made up by a later meeting of that series that was
+   held with all of its guests, and comes back if that one turns out not to have been held.
+3. All the offers from one run can be booked together, on the calendar as it stands. So none
+   overlaps another, a booked meeting, or a fixed event at the time that the export gives it.
+4. A meeting at its bump limit is never proposed for moving, whether it got there by its own bumps
+   or by its bumps in a row.
 5. A meeting keeps its history when it's recreated or sent again under a new identifier, and one
    postponement is counted once, however often I sync.
 6. A damaged export, a crash or a second run at the same time never loses what was remembered. A
    refused export changes nothing.
-7. A meeting that was booked over is never taken as held at that time without my word.
-8. Being booked over never counts as a bump by itself.
-9. A debt is only made up by a later meeting of its series that was held with all of its guests, and
-   comes back if that meeting turns out not to have been held.
-10. An occurrence whose bumps in a row reach its limit is never proposed for moving.
-11. Marking, unmarking and making up never change anyone's bumps.
-12. All the offers from one run can be booked together, on the calendar as it stands.
-13. Being listed as double-booked makes no meeting owed, and counts no bump.
-14. A sync never takes other people's event for someone's meeting.
-15. An occurrence that's displaced by itself counts, whatever else that export does to its series.
+7. Being booked over never counts as a bump by itself, and such a meeting is never taken as held at
+   that time without my word. Being listed as double-booked makes no debt and no bump.
+8. Marking, unmarking and making up never change anyone's bumps.
+9. A sync never takes other people's event for someone's meeting.
+10. An occurrence that's displaced by itself counts, whatever else that export does to its series.
 
 ## Other rules that a user would notice
-These are decided. Only the question above is open.
 - A move is the guest's if a guest organizes the meeting, if every guest had declined the old time,
   or if the assistant says so, before the move or after it.
 - A meeting that its guest put off is owed. It isn't a bump, but the meeting still has to happen, so
@@ -107,6 +98,8 @@ These are decided. Only the question above is open.
   occurrences are matched first, as if there were no exceptions. That one then has one move, from
   where the last export had it. If it's the first that the series' move affects, it answers for that
   too, unless it already had a time of its own.
+- An occurrence that ends up no later than the last export had it is neither bumped nor owed for
+  that, as when its series goes from 10:00 to 09:00 in the export that puts it off to 09:30.
 - An occurrence that loses all of its guests, or is made all-day or of no length, is deleted by
   itself, unless it just has its series' guests before and after.
 - An exception gets the title, people, categories, length and status that it leaves out from its

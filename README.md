@@ -174,7 +174,7 @@ for every export once it has been read. These gaps are shared by all the rules, 
 - **Which event is which meeting.** Debts, bumps and limits go with the event that a sync takes to
   be the meeting. Guests are told apart by their addresses, or their names if they have none. Drawn
   look-alikes test that the nearest gets an event, and that a series keeps its own occurrences.
-- **Whether an occurrence changed by itself or with its whole series (15).** A change to a series
+- **Whether an occurrence changed by itself or with its whole series (10).** A change to a series
   should displace just its next occurrence, and the rest *go along*, with no bump or debt. The
   proofs let any occurrence go along unless it's already owed, or is found to have been displaced by
   itself. They do require that another unsettled one of that series doesn't go along. Changing an
@@ -213,7 +213,7 @@ Only tested: telling from an export who organizes a meeting, what's canceled and
 heeding a decline that first shows on the old event of a meeting that was sent again, and that
 `people`, `hours` and the harm score leave a guest's moves out.
 
-**A displaced meeting stays owed (2), and only takes an event with one of its guests (14).** Proved:
+**A displaced meeting stays owed (2), and only takes an event with one of its guests (9).** Proved:
 - After a sync, an unsettled meeting that the export should show is still booked for no later a
   time, is owed, or is shown to have taken place. This leaves out an occurrence that goes along with
   its series. A sync only matches a meeting with an event that has one of its guests.
@@ -270,7 +270,7 @@ Only tested: that a damaged or mostly empty export is noticed, that a crash, a f
 at once leave the ledger whole, and that an old ledger opens, with the overlaps that its last export
 showed and each meeting in its present event's series.
 
-**A meeting that was booked over isn't held (7) or bumped (8).** Proved:
+**A meeting that was booked over isn't held or bumped (7).** Proved:
 - Once a meeting is found to be booked over, no sync takes it as held at that start. A sync adds no
   bump to a meeting that stays booked at the same start, whatever overlaps it.
 - A meeting that was noted as having its start to itself, and isn't yet owed or settled, becomes
@@ -283,7 +283,7 @@ showed and each meeting in its present event's series.
 Only tested: the rule as a whole, which is compared with a model that keeps every export. That
 includes which export decides with `--starts`, and that other meetings are still taken as held.
 
-**Standing meetings (9 to 11).** Proved:
+**Standing meetings (2, 4 and 8).** Proved:
 - After every sync, and every command such as `held`, a debt is made up if and only if it needs a
   time, isn't a debt of its own, and a later occurrence of its marked series is held with all of its
   guests invited. They needn't all have accepted. The earliest such occurrence is the one named.
@@ -303,7 +303,7 @@ new event isn't taken as the booking of one that's made up, that debts which cou
 always do, and the harm of bumps in a row. The output of `show`, `suggest` and `emergency`, and the
 news of making up, are compared with a plain model of the rules.
 
-**Double-booked meetings (4, 10, 12 and 13).** Proved:
+**Double-booked meetings (3, 4 and 7).** Proved:
 - `suggest` lists just the debts that need a time, and the meetings that the ledger shows as
   double-booked by the last day that's searched. It only says that no meeting needs a new time if
   there are none. A double-booked one never shares its offers with another.
