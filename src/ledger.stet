@@ -16,6 +16,8 @@ import ./series_moves
 import ./span { Span }
 import ./standing { Standing, is_squared }
 
+part ledger/corrections, ledger/old_formats
+
 // A series may never end, so it's spelled out this far past each export.
 pub const horizon = 366 * 24h
 
@@ -61,59 +63,6 @@ pub type Ledger {
     }
   }
   claim every method except [set_standing] { @standing == old @standing }
-
-pub Ledger is Bytes {
-  version = 3
-
-  // The second version knew no series, so each meeting goes in its present event's.
-  fn upgrade(take old: LedgerV2) -> Ledger {
-    var ledger = Ledger { exported: old.exported, fixed: old.fixed, meetings: old.meetings }
-    ledger.sort_into_series()
-    ledger
-  }
-}
-
-data LedgerV2 {
-  exported: Moment? = none,
-  fixed: List<FixedEvent> = [],
-  meetings: List<Meeting> = [],
-}
-
-pub LedgerV2 is Bytes {
-  version = 2
-
-  // The first version noted no overlaps, but it holds what its last export showed of the future.
-  fn upgrade(take old: LedgerV1) -> LedgerV2 {
-    busy = Busy(old.last_export())
-    var meetings = take old.meetings
-    for edit meeting in meetings {
-      if meeting.is_booked
-          and old.exported is some(exported)
-          and meeting.invite.span.end > exported {
-        meeting.note_overlap(busy.overlaps(meeting.invite))
-      }
-    }
-
-    LedgerV2 { exported: old.exported, fixed: old.fixed, meetings }
-  }
-}
-
-data LedgerV1 {
-  exported: Moment? = none,
-  fixed: List<FixedEvent> = [],
-  meetings: List<Meeting> = [],
-}
-
-pub LedgerV1 is Bytes
-
-// Its fixed events have no keys, so a meeting's own is told by its title and its time.
-fn LedgerV1.last_export(self) -> Export {
-  invites = @meetings.filter_map(meeting => if meeting.is_booked { meeting.invite } else { none })
-  var keys = Map.of(invites, invite => ((invite.title, invite.span), invite.key))
-  var fixed = copy @fixed
-  for edit event in fixed { event.meeting = keys.swap_remove((event.title, event.span)) }
-  Export { invites, fixed }
-}
 
 pub fn Ledger.new() -> Ledger { Ledger {} }
 
@@ -829,59 +778,4 @@ pub fn Ledger.make_up(edit self) {
   makers = @meetings.map(meeting => marked.maker(meeting))
   for index, maker in makers { @meetings[index].make_up(maker) }
   proof standing.makers_stand(old self, self)
-}
-
-pub fn Ledger.set_standing(edit self, series: Size, is_standing: Bool) {
-  claim @meetings == old @meetings
-  claim every other: Size {
-    @standing.has(other) == if other == series { is_standing } else { (old @standing).has(other) }
-  }
-
-  if is_standing { _ = @standing.add(series) } else { _ = @standing.swap_remove(series) }
-}
-
-pub fn Ledger.mark_held(edit self, index: Size) { @meetings[index].mark_held() }
-
-pub fn Ledger.drop(edit self, index: Size) { @meetings[index].drop() }
-
-pub fn Ledger.reopen(edit self, index: Size) { @meetings[index].reopen() }
-
-pub fn Ledger.mark_missed(edit self, index: Size) { @meetings[index].mark_missed() }
-
-pub fn Ledger.set_limit(edit self, index: Size, limit: Size?) { @meetings[index].set_limit(limit) }
-
-pub fn Ledger.expect_guest_move(edit self, index: Size, is_expected: Bool) {
-  @meetings[index].expect_guest_move(is_expected)
-}
-
-pub fn Ledger.attribute_move(edit self, index: Size, move: Size, is_by_guest: Bool) {
-  @meetings[index].attribute_move(move, is_by_guest)
-}
-
-// Makes `replacement` the new booking of the meeting at `index`, which keeps its history.
-pub fn Ledger.link(edit self, index: Size, replacement: Size) {
-  require index != replacement, @meetings[replacement].can_stand_in()
-
-  // The debt only ends if the replacement has been held.
-  claim (old @meetings)[index].status != :owed
-    or @meetings[index].status == :owed
-    or (old @meetings)[replacement].status == :held
-
-  // A request to move the new booking still holds, and so does a limit on moving it.
-  claim if (old @meetings)[replacement].expects_guest_move {
-    @meetings[index].expects_guest_move
-  } else {
-    spends_request((old @meetings)[index], @meetings[index])
-  }
-
-  claim @meetings[index].own_limit
-    == ((old @meetings)[replacement].own_limit else (old @meetings)[index].own_limit)
-
-  booking = @meetings[replacement]
-  @meetings[index].see(booking.invite)
-  @meetings[index].join(booking.series)
-  if booking.own_limit is some(limit) { @meetings[index].set_limit(limit) }
-  if booking.expects_guest_move { @meetings[index].expect_guest_move(true) }
-  if booking.status == :held { @meetings[index].mark_held() }
-  @meetings[replacement].give_way()
 }
