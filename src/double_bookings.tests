@@ -1,11 +1,11 @@
 // syncing.tests compares the rule with a model that keeps every export. These are the cases that it
 // doesn't draw.
 import ./invite { Key }
-import ./samples { at, invite_at, span_at }
+import ./samples { at, invite_at, span_at, take_in }
 
 fn synced(exports: [Export]) -> Ledger {
   var ledger = Ledger()
-  for one in exports { ledger.sync(one, at("01 08:00")) }
+  for one in exports { take_in(edit ledger, one, at("01 08:00")) }
   ledger
 }
 

@@ -1,8 +1,8 @@
 // Tells a copy of an old export from a new one. A calendar raises an event's SEQUENCE when it's
 // moved, so an old export has the event at another start, with a lower one.
+import ./coverage { Coverage }
 import ./export { Export }
 import ./invite { Invite, Key }
-import ./matching { Coverage }
 import ./meeting { Meeting }
 
 // A meeting's position in the ledger, and the start that an export would take it back to.

@@ -1,6 +1,6 @@
 import ./export { Export, FixedEvent }
 import ./invite { Invite }
-import ./samples { at, invite_at, span_at }
+import ./samples { at, invite_at, span_at, take_in }
 
 // Each meeting is postponed into its place as many times as it's to have bumps.
 fn ledger_of(meetings: [(Invite, Int)], fixed: [Span] = []) -> Ledger {
@@ -11,7 +11,8 @@ fn ledger_of(meetings: [(Invite, Int)], fixed: [Span] = []) -> Ledger {
       Invite { ..invite, span: Span { start: invite.span.start - early, end: invite.span.end } }
     })
 
-    ledger.sync(
+    take_in(
+      edit ledger,
       Export { invites, fixed: fixed.map(one => FixedEvent { title: "Flight", span: one }) },
       at("01 00:00"),
     )

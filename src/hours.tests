@@ -1,12 +1,12 @@
 import tzdata
 import ./export { Export }
-import ./samples { at, invite_at, span_at }
+import ./samples { at, invite_at, span_at, take_in }
 
 // A meeting was bumped from Tuesday at 10:00 UTC, and held on Wednesday at 14:00.
 fn history() -> Ledger {
   var ledger = Ledger()
-  ledger.sync(Export { invites: [invite_at("02 10:00")] }, at("01 08:00"))
-  ledger.sync(Export { invites: [invite_at("03 14:00")] }, at("04 08:00"))
+  take_in(edit ledger, Export { invites: [invite_at("02 10:00")] }, at("01 08:00"))
+  take_in(edit ledger, Export { invites: [invite_at("03 14:00")] }, at("04 08:00"))
   ledger
 }
 

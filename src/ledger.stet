@@ -1,11 +1,11 @@
 // All that's remembered about a calendar, and how each new export changes it.
 import bytes { Bytes }
+import ./coverage { Coverage }
 import ./export { Export, FixedEvent, Office }
 import ./invite { Invite, Key, Side }
 import ./likeness { Candidates }
 import ./matching {
-  Coverage, Fate, Matching, has_partner, is_fitting, is_to_come, may_follow_series, mirrors,
-  shares_a_guest,
+  Fate, Matching, has_partner, is_fitting, is_to_come, may_follow_series, mirrors, shares_a_guest,
 }
 import ./meeting {
   Meeting, heeds_guest, keeps_history, keeps_request, only_gains_notes, spends_request,
@@ -126,7 +126,7 @@ pub fn Ledger.window(self, exported: Moment) -> Span {
 // What an export made at this time can tell us about, given the latest one.
 pub fn Ledger.coverage(self, exported: Moment, starts: Moment?) -> Coverage {
   since = @exported else exported
-  Coverage { previous: Span { start: since, end: since + horizon }, starts }
+  Coverage { previous: Span { start: since, end: since + horizon }, exported, starts }
 }
 
 // The times of the meetings that were under way when the latest export was made.
@@ -180,13 +180,13 @@ spec fn is_contested(invite: Invite, export: Export) -> Bool {
 }
 
 // What an export has to show for a debt to be settled without the assistant's word.
-spec fn is_shown_held(meeting: Meeting, export: Export, exported: Moment, starts: Moment?) -> Bool {
+spec fn is_shown_held(meeting: Meeting, export: Export, coverage: Coverage) -> Bool {
   meeting.status == :held
     and export.invites.has(meeting.invite)
-    and meeting.invite.span.end <= exported
+    and meeting.invite.span.end <= coverage.exported
     and not meeting.invite.is_declined_by_guests
     and not is_contested(meeting.invite, export)
-    and if meeting.invite.key.occurrence is not none and starts is some(first) {
+    and if meeting.invite.key.occurrence is not none and coverage.starts is some(first) {
       meeting.invite.span.end > first
     }
 }
@@ -210,17 +210,11 @@ spec fn guest_asked(meeting: Meeting, export: Export) -> Bool {
     or (meeting.invite.is_run_by_guest and not export.declined.has(meeting.invite.key))
 }
 
-spec fn is_fair_change(
-  was: Meeting,
-  now: Meeting,
-  export: Export,
-  exported: Moment,
-  starts: Moment?,
-) -> Bool {
+spec fn is_fair_change(was: Meeting, now: Meeting, export: Export, coverage: Coverage) -> Bool {
   (not was.is_debt()
       or now.status == :owed
       or now.status == was.status
-      or is_shown_held(now, export, exported, starts))
+      or is_shown_held(now, export, coverage))
     and now.bumps() <= was.bumps() + if guest_asked(was, export) { 0 } else { 1 }
 }
 
@@ -249,37 +243,24 @@ spec fn is_fair_to_booked_over(was: Meeting, now: Meeting) -> Bool {
 
 // A meeting that the export should have shown is there, no later than it was, or else it's owed.
 // The exception is an occurrence that may have gone along with its whole series.
-spec fn is_accounted_for(
-  was: Meeting,
-  now: Meeting,
-  export: Export,
-  exported: Moment,
-  since: Moment,
-  starts: Moment?,
-) -> Bool {
+spec fn is_accounted_for(was: Meeting, now: Meeting, export: Export, coverage: Coverage) -> Bool {
   is_due = was.is_booked
     and was.status is :on_track | :owed
-    and was.invite.span.end > since
-    and not (starts is some(first) and was.invite.span.end <= first)
+    and was.invite.span.end > coverage.previous.start
+    and not (coverage.starts is some(first) and was.invite.span.end <= first)
   is_kept = now.is_booked
     and export.invites.has(now.invite)
     and now.invite.span.start <= was.invite.span.start
   not is_due
     or is_kept
     or now.status == :owed
-    or is_shown_held(now, export, exported, starts)
+    or is_shown_held(now, export, coverage)
     or may_follow_series(was, export)
-}
-
-// A series' rule still gives its occurrences on the days that an export leaves out, though what was
-// booked over them is missing. So the export can't show that such a one had its time to itself.
-fn is_only_implied(invite: Invite, starts: Moment?) -> Bool {
-  invite.key.occurrence is not none and starts is some(first) and invite.span.end <= first
 }
 
 // An export that leaves out a day may leave out the exception that moved an occurrence or took it
 // off, and the rule then gives its regular time again. This removes those from the export.
-pub fn Ledger.remove_overruled(self, edit export: Export, starts: Moment?) {
+pub fn Ledger.remove_overruled(self, edit export: Export, coverage: Coverage) {
   claim if (old export).is_well_formed() { export.is_well_formed() }
 
   // Nothing is added, and nothing is removed but occurrences on the days that are left out.
@@ -288,23 +269,25 @@ pub fn Ledger.remove_overruled(self, edit export: Export, starts: Moment?) {
   claim every event in export.fixed { (old export).fixed.has(event) }
   claim every invite in (old export).invites {
     export.invites.has(invite)
-      or invite.key.occurrence is not none and starts is some(first) and invite.span.end <= first
+      or invite.key.occurrence is not none
+        and coverage.starts is some(first)
+        and invite.span.end <= first
   }
 
   claim every event in (old export).fixed {
-    export.fixed.has(event) or starts is some(first) and event.span.end <= first
+    export.fixed.has(event) or coverage.starts is some(first) and event.span.end <= first
   }
 
   var changed = Set<Key>()
   for meeting in @meetings {
     invite = meeting.invite
-    if is_only_implied(invite, starts) and not (meeting.is_booked and invite.is_at_regular_time()) {
+    if coverage.only_implies(invite) and not (meeting.is_booked and invite.is_at_regular_time()) {
       _ = changed.add(invite.key)
     }
   }
 
   overruled = export.invites.filter(
-    invite => is_only_implied(invite, starts)
+    invite => coverage.only_implies(invite)
       and invite.is_at_regular_time()
       and changed.has(invite.key)
   )
@@ -332,23 +315,16 @@ fn note_cancellations(edit meetings: List<Meeting>, export: Export) {
   }
 }
 
-fn note_overlap(edit meeting: Meeting, busy: Busy, starts: Moment?) {
+fn note_overlap(edit meeting: Meeting, busy: Busy, coverage: Coverage) {
   is_overlapped = busy.overlaps(meeting.invite)
-  if is_overlapped or not is_only_implied(meeting.invite, starts) {
+  if is_overlapped or not coverage.only_implies(meeting.invite) {
     meeting.note_overlap(is_overlapped)
   }
 }
 
-fn apply_fate(
-  edit meeting: Meeting,
-  fate: Fate,
-  export: Export,
-  busy: Busy,
-  exported: Moment,
-  starts: Moment?,
-) {
+fn apply_fate(edit meeting: Meeting, fate: Fate, export: Export, busy: Busy, coverage: Coverage) {
   proved require busy.is_of(export) and is_cancellation_noted(meeting, export)
-  claim is_fair_change(old meeting, meeting, export, exported, starts)
+  claim is_fair_change(old meeting, meeting, export, coverage)
   claim is_fair_to_booked_over(old meeting, meeting)
   claim keeps_history(old meeting, meeting)
   claim counts_a_move_once(old meeting, meeting)
@@ -379,14 +355,14 @@ fn apply_fate(
 
   // What an export shows of a meeting's time is noted.
   claim if (fate is :found(_) or fate is :followed(_) and (old meeting).status == :on_track)
-      and not (starts is some(first) and meeting.invite.span.end <= first) {
+      and not (coverage.starts is some(first) and meeting.invite.span.end <= first) {
     is_overlap_noted(meeting, export)
   }
 
   // Seeing it again as it was changes nothing, until it's over.
   claim if fate is :found(_)
       and meeting.invite == (old meeting).invite
-      and is_to_come(old meeting, exported)
+      and is_to_come(old meeting, coverage.exported)
       and is_overlap_noted(old meeting, export) {
     meeting == old meeting
   }
@@ -397,7 +373,7 @@ fn apply_fate(
   claim if (old meeting).status == :on_track
       and was_clear
       and keeps_its_start(old meeting, meeting)
-      and meeting.invite.span.end <= exported
+      and meeting.invite.span.end <= coverage.exported
       and not meeting.invite.is_declined_by_guests
       and (fate is :left_out and (old meeting).is_overlapped
         or fate is :found(_) | :followed(_) and shows_overlap(export, meeting.invite)) {
@@ -409,13 +385,13 @@ fn apply_fate(
     (old meeting).status != :owed
       and (old meeting).clear_starts.has(meeting.invite.span.start)
       and meeting.is_overlapped
-      and meeting.invite.span.end <= exported
+      and meeting.invite.span.end <= coverage.exported
   }
 
   // A debt does end if the export shows that the meeting took place.
   claim if fate is :found(_)
-      and not (starts is some(first) and meeting.invite.span.end <= first)
-      and meeting.invite.span.end <= exported
+      and not (coverage.starts is some(first) and meeting.invite.span.end <= first)
+      and meeting.invite.span.end <= coverage.exported
       and not meeting.invite.is_declined_by_guests
       and not is_contested(meeting.invite, export)
       and not meeting.booked_over_starts.has(meeting.invite.span.start) {
@@ -431,7 +407,7 @@ fn apply_fate(
   claim if fate is :found(_)
       and (old meeting).is_booked
       and meeting.invite.span.start > (old meeting).invite.span.start {
-    meeting.status == :owed or is_shown_held(meeting, export, exported, starts)
+    meeting.status == :owed or is_shown_held(meeting, export, coverage)
   }
 
   is_declined = export.declined.has(meeting.invite.key)
@@ -446,18 +422,18 @@ fn apply_fate(
       }
 
       meeting.see(invite)
-      note_overlap(edit meeting, busy, starts)
+      note_overlap(edit meeting, busy, coverage)
       is_doubtful = meeting.status == :owed
-        and invite.span.end <= exported
-        and (is_only_implied(invite, starts) or casts_doubt_on(invite, export))
-      if not is_doubtful { meeting.confirm(exported) }
+        and invite.span.end <= coverage.exported
+        and (coverage.only_implies(invite) or casts_doubt_on(invite, export))
+      if not is_doubtful { meeting.confirm(coverage.exported) }
     }
     :removed => meeting.remove(is_declined)
-    :left_out => if meeting.status == :on_track { meeting.confirm(exported) }
+    :left_out => if meeting.status == :on_track { meeting.confirm(coverage.exported) }
     :followed(position) => if meeting.status == :on_track {
       meeting.follow_series(export.invites[position])
-      note_overlap(edit meeting, busy, starts)
-      meeting.confirm(exported)
+      note_overlap(edit meeting, busy, coverage)
+      meeting.confirm(coverage.exported)
     }
     :lapsed => meeting.follow_series(none)
   }
@@ -482,7 +458,6 @@ fn find_sent_again(
   export: Export,
   busy: Busy,
   coverage: Coverage,
-  exported: Moment,
 ) -> Size? {
   proved require busy.is_of(export) and candidates.invites == export.invites
   proved require is_fitting(fate, meeting, export, coverage)
@@ -492,18 +467,18 @@ fn find_sent_again(
     unclaimed.has(position)
       and is_fitting(:found(position), meeting, export, coverage)
       and booking_after(fate, old meeting, export) is some(passed)
-      and passed.span.end <= min(exported, export.invites[position].span.start)
+      and passed.span.end <= min(coverage.exported, export.invites[position].span.start)
   }
 
   booking = try booking_after(fate, meeting, export)
-  if booking.span.end > exported { return none }
+  if booking.span.end > coverage.exported { return none }
   position = try candidates.nearest(
     booking,
     other => unclaimed.has(other) and export.invites[other].span.start >= booking.span.end,
   )
 
   var left = copy meeting
-  apply_fate(edit left, fate, export, busy, exported, coverage.starts)
+  apply_fate(edit left, fate, export, busy, coverage)
   if left.status != :owed { return none }
   meeting.note_old_event(left)
   position
@@ -524,12 +499,12 @@ fn pair_sent_again(
   export: Export,
   busy: Busy,
   coverage: Coverage,
-  exported: Moment,
 ) {
   proved require busy.is_of(export) and matched.fits(meetings, export, coverage)
-  proved require matched.shares_out(export.invites, exported)
+  proved require matched.shares_out(export.invites, coverage.exported)
   proved require every meeting in meetings { is_cancellation_noted(meeting, export) }
-  claim matched.fits(meetings, export, coverage) and matched.shares_out(export.invites, exported)
+  claim matched.fits(meetings, export, coverage)
+    and matched.shares_out(export.invites, coverage.exported)
   claim meetings.size == old meetings.size
   claim every index, was in old meetings { only_gains_notes(was, meetings[index]) }
 
@@ -566,7 +541,6 @@ fn pair_sent_again(
       export,
       busy,
       coverage,
-      exported,
     ) {
       none => if not turn.is_reworded {
         turns.push(Turn { ..turn, is_reworded: true }, comes_first)
@@ -580,19 +554,19 @@ fn pair_sent_again(
   }
 }
 
-fn first_seen(invite: Invite, busy: Busy, exported: Moment, starts: Moment?) -> Meeting {
+fn first_seen(invite: Invite, busy: Busy, coverage: Coverage) -> Meeting {
   claim result.is_booked
     and result.invite == invite
     and result.moves.is_empty()
     and result.status != :owed
-  claim if not is_only_implied(invite, starts) {
+  claim if not coverage.only_implies(invite) {
     result.is_overlapped == busy.has_clash(invite)
       and (result.is_overlapped or result.clear_starts.has(invite.span.start))
   }
 
   var meeting = Meeting(invite)
-  note_overlap(edit meeting, busy, starts)
-  meeting.confirm(exported)
+  note_overlap(edit meeting, busy, coverage)
+  meeting.confirm(coverage.exported)
   meeting
 }
 
@@ -612,16 +586,17 @@ pub spec fn Ledger.has_taken_in(self, export: Export) -> Bool {
     and @fixed == export.fixed.filter(event => event.span.end > latest)
 }
 
-// Takes in an export that was made at `exported`. `starts` is for one that leaves out the meetings
-// that ended by then.
-pub fn Ledger.sync(edit self, export: Export, exported: Moment, starts: Moment? = none) {
-  proved require (@exported else exported) <= exported and (starts else exported) <= exported
+// Pairs the meetings with the events of a new export, and records what became of each.
+pub fn Ledger.sync(edit self, export: Export, coverage: Coverage) {
+  proved require coverage.previous.start == (@exported else coverage.exported)
+  proved require coverage.previous.start <= coverage.exported
+    and (coverage.starts else coverage.exported) <= coverage.exported
   proved require export.is_well_formed()
 
   // A debt only ends if the export shows that the meeting took place, with nothing else at its
   // time. A meeting gains at most one bump, and none if its guest asked.
   claim every index, was in old @meetings {
-    is_fair_change(was, @meetings[index], export, exported, starts)
+    is_fair_change(was, @meetings[index], export, coverage)
       and is_fair_to_booked_over(was, @meetings[index])
       and counts_a_move_once(was, @meetings[index])
   }
@@ -629,7 +604,7 @@ pub fn Ledger.sync(edit self, export: Export, exported: Moment, starts: Moment? 
   // Nobody drops off the calendar unnoticed, or has their meeting replaced by someone else's.
   claim every index, was in old @meetings {
     now = @meetings[index]
-    is_accounted_for(was, now, export, exported, old @exported else exported, starts)
+    is_accounted_for(was, now, export, coverage)
       and (now.invite == Invite { ..was.invite, canceled_by: canceler(was, export) }
         or shares_a_guest(was.invite, now.invite))
   }
@@ -640,9 +615,9 @@ pub fn Ledger.sync(edit self, export: Export, exported: Moment, starts: Moment? 
   }
 
   // The planners will see all that the export has still to come.
-  claim @exported == exported
+  claim @exported == coverage.exported
   claim @has_taken_in(export)
-  claim every event in export.fixed { event.span.end <= exported or @fixed.has(event) }
+  claim every event in export.fixed { event.span.end <= coverage.exported or @fixed.has(event) }
 
   // Taking the same export in again records no move and no meeting, however much later it is. If
   // it's no later, nothing changes at all.
@@ -652,24 +627,22 @@ pub fn Ledger.sync(edit self, export: Export, exported: Moment, starts: Moment? 
       and every index, was in old @meetings { @meetings[index].moves == was.moves }
   }
 
-  claim if is_repeat and old @exported == exported { self == old self }
+  claim if is_repeat and old @exported == coverage.exported { self == old self }
 
   note_cancellations(edit @meetings, export)
-  coverage = @coverage(exported, starts)
   var matched = matching.match_meetings(@meetings, export, coverage)
   busy = Busy(export)
-  pair_sent_again(edit @meetings, edit matched, export, busy, coverage, exported)
+  pair_sent_again(edit @meetings, edit matched, export, busy, coverage)
   for index in 0..@meetings.size {
-    apply_fate(edit @meetings[index], matched.fates[index], export, busy, exported, starts)
+    apply_fate(edit @meetings[index], matched.fates[index], export, busy, coverage)
   }
 
   spec known = @meetings
-  added =
-    matched.added.map(position => first_seen(export.invites[position], busy, exported, starts))
-  proof matching.shared_out_mirrors(known, added, matched, export, exported)
+  added = matched.added.map(position => first_seen(export.invites[position], busy, coverage))
+  proof matching.shared_out_mirrors(known, added, matched, export, coverage.exported)
   @meetings += added
-  @fixed = export.fixed.filter(event => event.span.end > exported)
-  @exported = exported
+  @fixed = export.fixed.filter(event => event.span.end > coverage.exported)
+  @exported = coverage.exported
 }
 
 // Withdraws the meetings that only came from an address that the office has since been given: those
@@ -699,12 +672,7 @@ pub fn Ledger.withdraw_misread(edit self, office: Office, export: Export) {
 
 // Gives each occurrence whose series has moved the key that it has in the export, so that a sync
 // sees what was done to it there. What the export says of its old key still counts.
-pub fn Ledger.follow_series_moves(
-  edit self,
-  edit export: Export,
-  exported: Moment,
-  starts: Moment?,
-) {
+pub fn Ledger.follow_series_moves(edit self, edit export: Export, coverage: Coverage) {
   claim @meetings.size == old @meetings.size and @exported == old @exported
   claim identical(export, Export {
     ..old export,
@@ -717,7 +685,7 @@ pub fn Ledger.follow_series_moves(
     @meetings[index].is_same_but_for_key(was, canceler(was, old export))
   }
 
-  keys = series_moves.new_keys(@meetings, @excepted, export, @coverage(exported, starts))
+  keys = series_moves.new_keys(@meetings, @excepted, export, coverage)
   note_cancellations(edit @meetings, export)
   for index, key in keys {
     former = @meetings[index].invite.key
@@ -726,7 +694,7 @@ pub fn Ledger.follow_series_moves(
     @meetings[index].set_key(key)
   }
 
-  @excepted = export.excepted.filter(invite => invite.span.end > exported)
+  @excepted = export.excepted.filter(invite => invite.span.end > coverage.exported)
 }
 
 // Gives a new identifier to the series that has the most occurrences recognized under it. `before`

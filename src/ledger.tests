@@ -1,22 +1,22 @@
 import ./invite { Key }
 import ./meeting { Status }
-import ./samples { at, invite_at, span_at }
+import ./samples { at, invite_at, span_at, take_in }
 
 // A ledger whose only meeting was put off from the 2nd to the 4th.
 fn with_debt() -> Ledger {
   var ledger = Ledger()
-  ledger.sync(Export { invites: [invite_at("02 10:00")] }, at("01 08:00"))
-  ledger.sync(Export { invites: [invite_at("04 10:00")] }, at("01 09:00"))
+  take_in(edit ledger, Export { invites: [invite_at("02 10:00")] }, at("01 08:00"))
+  take_in(edit ledger, Export { invites: [invite_at("04 10:00")] }, at("01 09:00"))
   ledger
 }
 
 test "a debt is settled by an export that shows the meeting after its end" {
   var ledger = with_debt()
-  ledger.sync(Export { invites: [invite_at("04 10:00")] }, at("04 11:00"))
+  take_in(edit ledger, Export { invites: [invite_at("04 10:00")] }, at("04 11:00"))
   expect ledger.meetings.map(one => (one.status, one.bumps())) == [(:held, 1)]
 
   // Exports may then leave it out.
-  ledger.sync(Export {}, at("05 11:00"))
+  take_in(edit ledger, Export {}, at("05 11:00"))
   expect ledger.meetings.map(one => (one.status, one.bumps())) == [(:held, 1)]
 }
 
@@ -33,8 +33,8 @@ test "a debt isn't settled by a meeting that was declined, booked over or left o
     Export {},
   )
   var ledger = with_debt()
-  ledger.sync(export, at("05 09:00"), starts: at("05 00:00"))
-  ledger.sync(Export { invites: [invite] }, at("06 09:00"))
+  take_in(edit ledger, export, at("05 09:00"), starts: at("05 00:00"))
+  take_in(edit ledger, Export { invites: [invite] }, at("06 09:00"))
   expect ledger.meetings[0].status == :owed and ledger.meetings[0].bumps() == 1
 }
 
@@ -47,7 +47,7 @@ test "a debt is settled in spite of the meeting's own copies, or a meeting that 
     Export { invites: [invite, declined] },
   )
   var ledger = with_debt()
-  ledger.sync(export, at("05 09:00"))
+  take_in(edit ledger, export, at("05 09:00"))
   expect ledger.meetings[0].status == :held
 }
 
@@ -56,10 +56,14 @@ test "a meeting that was booked over isn't held at that time, even if it's seen 
   longer = Invite { ..invite, span: span_at("04 10:00", 4h) }
   crisis = FixedEvent { title: "Crisis", span: span_at("04 10:30") }
   var ledger = Ledger()
-  ledger.sync(Export { invites: [invite] }, at("04 08:00"))
-  ledger.sync(Export { invites: [invite], fixed: [crisis] }, at("04 11:00"))
-  ledger.sync(Export { invites: [each(invite, longer, invite_at("05 10:00"))] }, at("04 12:00"))
-  ledger.sync(Export { invites: [longer] }, at("04 15:00"))
+  take_in(edit ledger, Export { invites: [invite] }, at("04 08:00"))
+  take_in(edit ledger, Export { invites: [invite], fixed: [crisis] }, at("04 11:00"))
+  take_in(
+    edit ledger,
+    Export { invites: [each(invite, longer, invite_at("05 10:00"))] },
+    at("04 12:00"),
+  )
+  take_in(edit ledger, Export { invites: [longer] }, at("04 15:00"))
   expect ledger.meetings.map(one => one.status) == [:owed]
 }
 
@@ -68,10 +72,10 @@ test "a meeting that its guests declined isn't booked over, unless it's taken up
   longer = Invite { ..invite_at("04 10:00"), span: span_at("04 10:00", 2h) }
   fixed: List<FixedEvent> = [FixedEvent { title: "Crisis", span: span_at("04 10:30") }]
   var ledger = Ledger()
-  ledger.sync(Export { invites: [declined] }, at("04 08:00"))
-  ledger.sync(Export { invites: [declined], fixed }, at("04 11:00"))
+  take_in(edit ledger, Export { invites: [declined] }, at("04 08:00"))
+  take_in(edit ledger, Export { invites: [declined], fixed }, at("04 11:00"))
   expect ledger.meetings[0].status == :on_track
-  ledger.sync(Export { invites: [longer], fixed }, at("04 12:00"))
+  take_in(edit ledger, Export { invites: [longer], fixed }, at("04 12:00"))
   expect ledger.meetings[0].status == :owed
 }
 
@@ -82,8 +86,13 @@ test "a meeting that was taken as held is only rebooked if it's soon deleted as 
   is_recent = each(true, false)
   is_deleted = each(true, false)
   starts: Moment? = each(none, at("05 00:00"))
-  ledger.sync(Export { invites: [held] }, at(if is_recent { "04 12:00" } else { "12 12:00" }))
-  ledger.sync(
+  take_in(
+    edit ledger,
+    Export { invites: [held] },
+    at(if is_recent { "04 12:00" } else { "12 12:00" }),
+  )
+  take_in(
+    edit ledger,
     Export { invites: if is_deleted { [again] } else { [held, again] } },
     at("13 09:00"),
     starts,
@@ -99,8 +108,8 @@ test "a meeting that was taken as held is only rebooked if it's soon deleted as 
 test "an owed meeting that its guest declined is rebooked, though the old event stays" {
   declined = Invite { ..invite_at("04 10:00"), is_declined_by_guests: true }
   var ledger = with_debt()
-  ledger.sync(Export { invites: [declined] }, at("05 09:00"))
-  ledger.sync(Export { invites: [declined, invite_at("08 10:00", "b")] }, at("05 10:00"))
+  take_in(edit ledger, Export { invites: [declined] }, at("05 09:00"))
+  take_in(edit ledger, Export { invites: [declined, invite_at("08 10:00", "b")] }, at("05 10:00"))
   expect ledger.meetings.map(one => (one.bumps(), ledger.needs_time(one))) == [(1, false)]
 }
 
@@ -108,9 +117,9 @@ test "an owed meeting that its guest declined is rebooked, though the old event 
 // each meeting's identifier and bumps.
 fn after_crisis(take earlier: List<Invite>, take later: List<Invite>) -> List<(Text, Int)> {
   var ledger = Ledger()
-  ledger.sync(Export { invites: earlier }, at("03 08:00"))
+  take_in(edit ledger, Export { invites: earlier }, at("03 08:00"))
   crisis = FixedEvent { title: "Crisis", span: span_at("04 00:00", 24h) }
-  ledger.sync(Export { invites: later, fixed: [crisis] }, at("05 08:00"))
+  take_in(edit ledger, Export { invites: later, fixed: [crisis] }, at("05 08:00"))
   ledger.meetings.map(one => (one.invite.key.uid, Int(one.bumps())))
 }
 
@@ -155,12 +164,12 @@ test "declining a guest's invitation is a bump, even if they've already sent ano
   theirs = Invite { ..invite_at("02 10:00"), is_run_by_guest: true }
   again = Invite { ..theirs, key: Key { uid: "b" }, span: span_at("03 10:00") }
   var ledger = Ledger()
-  ledger.sync(Export { invites: [theirs] }, at("01 08:00"))
+  take_in(edit ledger, Export { invites: [theirs] }, at("01 08:00"))
 
   // By the second of these, it has been taken as held.
   now = at(each("01 09:00", "02 12:00"))
-  ledger.sync(Export { invites: [theirs] }, now)
-  ledger.sync(Export { invites: [again], declined: Set.of([theirs.key]) }, now)
+  take_in(edit ledger, Export { invites: [theirs] }, now)
+  take_in(edit ledger, Export { invites: [again], declined: Set.of([theirs.key]) }, now)
   expect ledger.meetings.map(one => (one.status, one.bumps())) == [(:owed, 1)]
 }
 
@@ -192,7 +201,7 @@ test "a ledger agrees with what really happened" (actions: List<Action>) {
     },
   })
 
-  ledger.sync(Export { invites: truths.map(truth => truth.invite) }, now)
+  take_in(edit ledger, Export { invites: truths.map(truth => truth.invite) }, now)
 
   for step, action in actions {
     match action {
@@ -237,7 +246,7 @@ test "a ledger agrees with what really happened" (actions: List<Action>) {
     }
 
     for _ in 0..2 {
-      ledger.sync(export, now)
+      take_in(edit ledger, export, now)
       expect ledger.meetings.map(one => (one.status, Int(one.bumps()), one.is_booked))
         == truths.map(truth => (truth.status, truth.bumps, truth.is_on_calendar))
     }

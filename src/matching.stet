@@ -1,17 +1,9 @@
 // Works out what became of each known meeting, by pairing it with an invite in a new export.
+import ./coverage { Coverage }
 import ./export { Export }
 import ./invite { Invite, Key }
 import ./likeness { Candidates, Pass }
 import ./meeting { Meeting }
-import ./span { Span }
-
-// What two successive exports can tell us about.
-pub data Coverage {
-  // From when the previous export was made to as far as its series were spelled out.
-  previous: Span,
-  // If the new export leaves out the past, it says nothing about meetings that ended by this time.
-  starts: Moment?,
-}
 
 // A number is a position among the export's invites.
 pub type Fate =
@@ -72,19 +64,6 @@ pub spec fn shares_a_guest(one: Invite, other: Invite) -> Bool {
 spec fn may_pair(meeting: Meeting, invite: Invite, coverage: Coverage) -> Bool {
   shares_a_guest(meeting.invite, invite)
     and (coverage.expects(meeting) or coverage.was_ahead(invite))
-}
-
-// Whether it was still to come, or under way, at the previous export.
-fn Coverage.was_ahead(self, invite: Invite) -> Bool { invite.span.end > @previous.start }
-
-fn Coverage.expects(self, meeting: Meeting) -> Bool {
-  meeting.is_booked and @was_ahead(meeting.invite)
-}
-
-fn Coverage.includes(self, invite: Invite) -> Bool { invite.span.end > (@starts else return true) }
-
-pub fn Coverage.should_show(self, meeting: Meeting) -> Bool {
-  @expects(meeting) and @includes(meeting.invite)
 }
 
 fn Matcher.pair(edit self, meeting: Size, invite: Size) {

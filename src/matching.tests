@@ -1,7 +1,12 @@
 import ./samples { at, invite_at, span_at }
+import ./span { Span }
 
 fn coverage_from(starts: Str) -> Coverage {
-  Coverage { previous: span_at("01 00:00", 21 * 24h), starts: at(starts) }
+  Coverage { previous: span_at("01 00:00", 21 * 24h), exported: at(starts), starts: at(starts) }
+}
+
+fn coverage_since(previous: Str) -> Coverage {
+  Coverage { previous: span_at(previous, 21 * 24h), exported: at(previous), starts: none }
 }
 
 fn fates(before: [Invite], take after: List<Invite>, struck_out: [Key] = []) -> List<Fate> {
@@ -112,7 +117,7 @@ test "a series' regular occurrence doesn't replace an owed meeting whose day is 
 test "an occurrence that was held isn't taken as deleted, though it's no longer spelled out" {
   var meeting = Meeting(series("w", ["02 10:00"])[0])
   meeting.confirm(at("03 00:00"))
-  coverage = Coverage { previous: span_at("03 00:00", 21 * 24h), starts: none }
+  coverage = coverage_since("03 00:00")
   expect match_meetings([meeting], Export { invites: [invite_at("04 10:00")] }, coverage)
     == Matching { fates: [:unchanged], added: [0] }
 }
@@ -224,7 +229,7 @@ test "an occurrence that had been put off doesn't take another's time when its s
   expect first_partners(fates(before, after)) == [0, 1, 2]
 
   // By now, its regular time has passed.
-  coverage = Coverage { previous: span_at("03 00:00", 21 * 24h), starts: none }
+  coverage = coverage_since("03 00:00")
   given = match_meetings(before.map(one => Meeting(one)), Export { invites: after }, coverage).fates
   expect first_partners(given) == [none, 1, 2]
 }

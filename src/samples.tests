@@ -1,7 +1,9 @@
 // Values that the tests of several modules share.
 import time
 import zone
+import ./export { Export }
 import ./invite { Guest, Invite, Key }
+import ./ledger { Ledger }
 import ./span { Span }
 
 // Reads a time in February 2027 in UTC, such as "01 09:30". The 1st is a Monday.
@@ -26,6 +28,12 @@ pub fn invite_at(
     span: span_at(start),
     guests: guests.words().map(name => Guest { address: "{name}@example.com", name }),
   }
+}
+
+// Syncs an export that has already been read, and in which no series has moved.
+pub fn take_in(edit ledger: Ledger, export: Export, exported: Moment, starts: Moment? = none) {
+  coverage = ledger.coverage(exported, starts)
+  ledger.sync(export, coverage)
 }
 
 // An export with these events. In each, " | " separates the lines.

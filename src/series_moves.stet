@@ -1,8 +1,9 @@
 // Works out where a series' occurrences have gone when it's moved or recreated. An EXDATE or an
 // exception names an occurrence by its new key, so that has to be known before they can be applied.
+import ./coverage { Coverage }
 import ./export { Export }
 import ./invite { Invite, Key }
-import ./matching { Coverage }
+import ./matching
 import ./meeting { Meeting }
 
 // From occurrences' old keys to their new ones.

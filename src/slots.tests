@@ -1,7 +1,7 @@
 import tzdata
 import ./export { Export, FixedEvent }
 import ./invite { Invite }
-import ./samples { at, invite_at, span_at }
+import ./samples { at, invite_at, span_at, take_in }
 
 // Meetings of these lengths were all deleted from 10:00 on Tuesday the 2nd.
 fn with_deleted(lengths: [Duration], busy: [Span]) -> Ledger {
@@ -11,8 +11,9 @@ fn with_deleted(lengths: [Duration], busy: [Span]) -> Ledger {
     span: span_at("02 10:00", lengths[index]),
   })
 
-  ledger.sync(Export { invites }, at("01 08:00"))
-  ledger.sync(
+  take_in(edit ledger, Export { invites }, at("01 08:00"))
+  take_in(
+    edit ledger,
     Export { fixed: busy.map(one => FixedEvent { title: "Busy", span: one }) },
     at("01 09:00"),
   )

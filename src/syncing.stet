@@ -1,9 +1,9 @@
 // The sync command: takes in an export, and says what has changed since the last one.
+import ./coverage { Coverage }
 import ./editions
 import ./export { Export }
 import ./ical { Unreadable }
 import ./ledger { Ledger }
-import ./matching { Coverage }
 import ./meeting { Meeting }
 import ./refusal { Refusal }
 import ./standing { Standing, cheats_nobody, is_squared }
@@ -23,8 +23,8 @@ pub fn sync(edit saved: Saved, request: Request, view: Viewpoint) -> List<Text> 
     Ledger.sync returned _ and saved.ledger.exported == request.exported
   }
 
-  claim before Ledger.sync(_, _, made, first) {
-    made == request.exported and first == request.starts
+  claim before Ledger.sync(_, _, given) {
+    given.exported == request.exported and given.starts == request.starts
   }
 
   // It leaves just those debts made up that should be.
@@ -58,12 +58,12 @@ pub fn sync(edit saved: Saved, request: Request, view: Viewpoint) -> List<Text> 
   }
 
   var ledger = copy saved.ledger
-  ledger.withdraw_misread(saved.preferences.office, calendar)
-  ledger.remove_overruled(edit calendar, request.starts)
-  before = copy ledger.meetings
   coverage = ledger.coverage(exported, request.starts)
-  ledger.follow_series_moves(edit calendar, exported, request.starts)
-  ledger.sync(calendar, exported, request.starts)
+  ledger.withdraw_misread(saved.preferences.office, calendar)
+  ledger.remove_overruled(edit calendar, coverage)
+  before = copy ledger.meetings
+  ledger.follow_series_moves(edit calendar, coverage)
+  ledger.sync(calendar, coverage)
   if not request.is_forced {
     check_is_not_older(before, ledger.meetings, calendar, coverage, view)
     check_is_same_calendar(before, ledger.meetings, coverage)
