@@ -1,4 +1,3 @@
-import ./invite { Key }
 import ./meeting { Status }
 import ./samples { at, invite_at, span_at, take_in }
 
