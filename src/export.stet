@@ -33,8 +33,6 @@ pub data Export {
   showings: Map<Key, Showing> = Map(),
   // The meetings that series' rules would give, but for an EXDATE or an exception.
   excepted: List<Invite> = [],
-  // The key that each occurrence had before its series moved. The ledger fills this in.
-  former_keys: Map<Key, Key> = Map(),
 }
 
 // Each invite has a guest and isn't canceled, and no two have the same key and the same time.
@@ -48,32 +46,6 @@ pub spec fn Export.is_well_formed(self) -> Bool {
           or @invites[earlier].span != @invites[later].span
       }
     }
-}
-
-// Whether an occurrence that's missing went by itself, and not through a change to its series.
-pub fn Export.is_singled_out(self, key: Key) -> Bool {
-  @struck_out.has(key) or @itemized_series.has(key.uid)
-}
-
-// Whether an occurrence is still there with none of the guests that it last had. That's left to its
-// series if it had the series' guests then, and has them now.
-pub fn Export.gives_away(self, last: Invite) -> Bool {
-  showing = @showings.get(last.key) else return false
-  (showing.has_own_guests or last.has_own_guests) and not last.has_any(showing.guests)
-}
-
-pub fn Export.former_key(self, key: Key) -> Key { @former_keys.get(key) else key }
-
-// Whether an occurrence is later than its series says, and by more than it was.
-fn Export.puts_off(self, last: Invite) -> Bool {
-  showing = @showings.get(last.key) else return false
-  former_start = @former_key(last.key).occurrence else return false
-  showing.start - last.regular_start() > max(last.span.start - former_start, 0s)
-}
-
-// Whether an occurrence has been displaced by itself, since it was last seen like this.
-pub fn Export.displaces_alone(self, last: Invite) -> Bool {
-  @is_singled_out(last.key) or @gives_away(last) or @puts_off(last)
 }
 
 pub fn normal_address(address: Str) -> Text { unicode.lower(address.trim()).trim_prefix("mailto:") }

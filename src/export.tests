@@ -1,3 +1,4 @@
+import ./by_itself
 import ./ical { Unreadable }
 import ./samples { at, export_of, span_at }
 
@@ -153,8 +154,11 @@ test "an exception is read the same whatever it leaves to its series, and in any
 test "an occurrence can only have gone by itself if its series has no rule" {
   occurrence = "{event} | {dana} | RECURRENCE-ID:20270202T100000Z"
   other = Key { uid: "a", occurrence: at("09 10:00") }
-  expect read_events([occurrence]).is_singled_out(other)
-  expect not read_events([occurrence, "{event} | RRULE:FREQ=DAILY;COUNT=2"]).is_singled_out(other)
+  expect by_itself.is_deleted(other, read_events([occurrence]))
+  expect not by_itself.is_deleted(other, read_events([
+    occurrence,
+    "{event} | RRULE:FREQ=DAILY;COUNT=2",
+  ]))
 }
 
 test "an event that can't be fully understood is refused" {

@@ -1,5 +1,5 @@
 // What a sync may and must do to one meeting. These are the terms of its claims, and never run.
-import ./coverage { Coverage }
+import ./evidence { Evidence }
 import ./export { Export }
 import ./invite { Invite, Side }
 import ./matching { may_follow_series }
@@ -22,7 +22,8 @@ pub spec fn is_contested(invite: Invite, export: Export) -> Bool {
 }
 
 // What an export has to show for a debt to be settled without the assistant's word.
-pub spec fn is_shown_held(meeting: Meeting, export: Export, coverage: Coverage) -> Bool {
+pub spec fn is_shown_held(meeting: Meeting, evidence: Evidence) -> Bool {
+  Evidence { export, coverage, .. } = evidence
   meeting.status == :held
     and export.invites.has(meeting.invite)
     and meeting.invite.span.end <= coverage.exported
@@ -45,19 +46,19 @@ pub spec fn canceler(meeting: Meeting, export: Export) -> Side? {
   }
 }
 
-pub spec fn guest_asked(meeting: Meeting, export: Export) -> Bool {
+pub spec fn guest_asked(meeting: Meeting, evidence: Evidence) -> Bool {
   meeting.expects_guest_move
     or meeting.invite.is_declined_by_guests
-    or canceler(meeting, export) == :guests
-    or (meeting.invite.is_run_by_guest and not export.declined.has(meeting.invite.key))
+    or canceler(meeting, evidence.export) == :guests
+    or (meeting.invite.is_run_by_guest and not evidence.is_declined(meeting.invite.key))
 }
 
-pub spec fn is_fair_change(was: Meeting, now: Meeting, export: Export, coverage: Coverage) -> Bool {
+pub spec fn is_fair_change(was: Meeting, now: Meeting, evidence: Evidence) -> Bool {
   (not was.is_debt()
       or now.status == :owed
       or now.status == was.status
-      or is_shown_held(now, export, coverage))
-    and now.bumps() <= was.bumps() + if guest_asked(was, export) { 0 } else { 1 }
+      or is_shown_held(now, evidence))
+    and now.bumps() <= was.bumps() + if guest_asked(was, evidence) { 0 } else { 1 }
 }
 
 pub spec fn keeps_its_start(was: Meeting, now: Meeting) -> Bool {
@@ -85,12 +86,8 @@ pub spec fn is_fair_to_booked_over(was: Meeting, now: Meeting) -> Bool {
 
 // A meeting that the export should have shown is there, no later than it was, or else it's owed.
 // The exception is an occurrence that may have gone along with its whole series.
-pub spec fn is_accounted_for(
-  was: Meeting,
-  now: Meeting,
-  export: Export,
-  coverage: Coverage,
-) -> Bool {
+pub spec fn is_accounted_for(was: Meeting, now: Meeting, evidence: Evidence) -> Bool {
+  Evidence { export, coverage, .. } = evidence
   is_due = was.is_booked
     and was.status is :on_track | :owed
     and was.invite.span.end > coverage.previous.start
@@ -101,8 +98,8 @@ pub spec fn is_accounted_for(
   not is_due
     or is_kept
     or now.status == :owed
-    or is_shown_held(now, export, coverage)
-    or may_follow_series(was, export)
+    or is_shown_held(now, evidence)
+    or may_follow_series(was, evidence)
 }
 
 pub spec fn is_cancellation_noted(meeting: Meeting, export: Export) -> Bool {

@@ -1,5 +1,6 @@
 // Records on one meeting what an export shows of it, once it's known which event is which.
 import ./coverage { Coverage }
+import ./evidence { Evidence }
 import ./export { Export }
 import ./fairness {
   canceler, counts_a_move_once, guest_asked, is_cancellation_noted, is_contested, is_fair_change,
@@ -48,15 +49,11 @@ fn casts_doubt_on(invite: Invite, export: Export) -> Bool {
     or export.outlying.any(taken => taken.overlaps(invite.span))
 }
 
-pub fn apply_fate(
-  edit meeting: Meeting,
-  fate: Fate,
-  export: Export,
-  busy: Busy,
-  coverage: Coverage,
-) {
+pub fn apply_fate(edit meeting: Meeting, fate: Fate, evidence: Evidence, busy: Busy) {
+  spec export = evidence.export
+  spec coverage = evidence.coverage
   proved require busy.is_of(export) and is_cancellation_noted(meeting, export)
-  claim is_fair_change(old meeting, meeting, export, coverage)
+  claim is_fair_change(old meeting, meeting, evidence)
   claim is_fair_to_booked_over(old meeting, meeting)
   claim keeps_history(old meeting, meeting)
   claim counts_a_move_once(old meeting, meeting)
@@ -68,7 +65,7 @@ pub fn apply_fate(
   claim if (old meeting).is_booked
       and (fate is :removed and (old meeting).is_open()
         or fate is :found(_) and meeting.invite.span.start > (old meeting).invite.span.start)
-      and not guest_asked(old meeting, export) {
+      and not guest_asked(old meeting, evidence) {
     meeting.bumps() == (old meeting).bumps() + 1
   }
 
@@ -139,10 +136,11 @@ pub fn apply_fate(
   claim if fate is :found(_)
       and (old meeting).is_booked
       and meeting.invite.span.start > (old meeting).invite.span.start {
-    meeting.status == :owed or is_shown_held(meeting, export, coverage)
+    meeting.status == :owed or is_shown_held(meeting, evidence)
   }
 
-  is_declined = export.declined.has(meeting.invite.key)
+  Evidence { export, coverage, .. } = evidence
+  is_declined = evidence.is_declined(meeting.invite.key)
   match fate {
     :unchanged => {}
     :found(position) => {

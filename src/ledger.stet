@@ -1,7 +1,9 @@
 // All that's remembered about a calendar, and what can be asked of it. The parts in ledger/ have
 // the steps of a sync, the assistant's corrections and the old saved formats.
 import bytes { Bytes }
+import ./by_itself
 import ./coverage { Coverage }
+import ./evidence { Evidence, Rekeying }
 import ./export { Export, FixedEvent, Office }
 import ./fairness {
   canceler, counts_a_move_once, is_accounted_for, is_cancellation_noted, is_fair_change,

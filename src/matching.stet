@@ -1,5 +1,7 @@
 // Works out what became of each known meeting, by pairing it with an invite in a new export.
+import ./by_itself { went_with_series }
 import ./coverage { Coverage }
+import ./evidence { Evidence, Rekeying }
 import ./export { Export }
 import ./invite { Invite, Key }
 import ./likeness { Candidates, Pass }
@@ -28,6 +30,7 @@ type Matcher {
   meetings: [Meeting],
   export: read Export,
   coverage: Coverage,
+  rekeying: read Rekeying,
   known_series: Set<Text>,  // The UIDs of those that had occurrences still to come.
   partners: List<Size?>,    // For each meeting, its invite.
   is_paired: List<Bool>,    // For each invite.
@@ -47,12 +50,38 @@ type Matcher {
     }
   }
   claim every method {
-    @meetings == old @meetings and identical(@export, old @export) and @coverage == old @coverage
+    @meetings == old @meetings
+      and identical(@export, old @export)
+      and @coverage == old @coverage
+      and identical(@rekeying, old @rekeying)
   }
   // A pair is never undone.
   claim every method {
     every index, partner in old @partners { partner is none or @partners[index] == partner }
   }
+
+fn Matcher.new(meetings: [Meeting], evidence: Evidence) -> Matcher {
+  Evidence { export, coverage, rekeying } = evidence
+  var known_series = Set<Text>()
+  for meeting in meetings {
+    key = rekeying.former_key(meeting.invite.key)
+    if key.occurrence is not none and coverage.expects(meeting) { _ = known_series.add(key.uid) }
+  }
+
+  Matcher {
+    meetings,
+    export,
+    coverage,
+    rekeying,
+    known_series,
+    partners: List.filled(meetings.size, none),
+    is_paired: List.filled(export.invites.size, false),
+  }
+}
+
+fn Matcher.evidence(self) -> Evidence {
+  Evidence { export: @export, coverage: @coverage, rekeying: @rekeying }
+}
 
 pub spec fn shares_a_guest(one: Invite, other: Invite) -> Bool {
   any guest in one.guests {
@@ -162,7 +191,7 @@ fn Matcher.vanished(self) -> List<Size> {
   claim every index, meeting in @meetings {
     key = meeting.invite.key
     result.has(index)
-      == ((@partners[index] is none or @export.former_key(key).occurrence != key.occurrence)
+      == ((@partners[index] is none or @rekeying.former_key(key).occurrence != key.occurrence)
         and @coverage.expects(meeting)
         and @coverage.includes(meeting.invite))
   }
@@ -171,7 +200,7 @@ fn Matcher.vanished(self) -> List<Size> {
   for index, meeting in @meetings {
     if not @coverage.should_show(meeting) { continue }
     key = meeting.invite.key
-    if @partners[index] is none or @export.former_key(key).occurrence != key.occurrence {
+    if @partners[index] is none or @rekeying.former_key(key).occurrence != key.occurrence {
       indexes.push(index)
     }
   }
@@ -194,7 +223,7 @@ fn Matcher.awaiting_new_time(self) -> List<Size> {
     // A rule's past occurrences aren't spelled out, so being unlisted doesn't show that one has
     // gone.
     invite = meeting.invite
-    is_erased = (invite.key.occurrence is none or @export.is_singled_out(invite.key))
+    is_erased = (invite.key.occurrence is none or by_itself.is_deleted(invite.key, @export))
       and not listed.has(invite.key)
       and @coverage.includes(invite)
     is_recent = invite.span.end > @coverage.previous.start - recent
@@ -206,11 +235,6 @@ fn Matcher.awaiting_new_time(self) -> List<Size> {
   owed + erased
 }
 
-// Whether a meeting that's missing may have gone with the rest of a series.
-fn Matcher.went_with_series(self, meeting: Meeting) -> Bool {
-  meeting.invite.key.occurrence is not none and not @export.displaces_alone(meeting.invite)
-}
-
 fn Matcher.is_in_known_series(self, invite: Invite) -> Bool {
   invite.key.occurrence is not none and @known_series.has(invite.key.uid)
 }
@@ -220,7 +244,7 @@ fn Matcher.is_in_known_series(self, invite: Invite) -> Bool {
 fn Matcher.may_replace(self, meeting: Meeting, invite: Invite) -> Bool {
   if invite.key.occurrence is none or invite.span.start == meeting.invite.span.start { return true }
   @coverage.should_show(meeting)
-    and not @export.displaces_alone(meeting.invite)
+    and not by_itself.is_displaced(meeting.invite, @evidence())
     and invite.span.start < @coverage.previous.end
     and not @is_in_known_series(invite)
 }
@@ -259,7 +283,7 @@ fn Matcher.pair_within_series(edit self, vanished: [Size]) {
   lost = vanished.filter(
     index => @partners[index] is none
       and @meetings[index].is_open()
-      and @went_with_series(@meetings[index])
+      and went_with_series(@meetings[index].invite, @evidence())
   )
   if lost.is_empty() { return }
 
@@ -355,7 +379,7 @@ fn Matcher.queue_up(self, lost: [Size]) -> List<List<Size>> {
   lost
     .group_by(index => {
       meeting = @meetings[index]
-      alone: Size? = if @went_with_series(meeting) { none } else { index }
+      alone: Size? = if went_with_series(meeting.invite, @evidence()) { none } else { index }
       (meeting.invite.key.uid, alone)
     })
     .values()
@@ -367,16 +391,16 @@ fn Matcher.keeps_start(self, index: Size) -> Bool {
     and @export.invites[position].span.start == @meetings[index].invite.span.start
 }
 
-pub spec fn may_follow_series(meeting: Meeting, export: Export) -> Bool {
+pub spec fn may_follow_series(meeting: Meeting, evidence: Evidence) -> Bool {
   meeting.status == :on_track
     and meeting.invite.key.occurrence is not none
-    and not export.displaces_alone(meeting.invite)
+    and not by_itself.is_displaced(meeting.invite, evidence)
 }
 
 // Only a meeting that still has to take place can be owed in another occurrence's stead.
-spec fn answers_for(first: Meeting, other: Meeting, export: Export) -> Bool {
+spec fn answers_for(first: Meeting, other: Meeting, rekeying: Rekeying) -> Bool {
   first.status is :on_track | :owed
-    and export.former_key(first.invite.key).uid == export.former_key(other.invite.key).uid
+    and rekeying.former_key(first.invite.key).uid == rekeying.former_key(other.invite.key).uid
 }
 
 // Changing a whole series is one decision, so only the first open occurrence that it affects is
@@ -389,12 +413,12 @@ fn Matcher.excuse_later_occurrences(self, displaced: [Size], edit fates: List<Fa
       or (fate is :followed(_) | :lapsed
         and displaced.has(index)
         and fate.partner() == @partners[index]
-        and may_follow_series(@meetings[index], @export))
+        and may_follow_series(@meetings[index], @evidence()))
   }
 
   claim every index, fate in fates {
     fate == (old fates)[index] or any first in displaced {
-      answers_for(@meetings[first], @meetings[index], @export)
+      answers_for(@meetings[first], @meetings[index], @rekeying)
         and fates[first] == (old fates)[first]
     }
   }
@@ -404,18 +428,18 @@ fn Matcher.excuse_later_occurrences(self, displaced: [Size], edit fates: List<Fa
     invariant every uid, first in answering {
       displaced.has(first)
         and @meetings[first].is_open()
-        and @export.former_key(@meetings[first].invite.key).uid == uid
+        and @rekeying.former_key(@meetings[first].invite.key).uid == uid
     }
 
     invariant every other, fate in fates {
       fate == (old fates)[other]
-        or answering.get(@export.former_key(@meetings[other].invite.key).uid) is some(first)
+        or answering.get(@rekeying.former_key(@meetings[other].invite.key).uid) is some(first)
           and first != other
     }
 
     meeting = @meetings[index]
-    former = @export.former_key(meeting.invite.key)
-    goes_along = @went_with_series(meeting)
+    former = @rekeying.former_key(meeting.invite.key)
+    goes_along = went_with_series(meeting.invite, @evidence())
 
     // One that was then displaced by itself can answer for the series too, with the one bump.
     was_carried = former.occurrence == meeting.place() and not meeting.invite.is_at_regular_time()
@@ -427,7 +451,8 @@ fn Matcher.excuse_later_occurrences(self, displaced: [Size], edit fates: List<Fa
 }
 
 // Whether a meeting may be given this fate. One that the export should show can't be passed over.
-pub spec fn is_fitting(fate: Fate, meeting: Meeting, export: Export, coverage: Coverage) -> Bool {
+pub spec fn is_fitting(fate: Fate, meeting: Meeting, evidence: Evidence) -> Bool {
+  Evidence { export, coverage, .. } = evidence
   is_expected = meeting.is_booked and meeting.invite.span.end > coverage.previous.start
   is_left_out = coverage.starts is some(first) and meeting.invite.span.end <= first
   is_recognized = fate.partner() is some(position)
@@ -438,14 +463,14 @@ pub spec fn is_fitting(fate: Fate, meeting: Meeting, export: Export, coverage: C
     :found(_) => is_recognized
     :removed => is_expected and not is_left_out
     :left_out => is_expected and is_left_out
-    :followed(_) => is_expected and is_recognized and may_follow_series(meeting, export)
-    :lapsed => is_expected and may_follow_series(meeting, export)
+    :followed(_) => is_expected and is_recognized and may_follow_series(meeting, evidence)
+    :lapsed => is_expected and may_follow_series(meeting, evidence)
   }
 }
 
-pub spec fn Matching.fits(self, meetings: [Meeting], export: Export, coverage: Coverage) -> Bool {
+pub spec fn Matching.fits(self, meetings: [Meeting], evidence: Evidence) -> Bool {
   @fates.size == meetings.size
-    and every index, fate in @fates { is_fitting(fate, meetings[index], export, coverage) }
+    and every index, fate in @fates { is_fitting(fate, meetings[index], evidence) }
 }
 
 // No invite goes to two meetings, old or new.
@@ -496,7 +521,7 @@ fn Matcher.outcome(self, displaced: [Size]) -> Matching {
 
   claim result.fates.size == @meetings.size
   claim every index, fate in result.fates {
-    fate.partner() == @partners[index] and is_fitting(fate, @meetings[index], @export, @coverage)
+    fate.partner() == @partners[index] and is_fitting(fate, @meetings[index], @evidence())
   }
 
   claim result.shares_out(@export.invites, @coverage.previous.start)
@@ -506,7 +531,7 @@ fn Matcher.outcome(self, displaced: [Size]) -> Matching {
   // No series is changed without someone answering for it.
   claim every index, fate in result.fates {
     fate is not (:followed(_) | :lapsed) or any first in displaced {
-      answers_for(@meetings[first], @meetings[index], @export)
+      answers_for(@meetings[first], @meetings[index], @rekeying)
         and result.fates[first] is :found(_) | :removed
     }
   }
@@ -585,35 +610,23 @@ spec fn Matcher.is_settled(self) -> Bool {
     }
 }
 
-pub fn match_meetings(meetings: [Meeting], export: Export, coverage: Coverage) -> Matching {
-  claim result.fits(meetings, export, coverage)
-  claim result.shares_out(export.invites, coverage.previous.start)
+pub fn match_meetings(meetings: [Meeting], evidence: Evidence) -> Matching {
+  spec since = evidence.coverage.previous.start
+  claim result.fits(meetings, evidence)
+  claim result.shares_out(evidence.export.invites, since)
 
   // An export that has been taken in already has nothing new.
-  spec is_known = export.is_well_formed() and mirrors(meetings, export, coverage.previous.start)
+  spec is_known = evidence.export.is_well_formed() and mirrors(meetings, evidence.export, since)
   claim if is_known {
     result.added.is_empty() and every index, fate in result.fates {
       fate is :unchanged
         or fate is :found(position)
-          and is_to_come(meetings[index], coverage.previous.start)
-          and export.invites[position] == meetings[index].invite
+          and is_to_come(meetings[index], since)
+          and evidence.export.invites[position] == meetings[index].invite
     }
   }
 
-  var known_series = Set<Text>()
-  for meeting in meetings {
-    key = export.former_key(meeting.invite.key)
-    if key.occurrence is not none and coverage.expects(meeting) { _ = known_series.add(key.uid) }
-  }
-
-  var matcher = Matcher {
-    meetings,
-    export,
-    coverage,
-    known_series,
-    partners: List.filled(meetings.size, none),
-    is_paired: List.filled(export.invites.size, false),
-  }
+  var matcher = Matcher(meetings, evidence)
 
   // Identifiers can repeat, so the surest pairs are made first.
   matcher.pair_by_key((meeting, invite) => meeting.is_booked and meeting.invite.span == invite.span)

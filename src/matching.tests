@@ -9,9 +9,13 @@ fn coverage_since(previous: Str) -> Coverage {
   Coverage { previous: span_at(previous, 21 * 24h), exported: at(previous), starts: none }
 }
 
+fn matched(meetings: [Meeting], export: Export, coverage: Coverage) -> Matching {
+  match_meetings(meetings, Evidence { export, coverage, rekeying: Rekeying {} })
+}
+
 fn fates(before: [Invite], take after: List<Invite>, struck_out: [Key] = []) -> List<Fate> {
   export = Export { invites: after, struck_out: Set.of(struck_out) }
-  match_meetings(before.map(one => Meeting(one)), export, coverage_from("01 00:00")).fates
+  matched(before.map(one => Meeting(one)), export, coverage_from("01 00:00")).fates
 }
 
 fn series(uid: Str, starts: [Str]) -> List<Invite> {
@@ -51,10 +55,10 @@ test "an identifier that repeats goes to a booked meeting, then an owed one, and
 
   export = Export { invites: [invite_at("09 10:00", title: "Other")] }
   coverage = coverage_from("01 00:00")
-  expect match_meetings([dropped, owed, booked], export, coverage).fates
+  expect matched([dropped, owed, booked], export, coverage).fates
     == [:unchanged, :unchanged, :found(0)]
-  expect match_meetings([dropped, owed], export, coverage).fates == [:unchanged, :found(0)]
-  expect match_meetings([dropped], export, coverage).fates == [:found(0)]
+  expect matched([dropped, owed], export, coverage).fates == [:unchanged, :found(0)]
+  expect matched([dropped], export, coverage).fates == [:found(0)]
 }
 
 test "a look-alike that was already there replaces nothing, and a new one replaces only one" {
@@ -67,11 +71,11 @@ test "a meeting that was deleted earlier is found when it's booked again" {
   var meeting = Meeting(invite_at("02 10:00"))
   meeting.remove(false)
   export = Export { invites: [invite_at("09 10:00", "b")] }
-  expect match_meetings([meeting], export, coverage_from("01 00:00"))
+  expect matched([meeting], export, coverage_from("01 00:00"))
     == Matching { fates: [:found(0)], added: [] }
 
   meeting.drop()
-  expect match_meetings([meeting], export, coverage_from("01 00:00"))
+  expect matched([meeting], export, coverage_from("01 00:00"))
     == Matching { fates: [:unchanged], added: [0] }
 }
 
@@ -92,14 +96,14 @@ test "occurrences that are deleted one by one each count, and the series doesn't
 test "an occurrence that was already owed doesn't go along with its series" {
   var meetings = series("w", ["02 10:00", "09 10:00", "16 10:00"]).map(one => Meeting(one))
   meetings[1].reopen()
-  expect match_meetings(meetings, Export {}, coverage_from("01 00:00")).fates
+  expect matched(meetings, Export {}, coverage_from("01 00:00")).fates
     == [:removed, :removed, :lapsed]
 }
 
 test "a series' regular occurrence doesn't replace a meeting that was deleted earlier" {
   var meeting = Meeting(invite_at("02 10:00"))
   meeting.remove(false)
-  expect match_meetings(
+  expect matched(
     [meeting],
     Export { invites: series("w", ["09 10:00"]) },
     coverage_from("01 00:00"),
@@ -110,7 +114,7 @@ test "a series' regular occurrence doesn't replace an owed meeting whose day is 
   var meeting = Meeting(invite_at("02 10:00"))
   meeting.reopen()
   export = Export { invites: series("w", ["09 10:00"]) }
-  expect match_meetings([meeting], export, coverage_from("03 00:00"))
+  expect matched([meeting], export, coverage_from("03 00:00"))
     == Matching { fates: [:left_out], added: [0] }
 }
 
@@ -118,14 +122,13 @@ test "an occurrence that was held isn't taken as deleted, though it's no longer 
   var meeting = Meeting(series("w", ["02 10:00"])[0])
   meeting.confirm(at("03 00:00"))
   coverage = coverage_since("03 00:00")
-  expect match_meetings([meeting], Export { invites: [invite_at("04 10:00")] }, coverage)
+  expect matched([meeting], Export { invites: [invite_at("04 10:00")] }, coverage)
     == Matching { fates: [:unchanged], added: [0] }
 }
 
 test "a meeting from before the export starts wasn't deleted" {
   meetings = [Meeting(invite_at("02 10:00", "a")), Meeting(invite_at("04 10:00", "b"))]
-  expect match_meetings(meetings, Export {}, coverage_from("03 00:00")).fates
-    == [:left_out, :removed]
+  expect matched(meetings, Export {}, coverage_from("03 00:00")).fates == [:left_out, :removed]
 }
 
 type Hour = Int where 0 <= it <= 60
@@ -230,6 +233,6 @@ test "an occurrence that had been put off doesn't take another's time when its s
 
   // By now, its regular time has passed.
   coverage = coverage_since("03 00:00")
-  given = match_meetings(before.map(one => Meeting(one)), Export { invites: after }, coverage).fates
+  given = matched(before.map(one => Meeting(one)), Export { invites: after }, coverage).fates
   expect first_partners(given) == [none, 1, 2]
 }

@@ -1,6 +1,7 @@
 // Values that the tests of several modules share.
 import time
 import zone
+import ./evidence { Evidence, Rekeying }
 import ./export { Export }
 import ./invite { Guest, Invite, Key }
 import ./ledger { Ledger }
@@ -33,7 +34,7 @@ pub fn invite_at(
 // Syncs an export that has already been read, and in which no series has moved.
 pub fn take_in(edit ledger: Ledger, export: Export, exported: Moment, starts: Moment? = none) {
   coverage = ledger.coverage(exported, starts)
-  ledger.sync(export, coverage)
+  ledger.sync(Evidence { export, coverage, rekeying: Rekeying {} })
 }
 
 // An export with these events. In each, " | " separates the lines.

@@ -1,6 +1,6 @@
 // Finds the meetings that were sent again as new events, with their old ones left on the calendar.
 // This follows `match_meetings`, since it depends on how the old event would leave each meeting.
-import ./coverage { Coverage }
+import ./evidence { Evidence }
 import ./export { Export }
 import ./fairness { is_cancellation_noted }
 import ./fates { apply_fate }
@@ -26,30 +26,30 @@ fn find_sent_again(
   fate: Fate,
   candidates: Candidates,
   unclaimed: Set<Size>,
-  export: Export,
+  evidence: Evidence,
   busy: Busy,
-  coverage: Coverage,
 ) -> Size? {
+  spec export = evidence.export
+  spec exported = evidence.coverage.exported
   proved require busy.is_of(export) and candidates.invites == export.invites
-  proved require is_fitting(fate, meeting, export, coverage)
-    and is_cancellation_noted(meeting, export)
+  proved require is_fitting(fate, meeting, evidence) and is_cancellation_noted(meeting, export)
   claim if result is none { meeting == old meeting } else { only_gains_notes(old meeting, meeting) }
   claim if result is some(position) {
     unclaimed.has(position)
-      and is_fitting(:found(position), meeting, export, coverage)
+      and is_fitting(:found(position), meeting, evidence)
       and booking_after(fate, old meeting, export) is some(passed)
-      and passed.span.end <= min(coverage.exported, export.invites[position].span.start)
+      and passed.span.end <= min(exported, export.invites[position].span.start)
   }
 
-  booking = try booking_after(fate, meeting, export)
-  if booking.span.end > coverage.exported { return none }
+  booking = try booking_after(fate, meeting, evidence.export)
+  if booking.span.end > evidence.coverage.exported { return none }
   position = try candidates.nearest(
     booking,
-    other => unclaimed.has(other) and export.invites[other].span.start >= booking.span.end,
+    other => unclaimed.has(other) and candidates.invites[other].span.start >= booking.span.end,
   )
 
   var left = copy meeting
-  apply_fate(edit left, fate, export, busy, coverage)
+  apply_fate(edit left, fate, evidence, busy)
   if left.status != :owed { return none }
   meeting.note_old_event(left)
   position
@@ -67,15 +67,15 @@ fn comes_first(one: Turn, other: Turn) -> Bool {
 pub fn pair_sent_again(
   edit meetings: List<Meeting>,
   edit matched: Matching,
-  export: Export,
+  evidence: Evidence,
   busy: Busy,
-  coverage: Coverage,
 ) {
-  proved require busy.is_of(export) and matched.fits(meetings, export, coverage)
-  proved require matched.shares_out(export.invites, coverage.exported)
+  spec export = evidence.export
+  spec exported = evidence.coverage.exported
+  proved require busy.is_of(export) and matched.fits(meetings, evidence)
+  proved require matched.shares_out(export.invites, exported)
   proved require every meeting in meetings { is_cancellation_noted(meeting, export) }
-  claim matched.fits(meetings, export, coverage)
-    and matched.shares_out(export.invites, coverage.exported)
+  claim matched.fits(meetings, evidence) and matched.shares_out(export.invites, exported)
   claim meetings.size == old meetings.size
   claim every index, was in old meetings { only_gains_notes(was, meetings[index]) }
 
@@ -89,9 +89,10 @@ pub fn pair_sent_again(
         and export.invites[position].key.occurrence is none
   }
 
-  singles = matched.added.filter(position => export.invites[position].key.occurrence is none)
-  same_title = Candidates(export.invites, singles, :same_title)
-  reworded = Candidates(export.invites, singles, :reworded)
+  invites = evidence.export.invites
+  singles = matched.added.filter(position => invites[position].key.occurrence is none)
+  same_title = Candidates(invites, singles, :same_title)
+  reworded = Candidates(invites, singles, :reworded)
   var unclaimed = Set.of(singles), turns = Heap<Turn>()
   for index, fate in matched.fates {
     if fate is not :unchanged { turns.push(Turn { index }, comes_first) }
@@ -99,7 +100,7 @@ pub fn pair_sent_again(
 
   while turns.pop(comes_first) is some(turn) {
     invariant every position in unclaimed {
-      matched.added.has(position) and export.invites[position].key.occurrence is none
+      matched.added.has(position) and invites[position].key.occurrence is none
     }
 
     index = turn.index
@@ -109,9 +110,8 @@ pub fn pair_sent_again(
       matched.fates[index],
       candidates,
       unclaimed,
-      export,
+      evidence,
       busy,
-      coverage,
     ) {
       none => if not turn.is_reworded {
         turns.push(Turn { ..turn, is_reworded: true }, comes_first)

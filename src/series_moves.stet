@@ -1,6 +1,7 @@
 // Works out where a series' occurrences have gone when it's moved or recreated. An EXDATE or an
 // exception names an occurrence by its new key, so that has to be known before they can be applied.
 import ./coverage { Coverage }
+import ./evidence { Evidence, Rekeying }
 import ./export { Export }
 import ./invite { Invite, Key }
 import ./matching
@@ -93,7 +94,11 @@ fn match_regular_times(
   }
 
   var successors = copy known
-  for index, fate in matching.match_meetings(before, after, coverage).fates {
+  for index, fate in matching.match_meetings(before, Evidence {
+    export: after,
+    coverage,
+    rekeying: Rekeying {},
+  }).fates {
     (:found(position) | :followed(position)) = fate else continue
     key = after.invites[position].key
     if coverage.should_show(before[index]) and key.occurrence is not none {

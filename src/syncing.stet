@@ -1,6 +1,7 @@
 // The sync command: takes in an export, and says what has changed since the last one.
 import ./coverage { Coverage }
 import ./editions
+import ./evidence { Evidence }
 import ./export { Export }
 import ./ical { Unreadable }
 import ./ledger { Ledger }
@@ -23,8 +24,8 @@ pub fn sync(edit saved: Saved, request: Request, view: Viewpoint) -> List<Text> 
     Ledger.sync returned _ and saved.ledger.exported == request.exported
   }
 
-  claim before Ledger.sync(_, _, given) {
-    given.exported == request.exported and given.starts == request.starts
+  claim before Ledger.sync(_, given) {
+    given.coverage.exported == request.exported and given.coverage.starts == request.starts
   }
 
   // It leaves just those debts made up that should be.
@@ -62,8 +63,8 @@ pub fn sync(edit saved: Saved, request: Request, view: Viewpoint) -> List<Text> 
   ledger.withdraw_misread(saved.preferences.office, calendar)
   ledger.remove_overruled(edit calendar, coverage)
   before = copy ledger.meetings
-  ledger.follow_series_moves(edit calendar, coverage)
-  ledger.sync(calendar, coverage)
+  rekeying = ledger.follow_series_moves(calendar, coverage)
+  ledger.sync(Evidence { export: calendar, coverage, rekeying })
   if not request.is_forced {
     check_is_not_older(before, ledger.meetings, calendar, coverage, view)
     check_is_same_calendar(before, ledger.meetings, coverage)

@@ -96,29 +96,24 @@ pub fn Ledger.remove_overruled(self, edit export: Export, coverage: Coverage) {
 
 // Gives each occurrence whose series has moved the key that it has in the export, so that a sync
 // sees what was done to it there. What the export says of its old key still counts.
-pub fn Ledger.follow_series_moves(edit self, edit export: Export, coverage: Coverage) {
+pub fn Ledger.follow_series_moves(edit self, export: Export, coverage: Coverage) -> Rekeying {
   claim @meetings.size == old @meetings.size and @exported == old @exported
-  claim identical(export, Export {
-    ..old export,
-    declined: export.declined,
-    former_keys: export.former_keys,
-  })
 
   // Only keys change, once any cancellation has been noted.
   claim every index, was in old @meetings {
-    @meetings[index].is_same_but_for_key(was, canceler(was, old export))
+    @meetings[index].is_same_but_for_key(was, canceler(was, export))
   }
 
   keys = series_moves.new_keys(@meetings, @excepted, export, coverage)
   note_cancellations(edit @meetings, export)
+  var rekeying = Rekeying {}
   for index, key in keys {
-    former = @meetings[index].invite.key
-    export.former_keys[key] = former
-    if export.declined.has(former) { _ = export.declined.add(key) }
+    rekeying.add(@meetings[index].invite.key, key, export)
     @meetings[index].set_key(key)
   }
 
   @excepted = export.excepted.filter(invite => invite.span.end > coverage.exported)
+  rekeying
 }
 
 // Whether the ledger's picture of the future is the one that this export gives.
@@ -133,7 +128,9 @@ pub spec fn Ledger.has_taken_in(self, export: Export) -> Bool {
 }
 
 // Pairs the meetings with the events of a new export, and records what became of each.
-pub fn Ledger.sync(edit self, export: Export, coverage: Coverage) {
+pub fn Ledger.sync(edit self, evidence: Evidence) {
+  spec export = evidence.export
+  spec coverage = evidence.coverage
   proved require coverage.previous.start == (@exported else coverage.exported)
   proved require coverage.previous.start <= coverage.exported
     and (coverage.starts else coverage.exported) <= coverage.exported
@@ -142,7 +139,7 @@ pub fn Ledger.sync(edit self, export: Export, coverage: Coverage) {
   // A debt only ends if the export shows that the meeting took place, with nothing else at its
   // time. A meeting gains at most one bump, and none if its guest asked.
   claim every index, was in old @meetings {
-    is_fair_change(was, @meetings[index], export, coverage)
+    is_fair_change(was, @meetings[index], evidence)
       and is_fair_to_booked_over(was, @meetings[index])
       and counts_a_move_once(was, @meetings[index])
   }
@@ -150,7 +147,7 @@ pub fn Ledger.sync(edit self, export: Export, coverage: Coverage) {
   // Nobody drops off the calendar unnoticed, or has their meeting replaced by someone else's.
   claim every index, was in old @meetings {
     now = @meetings[index]
-    is_accounted_for(was, now, export, coverage)
+    is_accounted_for(was, now, evidence)
       and (now.invite == Invite { ..was.invite, canceled_by: canceler(was, export) }
         or shares_a_guest(was.invite, now.invite))
   }
@@ -175,25 +172,27 @@ pub fn Ledger.sync(edit self, export: Export, coverage: Coverage) {
 
   claim if is_repeat and old @exported == coverage.exported { self == old self }
 
+  Evidence { export, coverage, .. } = evidence
   note_cancellations(edit @meetings, export)
-  var matched = matching.match_meetings(@meetings, export, coverage)
+  var matched = matching.match_meetings(@meetings, evidence)
   busy = Busy(export)
-  pair_sent_again(edit @meetings, edit matched, export, busy, coverage)
+  pair_sent_again(edit @meetings, edit matched, evidence, busy)
   for index in 0..@meetings.size {
-    apply_fate(edit @meetings[index], matched.fates[index], export, busy, coverage)
+    apply_fate(edit @meetings[index], matched.fates[index], evidence, busy)
   }
 
   spec known = @meetings
   added = matched.added.map(position => first_seen(export.invites[position], busy, coverage))
-  proof matching.shared_out_mirrors(known, added, matched, export, coverage.exported)
+  proof matching.shared_out_mirrors(
+    known, added, matched, evidence.export, evidence.coverage.exported,
+  )
   @meetings += added
   @fixed = export.fixed.filter(event => event.span.end > coverage.exported)
   @exported = coverage.exported
 }
 
 // Gives a new identifier to the series that has the most occurrences recognized under it. `before`
-// has the meetings as they were before the export. One that went by itself says nothing of the
-// rest.
+// has the meetings as they were before the export.
 pub fn Ledger.recognize_series(edit self, before: [Meeting], export: Export) {
   require before.size <= @meetings.size
   claim identical(self, Ledger { ..old self, series_by_uid: @series_by_uid })
@@ -203,7 +202,7 @@ pub fn Ledger.recognize_series(edit self, before: [Meeting], export: Export) {
     last = was.invite.key
     latest = @meetings[index].invite.key
     if last.occurrence is none or latest.occurrence is none or latest == last { continue }
-    if export.struck_out.has(last) or export.gives_away(was.invite) { continue }
+    if by_itself.has_left_series(was.invite, export) { continue }
     if @series_by_uid.get(last.uid) is some(series) { recognized.increment((latest.uid, series)) }
   }
 
