@@ -11,6 +11,15 @@ import ./matching { Fate, is_to_come }
 import ./meeting { Meeting, heeds_guest, keeps_history, keeps_request, spends_request }
 import ./overlaps { Busy, shows_overlap }
 
+pub fn note_cancellation(edit meeting: Meeting, export: Export) {
+  claim meeting.is_same_but_for_canceler(old meeting)
+    and meeting.invite.canceled_by == canceler(old meeting, export)
+
+  if not meeting.is_booked { return }
+  decliners = export.canceled.get((meeting.invite.key, meeting.invite.span.start)) else return
+  meeting.note_cancellation(decliners)
+}
+
 pub fn note_cancellations(edit meetings: List<Meeting>, export: Export) {
   claim meetings.size == old meetings.size
   claim every index, was in old meetings {
@@ -18,11 +27,7 @@ pub fn note_cancellations(edit meetings: List<Meeting>, export: Export) {
       and meetings[index].invite.canceled_by == canceler(was, export)
   }
 
-  for edit meeting in meetings {
-    if not meeting.is_booked { continue }
-    decliners = export.canceled.get((meeting.invite.key, meeting.invite.span.start)) else continue
-    meeting.note_cancellation(decliners)
-  }
+  for edit meeting in meetings { note_cancellation(edit meeting, export) }
 }
 
 fn note_overlap(edit meeting: Meeting, busy: Busy, coverage: Coverage) {

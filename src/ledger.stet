@@ -9,7 +9,7 @@ import ./fairness {
   canceler, counts_a_move_once, is_accounted_for, is_cancellation_noted, is_fair_change,
   is_fair_to_booked_over, is_overlap_noted,
 }
-import ./fates { apply_fate, first_seen, note_cancellations }
+import ./fates { apply_fate, first_seen, note_cancellation, note_cancellations }
 import ./invite { Invite, Key }
 import ./matching { is_to_come, mirrors, shares_a_guest }
 import ./meeting { Meeting, heeds_guest, keeps_history, keeps_request, spends_request }

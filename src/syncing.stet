@@ -34,8 +34,44 @@ pub fn sync(edit saved: Saved, request: Request, view: Viewpoint) -> List<Text> 
   // Only --force gets an export past the check that it isn't an old one.
   claim if succeeds and not request.is_forced { editions.find_setback returned none }
 
+  check_dates(saved.ledger, request, view)
+  var calendar = read_export(saved, request, view)
+  coverage = saved.ledger.coverage(request.exported, request.starts)
+
+  // The work is done on a copy, since the export can still be refused in step 4.
+  var ledger = copy saved.ledger
+
+  // 1. Set aside what only looks like a change. It's no news, so `before` comes after it.
+  ledger.withdraw_misread(saved.preferences.office, calendar)
+  ledger.remove_overruled(edit calendar, coverage)
+  before = copy ledger.meetings
+
+  // 2. Follow the series that have moved, since their exceptions name occurrences by the new keys.
+  rekeying = ledger.follow_series_moves(calendar, coverage)
+
+  // 3. Pair the meetings with the events, and record each move, bump and debt.
+  ledger.sync(Evidence { export: calendar, coverage, rekeying })
+
+  // 4. Only those pairs can show that the export is an old one, or someone else's.
+  if not request.is_forced {
+    check_is_not_older(before, ledger.meetings, calendar, coverage, view)
+    check_is_same_calendar(before, ledger.meetings, coverage)
+  }
+
+  // 5. They also show which new identifiers are old series'. Any other starts a series of its own.
+  ledger.recognize_series(before, calendar)
+  ledger.sort_into_series()
+
+  // 6. Making debts up comes last, since it goes by what's held and which series that's in.
+  ledger.make_up()
+
+  saved.ledger = ledger
+  report(before, saved, calendar, request.exported, view)
+}
+
+fn check_dates(ledger: Ledger, request: Request, view: Viewpoint) {
   exported = request.exported
-  if saved.ledger.exported is some(latest) and exported < latest {
+  if ledger.exported is some(latest) and exported < latest {
     fail Refusal {
       message: "this export is from {view.time(exported)}, but one from {view.time(latest)} has already been synced",
     }
@@ -46,51 +82,19 @@ pub fn sync(edit saved: Saved, request: Request, view: Viewpoint) -> List<Text> 
       message: "--starts is after the export was made. The export has to include that day",
     }
   }
+}
 
-  var calendar = export.read(
+fn read_export(saved: Saved, request: Request, view: Viewpoint) -> Export {
+  export.read(
     request.file,
     saved.preferences.office,
     view.zone,
-    saved.ledger.window(exported),
+    saved.ledger.window(request.exported),
     saved.ledger.under_way(),
     saved.ledger.moved_occurrences(),
   ) catch Unreadable { line, reason } {
     fail Refusal { message: "line {line} of the export: {reason}" }
   }
-
-  var ledger = copy saved.ledger
-  coverage = ledger.coverage(exported, request.starts)
-  ledger.withdraw_misread(saved.preferences.office, calendar)
-  ledger.remove_overruled(edit calendar, coverage)
-  before = copy ledger.meetings
-  rekeying = ledger.follow_series_moves(calendar, coverage)
-  ledger.sync(Evidence { export: calendar, coverage, rekeying })
-  if not request.is_forced {
-    check_is_not_older(before, ledger.meetings, calendar, coverage, view)
-    check_is_same_calendar(before, ledger.meetings, coverage)
-  }
-
-  ledger.recognize_series(before, calendar)
-  ledger.sort_into_series()
-  ledger.make_up()
-  saved.ledger = ledger
-  after = saved.ledger.meetings
-  marked = Standing(saved.ledger)
-  var lines = List<Text>()
-  for index, was in before {
-    told = news(was, index, marked, view)
-    if not told.is_empty() {
-      lines += [heading(index, after[index])] + told.map(line => "  {line}")
-    }
-  }
-
-  if not calendar.names_executive and not calendar.invites.is_empty() {
-    lines.push("No event in this export names the executive. Check the address with: bumped setup")
-  }
-
-  added = (after.size - before.size).with_noun("new meeting", "new meetings")
-  owed = after.count(meeting => meeting.status == :owed)
-  lines + ["Export of {view.time(exported)}: {added}, {owed} owed."]
 }
 
 // An old export would move meetings back, and the next one would count their bumps again.
@@ -128,6 +132,33 @@ fn check_is_same_calendar(before: [Meeting], after: [Meeting], coverage: Coverag
       message: "{gone} of {known.size} meetings are missing from this export. If it leaves out the past, add --starts DATE. If they really were deleted, add --force",
     }
   }
+}
+
+// What has changed for each meeting since `before`, and then the totals.
+fn report(
+  before: [Meeting],
+  saved: Saved,
+  calendar: Export,
+  exported: Moment,
+  view: Viewpoint,
+) -> List<Text> {
+  after = saved.ledger.meetings
+  marked = Standing(saved.ledger)
+  var lines = List<Text>()
+  for index, was in before {
+    told = news(was, index, marked, view)
+    if not told.is_empty() {
+      lines += [heading(index, after[index])] + told.map(line => "  {line}")
+    }
+  }
+
+  if not calendar.names_executive and not calendar.invites.is_empty() {
+    lines.push("No event in this export names the executive. Check the address with: bumped setup")
+  }
+
+  added = (after.size - before.size).with_noun("new meeting", "new meetings")
+  owed = after.count(meeting => meeting.status == :owed)
+  lines + ["Export of {view.time(exported)}: {added}, {owed} owed."]
 }
 
 fn news(was: Meeting, index: Size, marked: Standing, view: Viewpoint) -> List<Text> {

@@ -99,17 +99,18 @@ pub fn Ledger.remove_overruled(self, edit export: Export, coverage: Coverage) {
 pub fn Ledger.follow_series_moves(edit self, export: Export, coverage: Coverage) -> Rekeying {
   claim @meetings.size == old @meetings.size and @exported == old @exported
 
-  // Only keys change, once any cancellation has been noted.
+  // Only keys change, once any cancellation under the old one has been noted.
   claim every index, was in old @meetings {
-    @meetings[index].is_same_but_for_key(was, canceler(was, export))
+    @meetings[index] == was or @meetings[index].is_same_but_for_key(was, canceler(was, export))
   }
 
   keys = series_moves.new_keys(@meetings, @excepted, export, coverage)
-  note_cancellations(edit @meetings, export)
   var rekeying = Rekeying {}
   for index, key in keys {
-    rekeying.add(@meetings[index].invite.key, key, export)
-    @meetings[index].set_key(key)
+    edit meeting = @meetings[index]
+    note_cancellation(edit meeting, export)  // `sync` will only look under the new key.
+    rekeying.add(meeting.invite.key, key, export)
+    meeting.set_key(key)
   }
 
   @excepted = export.excepted.filter(invite => invite.span.end > coverage.exported)
@@ -173,7 +174,11 @@ pub fn Ledger.sync(edit self, evidence: Evidence) {
   claim if is_repeat and old @exported == coverage.exported { self == old self }
 
   Evidence { export, coverage, .. } = evidence
+
+  // A cancellation is noted first, since it decides whose move it is.
   note_cancellations(edit @meetings, export)
+
+  // Every meeting's event is known before any move is recorded, so each makes at most one.
   var matched = matching.match_meetings(@meetings, evidence)
   busy = Busy(export)
   pair_sent_again(edit @meetings, edit matched, evidence, busy)
@@ -181,6 +186,7 @@ pub fn Ledger.sync(edit self, evidence: Evidence) {
     apply_fate(edit @meetings[index], matched.fates[index], evidence, busy)
   }
 
+  // The events that are left over are new meetings.
   spec known = @meetings
   added = matched.added.map(position => first_seen(export.invites[position], busy, coverage))
   proof matching.shared_out_mirrors(
