@@ -1,4 +1,5 @@
 // Works out what became of each known meeting, by pairing it with an invite in a new export.
+// `match_meetings`, at the end, has the passes in order.
 import ./by_itself { went_with_series }
 import ./coverage { Coverage }
 import ./evidence { Evidence, Rekeying }
@@ -6,6 +7,8 @@ import ./export { Export }
 import ./invite { Invite, Key }
 import ./likeness { Candidates, Pass }
 import ./meeting { Meeting }
+
+part matching/series
 
 // A number is a position among the export's invites.
 pub type Fate =
@@ -184,9 +187,9 @@ fn Matcher.pair_by_key(edit self, accepts: pure fn(Meeting, Invite) -> Bool) {
   }
 }
 
-// The meetings that should have been in the export and weren't, or were only there because they
-// have been given their series' new times as keys, earliest first.
-fn Matcher.vanished(self) -> List<Size> {
+// The meetings that the export should show and that have lost their identifiers, earliest first.
+// One whose series has moved is among them, though it has been paired by the new key that it got.
+fn Matcher.unidentified(self) -> List<Size> {
   claim every index in result { index < @meetings.size }
   claim every index, meeting in @meetings {
     key = meeting.invite.key
@@ -199,10 +202,7 @@ fn Matcher.vanished(self) -> List<Size> {
   var indexes = List<Size>()
   for index, meeting in @meetings {
     if not @coverage.should_show(meeting) { continue }
-    key = meeting.invite.key
-    if @partners[index] is none or @rekeying.former_key(key).occurrence != key.occurrence {
-      indexes.push(index)
-    }
+    if @partners[index] is none or @has_new_regular_time(meeting) { indexes.push(index) }
   }
 
   indexes.sorted_by(index => @meetings[index].invite.span.start)
@@ -235,20 +235,6 @@ fn Matcher.awaiting_new_time(self) -> List<Size> {
   owed + erased
 }
 
-fn Matcher.is_in_known_series(self, invite: Invite) -> Bool {
-  invite.key.occurrence is not none and @known_series.has(invite.key.uid)
-}
-
-// A series' regular occurrence is no replacement for one that was deleted by itself or earlier on.
-// Nor is one that's only new because it has come within the horizon, or its own series has changed.
-fn Matcher.may_replace(self, meeting: Meeting, invite: Invite) -> Bool {
-  if invite.key.occurrence is none or invite.span.start == meeting.invite.span.start { return true }
-  @coverage.should_show(meeting)
-    and not by_itself.is_displaced(meeting.invite, @evidence())
-    and invite.span.start < @coverage.previous.end
-    and not @is_in_known_series(invite)
-}
-
 // The positions of the invites that would be new meetings, as things stand.
 fn Matcher.unpaired_ahead(self) -> List<Size> {
   claim every position in result { position < @export.invites.size }
@@ -269,75 +255,6 @@ fn Matcher.unpaired_ahead(self) -> List<Size> {
 }
 
 fn distance(one: Invite, other: Invite) -> Duration { (one.span.start - other.span.start).abs() }
-
-fn regular_distance(one: Invite, other: Invite) -> Duration {
-  (one.regular_start() - other.regular_start()).abs()
-}
-
-// Pairs the occurrences of each series that has kept its identifier, and has new times.
-fn Matcher.pair_within_series(edit self, vanished: [Size]) {
-  proved require every index in vanished {
-    index < @meetings.size and @coverage.expects(@meetings[index])
-  }
-
-  lost = vanished.filter(
-    index => @partners[index] is none
-      and @meetings[index].is_open()
-      and went_with_series(@meetings[index].invite, @evidence())
-  )
-  if lost.is_empty() { return }
-
-  invites = @export.invites
-  unpaired =
-    @unpaired_ahead().filter(position => invites[position].span.start < @coverage.previous.end)
-  own = unpaired
-    .filter(position => @is_in_known_series(invites[position]))
-    .group_by(position => invites[position].key.uid)
-  if own.is_empty() { return }
-
-  others = Candidates(
-    invites,
-    unpaired.filter(position => not @is_in_known_series(invites[position])),
-    :reworded,
-  )
-  for uid, indexes in lost.group_by(index => @meetings[index].invite.key.uid) {
-    if own.get(uid) is some(positions) { @pair_occurrences(indexes, positions, others) }
-  }
-}
-
-// Gives each of one series' `lost` meetings the nearest of its new occurrences, in order. Those
-// that can keep their starts choose first, and those that were put off from the past choose last.
-fn Matcher.pair_occurrences(edit self, lost: [Size], positions: [Size], others: Candidates) {
-  proved require every index in lost {
-    index < @meetings.size and @coverage.expects(@meetings[index])
-  }
-
-  invites = @export.invites
-  starts = Set.of(positions.map(position => invites[position].span.start))
-  in_turn = lost.sorted_by(index => {
-    last = @meetings[index].invite
-    is_overdue = last.regular_start() + last.span.length() <= @coverage.previous.start
-    (not starts.has(last.span.start), is_overdue, last.regular_start())
-  })
-
-  var spare = lost.size - positions.size
-  for turn, index in in_turn {
-    if @partners[index] is not none { continue }
-    last = @meetings[index].invite
-    free = positions.filter(other => not @is_paired[other] and last.has_any(invites[other].guests))
-    position = free.min_by(other => {
-      (invites[other].span.start != last.span.start, regular_distance(last, invites[other]))
-    }) else continue
-
-    // If the identifier only stayed with the later part of the series, the rest is elsewhere.
-    gap = regular_distance(last, invites[position])
-    is_split_off = spare > 0
-      and in_turn.get(turn + 1) is some(next)
-      and regular_distance(@meetings[next].invite, invites[position]) < gap
-      and others.nearest(last, other => distance(last, invites[other]) < gap) is not none
-    if is_split_off { spare -= 1 } else { @pair(index, position) }
-  }
-}
 
 // The meeting whose turn it is in a queue. No invite that it could have is nearer than `distance`.
 data Bid { distance: Duration = 0s, queue: Size, turn: Size = 0 }
@@ -374,80 +291,10 @@ fn Matcher.pair_by_likeness(edit self, queues: [List<Size>], pass: Pass) {
   }
 }
 
-// The occurrences that went with one series share a queue, so that they stay in order.
-fn Matcher.queue_up(self, lost: [Size]) -> List<List<Size>> {
-  lost
-    .group_by(index => {
-      meeting = @meetings[index]
-      alone: Size? = if went_with_series(meeting.invite, @evidence()) { none } else { index }
-      (meeting.invite.key.uid, alone)
-    })
-    .values()
-}
-
 // Whether a meeting is paired with an invite at the start that it had.
 fn Matcher.keeps_start(self, index: Size) -> Bool {
   @partners[index] is some(position)
     and @export.invites[position].span.start == @meetings[index].invite.span.start
-}
-
-pub spec fn may_follow_series(meeting: Meeting, evidence: Evidence) -> Bool {
-  meeting.status == :on_track
-    and meeting.invite.key.occurrence is not none
-    and not by_itself.is_displaced(meeting.invite, evidence)
-}
-
-// Only a meeting that still has to take place can be owed in another occurrence's stead.
-spec fn answers_for(first: Meeting, other: Meeting, rekeying: Rekeying) -> Bool {
-  first.status is :on_track | :owed
-    and rekeying.former_key(first.invite.key).uid == rekeying.former_key(other.invite.key).uid
-}
-
-// Changing a whole series is one decision, so only the first open occurrence that it affects is
-// displaced. Any that was already owed is still tracked by itself.
-fn Matcher.excuse_later_occurrences(self, displaced: [Size], edit fates: List<Fate>) {
-  proved require fates.size == @meetings.size and every index in displaced { index < fates.size }
-  claim fates.size == old fates.size
-  claim every index, fate in fates {
-    fate == (old fates)[index]
-      or (fate is :followed(_) | :lapsed
-        and displaced.has(index)
-        and fate.partner() == @partners[index]
-        and may_follow_series(@meetings[index], @evidence()))
-  }
-
-  claim every index, fate in fates {
-    fate == (old fates)[index] or any first in displaced {
-      answers_for(@meetings[first], @meetings[index], @rekeying)
-        and fates[first] == (old fates)[first]
-    }
-  }
-
-  var answering = Map<Text, Size>()
-  for index in displaced {
-    invariant every uid, first in answering {
-      displaced.has(first)
-        and @meetings[first].is_open()
-        and @rekeying.former_key(@meetings[first].invite.key).uid == uid
-    }
-
-    invariant every other, fate in fates {
-      fate == (old fates)[other]
-        or answering.get(@rekeying.former_key(@meetings[other].invite.key).uid) is some(first)
-          and first != other
-    }
-
-    meeting = @meetings[index]
-    former = @rekeying.former_key(meeting.invite.key)
-    goes_along = went_with_series(meeting.invite, @evidence())
-
-    // One that was then displaced by itself can answer for the series too, with the one bump.
-    was_carried = former.occurrence == meeting.place() and not meeting.invite.is_at_regular_time()
-    if not (meeting.is_open() and (goes_along or was_carried)) { continue }
-    first = answering.get_or_insert(former.uid, index)
-    if index == first or meeting.status != :on_track or not goes_along { continue }
-    fates[index] = if @partners[index] is some(position) { :followed(position) } else { :lapsed }
-  }
 }
 
 // Whether a meeting may be given this fate. One that the export should show can't be passed over.
@@ -513,7 +360,7 @@ pub fn Matching.reassign(edit self, index: Size, position: Size) {
   @added.retain(other => other != position)
 }
 
-// `displaced` has the meetings that weren't found by their identifiers or at their old times.
+// `displaced` has the meetings that lost their identifiers, and weren't found at their old times.
 fn Matcher.outcome(self, displaced: [Size]) -> Matching {
   proved require every index in displaced {
     index < @meetings.size and @coverage.should_show(@meetings[index])
@@ -597,7 +444,7 @@ pub proof fn shared_out_mirrors(
 }
 
 // Each meeting that's still to come is paired with its own invite, and nothing else is paired.
-spec fn Matcher.is_settled(self) -> Bool {
+spec fn Matcher.pairs_each_with_itself(self) -> Bool {
   (every index, meeting in @meetings {
     match @partners[index] {
       some(position) =>
@@ -628,18 +475,26 @@ pub fn match_meetings(meetings: [Meeting], evidence: Evidence) -> Matching {
 
   var matcher = Matcher(meetings, evidence)
 
-  // Identifiers can repeat, so the surest pairs are made first.
+  // A pair is never undone, so the passes go from the surest to the least sure.
+  // 1. The same identifier. One can repeat, so the meeting that's likeliest to have it goes first.
   matcher.pair_by_key((meeting, invite) => meeting.is_booked and meeting.invite.span == invite.span)
-  prove if is_known { matcher.is_settled() }
+  prove if is_known { matcher.pairs_each_with_itself() }
   matcher.pair_by_key((meeting, _) => meeting.is_booked)
   matcher.pair_by_key((meeting, _) => meeting.status == :owed)
   matcher.pair_by_key((_, _) => true)
 
-  vanished = matcher.vanished()
+  unidentified = matcher.unidentified()
+  vanished = unidentified.filter(index => matcher.partners[index] is none)
+
+  // 2. The same series, before a look-alike can take any of its occurrences.
   matcher.pair_within_series(vanished)
+
+  // 3. A look-alike at the same time, which displaces nobody.
   matcher.pair_by_likeness([vanished], :same_time)
 
-  displaced = vanished.filter(index => not matcher.keeps_start(index))
+  // 4. A look-alike at another time, with the same title before one that's reworded. For each, the
+  // meetings that this export lost choose before those that were already waiting.
+  displaced = unidentified.filter(index => not matcher.keeps_start(index))
   lost = matcher.queue_up(displaced.filter(index => meetings[index].is_open()))
   waiting = [matcher.awaiting_new_time()]
   for pass in [Pass.same_title, :reworded] {
@@ -647,6 +502,6 @@ pub fn match_meetings(meetings: [Meeting], evidence: Evidence) -> Matching {
     matcher.pair_by_likeness(waiting, pass)
   }
 
-  prove if is_known { matcher.is_settled() and displaced.is_empty() }
+  prove if is_known { matcher.pairs_each_with_itself() and displaced.is_empty() }
   matcher.outcome(displaced)
 }
