@@ -16,7 +16,7 @@ pub data FixedEvent { title: Text, span: Span, meeting: Key? = none }
 // When an occurrence starts, whom it's a meeting with, and whether its series is with other people.
 pub data Showing { start: Moment, guests: List<Guest>, has_own_guests: Bool }
 
-// A meeting that we can't move is in both `invites` and `fixed`.
+// What was read from one file. A meeting that we can't move is in both `invites` and `fixed`.
 pub data Export {
   invites: List<Invite> = [],
   fixed: List<FixedEvent> = [],
@@ -130,43 +130,52 @@ fn Office.are_own(self, guests: [Guest], components: [Component], series: Size?)
   guests.map(guest => guest.address) != usual.map(guest => guest.address)
 }
 
-fn Export.add(edit self, components: [Component], occurrence: Occurrence, office: Office) {
-  claim @invites == old @invites
-    or (@invites.last() is some(added)
-      and @invites == old @invites + [added]
-      and added.key == occurrence.key
-      and added.span == occurrence.span
-      and not added.guests.is_empty())
+// What one occurrence puts on the executive's calendar. That's nothing if they've declined it.
+data Entry {
+  names_executive: Bool,
+  is_declined: Bool = false,
+  invite: Invite? = none,
+  fixed: FixedEvent? = none,
+  showing: Showing? = none,
+}
+
+fn Office.entry_for(self, components: [Component], occurrence: Occurrence) -> Entry {
+  claim if result.invite is some(invite) {
+    invite.key == occurrence.key and invite.span == occurrence.span and not invite.guests.is_empty()
+  }
 
   attendees = properties(components, occurrence, "ATTENDEE")
   organizers = properties(components, occurrence, "ORGANIZER")
-  if attendees.any(person => office.is_executive(person))
-      or organizers.any(person => office.is_executive(person)) {
-    @names_executive = true
+  var entry = Entry {
+    names_executive: attendees.any(person => @is_executive(person))
+      or organizers.any(person => @is_executive(person)),
+    is_declined: @has_declined(attendees, organizers),
   }
 
-  if office.has_declined(attendees, organizers) {
-    _ = @declined.add(occurrence.key)
-    if occurrence.series is not none { _ = @struck_out.add(occurrence.key) }
-    return
-  }
+  if entry.is_declined { return entry }
 
   title = properties(components, occurrence, "SUMMARY").first()?.text() else "(no title)"
-  invited = attendees.filter(person => office.is_guest(person))
-  hosting = organizers.filter(person => office.is_guest(person))
+  invited = attendees.filter(person => @is_guest(person))
+  hosting = organizers.filter(person => @is_guest(person))
   guests: List<Guest> = if occurrence.is_all_day { [] } else { guests_among(invited + hosting) }
-  has_own_guests = office.are_own(guests, components, occurrence.series)
+  has_own_guests = @are_own(guests, components, occurrence.series)
   if occurrence.key.occurrence is not none {
-    @showings[occurrence.key] = Showing { start: occurrence.span.start, guests, has_own_guests }
+    entry.showing = Showing { start: occurrence.span.start, guests, has_own_guests }
   }
 
   is_meeting = not guests.is_empty()
-  if is_meeting {
-    if occurrence.series is none and components[occurrence.event].get("RECURRENCE-ID") is not none {
-      _ = @itemized_series.add(occurrence.key.uid)
-    }
+  is_marked_fixed = properties(components, occurrence, "CATEGORIES").any(
+    categories => categories.value.split(',')
+      .any(category => category.trim().equals_no_case_ascii("FIXED"))
+  )
+  is_free = components[occurrence.event].has_value("TRANSP", "TRANSPARENT")
+  if is_marked_fixed or (if is_meeting { not hosting.is_empty() } else { not is_free }) {
+    meeting: Key? = if is_meeting { occurrence.key } else { none }
+    entry.fixed = FixedEvent { title, span: occurrence.span, meeting }
+  }
 
-    @invites.push(Invite {
+  if is_meeting {
+    entry.invite = Invite {
       key: occurrence.key,
       title,
       span: occurrence.span,
@@ -175,17 +184,51 @@ fn Export.add(edit self, components: [Component], occurrence: Occurrence, office
       is_declined_by_guests: is_turned_down(invited, invited + hosting),
       sequence: occurrence.sequence,
       has_own_guests,
-    })
+    }
   }
 
-  is_marked_fixed = properties(components, occurrence, "CATEGORIES").any(
-    categories => categories.value.split(',')
-      .any(category => category.trim().equals_no_case_ascii("FIXED"))
-  )
-  is_free = components[occurrence.event].has_value("TRANSP", "TRANSPARENT")
-  if is_marked_fixed or (if is_meeting { not hosting.is_empty() } else { not is_free }) {
-    meeting: Key? = if is_meeting { occurrence.key } else { none }
-    @fixed.push(FixedEvent { title, span: occurrence.span, meeting })
+  entry
+}
+
+fn Entry.takes_time(self) -> Bool {
+  @fixed is not none or @invite is some(invite) and not invite.is_declined_by_guests
+}
+
+// The invites for these occurrences, of which an event that's there twice gives just the first.
+fn Office.first_invites(self, components: [Component], occurrences: [Occurrence]) -> List<Invite> {
+  var invites = List<Invite>(), seen = Set<Key>()
+  for occurrence in occurrences {
+    if seen.has(occurrence.key) { continue }
+    entry = @entry_for(components, occurrence)
+    if not entry.is_declined { _ = seen.add(occurrence.key) }
+    if take entry.invite is some(invite) { invites.push(invite) }
+  }
+
+  invites
+}
+
+fn Export.add(edit self, components: [Component], occurrence: Occurrence, office: Office) {
+  claim @invites == old @invites
+    or (@invites.last() is some(added)
+      and @invites == old @invites + [added]
+      and added.key == occurrence.key
+      and added.span == occurrence.span
+      and not added.guests.is_empty())
+
+  entry = office.entry_for(components, occurrence)
+  if entry.names_executive { @names_executive = true }
+  if entry.is_declined {
+    _ = @declined.add(occurrence.key)
+    if occurrence.series is not none { _ = @struck_out.add(occurrence.key) }
+  }
+
+  if take entry.showing is some(showing) { @showings[occurrence.key] = showing }
+  if take entry.fixed is some(event) { @fixed.push(event) }
+  if take entry.invite is some(invite) {
+    @invites.push(invite)
+    if occurrence.series is none and components[occurrence.event].get("RECURRENCE-ID") is not none {
+      _ = @itemized_series.add(occurrence.key.uid)
+    }
   }
 }
 
@@ -230,25 +273,11 @@ pub fn read(
     _ = export.canceled.swap_remove((invite.key, invite.span.start))
   }
 
-  var beyond = Export {}
-  for occurrence in expansion.outlying { beyond.add(components, occurrence, office) }
-  export.outlying = beyond.fixed.map(event => event.span)
-  for invite in beyond.invites {
-    if not invite.is_declined_by_guests { export.outlying.push(invite.span) }
-  }
-
-  var regular = Export {}
-  for occurrence in expansion.put_back { regular.add(components, occurrence, office) }
-  export.put_back = regular.invites
-
-  var excepted = Export {}
-  for occurrence in expansion.excepted {
-    is_repeat = excepted.showings.has(occurrence.key)  // An event can be there twice.
-    if not is_repeat { excepted.add(components, occurrence, office) }
-  }
-
-  export.excepted = excepted.invites
-
+  export.outlying = expansion.outlying.filter_map(
+    one => if office.entry_for(components, one).takes_time() { one.span } else { none }
+  )
+  export.put_back = expansion.put_back.filter_map(one => office.entry_for(components, one).invite)
+  export.excepted = office.first_invites(components, expansion.excepted)
   export.invites.sort_by(one => one.span.start)
   export
 }
