@@ -236,72 +236,122 @@ fn stretches_beyond(window: Span, spans: [Span]) -> List<Span> {
   stretches
 }
 
+// An export's events, as a series is spelled out from them. `listed` has the key of each event, so
+// an occurrence is there if it has an exception.
+data Source { components: [Component], places: read Zones, listed: Set<Key> }
+
 // All that a series' rule gives in a stretch.
-fn Version.spell_out(
-  self,
-  components: [Component],
-  places: Zones,
-  stretch: Span,
-) -> List<Occurrence> {
-  event = components[@event]
-  timing = read_timing(event, places)
-  series_spans(event, timing, places, stretch).map(repeat => Occurrence {
-    key: Key { ..@key, occurrence: repeat.start },
+fn Source.spell_out(self, series: Version, stretch: Span) -> List<Occurrence> {
+  event = @components[series.event]
+  timing = read_timing(event, @places)
+  series_spans(event, timing, @places, stretch).map(repeat => Occurrence {
+    key: Key { ..series.key, occurrence: repeat.start },
     span: repeat,
     is_all_day: timing.is_all_day(),
-    sequence: @sequence,
-    event: @event,
+    sequence: series.sequence,
+    event: series.event,
   })
 }
 
-// Whether an occurrence is `listed` by itself or struck out.
-fn Expansion.is_excepted(self, key: Key, listed: Set<Key>) -> Bool {
-  listed.has(key) or @struck_out.has(key)
+// The occurrences that a series' EXDATEs delete.
+fn Source.exclusions(self, series: Version) -> List<Key> {
+  event = @components[series.event]
+  timing = read_timing(event, @places)
+  event.all("EXDATE").flat_map(property => property.value.split(',')
+    .map(value => Key { ..series.key, occurrence: timing.named_start(property, value, @places) }))
+}
+
+// Whether an occurrence is listed by itself or struck out.
+fn Expansion.is_excepted(self, key: Key, source: Source) -> Bool {
+  source.listed.has(key) or @struck_out.has(key)
 }
 
 // A series' occurrences in a stretch, other than those that are excepted.
-fn Expansion.repeats(
-  self,
-  components: [Component],
-  series: Version,
-  places: Zones,
-  listed: Set<Key>,
-  stretch: Span,
-) -> List<Occurrence> {
-  series.spell_out(components, places, stretch)
-    .filter(repeat => not @is_excepted(repeat.key, listed))
-}
-
-// The occurrences that a series' EXDATEs delete.
-fn Version.exclusions(self, event: Component, timing: Timing, places: Zones) -> List<Key> {
-  event.all("EXDATE").flat_map(property => property.value.split(',')
-    .map(value => Key { ..@key, occurrence: timing.named_start(property, value, places) }))
+fn Expansion.repeats(self, source: Source, series: Version, stretch: Span) -> List<Occurrence> {
+  source.spell_out(series, stretch).filter(repeat => not @is_excepted(repeat.key, source))
 }
 
 // Notes what a canceled event would have been. An exception with no start has its regular one.
-fn Expansion.add_canceled(
-  edit self,
-  components: [Component],
-  version: Version,
-  places: Zones,
-  listed: Set<Key>,
-  window: Span,
-) {
+fn Expansion.add_canceled(edit self, source: Source, version: Version, window: Span) {
   Version { key, event: position, series, .. } = version
-  event = components[position]
+  event = source.components[position]
+  if is_canceled(event) and key.occurrence is not none { _ = @struck_out.add(key) }
   if not is_series(event) {
     start = if event.get("DTSTART") is none and key.occurrence is some(regular) {
       regular
     } else {
-      read_timing(event, places).first_moment()
+      read_timing(event, source.places).first_moment()
     }
 
     return @canceled.push(Cancellation { key, start, event: position, series })
   }
 
-  @struck_out.extend(version.exclusions(event, read_timing(event, places), places))
-  @canceled += @repeats(components, version, places, listed, window)
+  @struck_out.extend(source.exclusions(version))
+  @canceled += @repeats(source, version, window)
     .map(one => Cancellation { key: one.key, start: one.span.start, event: position, series: none })
+}
+
+// Adds a single event or an exception. An exception that takes no time deletes its occurrence.
+fn Expansion.add_single(edit self, source: Source, version: Version) {
+  timing = version.timing(source.components, source.places)
+  only = timing.span_from(timing.first_moment()) else {
+    if version.series is not none { _ = @struck_out.add(version.key) }
+    return
+  }
+
+  @occurrences.push(Occurrence {
+    key: version.key,
+    span: only,
+    is_all_day: timing.is_all_day(),
+    sequence: version.sequence,
+    event: version.event,
+    series: version.series,
+  })
+}
+
+fn Expansion.add_series(edit self, source: Source, series: Version, window: Span) {
+  @struck_out.extend(source.exclusions(series))
+  for repeat in source.spell_out(series, window) {
+    if @is_excepted(repeat.key, source) {
+      @excepted.push(repeat)
+    } else {
+      @occurrences.push(repeat)
+    }
+  }
+}
+
+// Adds what the series have outside the window, around the events that reach out of it.
+fn Expansion.add_outlying(
+  edit self,
+  source: Source,
+  all_series: [Version],
+  window: Span,
+  begun: [Span],
+) {
+  timed = @occurrences.filter_map(one => if one.is_all_day { none } else { one.span })
+  for stretch in stretches_beyond(window, timed + begun) {
+    for series in all_series {
+      for repeat in @repeats(source, series, stretch) {
+        if repeat.span.overlaps(window) { continue }
+        if begun.any(one => one.start == repeat.span.start) {
+          @occurrences.push(repeat)
+        } else {
+          @outlying.push(repeat)
+        }
+      }
+    }
+  }
+}
+
+// Adds the `moved` occurrences that no longer have an exception, at their regular times.
+fn Expansion.add_put_back(edit self, source: Source, all_series: [Version], moved: [Key]) {
+  for key in moved {
+    regular = key.occurrence else continue
+    if source.listed.has(key) { continue }
+    series = all_series.first_where(one => one.key.uid == key.uid) else continue
+    at_its_time = @repeats(source, series, Span { start: regular, end: regular + 1s })
+    @put_back += at_its_time.filter(repeat => repeat.key == key)
+  }
 }
 
 // A series is only spelled out within `window`. Single events and exceptions are listed wherever
@@ -317,74 +367,22 @@ pub fn expand(
 ) -> Expansion {
   places = Zones(components, home)
   versions = current_versions(components, places)
-  listed = Set.of(versions.map(version => version.key))
+  source = Source { components, places, listed: Set.of(versions.map(version => version.key)) }
   var expansion = Expansion {}, all_series = List<Version>()
   for version in versions {
     event = components[version.event]
-    if is_canceled(event) and version.key.occurrence is not none {
-      _ = expansion.struck_out.add(version.key)
-    }
-
     if is_canceled(event) or version.is_canceled_with_series(components) {
       // It takes no time, so it's no reason to refuse the export if its start can't be read.
-      expansion.add_canceled(components, version, places, listed, window) catch Unreadable(_) {}
-      continue
-    }
-
-    timing = version.timing(components, places)
-    if not is_series(event) {
-      only = timing.span_from(timing.first_moment()) else {
-        if version.series is not none { _ = expansion.struck_out.add(version.key) }
-        continue
-      }
-
-      expansion.occurrences.push(Occurrence {
-        key: version.key,
-        span: only,
-        is_all_day: timing.is_all_day(),
-        sequence: version.sequence,
-        event: version.event,
-        series: version.series,
-      })
-
-      continue
-    }
-
-    expansion.struck_out.extend(version.exclusions(event, timing, places))
-    for repeat in version.spell_out(components, places, window) {
-      if expansion.is_excepted(repeat.key, listed) {
-        expansion.excepted.push(repeat)
-      } else {
-        expansion.occurrences.push(repeat)
-      }
-    }
-
-    all_series.push(version)
-  }
-
-  timed = expansion.occurrences.filter_map(one => if one.is_all_day { none } else { one.span })
-  for stretch in stretches_beyond(window, timed + begun) {
-    for series in all_series {
-      for repeat in expansion.repeats(components, series, places, listed, stretch) {
-        if repeat.span.overlaps(window) { continue }
-        if begun.any(one => one.start == repeat.span.start) {
-          expansion.occurrences.push(repeat)
-        } else {
-          expansion.outlying.push(repeat)
-        }
-      }
+      expansion.add_canceled(source, version, window) catch Unreadable(_) {}
+    } else if is_series(event) {
+      expansion.add_series(source, version, window)
+      all_series.push(version)
+    } else {
+      expansion.add_single(source, version)
     }
   }
 
-  for key in moved {
-    regular = key.occurrence else continue
-    if listed.has(key) { continue }
-    series = all_series.first_where(one => one.key.uid == key.uid) else continue
-    expansion.put_back += expansion.repeats(components, series, places, listed, Span {
-      start: regular,
-      end: regular + 1s,
-    }).filter(repeat => repeat.key == key)
-  }
-
+  expansion.add_outlying(source, all_series, window, begun)
+  expansion.add_put_back(source, all_series, moved)
   expansion
 }
