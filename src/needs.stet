@@ -1,6 +1,7 @@
 // What the search for new times is asked for. A standing meeting's debts share one time, which
 // falls between its neighbors in the series.
 import zone { Zone }
+import ./days { end_of_day, start_of_day }
 import ./ledger { Ledger }
 import ./span { Span }
 import ./standing { Standing, in_a_row, is_next, is_previous, stand_together }
@@ -21,16 +22,6 @@ pub spec fn Need.allows(self, slot: Span) -> Bool {
 // A next that has itself been put off is all the new time that the series needs.
 pub fn Need.wants_offers(self, ledger: Ledger) -> Bool {
   not (@next is some(next) and ledger.meetings[next].status == :owed)
-}
-
-fn start_of_day(moment: Moment, home: Zone) -> Moment {
-  home.start_of_day(home.to_local(moment).date)
-}
-
-fn end_of_day(moment: Moment, home: Zone) -> Moment {
-  // No zone has rules for after the year 9999.
-  tomorrow = home.to_local(moment).date.plus_days(1) else return start_of_day(moment, home) + 24h
-  home.start_of_day(tomorrow)
 }
 
 // Whether a need's days are those between its meeting's neighbors, and after its own place if it's

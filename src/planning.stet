@@ -1,6 +1,7 @@
 // The commands that propose times. They only advise, and change nothing.
 import cli
 import zone { LocalTime, Zone }
+import ./days { end_of_day }
 import ./double_bookings { is_double_booked }
 import ./emergency { Room, Scales, in_the_way, is_blocked, is_no_worse }
 import ./hours
@@ -64,12 +65,6 @@ spec fn can_be_booked(offers: [Offer], ledger: Ledger, now: Moment) -> Bool {
   }
 }
 
-// The start of the day that's this many days after a moment's own.
-fn days_after(moment: Moment, days: Int, view: Viewpoint) -> Moment {
-  date = view.zone.to_local(moment).date.plus_days(days) else panic("it's before the year 9999")
-  view.zone.start_of_day(date)
-}
-
 // Guests need some notice, so the search starts tomorrow.
 fn search_ahead(saved: Saved, days: Days, view: Viewpoint) -> Search {
   claim if succeeds {
@@ -77,8 +72,8 @@ fn search_ahead(saved: Saved, days: Days, view: Viewpoint) -> Search {
   }
 
   known = known_future(saved.ledger, view)
-  start = days_after(known.start, 1, view)
-  end = days_after(known.start, 1 + days, view)
+  start = end_of_day(known.start, view.zone)
+  end = end_of_day(known.start, view.zone, days)
   open = if Span.of(max(start, known.start), min(end, known.end)) is some(window) {
     saved.preferences.week.spans(window, view.zone)
   } else {
@@ -98,7 +93,7 @@ fn days_in_view(ledger: Ledger, days: Days, view: Viewpoint) -> Span? {
   last_known = known.end - 1us
   Span.of(
     known.start,
-    min(days_after(known.start, 1 + days, view), days_after(last_known, 1, view)),
+    min(end_of_day(known.start, view.zone, days), end_of_day(last_known, view.zone)),
   )
 }
 

@@ -1,6 +1,7 @@
 // Finds new times for meetings.
 import time { Date }
 import zone { Zone }
+import ./days { day_of }
 import ./hours { Hours }
 import ./ledger { Ledger }
 import ./needs { Need, are_in_turn }
@@ -136,12 +137,6 @@ fn Search.sturdiest(self, gaps: [Span], length: Duration) -> Span? {
   best
 }
 
-fn Search.day_of(self, slot: Span) -> Span {
-  date = @date_of(slot)
-  next = date.plus_days(1) else panic("it's before the year 9999")
-  Span { start: @zone.start_of_day(date), end: @zone.start_of_day(next) }
-}
-
 // Whether a slot is on a need's days, and at no time that any of its meetings has already lost.
 pub spec fn is_acceptable(slot: Span, need: Need, ledger: Ledger) -> Bool {
   need.allows(slot) and every index, meeting in ledger.meetings {
@@ -152,7 +147,7 @@ pub spec fn is_acceptable(slot: Span, need: Need, ledger: Ledger) -> Bool {
 // Nor is a meeting offered two choices on the same day.
 spec fn Search.suits(self, slot: Span, ledger: Ledger, need: Need, offers: [Offer]) -> Bool {
   is_acceptable(slot, need, ledger) and every offer in offers {
-    offer.meeting != need.meeting or not slot.overlaps(@day_of(offer.slot))
+    offer.meeting != need.meeting or not slot.overlaps(day_of(offer.slot.start, @zone))
   }
 }
 
@@ -168,7 +163,7 @@ fn Search.unsuitable(self, ledger: Ledger, need: Need, offers: [Offer]) -> List<
   var spans = ledger.meetings[need.meeting].moves.map(move => move.from)
   for other in need.also_for { spans += ledger.meetings[other].moves.map(move => move.from) }
   for offer in offers {
-    if offer.meeting == need.meeting { spans.push(@day_of(offer.slot)) }
+    if offer.meeting == need.meeting { spans.push(day_of(offer.slot.start, @zone)) }
   }
 
   spans
