@@ -5,6 +5,7 @@ import ./listings
 import ./meeting { Move }
 import ./refusal { Refusal }
 import ./standing { cheats_nobody, is_squared }
+import ./storage { Saved }
 import ./wording { Viewpoint, heading, making_up }
 
 pub data GuestAsked {
@@ -34,28 +35,29 @@ fn refuse(index: Size, reason: Str) -> Refusal { Refusal { message: "#{index + 1
 
 // Corrects a meeting and shows it, and then tells of the debts that this made up or brought back.
 pub fn correct(
-  edit ledger: Ledger,
+  edit saved: Saved,
   number: Int,
   correction: Correction,
   view: Viewpoint,
 ) -> List<Text> {
-  claim if succeeds { is_squared(ledger) and cheats_nobody(ledger) }
+  claim if succeeds { is_squared(saved.ledger) and cheats_nobody(saved.ledger) }
+  claim saved.preferences == (old saved).preferences
 
   // Marking and unmarking change nobody's bumps, and no command changes another meeting's.
-  claim ledger.meetings.size == old ledger.meetings.size
-  claim every other, was in old ledger.meetings {
-    ledger.meetings[other].moves == was.moves
+  claim saved.ledger.meetings.size == old saved.ledger.meetings.size
+  claim every other, was in old saved.ledger.meetings {
+    saved.ledger.meetings[other].moves == was.moves
       or (other == number - 1 and correction is not :standing(_))
   }
 
-  index = ledger.find(number)
-  before = ledger.meetings.map(meeting => meeting.status)
-  apply(edit ledger, index, correction)
-  ledger.make_up()
+  index = saved.ledger.find(number)
+  before = saved.ledger.meetings.map(meeting => meeting.status)
+  apply(edit saved.ledger, index, correction)
+  saved.ledger.make_up()
 
-  var lines = listings.show(ledger, index, view)
+  var lines = listings.show(saved, index, view)
   for other, was in before {
-    meeting = ledger.meetings[other]
+    meeting = saved.ledger.meetings[other]
     told = making_up(was, meeting.status) else continue
     lines += [heading(other, meeting), "  {told}"]
   }

@@ -1,21 +1,16 @@
 // Makes room for an emergency by moving the meetings that it would hurt least to move.
 import ./ledger { Ledger }
+import ./limits { Limits, is_at_limit }
 import ./meeting { Meeting }
 import ./slots { is_within }
 import ./span { Span }
-import ./standing { Standing, in_a_row }
 
 // What a move is judged by. `bumps_by_guest` is by address, over all meetings.
-pub type Scales {
-  pub readonly marked: Standing,
-  now: Moment,
-  bump_limit: Size,
-  bumps_by_guest: Map<Text, Int>,
-}
+pub type Scales { pub readonly limits: Limits, now: Moment, bumps_by_guest: Map<Text, Int> }
 
-pub fn Scales.new(ledger: Ledger, now: Moment, bump_limit: Size) -> Scales {
+pub fn Scales.new(take limits: Limits, now: Moment) -> Scales {
   var bumps_by_guest = Map<Text, Int>()
-  for meeting in ledger.meetings {
+  for meeting in limits.ledger().meetings {
     for move in meeting.moves {
       if move.is_bump() {
         for guest in move.guests { bumps_by_guest.increment(guest.address) }
@@ -23,7 +18,7 @@ pub fn Scales.new(ledger: Ledger, now: Moment, bump_limit: Size) -> Scales {
     }
   }
 
-  Scales { marked: Standing(ledger), now, bump_limit, bumps_by_guest }
+  Scales { limits, now, bumps_by_guest }
 }
 
 // The most bumps that any one of its guests has had, in any meetings.
@@ -38,15 +33,15 @@ pub fn Scales.is_short_notice(self, meeting: Meeting) -> Bool {
 // Putting off the same meeting again weighs most, then short notice, then a guest who has often
 // been put off, and then the number of guests.
 pub fn Scales.harm(self, index: Size) -> Int {
-  meeting = @marked.ledger.meetings[index]
+  meeting = @limits.ledger().meetings[index]
   if meeting.invite.is_declined_by_guests { return 1 }
   notice = if @is_short_notice(meeting) { 10 } else { 0 }
-  bumps = @marked.bumps_in_a_row(index)
+  bumps = @limits.marked.bumps_in_a_row(index)
   10 + 20 * bumps + notice + 5 * @guest_bumps(meeting) + 2 * meeting.invite.guests.size
 }
 
 pub fn Scales.may_move(self, index: Size) -> Bool {
-  not @marked.is_at_limit(index, @bump_limit) and @marked.ledger.meetings[index].place() >= @now
+  not @limits.is_reached(index) and @limits.ledger().meetings[index].place() >= @now
 }
 
 fn is_in_the_way(meeting: Meeting, slot: Span) -> Bool {
@@ -77,27 +72,26 @@ pub spec fn is_blocked(slot: Span, ledger: Ledger, bump_limit: Size, now: Moment
     or any index, meeting in ledger.meetings {
       meeting.is_booked
         and meeting.invite.span.overlaps(slot)
-        and (in_a_row(index, ledger) >= (meeting.own_limit else bump_limit)
-          or meeting.invite.span.start < now)
+        and (is_at_limit(index, ledger, bump_limit) or meeting.invite.span.start < now)
     }
 }
 
 fn Scales.can_clear(self, slot: Span) -> Bool {
   // Nothing else rules a slot out.
-  claim result == not is_blocked(slot, @marked.ledger, @bump_limit, @now)
+  claim result == not is_blocked(slot, @limits.ledger(), @limits.office_limit, @now)
 
-  ledger = @marked.ledger
+  ledger = @limits.ledger()
   ledger.fixed.all(event => not event.span.overlaps(slot))
     and in_the_way(ledger, slot).all(index => @may_move(index))
 }
 
 fn Scales.harm_of_clearing(self, slot: Span) -> Int {
-  in_the_way(@marked.ledger, slot).sum(index => @harm(index))
+  in_the_way(@limits.ledger(), slot).sum(index => @harm(index))
 }
 
 // The first of the slots that can be cleared with the least harm.
 pub fn Scales.make_room(self, slots: [Span]) -> Room? {
-  spec ledger = @marked.ledger
+  spec ledger = @limits.ledger()
   claim (result is none) == every slot in slots { not @can_clear(slot) }
   claim if result is some(room) {
     slots.has(room.slot)
@@ -111,7 +105,7 @@ pub fn Scales.make_room(self, slots: [Span]) -> Room? {
   claim if result is some(room) {
     every index in room.displaced {
       index < ledger.meetings.size
-        and in_a_row(index, ledger) < (ledger.meetings[index].own_limit else @bump_limit)
+        and not is_at_limit(index, ledger, @limits.office_limit)
         and ledger.meetings[index].invite.span.start >= @now
     }
   }
@@ -123,7 +117,7 @@ pub fn Scales.make_room(self, slots: [Span]) -> Room? {
   }
 
   best = try slots.filter(slot => @can_clear(slot)).min_by(slot => @harm_of_clearing(slot))
-  Room { slot: best, displaced: in_the_way(@marked.ledger, best) }
+  Room { slot: best, displaced: in_the_way(@limits.ledger(), best) }
 }
 
 // Whether `better` starts no later than `slot`, and runs into nothing that `slot` doesn't.

@@ -24,7 +24,7 @@ fn ledger_of(meetings: [(Invite, Int)], fixed: [Span] = []) -> Ledger {
 // What's moved to fit an hour in between 09:00 and 11:00 on the 3rd.
 fn displaced(ledger: Ledger, now: Str = "01 00:00") -> List<Size>? {
   slots = candidates(ledger, [span_at("03 09:00", 2h)], 1h)
-  Scales(ledger, at(now), 3).make_room(slots)?.displaced
+  Scales(Limits(ledger, 3), at(now)).make_room(slots)?.displaced
 }
 
 test "the meeting to move is the one that it hurts least" {
@@ -76,7 +76,7 @@ test "the candidates do as well as trying every minute" (
     booked,
     if flight is some((start, lasts)) { [minutes_after_nine(start, lasts)] } else { [] },
   )
-  scales = Scales(ledger, at("01 00:00"), 3)
+  scales = Scales(Limits(ledger, 3), at("01 00:00"))
   every_minute = List.filled_by(181 - length, start => minutes_after_nine(start, length))
   expect scales.make_room(candidates(ledger, [minutes_after_nine(0, 180)], 1m * length))
     == scales.make_room(every_minute)

@@ -18,7 +18,7 @@ import ./refusal { Refusal }
 import ./sent_again { pair_sent_again }
 import ./series_moves
 import ./span { Span }
-import ./standing { Standing, is_squared }
+import ./standing { MarkedSeries, is_squared }
 
 part ledger/corrections, ledger/old_formats, ledger/sync_steps
 
@@ -132,7 +132,7 @@ pub fn Ledger.make_up(edit self) {
   claim @meetings.size == old @meetings.size
   claim every index, was in old @meetings { @meetings[index].is_same_but_for_maker(was) }
 
-  marked = Standing(self)
+  marked = MarkedSeries(self)
   makers = @meetings.map(meeting => marked.maker(meeting))
   for index, maker in makers { @meetings[index].make_up(maker) }
   proof standing.makers_stand(old self, self)

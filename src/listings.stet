@@ -4,8 +4,8 @@ import ./hours { Hours, Record }
 import ./invite { Guest }
 import ./ledger { Ledger }
 import ./meeting { Meeting }
-import ./standing { Standing }
-import ./wording { Viewpoint, heading, numbers }
+import ./storage { Saved }
+import ./wording { Viewpoint, bump_count, heading, numbers }
 
 fn situation(ledger: Ledger, meeting: Meeting, view: Viewpoint) -> Text {
   when = view.span(meeting.invite.span)
@@ -21,13 +21,14 @@ fn situation(ledger: Ledger, meeting: Meeting, view: Viewpoint) -> Text {
   }
 }
 
-pub fn owed(ledger: Ledger, view: Viewpoint) -> List<Text> {
-  marked = Standing(ledger)
+pub fn owed(saved: Saved, view: Viewpoint) -> List<Text> {
+  ledger = saved.ledger
+  limits = saved.limits()
   var lines = List<Text>()
   for index in ledger.owed() {
     meeting = ledger.meetings[index]
     first_due = view.time(meeting.first_due())
-    bumps = view.bumps(index, marked)
+    bumps = bump_count(index, limits)
     lines.push(heading(index, meeting))
     lines.push("  First due {first_due}, {bumps}, {situation(ledger, meeting, view)}.")
   }
@@ -76,7 +77,8 @@ pub fn table_lines(rows: [List<Text>], alignments: [unicode.Align] = []) -> List
 }
 
 // The meetings that aren't over, and start within this many days.
-pub fn agenda(ledger: Ledger, days: Int, view: Viewpoint) -> List<Text> {
+pub fn agenda(saved: Saved, days: Int, view: Viewpoint) -> List<Text> {
+  ledger = saved.ledger
   var coming = List<Size>()
   for index, meeting in ledger.meetings {
     booking = meeting.invite.span
@@ -89,11 +91,11 @@ pub fn agenda(ledger: Ledger, days: Int, view: Viewpoint) -> List<Text> {
   }
 
   coming.sort_by(index => ledger.meetings[index].invite.span.start)
-  marked = Standing(ledger)
+  limits = saved.limits()
   table_lines(coming.map(index => {
     meeting = ledger.meetings[index]
-    note = if marked.bumps_in_a_row(index) > 0 or meeting.own_limit is not none {
-      view.bumps(index, marked)
+    note = if limits.marked.bumps_in_a_row(index) > 0 or meeting.own_limit is not none {
+      bump_count(index, limits)
     } else {
       ""
     }
@@ -102,13 +104,14 @@ pub fn agenda(ledger: Ledger, days: Int, view: Viewpoint) -> List<Text> {
   }))
 }
 
-pub fn show(ledger: Ledger, index: Size, view: Viewpoint) -> List<Text> {
+pub fn show(saved: Saved, index: Size, view: Viewpoint) -> List<Text> {
+  ledger = saved.ledger
   meeting = ledger.meetings[index]
   var lines: List<Text> = [heading(index, meeting)]
   if ledger.is_standing(meeting) { lines.push("  It's a standing meeting.") }
   for position, move in meeting.moves { lines.push("  {position + 1}. {view.move(move)}") }
   if meeting.expects_guest_move { lines.push("  Its next move will be the guest's request.") }
-  lines + ["  Now {situation(ledger, meeting, view)}, {view.bumps(index, Standing(ledger))}."]
+  lines + ["  Now {situation(ledger, meeting, view)}, {bump_count(index, saved.limits())}."]
 }
 
 const weekday_names: [Str; 7] = ["Mon", "Tue", "Wed", "Thu", "Fri", "Sat", "Sun"]

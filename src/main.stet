@@ -92,16 +92,14 @@ claim never uses files except [files.read, storage.change]
 data Session { path: Path, clock: Moment, pretended: LocalTime? }
 
 fn Session.viewpoint(self, saved: Saved) -> Viewpoint {
-  claim if succeeds {
-    result.bump_limit == saved.preferences.bump_limit and result.now <= @clock
-  }
+  claim if succeeds { result.now <= @clock }
 
   home = saved.preferences.zone()
   now = if @pretended is some(local) { moment_in(home, local.date, local.time) } else { @clock }
 
   // A slip in the year would otherwise mark a year of meetings as held.
   if now > @clock { fail Refusal { message: "--now can't be in the future" } }
-  Viewpoint { zone: home, now, bump_limit: saved.preferences.bump_limit }
+  Viewpoint { zone: home, now }
 }
 
 fn Session.look(
@@ -164,7 +162,7 @@ fn request(file: [u8], made: Moment, options: Sync, view: Viewpoint) -> syncing.
 }
 
 fn Session.correct(self, number: Int, correction: Correction) -> List<Text> {
-  @change((edit saved, view) => corrections.correct(edit saved.ledger, number, correction, view))
+  @change((edit saved, view) => corrections.correct(edit saved, number, correction, view))
 }
 
 fn run(options: Options) -> List<Text> {
@@ -180,12 +178,11 @@ fn run(options: Options) -> List<Text> {
   match options.command {
     :setup(setup) => session.set_up(setup)
     :sync(export, sync) => session.sync(export.path(), sync)
-    :owed => session.look((saved, view) => listings.owed(saved.ledger, view))
+    :owed => session.look((saved, view) => listings.owed(saved, view))
     :people => session.look((saved, _) => listings.people(saved.ledger))
-    :agenda(agenda) =>
-      session.look((saved, view) => listings.agenda(saved.ledger, agenda.days, view))
+    :agenda(agenda) => session.look((saved, view) => listings.agenda(saved, agenda.days, view))
     :show(number) =>
-      session.look((saved, view) => listings.show(saved.ledger, saved.ledger.find(number), view))
+      session.look((saved, view) => listings.show(saved, saved.ledger.find(number), view))
     :hours => session.look((saved, view) => listings.week(hours.learn(saved.ledger, view.zone)))
     :suggest(suggest) => session.look((saved, view) => planning.suggest(saved, suggest, view))
     :emergency(emergency) =>

@@ -4,7 +4,7 @@ import zone { Zone }
 import ./days { end_of_day, start_of_day }
 import ./ledger { Ledger }
 import ./span { Span }
-import ./standing { Standing, in_a_row, is_next, is_previous, stand_together }
+import ./standing { MarkedSeries, in_a_row, is_next, is_previous, stand_together }
 
 // One new time. Each number is a position in the ledger.
 pub data Need {
@@ -45,7 +45,7 @@ pub spec fn Need.is_bounded(self, ledger: Ledger, home: Zone) -> Bool {
     }
 }
 
-pub fn Need.new(index: Size, marked: Standing, home: Zone) -> Need {
+pub fn Need.new(index: Size, marked: MarkedSeries, home: Zone) -> Need {
   claim result.meeting == index and result.also_for.is_empty()
   claim result.is_bounded(marked.ledger, home)
 
@@ -63,7 +63,7 @@ pub fn Need.new(index: Size, marked: Standing, home: Zone) -> Need {
 // Debts share a new time if they're of the same kind.
 type Kind = alone(Size) | shared(series: Size?, guests: List<Text>, next: Size?)
 
-fn kind_of(index: Size, marked: Standing) -> Kind {
+fn kind_of(index: Size, marked: MarkedSeries) -> Kind {
   spec debt = marked.ledger.meetings[index]
   claim match result {
     :alone(own) => own == index
@@ -96,7 +96,7 @@ pub spec fn Need.may_stand_for(self, index: Size, ledger: Ledger) -> Bool {
 pub spec fn Need.is_for(self, index: Int) -> Bool { @meeting == index or @also_for.has(index) }
 
 // One need for each kind among these debts, under the one with the latest place.
-pub fn gather(debts: [Size], marked: Standing, home: Zone) -> List<Need> {
+pub fn gather(debts: [Size], marked: MarkedSeries, home: Zone) -> List<Need> {
   claim every index: Size {
     debts.has(index) == any need in result { need.is_for(index) }
   }
@@ -109,7 +109,7 @@ pub fn gather(debts: [Size], marked: Standing, home: Zone) -> List<Need> {
   debts.group_by(index => kind_of(index, marked)).map((_, group) => for_all(group, marked, home))
 }
 
-fn for_all(group: [Size], marked: Standing, home: Zone) -> Need {
+fn for_all(group: [Size], marked: MarkedSeries, home: Zone) -> Need {
   proved require every one in group {
     every other in group { kind_of(one, marked) == kind_of(other, marked) }
   }
@@ -137,7 +137,7 @@ pub spec fn are_in_turn(needs: [Need], ledger: Ledger) -> Bool {
 }
 
 // Puts first the meetings with the most bumps in a row, and then the longest waiting.
-pub fn in_turn(needs: [Need], marked: Standing) -> List<Need> {
+pub fn in_turn(needs: [Need], marked: MarkedSeries) -> List<Need> {
   claim is_permutation(result, needs) and are_in_turn(result, marked.ledger)
 
   needs.sorted_by(need => {

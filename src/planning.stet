@@ -6,14 +6,15 @@ import ./double_bookings { is_double_booked }
 import ./emergency { Room, Scales, in_the_way, is_blocked, is_no_worse }
 import ./hours
 import ./ledger { Ledger, horizon }
+import ./limits { Limits, is_at_limit }
 import ./meeting { Meeting }
 import ./needs { Need, are_in_turn, in_turn }
 import ./refusal { Refusal }
 import ./slots { Offer, Search, are_apart, count_for, is_acceptable, is_free, is_within }
 import ./span { Span }
-import ./standing { Standing, in_a_row }
+import ./standing { MarkedSeries, in_a_row }
 import ./storage { Saved }
-import ./wording { Viewpoint, heading, numbers }
+import ./wording { Viewpoint, bump_count, heading, numbers }
 import ./working_week { WorkingWeek }
 import ./zones { moment_in }
 
@@ -101,15 +102,15 @@ spec fn is_kept_at_limit(index: Size, ledger: Ledger, bump_limit: Size) -> Bool 
   ledger.meetings.get(index) is some(meeting)
     and meeting.is_booked
     and not (ledger.exported is some(exported) and meeting.invite.span.end <= exported)
-    and in_a_row(index, ledger) >= (meeting.own_limit else bump_limit)
+    and is_at_limit(index, ledger, bump_limit)
 }
 
 // A debt has no time to lose, but to offer a booked meeting another is to propose moving it.
-fn has_to_stay(need: Need, marked: Standing, bump_limit: Size) -> Bool {
-  claim result == is_kept_at_limit(need.meeting, marked.ledger, bump_limit)
+fn has_to_stay(need: Need, limits: Limits) -> Bool {
+  claim result == is_kept_at_limit(need.meeting, limits.ledger(), limits.office_limit)
 
-  marked.ledger.is_ahead(marked.ledger.meetings[need.meeting])
-    and marked.is_at_limit(need.meeting, bump_limit)
+  ledger = limits.ledger()
+  ledger.is_ahead(ledger.meetings[need.meeting]) and limits.is_reached(need.meeting)
 }
 
 // Whether each need is offered its choices, as far as there's room on its days, and no other time.
@@ -164,21 +165,21 @@ fn word_suggestions(
   listed: [Need],
   offers: [Offer],
   search: Search,
-  marked: Standing,
+  limits: Limits,
   view: Viewpoint,
 ) -> List<Text> {
-  ledger = marked.ledger
+  ledger = limits.ledger()
   var lines = List<Text>()
   for need in listed {
     index = need.meeting
     meeting = ledger.meetings[index]
-    lines.push("{heading(index, meeting)}, {view.bumps(index, marked)}")
+    lines.push("{heading(index, meeting)}, {bump_count(index, limits)}")
     if not need.also_for.is_empty() { lines.push("  Also for {numbers(need.also_for)}.") }
     if ledger.is_ahead(meeting) {
       lines.push("  Double-booked at {view.span(meeting.invite.span)}.")
     }
 
-    if has_to_stay(need, marked, view.bump_limit) {
+    if has_to_stay(need, limits) {
       lines.push("  It's at its bump limit, so it isn't proposed for moving.")
     } else {
       lines += offer_lines(need, offers, search, ledger, view)
@@ -210,7 +211,12 @@ spec fn may_be_moved(index: Size, saved: Saved, now: Moment) -> Bool {
 }
 
 // The debts, some of which share a need, and the double-booked meetings, in their turns for a slot.
-fn list_needs(debts: [Size], double_booked: [Size], marked: Standing, home: Zone) -> List<Need> {
+fn list_needs(
+  debts: [Size],
+  double_booked: [Size],
+  marked: MarkedSeries,
+  home: Zone,
+) -> List<Need> {
   claim are_in_turn(result, marked.ledger)
   claim every index: Size {
     (debts.has(index) or double_booked.has(index)) == any need in result { need.is_for(index) }
@@ -227,8 +233,9 @@ fn list_needs(debts: [Size], double_booked: [Size], marked: Standing, home: Zone
 }
 
 // Those of the listed needs that slots are looked for.
-fn to_search(listed: [Need], marked: Standing, bump_limit: Size) -> List<Need> {
-  spec ledger = marked.ledger
+fn to_search(listed: [Need], limits: Limits) -> List<Need> {
+  spec ledger = limits.ledger()
+  spec bump_limit = limits.office_limit
   claim if are_in_turn(listed, ledger) { are_in_turn(result, ledger) }
   claim every need in result {
     listed.has(need)
@@ -240,9 +247,7 @@ fn to_search(listed: [Need], marked: Standing, bump_limit: Size) -> List<Need> {
     result.has(need) or is_left(need, ledger) or is_kept_at_limit(need.meeting, ledger, bump_limit)
   }
 
-  listed.filter(
-    need => need.wants_offers(marked.ledger) and not has_to_stay(need, marked, bump_limit)
-  )
+  listed.filter(need => need.wants_offers(limits.ledger()) and not has_to_stay(need, limits))
 }
 
 pub fn suggest(saved: Saved, options: Suggest, view: Viewpoint) -> List<Text> {
@@ -309,9 +314,9 @@ pub fn suggest(saved: Saved, options: Suggest, view: Viewpoint) -> List<Text> {
 
   if waiting.is_empty() and double_booked.is_empty() { return ["No meeting needs a new time."] }
 
-  marked = Standing(ledger)
-  listed = list_needs(waiting, double_booked, marked, view.zone)
-  searching = to_search(listed, marked, saved.preferences.bump_limit)
+  limits = saved.limits()
+  listed = list_needs(waiting, double_booked, limits.marked, view.zone)
+  searching = to_search(listed, limits)
 
   // A meeting gets at most one choice a day.
   search = search_ahead(saved, options.days, view)
@@ -326,7 +331,7 @@ pub fn suggest(saved: Saved, options: Suggest, view: Viewpoint) -> List<Text> {
       or search.is_exhausted(ledger, need, [], offers)
   }
 
-  word_suggestions(listed, offers, search, marked, view)
+  word_suggestions(listed, offers, search, limits, view)
 }
 
 // Whether a slot is as long as the emergency, and at its time or over by its deadline.
@@ -387,8 +392,7 @@ fn no_room(ledger: Ledger, tried: [Span], scales: Scales, view: Viewpoint) -> Re
     ledger.fixed.filter(event => event.span.overlaps(slot)).map(event => "{event.title} is fixed")
   for index in in_the_way(ledger, slot) {
     if scales.may_move(index) { continue }
-    is_at_limit = scales.marked.is_at_limit(index, view.bump_limit)
-    reason = if is_at_limit { "is at its bump limit" } else { "has begun" }
+    reason = if scales.limits.is_reached(index) { "is at its bump limit" } else { "has begun" }
     obstacles.push("#{index + 1} {ledger.meetings[index].invite.title} {reason}")
   }
 
@@ -396,9 +400,9 @@ fn no_room(ledger: Ledger, tried: [Span], scales: Scales, view: Viewpoint) -> Re
 }
 
 // The facts that went into a meeting's harm.
-fn weighing(index: Size, scales: Scales, view: Viewpoint) -> Text {
-  meeting = scales.marked.ledger.meetings[index]
-  var facts: List<Text> = [view.bumps(index, scales.marked)]
+fn weighing(index: Size, scales: Scales) -> Text {
+  meeting = scales.limits.ledger().meetings[index]
+  var facts: List<Text> = [bump_count(index, scales.limits)]
   if meeting.invite.is_declined_by_guests { facts.push("declined by its guests") }
   if scales.is_short_notice(meeting) { facts.push("under a day's notice") }
   guest_bumps = scales.guest_bumps(meeting)
@@ -417,7 +421,7 @@ fn word_plan(
   scales: Scales,
   view: Viewpoint,
 ) -> List<Text> {
-  ledger = scales.marked.ledger
+  ledger = scales.limits.ledger()
   if room.displaced.is_empty() {
     return ["{view.span(room.slot)} is free, so nothing has to move.", as_of(ledger, view)]
   }
@@ -427,7 +431,7 @@ fn word_plan(
     index = need.meeting
     meeting = ledger.meetings[index]
     lines.push(heading(index, meeting))
-    lines.push("  Now {view.span(meeting.invite.span)}, {weighing(index, scales, view)}.")
+    lines.push("  Now {view.span(meeting.invite.span)}, {weighing(index, scales)}.")
     lines += offer_lines(need, offers, search, ledger, view)
   }
 
@@ -462,7 +466,7 @@ pub fn make_room(saved: Saved, options: Emergency, view: Viewpoint) -> List<Text
   claim before word_plan(room, _, _, _, _, _) {
     last possible_slots returned slots
       and any Scales.make_room(weighed, among) returned some(chosen) {
-        weighed.marked.ledger == saved.ledger and among == slots and chosen == room
+        weighed.limits.ledger() == saved.ledger and among == slots and chosen == room
       }
   }
 
@@ -491,12 +495,13 @@ pub fn make_room(saved: Saved, options: Emergency, view: Viewpoint) -> List<Text
 
   ledger = saved.ledger
   known = known_future(ledger, view)
-  scales = Scales(ledger, known.start, saved.preferences.bump_limit)
+  scales = Scales(saved.limits(), known.start)
   tried = possible_slots(saved, options, known, view)
   room = scales.make_room(tried) else fail no_room(ledger, tried, scales, view)
   search = search_ahead(saved, options.days, view)
-  moving = room.displaced.map(index => Need(index, scales.marked, view.zone))
-  searching = in_turn(moving.filter(need => need.wants_offers(ledger)), scales.marked)
+  marked = scales.limits.marked
+  moving = room.displaced.map(index => Need(index, marked, view.zone))
+  searching = in_turn(moving.filter(need => need.wants_offers(ledger)), marked)
   offers = search.offers(ledger, searching, default_choices, reserved: [room.slot])
   word_plan(room, moving, offers, search, scales, view)
 }

@@ -103,7 +103,7 @@ fn draw_world(edit rng: Rng) -> World {
 
   zone = preferences.zone()
   moment = moment_in(zone, local(now).date, local(now).time)
-  view = Viewpoint { zone, now: moment, bump_limit: preferences.bump_limit }
+  view = Viewpoint { zone, now: moment }
   var saved = Saved { preferences, ledger: Ledger() }
   for to_come in reverse 0..=3 {
     shown = events.filter(event => to_come > 0 or not event.is_deleted)

@@ -13,7 +13,7 @@ spec fn positions_in(series: Size, ledger: Ledger, count: Int) -> List<Int> {
 }
 
 // The positions of each marked series' occurrences, so that no rule searches the whole ledger.
-pub type Standing { pub readonly ledger: read Ledger, by_series: Map<Size, List<Size>> }
+pub type MarkedSeries { pub readonly ledger: read Ledger, by_series: Map<Size, List<Size>> }
   claim every series, positions in @by_series {
     @ledger.standing.has(series) and every position in positions {
       position < @ledger.meetings.size and @ledger.meetings[position].series == series
@@ -28,7 +28,7 @@ pub type Standing { pub readonly ledger: read Ledger, by_series: Map<Size, List<
     }
   }
 
-pub fn Standing.new(ledger: Ledger) -> Standing {
+pub fn MarkedSeries.new(ledger: Ledger) -> MarkedSeries {
   claim identical(result.ledger, ledger)
 
   var by_series = Map<Size, List<Size>>()
@@ -44,11 +44,11 @@ pub fn Standing.new(ledger: Ledger) -> Standing {
     }
   }
 
-  Standing { ledger, by_series }
+  MarkedSeries { ledger, by_series }
 }
 
 // The positions of the occurrences in a meeting's series, if that's marked.
-fn Standing.occurrences(self, meeting: Meeting) -> [Size] {
+fn MarkedSeries.occurrences(self, meeting: Meeting) -> [Size] {
   claim every position in result { position < @ledger.meetings.size }
   claim every position, other in @ledger.meetings {
     result.has(position) == stand_together(meeting, other, @ledger)
@@ -91,7 +91,7 @@ pub spec fn is_earliest_cover(
     }
 }
 
-fn Standing.earliest_cover(self, meeting: Meeting, accepts: pure fn(Meeting) -> Bool) -> Size? {
+fn MarkedSeries.earliest_cover(self, meeting: Meeting, accepts: pure fn(Meeting) -> Bool) -> Size? {
   claim is_earliest_cover(result, meeting, @ledger, accepts)
 
   // Every debt that was ever made up is looked at again, so guests are compared as late as can be.
@@ -136,7 +136,7 @@ pub spec fn is_maker(maker: Size?, debt: Meeting, ledger: Ledger) -> Bool {
 }
 
 // The position of the occurrence that makes this meeting up, if it's a debt and any does.
-pub fn Standing.maker(self, meeting: Meeting) -> Size? {
+pub fn MarkedSeries.maker(self, meeting: Meeting) -> Size? {
   claim if meeting.is_debt() { is_maker(result, meeting, @ledger) }
 
   if not meeting.is_debt() or meeting.is_own_debt or @ledger.is_ahead(meeting) { return none }
@@ -211,7 +211,7 @@ spec fn share_of(position: Int, index: Int, ledger: Ledger) -> Size {
 }
 
 // The latest place before a meeting's own, among its series' occurrences that are accepted.
-fn Standing.place_before(self, meeting: Meeting, accepts: pure fn(Meeting) -> Bool) -> Moment? {
+fn MarkedSeries.place_before(self, meeting: Meeting, accepts: pure fn(Meeting) -> Bool) -> Moment? {
   @occurrences(meeting)
     .filter_map(position => {
       other = @ledger.meetings[position]
@@ -221,7 +221,7 @@ fn Standing.place_before(self, meeting: Meeting, accepts: pure fn(Meeting) -> Bo
 }
 
 // How many of its series' other bumps a meeting counts.
-pub fn Standing.bumps_before(self, index: Size) -> Int {
+pub fn MarkedSeries.bumps_before(self, index: Size) -> Int {
   claim @ledger.meetings[index].bumps() + result == in_a_row(index, @ledger)
 
   meeting = @ledger.meetings[index]
@@ -262,14 +262,10 @@ proof fn only_its_series_counts(index: Size, ledger: Ledger) {
     }
 }
 
-pub fn Standing.bumps_in_a_row(self, index: Size) -> Int {
+pub fn MarkedSeries.bumps_in_a_row(self, index: Size) -> Int {
   claim result == in_a_row(index, @ledger)
 
   @ledger.meetings[index].bumps() + @bumps_before(index)
-}
-
-pub fn Standing.is_at_limit(self, index: Size, office_limit: Size) -> Bool {
-  @bumps_in_a_row(index) >= (@ledger.meetings[index].own_limit else office_limit)
 }
 
 spec fn is_to_be_held(meeting: Meeting, ledger: Ledger) -> Bool {
@@ -286,7 +282,7 @@ pub spec fn is_next(next: Size?, meeting: Meeting, ledger: Ledger) -> Bool {
 }
 
 // The position of the first occurrence that's still expected to take place and would do for this.
-pub fn Standing.next(self, meeting: Meeting) -> Size? {
+pub fn MarkedSeries.next(self, meeting: Meeting) -> Size? {
   claim is_next(result, meeting, @ledger)
 
   @earliest_cover(
@@ -312,7 +308,7 @@ pub spec fn is_previous(previous: Moment?, meeting: Meeting, ledger: Ledger) -> 
 }
 
 // The place of the last occurrence before this one that's held or still to come.
-pub fn Standing.previous(self, meeting: Meeting) -> Moment? {
+pub fn MarkedSeries.previous(self, meeting: Meeting) -> Moment? {
   claim is_previous(result, meeting, @ledger)
 
   @place_before(

@@ -58,9 +58,7 @@ fn Event.lines(self) -> Text {
   "{identity} | SUMMARY:Series {series} | {start} | DURATION:PT15M | {guests}"
 }
 
-fn World.view(self) -> Viewpoint {
-  Viewpoint { zone: Zone.new_utc(), now: midnight(@today), bump_limit: limit }
-}
+fn World.view(self) -> Viewpoint { Viewpoint { zone: Zone.new_utc(), now: midnight(@today) } }
 
 fn World.is_overlapped(self, event: Event) -> Bool {
   @events.any(
@@ -243,7 +241,7 @@ fn World.check_emergency(self, id: Size) {
 }
 
 fn World.check_show(self, id: Size) {
-  printed = listings.show(@saved.ledger, id, @view())
+  printed = listings.show(@saved, id, @view())
   last = printed[printed.size - 1]
   expect (printed[1] == "  It's a standing meeting.") == @is_marked[id % 2]
   expect last.contains("made up") == (@maker(id) is not none)
@@ -306,7 +304,7 @@ fn World.correct(edit self, edit rng: Rng, id: Size) -> List<Text> {
   if correction is :reopen and @maker(id) is not none { _ = @own_debts.add(id) }
   if correction is :standing(mark) { @is_marked[id % 2] = not mark.undo }
   view = @view()
-  corrections.correct(edit @saved.ledger, id + 1, correction, view) catch Refusal(_) { [] }
+  corrections.correct(edit @saved, id + 1, correction, view) catch Refusal(_) { [] }
 }
 
 test "standing meetings are made up, counted and offered times as the rules say" (seed: u64) {

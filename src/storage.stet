@@ -2,6 +2,7 @@
 import bytes { Bytes }
 import io
 import ./ledger { Ledger }
+import ./limits { Limits }
 import ./preferences { Preferences }
 import ./refusal { Refusal }
 
@@ -11,6 +12,13 @@ Saved is Bytes { is_saved = true }
 
 // What's saved reads back the same.
 claim every saved: Saved { bytes.try_decode<Saved>(bytes.encode(saved)) == saved }
+
+// Every command gets the office's bump limit from here.
+pub fn Saved.limits(self) -> Limits {
+  claim identical(result.ledger(), @ledger) and result.office_limit == @preferences.bump_limit
+
+  Limits(@ledger, @preferences.bump_limit)
+}
 
 fn decode(contents: [u8]) -> Saved {
   bytes.try_decode<Saved>(contents) else fail Refusal {

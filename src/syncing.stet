@@ -5,11 +5,12 @@ import ./evidence { Evidence }
 import ./export { Export }
 import ./ical { Unreadable }
 import ./ledger { Ledger }
+import ./limits { Limits }
 import ./meeting { Meeting }
 import ./refusal { Refusal }
-import ./standing { Standing, cheats_nobody, is_squared }
+import ./standing { cheats_nobody, is_squared }
 import ./storage { Saved }
-import ./wording { Viewpoint, heading, making_up }
+import ./wording { Viewpoint, bump_count, heading, making_up }
 
 pub data Request { file: [u8], exported: Moment, starts: Moment?, is_forced: Bool }
 
@@ -143,10 +144,10 @@ fn report(
   view: Viewpoint,
 ) -> List<Text> {
   after = saved.ledger.meetings
-  marked = Standing(saved.ledger)
+  limits = saved.limits()
   var lines = List<Text>()
   for index, was in before {
-    told = news(was, index, marked, view)
+    told = news(was, index, limits, view)
     if not told.is_empty() {
       lines += [heading(index, after[index])] + told.map(line => "  {line}")
     }
@@ -161,8 +162,8 @@ fn report(
   lines + ["Export of {view.time(exported)}: {added}, {owed} owed."]
 }
 
-fn news(was: Meeting, index: Size, marked: Standing, view: Viewpoint) -> List<Text> {
-  now = marked.ledger.meetings[index]
+fn news(was: Meeting, index: Size, limits: Limits, view: Viewpoint) -> List<Text> {
+  now = limits.ledger().meetings[index]
   var lines = List<Text>()
   is_rebooked = was.is_debt() and now.is_booked and not was.is_booked
   if now.moves.size > was.moves.size and now.moves.last() is some(move) {
@@ -171,8 +172,8 @@ fn news(was: Meeting, index: Size, marked: Standing, view: Viewpoint) -> List<Te
       lines.push("It was recreated under a new identifier.")
     }
 
-    if move.is_bump() and (now.bumps() > 1 or marked.is_at_limit(index, view.bump_limit)) {
-      lines.push("It has now been {view.bumps(index, marked)}.")
+    if move.is_bump() and (now.bumps() > 1 or limits.is_reached(index)) {
+      lines.push("It has now been {bump_count(index, limits)}.")
     }
   } else if is_rebooked {
     lines.push("Booked again for {view.span(now.invite.span)}.")

@@ -136,7 +136,7 @@ fn sync_file(
   sync(
     edit saved,
     Request { file, exported, starts: starts.map(hour => moment_at(hour)), is_forced },
-    Viewpoint { zone: Zone.new_utc(), now: exported, bump_limit: 3 },
+    Viewpoint { zone: Zone.new_utc(), now: exported },
   )
 }
 
@@ -583,7 +583,7 @@ test "whether an export needs --force depends only on the meetings that it shoul
     is_forced: false,
   }
 
-  view = Viewpoint { zone: Zone.new_utc(), now: request.exported, bump_limit: 3 }
+  view = Viewpoint { zone: Zone.new_utc(), now: request.exported }
   if gone >= 5 and gone > kept {
     expect sync(edit saved, request, view) fails Refusal { .. }
   } else {

@@ -1,12 +1,12 @@
 // How times, meetings and moves are put to the user.
 import zone { Zone }
 import ./invite { Guest }
+import ./limits { Limits }
 import ./meeting { Meeting, Move, Status }
 import ./span { Span }
-import ./standing { Standing }
 
-// Where and when the user is, and their office's bump limit.
-pub data Viewpoint { zone: Zone, now: Moment, bump_limit: Size }
+// Where and when the user is.
+pub data Viewpoint { zone: Zone, now: Moment }
 
 // The year is only shown if it isn't this one.
 pub fn Viewpoint.time(self, moment: Moment) -> Text {
@@ -62,16 +62,16 @@ pub fn making_up(was: Status, now: Status) -> Text? {
   }
 }
 
-pub fn Viewpoint.bumps(self, index: Size, marked: Standing) -> Text {
-  meeting = marked.ledger.meetings[index]
+pub fn bump_count(index: Size, limits: Limits) -> Text {
+  meeting = limits.ledger().meetings[index]
   var count: Text = match meeting.bumps() {
     0 => "never bumped"
     1 => "bumped once"
     else => "bumped {meeting.bumps()} times"
   }
 
-  others = marked.bumps_before(index)
+  others = limits.marked.bumps_before(index)
   if others > 0 { count.add(", after {others} in its series") }
-  if marked.is_at_limit(index, @bump_limit) { return "{count} (at its limit)" }
+  if limits.is_reached(index) { return "{count} (at its limit)" }
   if meeting.own_limit is some(limit) { "{count} (limit {limit})" } else { count }
 }
