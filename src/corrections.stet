@@ -2,7 +2,7 @@
 import cli
 import ./ledger { Ledger }
 import ./listings
-import ./meeting { Move }
+import ./meeting { Move, guest_asked }
 import ./refusal { Refusal }
 import ./standing { cheats_nobody, is_squared }
 import ./storage { Saved }
@@ -119,15 +119,14 @@ pub fn apply(edit ledger: Ledger, index: Size, correction: Correction) {
   // A correction adds at most one bump, and none if the guest had asked or declined. `missed` is
   // the executive's doing even if a guest is the organizer, as declining would be.
   spec was = (old ledger.meetings)[index]
-  spec guest_asked =
-    was.expects_guest_move or was.invite.is_declined_by_guests or was.invite.canceled_by == :guests
   claim if succeeds {
     now = ledger.meetings[index]
     match correction {
-      :missed => now.bumps() == was.bumps() + if guest_asked { 0 } else { 1 }
+      :missed => now.bumps()
+        == was.bumps() + if guest_asked(was, by_executive: true) { 0 } else { 1 }
       :link(_) => if was.is_booked {
         is_put_off = now.invite.span.start > was.invite.span.start
-        is_bump = is_put_off and not guest_asked and not was.invite.is_run_by_guest
+        is_bump = is_put_off and not guest_asked(was, by_executive: false)
         now.bumps() == was.bumps() + if is_bump { 1 } else { 0 }
       } else {
         now.bumps() <= was.bumps()

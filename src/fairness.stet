@@ -3,7 +3,7 @@ import ./evidence { Evidence }
 import ./export { Export }
 import ./invite { Invite, Side }
 import ./matching { may_follow_series }
-import ./meeting { Meeting }
+import ./meeting { Meeting, guest_asked }
 import ./overlaps { intersect, shows_overlap }
 
 // Whether the export shows something else at this meeting's time. An event with the meeting's key
@@ -46,11 +46,12 @@ pub spec fn canceler(meeting: Meeting, export: Export) -> Side? {
   }
 }
 
-pub spec fn guest_asked(meeting: Meeting, evidence: Evidence) -> Bool {
-  meeting.expects_guest_move
-    or meeting.invite.is_declined_by_guests
-    or canceler(meeting, evidence.export) == :guests
-    or (meeting.invite.is_run_by_guest and not evidence.is_declined(meeting.invite.key))
+// Whether a move that this export shows is the guest's. It's the export that says whether the
+// executive has declined, and it may be the first to show the guests canceling.
+pub spec fn is_guests_move(meeting: Meeting, evidence: Evidence) -> Bool {
+  key = meeting.invite.key
+  is_declined = evidence.export.declined.has(key) or evidence.rekeying.declined.has(key)
+  guest_asked(meeting, by_executive: is_declined) or canceler(meeting, evidence.export) == :guests
 }
 
 pub spec fn is_fair_change(was: Meeting, now: Meeting, evidence: Evidence) -> Bool {
@@ -58,7 +59,7 @@ pub spec fn is_fair_change(was: Meeting, now: Meeting, evidence: Evidence) -> Bo
       or now.status == :owed
       or now.status == was.status
       or is_shown_held(now, evidence))
-    and now.bumps() <= was.bumps() + if guest_asked(was, evidence) { 0 } else { 1 }
+    and now.bumps() <= was.bumps() + if is_guests_move(was, evidence) { 0 } else { 1 }
 }
 
 pub spec fn keeps_its_start(was: Meeting, now: Meeting) -> Bool {

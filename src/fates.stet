@@ -3,8 +3,8 @@ import ./coverage { Coverage }
 import ./evidence { Evidence }
 import ./export { Export }
 import ./fairness {
-  canceler, counts_a_move_once, guest_asked, is_cancellation_noted, is_contested, is_fair_change,
-  is_fair_to_booked_over, is_overlap_noted, is_shown_held, keeps_its_start,
+  canceler, counts_a_move_once, is_cancellation_noted, is_contested, is_fair_change,
+  is_fair_to_booked_over, is_guests_move, is_overlap_noted, is_shown_held, keeps_its_start,
 }
 import ./invite { Invite }
 import ./matching { Fate, is_to_come }
@@ -70,7 +70,7 @@ pub fn apply_fate(edit meeting: Meeting, fate: Fate, evidence: Evidence, busy: B
   claim if (old meeting).is_booked
       and (fate is :removed and (old meeting).is_open()
         or fate is :found(_) and meeting.invite.span.start > (old meeting).invite.span.start)
-      and not guest_asked(old meeting, evidence) {
+      and not is_guests_move(old meeting, evidence) {
     meeting.bumps() == (old meeting).bumps() + 1
   }
 

@@ -108,6 +108,12 @@ pub fn Ledger.has_passed(self, meeting: Meeting) -> Bool {
   @exported is some(exported) and meeting.invite.span.end <= exported
 }
 
+// What `is_ahead` has to tell. Claims use this, so that they don't rest on that code.
+pub spec fn has_time(meeting: Meeting, ledger: Ledger) -> Bool {
+  meeting.is_booked
+    and not (ledger.exported is some(exported) and meeting.invite.span.end <= exported)
+}
+
 // Whether a meeting is booked for a time that hadn't passed by the latest export.
 pub fn Ledger.is_ahead(self, meeting: Meeting) -> Bool {
   meeting.is_booked and not @has_passed(meeting)

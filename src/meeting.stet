@@ -52,11 +52,22 @@ pub type Meeting {
 
 pub Meeting is Bytes
 
-// Any new move is the guest's, if they had asked for it or declined.
+// Whether the guests have given the meeting's time up: they asked to move it, or all declined it.
+pub spec fn is_given_up(meeting: Meeting) -> Bool {
+  meeting.expects_guest_move
+    or meeting.invite.is_declined_by_guests
+    or meeting.invite.canceled_by == :guests
+}
+
+// Whether a move would be the guest's. A guest who organizes the meeting is also taken to have
+// asked, unless it's the executive who has declined or missed it.
+pub spec fn guest_asked(meeting: Meeting, by_executive: Bool) -> Bool {
+  is_given_up(meeting) or (meeting.invite.is_run_by_guest and not by_executive)
+}
+
+// Any new move is the guest's if they had given the time up, whoever made it.
 pub spec fn heeds_guest(was: Meeting, now: Meeting) -> Bool {
-  if was.expects_guest_move
-      or was.invite.is_declined_by_guests
-      or was.invite.canceled_by == :guests {
+  if is_given_up(was) {
     every position, move in now.moves { position < was.moves.size or move.is_by_guest }
   }
 }
@@ -126,7 +137,6 @@ pub spec fn Meeting.is_same_but_for_maker(self, was: Meeting) -> Bool {
 pub fn Meeting.new(take invite: Invite) -> Meeting { Meeting { invite } }
 
 pub fn Meeting.bumps(self) -> Size {
-  claim result <= @moves.count(move => not move.is_by_guest)
   claim result == @moves.count(
     move => not move.is_by_guest and not (move.to is some(to) and to.start <= move.from.start)
   )
@@ -168,14 +178,11 @@ fn Meeting.record_move(edit self, to: Span?, is_by_guest: Bool) {
 // it owed again, since it evidently hasn't taken place. So does any change to one that was made up.
 pub fn Meeting.see(edit self, take latest: Invite) {
   spec is_put_off = old @is_booked and (old latest).span.start > old @invite.span.start
-  spec guest_asked = old @expects_guest_move
-    or old @invite.is_declined_by_guests
-    or old @invite.canceled_by == :guests
-    or old @invite.is_run_by_guest
+  spec is_asked = guest_asked(old self, by_executive: false)
   claim @is_booked and @invite == old latest
   claim if is_put_off { @status == :owed }
-  claim if is_put_off and not guest_asked { @bumps() == old @bumps() + 1 }
-  claim if guest_asked or not is_put_off { @bumps() <= old @bumps() }
+  claim if is_put_off and not is_asked { @bumps() == old @bumps() + 1 }
+  claim if is_asked or not is_put_off { @bumps() <= old @bumps() }
   claim if old @is_booked { @bumps() >= old @bumps() }
 
   if @is_debt() and not (@is_booked and latest == @invite) { @status = :owed }
@@ -199,13 +206,10 @@ pub fn Meeting.see(edit self, take latest: Invite) {
 // even though a guest is the organizer.
 pub fn Meeting.remove(edit self, is_declined_by_executive: Bool) {
   spec is_displaced = old @is_booked and old @is_open()
-  spec guest_asked = old @expects_guest_move
-    or old @invite.is_declined_by_guests
-    or old @invite.canceled_by == :guests
-    or (old @invite.is_run_by_guest and not is_declined_by_executive)
+  spec is_asked = guest_asked(old self, by_executive: is_declined_by_executive)
   claim not @is_booked
   claim if is_displaced { @status == :owed }
-  claim @bumps() == old @bumps() + if is_displaced and not guest_asked { 1 } else { 0 }
+  claim @bumps() == old @bumps() + if is_displaced and not is_asked { 1 } else { 0 }
 
   if @is_booked and @is_open() {
     is_by_guest = if is_declined_by_executive {

@@ -5,7 +5,7 @@ import ./days { end_of_day }
 import ./double_bookings { is_double_booked }
 import ./emergency { Room, Scales, in_the_way, is_blocked, is_no_worse }
 import ./hours
-import ./ledger { Ledger, horizon }
+import ./ledger { Ledger, has_time, horizon }
 import ./limits { Limits, is_at_limit }
 import ./meeting { Meeting }
 import ./needs { Need, are_in_turn, in_turn }
@@ -100,8 +100,7 @@ fn days_in_view(ledger: Ledger, days: Days, view: Viewpoint) -> Span? {
 
 spec fn is_kept_at_limit(index: Size, ledger: Ledger, bump_limit: Size) -> Bool {
   ledger.meetings.get(index) is some(meeting)
-    and meeting.is_booked
-    and not (ledger.exported is some(exported) and meeting.invite.span.end <= exported)
+    and has_time(meeting, ledger)
     and is_at_limit(index, ledger, bump_limit)
 }
 
@@ -190,9 +189,7 @@ fn word_suggestions(
 }
 
 spec fn is_waiting(meeting: Meeting, ledger: Ledger) -> Bool {
-  meeting.status == :owed
-    and (not meeting.is_booked
-      or ledger.exported is some(exported) and meeting.invite.span.end <= exported)
+  meeting.status == :owed and not has_time(meeting, ledger)
 }
 
 spec fn needs_listing(meeting: Meeting, ledger: Ledger, period: Span?) -> Bool {

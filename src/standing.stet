@@ -1,5 +1,5 @@
 // The rules for a standing meeting: a series in which a later occurrence will do for a skipped one.
-import ./ledger { Ledger }
+import ./ledger { Ledger, has_time }
 import ./meeting { Meeting }
 
 // Whether two meetings are in the same series, and that's marked.
@@ -122,11 +122,6 @@ fn MarkedSeries.earliest_cover(self, meeting: Meeting, accepts: pure fn(Meeting)
   }
 
   earliest.map(((_, position)) => position)
-}
-
-spec fn has_time(meeting: Meeting, ledger: Ledger) -> Bool {
-  meeting.is_booked
-    and not (ledger.exported is some(exported) and meeting.invite.span.end <= exported)
 }
 
 // Whether a debt is made up by this occurrence, or by none.
