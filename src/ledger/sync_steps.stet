@@ -107,6 +107,11 @@ pub fn Ledger.follow_series_moves(edit self, export: Export, coverage: Coverage)
   keys = series_moves.new_keys(@meetings, @excepted, export, coverage)
   var rekeying = Rekeying {}
   for index, key in keys {
+    invariant every other, was in old @meetings {
+      @meetings[other] == was
+        or not _rest.has(other) and @meetings[other].is_same_but_for_key(was, canceler(was, export))
+    }
+
     edit meeting = @meetings[index]
     note_cancellation(edit meeting, export)  // `sync` will only look under the new key.
     rekeying.add(meeting.invite.key, key, export)
