@@ -503,5 +503,12 @@ pub fn match_meetings(meetings: [Meeting], evidence: Evidence) -> Matching {
   }
 
   prove if is_known { matcher.pairs_each_with_itself() and displaced.is_empty() }
-  matcher.outcome(displaced)
+  matched = matcher.outcome(displaced)
+
+  // This step keeps the proof quick: with every invite paired, the first new one can't exist.
+  prove if is_known { matched.added.is_empty() } by {
+    if matched.added.first() is some(position) { prove matcher.is_paired[position] }
+  }
+
+  matched
 }
