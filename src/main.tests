@@ -4,7 +4,8 @@ import server/scenarios {
   CommandResult, check_all_or_nothing, check_concurrent, move_clock, read_file_bytes, run_command,
   write_file,
 }
-import ./samples { export_of }
+import ./end_to_end/events { Event, block, budget, hiring, meeting, one_to_one }
+import ./samples { at, export_of, in_full }
 
 // Runs a test on a machine where the ledger has been set up.
 fn with_tool(scene: fn()) {
@@ -30,23 +31,31 @@ fn refusal(arguments: Str) -> Text {
   result.stderr.trim()
 }
 
-// An hour in February 2027, from a start such as "02 10:00".
-fn block(title: Str, start: Str, length: Str = "PT1H") -> Text {
-  "SUMMARY:{title} | DTSTART:202702{start.replace(" ", "T").replace(":", "")}00Z | DURATION:{length}"
+fn write_export(name: Str, events: [Event]) {
+  write_file(name, export_of(events.map(event => event.lines())))
 }
 
-fn meeting(uid: Str, title: Str, guest: Str, start: Str) -> Text {
-  people = "ORGANIZER:mailto:ceo@example.com | ATTENDEE;CN={guest}:mailto:{guest}@example.com"
-  "UID:{uid} | {block(title, start)} | {people}"
+// Syncs an export that was made at this time, which is written as `samples.at` reads it.
+fn sync(now: Str, events: [Event]) -> Text {
+  write_export("calendar.ics", events)
+  output("--now {in_full(now)} sync calendar.ics")
 }
 
-fn budget(start: Str, uid: Str = "a") -> Text { meeting(uid, "Budget", "Dana", start) }
+// The same for a whole file, which can have what an Event can't.
+fn sync_file(now: Str, file: Str) -> Text {
+  write_file("calendar.ics", file)
+  output("--now {in_full(now)} sync calendar.ics")
+}
 
-fn hiring(start: Str, uid: Str = "b") -> Text { meeting(uid, "Hiring", "Eli", start) }
+// What a sync says of each meeting, without its totals.
+fn news(now: Str, events: [Event]) -> Text {
+  lines = sync(now, events).lines()
+  lines[..lines.size - 1].join("\n")
+}
 
-fn sync(now: Str, events: [Text]) -> Text {
-  write_file("calendar.ics", export_of(events))
-  output("--now '2027-02-{now}' sync calendar.ics")
+// Replaces the ledger with one that an older build saved, given in base64.
+fn open_old_ledger(saved: Str) {
+  write_file("bumped.ledger", codec.from_base64(saved.replace("\n", "")) else panic("it's base64"))
 }
 
 test "setup changes just what it's given" with scenarios {
@@ -80,12 +89,7 @@ test "naming an assistant later doesn't bump a meeting that was only with them" 
 test "what the executive had declined by an address that's added later isn't a bump"
     with scenarios {
   with_tool(() => {
-    events: List<Text> = [
-      "{budget("02 10:00")} | ATTENDEE;PARTSTAT=DECLINED:mailto:home@example.com".replace(
-        "ceo@",
-        "Dana@",
-      ),
-    ]
+    events = [budget("02 10:00").run_by("Dana").declined_by("home")]
     _ = sync("01 08:00", events)
     _ = output("setup --executive ceo@example.com --executive home@example.com")
     expect sync("01 09:00", events) == "Export of Mon 1 Feb 09:00: 0 new meetings, 0 owed."
@@ -124,8 +128,8 @@ test "sync reports moves, deletions, recreated meetings and those that were held
 
 test "moving a whole series is one bump, and so is deleting it" with scenarios {
   with_tool(() => {
-    _ = sync("01 08:00", ["{budget("02 10:00")} | RRULE:FREQ=WEEKLY"])
-    later = "{budget("02 14:00")} | RRULE:FREQ=WEEKLY"
+    _ = sync("01 08:00", [budget("02 10:00").weekly()])
+    later = budget("02 14:00").weekly()
     expect sync("01 09:00", [later]) == """
       #1 Budget, with Dana
         Moved from Tue 2 Feb 10:00 to Tue 2 Feb 14:00: a bump.
@@ -133,7 +137,7 @@ test "moving a whole series is one bump, and so is deleting it" with scenarios {
       """
 
     // The new meeting is the occurrence that has come within the horizon.
-    expect sync("08 09:00", ["{later} | EXDATE:20270216T140000Z"]) == """
+    expect sync("08 09:00", [later.skipping("16")]) == """
       #1 Budget, with Dana
         Held on Tue 2 Feb 14:00.
       #3 Budget, with Dana
@@ -152,10 +156,10 @@ test "moving a whole series is one bump, and so is deleting it" with scenarios {
 
 test "an occurrence that's settled doesn't answer for a change to its series" with scenarios {
   with_tool(() => {
-    weekly = "{budget("02 10:00")} | RRULE:FREQ=WEEKLY;COUNT=3"
+    weekly = budget("02 10:00").weekly(3)
     _ = sync("02 08:00", [weekly])
     _ = output(each("held 1", "drop 1"))
-    _ = sync("02 12:00", if each(true, false) { [] } else { [weekly.replace("T10", "T14")] })
+    _ = sync("02 12:00", if each(true, false) { [] } else { [weekly.moved_to("02 14:00")] })
     expect output("owed")
       .starts_with("#2 Budget, with Dana\n  First due Tue 9 Feb 10:00, bumped once")
   })
@@ -163,10 +167,8 @@ test "an occurrence that's settled doesn't answer for a change to its series" wi
 
 test "occurrences that the executive declines one by one each count" with scenarios {
   with_tool(() => {
-    weekly = "{budget("02 10:00")} | RRULE:FREQ=WEEKLY;COUNT=3"
-    declined = ["02", "09"].map(
-      day => "{budget("{day} 10:00")} | RECURRENCE-ID:202702{day}T100000Z | ATTENDEE;PARTSTAT=DECLINED:mailto:ceo@example.com"
-    )
+    weekly = budget("02 10:00").weekly(3)
+    declined = ["02", "09"].map(day => weekly.exception("{day} 10:00").declined_by("ceo"))
     _ = sync("01 08:00", [weekly])
     expect sync("01 09:00", [weekly] + declined).ends_with("0 new meetings, 2 owed.")
   })
@@ -174,32 +176,31 @@ test "occurrences that the executive declines one by one each count" with scenar
 
 test "an occurrence that was taken as held is owed if it's deleted and recreated" with scenarios {
   with_tool(() => {
-    weekly = "{budget("02 10:00")} | RRULE:FREQ=WEEKLY;COUNT=3"
+    weekly = budget("02 10:00").weekly(3)
     _ = sync("02 08:00", [weekly])
     _ = sync("02 12:00", [weekly])
-    expect sync("02 13:00", ["{weekly} | EXDATE:20270202T100000Z", budget("04 10:00", "c")])
+    expect sync("02 13:00", [weekly.skipping("02"), budget("04 10:00", "c")])
       .ends_with("0 new meetings, 1 owed.")
   })
 }
 
 test "a series that's deleted and put back is tracked again" with scenarios {
   with_tool(() => {
-    weekly = "{budget("02 10:00")} | RRULE:FREQ=WEEKLY;COUNT=2"
+    weekly = budget("02 10:00").weekly(2)
     _ = sync("01 08:00", [weekly])
     _ = sync("01 09:00", [])
     expect sync("01 10:00", [weekly]).ends_with("0 new meetings, 1 owed.")
     expect output("show 1").contains("Taken off Tue 2 Feb 10:00 and put back: not a bump.")
-    expect sync("01 11:00", ["{weekly} | EXDATE:20270209T100000Z"]).ends_with("2 owed.")
+    expect sync("01 11:00", [weekly.skipping("09")]).ends_with("2 owed.")
   })
 }
 
 test "an export can show that a move was the guest's" with scenarios {
   with_tool(() => {
-    people = each(
-      "ORGANIZER:mailto:dana@example.com | ATTENDEE:mailto:ceo@example.com",
-      "ORGANIZER:mailto:ceo@example.com | ATTENDEE;PARTSTAT=DECLINED:mailto:dana@example.com",
-    )
-    _ = sync("01 08:00", ["UID:a | {block("Budget", "02 10:00")} | {people}"])
+    planned = budget("02 10:00")
+    _ = sync("01 08:00", [
+      each(planned.given_to("ceo").run_by("Dana"), planned.declined_by("Dana")),
+    ])
     expect sync("01 09:00", [budget("03 10:00", each("a", "b"))]).contains("the guest asked.")
     expect output("owed").contains("never bumped")
   })
@@ -208,7 +209,7 @@ test "an export can show that a move was the guest's" with scenarios {
 test "a decline that first shows on the canceled event is the guest's move" with scenarios {
   with_tool(() => {
     _ = sync("01 08:00", [hiring("04 11:00")])
-    canceled = "{hiring("04 11:00").replace("CN=", "PARTSTAT=DECLINED;CN=")} | STATUS:CANCELLED"
+    canceled = hiring("04 11:00").declined_by("Eli").canceled()
     expect sync("02 08:00", [canceled]) == """
       #1 Hiring, with Eli
         Taken off Thu 4 Feb 11:00: the guest asked.
@@ -222,7 +223,7 @@ test "an export that's damaged, old or mostly empty changes nothing" with scenar
   with_tool(() => {
     _ = sync("01 08:00", ["a", "b", "c", "d", "e"].map(uid => budget("02 10:00", uid)))
     write_file("cut.ics", "BEGIN:VCALENDAR\n")
-    write_file("empty.ics", export_of([]))
+    write_export("empty.ics", [])
     expect refusal("sync cut.ics")
       == "bumped: line 1 of the export: the file is cut short in this VCALENDAR"
     expect refusal("sync missing.ics") == `bumped: "missing.ics": no such file or folder`
@@ -237,10 +238,10 @@ test "an export that's damaged, old or mostly empty changes nothing" with scenar
 
 test "a fresh copy of an old export is refused, so a postponement is counted once" with scenarios {
   with_tool(() => {
-    moved = ["{budget("03 10:00")} | SEQUENCE:1"]
+    moved = [budget("03 10:00").edition(1)]
     _ = sync("01 08:00", [budget("02 10:00")])
     _ = sync("01 09:00", moved)
-    write_file("copy.ics", export_of([budget("02 10:00")]))
+    write_export("copy.ics", [budget("02 10:00")])
     expect refusal("--now 2027-02-01T10:00 sync copy.ics{each("", " --dry-run")}")
       == "bumped: this export looks older than the last one. It has #1 Budget, with Dana, at Tue 2 Feb 10:00 instead of Wed 3 Feb 10:00, with a lower SEQUENCE. Export the calendar again, or if this one is right, add --force"
     expect sync("01 11:00", moved) == "Export of Mon 1 Feb 11:00: 0 new meetings, 1 owed."
@@ -250,12 +251,12 @@ test "a fresh copy of an old export is refused, so a postponement is counted onc
 
 test "an older export is taken with --force, and the next is compared with it" with scenarios {
   with_tool(() => {
-    _ = sync("01 08:00", ["{budget("04 10:00")} | SEQUENCE:5"])
-    write_file("copy.ics", export_of(["{budget("03 10:00")} | SEQUENCE:2"]))
-    write_file("older.ics", export_of(["{budget("02 10:00")} | SEQUENCE:1"]))
+    _ = sync("01 08:00", [budget("04 10:00").edition(5)])
+    write_export("copy.ics", [budget("03 10:00").edition(2)])
+    write_export("older.ics", [budget("02 10:00").edition(1)])
     expect output("--now 2027-02-01T09:00 sync copy.ics --force").contains("10:00: not a bump.")
     expect refusal("--now 2027-02-01T09:00 sync older.ics").contains("instead of Wed 3 Feb 10:00")
-    expect sync("01 10:00", ["{budget("05 10:00")} | SEQUENCE:3"]).contains("10:00: a bump.")
+    expect sync("01 10:00", [budget("05 10:00").edition(3)]).contains("10:00: a bump.")
   })
 }
 
@@ -263,12 +264,12 @@ test "an older export is noticed by the identifier, whatever the meeting would b
     with scenarios {
   with_tool(() => {
     _ = sync("01 07:00", [budget("02 10:00")])
-    _ = sync("01 08:00", ["{budget("04 10:00")} | SEQUENCE:1"])
-    events: List<Text> = each(
+    _ = sync("01 08:00", [budget("04 10:00").edition(1)])
+    events: List<Event> = each(
       [hiring("02 10:00", "a")],
       [budget("02 10:00"), block("Crisis", "02 10:00"), budget("05 10:00", "c")],
     )
-    write_file("copy.ics", export_of(events))
+    write_export("copy.ics", events)
     expect refusal("--now 2027-02-03 sync copy.ics").contains("looks older")
   })
 }
@@ -277,8 +278,8 @@ test "a lower SEQUENCE isn't refused unless it comes with another start for that
     with scenarios {
   with_tool(() => {
     twice = [budget("02 10:00"), hiring("03 10:00", "a")]
-    _ = sync("01 08:00", twice.map(event => "{event} | SEQUENCE:1"))
-    events: List<Text> = each(twice, [budget("04 10:00", "c"), hiring("05 10:00", "d")])
+    _ = sync("01 08:00", twice.map(event => event.edition(1)))
+    events: List<Event> = each(twice, [budget("04 10:00", "c"), hiring("05 10:00", "d")])
     expect sync("01 09:00", events).contains("0 new meetings")
   })
 }
@@ -288,7 +289,7 @@ test "a sync only needs --force if five meetings, and over half, have gone" with
     (known, gone, is_refused) = each((4, 4, false), (10, 5, false), (9, 5, true))
     events = List.filled_by(known, number => budget("02 10:00", "{number}"))
     _ = sync("01 08:00", events)
-    write_file("fewer.ics", export_of(events[gone..]))
+    write_export("fewer.ics", events[gone..])
     arguments = "--now 2027-02-02 sync fewer.ics"
     if is_refused { expect refusal(arguments).contains("add --force") }
     expect output(if is_refused { "{arguments} --force" } else { arguments })
@@ -298,14 +299,11 @@ test "a sync only needs --force if five meetings, and over half, have gone" with
 
 test "old meetings that were declined don't make an empty export believable" with scenarios {
   with_tool(() => {
-    declined = List.filled_by(
-      5,
-      number => budget("02 10:00", "old {number}").replace("CN=", "PARTSTAT=DECLINED;CN="),
-    )
+    declined = List.filled_by(5, number => budget("02 10:00", "old {number}").declined_by("Dana"))
     coming = List.filled_by(5, number => hiring("09 10:00", "new {number}"))
     _ = sync("01 08:00", declined + coming)
     _ = sync("03 08:00", declined + coming)
-    write_file("empty.ics", export_of([]))
+    write_export("empty.ics", [])
     expect refusal("--now 2027-02-04 sync empty.ics").contains("5 of 5 meetings are missing")
   })
 }
@@ -335,19 +333,17 @@ const first_version_ledger = """
 
 test "an old ledger keeps what was held, and knows what its last export showed" with scenarios {
   with_tool(() => {
-    saved = codec.from_base64(first_version_ledger.replace("\n", "")) else panic("it's base64")
-    write_file("bumped.ledger", saved)
+    open_old_ledger(first_version_ledger)
     expect output("--now 2026-02-02T12:00 suggest") == "No meeting needs a new time."
-    events: List<Text> = [
-      budget("01 10:00"),
-      block("Crisis", "01 10:00"),
-      hiring("03 10:00"),
-      meeting("c", "Chat", "Fay", "03 12:00"),
-      meeting("d", "Legal", "Gus", "03 14:00").replace("ceo@", "Gus@"),
-      block("Offsite", "03 09:00", "PT8H"),
+    events: List<Event> = [
+      budget("2026-02-01 10:00"),
+      block("Crisis", "2026-02-01 10:00"),
+      hiring("2026-02-03 10:00"),
+      meeting("c", "Chat", "Fay", "2026-02-03 12:00"),
+      meeting("d", "Legal", "Gus", "2026-02-03 14:00").run_by("Gus"),
+      block("Offsite", "2026-02-03 09:00", 8h),
     ]
-    write_file("calendar.ics", export_of(events).replace("202702", "202602"))
-    expect output("--now 2026-02-04 sync calendar.ics") == """
+    expect sync("2026-02-04 00:00", events) == """
       #2 Hiring, with Eli
         Not known to have been held on Tue 3 Feb 10:00-11:00: something was booked over it.
       #4 Legal, with Gus
@@ -371,15 +367,9 @@ const ledger_with_no_sequences = """
 test "an old ledger keeps its bumps, and has no SEQUENCE to compare until its next sync"
     with scenarios {
   with_tool(() => {
-    saved = codec.from_base64(ledger_with_no_sequences.replace("\n", "")) else panic("it's base64")
-    write_file("bumped.ledger", saved)
-    for (name, event) in [
-      ("copy", "{budget("03 10:00")} | SEQUENCE:-1"),
-      ("same", "{budget("04 10:00")} | SEQUENCE:5"),
-    ] {
-      write_file("{name}.ics", export_of([event]).replace("202702", "202602"))
-    }
-
+    open_old_ledger(ledger_with_no_sequences)
+    write_export("copy.ics", [budget("2026-02-03 10:00").edition(-1)])
+    write_export("same.ics", [budget("2026-02-04 10:00").edition(5)])
     expect output("--now 2026-02-02 sync copy.ics --dry-run").contains("10:00: not a bump.")
     expect output("--now 2026-02-02 sync same.ics").starts_with("Export of")
     expect refusal("--now 2026-02-02 sync copy.ics").contains("looks older")
@@ -497,30 +487,23 @@ test "a missed meeting is owed until its new time, though its old one stays" wit
   })
 }
 
-// An event on Monday 2 March 2026, between times such as "0930".
-fn on_monday(title: Str, start: Str, end: Str, guest: Str? = none) -> Text {
-  event = "UID:{title} | SUMMARY:{title} | DTSTART:20260302T{start}00 | DTEND:20260302T{end}00"
-  name = guest else return event
-  "{event} | ORGANIZER:mailto:ceo@example.com | ATTENDEE;CN={name}:mailto:{name}@example.com"
-}
-
 const tuesday = "--now 2026-03-03T08:00"
 
 // Dana's review, #3, was booked over by a call. The chat never had its time to itself, the hold on
 // the vendor's hour went again, and the hiring plan only touches the call.
 fn with_crisis(scene: fn()) {
-  planned: List<Text> = [
-    on_monday("Lunch", "1200", "1300"),
-    on_monday("Vendor intro", "1000", "1100", "Tom"),
-    on_monday("Career chat", "1200", "1230", "Eli"),
-    on_monday("Budget review", "1500", "1600", "Dana"),
-    on_monday("Hiring plan", "1630", "1700", "Omar"),
+  planned: List<Event> = [
+    block("Lunch", "2026-03-02 12:00"),
+    meeting("vendor", "Vendor intro", "Tom", "2026-03-02 10:00"),
+    meeting("career", "Career chat", "Eli", "2026-03-02 12:00", 30m),
+    meeting("budget", "Budget review", "Dana", "2026-03-02 15:00"),
+    meeting("hiring", "Hiring plan", "Omar", "2026-03-02 16:30", 30m),
   ]
-  crisis = planned + [on_monday("Crisis call", "1430", "1630", "Ruth")]
+  crisis = planned + [meeting("crisis", "Crisis call", "Ruth", "2026-03-02 14:30", 2h)]
   with_tool(() => {
-    write_file("first.ics", export_of(planned))
-    write_file("second.ics", export_of(crisis + [on_monday("Hold", "1000", "1100")]))
-    write_file("third.ics", export_of(crisis))
+    write_export("first.ics", planned)
+    write_export("second.ics", crisis + [block("Hold", "2026-03-02 10:00")])
+    write_export("third.ics", crisis)
     expect output("--now 2026-03-02T08:00 sync first.ics")
       == "Export of Mon 2 Mar 08:00: 4 new meetings, 0 owed."
     expect output("--now 2026-03-02T09:00 sync second.ics")
@@ -577,8 +560,8 @@ test "the assistant's word ends the debt of a meeting that was booked over" with
 test "a meeting that was booked over is bumped once by a move, and can then be held"
     with scenarios {
   with_crisis(() => {
-    moved = on_monday("Budget review", "1500", "1600", "Dana").replace("20260302", "20260304")
-    write_file("moved.ics", export_of([moved]))
+    moved = meeting("budget", "Budget review", "Dana", "2026-03-04 15:00")
+    write_export("moved.ics", [moved])
     expect output("{tuesday} sync moved.ics") == """
       #3 Budget review, with Dana
         Moved from Mon 2 Mar 15:00 to Wed 4 Mar 15:00: a bump.
@@ -616,17 +599,17 @@ test "a week with a decline, a copy of an old export and two meetings that are s
     plan = meeting("plan", "Hiring plan", "Ann", "03 12:00")
     vendor = meeting("vendor", "Vendor intro", "Tom", "03 14:00")
     chat = meeting("chat", "Career chat", "Eli", "04 11:00")
-    design = "{meeting("design", "Design review", "Bo", "04 14:00")} | ATTENDEE;CN=Cy:mailto:cy@example.com"
+    design = meeting("design", "Design review", "Bo Cy", "04 14:00")
     planned = [budget("02 10:00"), plan, vendor, chat, design]
     expect sync("01 08:00", planned) == "Export of Mon 1 Feb 08:00: 5 new meetings, 0 owed."
 
     // Eli and Bo have declined, and Cy hasn't.
-    changed: List<Text> = [
-      "{budget("03 10:00")} | SEQUENCE:1",
+    changed: List<Event> = [
+      budget("03 10:00").edition(1),
       plan,
       vendor,
-      "{chat.replace("CN=Eli", "CN=Eli;PARTSTAT=DECLINED")} | STATUS:CANCELLED | SEQUENCE:1",
-      "{design.replace("CN=Bo", "CN=Bo;PARTSTAT=DECLINED")} | STATUS:CANCELLED | SEQUENCE:1",
+      chat.declined_by("Eli").canceled().edition(1),
+      design.declined_by("Bo").canceled().edition(1),
     ]
     expect sync("02 08:00", changed) == """
       #1 Budget, with Dana
@@ -638,7 +621,7 @@ test "a week with a decline, a copy of an old export and two meetings that are s
       Export of Tue 2 Feb 08:00: 0 new meetings, 3 owed.
       """
 
-    write_file("copy.ics", export_of(planned))
+    write_export("copy.ics", planned)
     expect refusal("--now 2027-02-02T09:00 sync copy.ics").contains("--force")
 
     // The hiring plan was held, so its look-alike is a new meeting.
@@ -676,19 +659,14 @@ test "a week with a decline, a copy of an old export and two meetings that are s
 test "for the days that an export leaves out, the one before it decides" with scenarios {
   with_tool(() => {
     is_series = each(true, false)
-    review: Text = if is_series {
-      "{budget("02 10:00")} | RRULE:FREQ=WEEKLY"
-    } else {
-      budget("02 10:00")
-    }
-
+    review = if is_series { budget("02 10:00").weekly() } else { budget("02 10:00") }
     is_booked_over = each(true, false)
     _ = sync("01 08:00", [review])
     _ = sync("01 09:00", [
       review,
       block("Crisis", if is_booked_over { "02 10:30" } else { "02 11:00" }),
     ])
-    write_file("later.ics", export_of(if is_series { [review] } else { [] }))
+    write_export("later.ics", if is_series { [review] } else { [] })
     printed = output("--now 2027-02-03 sync later.ics --starts 2027-02-03")
     expect printed.contains("something was booked over it") == is_booked_over
     expect output("show 1").ends_with("Now held, never bumped.") != is_booked_over
@@ -698,10 +676,10 @@ test "for the days that an export leaves out, the one before it decides" with sc
 test "an occurrence on a day that's left out is judged by the length that it was last shown with"
     with scenarios {
   with_tool(() => {
-    weekly = "{budget("02 10:00")} | RRULE:FREQ=WEEKLY;COUNT=2"
+    weekly = budget("02 10:00").weekly(2)
     _ = sync("01 08:00", [weekly])
     _ = sync("02 10:40", [weekly, block("Crisis", "02 10:30")])
-    write_file("later.ics", export_of([weekly.replace("PT1H", "PT30M")]))
+    write_export("later.ics", [weekly.lasting(30m)])
     expect output("--now 2027-02-03 sync later.ics --starts 2027-02-03")
       .contains("something was booked over it")
   })
@@ -709,11 +687,10 @@ test "an occurrence on a day that's left out is judged by the length that it was
 
 test "a meeting that was owed stays so if an export leaves its day out" with scenarios {
   with_tool(() => {
-    rule = each("", " | RRULE:FREQ=WEEKLY")
-    review = "{budget("02 10:00")}{rule}"
-    _ = sync("01 08:00", ["{budget("02 09:00")}{rule}"])
+    review = each(budget("02 10:00"), budget("02 10:00").weekly())
+    _ = sync("01 08:00", [review.moved_to("02 09:00")])
     _ = sync("01 09:00", [review, block("Crisis", each("02 10:30", "02 11:00"))])
-    write_file("later.ics", export_of(if rule.is_empty() { [] } else { [review] }))
+    write_export("later.ics", if review.rule is none { [] } else { [review] })
     expect output("--now 2027-02-03 sync later.ics --starts 2027-02-03").ends_with("1 owed.")
   })
 }
@@ -721,14 +698,14 @@ test "a meeting that was owed stays so if an export leaves its day out" with sce
 test "an occurrence keeps its history if its exception is left out along with its day"
     with scenarios {
   with_tool(() => {
-    weekly = "{budget("02 10:00")} | RRULE:FREQ=WEEKLY;COUNT=2"
+    weekly = budget("02 10:00").weekly(2)
     (exception, standing) = each(
-      ("{budget("02 10:00")} | STATUS:CANCELLED", "needs a new time, bumped once"),
-      (budget("02 09:00"), "held, never bumped"),
+      (weekly.exception("02 10:00").canceled(), "needs a new time, bumped once"),
+      (weekly.exception("02 10:00").moved_to("02 09:00"), "held, never bumped"),
     )
     _ = sync("01 08:00", [weekly])
-    _ = sync("01 09:00", [weekly, "{exception} | RECURRENCE-ID:20270202T100000Z"])
-    write_file("later.ics", export_of([weekly]))
+    _ = sync("01 09:00", [weekly, exception])
+    write_export("later.ics", [weekly])
     _ = output("--now 2027-02-03 sync later.ics --starts 2027-02-03")
     expect output("show 1").ends_with("Now {standing}.")
   })
@@ -739,7 +716,7 @@ test "an owed meeting is recognized if it's recreated on a day after those that 
   with_tool(() => {
     _ = sync("01 08:00", [budget("02 09:00")])
     _ = sync("01 09:00", [budget("02 10:00")])
-    write_file("later.ics", export_of([budget("04 10:00", "c")]))
+    write_export("later.ics", [budget("04 10:00", "c")])
     expect output("--now 2027-02-03 sync later.ics --starts 2027-02-03")
       .ends_with("0 new meetings, 1 owed.")
     expect output("show 1").ends_with("Thu 4 Feb 10:00-11:00, bumped 2 times.")
@@ -750,10 +727,10 @@ test "moving a series onto another event doesn't book it over, unless it had tha
     with scenarios {
   with_tool(() => {
     crisis = block("Crisis", "09 10:00")
-    weekly = "{budget("02 10:00")} | RRULE:FREQ=WEEKLY;COUNT=2"
+    weekly = budget("02 10:00").weekly(2)
     had_time = each(true, false)
     _ = sync("01 08:00", if had_time { [weekly] } else { [weekly, crisis] })
-    _ = sync("01 09:00", [weekly.replace("T10", "T14"), crisis])
+    _ = sync("01 09:00", [weekly.moved_to("02 14:00"), crisis])
     _ = sync("01 10:00", [weekly, crisis])
     expect sync("10 08:00", [weekly, crisis]).contains("Tue 9 Feb 10:00-11:00: something")
       == had_time
@@ -762,11 +739,11 @@ test "moving a series onto another event doesn't book it over, unless it had tha
 
 test "a series overlaps a meeting that's under way, though its own time has passed" with scenarios {
   with_tool(() => {
-    standup = "UID:s | {block("Standup", "01 10:00", "PT15M")} | RRULE:FREQ=DAILY"
+    standup = block("Standup", "01 10:00", 15m).repeating("FREQ=DAILY")
     was_clear = each(true, false)
     _ = sync("02 10:20", [budget("02 10:00")] + if was_clear { [] } else { [standup] })
     _ = sync("02 10:40", [budget("02 10:00"), standup])
-    ended = budget("02 10:00").replace("PT1H", each("PT1H", "PT30M"))
+    ended = budget("02 10:00").lasting(each(1h, 30m))
     expect sync("02 12:00", [ended, standup])
       .ends_with(if was_clear { "1 owed." } else { "0 owed." })
   })
@@ -774,9 +751,9 @@ test "a series overlaps a meeting that's under way, though its own time has pass
 
 test "an occurrence that's cut short after a sync during it isn't taken as deleted" with scenarios {
   with_tool(() => {
-    weekly = "{budget("02 10:00")} | RRULE:FREQ=WEEKLY;COUNT=2"
+    weekly = budget("02 10:00").weekly(2)
     _ = sync("02 10:40", [weekly])
-    expect sync("02 12:00", [weekly.replace("PT1H", "PT30M")])
+    expect sync("02 12:00", [weekly.lasting(30m)])
       == "Export of Tue 2 Feb 12:00: 0 new meetings, 0 owed."
     expect output("show 1").ends_with("Now held, never bumped.")
   })
@@ -786,7 +763,7 @@ test "an owed meeting stays so if a series overlapped it before the previous exp
     with scenarios {
   with_tool(() => {
     (start, owed) = each(("01 10:00", 1), ("01 09:45", 0))
-    events = [budget("02 10:00"), "UID:s | {block("Standup", start, "PT15M")} | RRULE:FREQ=DAILY"]
+    events = [budget("02 10:00"), block("Standup", start, 15m).repeating("FREQ=DAILY")]
     _ = sync("01 08:00", [budget("01 14:00")])
     _ = sync("02 10:20", events)
     expect sync("02 12:00", events).ends_with("{owed} owed.")
@@ -795,10 +772,9 @@ test "an owed meeting stays so if a series overlapped it before the previous exp
 
 test "a series overlaps a meeting that's over a year ahead" with scenarios {
   with_tool(() => {
-    lunch = "UID:l | DTSTART:20250101T120000Z | DURATION:PT1H | RRULE:FREQ=DAILY"
+    lunch = block("Lunch", "2025-01-01 12:00").repeating("FREQ=DAILY")
     events = [budget("02 12:00"), hiring("03 12:00")]
-    write_file("early.ics", export_of(events + ["{lunch} | EXDATE:20270203T120000Z"]))
-    _ = output("--now 2025-06-01 sync early.ics")
+    _ = sync("2025-06-01 00:00", events + [Event { ..lunch, excluded: [at("03 12:00")] }])
     expect sync("04 08:00", events + [lunch]) == """
       #2 Hiring, with Eli
         Not known to have been held on Wed 3 Feb 12:00-13:00: something was booked over it.
@@ -814,11 +790,11 @@ test "a meeting at either end of time doesn't stop a sync" with scenarios {
       ("20300101T000000Z", "99991231T235959Z"),
       ("99991231T230000Z", "99991231T235959Z"),
     )
-    events: List<Text> = [
+    file = export_of([
       "UID:a | DTSTART:{start} | DTEND:{end} | ATTENDEE:mailto:dana@example.com",
-      "UID:b | {block("Retreat", "01 10:00", "P2D")} | RRULE:FREQ=YEARLY;BYMONTH=12;BYMONTHDAY=31",
-    ]
-    expect sync("01 08:00", events).ends_with("1 new meeting, 0 owed.")
+      "UID:b | DTSTART:20270201T100000Z | DURATION:P2D | RRULE:FREQ=YEARLY;BYMONTH=12;BYMONTHDAY=31",
+    ])
+    expect sync_file("01 08:00", file).ends_with("1 new meeting, 0 owed.")
   })
 }
 
@@ -858,7 +834,7 @@ test "missing or linking a meeting whose time has passed is a bump, unless the g
 test "suggest works around fixed events, meetings and fragile hours" with scenarios {
   with_debts(() => {
     _ = sync("01 11:00", [
-      block("Flight", "02 08:00", "PT2H"),
+      block("Flight", "02 08:00", 2h),
       meeting("c", "Legal", "Fay", "02 12:30"),
     ])
     expect output("--now '2027-02-01 11:00' suggest") == """
@@ -877,9 +853,8 @@ test "suggest works around fixed events, meetings and fragile hours" with scenar
 test "a meeting's choices are on different days, even if one has 25 hours" with scenarios {
   with_tool(() => {
     _ = output("setup --zone America/New_York --workday sun --day-starts 22:00 --day-ends 23:59")
-    write_file("first.ics", export_of([budget("02 10:00").replace("PT1H", "PT30M")]))
-    write_file("empty.ics", export_of([]))
-    for name in ["first", "empty"] { _ = output("--now 2026-10-30 sync {name}.ics") }
+    _ = sync("2026-10-30 00:00", [budget("02 10:00").lasting(30m)])
+    _ = sync("2026-10-30 00:00", [])
     expect output("--now 2026-10-30 suggest").count("Offer Sun 1 Nov") == 1
   })
 }
@@ -953,12 +928,6 @@ test "an emergency that can't be placed is refused" with scenarios {
   })
 }
 
-// Sam's 1:1, on Tuesdays at 10:00 from 2 February, less the days that are `skipped`.
-fn one_to_one(skipped: Str = "", uid: Str = "sam", count: Int = 4) -> Text {
-  exclusions = skipped.words().map(day => " | EXDATE:202702{day}T100000Z").join("")
-  "{meeting(uid, "1:1", "Sam", "02 10:00")} | RRULE:FREQ=WEEKLY;COUNT={count}{exclusions}"
-}
-
 // The numbers, up to `last`, of the meetings that `show` calls standing.
 fn standing_numbers(last: Int) -> List<Int> {
   List
@@ -968,7 +937,7 @@ fn standing_numbers(last: Int) -> List<Int> {
 
 test "standing marks a whole series, past and future, and nothing else" with scenarios {
   with_tool(() => {
-    others: List<Text> = [budget("24 10:00"), "{hiring("25 10:00")} | RRULE:FREQ=DAILY;COUNT=1"]
+    others: List<Event> = [budget("24 10:00"), hiring("25 10:00").repeating("FREQ=DAILY;COUNT=1")]
     _ = sync("01 08:00", others + [one_to_one(count: 3)])
     _ = sync("03 08:00", others + [one_to_one(count: 3)])
     expect output("standing 2") == """
@@ -991,7 +960,7 @@ test "an occurrence stays in its series when it's recreated or linked" with scen
       one_to_one("02 09 16"),
       meeting("x", "1:1", "Sam", "03 10:00"),
       meeting("y", "Coffee", "Sam", "10 10:00"),
-      "{meeting("z", "Walk", "Sam", "17 10:00")} | RRULE:FREQ=WEEKLY;COUNT=2",
+      meeting("z", "Walk", "Sam", "17 10:00").weekly(2),
     ])
     _ = output("link 2 5")
     _ = output("link 3 6")
@@ -1021,11 +990,11 @@ test "a series stays marked, with its past, under one new identifier after anoth
     if is_marked_first { _ = output("standing 1") }
 
     // It's recreated at its own time or another, or after it has been off the calendar for a sync.
-    (hour, was_gone) = each(("T10", false), ("T14", false), ("T10", true))
+    (start, was_gone) = each(("02 10:00", false), ("02 14:00", false), ("02 10:00", true))
     if was_gone { _ = sync("03 09:00", []) }
-    _ = sync("03 10:00", [one_to_one(uid: "b", count: 2).replace("T10", hour)])
-    _ = sync("03 11:00", [one_to_one(uid: "c", count: 3).replace("T10", hour)])
-    _ = sync("03 12:00", [one_to_one(uid: "c").replace("T10", hour)])
+    _ = sync("03 10:00", [one_to_one(uid: "b", count: 2).moved_to(start)])
+    _ = sync("03 11:00", [one_to_one(uid: "c", count: 3).moved_to(start)])
+    _ = sync("03 12:00", [one_to_one(uid: "c").moved_to(start)])
     if not is_marked_first { _ = output("standing 4") }
     expect standing_numbers(4) == [1, 2, 3, 4]
   })
@@ -1035,7 +1004,7 @@ test "another series isn't marked for taking the place of one occurrence" with s
   with_tool(() => {
     _ = sync("01 08:00", [one_to_one(count: 2)])
     _ = output("standing 1")
-    other = "{meeting("b", "1:1", "Sam", "09 10:00")} | RRULE:FREQ=DAILY;COUNT=2"
+    other = meeting("b", "1:1", "Sam", "09 10:00").repeating("FREQ=DAILY;COUNT=2")
     expect sync("01 09:00", [one_to_one("09", count: 2), other]).ends_with("1 new meeting, 0 owed.")
     expect standing_numbers(3) == [1, 2]
   })
@@ -1043,10 +1012,10 @@ test "another series isn't marked for taking the place of one occurrence" with s
 
 test "a new identifier goes to the series with the most occurrences under it" with scenarios {
   with_tool(() => {
-    mondays = "{meeting("a", "1:1", "Sam", "01 10:00")} | RRULE:FREQ=WEEKLY;COUNT=1"
+    mondays = meeting("a", "1:1", "Sam", "01 10:00").weekly(1)
     _ = sync("01 08:00", [mondays, one_to_one(count: 2)])
     _ = output("standing 2")
-    both = "{meeting("b", "1:1", "Sam", "01 10:00")} | RRULE:FREQ=WEEKLY;BYDAY=MO,TU;COUNT=4"
+    both = meeting("b", "1:1", "Sam", "01 10:00").repeating("FREQ=WEEKLY;BYDAY=MO,TU;COUNT=4")
     expect sync("01 09:00", [both]).ends_with("1 new meeting, 0 owed.")
     expect standing_numbers(4) == [2, 3, 4]
   })
@@ -1071,8 +1040,8 @@ fn with_skips_made_up(scene: fn()) {
   })
 }
 
-fn told(numbers: [Int], news: Str) -> Text {
-  numbers.map(number => "#{number} 1:1, with Sam\n  {news}").join("\n")
+fn told(numbers: [Int], said: Str) -> Text {
+  numbers.map(number => "#{number} 1:1, with Sam\n  {said}").join("\n")
 }
 
 test "a debt that's made up is settled, and keeps its bumps" with scenarios {
@@ -1099,10 +1068,10 @@ test "debts come back if the occurrence that made them up wasn't held, or it's u
 
 test "debts come back if a sync finds that their occurrence was put off" with scenarios {
   with_skips_made_up(() => {
-    moved = meeting("sam", "1:1", "Sam", "18 10:00")
-    events: List<Text> = each(
-      [one_to_one("02 09"), "{moved} | RECURRENCE-ID:20270216T100000Z"],
-      [one_to_one("02 09 16"), moved.replace("UID:sam", "UID:x")],
+    moved = one_to_one().exception("16 10:00").moved_to("18 10:00")
+    events: List<Event> = each(
+      [one_to_one("02 09"), moved],
+      [one_to_one("02 09 16"), meeting("x", "1:1", "Sam", "18 10:00")],
     )
     expect sync("17 09:00", events).starts_with("{told([1, 2], "Owed again.")}\n#3 1:1")
     expect sync("19 08:00", events).starts_with("{told([1, 2], "Made up by #3.")}\n#3 1:1")
@@ -1144,12 +1113,17 @@ test "reopening one that was dropped only undoes that" with scenarios {
 
 test "an occurrence only makes up a debt if it has all of its guests" with scenarios {
   with_tool(() => {
-    eli = " | ATTENDEE;CN=Eli:mailto:eli@example.com"
     is_debt_with_eli = each(true, false)
-    (first, later): (Str, Str) = if is_debt_with_eli { (eli, "") } else { ("", eli) }
-    _ = sync("01 08:00", ["{one_to_one()}{first}"])
+    (first, later): (Str, Str) = if is_debt_with_eli {
+      ("Sam Eli", "Sam")
+    } else {
+      ("Sam", "Sam Eli")
+    }
+
+    _ = sync("01 08:00", [one_to_one().given_to(first)])
     _ = output("standing 1")
-    expect sync("10 08:00", ["{one_to_one("02")}{later}"]).contains("a bump.\n  Made up by #2.")
+    expect sync("10 08:00", [one_to_one("02").given_to(later)])
+        .contains("a bump.\n  Made up by #2.")
       != is_debt_with_eli
   })
 }
@@ -1157,10 +1131,10 @@ test "an occurrence only makes up a debt if it has all of its guests" with scena
 test "one that was made up is tracked as a debt again if its own event is booked again"
     with scenarios {
   with_skips_made_up(() => {
-    moved = "{meeting("sam", "1:1", "Sam", "18 10:00")} | RECURRENCE-ID:20270202T100000Z"
-    (now, news) = each(("17 09:00", "Owed again."), ("19 08:00", "Held on Thu 18 Feb 10:00."))
+    moved = one_to_one().exception("02 10:00").moved_to("18 10:00")
+    (now, said) = each(("17 09:00", "Owed again."), ("19 08:00", "Held on Thu 18 Feb 10:00."))
     expect sync(now, [one_to_one("09"), moved])
-      .starts_with(told([1], "Booked again for Thu 18 Feb 10:00-11:00.\n  {news}\nExport of"))
+      .starts_with(told([1], "Booked again for Thu 18 Feb 10:00-11:00.\n  {said}\nExport of"))
     expect output("show 1").contains("1. Moved from Tue 2 Feb 10:00 to Thu 18 Feb 10:00: a bump.")
   })
 }
@@ -1285,8 +1259,8 @@ test "a shared time is none that any of the debts lost" with scenarios {
 test "debts are left for their next if no slot fits, or if it's owed itself" with scenarios {
   with_skips(() => {
     (event, hour) = each(
-      (block("Offsite", "11 00:00", "P5D"), 10),
-      ("{meeting("sam", "1:1", "Sam", "16 14:00")} | RECURRENCE-ID:20270216T100000Z", 14),
+      (block("Offsite", "11 00:00", 5 * 24h), 10),
+      (one_to_one().exception("16 10:00").moved_to("16 14:00"), 14),
     )
     _ = sync("10 08:00", [one_to_one("02 09"), event])
     expect plan_of("suggest")
@@ -1296,10 +1270,11 @@ test "debts are left for their next if no slot fits, or if it's owed itself" wit
 
 test "an occurrence that's dropped, declined or lacks a guest is nobody's next" with scenarios {
   with_skips(() => {
-    third = "{meeting("sam", "1:1", "Sam", "16 10:00")} | RECURRENCE-ID:20270216T100000Z"
-    event = each(third, third.replace("CN=", "PARTSTAT=DECLINED;CN="), third.replace("Sam", "Eli"))
+    third = one_to_one().exception("16 10:00")
+    declined = third.declined_by("Sam")
+    event = each(third, declined, third.given_to("Eli"))
     _ = sync("10 08:00", [one_to_one("02 09"), event])
-    if not event.contains("DECLINED") { _ = output("drop 3") }
+    if event != declined { _ = output("drop 3") }
     _ = output("setup --workday sun")
     expect plan_of("suggest --days 1").ends_with("Leave it for #4 on Tue 23 Feb 10:00.")
   })
@@ -1337,7 +1312,7 @@ test "an occurrence that an emergency moves stays between its neighbors" with sc
 
 test "an occurrence that an emergency moves is left for a next that's owed" with scenarios {
   with_skips(() => {
-    moved = "{meeting("sam", "1:1", "Sam", "24 10:00")} | RECURRENCE-ID:20270223T100000Z"
+    moved = one_to_one().exception("23 10:00").moved_to("24 10:00")
     _ = sync("10 08:00", [one_to_one("02 09"), moved])
     expect plan_of("emergency --at 2027-02-16T10:00")
       .ends_with("in all.\n  Leave it for #4 on Wed 24 Feb 10:00.")
@@ -1350,24 +1325,22 @@ test "an occurrence on the last day of time leaves no day after it" with scenari
     events = ["10", "12"].map(
       hour => "UID:a | DTSTART:99991231T{hour}0000Z | RECURRENCE-ID:99991231T{hour}0000Z | DURATION:PT1H | ATTENDEE:mailto:sam@example.com"
     )
-    _ = sync("01 08:00", events)
+    _ = sync_file("01 08:00", export_of(events))
     _ = output("standing 1")
-    _ = sync("01 09:00", events[..1])
+    _ = sync_file("01 09:00", export_of(events[..1]))
     expect plan_of("suggest").ends_with("No free slot was found. Try more --days.")
   })
 }
 
 test "three skipped 1:1s share one offer, protect the fourth and are made up by it" with scenarios {
   with_tool(() => {
-    people = "ORGANIZER:mailto:ceo@example.com | ATTENDEE"
-    sam = "UID:sam | SUMMARY:1:1 | DTSTART:20260303T100000 | DTEND:20260303T103000 | {people};CN=Sam:mailto:sam@example.com | RRULE:FREQ=WEEKLY;COUNT=6"
-    others: List<Text> = [
-      "UID:budget | SUMMARY:Budget review | DTSTART:20260318T090000 | DTEND:20260318T100000 | {people};CN=Dana:mailto:dana@example.com",
-      "UID:offsite | SUMMARY:Offsite | DTSTART:20260319T000000 | DTEND:20260324T000000",
+    sam = meeting("sam", "1:1", "Sam", "2026-03-03 10:00", 30m).weekly(6)
+    others: List<Event> = [
+      meeting("budget", "Budget review", "Dana", "2026-03-18 09:00"),
+      block("Offsite", "2026-03-19 00:00", 5 * 24h),
     ]
-    skips = "EXDATE:20260303T100000 | EXDATE:20260310T100000 | EXDATE:20260317T100000"
-    write_file("first.ics", export_of([sam] + others))
-    write_file("skipped.ics", export_of(["{sam} | {skips}"] + others))
+    write_export("first.ics", [sam] + others)
+    write_export("skipped.ics", [sam.skipping("03 10 17")] + others)
     expect output("sync first.ics --now 2026-03-02T08:00")
       == "Export of Mon 2 Mar 08:00: 7 new meetings, 0 owed."
 
@@ -1424,8 +1397,7 @@ const ledger_with_no_series = """
 test "an old ledger opens unmarked, with each meeting in its present event's series"
     with scenarios {
   with_tool(() => {
-    saved = codec.from_base64(ledger_with_no_series.replace("\n", "")) else panic("it's base64")
-    write_file("bumped.ledger", saved)
+    open_old_ledger(ledger_with_no_series)
     expect standing_numbers(3) == []
     expect refusal("standing 2").contains("isn't in a series")
     _ = output("standing 3")
@@ -1433,34 +1405,30 @@ test "an old ledger opens unmarked, with each meeting in its present event's ser
   })
 }
 
-// An event in March 2026, between times such as "04 1000" and "1100".
-fn in_march(title: Str, start: Str, end: Str, guest: Str? = none) -> Text {
-  on_monday(title, start[3..], end, guest).replace("20260302", "202603{start[..2]}")
-}
-
 test "a week in which meetings are double-booked, offered times and moved" with scenarios {
   with_tool(() => {
-    vendor = in_march("Vendor intro", "03 1500", "1600", "Tom")
-    review = in_march("Budget review", "04 1000", "1100", "Dana")
-    unchanged: List<Text> = [
-      in_march("Lunch", "05 1200", "1300"),
-      in_march("Chat", "05 1230", "1300", "Bo"),
-      in_march("Investor update", "05 1500", "1600", "Ivy").replace("ceo@", "Ivy@"),
-      in_march("Planning", "09 1000", "1100", "Cy"),
+    vendor = meeting("vendor", "Vendor intro", "Tom", "2026-03-03 15:00")
+    review = meeting("budget", "Budget review", "Dana", "2026-03-04 10:00")
+    unchanged: List<Event> = [
+      block("Lunch", "2026-03-05 12:00"),
+      meeting("chat", "Chat", "Bo", "2026-03-05 12:30", 30m),
+      meeting("investor", "Investor update", "Ivy", "2026-03-05 15:00").run_by("Ivy"),
+      meeting("planning", "Planning", "Cy", "2026-03-09 10:00"),
     ]
-    planned = unchanged + [in_march("Catch-up", "03 1400", "1430", "Eli"), vendor, review]
-    write_file("monday.ics", export_of(planned))
+    planned =
+      unchanged + [meeting("catch-up", "Catch-up", "Eli", "2026-03-03 14:00", 30m), vendor, review]
+    write_export("monday.ics", planned)
     expect output("sync monday.ics --now 2026-03-02T08:00")
       .ends_with("Export of Mon 2 Mar 08:00: 6 new meetings, 0 owed.")
 
     crowded = unchanged + [
-      vendor.replace("CN=", "PARTSTAT=DECLINED;CN="),
-      in_march("Dentist", "03 1500", "1600"),
-      in_march("Board call", "04 1000", "1100"),
-      in_march("Travel", "05 1530", "1700"),
+      vendor.declined_by("Tom"),
+      block("Dentist", "2026-03-03 15:00"),
+      block("Board call", "2026-03-04 10:00"),
+      block("Travel", "2026-03-05 15:30", 90m),
     ]
-    press = in_march("Press interview", "09 1030", "1130", "Pat")
-    write_file("tuesday.ics", export_of(crowded + [review, press]))
+    press = meeting("press", "Press interview", "Pat", "2026-03-09 10:30")
+    write_export("tuesday.ics", crowded + [review, press])
     expect output("sync tuesday.ics {tuesday}") == """
       #1 Catch-up, with Eli
         Taken off Tue 3 Mar 14:00: a bump.
@@ -1500,15 +1468,13 @@ test "a week in which meetings are double-booked, offered times and moved" with 
       """
     expect read_file_bytes("bumped.ledger") == synced
 
-    write_file(
+    write_export(
       "wednesday.ics",
-      export_of(
-        crowded + [
-          in_march("Budget review", "05 0900", "1000", "Dana"),
-          in_march("Catch-up", "05 1200", "1230", "Eli"),
-          in_march("Press interview", "09 0930", "1000", "Pat"),
-        ]
-      ),
+      crowded + [
+        meeting("budget", "Budget review", "Dana", "2026-03-05 09:00"),
+        meeting("catch-up", "Catch-up", "Eli", "2026-03-05 12:00", 30m),
+        meeting("press", "Press interview", "Pat", "2026-03-09 09:30", 30m),
+      ],
     )
     expect output("sync wednesday.ics --now 2026-03-04T10:30") == """
       #1 Catch-up, with Eli
@@ -1557,15 +1523,11 @@ test "no meeting is double-booked after the day on which the export's year runs 
     with scenarios {
   with_tool(() => {
     // That's 11 February, or the 10th if the export was made at midnight.
-    (made, now, listed) = each(
-      ("T08:00", "2027-02-01", 2),
-      ("T00:00", "2027-02-01", 1),
-      ("T08:00", "2027-02-11T09:00", 0),
-    )
+    (made, now, listed) =
+      each(("08:00", "2027-02-01", 2), ("00:00", "2027-02-01", 1), ("08:00", "2027-02-11T09:00", 0))
     planned = ["10", "11", "12"].map(day => budget("{day} 10:00", day))
-    for events in [planned, planned + [block("Away", "10 00:00", "P3D")]] {
-      write_file("calendar.ics", export_of(events))
-      _ = output("--now 2026-02-10{made} sync calendar.ics")
+    for events in [planned, planned + [block("Away", "10 00:00", 3 * 24h)]] {
+      _ = sync("2026-02-10 {made}", events)
     }
 
     expect output("--now {now} suggest").count("Double-booked at") == listed
@@ -1600,7 +1562,7 @@ test "a double-booked occurrence is listed by itself, and stays between its neig
         Offer Wed 17 Feb 09:00
       """
 
-    _ = sync("10 08:00", [one_to_one("02 09"), block("Away", "11 00:00", "P12D")])
+    _ = sync("10 08:00", [one_to_one("02 09"), block("Away", "11 00:00", 12 * 24h)])
     expect plan_of("suggest")
       .ends_with("Tue 16 Feb 10:00-11:00.\n  Leave it for #4 on Tue 23 Feb 10:00.")
     _ = output("setup --bump-limit 2")
@@ -1638,12 +1600,12 @@ test "a fixed event's hour is taken in summer, in a zone that the export defines
     )
     _ = output("setup --zone {home}")
     board = "SUMMARY:Board | DTSTART;TZID={name}:20260407T090000 | DURATION:PT1H"
-    review = on_monday("Review", "1500", "1600", "Dana").replace("20260302", "20260406")
+    review =
+      "UID:a | DTSTART:20260406T150000 | DTEND:20260406T160000 | ATTENDEE:mailto:dana@example.com"
     now = "--now 2026-04-06T08:00"
     for count in [2, 1] {
       file = export_of([board, review][..count])
-      write_file("calendar.ics", file.replace("END:VCALENDAR", "{definition}END:VCALENDAR"))
-      _ = output("{now} sync calendar.ics")
+      _ = sync_file("2026-04-06 08:00", file.replace("END:VCALENDAR", "{definition}END:VCALENDAR"))
     }
 
     expect output("{now} suggest").contains("Offer Tue 7 Apr 10:00-11:00")
@@ -1654,9 +1616,9 @@ test "a fixed event's hour is taken in summer, in a zone that the export defines
 test "an all-day series' EXDATE in UTC frees the day that begins then" with scenarios {
   with_tool(() => {
     _ = output("setup --zone Europe/Berlin")
-    _ = sync("01 08:00", [
+    _ = sync_file("01 08:00", export_of([
       "SUMMARY:Out | DTSTART;VALUE=DATE:20270203 | RRULE:FREQ=DAILY;COUNT=3 | EXDATE:20270203T230000Z",
-    ])
+    ]))
     emergency = "--now 2027-02-01T08:00 emergency --at 2027-02-"
     expect refusal("{emergency}03T10:00").ends_with("Out is fixed")
     expect output("{emergency}04T10:00").contains("is free")
@@ -1677,57 +1639,39 @@ test "booking a deleted meeting again uses up the guest's request" with scenario
   })
 }
 
-// Dana's weekly 1:1, on four Tuesdays from 3 March 2026, less the days that are `skipped`.
-fn with_dana(start: Str = "1000", skipped: Str = "", uid: Str = "dana") -> Text {
-  exclusions = skipped.words().map(day => " | EXDATE:202603{day}T{start}00").join("")
-  "{hour_in_march(uid, "1:1", "03 {start}", "Dana")} | RRULE:FREQ=WEEKLY;COUNT=4{exclusions}"
-}
-
-// An hour from a start such as "03 1000". `guests` are names with spaces between them.
-fn hour_in_march(uid: Str, title: Str, start: Str, guests: Str) -> Text {
-  people = guests.words().map(name => " | ATTENDEE;CN={name}:mailto:{name}@example.com").join("")
-  "UID:{uid} | SUMMARY:{title} | DTSTART:202603{start.replace(" ", "T")}00 | DURATION:PT1H | ORGANIZER:mailto:ceo@example.com{people}"
-}
-
-// What a sync on this morning in March says, without its last line.
-fn sync_in_march(events: [Text], day: Str = "02") -> Text {
-  write_file("calendar.ics", export_of(events))
-  lines = output("--now 2026-03-{day}T08:00 sync calendar.ics").lines()
-  lines[..lines.size - 1].join("\n")
-}
-
 test "debts that are listed together are offered a day that does for them all" with scenarios {
   with_tool(() => {
-    _ = sync_in_march([with_dana()])
+    weekly = meeting("dana", "1:1", "Dana", "2026-03-03 10:00").weekly(4)
+    _ = sync("2026-03-02 08:00", [weekly])
     _ = output("standing 1")
-    skipped = with_dana(skipped: "10 17")
-    _ = sync_in_march([skipped], "09")
+    skipped = weekly.skipping("10 17")
+    _ = sync("2026-03-09 08:00", [skipped])
     suggest = "--now 2026-03-09T08:00 suggest"
     expect output(suggest).contains("  Also for #2.\n  Offer Wed 18 Mar 09:00")
     expect output("{suggest} --days 8")
       .contains("  Also for #2.\n  Leave it for #4 on Tue 24 Mar 10:00.")
 
-    booked = [skipped, hour_in_march("again", "1:1", "18 0900", "Dana")]
-    for day in ["09", "19"] { _ = sync_in_march(booked, day) }
+    booked = [skipped, meeting("again", "1:1", "Dana", "2026-03-18 09:00")]
+    for day in ["09", "19"] { _ = sync("2026-03-{day} 08:00", booked) }
     expect output("owed") == "Nobody is owed a meeting."
   })
 }
 
-// The same, for guests who have no email address.
-fn with_no_email(uid: Str, title: Str, start: Str, guests: Str) -> Text {
-  people = guests.words().map(name => " | ATTENDEE;CN=\"{name}\":invalid:nomail").join("")
-  "{hour_in_march(uid, title, start, "")}{people}"
-}
-
 test "guests with no email address are told apart by name" with scenarios {
   with_tool(() => {
-    _ = sync_in_march([with_no_email("a", "Interview", "03 1000", "Ann")])
-    _ = sync_in_march([])
+    _ = sync("2026-03-02 08:00", [
+      meeting("a", "Interview", "Ann", "2026-03-03 10:00").with_no_email(),
+    ])
+    _ = sync("2026-03-02 08:00", [])
     for day in ["02", "05"] {
-      expect sync_in_march([with_no_email("b", "Interview", "04 1000", "Eli")], day) == ""
+      expect news("2026-03-{day} 08:00", [
+        meeting("b", "Interview", "Eli", "2026-03-04 10:00").with_no_email(),
+      ]) == ""
     }
 
-    _ = sync_in_march([with_no_email("b", "Interview", "06 1000", "Eli")], "05")
+    _ = sync("2026-03-05 08:00", [
+      meeting("b", "Interview", "Eli", "2026-03-06 10:00").with_no_email(),
+    ])
     expect output("people") == """
       Guest  Address         Bumps  Own moves  Owed
       Ann    invalid:nomail      1          0  #1
@@ -1749,11 +1693,13 @@ const ledger_with_no_names = """
 
 test "an old ledger's guests with no email address keep their meetings and bumps" with scenarios {
   with_tool(() => {
-    saved = codec.from_base64(ledger_with_no_names.replace("\n", "")) else panic("it's base64")
-    write_file("bumped.ledger", saved)
-    panel = with_no_email(each("b", "c"), "Panel", "05 1000", "Eli Bo")
-    expect sync_in_march([with_no_email("a", "Interview", "04 1000", "Ann"), panel]) == ""
-    _ = sync_in_march([])
+    open_old_ledger(ledger_with_no_names)
+    panel = meeting(each("b", "c"), "Panel", "Eli Bo", "2026-03-05 10:00").with_no_email()
+    expect news("2026-03-02 08:00", [
+      meeting("a", "Interview", "Ann", "2026-03-04 10:00").with_no_email(),
+      panel,
+    ]) == ""
+    _ = sync("2026-03-02 08:00", [])
     expect output("people") == """
       Guest  Address         Bumps  Own moves  Owed
       Ann    invalid:nomail      2          0  #1
@@ -1763,11 +1709,12 @@ test "an old ledger's guests with no email address keep their meetings and bumps
   })
 }
 
-// An exception to the 1:1's occurrence at `regular`, which leaves it there unless there's a
-// `start`.
-fn exception(regular: Str, guests: Str = "Dana", start: Str? = none) -> Text {
-  "{hour_in_march("dana", "1:1", start else regular, guests)} | RECURRENCE-ID:202603{regular.replace(" ", "T")}00"
-}
+// Dana's weekly 1:1 is #1 to #4, on 3, 10, 17 and 24 March.
+const series = meeting("dana", "1:1", "Dana", "2026-03-03 10:00").weekly(4)
+
+const earlier = series.moved_to("2026-03-03 09:30")
+
+const monday = "2026-03-02 08:00"
 
 const second_and_fourth_are_taken_off = """
   #2 1:1, with Dana
@@ -1779,16 +1726,23 @@ const second_and_fourth_are_taken_off = """
 test "two occurrences that one export gives to others, or to nobody, both count" with scenarios {
   with_tool(() => {
     (second, fourth) = each(("Eli", "Tom"), ("ceo", "ceo"))
-    _ = sync_in_march([with_dana()])
-    expect sync_in_march([with_dana(), exception("10 1000", second), exception("24 1000", fourth)])
-      == second_and_fourth_are_taken_off
+    _ = sync(monday, [series])
+    expect news(monday, [
+      series,
+      series.exception("2026-03-10 10:00").given_to(second),
+      series.exception("2026-03-24 10:00").given_to(fourth),
+    ]) == second_and_fourth_are_taken_off
   })
 }
 
 test "two occurrences that one export takes back from others both count" with scenarios {
   with_tool(() => {
-    _ = sync_in_march([with_dana(), exception("10 1000", "Eli"), exception("24 1000", "Tom")])
-    expect sync_in_march([with_dana()]) == """
+    _ = sync(monday, [
+      series,
+      series.exception("2026-03-10 10:00").given_to("Eli"),
+      series.exception("2026-03-24 10:00").given_to("Tom"),
+    ])
+    expect news(monday, [series]) == """
       #2 1:1, with Eli
         Taken off Tue 10 Mar 10:00: a bump.
       #4 1:1, with Tom
@@ -1799,12 +1753,12 @@ test "two occurrences that one export takes back from others both count" with sc
 
 test "a deleted meeting doesn't take the event of a look-alike that's recreated" with scenarios {
   with_tool(() => {
-    _ = sync_in_march([
-      hour_in_march("a", "Review", "03 1400", "Ivy"),
-      hour_in_march("b", "Review", "24 1400", "Ivy"),
+    _ = sync(monday, [
+      meeting("a", "Review", "Ivy", "2026-03-03 14:00"),
+      meeting("b", "Review", "Ivy", "2026-03-24 14:00"),
     ])
     _ = output("limit 2 0")
-    expect sync_in_march([hour_in_march("c", "Review", "24 1330", "Ivy")]) == """
+    expect news(monday, [meeting("c", "Review", "Ivy", "2026-03-24 13:30")]) == """
       #1 Review, with Ivy
         Taken off Tue 3 Mar 14:00: a bump.
       #2 Review, with Ivy
@@ -1817,9 +1771,9 @@ test "a deleted meeting doesn't take the event of a look-alike that's recreated"
 
 test "a deleted series doesn't take the occurrences of a look-alike that moves" with scenarios {
   with_tool(() => {
-    thursdays = "{hour_in_march("both", "1:1", "05 1400", "Dana Eli")} | RRULE:FREQ=WEEKLY;COUNT=4"
-    _ = sync_in_march([with_dana(), thursdays])
-    expect sync_in_march([thursdays.replace("T1400", "T1330")]) == """
+    thursdays = meeting("both", "1:1", "Dana Eli", "2026-03-05 14:00").weekly(4)
+    _ = sync(monday, [series, thursdays])
+    expect news(monday, [thursdays.moved_to("2026-03-05 13:30")]) == """
       #1 1:1, with Dana
         Taken off Tue 3 Mar 10:00: a bump.
       #2 1:1, with Dana, Eli
@@ -1831,20 +1785,20 @@ test "a deleted series doesn't take the occurrences of a look-alike that moves" 
 test "an occurrence that's displaced as its series moves counts, and the next keeps its limit"
     with scenarios {
   with_tool(() => {
-    _ = sync_in_march([with_dana()])
+    _ = sync(monday, [series])
     _ = output("limit 4 0")
-    (events, news): (List<Text>, Str) = each(
-      ([with_dana("0930", skipped: "17")], "Taken off Tue 17 Mar 10:00"),
+    (events, said): (List<Event>, Str) = each(
+      ([earlier.skipping("17")], "Taken off Tue 17 Mar 10:00"),
       (
-        [with_dana("0930"), exception("17 0930", start: "19 0930")],
+        [earlier, earlier.exception("2026-03-17 09:30").moved_to("2026-03-19 09:30")],
         "Moved from Tue 17 Mar 10:00 to Thu 19 Mar 09:30",
       ),
     )
-    expect sync_in_march(events) == """
+    expect news(monday, events) == """
       #1 1:1, with Dana
         Moved from Tue 3 Mar 10:00 to Tue 3 Mar 09:30: not a bump.
       #3 1:1, with Dana
-        {news}: a bump.
+        {said}: a bump.
       """
     expect output("people").ends_with("1          0  #3")
     expect refusal("--now 2026-03-02T08:00 emergency --at 2026-03-24T09:30")
@@ -1854,69 +1808,50 @@ test "an occurrence that's displaced as its series moves counts, and the next ke
 
 test "two occurrences that are deleted from a series as it's split both count" with scenarios {
   with_tool(() => {
-    _ = sync_in_march([with_dana()])
-    rest = with_dana(skipped: "10 24", uid: "rest").replace("DTSTART:20260303", "DTSTART:20260310")
-    expect sync_in_march([
-      with_dana().replace("COUNT=4", "COUNT=1"),
-      rest.replace("COUNT=4", "COUNT=3"),
-    ]) == second_and_fourth_are_taken_off
+    _ = sync(monday, [series])
+    rest = series.under("rest").moved_to("2026-03-10 10:00").weekly(3).skipping("10 24")
+    expect news(monday, [series.weekly(1), rest]) == second_and_fourth_are_taken_off
   })
 }
 
 test "an occurrence that was deleted as its series moved is booked again if it's put back"
     with scenarios {
   with_tool(() => {
-    uid = each("dana", "other")
-    _ = sync_in_march([with_dana()])
-    _ = sync_in_march([with_dana("0930", "17", uid)])
-    expect sync_in_march([with_dana("0930", "17", uid)]) == ""
-    expect sync_in_march([with_dana("0930", "", uid)])
-      == "#3 1:1, with Dana\n  Booked again for Tue 17 Mar 09:30-10:30."
+    moved = earlier.under(each("dana", "other"))
+    _ = sync(monday, [series])
+    _ = sync(monday, [moved.skipping("17")])
+    expect news(monday, [moved.skipping("17")]) == ""
+    expect news(monday, [moved]) == "#3 1:1, with Dana\n  Booked again for Tue 17 Mar 09:30-10:30."
   })
 }
 
 test "whose move it is doesn't depend on which of a recreated series' identifiers says so"
     with scenarios {
   with_tool(() => {
-    declines = "PARTSTAT=DECLINED;CN="
-    theirs = with_dana().replace("ceo@", "Dana@")
-    refused = " | ATTENDEE;PARTSTAT=DECLINED:mailto:ceo@example.com"
-    (first, events, news): (Text, List<Text>, Str) = each(
+    theirs = series.run_by("Dana")
+    recreated = series.under("new")
+    later = recreated.moved_to("2026-03-03 14:00")
+    theirs_earlier = earlier.run_by("Dana")
+    (first, events, said): (Event, List<Event>, Str) = each(
       (
-        with_dana(),
-        [
-          "{with_dana().replace("CN=", declines)} | STATUS:CANCELLED",
-          with_dana("1400", uid: "new"),
-        ],
+        series,
+        [series.declined_by("Dana").canceled(), later],
         "to Tue 3 Mar 14:00: the guest asked.",
       ),
       (
-        with_dana(),
-        [
-          with_dana(uid: "new"),
-          "{exception("17 1000").replace("UID:dana", "UID:new").replace("CN=", declines)} | STATUS:CANCELLED",
-        ],
+        series,
+        [recreated, recreated.exception("2026-03-17 10:00").declined_by("Dana").canceled()],
         "Taken off Tue 17 Mar 10:00: the guest asked.",
       ),
+      (theirs, [theirs.declined_by("ceo"), later.run_by("Dana")], "to Tue 3 Mar 14:00: a bump."),
       (
         theirs,
-        ["{theirs}{refused}", theirs.replace("UID:dana", "UID:new").replace("T1000", "T1400")],
-        "to Tue 3 Mar 14:00: a bump.",
-      ),
-      (
-        theirs,
-        [
-          theirs.replace("T1000", "T0930"),
-          "{exception("17 0930")}{refused}".replace(
-            "ORGANIZER:mailto:ceo",
-            "ORGANIZER:mailto:Dana",
-          ),
-        ],
+        [theirs_earlier, theirs_earlier.exception("2026-03-17 09:30").declined_by("ceo")],
         "Taken off Tue 17 Mar 10:00: a bump.",
       ),
     )
-    _ = sync_in_march([first])
-    expect sync_in_march(events).contains(news)
+    _ = sync(monday, [first])
+    expect news(monday, events).contains(said)
   })
 }
 
@@ -1931,8 +1866,8 @@ table Concurrent | arguments: Str {
 fn with_pending_exports(scene: fn()) {
   with_tool(() => {
     _ = sync("01 08:00", [budget("02 10:00")])
-    write_file("moved.ics", export_of([budget("03 10:00")]))
-    write_file("empty.ics", export_of([]))
+    write_export("moved.ics", [budget("03 10:00")])
+    write_export("empty.ics", [])
     scene()
   })
 }

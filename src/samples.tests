@@ -7,9 +7,16 @@ import ./invite { Guest, Invite, Key }
 import ./ledger { Ledger }
 import ./span { Span }
 
-// Reads a time in February 2027 in UTC, such as "01 09:30". The 1st is a Monday.
-pub fn at(day_and_time: Str) -> Moment {
-  time.parse("2027-02-{day_and_time.replace(" ", "T")}:00Z") else panic("a test has a bad time")
+// A test's time is in February 2027, as in "01 09:30", or else has its year and month, as in
+// "2026-03-02 09:30". Both of those days are Mondays.
+pub fn in_full(when: Str) -> Text {
+  month = if when.contains("-") { "" } else { "2027-02-" }
+  "{month}{when.replace(" ", "T")}"
+}
+
+// Reads a test's time, in UTC.
+pub fn at(when: Str) -> Moment {
+  time.parse("{in_full(when)}:00Z") else panic("a test has a bad time")
 }
 
 pub fn span_at(start: Str, length: Duration = 1h) -> Span {
@@ -85,4 +92,4 @@ pub fn Weekly.events(self, changes: [Change]) -> List<Text> {
   events
 }
 
-fn stamp(moment: Moment) -> Text { zone.format("%Y%m%dT%H%M%SZ", moment) }
+pub fn stamp(moment: Moment) -> Text { zone.format("%Y%m%dT%H%M%SZ", moment) }
