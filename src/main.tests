@@ -1,14 +1,17 @@
-// These tests run the real main on a simulated machine, whose clock shows 1 March 2027.
+// The tests here and in end_to_end/ run the real main on a simulated machine, whose clock shows
+// 1 March 2027. This file has the helpers that run it, and the tests of its output and its file.
 import codec
 import server/scenarios {
-  CommandResult, check_all_or_nothing, check_concurrent, move_clock, read_file_bytes, run_command,
-  write_file,
+  check_all_or_nothing, check_concurrent, move_clock, read_file_bytes, run_command, write_file,
 }
-import ./end_to_end/events { Event, block, budget, hiring, meeting, one_to_one }
 import ./samples { at, export_of, in_full }
+import ./end_to_end/events { Event, block, budget, hiring, meeting, one_to_one }
+import ./end_to_end/scenes {
+  plan_of, standing_numbers, told, tuesday, with_crisis, with_debts, with_skips, with_skips_made_up,
+}
 
 // Runs a test on a machine where the ledger has been set up.
-fn with_tool(scene: fn()) {
+pub fn with_tool(scene: fn()) {
   scenarios.run(main, autostart: false, () => {
     _ = output("setup --executive ceo@example.com --zone UTC")
     scene()
@@ -16,14 +19,14 @@ fn with_tool(scene: fn()) {
 }
 
 // What a command prints, without the last newline. It has to succeed.
-fn output(arguments: Str) -> Text {
+pub fn output(arguments: Str) -> Text {
   result = run_command(arguments)
   expect result.exit_code == 0 and result.stderr == ""
   result.stdout.trim_suffix("\n")
 }
 
 // Why a command is refused. It has to leave the ledger alone.
-fn refusal(arguments: Str) -> Text {
+pub fn refusal(arguments: Str) -> Text {
   before = read_file_bytes("bumped.ledger")
   result = run_command(arguments)
   expect result.exit_code == 1 and result.stdout == ""
@@ -31,69 +34,31 @@ fn refusal(arguments: Str) -> Text {
   result.stderr.trim()
 }
 
-fn write_export(name: Str, events: [Event]) {
+pub fn write_export(name: Str, events: [Event]) {
   write_file(name, export_of(events.map(event => event.lines())))
 }
 
 // Syncs an export that was made at this time, which is written as `samples.at` reads it.
-fn sync(now: Str, events: [Event]) -> Text {
+pub fn sync(now: Str, events: [Event]) -> Text {
   write_export("calendar.ics", events)
   output("--now {in_full(now)} sync calendar.ics")
 }
 
 // The same for a whole file, which can have what an Event can't.
-fn sync_file(now: Str, file: Str) -> Text {
+pub fn sync_file(now: Str, file: Str) -> Text {
   write_file("calendar.ics", file)
   output("--now {in_full(now)} sync calendar.ics")
 }
 
 // What a sync says of each meeting, without its totals.
-fn news(now: Str, events: [Event]) -> Text {
+pub fn news(now: Str, events: [Event]) -> Text {
   lines = sync(now, events).lines()
   lines[..lines.size - 1].join("\n")
 }
 
 // Replaces the ledger with one that an older build saved, given in base64.
-fn open_old_ledger(saved: Str) {
+pub fn open_old_ledger(saved: Str) {
   write_file("bumped.ledger", codec.from_base64(saved.replace("\n", "")) else panic("it's base64"))
-}
-
-test "setup changes just what it's given" with scenarios {
-  with_tool(() => {
-    expect output("setup --assistant EA@example.com") == """
-      Executive:  ceo@example.com
-      Assistants: ea@example.com
-      Time zone:  UTC
-      Hours:      09:00-17:00 on mon, tue, wed, thu, fri
-      Bump limit: 3
-      """
-    expect output("setup --day-starts 08:30 --workday sun --workday mon")
-      .contains("08:30-17:00 on mon, sun")
-    expect refusal("setup --day-ends 08:30").contains("has to start before it ends")
-    expect refusal("setup --zone Mars").contains("Mars isn't a time zone")
-    expect refusal("--ledger other setup").contains("needs --executive")
-    expect run_command("setup --executive ceo").exit_code == 2
-  })
-}
-
-test "naming an assistant later doesn't bump a meeting that was only with them" with scenarios {
-  with_tool(() => {
-    events = [meeting("c", "Diary", "ea", "02 09:00"), budget("02 10:00")]
-    _ = sync("01 08:00", events)
-    _ = output("setup --assistant ea@example.com")
-    expect sync("01 09:00", events) == "Export of Mon 1 Feb 09:00: 0 new meetings, 0 owed."
-    expect output("show 1").ends_with("Now no longer tracked, never bumped.")
-  })
-}
-
-test "what the executive had declined by an address that's added later isn't a bump"
-    with scenarios {
-  with_tool(() => {
-    events = [budget("02 10:00").run_by("Dana").declined_by("home")]
-    _ = sync("01 08:00", events)
-    _ = output("setup --executive ceo@example.com --executive home@example.com")
-    expect sync("01 09:00", events) == "Export of Mon 1 Feb 09:00: 0 new meetings, 0 owed."
-  })
 }
 
 test "sync reports moves, deletions, recreated meetings and those that were held" with scenarios {
@@ -384,139 +349,6 @@ test "an invitation can't send escapes to the terminal" with scenarios {
   })
 }
 
-// Budget, #1, has been bumped twice and is booked for the 4th. Hiring, #2, was deleted.
-fn with_debts(scene: fn()) {
-  with_tool(() => {
-    _ = sync("01 08:00", [budget("02 10:00"), hiring("02 11:00")])
-    _ = sync("01 09:00", [budget("03 10:00")])
-    _ = sync("01 10:00", [budget("04 10:00")])
-    scene()
-  })
-}
-
-test "the listings" with scenarios {
-  with_debts(() => {
-    expect output("owed") == """
-      #1 Budget, with Dana
-        First due Tue 2 Feb 10:00, bumped 2 times, booked again for Thu 4 Feb 10:00-11:00.
-      #2 Hiring, with Eli
-        First due Tue 2 Feb 11:00, bumped once, needs a new time.
-      """
-    expect output("people") == """
-      Guest  Address           Bumps  Own moves  Owed
-      Dana   dana@example.com      2          0  #1
-      Eli    eli@example.com       1          0  #2
-      """
-    expect output("show 1") == """
-      #1 Budget, with Dana
-        1. Moved from Tue 2 Feb 10:00 to Wed 3 Feb 10:00: a bump.
-        2. Moved from Wed 3 Feb 10:00 to Thu 4 Feb 10:00: a bump.
-        Now booked again for Thu 4 Feb 10:00-11:00, bumped 2 times.
-      """
-    expect output("--now 2027-02-02 agenda")
-      == "Thu 4 Feb 10:00-11:00  #1 Budget, with Dana  bumped 2 times"
-    expect output("--now 2027-02-02 agenda --days 1") == "No meetings in the next 1 day."
-    expect output("hours") == """
-                   Tue        Wed
-      10:00  47% (1/1)  47% (1/1)
-      11:00  47% (1/1)          -
-      The estimated chance of a bump, with (bumped/all) so far. Other hours: 30%.
-      """
-    expect refusal("show 3") == "bumped: there's no meeting #3"
-  })
-}
-
-test "people leaves out a move to an earlier time, and a debt that has ended" with scenarios {
-  with_tool(() => {
-    _ = sync("01 08:00", [budget("03 10:00"), hiring("02 11:00")])
-    _ = sync("01 09:00", [budget("02 10:00")])
-    _ = output("drop 1")
-    expect output("people") == """
-      Guest  Address          Bumps  Own moves  Owed
-      Eli    eli@example.com      1          0
-      """
-  })
-}
-
-test "the listings of a new ledger" with scenarios {
-  with_tool(() => {
-    expect output("owed") == "Nobody is owed a meeting."
-    expect output("people") == "Nobody has been put off."
-    expect output("suggest") == "No meeting needs a new time."
-    expect output("hours") == "No meeting has been held or bumped yet."
-  })
-}
-
-test "a guest's request takes back a bump, but not the debt" with scenarios {
-  with_debts(() => {
-    expect output("guest-asked 1 --move 1") == """
-      #1 Budget, with Dana
-        1. Moved from Tue 2 Feb 10:00 to Wed 3 Feb 10:00: the guest asked.
-        2. Moved from Wed 3 Feb 10:00 to Thu 4 Feb 10:00: a bump.
-        Now booked again for Thu 4 Feb 10:00-11:00, bumped once.
-      """
-    expect output("guest-asked 1").ends_with("never bumped.")
-    expect output("guest-asked 1 --next").contains("Its next move will be the guest's request.")
-    expect sync("01 11:00", [budget("05 10:00")]).contains("Fri 5 Feb 10:00: the guest asked.")
-    expect output("people").contains("dana@example.com      0          3  #1")
-    expect output("guest-asked 1 --undo").ends_with("bumped once.")
-    expect refusal("guest-asked 1 --move 4") == "bumped: #1 has no move 4"
-  })
-}
-
-test "a debt is settled by hand, and can be reopened" with scenarios {
-  with_debts(() => {
-    expect output("held 1").ends_with("Now held, bumped 2 times.")
-    expect output("drop 2").ends_with("Now dropped, bumped once.")
-    expect refusal("held 2") == "bumped: #2 is already settled"
-    expect sync("01 11:00", []).ends_with("0 owed.")
-    expect output("reopen 2").ends_with("Now needs a new time, bumped once.")
-    expect refusal("reopen 2") == "bumped: #2 hasn't been settled"
-  })
-}
-
-test "a missed meeting is owed until its new time, though its old one stays" with scenarios {
-  with_debts(() => {
-    expect refusal("missed 1").contains("has no time that had passed")
-    _ = sync("04 12:00", [budget("04 10:00")])
-    expect output("missed 1").ends_with("Now needs a new time, bumped 3 times (at its limit).")
-    expect refusal("missed 1").contains("has no time that had passed")
-    expect sync("04 13:00", [budget("04 10:00")]).ends_with("2 owed.")
-    expect sync("04 14:00", [budget("04 10:00"), budget("08 10:00", "c")]).contains("Booked again")
-    expect output("show 1").ends_with("Mon 8 Feb 10:00-11:00, bumped 3 times (at its limit).")
-  })
-}
-
-const tuesday = "--now 2026-03-03T08:00"
-
-// Dana's review, #3, was booked over by a call. The chat never had its time to itself, the hold on
-// the vendor's hour went again, and the hiring plan only touches the call.
-fn with_crisis(scene: fn()) {
-  planned: List<Event> = [
-    block("Lunch", "2026-03-02 12:00"),
-    meeting("vendor", "Vendor intro", "Tom", "2026-03-02 10:00"),
-    meeting("career", "Career chat", "Eli", "2026-03-02 12:00", 30m),
-    meeting("budget", "Budget review", "Dana", "2026-03-02 15:00"),
-    meeting("hiring", "Hiring plan", "Omar", "2026-03-02 16:30", 30m),
-  ]
-  crisis = planned + [meeting("crisis", "Crisis call", "Ruth", "2026-03-02 14:30", 2h)]
-  with_tool(() => {
-    write_export("first.ics", planned)
-    write_export("second.ics", crisis + [block("Hold", "2026-03-02 10:00")])
-    write_export("third.ics", crisis)
-    expect output("--now 2026-03-02T08:00 sync first.ics")
-      == "Export of Mon 2 Mar 08:00: 4 new meetings, 0 owed."
-    expect output("--now 2026-03-02T09:00 sync second.ics")
-      == "Export of Mon 2 Mar 09:00: 1 new meeting, 0 owed."
-    expect output("{tuesday} sync third.ics") == """
-      #3 Budget review, with Dana
-        Not known to have been held on Mon 2 Mar 15:00-16:00: something was booked over it.
-      Export of Tue 3 Mar 08:00: 0 new meetings, 1 owed.
-      """
-    scene()
-  })
-}
-
 test "a meeting that was booked over is owed, with no bump" with scenarios {
   with_crisis(() => {
     expect output("{tuesday} sync third.ics")
@@ -798,39 +630,6 @@ test "a meeting at either end of time doesn't stop a sync" with scenarios {
   })
 }
 
-test "a meeting that was recreated beyond recognition can be linked" with scenarios {
-  with_debts(() => {
-    events = [budget("04 10:00"), meeting("c", "Recruiting", "Eli", "05 09:00")]
-    expect sync("01 11:00", events).ends_with("1 new meeting, 2 owed.")
-    expect refusal("link 1 3") == "bumped: #1 isn't waiting for a new time"
-    expect refusal("link 2 {each(1, 2)}").contains("isn't a booked meeting with no history")
-    expect output("link 2 3").ends_with("Now booked again for Fri 5 Feb 09:00-10:00, bumped once.")
-    expect sync("05 12:00", events).ends_with("0 new meetings, 0 owed.")
-  })
-}
-
-test "a guest's request and a limit for the new booking still hold once that's linked"
-    with scenarios {
-  with_debts(() => {
-    _ = sync("01 11:00", [budget("04 10:00"), meeting("c", "Recruiting", "Eli", "05 09:00")])
-    _ = output("guest-asked 3 --next")
-    _ = output("limit 3 0")
-    expect output("link 2 3").contains("Its next move will be the guest's request.")
-    _ = sync("01 12:00", [budget("04 10:00"), meeting("c", "Recruiting", "Eli", "08 09:00")])
-    expect output("show 2").ends_with("Mon 8 Feb 09:00-10:00, bumped once (at its limit).")
-  })
-}
-
-test "missing or linking a meeting whose time has passed is a bump, unless the guest asked"
-    with scenarios {
-  with_crisis(() => {
-    is_asked = each(true, false)
-    if is_asked { _ = output("guest-asked 3 --next") }
-    expect output(each("missed 3", "link 3 4"))
-      .ends_with(if is_asked { "never bumped." } else { "bumped once." })
-  })
-}
-
 test "suggest works around fixed events, meetings and fragile hours" with scenarios {
   with_debts(() => {
     _ = sync("01 11:00", [
@@ -864,15 +663,6 @@ test "suggest never looks at times that the latest export doesn't cover" with sc
     expect output("--now 2027-01-04 suggest --choices 1").contains("Offer Tue 2 Feb 09:00")
     move_clock(400 * 24h)
     expect refusal("suggest").contains("over a year old")
-  })
-}
-
-test "a meeting's own limit takes the place of the office's" with scenarios {
-  with_debts(() => {
-    _ = output("setup --bump-limit 2")
-    expect output("show 1").ends_with("bumped 2 times (at its limit).")
-    expect output("limit 1 5").ends_with("bumped 2 times (limit 5).")
-    expect output("limit 1").ends_with("bumped 2 times (at its limit).")
   })
 }
 
@@ -926,13 +716,6 @@ test "an emergency that can't be placed is refused" with scenarios {
     expect refusal("emergency --by 2027-03-05 --length 9h").contains("no working hours that long")
     expect run_command(each("emergency", "emergency --by 2027-03-05 --length 0s")).exit_code == 2
   })
-}
-
-// The numbers, up to `last`, of the meetings that `show` calls standing.
-fn standing_numbers(last: Int) -> List<Int> {
-  List
-    .filled_by(last, index => index + 1)
-    .filter(number => output("show {number}").contains("It's a standing meeting."))
 }
 
 test "standing marks a whole series, past and future, and nothing else" with scenarios {
@@ -1019,29 +802,6 @@ test "a new identifier goes to the series with the most occurrences under it" wi
     expect sync("01 09:00", [both]).ends_with("1 new meeting, 0 owed.")
     expect standing_numbers(4) == [2, 3, 4]
   })
-}
-
-// The 1:1 is a standing meeting. #1 and #2 were skipped, and #3 and #4 are still to come.
-fn with_skips(scene: fn()) {
-  with_tool(() => {
-    _ = sync("01 08:00", [one_to_one()])
-    _ = output("standing 1")
-    _ = sync("10 08:00", [one_to_one("02 09")])
-    scene()
-  })
-}
-
-// The same, once #3 has been held on the 16th.
-fn with_skips_made_up(scene: fn()) {
-  with_skips(() => {
-    expect sync("17 08:00", [one_to_one("02 09")])
-      == "{told([1, 2], "Made up by #3.")}\nExport of Wed 17 Feb 08:00: 0 new meetings, 0 owed."
-    scene()
-  })
-}
-
-fn told(numbers: [Int], said: Str) -> Text {
-  numbers.map(number => "#{number} 1:1, with Sam\n  {said}").join("\n")
 }
 
 test "a debt that's made up is settled, and keeps its bumps" with scenarios {
@@ -1207,14 +967,6 @@ test "bumps in a row weigh in an emergency, and decide who picks first" with sce
     offers = plan.lines().filter(line => line.starts_with("  Offer"))
     expect offers.size == 2 and offers.is_sorted() == is_marked
   })
-}
-
-// What a planner prints on the morning of the 10th, without the risks or its last line.
-fn plan_of(command: Str) -> Text {
-  lines = output("--now 2027-02-10T08:00 {command}").lines()
-  lines[..lines.size - 1]
-    .map(line => if line.starts_with("  Offer") { line.cut('-').0 } else { line })
-    .join("\n")
 }
 
 test "a standing meeting's debts are offered one time, before the day of their next"
@@ -1622,20 +1374,6 @@ test "an all-day series' EXDATE in UTC frees the day that begins then" with scen
     emergency = "--now 2027-02-01T08:00 emergency --at 2027-02-"
     expect refusal("{emergency}03T10:00").ends_with("Out is fixed")
     expect output("{emergency}04T10:00").contains("is free")
-  })
-}
-
-test "booking a deleted meeting again uses up the guest's request" with scenarios {
-  with_debts(() => {
-    _ = output("guest-asked 2 --next")
-    _ = sync("01 11:00", [budget("04 10:00"), hiring("05 10:00")])
-    expect output("show 2") == """
-      #2 Hiring, with Eli
-        1. Moved from Tue 2 Feb 11:00 to Fri 5 Feb 10:00: a bump.
-        Now booked again for Fri 5 Feb 10:00-11:00, bumped once.
-      """
-    expect sync("01 12:00", [budget("04 10:00"), hiring("08 10:00")])
-      .contains("Moved from Fri 5 Feb 10:00 to Mon 8 Feb 10:00: a bump.")
   })
 }
 
