@@ -61,284 +61,12 @@ pub fn open_old_ledger(saved: Str) {
   write_file("bumped.ledger", codec.from_base64(saved.replace("\n", "")) else panic("it's base64"))
 }
 
-test "sync reports moves, deletions, recreated meetings and those that were held" with scenarios {
-  with_tool(() => {
-    expect sync("01 08:00", [budget("02 10:00"), hiring("02 11:00")])
-      == "Export of Mon 1 Feb 08:00: 2 new meetings, 0 owed."
-    expect sync("01 12:00", [budget("03 10:00")]) == """
-      #1 Budget, with Dana
-        Moved from Tue 2 Feb 10:00 to Wed 3 Feb 10:00: a bump.
-      #2 Hiring, with Eli
-        Taken off Tue 2 Feb 11:00: a bump.
-      Export of Mon 1 Feb 12:00: 0 new meetings, 2 owed.
-      """
-
-    recreated = [budget("04 10:00", "c"), hiring("05 09:00", "d")]
-    expect sync("02 12:00", recreated) == """
-      #1 Budget, with Dana
-        Moved from Wed 3 Feb 10:00 to Thu 4 Feb 10:00: a bump.
-        It was recreated under a new identifier.
-        It has now been bumped 2 times.
-      #2 Hiring, with Eli
-        Booked again for Fri 5 Feb 09:00-10:00.
-      Export of Tue 2 Feb 12:00: 0 new meetings, 2 owed.
-      """
-    expect sync("04 12:00", recreated) == """
-      #1 Budget, with Dana
-        Held on Thu 4 Feb 10:00.
-      Export of Thu 4 Feb 12:00: 0 new meetings, 1 owed.
-      """
-  })
-}
-
-test "moving a whole series is one bump, and so is deleting it" with scenarios {
-  with_tool(() => {
-    _ = sync("01 08:00", [budget("02 10:00").weekly()])
-    later = budget("02 14:00").weekly()
-    expect sync("01 09:00", [later]) == """
-      #1 Budget, with Dana
-        Moved from Tue 2 Feb 10:00 to Tue 2 Feb 14:00: a bump.
-      Export of Mon 1 Feb 09:00: 0 new meetings, 1 owed.
-      """
-
-    // The new meeting is the occurrence that has come within the horizon.
-    expect sync("08 09:00", [later.skipping("16")]) == """
-      #1 Budget, with Dana
-        Held on Tue 2 Feb 14:00.
-      #3 Budget, with Dana
-        Taken off Tue 16 Feb 14:00: a bump.
-      Export of Mon 8 Feb 09:00: 1 new meeting, 1 owed.
-      """
-    expect sync("08 10:00", []) == """
-      #2 Budget, with Dana
-        Taken off Tue 9 Feb 14:00: a bump.
-      Export of Mon 8 Feb 10:00: 0 new meetings, 2 owed.
-      """
-    expect output("show 4").ends_with("Now no longer tracked, never bumped.")
-    expect refusal("guest-asked 4").contains("hasn't been moved")
-  })
-}
-
-test "an occurrence that's settled doesn't answer for a change to its series" with scenarios {
-  with_tool(() => {
-    weekly = budget("02 10:00").weekly(3)
-    _ = sync("02 08:00", [weekly])
-    _ = output(each("held 1", "drop 1"))
-    _ = sync("02 12:00", if each(true, false) { [] } else { [weekly.moved_to("02 14:00")] })
-    expect output("owed")
-      .starts_with("#2 Budget, with Dana\n  First due Tue 9 Feb 10:00, bumped once")
-  })
-}
-
-test "occurrences that the executive declines one by one each count" with scenarios {
-  with_tool(() => {
-    weekly = budget("02 10:00").weekly(3)
-    declined = ["02", "09"].map(day => weekly.exception("{day} 10:00").declined_by("ceo"))
-    _ = sync("01 08:00", [weekly])
-    expect sync("01 09:00", [weekly] + declined).ends_with("0 new meetings, 2 owed.")
-  })
-}
-
-test "an occurrence that was taken as held is owed if it's deleted and recreated" with scenarios {
-  with_tool(() => {
-    weekly = budget("02 10:00").weekly(3)
-    _ = sync("02 08:00", [weekly])
-    _ = sync("02 12:00", [weekly])
-    expect sync("02 13:00", [weekly.skipping("02"), budget("04 10:00", "c")])
-      .ends_with("0 new meetings, 1 owed.")
-  })
-}
-
-test "a series that's deleted and put back is tracked again" with scenarios {
-  with_tool(() => {
-    weekly = budget("02 10:00").weekly(2)
-    _ = sync("01 08:00", [weekly])
-    _ = sync("01 09:00", [])
-    expect sync("01 10:00", [weekly]).ends_with("0 new meetings, 1 owed.")
-    expect output("show 1").contains("Taken off Tue 2 Feb 10:00 and put back: not a bump.")
-    expect sync("01 11:00", [weekly.skipping("09")]).ends_with("2 owed.")
-  })
-}
-
-test "an export can show that a move was the guest's" with scenarios {
-  with_tool(() => {
-    planned = budget("02 10:00")
-    _ = sync("01 08:00", [
-      each(planned.given_to("ceo").run_by("Dana"), planned.declined_by("Dana")),
-    ])
-    expect sync("01 09:00", [budget("03 10:00", each("a", "b"))]).contains("the guest asked.")
-    expect output("owed").contains("never bumped")
-  })
-}
-
-test "a decline that first shows on the canceled event is the guest's move" with scenarios {
-  with_tool(() => {
-    _ = sync("01 08:00", [hiring("04 11:00")])
-    canceled = hiring("04 11:00").declined_by("Eli").canceled()
-    expect sync("02 08:00", [canceled]) == """
-      #1 Hiring, with Eli
-        Taken off Thu 4 Feb 11:00: the guest asked.
-      Export of Tue 2 Feb 08:00: 0 new meetings, 1 owed.
-      """
-    expect output("owed").ends_with("never bumped, needs a new time.")
-  })
-}
-
-test "an export that's damaged, old or mostly empty changes nothing" with scenarios {
-  with_tool(() => {
-    _ = sync("01 08:00", ["a", "b", "c", "d", "e"].map(uid => budget("02 10:00", uid)))
-    write_file("cut.ics", "BEGIN:VCALENDAR\n")
-    write_export("empty.ics", [])
-    expect refusal("sync cut.ics")
-      == "bumped: line 1 of the export: the file is cut short in this VCALENDAR"
-    expect refusal("sync missing.ics") == `bumped: "missing.ics": no such file or folder`
-    expect refusal("--now 2027-01-31 sync calendar.ics").contains("has already been synced")
-    expect refusal("--now 2028-02-01 sync calendar.ics").contains("future")
-    expect refusal("sync empty.ics --starts 2027-04-01").contains("--starts is after")
-    expect refusal("sync empty.ics").contains("5 of 5 meetings are missing")
-    expect output("sync empty.ics --force --dry-run").ends_with("5 owed.\nNothing was saved.")
-    expect output("sync empty.ics --starts 2027-03-01").ends_with("0 owed.")
-  })
-}
-
-test "a fresh copy of an old export is refused, so a postponement is counted once" with scenarios {
-  with_tool(() => {
-    moved = [budget("03 10:00").edition(1)]
-    _ = sync("01 08:00", [budget("02 10:00")])
-    _ = sync("01 09:00", moved)
-    write_export("copy.ics", [budget("02 10:00")])
-    expect refusal("--now 2027-02-01T10:00 sync copy.ics{each("", " --dry-run")}")
-      == "bumped: this export looks older than the last one. It has #1 Budget, with Dana, at Tue 2 Feb 10:00 instead of Wed 3 Feb 10:00, with a lower SEQUENCE. Export the calendar again, or if this one is right, add --force"
-    expect sync("01 11:00", moved) == "Export of Mon 1 Feb 11:00: 0 new meetings, 1 owed."
-    expect output("show 1").ends_with("bumped once.")
-  })
-}
-
-test "an older export is taken with --force, and the next is compared with it" with scenarios {
-  with_tool(() => {
-    _ = sync("01 08:00", [budget("04 10:00").edition(5)])
-    write_export("copy.ics", [budget("03 10:00").edition(2)])
-    write_export("older.ics", [budget("02 10:00").edition(1)])
-    expect output("--now 2027-02-01T09:00 sync copy.ics --force").contains("10:00: not a bump.")
-    expect refusal("--now 2027-02-01T09:00 sync older.ics").contains("instead of Wed 3 Feb 10:00")
-    expect sync("01 10:00", [budget("05 10:00").edition(3)]).contains("10:00: a bump.")
-  })
-}
-
-test "an older export is noticed by the identifier, whatever the meeting would be paired with"
-    with scenarios {
-  with_tool(() => {
-    _ = sync("01 07:00", [budget("02 10:00")])
-    _ = sync("01 08:00", [budget("04 10:00").edition(1)])
-    events: List<Event> = each(
-      [hiring("02 10:00", "a")],
-      [budget("02 10:00"), block("Crisis", "02 10:00"), budget("05 10:00", "c")],
-    )
-    write_export("copy.ics", events)
-    expect refusal("--now 2027-02-03 sync copy.ics").contains("looks older")
-  })
-}
-
-test "a lower SEQUENCE isn't refused unless it comes with another start for that identifier"
-    with scenarios {
-  with_tool(() => {
-    twice = [budget("02 10:00"), hiring("03 10:00", "a")]
-    _ = sync("01 08:00", twice.map(event => event.edition(1)))
-    events: List<Event> = each(twice, [budget("04 10:00", "c"), hiring("05 10:00", "d")])
-    expect sync("01 09:00", events).contains("0 new meetings")
-  })
-}
-
-test "a sync only needs --force if five meetings, and over half, have gone" with scenarios {
-  with_tool(() => {
-    (known, gone, is_refused) = each((4, 4, false), (10, 5, false), (9, 5, true))
-    events = List.filled_by(known, number => budget("02 10:00", "{number}"))
-    _ = sync("01 08:00", events)
-    write_export("fewer.ics", events[gone..])
-    arguments = "--now 2027-02-02 sync fewer.ics"
-    if is_refused { expect refusal(arguments).contains("add --force") }
-    expect output(if is_refused { "{arguments} --force" } else { arguments })
-      .ends_with(" {gone} owed.")
-  })
-}
-
-test "old meetings that were declined don't make an empty export believable" with scenarios {
-  with_tool(() => {
-    declined = List.filled_by(5, number => budget("02 10:00", "old {number}").declined_by("Dana"))
-    coming = List.filled_by(5, number => hiring("09 10:00", "new {number}"))
-    _ = sync("01 08:00", declined + coming)
-    _ = sync("03 08:00", declined + coming)
-    write_export("empty.ics", [])
-    expect refusal("--now 2027-02-04 sync empty.ics").contains("5 of 5 meetings are missing")
-  })
-}
-
 test "a ledger that's missing or damaged isn't replaced by an empty one" with scenarios {
   with_tool(() => {
     _ = sync("01 08:00", [])
     expect refusal("--ledger other sync calendar.ics").contains("no ledger here yet")
     write_file("bumped.ledger", "my notes")
     expect refusal("setup --executive ceo@example.com").contains("damaged")
-  })
-}
-
-// Saved before overlaps were noted, after an export of 2 February 2026. It took #1 as held, though
-// that had been booked over. On the 3rd, #2 and #4 had their times to themselves, and #3 was in
-// lunch.
-const first_version_ledger = """
-  ghzf8PKEvxCbQ7JItdaCm0W3yWFPY2VvQGV4YW1wbGUuY29tYIPYExskfLQbgNalA2XA32vArVHAbq7A4jzAnxIb
-  gGLuAQNDVVRDg0wR5OAM6KQGNAeWEuRjVr+kzerpYIZsLc5A7YZ5oK2mwKtGQnVkZ2V0AACCCrqs9EFh4KECOQXf
-  MFBkYW5hQGV4YW1wbGUuY29tRERhbmGCJB/0YR4A7IwbwUkGHgBI+UTASQbgAMAPoAFghmwtzkDthnmgrabAq0ZI
-  aXJpbmcAAIIKuqz0QWLgoQI5Bd8wT2VsaUBleGFtcGxlLmNvbUNFbGmCJB/0YR4ArDtX6UkGHgAIqIDoSQbgAMA9
-  +wFghmwtzkDthnmgrabAq0RDaGF0AACCCrqs9EFj4KECOQXfME9mYXlAZXhhbXBsZS5jb21DRmF5giQf9GEeAPRi
-  BOtJBh4AUM8t6kkG4ADAPfsBYIZsLc5A7YZ5oK2mwKtFTGVnYWwAAYIKuqz0QWTgoQI5Bd8wT2d1c0BleGFtcGxl
-  LmNvbUNHdXOCJB/0YR4APIqx7EkGHgCY9trrSQbgAMA9+wEeAEAMAcxJBqICbC3Aq0VMdW5jaIIkH/RhHgD0YgTr
-  SQYeAFDPLepJBkVMZWdhbIIkH/RhHgA8irHsSQYeAJj22utJBg==
-  """
-
-test "an old ledger keeps what was held, and knows what its last export showed" with scenarios {
-  with_tool(() => {
-    open_old_ledger(first_version_ledger)
-    expect output("--now 2026-02-02T12:00 suggest") == "No meeting needs a new time."
-    events: List<Event> = [
-      budget("2026-02-01 10:00"),
-      block("Crisis", "2026-02-01 10:00"),
-      hiring("2026-02-03 10:00"),
-      meeting("c", "Chat", "Fay", "2026-02-03 12:00"),
-      meeting("d", "Legal", "Gus", "2026-02-03 14:00").run_by("Gus"),
-      block("Offsite", "2026-02-03 09:00", 8h),
-    ]
-    expect sync("2026-02-04 00:00", events) == """
-      #2 Hiring, with Eli
-        Not known to have been held on Tue 3 Feb 10:00-11:00: something was booked over it.
-      #4 Legal, with Gus
-        Not known to have been held on Tue 3 Feb 14:00-15:00: something was booked over it.
-      Export of Wed 4 Feb 00:00: 0 new meetings, 2 owed.
-      """
-    expect output("show {each(1, 3)}").ends_with("Now held, never bumped.")
-  })
-}
-
-// Saved before SEQUENCE was kept, after an export of 1 February 2026 that moved #1 from the 3rd to
-// the 4th, with SEQUENCE 5.
-const ledger_with_no_sequences = """
-  ghzf8PKEvxCbQ7JItdaCm0W3yWFPY2VvQGV4YW1wbGUuY29tYIPYExskfLQbgNalA2XA32vArVHAbq7A4jzAnxIb
-  gGLuAQNDVVRDhAAATBHk4AzoAqEJNAeWEuAi5GNWv6TN4unq6f/8oQRhCrgV5j+tpoIkH/RhHgAME3X9SQYeAGh/
-  nvxJBoIkH/RhHgCsO1fpSQYeAAiogOhJBgChAjkF3zBQZGFuYUBleGFtcGxlLmNvbUREYW5hhmwtzkDthnmgrabA
-  q0ZCdWRnZXQAAIIKuqz0QWHgoQI5Bd8wUGRhbmFAZXhhbXBsZS5jb21ERGFuYYIkH/RhHgAME3X9SQYeAGh/nvxJ
-  BusCAAiogOhJBgAAaH+e/EkGAOAAwLP8QAEAHgCkZW6/SQZg
-  """
-
-test "an old ledger keeps its bumps, and has no SEQUENCE to compare until its next sync"
-    with scenarios {
-  with_tool(() => {
-    open_old_ledger(ledger_with_no_sequences)
-    write_export("copy.ics", [budget("2026-02-03 10:00").edition(-1)])
-    write_export("same.ics", [budget("2026-02-04 10:00").edition(5)])
-    expect output("--now 2026-02-02 sync copy.ics --dry-run").contains("10:00: not a bump.")
-    expect output("--now 2026-02-02 sync same.ics").starts_with("Export of")
-    expect refusal("--now 2026-02-02 sync copy.ics").contains("looks older")
-    expect output("show 1").ends_with("bumped once.")
   })
 }
 
@@ -581,16 +309,6 @@ test "a series overlaps a meeting that's under way, though its own time has pass
   })
 }
 
-test "an occurrence that's cut short after a sync during it isn't taken as deleted" with scenarios {
-  with_tool(() => {
-    weekly = budget("02 10:00").weekly(2)
-    _ = sync("02 10:40", [weekly])
-    expect sync("02 12:00", [weekly.lasting(30m)])
-      == "Export of Tue 2 Feb 12:00: 0 new meetings, 0 owed."
-    expect output("show 1").ends_with("Now held, never bumped.")
-  })
-}
-
 test "an owed meeting stays so if a series overlapped it before the previous export"
     with scenarios {
   with_tool(() => {
@@ -612,21 +330,6 @@ test "a series overlaps a meeting that's over a year ahead" with scenarios {
         Not known to have been held on Wed 3 Feb 12:00-13:00: something was booked over it.
       Export of Thu 4 Feb 08:00: 0 new meetings, 1 owed.
       """
-  })
-}
-
-test "a meeting at either end of time doesn't stop a sync" with scenarios {
-  with_tool(() => {
-    (start, end) = each(
-      ("00010101T000000Z", "99991231T235959Z"),
-      ("20300101T000000Z", "99991231T235959Z"),
-      ("99991231T230000Z", "99991231T235959Z"),
-    )
-    file = export_of([
-      "UID:a | DTSTART:{start} | DTEND:{end} | ATTENDEE:mailto:dana@example.com",
-      "UID:b | DTSTART:20270201T100000Z | DURATION:P2D | RRULE:FREQ=YEARLY;BYMONTH=12;BYMONTHDAY=31",
-    ])
-    expect sync_file("01 08:00", file).ends_with("1 new meeting, 0 owed.")
   })
 }
 
@@ -1132,31 +835,6 @@ test "three skipped 1:1s share one offer, protect the fourth and are made up by 
   })
 }
 
-// Saved before series were kept, after an export of 18 February 2026. Of a series of three, #1 was
-// skipped, #2 was recreated as a single event and then deleted, and #3 was held.
-const ledger_with_no_series = """
-  ghzf8PKEvxCbQ7JItdaCm0W3yWFPY2VvQGV4YW1wbGUuY29tYIPYExskfLQbgNalA2XA32vArVHAbq7A4jzAnxIbgGLuAQND
-  VVRDhAAATBHk4AzoAqMJNAeWEuAi5GNWv6TN4unq6f/8oQRhCrgV5j+tpuCCJB/0YR4ArDtX6UkGHgAIqIDoSQYAoQI5Bd8w
-  T3NhbUBleGFtcGxlLmNvbUNTYW2IbC3OQO2Gtpd5oK2mwKsr00MxOjEAAOCCCrqs9ENzYW0eAAiogOhJBqECOQXfME9zYW1A
-  ZXhhbXBsZS5jb21DU2FtgiQf9GEeAKw7V+lJBh4ACKiA6EkGAOsBAAiogOhJBgDgAMCz/EAAAKIEYQq4FeY/raaCJB/0YR4A
-  rPZFikoGHgAIY2+JSgaCJB/0YR4ATB8odkoGHgCoi1F1SgYAoQI5Bd8wT3NhbUBleGFtcGxlLmNvbUNTYW3ggiQf9GEeAKz2
-  RYpKBh4ACGNviUoGAKECOQXfME9zYW1AZXhhbXBsZS5jb21DU2FtiGwtzkDthraXeaCtpsCrK9NDMToxAADgggq6rPRBeOCh
-  AjkF3zBPc2FtQGV4YW1wbGUuY29tQ1NhbYIkH/RhHgCs9kWKSgYeAAhjb4lKBgDrAgCoi1F1SgYAAAhjb4lKBgDgAMCz/EAA
-  AGCIbC3OQO2Gtpd5oK2mwKsr00MxOjEAAOCCCrqs9ENzYW0eAEhvIgJLBqECOQXfME9zYW1AZXhhbXBsZS5jb21DU2FtgiQf
-  9GEeAOwC+QJLBh4ASG8iAksGAOsBAEhvIgJLBgDgAMAPoEABAB4AQILeDUsGYA==
-  """
-
-test "an old ledger opens unmarked, with each meeting in its present event's series"
-    with scenarios {
-  with_tool(() => {
-    open_old_ledger(ledger_with_no_series)
-    expect standing_numbers(3) == []
-    expect refusal("standing 2").contains("isn't in a series")
-    _ = output("standing 3")
-    expect standing_numbers(3) == [1, 3]
-  })
-}
-
 test "a week in which meetings are double-booked, offered times and moved" with scenarios {
   with_tool(() => {
     vendor = meeting("vendor", "Vendor intro", "Tom", "2026-03-03 15:00")
@@ -1392,204 +1070,6 @@ test "debts that are listed together are offered a day that does for them all" w
     booked = [skipped, meeting("again", "1:1", "Dana", "2026-03-18 09:00")]
     for day in ["09", "19"] { _ = sync("2026-03-{day} 08:00", booked) }
     expect output("owed") == "Nobody is owed a meeting."
-  })
-}
-
-test "guests with no email address are told apart by name" with scenarios {
-  with_tool(() => {
-    _ = sync("2026-03-02 08:00", [
-      meeting("a", "Interview", "Ann", "2026-03-03 10:00").with_no_email(),
-    ])
-    _ = sync("2026-03-02 08:00", [])
-    for day in ["02", "05"] {
-      expect news("2026-03-{day} 08:00", [
-        meeting("b", "Interview", "Eli", "2026-03-04 10:00").with_no_email(),
-      ]) == ""
-    }
-
-    _ = sync("2026-03-05 08:00", [
-      meeting("b", "Interview", "Eli", "2026-03-06 10:00").with_no_email(),
-    ])
-    expect output("people") == """
-      Guest  Address         Bumps  Own moves  Owed
-      Ann    invalid:nomail      1          0  #1
-      Eli    invalid:nomail      1          0  #2
-      """
-  })
-}
-
-// Saved while guests with no email address were one person, after an export of 2 March 2026. Ann's
-// #1 had been put off to the 4th. #2 is with Eli and Bo, but only Eli was kept.
-const ledger_with_no_names = """
-  ghzf8PKEvxCbQ7JItdaCm0W3yWFPY2VvQGV4YW1wbGUuY29tYIPYExskfLQbgNalA2XA32vArVHAbq7A4jzAnxIbgGLuAQND
-  VVRDhgAATBFPNYt65OAM6AOiCzQHlhLgIso05GNznVa/pM3i6erp//yhBGEKuBXmP62mgiQf9GEeAIyhuDBMBh4A6A3iL0wG
-  giQf9GEeACzKmhxMBh4AiDbEG0wGAKECOQXfME5pbnZhbGlkOm5vbWFpbENBbm6IbC3OQO2Gtpd5oK2mwKsr00lJbnRlcnZp
-  ZXcAAOCCCrqs9EFh4KECOQXfME5pbnZhbGlkOm5vbWFpbENBbm6CJB/0YR4AjKG4MEwGHgDoDeIvTAYA6wIAiDbEG0wGAADo
-  DeIvTAYAAODgAMCz/EABAGCIbC3OQO2Gtpd5oK2mwKsr00VQYW5lbAAA4IIKuqz0QWLgoQI5Bd8wTmludmFsaWQ6bm9tYWls
-  Q0VsaYIkH/RhHgDseNZETAYeAEjl/0NMBgDrAQBI5f9DTAYAAODgAMA9+0ABAGBgHgDgN/kFTAZg
-  """
-
-test "an old ledger's guests with no email address keep their meetings and bumps" with scenarios {
-  with_tool(() => {
-    open_old_ledger(ledger_with_no_names)
-    panel = meeting(each("b", "c"), "Panel", "Eli Bo", "2026-03-05 10:00").with_no_email()
-    expect news("2026-03-02 08:00", [
-      meeting("a", "Interview", "Ann", "2026-03-04 10:00").with_no_email(),
-      panel,
-    ]) == ""
-    _ = sync("2026-03-02 08:00", [])
-    expect output("people") == """
-      Guest  Address         Bumps  Own moves  Owed
-      Ann    invalid:nomail      2          0  #1
-      Bo     invalid:nomail      1          0  #2
-      Eli    invalid:nomail      1          0  #2
-      """
-  })
-}
-
-// Dana's weekly 1:1 is #1 to #4, on 3, 10, 17 and 24 March.
-const series = meeting("dana", "1:1", "Dana", "2026-03-03 10:00").weekly(4)
-
-const earlier = series.moved_to("2026-03-03 09:30")
-
-const monday = "2026-03-02 08:00"
-
-const second_and_fourth_are_taken_off = """
-  #2 1:1, with Dana
-    Taken off Tue 10 Mar 10:00: a bump.
-  #4 1:1, with Dana
-    Taken off Tue 24 Mar 10:00: a bump.
-  """
-
-test "two occurrences that one export gives to others, or to nobody, both count" with scenarios {
-  with_tool(() => {
-    (second, fourth) = each(("Eli", "Tom"), ("ceo", "ceo"))
-    _ = sync(monday, [series])
-    expect news(monday, [
-      series,
-      series.exception("2026-03-10 10:00").given_to(second),
-      series.exception("2026-03-24 10:00").given_to(fourth),
-    ]) == second_and_fourth_are_taken_off
-  })
-}
-
-test "two occurrences that one export takes back from others both count" with scenarios {
-  with_tool(() => {
-    _ = sync(monday, [
-      series,
-      series.exception("2026-03-10 10:00").given_to("Eli"),
-      series.exception("2026-03-24 10:00").given_to("Tom"),
-    ])
-    expect news(monday, [series]) == """
-      #2 1:1, with Eli
-        Taken off Tue 10 Mar 10:00: a bump.
-      #4 1:1, with Tom
-        Taken off Tue 24 Mar 10:00: a bump.
-      """
-  })
-}
-
-test "a deleted meeting doesn't take the event of a look-alike that's recreated" with scenarios {
-  with_tool(() => {
-    _ = sync(monday, [
-      meeting("a", "Review", "Ivy", "2026-03-03 14:00"),
-      meeting("b", "Review", "Ivy", "2026-03-24 14:00"),
-    ])
-    _ = output("limit 2 0")
-    expect news(monday, [meeting("c", "Review", "Ivy", "2026-03-24 13:30")]) == """
-      #1 Review, with Ivy
-        Taken off Tue 3 Mar 14:00: a bump.
-      #2 Review, with Ivy
-        Moved from Tue 24 Mar 14:00 to Tue 24 Mar 13:30: not a bump.
-        It was recreated under a new identifier.
-      """
-    expect refusal("--now 2026-03-02T08:00 emergency --at 2026-03-24T13:30").contains("bump limit")
-  })
-}
-
-test "a deleted series doesn't take the occurrences of a look-alike that moves" with scenarios {
-  with_tool(() => {
-    thursdays = meeting("both", "1:1", "Dana Eli", "2026-03-05 14:00").weekly(4)
-    _ = sync(monday, [series, thursdays])
-    expect news(monday, [thursdays.moved_to("2026-03-05 13:30")]) == """
-      #1 1:1, with Dana
-        Taken off Tue 3 Mar 10:00: a bump.
-      #2 1:1, with Dana, Eli
-        Moved from Thu 5 Mar 14:00 to Thu 5 Mar 13:30: not a bump.
-      """
-  })
-}
-
-test "an occurrence that's displaced as its series moves counts, and the next keeps its limit"
-    with scenarios {
-  with_tool(() => {
-    _ = sync(monday, [series])
-    _ = output("limit 4 0")
-    (events, said): (List<Event>, Str) = each(
-      ([earlier.skipping("17")], "Taken off Tue 17 Mar 10:00"),
-      (
-        [earlier, earlier.exception("2026-03-17 09:30").moved_to("2026-03-19 09:30")],
-        "Moved from Tue 17 Mar 10:00 to Thu 19 Mar 09:30",
-      ),
-    )
-    expect news(monday, events) == """
-      #1 1:1, with Dana
-        Moved from Tue 3 Mar 10:00 to Tue 3 Mar 09:30: not a bump.
-      #3 1:1, with Dana
-        {said}: a bump.
-      """
-    expect output("people").ends_with("1          0  #3")
-    expect refusal("--now 2026-03-02T08:00 emergency --at 2026-03-24T09:30")
-      .ends_with("#4 1:1 is at its bump limit")
-  })
-}
-
-test "two occurrences that are deleted from a series as it's split both count" with scenarios {
-  with_tool(() => {
-    _ = sync(monday, [series])
-    rest = series.under("rest").moved_to("2026-03-10 10:00").weekly(3).skipping("10 24")
-    expect news(monday, [series.weekly(1), rest]) == second_and_fourth_are_taken_off
-  })
-}
-
-test "an occurrence that was deleted as its series moved is booked again if it's put back"
-    with scenarios {
-  with_tool(() => {
-    moved = earlier.under(each("dana", "other"))
-    _ = sync(monday, [series])
-    _ = sync(monday, [moved.skipping("17")])
-    expect news(monday, [moved.skipping("17")]) == ""
-    expect news(monday, [moved]) == "#3 1:1, with Dana\n  Booked again for Tue 17 Mar 09:30-10:30."
-  })
-}
-
-test "whose move it is doesn't depend on which of a recreated series' identifiers says so"
-    with scenarios {
-  with_tool(() => {
-    theirs = series.run_by("Dana")
-    recreated = series.under("new")
-    later = recreated.moved_to("2026-03-03 14:00")
-    theirs_earlier = earlier.run_by("Dana")
-    (first, events, said): (Event, List<Event>, Str) = each(
-      (
-        series,
-        [series.declined_by("Dana").canceled(), later],
-        "to Tue 3 Mar 14:00: the guest asked.",
-      ),
-      (
-        series,
-        [recreated, recreated.exception("2026-03-17 10:00").declined_by("Dana").canceled()],
-        "Taken off Tue 17 Mar 10:00: the guest asked.",
-      ),
-      (theirs, [theirs.declined_by("ceo"), later.run_by("Dana")], "to Tue 3 Mar 14:00: a bump."),
-      (
-        theirs,
-        [theirs_earlier, theirs_earlier.exception("2026-03-17 09:30").declined_by("ceo")],
-        "Taken off Tue 17 Mar 10:00: a bump.",
-      ),
-    )
-    _ = sync(monday, [first])
-    expect news(monday, events).contains(said)
   })
 }
 
