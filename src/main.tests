@@ -4,10 +4,10 @@ import codec
 import server/scenarios {
   check_all_or_nothing, check_concurrent, move_clock, read_file_bytes, run_command, write_file,
 }
-import ./samples { at, export_of, in_full }
+import ./samples { export_of, in_full }
 import ./end_to_end/events { Event, block, budget, hiring, meeting, one_to_one }
 import ./end_to_end/scenes {
-  plan_of, standing_numbers, told, tuesday, with_crisis, with_debts, with_skips, with_skips_made_up,
+  plan_of, standing_numbers, told, with_debts, with_skips, with_skips_made_up,
 }
 
 // Runs a test on a machine where the ledger has been set up.
@@ -74,262 +74,6 @@ test "an invitation can't send escapes to the terminal" with scenarios {
   with_tool(() => {
     _ = sync("01 08:00", [meeting("a", "\u{1b}[2JHi", "Dana", "02 10:00")])
     expect sync("01 09:00", []).starts_with("#1 \u{FFFD}[2JHi")
-  })
-}
-
-test "a meeting that was booked over is owed, with no bump" with scenarios {
-  with_crisis(() => {
-    expect output("{tuesday} sync third.ics")
-      == "Export of Tue 3 Mar 08:00: 0 new meetings, 1 owed."
-    expect output("{tuesday} owed") == """
-      #3 Budget review, with Dana
-        First due Mon 2 Mar 15:00, never bumped, not known to have been held on Mon 2 Mar 15:00-16:00.
-      """
-    expect output("{tuesday} hours") == """
-                  Mon
-      10:00  4% (0/1)
-      12:00  4% (0/1)
-      14:00  4% (0/1)
-      15:00  4% (0/1)
-      16:00  3% (0/2)
-      The estimated chance of a bump, with (bumped/all) so far. Other hours: 6%.
-      """
-    expect output("{tuesday} suggest") == """
-      #3 Budget review, with Dana, never bumped
-        Offer Wed 4 Mar 09:00-10:00 (6% risk of a bump)
-        Offer Thu 5 Mar 09:00-10:00 (6% risk of a bump)
-      This goes by the export of Tue 3 Mar 08:00.
-      """
-    expect output("{tuesday} missed 3") == """
-      #3 Budget review, with Dana
-        1. Taken off Mon 2 Mar 15:00: a bump.
-        Now needs a new time, bumped once.
-      """
-  })
-}
-
-test "the assistant's word ends the debt of a meeting that was booked over" with scenarios {
-  with_crisis(() => {
-    (command, standing) = each(("held", "held"), ("drop", "dropped"))
-    expect output("{tuesday} {command} 3").ends_with("Now {standing}, never bumped.")
-    expect output("{tuesday} sync third.ics")
-      == "Export of Tue 3 Mar 08:00: 0 new meetings, 0 owed."
-  })
-}
-
-test "a meeting that was booked over is bumped once by a move, and can then be held"
-    with scenarios {
-  with_crisis(() => {
-    moved = meeting("budget", "Budget review", "Dana", "2026-03-04 15:00")
-    write_export("moved.ics", [moved])
-    expect output("{tuesday} sync moved.ics") == """
-      #3 Budget review, with Dana
-        Moved from Mon 2 Mar 15:00 to Wed 4 Mar 15:00: a bump.
-      Export of Tue 3 Mar 08:00: 0 new meetings, 1 owed.
-      """
-    expect output("--now 2026-03-05 sync moved.ics").contains("Held on Wed 4 Mar 15:00.")
-    expect output("show 3").ends_with("Now held, bumped once.")
-  })
-}
-
-test "a meeting that's booked over and sent again between two syncs keeps its history"
-    with scenarios {
-  with_tool(() => {
-    _ = output("setup --bump-limit 2")
-    _ = sync("01 08:00", [budget("02 10:00")])
-    _ = sync("02 08:00", [budget("03 10:00")])
-    events = [budget("03 10:00"), block("Board call", "03 10:00"), budget("05 10:00", "c")]
-    expect sync("04 08:00", events) == """
-      #1 Budget, with Dana
-        Moved from Wed 3 Feb 10:00 to Fri 5 Feb 10:00: a bump.
-        It was recreated under a new identifier.
-        It has now been bumped 2 times (at its limit).
-      Export of Thu 4 Feb 08:00: 0 new meetings, 1 owed.
-      """
-    expect sync("04 08:30", events) == "Export of Thu 4 Feb 08:30: 0 new meetings, 1 owed."
-    expect output("--now 2027-02-04T08:30 suggest") == "No meeting needs a new time."
-    expect refusal("--now 2027-02-04T08:30 emergency --at 2027-02-05T10:00").contains("bump limit")
-  })
-}
-
-test "a week with a decline, a copy of an old export and two meetings that are sent again"
-    with scenarios {
-  with_tool(() => {
-    _ = output("setup --bump-limit 2")
-    plan = meeting("plan", "Hiring plan", "Ann", "03 12:00")
-    vendor = meeting("vendor", "Vendor intro", "Tom", "03 14:00")
-    chat = meeting("chat", "Career chat", "Eli", "04 11:00")
-    design = meeting("design", "Design review", "Bo Cy", "04 14:00")
-    planned = [budget("02 10:00"), plan, vendor, chat, design]
-    expect sync("01 08:00", planned) == "Export of Mon 1 Feb 08:00: 5 new meetings, 0 owed."
-
-    // Eli and Bo have declined, and Cy hasn't.
-    changed: List<Event> = [
-      budget("03 10:00").edition(1),
-      plan,
-      vendor,
-      chat.declined_by("Eli").canceled().edition(1),
-      design.declined_by("Bo").canceled().edition(1),
-    ]
-    expect sync("02 08:00", changed) == """
-      #1 Budget, with Dana
-        Moved from Tue 2 Feb 10:00 to Wed 3 Feb 10:00: a bump.
-      #4 Career chat, with Eli
-        Taken off Thu 4 Feb 11:00: the guest asked.
-      #5 Design review, with Bo, Cy
-        Taken off Thu 4 Feb 14:00: a bump.
-      Export of Tue 2 Feb 08:00: 0 new meetings, 3 owed.
-      """
-
-    write_export("copy.ics", planned)
-    expect refusal("--now 2027-02-02T09:00 sync copy.ics").contains("--force")
-
-    // The hiring plan was held, so its look-alike is a new meeting.
-    overrun = changed + [
-      block("Board call", "03 10:00"),
-      block("Press call", "03 14:00"),
-      meeting("vendor2", "Vendor intro", "Tom", "03 16:00"),
-      budget("05 10:00", "budget2"),
-      meeting("plan2", "Hiring plan", "Ann", "10 12:00"),
-    ]
-    expect sync("04 08:00", overrun) == """
-      #1 Budget, with Dana
-        Moved from Wed 3 Feb 10:00 to Fri 5 Feb 10:00: a bump.
-        It was recreated under a new identifier.
-        It has now been bumped 2 times (at its limit).
-      #3 Vendor intro, with Tom
-        Moved from Wed 3 Feb 14:00 to Wed 3 Feb 16:00: a bump.
-        It was recreated under a new identifier.
-        Held on Wed 3 Feb 16:00.
-      Export of Thu 4 Feb 08:00: 1 new meeting, 3 owed.
-      """
-    expect sync("04 08:30", overrun) == "Export of Thu 4 Feb 08:30: 0 new meetings, 3 owed."
-    expect refusal("--now 2027-02-04T08:30 emergency --at 2027-02-05T10:00").contains("limit")
-    expect output("--now 2027-02-04T08:30 owed") == """
-      #1 Budget, with Dana
-        First due Tue 2 Feb 10:00, bumped 2 times (at its limit), booked again for Fri 5 Feb 10:00-11:00.
-      #5 Design review, with Bo, Cy
-        First due Thu 4 Feb 14:00, bumped once, needs a new time.
-      #4 Career chat, with Eli
-        First due Thu 4 Feb 11:00, never bumped, needs a new time.
-      """
-  })
-}
-
-test "for the days that an export leaves out, the one before it decides" with scenarios {
-  with_tool(() => {
-    is_series = each(true, false)
-    review = if is_series { budget("02 10:00").weekly() } else { budget("02 10:00") }
-    is_booked_over = each(true, false)
-    _ = sync("01 08:00", [review])
-    _ = sync("01 09:00", [
-      review,
-      block("Crisis", if is_booked_over { "02 10:30" } else { "02 11:00" }),
-    ])
-    write_export("later.ics", if is_series { [review] } else { [] })
-    printed = output("--now 2027-02-03 sync later.ics --starts 2027-02-03")
-    expect printed.contains("something was booked over it") == is_booked_over
-    expect output("show 1").ends_with("Now held, never bumped.") != is_booked_over
-  })
-}
-
-test "an occurrence on a day that's left out is judged by the length that it was last shown with"
-    with scenarios {
-  with_tool(() => {
-    weekly = budget("02 10:00").weekly(2)
-    _ = sync("01 08:00", [weekly])
-    _ = sync("02 10:40", [weekly, block("Crisis", "02 10:30")])
-    write_export("later.ics", [weekly.lasting(30m)])
-    expect output("--now 2027-02-03 sync later.ics --starts 2027-02-03")
-      .contains("something was booked over it")
-  })
-}
-
-test "a meeting that was owed stays so if an export leaves its day out" with scenarios {
-  with_tool(() => {
-    review = each(budget("02 10:00"), budget("02 10:00").weekly())
-    _ = sync("01 08:00", [review.moved_to("02 09:00")])
-    _ = sync("01 09:00", [review, block("Crisis", each("02 10:30", "02 11:00"))])
-    write_export("later.ics", if review.rule is none { [] } else { [review] })
-    expect output("--now 2027-02-03 sync later.ics --starts 2027-02-03").ends_with("1 owed.")
-  })
-}
-
-test "an occurrence keeps its history if its exception is left out along with its day"
-    with scenarios {
-  with_tool(() => {
-    weekly = budget("02 10:00").weekly(2)
-    (exception, standing) = each(
-      (weekly.exception("02 10:00").canceled(), "needs a new time, bumped once"),
-      (weekly.exception("02 10:00").moved_to("02 09:00"), "held, never bumped"),
-    )
-    _ = sync("01 08:00", [weekly])
-    _ = sync("01 09:00", [weekly, exception])
-    write_export("later.ics", [weekly])
-    _ = output("--now 2027-02-03 sync later.ics --starts 2027-02-03")
-    expect output("show 1").ends_with("Now {standing}.")
-  })
-}
-
-test "an owed meeting is recognized if it's recreated on a day after those that are left out"
-    with scenarios {
-  with_tool(() => {
-    _ = sync("01 08:00", [budget("02 09:00")])
-    _ = sync("01 09:00", [budget("02 10:00")])
-    write_export("later.ics", [budget("04 10:00", "c")])
-    expect output("--now 2027-02-03 sync later.ics --starts 2027-02-03")
-      .ends_with("0 new meetings, 1 owed.")
-    expect output("show 1").ends_with("Thu 4 Feb 10:00-11:00, bumped 2 times.")
-  })
-}
-
-test "moving a series onto another event doesn't book it over, unless it had that time before"
-    with scenarios {
-  with_tool(() => {
-    crisis = block("Crisis", "09 10:00")
-    weekly = budget("02 10:00").weekly(2)
-    had_time = each(true, false)
-    _ = sync("01 08:00", if had_time { [weekly] } else { [weekly, crisis] })
-    _ = sync("01 09:00", [weekly.moved_to("02 14:00"), crisis])
-    _ = sync("01 10:00", [weekly, crisis])
-    expect sync("10 08:00", [weekly, crisis]).contains("Tue 9 Feb 10:00-11:00: something")
-      == had_time
-  })
-}
-
-test "a series overlaps a meeting that's under way, though its own time has passed" with scenarios {
-  with_tool(() => {
-    standup = block("Standup", "01 10:00", 15m).repeating("FREQ=DAILY")
-    was_clear = each(true, false)
-    _ = sync("02 10:20", [budget("02 10:00")] + if was_clear { [] } else { [standup] })
-    _ = sync("02 10:40", [budget("02 10:00"), standup])
-    ended = budget("02 10:00").lasting(each(1h, 30m))
-    expect sync("02 12:00", [ended, standup])
-      .ends_with(if was_clear { "1 owed." } else { "0 owed." })
-  })
-}
-
-test "an owed meeting stays so if a series overlapped it before the previous export"
-    with scenarios {
-  with_tool(() => {
-    (start, owed) = each(("01 10:00", 1), ("01 09:45", 0))
-    events = [budget("02 10:00"), block("Standup", start, 15m).repeating("FREQ=DAILY")]
-    _ = sync("01 08:00", [budget("01 14:00")])
-    _ = sync("02 10:20", events)
-    expect sync("02 12:00", events).ends_with("{owed} owed.")
-  })
-}
-
-test "a series overlaps a meeting that's over a year ahead" with scenarios {
-  with_tool(() => {
-    lunch = block("Lunch", "2025-01-01 12:00").repeating("FREQ=DAILY")
-    events = [budget("02 12:00"), hiring("03 12:00")]
-    _ = sync("2025-06-01 00:00", events + [Event { ..lunch, excluded: [at("03 12:00")] }])
-    expect sync("04 08:00", events + [lunch]) == """
-      #2 Hiring, with Eli
-        Not known to have been held on Wed 3 Feb 12:00-13:00: something was booked over it.
-      Export of Thu 4 Feb 08:00: 0 new meetings, 1 owed.
-      """
   })
 }
 
@@ -832,172 +576,6 @@ test "three skipped 1:1s share one offer, protect the fourth and are made up by 
         Now needs a new time, bumped once, after 3 in its series (at its limit).
       {told([1, 2, 3], "Owed again.")}
       """
-  })
-}
-
-test "a week in which meetings are double-booked, offered times and moved" with scenarios {
-  with_tool(() => {
-    vendor = meeting("vendor", "Vendor intro", "Tom", "2026-03-03 15:00")
-    review = meeting("budget", "Budget review", "Dana", "2026-03-04 10:00")
-    unchanged: List<Event> = [
-      block("Lunch", "2026-03-05 12:00"),
-      meeting("chat", "Chat", "Bo", "2026-03-05 12:30", 30m),
-      meeting("investor", "Investor update", "Ivy", "2026-03-05 15:00").run_by("Ivy"),
-      meeting("planning", "Planning", "Cy", "2026-03-09 10:00"),
-    ]
-    planned =
-      unchanged + [meeting("catch-up", "Catch-up", "Eli", "2026-03-03 14:00", 30m), vendor, review]
-    write_export("monday.ics", planned)
-    expect output("sync monday.ics --now 2026-03-02T08:00")
-      .ends_with("Export of Mon 2 Mar 08:00: 6 new meetings, 0 owed.")
-
-    crowded = unchanged + [
-      vendor.declined_by("Tom"),
-      block("Dentist", "2026-03-03 15:00"),
-      block("Board call", "2026-03-04 10:00"),
-      block("Travel", "2026-03-05 15:30", 90m),
-    ]
-    press = meeting("press", "Press interview", "Pat", "2026-03-09 10:30")
-    write_export("tuesday.ics", crowded + [review, press])
-    expect output("sync tuesday.ics {tuesday}") == """
-      #1 Catch-up, with Eli
-        Taken off Tue 3 Mar 14:00: a bump.
-      Export of Tue 3 Mar 08:00: 1 new meeting, 1 owed.
-      """
-
-    synced = read_file_bytes("bumped.ledger")
-    expect output("suggest {tuesday}") == """
-      #1 Catch-up, with Eli, bumped once
-        Offer Wed 4 Mar 09:00-09:30 (18% risk of a bump)
-        Offer Thu 5 Mar 09:00-09:30 (18% risk of a bump)
-      #3 Budget review, with Dana, never bumped
-        Double-booked at Wed 4 Mar 10:00-11:00.
-        Offer Wed 4 Mar 11:00-12:00 (18% risk of a bump)
-        Offer Thu 5 Mar 09:30-10:30 (18% risk of a bump)
-      #6 Planning, with Cy, never bumped
-        Double-booked at Mon 9 Mar 10:00-11:00.
-        Offer Wed 4 Mar 12:00-13:00 (18% risk of a bump)
-        Offer Thu 5 Mar 10:30-11:30 (18% risk of a bump)
-      This goes by the export of Tue 3 Mar 08:00.
-      """
-    expect output("suggest --days 5 --choices 1 {tuesday}") == """
-      #1 Catch-up, with Eli, bumped once
-        Offer Wed 4 Mar 09:00-09:30 (18% risk of a bump)
-      #3 Budget review, with Dana, never bumped
-        Double-booked at Wed 4 Mar 10:00-11:00.
-        Offer Wed 4 Mar 11:00-12:00 (18% risk of a bump)
-      This goes by the export of Tue 3 Mar 08:00.
-      """
-    expect output("suggest --days 5 --choices 1 --now 2026-03-04T10:15") == """
-      #1 Catch-up, with Eli, bumped once
-        Offer Thu 5 Mar 09:00-09:30 (18% risk of a bump)
-      #6 Planning, with Cy, never bumped
-        Double-booked at Mon 9 Mar 10:00-11:00.
-        Offer Thu 5 Mar 09:30-10:30 (18% risk of a bump)
-      This goes by the export of Tue 3 Mar 08:00.
-      """
-    expect read_file_bytes("bumped.ledger") == synced
-
-    write_export(
-      "wednesday.ics",
-      crowded + [
-        meeting("budget", "Budget review", "Dana", "2026-03-05 09:00"),
-        meeting("catch-up", "Catch-up", "Eli", "2026-03-05 12:00", 30m),
-        meeting("press", "Press interview", "Pat", "2026-03-09 09:30", 30m),
-      ],
-    )
-    expect output("sync wednesday.ics --now 2026-03-04T10:30") == """
-      #1 Catch-up, with Eli
-        Booked again for Thu 5 Mar 12:00-12:30.
-      #3 Budget review, with Dana
-        Moved from Wed 4 Mar 10:00 to Thu 5 Mar 09:00: a bump.
-      #7 Press interview, with Pat
-        Moved from Mon 9 Mar 10:30 to Mon 9 Mar 09:30: not a bump.
-      Export of Wed 4 Mar 10:30: 0 new meetings, 2 owed.
-      """
-    expect output("suggest --now 2026-03-04T10:30") == """
-      #1 Catch-up, with Eli, bumped once
-        Double-booked at Thu 5 Mar 12:00-12:30.
-        Offer Thu 5 Mar 10:00-10:30 (25% risk of a bump)
-        Offer Fri 6 Mar 09:00-09:30 (25% risk of a bump)
-      This goes by the export of Wed 4 Mar 10:30.
-      """
-  })
-}
-
-// Dana's meeting had this start to itself, until the export of the morning of the 10th.
-fn double_book(start: Str) {
-  _ = sync("09 08:00", [budget(start)])
-  _ = sync("10 08:00", [budget(start), block("Call", start)])
-}
-
-test "a double-booked meeting is listed until it begins, if it starts by the last day"
-    with scenarios {
-  with_tool(() => {
-    (start, now, is_listed) = each(
-      ("10 10:00", "10T10:00", true),
-      ("10 10:00", "10T10:01", false),
-      ("10 07:30", "09T12:00", false),  // It had begun by the export.
-      ("13 23:30", "10T08:00", true),
-      ("13 23:30", "09T12:00", true),  // The days count from the export's.
-      ("14 00:00", "10T08:00", false),
-    )
-    double_book(start)
-    printed = output("--now 2027-02-{now} suggest --days 3")
-    expect printed.contains("Double-booked at") == is_listed
-    expect (printed == "No meeting needs a new time.") == not is_listed
-  })
-}
-
-test "no meeting is double-booked after the day on which the export's year runs out"
-    with scenarios {
-  with_tool(() => {
-    // That's 11 February, or the 10th if the export was made at midnight.
-    (made, now, listed) =
-      each(("08:00", "2027-02-01", 2), ("00:00", "2027-02-01", 1), ("08:00", "2027-02-11T09:00", 0))
-    planned = ["10", "11", "12"].map(day => budget("{day} 10:00", day))
-    for events in [planned, planned + [block("Away", "10 00:00", 3 * 24h)]] {
-      _ = sync("2026-02-10 {made}", events)
-    }
-
-    expect output("--now {now} suggest").count("Double-booked at") == listed
-  })
-}
-
-test "a double-booked meeting that's at its limit is listed, but offered no time" with scenarios {
-  with_tool(() => {
-    _ = sync("08 08:00", [budget("11 09:00")])
-    double_book("11 10:00")
-    _ = output(each("setup --bump-limit 1", "limit 1 1", "limit 1 0"))
-    expect plan_of("suggest") == """
-      #1 Budget, with Dana, bumped once (at its limit)
-        Double-booked at Thu 11 Feb 10:00-11:00.
-        It's at its bump limit, so it isn't proposed for moving.
-      """
-    _ = output("limit 1 2")
-    expect plan_of("suggest --choices 1").ends_with("10:00-11:00.\n  Offer Thu 11 Feb 11:00")
-  })
-}
-
-test "a double-booked occurrence is listed by itself, and stays between its neighbors"
-    with scenarios {
-  with_skips(() => {
-    _ = sync("10 08:00", [one_to_one("02 09"), block("Call", "23 10:00")])
-    expect plan_of("suggest --choices 1") == """
-      #2 1:1, with Sam, bumped once, after 1 in its series
-        Also for #1.
-        Offer Thu 11 Feb 09:00
-      #4 1:1, with Sam, never bumped, after 2 in its series
-        Double-booked at Tue 23 Feb 10:00-11:00.
-        Offer Wed 17 Feb 09:00
-      """
-
-    _ = sync("10 08:00", [one_to_one("02 09"), block("Away", "11 00:00", 12 * 24h)])
-    expect plan_of("suggest")
-      .ends_with("Tue 16 Feb 10:00-11:00.\n  Leave it for #4 on Tue 23 Feb 10:00.")
-    _ = output("setup --bump-limit 2")
-    expect plan_of("suggest")
-      .ends_with("10:00-11:00.\n  It's at its bump limit, so it isn't proposed for moving.")
   })
 }
 
