@@ -2,7 +2,7 @@
 import server/scenarios { move_clock, run_command }
 import ../main { output, refusal, sync, sync_file, with_tool }
 import ../samples { export_of }
-import ./events { block, budget, hiring, meeting }
+import ./events { Event, block, budget, hiring, meeting }
 import ./scenes { with_debts }
 
 test "suggest works around fixed events, meetings and fragile hours" with scenarios {
@@ -90,6 +90,81 @@ test "an emergency that can't be placed is refused" with scenarios {
     expect refusal("emergency --at 2029-02-02T09:00").contains("only known a year ahead")
     expect refusal("emergency --by 2027-03-05 --length 9h").contains("no working hours that long")
     expect run_command(each("emergency", "emergency --by 2027-03-05 --length 0s")).exit_code == 2
+  })
+}
+
+test "a week with skipped 1:1s, double bookings, a link and an emergency" with scenarios {
+  with_tool(() => {
+    _ = output("setup --assistant al@example.com --day-ends 12:00 --bump-limit 2")
+    weekly = meeting("dana", "1:1", "Dana", "2026-03-03 10:00").weekly(4)
+    chat = meeting("chat", "Career chat", "Fay", "2026-03-06 09:00", 30m)
+    unchanged: List<Event> = [
+      meeting("budget", "Budget", "Eli", "2026-03-04 09:00"),
+      Event { ..meeting("prep", "Board prep", "Ivy", "2026-03-04 11:00"), is_marked_fixed: true },
+      meeting("hiring", "Hiring", "Bo Cy", "2026-03-05 09:00"),
+      meeting("vendor", "Vendor intro", "Tom Al", "2026-03-05 10:00"),
+      block("Flight", "2026-03-05 11:00"),
+    ]
+    expect sync("2026-03-02 08:00", [weekly, chat] + unchanged)
+      == "Export of Mon 2 Mar 08:00: 9 new meetings, 0 owed."
+    expect output("standing 1 --now 2026-03-02T08:00") == """
+      #1 1:1, with Dana
+        It's a standing meeting.
+        Now booked for Tue 3 Mar 10:00-11:00, never bumped.
+      """
+
+    changed: List<Event> = [
+      weekly.skipping("10 17"),
+      meeting("coffee", "Coffee", "Fay", "2026-03-09 09:00", 30m),
+      block("Dentist", "2026-03-04 09:00"),
+      block("Press call", "2026-03-04 11:00"),
+      block("Audit call", "2026-03-24 10:00"),
+    ]
+    expect sync("2026-03-02 12:00", changed + unchanged) == """
+      #6 Career chat, with Fay
+        Taken off Fri 6 Mar 09:00: a bump.
+      #7 1:1, with Dana
+        Taken off Tue 10 Mar 10:00: a bump.
+      #8 1:1, with Dana
+        Taken off Tue 17 Mar 10:00: a bump.
+        It has now been bumped once, after 1 in its series (at its limit).
+      Export of Mon 2 Mar 12:00: 1 new meeting, 3 owed.
+      """
+    expect output("suggest --days 22 --now 2026-03-02T12:00") == """
+      #8 1:1, with Dana, bumped once, after 1 in its series (at its limit)
+        Also for #7.
+        Offer Wed 18 Mar 09:00-10:00 (30% risk of a bump)
+        Offer Thu 19 Mar 09:00-10:00 (30% risk of a bump)
+      #9 1:1, with Dana, never bumped, after 2 in its series (at its limit)
+        Double-booked at Tue 24 Mar 10:00-11:00.
+        It's at its bump limit, so it isn't proposed for moving.
+      #6 Career chat, with Fay, bumped once
+        Offer Tue 3 Mar 09:00-09:30 (30% risk of a bump)
+        Offer Wed 4 Mar 10:00-10:30 (30% risk of a bump)
+      #2 Budget, with Eli, never bumped
+        Double-booked at Wed 4 Mar 09:00-10:00.
+        Offer Tue 3 Mar 11:00-12:00 (30% risk of a bump)
+        Offer Fri 6 Mar 10:00-11:00 (30% risk of a bump)
+      This goes by the export of Mon 2 Mar 12:00.
+      """
+    expect output("link 6 10 --now 2026-03-02T12:00") == """
+      #6 Coffee, with Fay
+        1. Moved from Fri 6 Mar 09:00 to Mon 9 Mar 09:00: a bump.
+        Now booked again for Mon 9 Mar 09:00-09:30, bumped once.
+      """
+    expect output("emergency --by 2026-03-05T12:00 --now 2026-03-05T08:00") == """
+      Take Thu 5 Mar 10:00-11:00, and move:
+      #5 Vendor intro, with Tom
+        Now Thu 5 Mar 10:00-11:00, never bumped, under a day's notice.
+        Offer Fri 6 Mar 10:00-11:00 (30% risk of a bump)
+        Offer Mon 9 Mar 09:30-10:30 (30% risk of a bump)
+      This goes by the export of Mon 2 Mar 12:00.
+      """
+    expect output("people --now 2026-03-05T08:00") == """
+      Guest  Address           Bumps  Own moves  Owed
+      Dana   dana@example.com      2          0  #7 #8
+      Fay    fay@example.com       1          0  #6
+      """
   })
 }
 
