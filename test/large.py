@@ -1,22 +1,15 @@
 #!/usr/bin/env python3
 """Runs each command on ten years of a busy calendar, and checks the counts and the slots."""
-import os
 import re
 import shutil
 import subprocess
-import time
 from datetime import datetime, timedelta
 
+from harness import bumped, sync_lines
+
 NOW = datetime(2026, 1, 1)
+TODAY = f"{NOW:%Y-%m-%d}"
 SERIES = 40
-
-
-def bumped(*arguments, now="2026-01-01"):
-    began = time.monotonic()
-    command = [os.environ["PROGRAM"], "--now", now, *arguments]
-    printed = subprocess.run(command, check=True, capture_output=True, text=True).stdout
-    print(f"{time.monotonic() - began:.2f} s: {' '.join(arguments)}")
-    return printed
 
 
 def event(uid, title, guest, start, *more):
@@ -26,18 +19,16 @@ def event(uid, title, guest, start, *more):
             *more, "END:VEVENT"]
 
 
-def sync(meetings, generation, others=(), *options, now="2026-01-01"):
+def sync(meetings, generation, others=(), *options, now=TODAY):
     """Every event gets a new identifier in each generation. One that's on the half hour has been moved."""
-    lines = ["BEGIN:VCALENDAR", *others]
+    lines = list(others)
     for number, start in meetings:
         lines += event(f"{generation}-{number}", f"Topic {number}", number % 50, start,
                        f"SEQUENCE:{start.minute // 30}")
     for number in range(SERIES):
         start = datetime(2017, 1, 2 + number % 5, 7) + timedelta(minutes=15 * (number // 5))
         lines += event(f"{generation}-s{number}", f"Check-in {number}", number, start, "RRULE:FREQ=WEEKLY")
-    with open("calendar.ics", "w") as export:
-        export.write("\r\n".join(lines + ["END:VCALENDAR"]))
-    return bumped("sync", "calendar.ics", *options, now=now)
+    return sync_lines(now, lines, *options)
 
 
 def offers_in(printed):
@@ -57,15 +48,15 @@ deleted, postponed = set(coming[0::4]), set(coming[1::4])
 changed = [(number, start + timedelta(minutes=30 * (number in postponed)))
            for number, start in meetings if number not in deleted]
 
-bumped("setup", "--executive", "ceo@example.com", "--zone", "America/New_York")
+bumped(TODAY, "setup", "--executive", "ceo@example.com", "--zone", "America/New_York")
 sync(meetings, 1)
 assert sync(changed, 2).endswith(f"0 new meetings, {len(deleted) + len(postponed)} owed.\n")
-assert bumped("owed").count("bumped once") == len(deleted) + len(postponed)
+assert bumped(TODAY, "owed").count("bumped once") == len(deleted) + len(postponed)
 for listing in ["people", "hours", "agenda"]:
-    bumped(listing)
-assert "and move:" in bumped("emergency", "--length", "3h", "--by", "2026-12-01")
+    bumped(TODAY, listing)
+assert "and move:" in bumped(TODAY, "emergency", "--length", "3h", "--by", "2026-12-01")
 
-offers = offers_in(bumped("suggest", "--days", "360"))
+offers = offers_in(bumped(TODAY, "suggest", "--days", "360"))
 assert len(offers) == 2 * len(deleted), len(offers)
 
 # Everything lasts half an hour, and the last check-in of each morning ends at 09:15.
@@ -82,7 +73,7 @@ except subprocess.CalledProcessError as refusal:
 block = ["BEGIN:VEVENT", "UID:block", "DTSTART:20260101T130000", "DURATION:PT4H", "RRULE:FREQ=DAILY", "END:VEVENT"]
 shutil.copy("bumped.ledger", "unblocked.ledger")
 sync(changed, 2, block)
-printed = bumped("suggest", "--days", "366", "--choices", "366")
+printed = bumped(TODAY, "suggest", "--days", "366", "--choices", "366")
 assert printed.count("Double-booked at") == sum(start > NOW and start.hour >= 13 for _, start in changed)
 offers = offers_in(printed)
 assert len(offers) > len(deleted) and all(f"{offer:%H:%M}" <= "12:30" for offer in offers)

@@ -3,9 +3,10 @@
 import os
 import random
 import re
-import subprocess
 import sys
 from datetime import datetime, timedelta
+
+from harness import bumped, sync_lines
 
 try:
     from dateutil.rrule import rrulestr
@@ -15,6 +16,7 @@ except ImportError:
     sys.exit(0)
 
 NOW = datetime(2026, 1, 1)
+TODAY = f"{NOW:%Y-%m-%d}"
 END = datetime(2027, 1, 1)
 DAYS = ["MO", "TU", "WE", "TH", "FR", "SA", "SU"]
 rng = random.Random(1)
@@ -42,12 +44,7 @@ def random_rule():
     return ";".join(parts), rng.choice(["", f";COUNT={rng.randint(1, 40)}", ";UNTIL=20260715T100000"])
 
 
-def bumped(*arguments):
-    command = [os.environ["PROGRAM"], "--now", "2026-01-01", *arguments]
-    return subprocess.run(command, check=True, capture_output=True, text=True).stdout
-
-
-lines, expected = ["BEGIN:VCALENDAR"], set()
+lines, expected = [], set()
 for number in range(500):
     rule, ending = random_rule()
     # RFC 5545 only defines a series whose start fits its rule.
@@ -60,11 +57,10 @@ for number in range(500):
               f"DTSTART:{start:%Y%m%dT%H%M%S}", "DURATION:PT1H", f"RRULE:{rule}{ending}",
               "ATTENDEE:mailto:dana@example.com", "END:VEVENT"]
 
-with open("rules.ics", "w") as export:
-    export.write("\r\n".join(lines + ["END:VCALENDAR"]))
-bumped("setup", "--executive", "ceo@example.com", "--zone", "Europe/Berlin")
-bumped("sync", "rules.ics")
-listed = re.findall(r"^(\w+ \d+ \w+) 10:00-11:00 +#\d+ (\d+) (\S+), with", bumped("agenda", "--days", "365"), re.M)
+bumped(TODAY, "setup", "--executive", "ceo@example.com", "--zone", "Europe/Berlin")
+sync_lines(TODAY, lines)
+agenda = bumped(TODAY, "agenda", "--days", "365")
+listed = re.findall(r"^(\w+ \d+ \w+) 10:00-11:00 +#\d+ (\d+) (\S+), with", agenda, re.M)
 found = {(day, rule, int(number)) for day, number, rule in listed}
 assert len(expected) > 1000 and len(listed) == len(found)
 assert found == expected, sorted(found ^ expected)[:10]

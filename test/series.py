@@ -1,21 +1,13 @@
 #!/usr/bin/env python3
 """Moves a year of look-alike series and single meetings in one export, and deletes some of each."""
-import os
-import subprocess
-import time
 from datetime import datetime, timedelta
 
+from harness import bumped, sync_lines
+
+TODAY = "2026-03-02"
 FIRST = datetime(2026, 3, 3, 8)
 SERIES = 30
 SINGLES = 3000
-
-
-def bumped(*arguments):
-    began = time.monotonic()
-    command = [os.environ["PROGRAM"], "--now", "2026-03-02", *arguments]
-    printed = subprocess.run(command, check=True, capture_output=True, text=True).stdout
-    print(f"{time.monotonic() - began:.2f} s: {' '.join(arguments)}")
-    return printed
 
 
 def event(uid, title, start, *more):
@@ -25,16 +17,14 @@ def event(uid, title, start, *more):
 
 def sync(minutes_earlier, uid, skipped, singles):
     first = FIRST - timedelta(minutes=minutes_earlier)
-    lines = ["BEGIN:VCALENDAR"]
+    lines = []
     for number in range(SERIES):
         start = first + timedelta(minutes=20 * number)
         lines += event(f"{uid}-{number}", "Check-in", start, "RRULE:FREQ=DAILY;COUNT=360",
                        *(f"EXDATE:{start + timedelta(days=day):%Y%m%dT%H%M%S}" for day in skipped))
     for number in singles:
         lines += event(f"single-{minutes_earlier}-{number}", "Interview", first + timedelta(hours=2 * number))
-    with open("calendar.ics", "w") as export:
-        export.write("\r\n".join(lines + ["END:VCALENDAR"]))
-    return bumped("sync", "calendar.ics")
+    return sync_lines(TODAY, lines)
 
 
 def days(left_out):
@@ -42,7 +32,7 @@ def days(left_out):
     return [day for day in range(360) if day % 6 < left_out]
 
 
-bumped("setup", "--executive", "ceo@example.com", "--zone", "UTC")
+bumped(TODAY, "setup", "--executive", "ceo@example.com", "--zone", "UTC")
 sync(0, "first", days(1), range(SINGLES))
 
 # The series keep their identifiers, and then get new ones. Only what's deleted is bumped.
