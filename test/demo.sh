@@ -4,7 +4,11 @@ set -eu
 
 project=$(dirname "$0")/..
 cp -R "$project/demo" .
-bumped() { "$PROGRAM" "$@" > out; }
-grep '^    bumped ' "$project/README.md" > commands
-. ./commands
-sed -n '/^    Take /,/^    This goes by/s/^    //p' "$project/README.md" | diff - out
+ln -s "$PROGRAM" bumped
+sed -n 's/^    //p' "$project/README.md" > shown
+grep '^\$ bumped ' shown > commands
+while read -r prompt command; do
+  echo "$prompt $command"
+  PATH=$PWD:$PATH sh -c "$command"
+done < commands > printed
+diff shown printed
