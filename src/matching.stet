@@ -64,6 +64,10 @@ type Matcher {
   }
 
 fn Matcher.new(meetings: [Meeting], evidence: Evidence) -> Matcher {
+  claim result.meetings == meetings and identical(result.evidence(), evidence)
+  claim (every partner in result.partners { partner is none })
+    and every is_paired in result.is_paired { not is_paired }
+
   Evidence { export, coverage, rekeying } = evidence
   var known_series = Set<Text>()
   for meeting in meetings {
