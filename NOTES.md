@@ -58,9 +58,9 @@ These are the ones that neither SPEC.md nor README.md gives.
   it counts as deleted, and the event is a new meeting.
 - A new event is a lost meeting if it has the same title and all of its guests, or exactly its
   guests and a title that has only gained or only lost words. Case, punctuation, the words' order
-  and words such as "rescheduled" are ignored. An event that was already known never is, and a
-  series' occurrence only replaces a meeting at its own time, or one that went in the same export
-  and not as a single occurrence.
+  and words such as "rescheduled" are ignored. The nearest in time wins. An event that was already
+  known never does, and a series' occurrence only replaces a meeting at its own time, or one that
+  went in the same export and not as a single occurrence.
 - If meetings that went in one export compete for an event, one with its title comes before one
   that's reworded, then the nearest in time, and then the earliest. Those that went before come
   after them, by number. A series' occurrences choose in order, so just its next one competes.

@@ -93,12 +93,9 @@ fn match_regular_times(
     itemized_series: export.itemized_series,
   }
 
+  evidence = Evidence { export: after, coverage, rekeying: Rekeying {} }
   var successors = copy known
-  for index, fate in matching.match_meetings(before, Evidence {
-    export: after,
-    coverage,
-    rekeying: Rekeying {},
-  }).fates {
+  for index, fate in matching.match_meetings(before, evidence).fates {
     (:found(position) | :followed(position)) = fate else continue
     key = after.invites[position].key
     if coverage.should_show(before[index]) and key.occurrence is not none {
